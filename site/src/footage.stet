@@ -1,0 +1,124 @@
+// How much a camera films in a day, and how long that takes to back up. Sizes are in megabytes and
+// times are in seconds, and both are rounded up, so that no rounding leaves the crew short.
+import ./plan { BigDay, Camera, Camp, Copies, Minutes, Plan, minutes_in_a_day }
+
+pub type Positive = Int where it >= 1
+
+pub data Shooting { ordinary: Minutes, slow: Minutes }
+
+pub fn ordinary_shooting(camera: Camera) -> Shooting {
+  Shooting { ordinary: camera.ordinary_minutes, slow: camera.slow_minutes }
+}
+
+// The extra minutes stop where the day does, and slow motion has the first call on them.
+pub fn big_shooting(camera: Camera, big_day: BigDay) -> Shooting {
+  claim result.ordinary >= camera.ordinary_minutes and result.slow >= camera.slow_minutes
+  spec ordinary = camera.ordinary_minutes * big_day.ordinary_times
+  spec slow = camera.slow_minutes * big_day.slow_times
+  claim if ordinary + slow <= minutes_in_a_day {
+    result.ordinary == ordinary and result.slow == slow
+  }
+
+  room = max(0, minutes_in_a_day - camera.ordinary_minutes - camera.slow_minutes)
+  more_slow = min(room, camera.slow_minutes * (big_day.slow_times - 1))
+  more_ordinary = min(room - more_slow, camera.ordinary_minutes * (big_day.ordinary_times - 1))
+  Shooting {
+    ordinary: camera.ordinary_minutes + more_ordinary,
+    slow: camera.slow_minutes + more_slow,
+  }
+}
+
+pub fn megabytes_filmed(camera: Camera, shooting: Shooting) -> Size {
+  megabits = 60 * (shooting.ordinary * camera.ordinary_rate + shooting.slow * camera.slow_rate)
+  megabits.ceil_div(8)
+}
+
+// The backup of one card. It goes in rounds, each of which is a copy and then a check.
+pub data Job {
+  megabytes: Positive,
+  copies: Copies,
+  is_at_once: Bool,
+  copy_seconds: Positive,
+  check_seconds: Positive,
+}
+
+pub fn Job.new(megabytes: Positive, camera: Camera, camp: Camp) -> Job {
+  claim result.megabytes == megabytes and result.copies == camp.copies
+
+  // No copy goes faster than the reader or the drive can.
+  claim result.copy_seconds * camera.reader_speed >= megabytes
+  claim result.copy_seconds * camp.write_speed >= megabytes
+  claim result.check_seconds * camp.check_speed >= megabytes
+
+  Job {
+    megabytes,
+    copies: camp.copies,
+    is_at_once: camp.copies_at_once,
+    copy_seconds: megabytes.ceil_div(min(camera.reader_speed, camp.write_speed)),
+    check_seconds: megabytes.ceil_div(camp.check_speed),
+  }
+}
+
+// How long it takes to make and check this many more copies.
+pub fn Job.seconds_for(self, copies: Int) -> Int {
+  rounds = if @is_at_once { min(copies, 1) } else { copies }
+  rounds * (@copy_seconds + @check_seconds)
+}
+
+pub fn Job.seconds(self) -> Int { @seconds_for(@copies) }
+
+// What one camera brings back in one day: some full cards, and then a last one that may be only
+// partly filled. `camera` is its position in the plan.
+pub data Haul { camera: Size, full_cards: Size, full: Job, last: Job }
+
+// Returns none if the camera films nothing.
+pub fn haul(index: Size, camera: Camera, shooting: Shooting, camp: Camp) -> Haul? {
+  claim (result is none) == (megabytes_filmed(camera, shooting) == 0)
+  claim if result is some(it) {
+    it.camera == index
+      and it.megabytes() == megabytes_filmed(camera, shooting)
+      and it.last.megabytes <= it.full.megabytes == camera.card_size * 1000
+      and it.full.copies == camp.copies
+      and it.last.copies == camp.copies
+  }
+
+  megabytes = megabytes_filmed(camera, shooting)
+  if megabytes == 0 { return none }
+  capacity = camera.card_size * 1000
+  full_cards = (megabytes - 1) / capacity
+  Haul {
+    camera: index,
+    full_cards,
+    full: Job(capacity, camera, camp),
+    last: Job(megabytes - full_cards * capacity, camera, camp),
+  }
+}
+
+pub fn Haul.cards(self) -> Int { @full_cards + 1 }
+
+pub fn Haul.megabytes(self) -> Int { @full_cards * @full.megabytes + @last.megabytes }
+
+pub fn Haul.seconds(self) -> Int { @full_cards * @full.seconds() + @last.seconds() }
+
+pub type DayKind = ordinary | big
+
+// A day's hauls, in the order that they're copied.
+pub fn hauls(plan: Plan, kind: DayKind) -> List<Haul> {
+  var found = List<Haul>()
+  for index, camera in plan.cameras {
+    shooting = match kind {
+      :ordinary => ordinary_shooting(camera)
+      :big => big_shooting(camera, plan.big_day)
+    }
+
+    if haul(index, camera, shooting, plan.camp) is some(filmed) { found.push(filmed) }
+  }
+
+  found
+}
+
+pub fn seconds_of_work(plan: Plan, kind: DayKind) -> Int { hauls(plan, kind).sum(Haul.seconds) }
+
+pub fn megabytes_in_a_day(plan: Plan, kind: DayKind) -> Int {
+  hauls(plan, kind).sum(Haul.megabytes)
+}

@@ -1,0 +1,60 @@
+// What the assistant enters. The limits are wider than any real shoot, and catch a slipped digit.
+import json { Json }
+
+pub const max_cameras = 6
+pub const max_cards = 200
+pub const minutes_in_a_day = 1440
+
+pub type Days = Int where 1 <= it <= 120, "Enter from 1 to 120 days."
+pub type Minutes = Int where 0 <= it <= minutes_in_a_day, "Enter from 0 to 1,440 minutes."
+pub type CardCount = Int where 0 <= it <= max_cards, "Enter from 0 to 200 cards."
+pub type CardSize = Int where 1 <= it <= 16_000, "Enter from 1 to 16,000 GB."
+pub type Copies = Int where 1 <= it <= 4, "Enter from 1 to 4 copies."
+pub type Percent = Int where 50 <= it <= 100, "Enter from 50 to 100%."
+pub type Multiple = Int where 1 <= it <= 10, "Enter from 1 to 10."
+
+// Cameras are rated in megabits a second, but readers and drives in megabytes a second.
+pub type DataRate = Int where 1 <= it <= 100_000, "Enter from 1 to 100,000 Mb/s."
+pub type Speed = Int where 1 <= it <= 20_000, "Enter from 1 to 20,000 MB/s."
+
+pub type Hundredths = Decimal(2)
+pub type Hours = Hundredths where 0 <= it <= 24, "Enter from 0 to 24 hours."
+pub type DriveSize = Hundredths where 0.1 <= it <= 500, "Enter from 0.1 to 500 TB."
+
+// Each camera has cards of its own, which no other camera can use. Slow motion is counted by how
+// long the camera runs, and not by how long the clip plays.
+pub data Camera {
+  key id: Int,
+  name: Text,
+  ordinary_rate: DataRate,
+  ordinary_minutes: Minutes,
+  slow_rate: DataRate,
+  slow_minutes: Minutes,
+  card_size: CardSize,
+  reader_speed: Speed,
+  cards: CardCount,
+}
+
+pub data Camp {
+  generator_hours: Hours,
+  copies: Copies,
+  // Whether the copies are written side by side, and then checked side by side.
+  copies_at_once: Bool,
+  write_speed: Speed,
+  check_speed: Speed,
+  drive_size: DriveSize,
+  drive_fill: Percent,
+}
+
+// The extraordinary day has so many times the minutes of an ordinary one.
+pub data BigDay { day: Days, ordinary_times: Multiple, slow_times: Multiple }
+
+pub data Plan { days: Days, cameras: List<Camera>, camp: Camp, big_day: BigDay }
+  where 1 <= cameras.size <= max_cameras
+
+pub Plan is Json
+
+pub fn Camp.generator_seconds(self) -> Int { @generator_hours.units * 36 }
+
+// A trip may be shortened after its extraordinary day was chosen, and that day then comes last.
+pub fn Plan.big_day_number(self) -> Days { min(@big_day.day, @days) }
