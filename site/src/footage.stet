@@ -2,7 +2,9 @@
 // times are in seconds, and both are rounded up, so that no rounding leaves the crew short.
 import ./plan { BigDay, Camera, Camp, Copies, Minutes, Plan, minutes_in_a_day }
 
-pub type Positive = Int where it >= 1
+// These follow from the plan's limits: the largest card, and that card at the lowest speed.
+pub type CardLoad = Int where 1 <= it <= 16_000_000
+pub type PassSeconds = Int where 1 <= it <= 16_000_000
 
 pub data Shooting { ordinary: Minutes, slow: Minutes }
 
@@ -35,14 +37,14 @@ pub fn megabytes_filmed(camera: Camera, shooting: Shooting) -> Size {
 
 // The backup of one card. It goes in rounds, each of which is a copy and then a check.
 pub data Job {
-  megabytes: Positive,
+  megabytes: CardLoad,
   copies: Copies,
   is_at_once: Bool,
-  copy_seconds: Positive,
-  check_seconds: Positive,
+  copy_seconds: PassSeconds,
+  check_seconds: PassSeconds,
 }
 
-pub fn Job.new(megabytes: Positive, camera: Camera, camp: Camp) -> Job {
+pub fn Job.new(megabytes: CardLoad, camera: Camera, camp: Camp) -> Job {
   claim result.megabytes == megabytes and result.copies == camp.copies
 
   // No copy goes faster than the reader or the drive can.
@@ -69,7 +71,7 @@ pub fn Job.seconds(self) -> Int { @seconds_for(@copies) }
 
 // What one camera brings back in one day: some full cards, and then a last one that may be only
 // partly filled. `camera` is its position in the plan.
-pub data Haul { camera: Size, full_cards: Size, full: Job, last: Job }
+pub data Haul { camera: Size, full_cards: u32, full: Job, last: Job }
 
 // Returns none if the camera films nothing.
 pub fn haul(index: Size, camera: Camera, shooting: Shooting, camp: Camp) -> Haul? {
@@ -88,13 +90,13 @@ pub fn haul(index: Size, camera: Camera, shooting: Shooting, camp: Camp) -> Haul
   full_cards = (megabytes - 1) / capacity
   Haul {
     camera: index,
-    full_cards,
+    full_cards: u32(full_cards),
     full: Job(capacity, camera, camp),
     last: Job(megabytes - full_cards * capacity, camera, camp),
   }
 }
 
-pub fn Haul.cards(self) -> Int { @full_cards + 1 }
+pub fn Haul.cards(self) -> Int { Int(@full_cards) + 1 }
 
 pub fn Haul.megabytes(self) -> Int { @full_cards * @full.megabytes + @last.megabytes }
 

@@ -1,0 +1,133 @@
+// All of the crew's cards, and the three things that happen to them: filming, the return to camp
+// and the generator's run.
+import ./card { Card, CardId }
+import ./footage { Haul }
+import ./plan { CardCount }
+
+// `packed` has the number of cards for each camera. Cards are used, and copied, in the order that
+// they joined their lists.
+pub type Kit {
+  pub readonly packed: List<CardCount>,
+  pub readonly ready: List<Card>,
+  pub readonly in_cameras: List<Card> = [],
+  pub readonly queue: List<Card> = [],
+}
+  // Each card that was packed is in exactly one place, and there are no others.
+  claim every id: CardId {
+    times_in(@ready, id) + times_in(@in_cameras, id) + times_in(@queue, id)
+      == if is_packed(@packed, id) { 1 } else { 0 }
+  }
+  // A card's state agrees with its place.
+  claim every card in @ready { card.state is :ready }
+  claim every card in @in_cameras { card.state is :in_camera }
+  claim every card in @queue { card.state is :waiting }
+
+spec fn times_in(cards: [Card], id: CardId) -> Int { cards.count(card => card.id == id) }
+
+spec fn is_packed(packed: [CardCount], id: CardId) -> Bool {
+  id.camera < packed.size and 1 <= id.number <= packed[id.camera]
+}
+
+pub fn Kit.new(packed: [CardCount]) -> Kit {
+  claim result.packed == packed and result.in_cameras.is_empty() and result.queue.is_empty()
+
+  var ready = List<Card>()
+  for camera, count in packed {
+    invariant every id: CardId {
+      times_in(ready, id) == if is_packed(packed, id) and id.camera < camera { 1 } else { 0 }
+    }
+
+    for number in 1..=count {
+      invariant every id: CardId {
+        is_earlier = id.camera < camera or (id.camera == camera and id.number < number)
+        times_in(ready, id) == if is_packed(packed, id) and is_earlier { 1 } else { 0 }
+      }
+
+      ready.push(Card(CardId { camera, number }))
+    }
+  }
+
+  Kit { packed, ready }
+}
+
+pub fn Kit.cards(self) -> List<Card> { @ready + @in_cameras + @queue }
+
+pub fn Kit.ready_for(self, camera: Size) -> Int { @ready.count(card => card.id.camera == camera) }
+
+// The generator time that it would take to make every card ready.
+pub spec fn Kit.backlog(self) -> Int {
+  @in_cameras.sum(Card.seconds_left) + @queue.sum(Card.seconds_left)
+}
+
+pub fn Kit.seconds_queued(self) -> Int {
+  claim if @in_cameras.is_empty() { result == @backlog() }
+
+  @queue.sum(Card.seconds_left)
+}
+
+// Records a haul on its camera's ready cards, and returns the megabytes that had no card to go on.
+pub fn Kit.film(edit self, day: Int, haul: Haul) -> Int {
+  claim 0 <= result <= haul.megabytes()
+
+  // Footage is missed just when the camera has too few cards that are ready.
+  claim (result > 0) == (old @ready_for(haul.camera) < haul.cards())
+  claim if result == 0 { @backlog() == old @backlog() + haul.seconds() }
+  claim @queue == old @queue and @packed == old @packed
+
+  for filled in 0..haul.cards() {
+    invariant @ready_for(haul.camera) == old @ready_for(haul.camera) - filled
+    invariant @backlog() - old @backlog()
+      == if filled <= haul.full_cards { filled * haul.full.seconds() } else { haul.seconds() }
+
+    at = @ready.find_where(card => card.id.camera == haul.camera)
+      else return haul.megabytes() - filled * haul.full.megabytes
+    var card = @ready.remove(at)
+    card.record(day, if filled < haul.full_cards { haul.full } else { haul.last })
+    @in_cameras.push(card)
+  }
+
+  0
+}
+
+pub fn Kit.return_to_camp(edit self) {
+  claim @in_cameras.is_empty() and @backlog() == old @backlog()
+  claim @ready == old @ready and @packed == old @packed
+
+  while not @in_cameras.is_empty() {
+    invariant @backlog() == old @backlog()
+
+    var card = @in_cameras.remove(0)
+    card.set_aside()
+    @queue.push(card)
+  }
+}
+
+// One copy or check of a card, or as much of it as there was time for. `start` counts from when the
+// generator came on.
+pub data Pass { start: Size, seconds: Size, during: Card, after: Card }
+
+// Backs up one card at a time, oldest first, until the queue is empty or the generator stops.
+pub fn Kit.run_generator(edit self, seconds: Size) -> List<Pass> {
+  require @in_cameras.is_empty()
+
+  // Nothing is copied while the generator is off, and none of its time is wasted.
+  claim every pass in result { pass.start + pass.seconds <= seconds }
+  claim @backlog() == max(0, old @backlog() - seconds)
+  claim result.sum(pass => pass.seconds) == old @backlog() - @backlog()
+  claim @in_cameras.is_empty() and @packed == old @packed
+
+  var passes = List<Pass>(), clock: Size = 0
+  while clock < seconds and not @queue.is_empty() {
+    invariant @backlog() == old @backlog() - clock and passes.sum(pass => pass.seconds) == clock
+
+    var card = @queue.remove(0)
+    card.start_pass()
+    during = copy card
+    used = card.work(seconds - clock)
+    passes.push(Pass { start: clock, seconds: used, during, after: card })
+    clock += used
+    if card.state is :ready { @ready.push(card) } else { @queue.insert(0, card) }
+  }
+
+  passes
+}
