@@ -1,0 +1,86 @@
+// The whole trip, played out card by card with the cards that the crew has.
+import ./footage { DayKind, Haul }
+import ./kit { Kit, Pass }
+import ./plan { Plan }
+
+// Footage that a camera had no card for.
+pub data Miss { camera: Size, megabytes: Int }
+
+// One day and the night after it. The kits are as they were before filming, at the end of filming,
+// and when the generator stopped.
+pub data Day {
+  number: Int,
+  kind: DayKind,
+  morning: Kit,
+  dusk: Kit,
+  passes: List<Pass>,
+  after: Kit,
+  misses: List<Miss>,
+}
+
+pub fn kind_of_day(number: Int, big_day: Int?) -> DayKind {
+  if big_day == number { :big } else { :ordinary }
+}
+
+// `big_day` is the number of the extraordinary day, if there is one.
+pub fn run(plan: Plan, big_day: Int?) -> List<Day> {
+  claim result.size == plan.days
+  claim every i, day in result { day.number == i + 1 and day.follows_the_rules(plan) }
+
+  // Nothing happens to a card between the generator stopping and the next day's filming.
+  claim every i in 1..result.size { result[i].morning == result[i - 1].after }
+
+  var days = List<Day>(), cards = Kit(plan.cameras.map(camera => camera.cards))
+  for number in 1..=plan.days {
+    invariant if days.last() is some(yesterday) { cards == yesterday.after }
+
+    day = live_through(plan, number, kind_of_day(number, big_day), cards)
+    cards = day.after
+    days.push(day)
+  }
+
+  days
+}
+
+// All the cards are there throughout, and the backlog falls only by the generator's hours.
+spec fn Day.follows_the_rules(self, plan: Plan) -> Bool {
+  packed = plan.cameras.map(camera => camera.cards)
+  generator = plan.camp.generator_seconds()
+  @morning.packed == packed
+    and @dusk.packed == packed
+    and @after.packed == packed
+    and @after.backlog() == max(0, @dusk.backlog() - generator)
+    and every pass in @passes { pass.start + pass.seconds <= generator }
+}
+
+fn live_through(plan: Plan, number: Int, kind: DayKind, morning: Kit) -> Day {
+  claim result.number == number and result.morning == morning
+  claim if morning.packed == plan.cameras.map(camera => camera.cards) {
+    result.follows_the_rules(plan)
+  }
+
+  var cards = morning
+  misses = film_all(edit cards, number, footage.hauls(plan, kind))
+  dusk = copy cards
+  cards.return_to_camp()
+  passes = cards.run_generator(plan.camp.generator_seconds())
+  Day { number, kind, morning, dusk, passes, after: cards, misses }
+}
+
+fn film_all(edit cards: Kit, day: Int, hauls: [Haul]) -> List<Miss> {
+  var misses = List<Miss>()
+  for haul in hauls {
+    megabytes = cards.film(day, haul)
+    if megabytes > 0 { misses.push(Miss { camera: haul.camera, megabytes }) }
+  }
+
+  misses
+}
+
+pub fn Day.backlog(self) -> Int { @after.seconds_queued() }
+
+pub fn Day.seconds_worked(self) -> Int { @passes.sum(pass => pass.seconds) }
+
+pub fn Day.megabytes_missed(self) -> Int { @misses.sum(miss => miss.megabytes) }
+
+pub fn Day.megabytes_filmed(self) -> Int { @dusk.in_cameras.sum(card => card.unsafe_megabytes()) }
