@@ -102,6 +102,22 @@ pub fn Haul.megabytes(self) -> Int { @full_cards * @full.megabytes + @last.megab
 
 pub fn Haul.seconds(self) -> Int { @full_cards * @full.seconds() + @last.seconds() }
 
+// The work on the haul's last few cards, which are the last to be copied.
+pub fn Haul.seconds_for_last(self, cards: Size) -> Int {
+  if cards == 0 { 0 } else { @last.seconds() + (cards - 1) * @full.seconds() }
+}
+
+// How many of the haul's cards aren't ready while this much of its work is still to do.
+pub fn Haul.cards_held(self, seconds_left: Size) -> Size {
+  claim result <= @cards()
+  claim result == @cards() or @seconds_for_last(result) >= seconds_left
+  claim result == 0 or @seconds_for_last(result - 1) < seconds_left
+
+  if seconds_left == 0 { return 0 }
+  full_cards = max(0, seconds_left - @last.seconds()).ceil_div(@full.seconds())
+  min(full_cards + 1, @cards())
+}
+
 pub type DayKind = ordinary | big
 
 // A day's hauls, in the order that they're copied.

@@ -1,5 +1,5 @@
 // A plan with round numbers, so that tests can work its answers out by hand.
-import ./plan { BigDay, Camera, Camp, Plan }
+import ./plan { BigDay, Camera, Camp, Copies, Hundredths, Plan }
 
 // It films 180 GB and 90 GB of slow motion, on cards of 120, 120 and 30 GB. The drive limits it to
 // 200 MB/s, so a full card takes 10 minutes to copy and 5 to check, and 30 in all for two copies.
@@ -43,4 +43,51 @@ pub const round_plan = Plan {
     drive_fill: 100,
   },
   big_day: BigDay { day: 2, ordinary_times: 2, slow_times: 3 },
+}
+
+// Generated plans are built from these. They're small, and their times are multiples of a few
+// round numbers, so that a card is often finished just as the generator stops.
+pub type Few = Int where 0 <= it <= 5
+pub data SmallCamera { minutes: Few, slow_minutes: Few, size: Few, is_slow: Bool, cards: Few }
+
+pub data SmallPlan {
+  first: SmallCamera,
+  second: SmallCamera?,
+  third: SmallCamera?,
+  days: Few,
+  hours: Few,
+  quarters: Few,
+  copies: Copies,
+  copies_at_once: Bool,
+  big_day: Few,
+  times: Few,
+}
+
+fn SmallCamera.camera(self, id: Int) -> Camera {
+  Camera {
+    ..hide_camera,
+    id,
+    ordinary_minutes: @minutes * 20,
+    slow_minutes: @slow_minutes * 3,
+    card_size: (@size + 1) * 60,
+    reader_speed: if @is_slow { 70 } else { 500 },
+    cards: @cards * 2,
+  }
+}
+
+pub fn SmallPlan.plan(self) -> Plan {
+  var cameras: List<Camera> = [@first.camera(1)]
+  if @second is some(second) { cameras.push(second.camera(2)) }
+  if @third is some(third) { cameras.push(third.camera(3)) }
+  Plan {
+    days: @days * 2 + 1,
+    cameras,
+    camp: Camp {
+      ..round_plan.camp,
+      generator_hours: Hundredths.units(@hours * 100 + @quarters * 25),
+      copies: @copies,
+      copies_at_once: @copies_at_once,
+    },
+    big_day: BigDay { day: @big_day + 1, ordinary_times: @times + 1, slow_times: 2 },
+  }
 }

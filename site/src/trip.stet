@@ -18,7 +18,7 @@ pub data Day {
   misses: List<Miss>,
 }
 
-pub fn kind_of_day(number: Int, big_day: Int?) -> DayKind {
+fn kind_of_day(number: Int, big_day: Int?) -> DayKind {
   if big_day == number { :big } else { :ordinary }
 }
 

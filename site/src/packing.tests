@@ -1,0 +1,53 @@
+import ./samples { SmallPlan, round_plan }
+import ./trip
+
+// The sixth day's filming ends with 195 minutes to do: days 6 and 5, and the last 30 minutes of
+// day 4, which are the drone's card and two of the hide's.
+test "the count is the most cards that are out of use at once" {
+  expect for_ordinary_trip(round_plan).cards == [8, 3]
+}
+
+test "a crew that keeps up needs one day's cards" {
+  plan = Plan { ..round_plan, camp: Camp { ..round_plan.camp, generator_hours: 1.38 } }
+  expect for_ordinary_trip(plan).cards == [3, 1]
+}
+
+test "each copy has its own drives, filled only as far as the plan allows" {
+  packing = for_ordinary_trip(round_plan)
+  expect (packing.megabytes, packing.drives_per_copy, packing.drives) == (1_836_000, 2, 4)
+  roomy = Plan { ..round_plan, camp: Camp { ..round_plan.camp, drive_fill: 90, copies: 3 } }
+  expect for_ordinary_trip(roomy).drives == 9
+  expect for_any_big_day(round_plan).megabytes == 5 * 306_000 + 702_000
+}
+
+// Plays the trip out card by card, which is a different calculation from the one being tested.
+fn misses_footage(take plan: Plan, cards: [Int], big_day: Int?) -> Bool {
+  for camera, count in cards { plan.cameras[camera].cards = count }
+  trip.run(plan, big_day).any(day => not day.misses.is_empty())
+}
+
+fn expect_just_enough(cards: [Int], misses: fn([Int]) -> Bool) {
+  expect not misses(cards)
+  for camera, count in cards {
+    if count == 0 { continue }
+    var fewer: List<Int> = cards
+    fewer[camera] -= 1
+    expect misses(fewer)
+  }
+}
+
+test "an ordinary trip's count is enough, and one card fewer isn't" (small: SmallPlan) {
+  plan = small.plan()
+  expect_just_enough(for_ordinary_trip(plan).cards, cards => misses_footage(plan, cards, none))
+}
+
+test "the count for an extraordinary day is just enough, whenever it falls" (small: SmallPlan) {
+  plan = small.plan()
+  expect_just_enough(for_any_big_day(plan).cards, cards => {
+    for day in 1..=plan.days {
+      if misses_footage(plan, cards, day) { return true }
+    }
+
+    false
+  })
+}
