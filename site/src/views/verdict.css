@@ -1,0 +1,36 @@
+.verdict { border-top: 5px solid var(--tone); }
+.verdict[data-tone="good"] { --tone: var(--good); }
+.verdict[data-tone="close"] { --tone: var(--close); }
+.verdict[data-tone="bad"] { --tone: var(--bad); }
+
+h2 { font-size: clamp(1.6rem, 3.2vw, 2.3rem); line-height: 1.15; color: var(--tone); }
+.reason { margin-top: 0.6rem; font-size: 1.05rem; max-width: 68ch; }
+
+.budget {
+  display: grid;
+  grid-template-columns: auto 1fr auto;
+  gap: 0.4rem 0.8rem;
+  align-items: center;
+  margin: 0;
+}
+.budget dt { color: var(--muted-foreground); font-size: 0.875rem; }
+.budget dd { margin: 0; }
+.amount { text-align: end; font-weight: 600; font-variant-numeric: tabular-nums; }
+
+.track { display: flex; height: 1.5rem; border-radius: 5px; overflow: hidden; background: var(--muted); }
+.track span { transition: width 0.25s; }
+.work {
+  overflow: hidden;
+  background: var(--camera);
+  box-shadow: inset -1px 0 var(--card);
+  color: var(--on-camera);
+  font: 700 0.75rem/1.5rem var(--font-sans);
+  text-align: center;
+}
+.power { background: var(--power); }
+.shortfall { background: var(--missed-hatch); }
+
+@media (max-width: 560px) {
+  .budget { grid-template-columns: 1fr 5.5rem; gap: 0.15rem 0.6rem; }
+  .budget dt { grid-column: 1 / -1; }
+}

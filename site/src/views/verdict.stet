@@ -1,0 +1,93 @@
+// The answer at the top of the page: whether the cards last, and why.
+import ../footage { Haul }
+import ../forecast { Forecast }
+import ../outlook { Outlook }
+import ../plan { Plan }
+import ../words
+import ./parts { percent }
+
+pub view Verdict(forecast: Forecast) {
+  <section class="panel verdict" data-tone={tone(forecast.outlook)} aria-label="Verdict">
+    <div role="status">
+      <h2>{headline(forecast)}</h2>
+      <p class="reason">"{balance(forecast.plan)} {consequence(forecast)}"</p>
+    </div>
+    <NightBudget plan={forecast.plan}/>
+  </section>
+}
+
+table tone(outlook: Outlook) -> Literal {
+  :keeps_up        => "good"
+  :falls_behind(_) => "close"
+  :runs_out(_)     => "bad"
+}
+
+fn headline(forecast: Forecast) -> Text {
+  match forecast.outlook {
+    :keeps_up => "The cards last the whole trip."
+    :falls_behind(shortage) =>
+      "The cards last, but would run out on day {shortage.day.with_commas()}."
+    :runs_out(shortage) => "The cards run out on day {shortage.day}."
+  }
+}
+
+fn balance(plan: Plan) -> Text {
+  work = footage.seconds_of_work(plan, :ordinary)
+  if work == 0 { return "No camera films anything yet." }
+  growth = outlook.nightly_growth(plan)
+  filmed = words.size(footage.megabytes_in_a_day(plan, :ordinary))
+  opening = "A day's {filmed} takes {words.duration(work)} to copy and check"
+  if growth > 0 {
+    return "{opening}, so the backlog grows by {words.duration(growth)} a night."
+  }
+
+  if growth > -60 { return "{opening}, which uses all of the generator's time." }
+  "{opening}, which leaves {words.duration(-growth / 60 * 60)} of generator time spare."
+}
+
+fn consequence(forecast: Forecast) -> Text {
+  plan = forecast.plan
+  match forecast.outlook {
+    :keeps_up => "Every card is ready again by morning."
+    :falls_behind(shortage) => {
+      margin = (shortage.day - plan.days).with_noun("day", "days")
+      "{words.camera_names(plan, shortage.cameras)} would be short {margin} after the trip ends."
+    }
+    :runs_out(shortage) => {
+      missed = words.size(forecast.ordinary_trip.sum(day => day.megabytes_missed()))
+      "{words.camera_names(plan, shortage.cameras)} will be short first, and {missed} goes unfilmed over the trip."
+    }
+  }
+}
+
+// A night's work and the generator's hours, as two bars on one scale.
+view NightBudget(plan: Plan) {
+  live hauls = footage.hauls(plan, :ordinary)
+  live work = @hauls.sum(Haul.seconds)
+  live generator = plan.camp.generator_seconds()
+  live scale = max(@work, @generator)
+
+  <dl class="budget">
+    <dt>"Copying and checking"</dt>
+    <dd class="track" aria-hidden="true">
+      for haul in @hauls key haul.camera {
+        <span
+          class="work camera-{haul.camera}"
+          style.width="{percent(haul.seconds(), @scale)}%"
+          data-tip="{words.camera_name(plan, haul.camera)}: {words.duration(haul.seconds())}"
+        >
+          {words.letter(haul.camera)}
+        </span>
+      }
+    </dd>
+    <dd class="amount">{words.duration(@work)}</dd>
+    <dt>"Generator"</dt>
+    <dd class="track" aria-hidden="true">
+      <span class="power" style.width="{percent(@generator, @scale)}%"></span>
+      if @work > @generator {
+        <span class="shortfall" style.width="{percent(@work - @generator, @scale)}%"></span>
+      }
+    </dd>
+    <dd class="amount">{words.duration(@generator)}</dd>
+  </dl>
+}

@@ -1,0 +1,50 @@
+// How quantities and cameras are written on the page.
+import unicode
+import ./card { CardId }
+import ./plan { Plan }
+
+// Rounds up, so that work that's still to do never reads as none.
+pub fn duration(seconds: Int) -> Text {
+  total = seconds.ceil_div(60)
+  (hours, minutes) = (total / 60, total % 60)
+  if hours == 0 { return "{minutes} min" }
+  if minutes == 0 { "{hours.with_commas()} h" } else { "{hours.with_commas()} h {minutes} min" }
+}
+
+// Rounds up too, to a gigabyte or to a hundredth of a terabyte.
+pub fn size(megabytes: Int) -> Text {
+  gigabytes = megabytes.ceil_div(1000)
+  if gigabytes < 1000 { "{gigabytes} GB" } else { "{hundredths(gigabytes.ceil_div(10))} TB" }
+}
+
+pub fn hundredths(count: Int) -> Text {
+  (whole, part) = ((count / 100).with_commas(), count % 100)
+  if part == 0 { return whole }
+  if part % 10 == 0 { "{whole}.{part / 10}" } else { "{whole}.{part.zero_pad(2)}" }
+}
+
+pub fn cards(count: Int) -> Text { count.with_noun("card", "cards") }
+
+pub fn drives(count: Int) -> Text { count.with_noun("drive", "drives") }
+
+// Crews letter their cameras, and label each card with its camera's letter.
+pub fn letter(camera: Size) -> Text { "{Char(u8(65 + camera))}" }
+
+pub fn card_label(id: CardId) -> Text { "{letter(id.camera)}{id.number}" }
+
+pub fn camera_name(plan: Plan, camera: Size) -> Text {
+  name = unicode.trim(plan.cameras[camera].name)
+  if name.is_empty() { "Camera {letter(camera)}" } else { name }
+}
+
+pub fn camera_names(plan: Plan, cameras: [Size]) -> Text {
+  names = cameras.map(camera => camera_name(plan, camera))
+  last = names.last() else return ""
+  if names.size == 1 { last } else { "{names[..names.size - 1].join(", ")} and {last}" }
+}
+
+expect [0, 1, 3600, 3601, 4950].map(duration)
+  == ["0 min", "1 min", "1 h", "1 h 1 min", "1 h 23 min"]
+
+expect [0, 1, 999_000, 999_001, 1_500_000, 2_041_000].map(size)
+  == ["0 GB", "1 GB", "999 GB", "1 TB", "1.5 TB", "2.05 TB"]
