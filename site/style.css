@@ -25,9 +25,34 @@
 .camera-4 { --camera: light-dark(#3a5ba8, #92aef0); }
 .camera-5 { --camera: light-dark(#9c4070, #e79bc2); }
 
-body { background: var(--sand); }
+html, body { background: var(--sand); }
+h2 { font-family: var(--font-heading); }
 
-.workspace { max-width: var(--page-width); margin: auto; padding: 1.5rem var(--gutter) 3rem; }
+.workspace {
+  display: grid;
+  grid-template-columns: minmax(0, 1fr);
+  gap: 1rem;
+  max-width: var(--page-width);
+  margin: auto;
+  padding: 1.25rem var(--gutter) 2rem;
+}
+.plan, .results { display: grid; grid-template-columns: minmax(0, 1fr); gap: 1rem; align-content: start; }
+
+/* On a wide screen the plan stays in view beside the results. */
+@media screen and (min-width: 1000px) {
+  .workspace { grid-template: auto 1fr / 23.5rem minmax(0, 1fr); }
+  .plan {
+    grid-area: 1 / 1 / 3;
+    position: sticky;
+    top: 1rem;
+    max-height: calc(100dvh - 2rem);
+    overflow-y: auto;
+    border-radius: 12px;
+    scrollbar-width: thin;
+  }
+}
+
+.note { color: var(--muted-foreground); font-size: 0.82rem; }
 
 .panel {
   display: grid;

@@ -5,21 +5,21 @@ pub const max_cameras = 6
 pub const max_cards = 200
 pub const minutes_in_a_day = 1440
 
-pub type Days = Int where 1 <= it <= 120, "Enter from 1 to 120 days."
-pub type Minutes = Int where 0 <= it <= minutes_in_a_day, "Enter from 0 to 1,440 minutes."
-pub type CardCount = Int where 0 <= it <= max_cards, "Enter from 0 to 200 cards."
-pub type CardSize = Int where 1 <= it <= 16_000, "Enter from 1 to 16,000 GB."
-pub type Copies = Int where 1 <= it <= 4, "Enter from 1 to 4 copies."
-pub type Percent = Int where 50 <= it <= 100, "Enter from 50 to 100%."
-pub type Multiple = Int where 1 <= it <= 10, "Enter from 1 to 10."
+pub type Days = Int where 1 <= it <= 120
+pub type Minutes = Int where 0 <= it <= minutes_in_a_day
+pub type CardCount = Int where 0 <= it <= max_cards
+pub type CardSize = Int where 1 <= it <= 16_000
+pub type Copies = Int where 1 <= it <= 4
+pub type Percent = Int where 50 <= it <= 100
+pub type Multiple = Int where 1 <= it <= 10
 
 // Cameras are rated in megabits a second, but readers and drives in megabytes a second.
-pub type DataRate = Int where 1 <= it <= 100_000, "Enter from 1 to 100,000 Mb/s."
-pub type Speed = Int where 1 <= it <= 20_000, "Enter from 1 to 20,000 MB/s."
+pub type DataRate = Int where 1 <= it <= 100_000
+pub type Speed = Int where 1 <= it <= 20_000
 
 pub type Hundredths = Decimal(2)
-pub type Hours = Hundredths where 0 <= it <= 24, "Enter from 0 to 24 hours."
-pub type DriveSize = Hundredths where 0.1 <= it <= 500, "Enter from 0.1 to 500 TB."
+pub type Hours = Hundredths where 0 <= it <= 24
+pub type DriveSize = Hundredths where 0.1 <= it <= 500
 
 // Each camera has cards of its own, which no other camera can use. Slow motion is counted by how
 // long the camera runs, and not by how long the clip plays.
@@ -58,3 +58,10 @@ pub fn Camp.generator_seconds(self) -> Int { @generator_hours.units * 36 }
 
 // A trip may be shortened after its extraordinary day was chosen, and that day then comes last.
 pub fn Plan.big_day_number(self) -> Days { min(@big_day.day, @days) }
+
+// The smallest id that no camera has.
+pub fn Plan.free_id(self) -> Int {
+  var id = 1
+  while @cameras.any(camera => camera.id == id) { id += 1 }
+  id
+}

@@ -1,0 +1,176 @@
+// The fields of the plan. Each is tied to a type that refuses what's out of range.
+import icons { Icon }
+import widgets/menus
+import ../examples { Preset }
+import ../footage
+import ../plan { Camera, Camp, Plan, max_cameras, minutes_in_a_day }
+import ../words
+import ./parts { CameraTag }
+
+const cards_for_a_new_camera = 4
+
+pub view PlanForm(edit plan: Plan, on.remove_camera: Int) {
+  <section class="panel">
+    <h2>"The trip"</h2>
+    <div class="fields">
+      <Field label="Filming days" measure={:days} value={edit @plan.days}/>
+      <Field label="Generator each night" measure={:hours} value={edit @plan.camp.generator_hours}/>
+    </div>
+  </section>
+  <section class="panel" tabindex="-1">
+    <header class="row">
+      <h2>"Cameras"</h2>
+      <AddCamera plan={edit @plan}/>
+    </header>
+    for index, camera in @plan.cameras {
+      <CameraFields
+        camera={edit @plan.cameras[index]}
+        index={index}
+        camp={@plan.camp}
+        can_remove={@plan.cameras.size > 1}
+        on.remove={on.remove_camera(camera.id)}
+      />
+    }
+  </section>
+  <BackupFields camp={edit @plan.camp}/>
+}
+
+view AddCamera(edit plan: Plan) {
+  fn add(preset: Preset) {
+    id = @plan.free_id()
+    @plan.cameras.push(preset.camera(id, cards_for_a_new_camera))
+    Window.focus("camera-name-{id}")
+  }
+
+  <menus.Menu class="small end" disabled={@plan.cameras.size == max_cameras}>
+    view label() { <Icon name={icons.plus}/>"Add a camera" }
+    for preset in Preset.all {
+      <menus.MenuItem on.click={add(preset)}>{preset.label}</menus.MenuItem>
+    }
+  </menus.Menu>
+}
+
+view CameraFields(edit camera: Camera, index: Size, camp: Camp, can_remove: Bool, on.remove) {
+  live owner = "camera {words.letter(index)}"
+
+  <div class="camera" role="group" aria-label={@owner}>
+    <div class="title">
+      <CameraTag camera={index}/>
+      <input
+        id="camera-name-{@camera.id}"
+        aria-label="Name of {@owner}"
+        placeholder="Camera {words.letter(index)}"
+        maxlength="40"
+        value={edit @camera.name}
+      />
+      <button
+        class="ghost icon"
+        aria-label="Remove {@owner}"
+        disabled={not can_remove}
+        on.click={on.remove()}
+      >
+        <Icon name={icons.x}/>
+      </button>
+    </div>
+    <div class="fields">
+      <Field
+        label="Ordinary shooting"
+        owner={@owner}
+        measure={:minutes}
+        value={edit @camera.ordinary_minutes}
+      />
+      <Field
+        label="Ordinary data rate"
+        owner={@owner}
+        measure={:data_rate}
+        value={edit @camera.ordinary_rate}
+      />
+      <Field
+        label="Slow motion"
+        owner={@owner}
+        measure={:minutes}
+        value={edit @camera.slow_minutes}
+      />
+      <Field
+        label="Slow-motion data rate"
+        owner={@owner}
+        measure={:data_rate}
+        value={edit @camera.slow_rate}
+      />
+    </div>
+    <div class="fields three">
+      <Field label="Cards you have" owner={@owner} measure={:cards} value={edit @camera.cards}/>
+      <Field label="Card size" owner={@owner} measure={:card_size} value={edit @camera.card_size}/>
+      <Field
+        label="Reader speed"
+        owner={@owner}
+        measure={:speed}
+        value={edit @camera.reader_speed}
+      />
+    </div>
+    <p class="note daily">{daily_summary(@camera, index, camp)}</p>
+    if @camera.ordinary_minutes + @camera.slow_minutes > minutes_in_a_day {
+      <p class="alert warning">"That's more than 24 hours of shooting a day."</p>
+    }
+  </div>
+}
+
+fn daily_summary(camera: Camera, index: Size, camp: Camp) -> Text {
+  haul = footage.haul(index, camera, footage.ordinary_shooting(camera), camp)
+    else return "It films nothing."
+  "{words.size(haul.megabytes())} a day on {words.cards(haul.cards())}, backed up in {words.duration(haul.seconds())}."
+}
+
+view BackupFields(edit camp: Camp) {
+  <section class="panel">
+    <h2>"Backing up"</h2>
+    <div class="fields three">
+      <Field label="Copies required" measure={:copies} value={edit @camp.copies}/>
+      <Field label="Drive size" measure={:drive_size} value={edit @camp.drive_size}/>
+      <Field label="Fill drives to" measure={:percent} value={edit @camp.drive_fill}/>
+    </div>
+    <div class="fields">
+      <Field label="Drive writing speed" measure={:speed} value={edit @camp.write_speed}/>
+      <Field label="Checking speed" measure={:speed} value={edit @camp.check_speed}/>
+    </div>
+    <label>
+      <input type="checkbox" role="switch" checked={edit @camp.copies_at_once}/>
+      "Write and check all copies at once"
+    </label>
+    <p class="note">
+      "Cameras are rated in megabits (Mb/s), and readers and drives in megabytes (MB/s), which are eight times as large."
+    </p>
+  </section>
+}
+
+// What a field counts, and the limits that it shows while its entry is refused.
+table Measure | unit: Str   | limits: Str {
+  days        | "days"      | "a whole number from 1 to 120"
+  hours       | "hours"     | "from 0 to 24, such as 3.25"
+  minutes     | "min a day" | "a whole number from 0 to 1440"
+  data_rate   | "Mb/s"      | "a whole number from 1 to 100000"
+  cards       | ""          | "a whole number from 0 to 200"
+  card_size   | "GB"        | "a whole number from 1 to 16000"
+  speed       | "MB/s"      | "a whole number from 1 to 20000"
+  copies      | ""          | "1, 2, 3 or 4"
+  drive_size  | "TB"        | "from 0.1 to 500"
+  percent     | "%"         | "a whole number from 50 to 100"
+}
+
+// `owner` tells a screen reader which camera the field belongs to.
+view Field(label: Str, measure: Measure, owner: Str = "", ...input) {
+  <label>
+    <span class="name">{label}</span>
+    <span class="input">
+      <input
+        aria-label={if owner.is_empty() { label } else { "{label}, {owner}" }}
+        aria-description={measure.unit}
+        inputmode={if measure is :hours | :drive_size { "decimal" } else { "numeric" }}
+        autocomplete="off"
+        ...
+      />
+      <span class="unit">{measure.unit}</span>
+    </span>
+    <small class="limits">"Enter {measure.limits}."</small>
+  </label>
+}

@@ -1,0 +1,85 @@
+import test_tabs { css, open_tab }
+
+with test_tabs
+
+test "every camera field changes what that camera brings back" {
+  tab = open_tab("/")
+  tab.type("Ordinary shooting, camera B", "60")
+  tab.type("Ordinary data rate, camera B", "200")
+  tab.type("Slow motion, camera B", "20")
+  tab.type("Slow-motion data rate, camera B", "1000")
+  tab.type("Card size, camera B", "64")
+  tab.type("Reader speed, camera B", "100")
+
+  // That's 90 GB and 150 GB. Each of two copies takes 40 minutes to make and 8 to check.
+  expect tab.texts(css(".daily")) == [
+    "1.08 TB a day on 3 cards, backed up in 2 h 42 min.",
+    "240 GB a day on 4 cards, backed up in 1 h 36 min.",
+    "45 GB a day on 1 card, backed up in 20 min.",
+  ]
+}
+
+test "the backup's fields change how long it takes" {
+  tab = open_tab("/")
+  tab.type("Drive writing speed", "600")
+  tab.type("Checking speed", "1000")
+  tab.type("Copies required", "3")
+  expect tab.texts(css(".daily"))[0] == "1.08 TB a day on 3 cards, backed up in 2 h 25 min."
+  tab.click("Write and check all copies at once")
+  expect tab.texts(css(".daily"))[0] == "1.08 TB a day on 3 cards, backed up in 49 min."
+}
+
+test "an entry that's refused shows its limits, and changes nothing" {
+  entry = each("121", "0", "-3", "2.5", "soon")
+  tab = open_tab("/")
+  expect not tab.is_visible("Enter a whole number from 1 to 120.")
+  tab.type("Filming days", entry)
+  expect tab.is_visible("Enter a whole number from 1 to 120.")
+  tab.press("tab")
+  expect tab.value("Filming days") == "21"
+  expect tab.is_visible("The cards run out on day 16.")
+}
+
+test "a field that's left empty gets its number back" {
+  tab = open_tab("/")
+  tab.type("Card size, camera A", "")
+  tab.press("tab")
+  expect tab.value("Card size, camera A") == "512"
+}
+
+test "more shooting than a day holds is pointed out" {
+  tab = open_tab("/")
+  tab.type("Ordinary shooting, camera A", "1425")
+  expect not tab.is_visible("That's more than 24 hours of shooting a day.")
+  tab.type("Ordinary shooting, camera A", "1426")
+  expect tab.is_visible("That's more than 24 hours of shooting a day.")
+}
+
+test "cameras can be added, up to six" {
+  tab = open_tab("/")
+  for _ in 0..3 {
+    tab.click("Add a camera")
+    tab.click("High-speed")
+  }
+
+  expect tab.value("Name of camera F") == "High-speed" and tab.is_focused("Name of camera F")
+  expect tab.is_disabled("Add a camera")
+}
+
+test "the last camera can't be removed, and a removal can be undone" {
+  tab = open_tab("/")
+  tab.click("Remove camera A")
+  tab.click("Remove camera B")
+  expect tab.value("Name of camera A") == "Gimbal" and tab.is_disabled("Remove camera A")
+  expect tab.is_visible("Removed Drone.")
+  tab.click("Undo")
+  expect tab.value("Name of camera B") == "Drone" and tab.count(css(".camera")) == 2
+}
+
+test "Undo is withdrawn at the next edit, so that it can't erase it" {
+  tab = open_tab("/")
+  tab.click("Remove camera A")
+  expect tab.is_visible("Undo")
+  tab.type("Filming days", "30")
+  expect not tab.is_visible("Undo")
+}
