@@ -52,6 +52,8 @@ h2 { font-family: var(--font-heading); }
   }
 }
 
+.link-notice { justify-content: center; padding: 0.6rem var(--gutter); background: color-mix(in srgb, var(--power) 35%, var(--card)); }
+
 .note { color: var(--muted-foreground); font-size: 0.82rem; }
 
 .panel {

@@ -1,3 +1,9 @@
+import browser
+import icons { Icon }
+import json
+import router
+import site
+import storage
 import widgets/toasts
 import widgets/tooltips
 import ./examples
@@ -10,9 +16,59 @@ import ./words
 
 data Replacement { before: Plan, after: Plan, message: Text }
 
-var plan = examples.okavango
+// The page keeps a copy of itself, since camp has no network.
+const config = site.Config { base: "./", offline: site.Offline { files: ["dusk.svg", "icon.svg"] } }
+
+live saved = storage.slot("plan", examples.okavango, on.outside_change: follow_other_tab())
+var plan = @saved.value
 var replacement: Replacement? = none
 live forecast = Forecast(@plan)
+
+// A plan that came in a link isn't saved over the person's own until they say so.
+var is_from_link = false
+
+task save {
+  restart on @plan, @is_from_link
+
+  if not @is_from_link and @plan != @saved.value { @saved.set(@plan) }
+}
+
+fn follow_other_tab() {
+  if not @is_from_link { @plan = @saved.value }
+}
+
+task open_link {
+  restart on router.url
+
+  if @is_from_link { (@plan, @is_from_link) = (@saved.value, false) }
+  fragment = router.fragment()
+  text = fragment.strip_prefix("plan=") else return
+  if json.try_decode<Plan>(text) is some(shared) {
+    (@plan, @is_from_link) = (shared, true)
+  } else {
+    toasts.show("The plan in that link couldn't be read.", kind: :error, duration: 0s)
+  }
+}
+
+fn leave_link() { router.replace("./") }
+
+fn keep_linked_plan() {
+  linked = @plan
+  (@plan, @is_from_link) = (@saved.value, false)
+  replace_plan(linked, "Saved in place of your plan.")
+  leave_link()
+}
+
+action copy_link() {
+  skip if running
+
+  link = "{window.origin}{window.location.pathname}#plan={json.encode(@plan).percent_encode()}"
+  if await Clipboard.write(link) {
+    toasts.show("Copied a link to this plan.", kind: :success)
+  } else {
+    toasts.show("This browser wouldn't copy the link.", kind: :error)
+  }
+}
 
 // Makes a change that the person didn't type, and offers to undo it.
 fn replace_plan(after: Plan, message: Str) {
@@ -41,10 +97,12 @@ fn remove_camera(id: Int) {
 
 view Page() {
   <Masthead>
+    <button class="small" on.click={copy_link()}><Icon name={icons.link}/>"Copy link"</button>
     <button class="small" on.click={replace_plan(examples.okavango, "Back to the example.")}>
-      "Start over"
+      <Icon name={icons.rotate_ccw}/>"Start over"
     </button>
   </Masthead>
+  if @is_from_link { <LinkNotice/> }
   <main class="workspace">
     <Verdict forecast={@forecast}/>
     <div class="plan">
@@ -53,4 +111,12 @@ view Page() {
   </main>
   <toasts.ToastList/>
   <tooltips.Tooltips/>
+}
+
+view LinkNotice() {
+  <aside class="link-notice row">
+    <p>"This plan came in a link. It isn't saved, and your own is untouched."</p>
+    <button class="small" on.click={keep_linked_plan()}>"Save it in place of mine"</button>
+    <button class="small" on.click={leave_link()}>"Back to mine"</button>
+  </aside>
 }

@@ -1,4 +1,7 @@
+import json
 import test_tabs { css, open_tab }
+import ./browsing { open_plan }
+import ./samples { round_plan }
 
 with test_tabs
 
@@ -9,4 +12,75 @@ test "a first visit shows the example, whose cards run out" {
   tab = open_tab("/")
   expect tab.texts(css(".verdict h2")) == ["The cards run out on day 16."]
   expect tab.texts(css(".budget .amount")) == ["3 h 41 min", "3 h 15 min"]
+}
+
+fn link_to(plan: Plan) -> Text { "/#plan={json.encode(plan).percent_encode()}" }
+
+test "the plan is still there after a reload" {
+  tab = open_tab("/")
+  tab.type("Filming days", "30")
+  tab.reload()
+  expect tab.value("Filming days") == "30"
+}
+
+test "two tabs keep each other's edits" {
+  (first, second) = (open_tab("/"), open_tab("/"))
+  first.type("Filming days", "30")
+  second.type("Copies required", "3")
+  expect (first.value("Filming days"), first.value("Copies required")) == ("30", "3")
+  expect (second.value("Filming days"), second.value("Copies required")) == ("30", "3")
+}
+
+test "starting over can be undone, even if it's pressed twice" {
+  tab = open_plan(round_plan)
+  tab.click("Start over")
+  tab.click("Start over")
+  expect tab.value("Filming days") == "21"
+  tab.click("Undo")
+  tab.reload()
+  expect tab.value("Filming days") == "6"
+}
+
+test "a saved plan that's damaged gives way to the example" {
+  tab = open_tab("/")
+  tab.store(:local, "plan", json.encode(round_plan).replace(`"days":6`, `"days":0`))
+  tab.reload()
+  expect tab.value("Filming days") == "21"
+}
+
+test "a copied link opens the same plan on another device" {
+  tab = open_plan(round_plan)
+  tab.type("Name of camera A", "Kgosi's #2 & 100% ☀")
+  tab.click("Copy link")
+  link = tab.copied() else panic("A link was copied.")
+  other = open_tab("/#{link.cut('#').1 else ""}", browser: "phone")
+  expect other.value("Name of camera A") == "Kgosi's #2 & 100% ☀"
+  expect other.is_visible("The cards run out on day 4.")
+}
+
+test "a linked plan can be edited without touching one's own" {
+  tab = open_plan(round_plan)
+  tab.visit(link_to(Plan { ..round_plan, days: 50 }))
+  tab.type("Copies required", "3")
+  expect tab.value("Filming days") == "50"
+  tab.click("Back to mine")
+  expect (tab.value("Filming days"), tab.value("Copies required")) == ("6", "2")
+  tab.reload()
+  expect tab.value("Filming days") == "6"
+}
+
+test "a linked plan can be saved, and that can be undone" {
+  tab = open_plan(round_plan)
+  tab.visit(link_to(Plan { ..round_plan, days: 50 }))
+  tab.click("Save it in place of mine")
+  expect open_tab("/").value("Filming days") == "50" and not tab.is_visible("Back to mine")
+  tab.click("Undo")
+  expect open_tab("/").value("Filming days") == "6"
+}
+
+test "a link that's cut short or has a camera twice is refused" {
+  whole = link_to(round_plan)
+  tab = open_tab(each(whole[..200], whole.replace("id%22%3A2", "id%22%3A1")))
+  expect tab.is_visible("The plan in that link couldn't be read.")
+  expect tab.value("Filming days") == "21"
 }

@@ -50,7 +50,8 @@ pub data Camp {
 pub data BigDay { day: Days, ordinary_times: Multiple, slow_times: Multiple }
 
 pub data Plan { days: Days, cameras: List<Camera>, camp: Camp, big_day: BigDay }
-  where 1 <= cameras.size <= max_cameras
+  where 1 <= cameras.size <= max_cameras,
+    cameras.all(camera => cameras.count(other => other.id == camera.id) == 1)
 
 pub Plan is Json
 
