@@ -10,6 +10,7 @@ import ./examples
 import ./forecast { Forecast }
 import ./plan { Plan }
 import ./views/masthead { Masthead }
+import ./views/packing_list { PackingList }
 import ./views/plan_form { PlanForm }
 import ./views/verdict { Verdict }
 import ./words
@@ -107,6 +108,9 @@ view Page() {
     <Verdict forecast={@forecast}/>
     <div class="plan">
       <PlanForm plan={edit @plan} on.remove_camera={remove_camera(value)}/>
+    </div>
+    <div class="results">
+      <PackingList forecast={@forecast}/>
     </div>
   </main>
   <toasts.ToastList/>

@@ -1,0 +1,33 @@
+import test_tabs { css }
+import ../browsing { open_plan }
+import ../samples { round_plan }
+
+with test_tabs
+
+// An extraordinary day is 6 cards of the hide's, 2 of the drone's and 187.5 minutes of work, so the
+// last day's filming ends with 300 minutes to do. If it fell on day 3, that's three ordinary days
+// (9 and 3 cards), and the end of the extraordinary one (2 and 2). No other day is worse.
+test "the list has each camera's cards and the drives, and says what's short" {
+  tab = open_plan(round_plan)
+  expect tab.texts(css(".totals dd"))
+    == ["11 cards, 4 drives", "1.84 TB of footage", "16 cards, 6 drives", "2.24 TB of footage"]
+  expect tab.texts(css(".packing .item b")) == ["Hide", "Drone", "Drives"]
+  expect tab.texts(css(".packing .item .muted"))
+    == ["120 GB cards", "64 GB cards", "1 TB each, in 2 sets"]
+  expect tab.texts(css(".packing tbody td:nth-child(2)")) == ["5", "3", "–"]
+  expect tab.texts(css(".needed")) == ["3 short 8", "6 short 11", "3", "2 short 5", "4", "6"]
+}
+
+test "the drives follow their size and how far they're filled" {
+  tab = open_plan(round_plan)
+  tab.type("Drive size", "0.5")
+  expect tab.texts(css(".totals .count"))[0] == "11 cards, 8 drives"
+  tab.type("Fill drives to", "50")
+  expect tab.texts(css(".totals .count"))[0] == "11 cards, 16 drives"
+}
+
+test "a camera with no name goes by its letter" {
+  tab = open_plan(round_plan)
+  tab.type("Name of camera B", "  ")
+  expect tab.texts(css(".packing .item b")) == ["Hide", "Camera B", "Drives"]
+}
