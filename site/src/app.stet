@@ -105,7 +105,7 @@ view Page() {
   </Masthead>
   if @is_from_link { <LinkNotice/> }
   <main class="workspace">
-    <Verdict forecast={@forecast}/>
+    <Verdict forecast={@forecast} on.revise={replace_plan(value.plan, value.message)}/>
     <div class="plan">
       <PlanForm plan={edit @plan} on.remove_camera={remove_camera(value)}/>
     </div>

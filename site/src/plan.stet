@@ -55,7 +55,9 @@ pub data Plan { days: Days, cameras: List<Camera>, camp: Camp, big_day: BigDay }
 
 pub Plan is Json
 
-pub fn Camp.generator_seconds(self) -> Int { @generator_hours.units * 36 }
+pub fn seconds_in(hours: Hours) -> Int { hours.units * 36 }
+
+pub fn Camp.generator_seconds(self) -> Int { seconds_in(@generator_hours) }
 
 // A trip may be shortened after its extraordinary day was chosen, and that day then comes last.
 pub fn Plan.big_day_number(self) -> Days { min(@big_day.day, @days) }

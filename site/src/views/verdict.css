@@ -1,4 +1,4 @@
-.verdict { border-top: 5px solid var(--tone); }
+.verdict { border-top: 5px solid var(--tone); outline: none; }
 .verdict[data-tone="good"] { --tone: var(--good); }
 .verdict[data-tone="close"] { --tone: var(--close); }
 .verdict[data-tone="bad"] { --tone: var(--bad); }

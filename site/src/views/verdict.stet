@@ -3,16 +3,35 @@ import ../footage { Haul }
 import ../forecast { Forecast }
 import ../outlook { Outlook }
 import ../plan { Plan }
+import ../remedies
 import ../words
 import ./parts { percent }
+import ./remedy_button { RemedyButton, Revision }
 
-pub view Verdict(forecast: Forecast) {
-  <section class="panel verdict" data-tone={tone(forecast.outlook)} aria-label="Verdict">
+pub view Verdict(forecast: Forecast, on.revise: Revision) {
+  live offered = remedies.for_plan(forecast.plan)
+
+  <section
+    class="panel verdict"
+    data-tone={tone(forecast.outlook)}
+    aria-label="Verdict"
+    tabindex="-1"
+  >
     <div role="status">
       <h2>{headline(forecast)}</h2>
       <p class="reason">"{balance(forecast.plan)} {consequence(forecast)}"</p>
     </div>
     <NightBudget plan={forecast.plan}/>
+    if not @offered.is_empty() {
+      <div class="row remedies">
+        <span class="muted">
+          if @offered.size == 1 { "To fix it:" } else { "Any one of these fixes it:" }
+        </span>
+        for remedy in @offered key remedy {
+          <RemedyButton plan={forecast.plan} remedy={remedy} on.revise={on.revise(value)}/>
+        }
+      </div>
+    }
   </section>
 }
 

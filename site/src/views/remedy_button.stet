@@ -1,0 +1,33 @@
+import icons { Icon }
+import ../plan { Plan, seconds_in }
+import ../remedies { Remedy }
+import ../words
+
+// A plan to use in place of the present one, and a sentence that says what changed.
+pub data Revision { plan: Plan, message: Text }
+
+pub view RemedyButton(plan: Plan, remedy: Remedy, on.revise: Revision) {
+  fn apply(message: Str) {
+    on.revise(Revision { plan: remedy.applied_to(plan), message })
+  }
+
+  match remedy {
+    :run_longer(hours) => {
+      time = words.duration(seconds_in(hours))
+      <button on.click={apply("The generator now runs for {time}.")}>
+        <Icon name={icons.zap}/>"Run the generator for {time}"
+      </button>
+    }
+    :copy_at_once => {
+      <button on.click={apply("The copies are now written at once.")}>
+        <Icon name={icons.copy_check}/>"Write the copies at once"
+      </button>
+    }
+    :pack_more(counts) => {
+      more = counts.sum() - plan.cameras.sum(camera => camera.cards)
+      <button on.click={apply("Added {words.cards(more)}.")}>
+        <Icon name={icons.backpack}/>"Pack {more.with_noun("more card", "more cards")}"
+      </button>
+    }
+  }
+}

@@ -1,0 +1,56 @@
+import test_tabs { BrowserTab, css }
+import ../browsing { open_plan }
+import ../samples { round_plan }
+
+with test_tabs
+
+fn verdict(tab: BrowserTab) -> List<Text> { tab.texts(css(".verdict h2, .reason")) }
+
+test "running out names the day, the camera and the footage that's lost" {
+  tab = open_plan(Plan { ..round_plan, days: 4 })
+  expect verdict(tab) == [
+    "The cards run out on day 4.",
+    "A day's 306 GB takes 1 h 23 min to copy and check, so the backlog grows by 23 min a night. Hide will be short first, and 30 GB goes unfilmed over the trip.",
+  ]
+}
+
+test "a backlog that grows names its day even when the trip ends first" {
+  tab = open_plan(Plan { ..round_plan, days: 3 })
+  expect verdict(tab)[0] == "The cards last, but would run out on day 4."
+  expect verdict(tab)[1].ends_with("Hide would be short 1 day after the trip ends.")
+}
+
+test "the bars compare each camera's work with the generator's time" {
+  tab = open_plan(round_plan)
+  widths = [".work.camera-0", ".work.camera-1", ".power", ".shortfall"].map(
+    bar => tab.attribute(css(".budget {bar}"), "style") else ""
+  )
+  expect widths == ["width: 81.82%;", "width: 18.18%;", "width: 72.73%;", "width: 27.27%;"]
+}
+
+test "running the generator longer clears the backlog, and can be undone" {
+  tab = open_plan(round_plan)
+  tab.click("Run the generator for 1 h 30 min")
+  expect verdict(tab) == [
+    "The cards last the whole trip.",
+    "A day's 306 GB takes 1 h 23 min to copy and check, which leaves 7 min of generator time spare. Every card is ready again by morning.",
+  ]
+  expect tab.count(css(".remedies")) == 0
+  tab.click("Undo")
+  expect verdict(tab)[0] == "The cards run out on day 4."
+}
+
+test "writing the copies at once turns its switch on" {
+  tab = open_plan(round_plan)
+  tab.click("Write the copies at once")
+  expect tab.is_checked("Write and check all copies at once")
+  expect verdict(tab)[0] == "The cards last the whole trip."
+}
+
+// With eight cards the hide can start a day with 135 minutes to do, which day 7 just does.
+test "more cards get through the trip, though the backlog still grows" {
+  tab = open_plan(round_plan)
+  tab.click("Pack 3 more cards")
+  expect tab.value("Cards you have, camera A") == "8"
+  expect verdict(tab)[0] == "The cards last, but would run out on day 8."
+}
