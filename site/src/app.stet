@@ -12,6 +12,7 @@ import ./plan { Plan }
 import ./views/masthead { Masthead }
 import ./views/packing_list { PackingList }
 import ./views/plan_form { PlanForm }
+import ./views/trip_panel { TripPanel }
 import ./views/verdict { Verdict }
 import ./words
 
@@ -111,6 +112,7 @@ view Page() {
     </div>
     <div class="results">
       <PackingList forecast={@forecast}/>
+      <TripPanel forecast={@forecast}/>
     </div>
   </main>
   <toasts.ToastList/>

@@ -84,3 +84,16 @@ pub fn Day.seconds_worked(self) -> Int { @passes.sum(pass => pass.seconds) }
 pub fn Day.megabytes_missed(self) -> Int { @misses.sum(miss => miss.megabytes) }
 
 pub fn Day.megabytes_filmed(self) -> Int { @dusk.in_cameras.sum(card => card.unsafe_megabytes()) }
+
+// Where one camera's cards are at the end of a day's filming. `short` is how many more it needed.
+pub data Tally { held: Int, filled: Int, spare: Int, short: Int }
+
+pub fn Day.tally(self, plan: Plan, camera: Size) -> Tally {
+  missed = @misses.sum(miss => if miss.camera == camera { miss.megabytes } else { 0 })
+  Tally {
+    held: @dusk.queue.count(card => card.id.camera == camera),
+    filled: @dusk.in_cameras.count(card => card.id.camera == camera),
+    spare: @dusk.ready_for(camera),
+    short: missed.ceil_div(plan.cameras[camera].card_size * 1000),
+  }
+}
