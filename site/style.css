@@ -26,7 +26,8 @@
 .camera-5 { --camera: light-dark(#9c4070, #e79bc2); }
 
 html, body { background: var(--sand); }
-h2 { font-family: var(--font-heading); }
+h2 { margin: 0; font-family: var(--font-heading); font-size: 1.4rem; }
+tbody tr, thead tr { --row-background: var(--card); }
 
 .workspace {
   display: grid;

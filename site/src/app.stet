@@ -112,7 +112,11 @@ view Page() {
     </div>
     <div class="results">
       <PackingList forecast={@forecast}/>
-      <TripPanel forecast={@forecast}/>
+      <TripPanel
+        big_day={edit @plan.big_day}
+        forecast={@forecast}
+        on.revise={replace_plan(value.plan, value.message)}
+      />
     </div>
   </main>
   <toasts.ToastList/>

@@ -97,3 +97,10 @@ pub fn Day.tally(self, plan: Plan, camera: Size) -> Tally {
     short: missed.ceil_div(plan.cameras[camera].card_size * 1000),
   }
 }
+
+pub fn megabytes_missed(days: [Day]) -> Int { days.sum(Day.megabytes_missed) }
+
+// The first day, from `number` on, whose night ends with no backlog.
+pub fn first_clear_night(days: [Day], number: Int) -> Int? {
+  days.first_where(day => day.number >= number and day.backlog() == 0)?.number
+}

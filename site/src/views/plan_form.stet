@@ -17,6 +17,7 @@ pub view PlanForm(edit plan: Plan, on.remove_camera: Int) {
       <Field label="Generator each night" measure={:hours} value={edit @plan.camp.generator_hours}/>
     </div>
   </section>
+  <BackupFields camp={edit @plan.camp}/>
   <section class="panel" tabindex="-1">
     <header class="row">
       <h2>"Cameras"</h2>
@@ -32,7 +33,6 @@ pub view PlanForm(edit plan: Plan, on.remove_camera: Int) {
       />
     }
   </section>
-  <BackupFields camp={edit @plan.camp}/>
 }
 
 view AddCamera(edit plan: Plan) {

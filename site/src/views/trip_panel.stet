@@ -1,18 +1,46 @@
-// The trip in detail.
+// The trip in detail, with or without its extraordinary day.
+import widgets/tabs
 import ../forecast { Forecast }
+import ../plan { BigDay }
+import ./big_day { BigDayPanel }
+import ./remedy_button { Revision }
 import ./trip_chart { TripChart }
 
-pub view TripPanel(forecast: Forecast) {
+table Scenario | label: Str {
+  ordinary     | "Ordinary trip"
+  with_big_day | "With an extraordinary day"
+}
+
+pub view TripPanel(edit big_day: BigDay, forecast: Forecast, on.revise: Revision) {
+  var scenario = Scenario.ordinary
   var day = 1
+  live days = if @scenario is :ordinary { forecast.ordinary_trip } else { forecast.big_trip }
 
   <section class="panel">
-    <h2>"Across the trip"</h2>
-    <TripChart
-      plan={forecast.plan}
-      days={forecast.ordinary_trip}
-      ordinary={forecast.ordinary_trip}
-      selected={@day}
-      on.select={@day = value}
-    />
+    <header class="row">
+      <h2>"Across the trip"</h2>
+      <tabs.Tabs
+        id="scenario"
+        class="end"
+        aria-label="Which trip"
+        items={Scenario.all}
+        selected={@scenario}
+        on.select={@scenario = value}
+      >
+        view label(tab) { {tab.label} }
+      </tabs.Tabs>
+    </header>
+    <tabs.Panel id="scenario" class="stack">
+      if @scenario is :with_big_day {
+        <BigDayPanel big_day={edit @big_day} forecast={forecast} on.revise={on.revise(value)}/>
+      }
+      <TripChart
+        plan={forecast.plan}
+        days={@days}
+        ordinary={forecast.ordinary_trip}
+        selected={@day}
+        on.select={@day = value}
+      />
+    </tabs.Panel>
   </section>
 }

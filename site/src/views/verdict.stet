@@ -4,6 +4,7 @@ import ../forecast { Forecast }
 import ../outlook { Outlook }
 import ../plan { Plan }
 import ../remedies
+import ../trip
 import ../words
 import ./parts { percent }
 import ./remedy_button { RemedyButton, Revision }
@@ -73,7 +74,7 @@ fn consequence(forecast: Forecast) -> Text {
       "{words.camera_names(plan, shortage.cameras)} would be short {margin} after the trip ends."
     }
     :runs_out(shortage) => {
-      missed = words.size(forecast.ordinary_trip.sum(day => day.megabytes_missed()))
+      missed = words.size(trip.megabytes_missed(forecast.ordinary_trip))
       "{words.camera_names(plan, shortage.cameras)} will be short first, and {missed} goes unfilmed over the trip."
     }
   }

@@ -1,0 +1,115 @@
+// The extraordinary day's controls, and what it would do with the cards that the crew has.
+import ../footage
+import ../forecast { Forecast }
+import ../outlook
+import ../plan { BigDay, Plan }
+import ../remedies
+import ../trip
+import ../words
+import ./remedy_button { RemedyButton, Revision }
+
+pub view BigDayPanel(edit big_day: BigDay, forecast: Forecast, on.revise: Revision) {
+  live plan = forecast.plan
+
+  <div class="big-day" tabindex="-1">
+    <p>
+      "The wild dogs hunt at dawn, the lions cross the river at dusk, and nobody stops rolling."
+    </p>
+    <div class="sliders">
+      <Slider
+        label="It falls on"
+        shown="day {@plan.big_day_number()}"
+        max={@plan.days}
+        value={@plan.big_day_number()}
+        on.input={@big_day.day = value}
+      />
+      <Slider
+        label="Ordinary shooting"
+        shown="× {@big_day.ordinary_times}"
+        max="10"
+        value={edit @big_day.ordinary_times}
+      />
+      <Slider
+        label="Slow motion"
+        shown="× {@big_day.slow_times}"
+        max="10"
+        value={edit @big_day.slow_times}
+      />
+    </div>
+    <p class="note minutes">"Ordinary and slow-motion minutes that day: {minutes(@plan)}."</p>
+    <h3 class.short={trip.megabytes_missed(forecast.big_trip) > 0}>{headline(forecast)}</h3>
+    <Effects forecast={forecast}/>
+    if remedies.topped_up(@plan, forecast.big_packing.cards) is some(remedy) {
+      <div class="row">
+        <span class="muted">"To be ready for it on any day:"</span>
+        <RemedyButton plan={@plan} remedy={remedy} on.revise={on.revise(value)}/>
+      </div>
+    }
+  </div>
+}
+
+view Slider(label: Str, shown: Str, ...input) {
+  <label>
+    <span>"{label} " <b>{shown}</b></span>
+    <input type="range" min="1" aria-label="Extraordinary day: {label}" aria-valuetext={shown} .../>
+  </label>
+}
+
+fn minutes(plan: Plan) -> Text {
+  var parts = List<Text>()
+  for index, camera in plan.cameras {
+    shooting = footage.big_shooting(camera, plan.big_day)
+    parts.push("{words.camera_name(plan, index)} {shooting.ordinary} + {shooting.slow}")
+  }
+
+  parts.join(", ")
+}
+
+fn headline(forecast: Forecast) -> Text {
+  shortage = outlook.first_shortage(forecast.big_trip) else return "The cards still last the trip."
+  names = words.camera_names(forecast.plan, shortage.cameras)
+  opening = "The cards for {names} run out on day {shortage.day}"
+  usual = outlook.first_shortage(forecast.ordinary_trip) else return "{opening}."
+  if usual.day == shortage.day { return "{opening}, no sooner than without it." }
+  "{opening}, {(usual.day - shortage.day).with_noun("day", "days")} sooner."
+}
+
+view Effects(forecast: Forecast) {
+  live plan = forecast.plan
+
+  <dl class="effects">
+    <Effect
+      label="Footage that day"
+      big={words.size(footage.megabytes_in_a_day(@plan, :big))}
+      usual={words.size(footage.megabytes_in_a_day(@plan, :ordinary))}
+    />
+    <Effect
+      label="To copy and check it"
+      big={words.duration(footage.seconds_of_work(@plan, :big))}
+      usual={words.duration(footage.seconds_of_work(@plan, :ordinary))}
+    />
+    <Effect
+      label="Backlog cleared"
+      big={recovery(@plan, forecast.big_trip)}
+      usual={recovery(@plan, forecast.ordinary_trip)}
+    />
+    <Effect
+      label="Missed over the trip"
+      big={words.size(trip.megabytes_missed(forecast.big_trip))}
+      usual={words.size(trip.megabytes_missed(forecast.ordinary_trip))}
+    />
+  </dl>
+}
+
+view Effect(label: Str, big: Str, usual: Str) {
+  <div>
+    <dt>{label}</dt>
+    <dd class="with">{big}</dd>
+    <dd class="note">"Without it: {usual}"</dd>
+  </div>
+}
+
+fn recovery(plan: Plan, days: [trip.Day]) -> Text {
+  night = trip.first_clear_night(days, plan.big_day_number()) else return "Not on this trip"
+  if night == plan.big_day_number() { "That night" } else { "Night {night}" }
+}

@@ -1,0 +1,61 @@
+import test_tabs { BrowserTab, css }
+import ../browsing { bar_heights, open_plan }
+import ../samples { round_plan }
+
+with test_tabs
+
+fn open_big_day(generator_hours: Str) -> BrowserTab {
+  tab = open_plan(round_plan)
+  tab.type("Generator each night", generator_hours)
+  tab.click("With an extraordinary day")
+  tab
+}
+
+// The hide's five cards take 600 of its 630 GB. With the drone's, that's 180 minutes of work, which
+// leaves 60 that night, 22.5 the next, and none on the fourth.
+test "the day's footage, work, recovery and losses are set beside an ordinary day's" {
+  tab = open_big_day("2")
+  expect tab.texts(css(".minutes"))
+    == ["Ordinary and slow-motion minutes that day: Hide 120 + 30, Drone 60 + 0."]
+  expect tab.texts(css(".big-day h3")) == ["The cards for Hide run out on day 2."]
+  expect tab.texts(css(".effects .with")) == ["702 GB", "3 h 8 min", "Night 4", "30 GB"]
+  expect tab.texts(css(".effects .note")).map(note => note.replace("Without it: ", ""))
+    == ["306 GB", "1 h 23 min", "That night", "0 GB"]
+  expect bar_heights(tab, ".backlog", "extra", 4) == [0.0, 100.0, 37.5, 0.0]
+  expect tab.is_visible("The cards last the whole trip.")
+}
+
+test "the sliders move the day and change its size" {
+  tab = open_big_day("2")
+  tab.type("Extraordinary day: It falls on", "6")
+  tab.type("Extraordinary day: Ordinary shooting", "1")
+  tab.type("Extraordinary day: Slow motion", "4")
+  expect tab.is_visible("The cards still last the trip.")
+  expect tab.texts(css(".effects .with")) == ["576 GB", "2 h 30 min", "Not on this trip", "0 GB"]
+  expect tab.attribute(css(".picker .big"), "aria-label") == "Day 6"
+}
+
+test "it says how much sooner the cards run out" {
+  tab = open_big_day("1")
+  expect tab.is_visible("The cards for Hide run out on day 2, 2 days sooner.")
+  tab.type("Extraordinary day: It falls on", "5")
+  expect tab.is_visible("The cards for Hide run out on day 4, no sooner than without it.")
+}
+
+test "the extra cards that are offered get through it on every day" {
+  tab = open_big_day("1")
+  tab.click("Pack 8 more cards")
+  for day in 1..=6 {
+    tab.type("Extraordinary day: It falls on", "{day}")
+    expect tab.is_visible("The cards still last the trip.")
+  }
+}
+
+test "a shorter trip has its extraordinary day last, and a longer one gets it back" {
+  tab = open_big_day("1")
+  tab.type("Extraordinary day: It falls on", "5")
+  tab.type("Filming days", "3")
+  expect tab.attribute(css(".picker .big"), "aria-label") == "Day 3"
+  tab.type("Filming days", "12")
+  expect tab.value("Extraordinary day: It falls on") == "5"
+}
