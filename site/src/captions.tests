@@ -1,0 +1,41 @@
+import ./plan { Camp }
+import ./samples { round_plan }
+import ./trip
+
+fn captions(plan: Plan, number: Int) -> List<Text> {
+  day = trip.run(plan, none)[number - 1]
+  List.filled_by(replay.scene_count(day), step => caption(plan, day, replay.scene_at(day, step)))
+}
+
+test "the second day is told from morning to night" {
+  expect captions(round_plan, 2) == [
+    "Morning. 6 cards ready, and 2 still held.",
+    "Out filming. 306 GB goes onto 4 cards.",
+    "Back at camp, with 1 h 45 min of copying and checking to do.",
+    "Making copy 1 of card A3, filmed on day 1.",
+    "Checking copy 1 of card A3, filmed on day 1.",
+    "Making copy 2 of card A3, filmed on day 1.",
+    "Checking copy 2 of card A3, filmed on day 1. After that it can be reused.",
+    "Making copy 1 of card B1, filmed on day 1.",
+    "Checking copy 1 of card B1, filmed on day 1.",
+    "Making copy 2 of card B1, filmed on day 1.",
+    "Checking copy 2 of card B1, filmed on day 1. After that it can be reused.",
+    "Making copy 1 of card A4, filmed on day 2.",
+    "Checking copy 1 of card A4, filmed on day 2.",
+    "Making copy 2 of card A4, filmed on day 2.",
+    "Checking copy 2 of card A4, filmed on day 2. After that it can be reused.",
+    "Making copy 1 of card A5, filmed on day 2. The generator stops before that's finished.",
+    "The generator stops, with 3 cards held and 45 min still to do.",
+  ]
+}
+
+test "a camera that runs out is named" {
+  expect captions(round_plan, 4)[1]
+    == "Out filming. 276 GB goes onto 3 cards. There's no card left for Hide, and 30 GB is missed."
+}
+
+test "copies that are made at once are told together" {
+  told = captions(Plan { ..round_plan, camp: Camp { ..round_plan.camp, copies_at_once: true } }, 1)
+  expect told[3] == "Making 2 copies of card A1, filmed on day 1."
+  expect told.last() == "The night's work is done, and every card is ready."
+}
