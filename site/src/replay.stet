@@ -6,6 +6,8 @@ import ./trip { Day }
 // `pass` holds a position in the day's passes.
 pub type Scene = morning | filming | back_at_camp | pass(Size) | night_over
 
+pub const filming_step = 1
+
 pub fn scene_count(day: Day) -> Size { day.passes.size + 4 }
 
 // The position of the scene that shows a pass.

@@ -2,7 +2,9 @@
 import widgets/tabs
 import ../forecast { Forecast }
 import ../plan { BigDay }
+import ../replay { filming_step }
 import ./big_day { BigDayPanel }
+import ./follow { Follow, Place }
 import ./remedy_button { Revision }
 import ./trip_chart { TripChart }
 
@@ -13,7 +15,7 @@ table Scenario | label: Str {
 
 pub view TripPanel(edit big_day: BigDay, forecast: Forecast, on.revise: Revision) {
   var scenario = Scenario.ordinary
-  var day = 1
+  var place = Place {}
   live days = if @scenario is :ordinary { forecast.ordinary_trip } else { forecast.big_trip }
 
   <section class="panel">
@@ -38,9 +40,10 @@ pub view TripPanel(edit big_day: BigDay, forecast: Forecast, on.revise: Revision
         plan={forecast.plan}
         days={@days}
         ordinary={forecast.ordinary_trip}
-        selected={@day}
-        on.select={@day = value}
+        selected={@place.within(@days).day}
+        on.select={@place = Place { day: value, step: filming_step }}
       />
+      <Follow plan={forecast.plan} days={@days} place={edit @place}/>
     </tabs.Panel>
   </section>
 }

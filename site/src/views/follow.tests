@@ -1,0 +1,79 @@
+import test_tabs { BrowserTab, css, wait }
+import ../browsing { open_plan }
+import ../samples { round_plan }
+
+with test_tabs
+
+fn counts(tab: BrowserTab) -> Text { tab.texts(css(".states dd")).join(" ") }
+
+fn cards(tab: BrowserTab, state: Str) -> Text {
+  tab.texts(css(".chip[data-state={state}] .label")).join(" ")
+}
+
+test "a card goes from camera to backup to reuse, and the columns always add up" {
+  tab = open_plan(round_plan)
+  expect counts(tab) == "8 0 0 0 0" and tab.is_disabled("Step back")
+  var seen = List<Text>()
+  for _ in 0..7 {
+    tab.click("Step forward")
+    seen.push(counts(tab))
+  }
+
+  expect seen
+    == ["4 4 0 0 0", "4 0 4 0 0", "4 0 3 1 0", "4 0 3 0 1", "4 0 3 1 0", "4 0 3 0 1", "5 0 2 1 0"]
+  expect (cards(tab, "ready"), cards(tab, "copying")) == ("A1 A4 A5 B2 B3", "A2")
+}
+
+test "a card shows its column, and how many copies are made and checked" {
+  tab = open_plan(round_plan)
+  for _ in 0..6 { tab.click("Step forward") }
+  chip = "A1: Checking. 120 GB from day 1, with 2 of 2 copied and 1 checked."
+  expect tab.attribute(css(".chip[data-state=checking]"), "data-tip") == chip
+  expect tab.attribute(css(".chip[data-state=checking]"), "style") == "--column: 4;"
+  expect (tab.count(css(".chip .made")), tab.count(css(".chip .checked"))) == (2, 1)
+}
+
+test "a day that's picked on the chart shows its filming" {
+  tab = open_plan(round_plan)
+  tab.click(css(".picker [aria-label='Day 4']"))
+  expect tab.value("Day to follow") == "4" and counts(tab) == "1 3 4 0 0"
+  tab.click("Step back")
+  tab.click("Step back")
+  expect tab.texts(css(".follow .caption"))
+    == ["The generator stops, with 4 cards held and 1 h 8 min still to do."]
+  expect tab.attribute(css(".picker [aria-pressed=true]"), "aria-label") == "Day 3"
+}
+
+test "the night's strip places each pass in the generator's hour" {
+  tab = open_plan(round_plan)
+  second_check = css(".strip button:nth-child(4)")
+  expect tab.attribute(second_check, "style") == "left: 41.67%; width: 8.33%;"
+  tab.click(second_check)
+  expect tab.is_visible("Checking copy 2 of card A1, filmed on day 1. After that it can be reused.")
+}
+
+test "play runs on through the days, stops at the end, and starts again" {
+  tab = open_plan(Plan { ..round_plan, days: 2 })
+  tab.click("Play")
+  wait(1s)
+  expect counts(tab) == "4 4 0 0 0"
+  wait(60s)
+  expect tab.value("Day to follow") == "2" and tab.is_disabled("Step forward")
+  tab.click("Play")
+  expect counts(tab) == "8 0 0 0 0"
+  tab.click("Pause")
+  wait(5s)
+  expect counts(tab) == "8 0 0 0 0"
+}
+
+test "the plan can shrink under a replay that's playing" {
+  tab = open_plan(round_plan)
+  tab.type("Day to follow", "6")
+  tab.click("Play")
+  wait(6s)
+  tab.type("Filming days", "1")
+  tab.type("Generator each night", "0")
+  wait(3s)
+  expect tab.is_visible("There's no power, with 4 cards held and 1 h 23 min still to do.")
+  expect tab.is_visible("Play")
+}
