@@ -5,6 +5,7 @@ import ../plan { BigDay }
 import ../replay { filming_step }
 import ./big_day { BigDayPanel }
 import ./follow { Follow, Place }
+import ./ledger { Ledger }
 import ./remedy_button { Revision }
 import ./trip_chart { TripChart }
 
@@ -44,6 +45,7 @@ pub view TripPanel(edit big_day: BigDay, forecast: Forecast, on.revise: Revision
         on.select={@place = Place { day: value, step: filming_step }}
       />
       <Follow plan={forecast.plan} days={@days} place={edit @place}/>
+      <Ledger days={@days}/>
     </tabs.Panel>
   </section>
 }

@@ -1,0 +1,71 @@
+// The chart's figures as a table, which also serves people who can't see the chart.
+import fields
+import extra/data_table
+import ../trip { Day }
+import ../words
+
+// Sizes are in megabytes and times in seconds, so that the columns sort by them.
+data Entry {
+  day: Int,
+  is_big: Bool,
+  ready: Int,
+  filmed: Int,
+  missed: Int,
+  worked: Int,
+  held: Int,
+  backlog: Int,
+}
+
+Entry is fields.Fields
+
+fn entry(day: Day) -> Entry {
+  Entry {
+    day: day.number,
+    is_big: day.kind is :big,
+    ready: day.morning.ready.size,
+    filmed: day.megabytes_filmed(),
+    missed: day.megabytes_missed(),
+    worked: day.seconds_worked(),
+    held: day.after.queue.size,
+    backlog: day.backlog(),
+  }
+}
+
+pub view Ledger(days: [Day]) {
+  live columns = [
+    data_table.column("day", "Day"),
+    data_table.column("ready", "Cards ready"),
+    data_table.column("filmed", "Filmed"),
+    data_table.column("missed", "Missed"),
+    data_table.column("worked", "Work done"),
+    data_table.column("held", "Cards held"),
+    data_table.column("backlog", "Backlog"),
+  ]
+  live table = data_table.table(days.map(entry), row => "{row.day}", @columns, is_paged: false)
+
+  <details class="ledger">
+    <summary>"Day by day, in figures"</summary>
+    <data_table.Table
+      table={@table}
+      label="Day by day"
+      class="pin-first"
+      cards={false}
+      style.max-height="28rem"
+    >
+      view cell(row, field) {
+        match field {
+          "day" => if row.is_big { "★ {row.day}" } else { "{row.day}" }
+          "filmed" => "{words.size(row.filmed)}"
+          "missed" => if row.missed == 0 {
+            "–"
+          } else {
+            <b class="danger">{words.size(row.missed)}</b>
+          }
+          "worked" => "{words.duration(row.worked)}"
+          "backlog" => "{words.duration(row.backlog)}"
+          else => "{@table.cell_text(row, field)}"
+        }
+      }
+    </data_table.Table>
+  </details>
+}
