@@ -12,7 +12,7 @@
   --close: light-dark(#8a5a00, #edbd5a);
   --bad: light-dark(#b3261e, #ff8f84);
   --power: light-dark(#eab544, #d9a63a);
-  --backlog: light-dark(#6b5548, #b39c8c);
+  --backlog: light-dark(#6b5548, #84705f);
   --on-camera: light-dark(#fff, #17120f);
   --missed-hatch: repeating-linear-gradient(135deg, var(--bad) 0 2px, transparent 2px 5px);
 }
@@ -36,6 +36,7 @@ tbody tr, thead tr { --row-background: var(--card); }
   max-width: var(--page-width);
   margin: auto;
   padding: 1.25rem var(--gutter) 2rem;
+  overflow-wrap: break-word;
 }
 .plan, .results { display: grid; grid-template-columns: minmax(0, 1fr); gap: 1rem; align-content: start; }
 
@@ -55,6 +56,7 @@ tbody tr, thead tr { --row-background: var(--card); }
 
 .link-notice { justify-content: center; padding: 0.6rem var(--gutter); background: color-mix(in srgb, var(--power) 35%, var(--card)); }
 
+.workspace p { margin-block: 0; }
 .note { color: var(--muted-foreground); font-size: 0.82rem; }
 
 .panel {
@@ -78,6 +80,15 @@ tbody tr, thead tr { --row-background: var(--card); }
   background: var(--camera);
   color: var(--on-camera);
   font: 700 0.75rem/1 var(--font-sans);
+}
+
+/* On paper the answers come first, and then the figures that they came from. */
+@media print {
+  html, body { background: none; }
+  .workspace { padding: 1rem 0 0; print-color-adjust: exact; }
+  .plan { order: 1; grid-template-columns: 1fr 1fr; }
+  .panel { break-inside: avoid; }
+  .follow, .ledger, .link-notice { display: none !important; }
 }
 
 @media (prefers-reduced-motion: reduce) {

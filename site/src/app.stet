@@ -1,3 +1,4 @@
+// The page's frame, and the plan that it keeps, saves and shares.
 import browser
 import icons { Icon }
 import json
@@ -7,14 +8,9 @@ import storage
 import widgets/toasts
 import widgets/tooltips
 import ./examples
-import ./forecast { Forecast }
 import ./plan { Plan }
 import ./views/masthead { Masthead }
-import ./views/packing_list { PackingList }
-import ./views/plan_form { PlanForm }
-import ./views/trip_panel { TripPanel }
-import ./views/verdict { Verdict }
-import ./words
+import ./views/workspace { Workspace }
 
 data Replacement { before: Plan, after: Plan, message: Text }
 
@@ -24,7 +20,6 @@ const config = site.Config { base: "./", offline: site.Offline { files: ["dusk.s
 live saved = storage.slot("plan", examples.okavango, on.outside_change: follow_other_tab())
 var plan = @saved.value
 var replacement: Replacement? = none
-live forecast = Forecast(@plan)
 
 // A plan that came in a link isn't saved over the person's own until they say so.
 var is_from_link = false
@@ -91,34 +86,16 @@ task offer_undo {
   @replacement = none
 }
 
-fn remove_camera(id: Int) {
-  index = @plan.cameras.find_where(camera => camera.id == id) else return
-  cameras = @plan.cameras.filter(camera => camera.id != id)
-  replace_plan(Plan { ..@plan, cameras }, "Removed {words.camera_name(@plan, index)}.")
-}
-
 view Page() {
   <Masthead>
     <button class="small" on.click={copy_link()}><Icon name={icons.link}/>"Copy link"</button>
+    <button class="small" on.click={Window.print()}><Icon name={icons.printer}/>"Print"</button>
     <button class="small" on.click={replace_plan(examples.okavango, "Back to the example.")}>
       <Icon name={icons.rotate_ccw}/>"Start over"
     </button>
   </Masthead>
   if @is_from_link { <LinkNotice/> }
-  <main class="workspace">
-    <Verdict forecast={@forecast} on.revise={replace_plan(value.plan, value.message)}/>
-    <div class="plan">
-      <PlanForm plan={edit @plan} on.remove_camera={remove_camera(value)}/>
-    </div>
-    <div class="results">
-      <PackingList forecast={@forecast}/>
-      <TripPanel
-        big_day={edit @plan.big_day}
-        forecast={@forecast}
-        on.revise={replace_plan(value.plan, value.message)}
-      />
-    </div>
-  </main>
+  <Workspace plan={edit @plan} on.revise={replace_plan(value.plan, value.message)}/>
   <toasts.ToastList/>
   <tooltips.Tooltips/>
 }

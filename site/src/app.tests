@@ -1,7 +1,8 @@
 import json
 import test_tabs { css, open_tab }
 import ./browsing { open_plan }
-import ./samples { round_plan }
+import ./plan { Camera, Camp }
+import ./samples { drone, round_plan }
 
 with test_tabs
 
@@ -83,4 +84,24 @@ test "a link that's cut short or has a camera twice is refused" {
   tab = open_tab(each(whole[..200], whole.replace("id%22%3A2", "id%22%3A1")))
   expect tab.is_visible("The plan in that link couldn't be read.")
   expect tab.value("Filming days") == "21"
+}
+
+// Six cameras like this one, on the longest trip.
+fn largest_plan(camera: Camera, camp: Camp) -> Plan {
+  Plan { ..round_plan, days: 120, cameras: List.filled_by(6, id => Camera { ..camera, id }), camp }
+}
+
+test "the page fits a phone, even with six cameras and the longest trip" {
+  set_time_limit(120s)
+  tab = open_plan(largest_plan(Camera { ..drone, name: "W".repeat(40) }, round_plan.camp))
+  tab.resize(360, 740)
+  tab.click("With an extraordinary day")
+  tab.click("Day by day, in figures")
+  expect not tab.overflows_horizontally(css("html"))
+}
+
+test "nothing that a person does at random breaks the page" {
+  set_time_limit(120s)
+  tab = open_plan(round_plan)
+  tab.run_random_steps(200)
 }

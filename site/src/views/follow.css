@@ -1,5 +1,6 @@
 .follow { display: grid; grid-template-columns: minmax(0, 1fr); gap: 0.7rem; padding-top: 1.1rem; border-top: 1px solid var(--border); }
 h3 { margin: 0; font: 700 1.2rem/1.2 var(--font-heading); }
+.row { align-items: center; }
 .play { min-width: 5.8rem; }
 .day { display: flex; flex: 1 1 12rem; gap: 0.6rem; align-items: center; margin-left: 0.4rem; }
 .day b { min-width: 3.8rem; white-space: nowrap; }

@@ -41,17 +41,11 @@ pub view Ledger(days: [Day]) {
     data_table.column("held", "Cards held"),
     data_table.column("backlog", "Backlog"),
   ]
-  live table = data_table.table(days.map(entry), row => "{row.day}", @columns, is_paged: false)
+  live table = data_table.table(days.map(entry), row => "{row.day}", @columns)
 
   <details class="ledger">
     <summary>"Day by day, in figures"</summary>
-    <data_table.Table
-      table={@table}
-      label="Day by day"
-      class="pin-first"
-      cards={false}
-      style.max-height="28rem"
-    >
+    <data_table.Table table={@table} label="Day by day" class="pin-first" cards={false}>
       view cell(row, field) {
         match field {
           "day" => if row.is_big { "★ {row.day}" } else { "{row.day}" }
@@ -67,5 +61,6 @@ pub view Ledger(days: [Day]) {
         }
       }
     </data_table.Table>
+    <data_table.Footer table={@table} label="Pages of days"/>
   </details>
 }

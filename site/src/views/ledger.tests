@@ -1,12 +1,12 @@
 import test_tabs { css }
 import ../browsing { open_plan }
+import ../plan { Plan }
 import ../samples { round_plan }
-import ../plan
 
 with test_tabs
 
 test "each day's row has its figures, for the trip that's chosen" {
-  tab = open_plan(plan.Plan { ..round_plan, days: 4 })
+  tab = open_plan(Plan { ..round_plan, days: 4 })
   tab.click("Day by day, in figures")
   expect tab.texts(css(".ledger tbody td")).chunks(7).map(row => row.join(" | ")) == [
     "1 | 8 | 306 GB | – | 1 h | 2 | 23 min",

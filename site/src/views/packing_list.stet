@@ -24,7 +24,7 @@ pub view PackingList(forecast: Forecast) {
     <h2>"What to pack"</h2>
     <dl class="totals">
       <Total label="For an ordinary trip" packing={forecast.ordinary_packing}/>
-      <Total label="With one extraordinary day, whenever it falls" packing={forecast.big_packing}/>
+      <Total label="With an extraordinary day, on any day" packing={forecast.big_packing}/>
     </dl>
     <data_table.Table table={@table} label="Packing list">
       view cell(line, field) {

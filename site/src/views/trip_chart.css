@@ -12,7 +12,6 @@
   overflow-wrap: anywhere;
 }
 .title:first-child { margin-top: 0; margin-bottom: 1rem; }
-.title .legend { margin-left: auto; }
 
 .bars, .numbers, .picker { display: flex; }
 .bars { position: relative; }
@@ -58,7 +57,7 @@
 .picker { position: absolute; inset: 1.9rem 0 -0.15rem var(--axis); }
 .picker button { position: relative; flex: 1; min-width: 0; height: auto; padding: 0; border-radius: 4px; }
 .picker button:hover { background: color-mix(in srgb, var(--foreground) 7%, transparent); }
-.picker [aria-pressed="true"] { background: color-mix(in srgb, var(--primary) 12%, transparent); box-shadow: 0 -2px var(--primary) inset; }
+.picker [aria-pressed="true"] { background: color-mix(in srgb, var(--foreground) 7%, transparent); box-shadow: 0 -2px var(--foreground) inset; }
 .picker .big::before { content: "★"; position: absolute; top: -0.6rem; left: 50%; translate: -50%; color: var(--close); }
 
 .legend { display: flex; flex-wrap: wrap; gap: 0.2rem 1rem; color: var(--muted-foreground); font-size: 0.8rem; font-weight: 400; }

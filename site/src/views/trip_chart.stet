@@ -36,6 +36,12 @@ pub view TripChart(plan: Plan, days: [Day], ordinary: [Day], selected: Int, on.s
       <span><i class="filled"></i>"Filled that day"</span>
       <span><i class="spare"></i>"Ready, unused"</span>
       <span><i class="short"></i>"Needed, but none left"</span>
+      if days.any(day => day.kind is :big) {
+        <span><i class="extra"></i>"Backlog added by the extraordinary day (★)"</span>
+      }
+      if days.any(day => not day.misses.is_empty()) {
+        <span>"Missed footage makes no work, so more cards would mean a larger backlog."</span>
+      }
     </figcaption>
   </figure>
 }
@@ -50,12 +56,7 @@ view BacklogRow(days: [Day], ordinary: [Day]) {
   live longest = days.map(Day.backlog).max() else 0
   live scale = axes.time_scale(@longest)
 
-  <h3 class="title">
-    "Backlog when the generator stops"
-    if days.any(day => day.kind is :big) {
-      <span class="legend"><span><i class="extra"></i>"Added by the extraordinary day"</span></span>
-    }
-  </h3>
+  <h3 class="title">"Backlog when the generator stops"</h3>
   <div class="bars backlog">
     for seconds in 0..=@scale.top by @scale.step {
       <span class="rule" style.bottom="{percent(seconds, @scale.top)}%">

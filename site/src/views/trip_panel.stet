@@ -1,4 +1,5 @@
 // The trip in detail, with or without its extraordinary day.
+import json { Json }
 import widgets/tabs
 import ../forecast { Forecast }
 import ../plan { BigDay }
@@ -9,17 +10,24 @@ import ./ledger { Ledger }
 import ./remedy_button { Revision }
 import ./trip_chart { TripChart }
 
-table Scenario | label: Str {
-  ordinary     | "Ordinary trip"
-  with_big_day | "With an extraordinary day"
+pub table Scenario | label: Str {
+  ordinary         | "Ordinary trip"
+  with_big_day     | "With an extraordinary day"
 }
 
-pub view TripPanel(edit big_day: BigDay, forecast: Forecast, on.revise: Revision) {
-  var scenario = Scenario.ordinary
-  var place = Place {}
-  live days = if @scenario is :ordinary { forecast.ordinary_trip } else { forecast.big_trip }
+pub Scenario is Json
 
-  <section class="panel">
+pub view TripPanel(
+  scenario: Scenario,
+  on.choose: Scenario,
+  edit big_day: BigDay,
+  forecast: Forecast,
+  on.revise: Revision,
+) {
+  var place = Place {}
+  live days = if scenario is :ordinary { forecast.ordinary_trip } else { forecast.big_trip }
+
+  <section class="panel" id="trip">
     <header class="row">
       <h2>"Across the trip"</h2>
       <tabs.Tabs
@@ -27,14 +35,14 @@ pub view TripPanel(edit big_day: BigDay, forecast: Forecast, on.revise: Revision
         class="end"
         aria-label="Which trip"
         items={Scenario.all}
-        selected={@scenario}
-        on.select={@scenario = value}
+        selected={scenario}
+        on.select={on.choose(value)}
       >
         view label(tab) { {tab.label} }
       </tabs.Tabs>
     </header>
     <tabs.Panel id="scenario" class="stack">
-      if @scenario is :with_big_day {
+      if scenario is :with_big_day {
         <BigDayPanel big_day={edit @big_day} forecast={forecast} on.revise={on.revise(value)}/>
       }
       <TripChart

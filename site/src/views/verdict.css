@@ -1,10 +1,10 @@
 .verdict { border-top: 5px solid var(--tone); outline: none; }
-.verdict[data-tone="good"] { --tone: var(--good); }
-.verdict[data-tone="close"] { --tone: var(--close); }
-.verdict[data-tone="bad"] { --tone: var(--bad); }
+[data-tone="good"] { --tone: var(--good); }
+[data-tone="close"] { --tone: var(--close); }
+[data-tone="bad"] { --tone: var(--bad); }
 
 h2 { font-size: clamp(1.6rem, 3.2vw, 2.3rem); line-height: 1.15; color: var(--tone); }
-.reason { margin-top: 0.6rem; font-size: 1.05rem; max-width: 68ch; }
+.reason { padding-top: 0.6rem; font-size: 1.05rem; max-width: 68ch; }
 
 .budget {
   display: grid;
@@ -29,6 +29,31 @@ h2 { font-size: clamp(1.6rem, 3.2vw, 2.3rem); line-height: 1.15; color: var(--to
 }
 .power { background: var(--power); }
 .shortfall { background: var(--missed-hatch); }
+
+.asides { display: grid; gap: 0.35rem; margin: 0; padding: 0.9rem 0 0; border-top: 1px solid var(--border); list-style: none; }
+.asides li { display: flex; gap: 0.5rem; margin: 0; }
+.asides :global(svg) { flex: none; margin-top: 0.2em; color: var(--close); }
+
+.verdict-bar {
+  display: none;
+  position: sticky;
+  bottom: 0.6rem;
+  padding: 0.6rem 1rem;
+  border-radius: 8px;
+  background: var(--tone);
+  color: var(--on-camera);
+  font-weight: 600;
+  text-align: center;
+  pointer-events: none;
+}
+
+@media screen and (max-width: 999px) {
+  .verdict-bar { display: block; }
+}
+
+@media print {
+  .remedies, .asides button { display: none; }
+}
 
 @media (max-width: 560px) {
   .budget { grid-template-columns: 1fr 5.5rem; gap: 0.15rem 0.6rem; }

@@ -1,4 +1,5 @@
 // The answer at the top of the page: whether the cards last, and why.
+import icons { Icon }
 import ../footage { Haul }
 import ../forecast { Forecast }
 import ../outlook { Outlook }
@@ -9,7 +10,7 @@ import ../words
 import ./parts { percent }
 import ./remedy_button { RemedyButton, Revision }
 
-pub view Verdict(forecast: Forecast, on.revise: Revision) {
+pub view Verdict(forecast: Forecast, on.revise: Revision, on.show_big_day) {
   live offered = remedies.for_plan(forecast.plan)
 
   <section
@@ -33,7 +34,26 @@ pub view Verdict(forecast: Forecast, on.revise: Revision) {
         }
       </div>
     }
+    <ul class="asides">
+      if left_over(forecast) is some(warning) {
+        <li><Icon name={icons.triangle_alert}/><span>{warning}</span></li>
+      }
+      <li>
+        <Icon name={icons.star}/>
+        <span>
+          "{big_day_outcome(forecast)} "
+          <button class="link" on.click={on.show_big_day()}>"See what it does"</button>
+        </span>
+      </li>
+    </ul>
   </section>
+}
+
+// On a narrow screen the verdict scrolls away, so this repeats it under the fields.
+pub view VerdictBar(forecast: Forecast) {
+  <p class="verdict-bar" data-tone={tone(forecast.outlook)} aria-hidden="true">
+    {headline(forecast)}
+  </p>
 }
 
 table tone(outlook: Outlook) -> Literal {
@@ -78,6 +98,18 @@ fn consequence(forecast: Forecast) -> Text {
       "{words.camera_names(plan, shortage.cameras)} will be short first, and {missed} goes unfilmed over the trip."
     }
   }
+}
+
+fn left_over(forecast: Forecast) -> Text? {
+  last = try forecast.ordinary_trip.last()
+  if last.backlog() == 0 { return none }
+  "The trip ends with {words.cards(last.after.queue.size)} not yet backed up, and {words.duration(last.backlog())} of work to do."
+}
+
+fn big_day_outcome(forecast: Forecast) -> Text {
+  opening = "If day {forecast.plan.big_day_number()} is extraordinary, the cards"
+  shortage = outlook.first_shortage(forecast.big_trip) else return "{opening} still last."
+  "{opening} run out on day {shortage.day}."
 }
 
 // A night's work and the generator's hours, as two bars on one scale.

@@ -54,3 +54,17 @@ test "more cards get through the trip, though the backlog still grows" {
   expect tab.value("Cards you have, camera A") == "8"
   expect verdict(tab)[0] == "The cards last, but would run out on day 8."
 }
+
+test "it warns of cards that go home without their backup, and of the extraordinary day" {
+  tab = open_plan(Plan { ..round_plan, days: 3 })
+  expect tab.texts(css(".asides li")) == [
+    "The trip ends with 4 cards not yet backed up, and 1 h 8 min of work to do.",
+    "If day 2 is extraordinary, the cards run out on day 2. See what it does",
+  ]
+  tab.type("Generator each night", "4")
+  tab.type("Cards you have, camera A", "6")
+  expect tab.texts(css(".asides li"))
+    == ["If day 2 is extraordinary, the cards still last. See what it does"]
+  tab.click("See what it does")
+  expect tab.is_visible("The cards still last the trip.")
+}

@@ -1,0 +1,23 @@
+pub view Assumptions() {
+  <section class="assumptions">
+    <h2>"How it counts"</h2>
+    <ul>
+      <li>"A card can be reused only when all of its copies have been made and checked."</li>
+      <li>"Every card that's used comes out of its camera that evening, even if it isn't full."</li>
+      <li>
+        "One card is backed up at a time, oldest day first and then in camera order. Swapping cards takes no time."
+      </li>
+      <li>"A copy goes at the speed of the reader or the drive, whichever is slower."</li>
+      <li>"Work that the generator cuts short goes on the next night from where it stopped."</li>
+      <li>
+        "Slow motion counts the minutes that the camera runs, and not how long the clip plays."
+      </li>
+      <li>
+        "Each copy has its own set of drives, and a card's footage may span two drives of a set."
+      </li>
+      <li>
+        "A gigabyte is 1,000 MB. Enter what a card really holds, and speeds that you've measured."
+      </li>
+    </ul>
+  </section>
+}
