@@ -105,3 +105,32 @@ test "nothing that a person does at random breaks the page" {
   tab = open_plan(round_plan)
   tab.run_random_steps(200)
 }
+
+// Each camera films 2,160 TB a day, on cards of 1 GB, and none is ever cleared.
+test "the most footage at the slowest speeds still gets an answer" {
+  set_time_limit(120s)
+  camera = Camera {
+    ..drone,
+    ordinary_rate: 100_000,
+    ordinary_minutes: 1440,
+    slow_rate: 100_000,
+    slow_minutes: 1440,
+    card_size: 1,
+    reader_speed: 1,
+    cards: 200,
+  }
+
+  tab = open_plan(largest_plan(camera, Camp { ..round_plan.camp, generator_hours: 0, copies: 4 }))
+  expect tab.texts(css(".verdict h2")) == ["The cards run out on day 1."]
+  expect tab.texts(css(".totals .count"))[0] == "1,555,200,000 cards, 6,220,800 drives"
+}
+
+test "a crew that films nothing, with no cards and no generator, needs nothing" {
+  idle = Camera { ..drone, ordinary_minutes: 0, cards: 0 }
+  camp = Camp { ..round_plan.camp, generator_hours: 0 }
+  tab = open_plan(Plan { ..round_plan, cameras: [idle], camp })
+  tab.click("With an extraordinary day")
+  tab.click("Step forward")
+  expect tab.texts(css(".totals .count")) == ["0 cards, 0 drives", "0 cards, 0 drives"]
+  expect tab.has_text(css(".reason"), "No camera films anything yet.")
+}
