@@ -80,8 +80,7 @@ pub fn haul(index: Size, camera: Camera, shooting: Shooting, camp: Camp) -> Haul
     it.camera == index
       and it.megabytes() == megabytes_filmed(camera, shooting)
       and it.last.megabytes <= it.full.megabytes == camera.card_size * 1000
-      and it.full.copies == camp.copies
-      and it.last.copies == camp.copies
+      and it.requires(camp.copies)
   }
 
   megabytes = megabytes_filmed(camera, shooting)
@@ -94,6 +93,10 @@ pub fn haul(index: Size, camera: Camera, shooting: Shooting, camp: Camp) -> Haul
     full: Job(capacity, camera, camp),
     last: Job(megabytes - full_cards * capacity, camera, camp),
   }
+}
+
+pub spec fn Haul.requires(self, copies: Int) -> Bool {
+  @full.copies == copies and @last.copies == copies
 }
 
 pub fn Haul.cards(self) -> Int { Int(@full_cards) + 1 }
@@ -122,6 +125,8 @@ pub type DayKind = ordinary | big
 
 // A day's hauls, in the order that they're copied.
 pub fn hauls(plan: Plan, kind: DayKind) -> List<Haul> {
+  claim every it in result { it.requires(plan.camp.copies) }
+
   var found = List<Haul>()
   for index, camera in plan.cameras {
     shooting = match kind {

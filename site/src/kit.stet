@@ -2,7 +2,7 @@
 // and the generator's run.
 import ./card { Card, CardId }
 import ./footage { Haul }
-import ./plan { CardCount }
+import ./plan { CardCount, Copies }
 
 // `packed` has the number of cards for each camera. Cards are used, and copied, in the order that
 // they joined their lists.
@@ -28,8 +28,20 @@ spec fn is_packed(packed: [CardCount], id: CardId) -> Bool {
   id.camera < packed.size and 1 <= id.number <= packed[id.camera]
 }
 
+// Whether every card that has been used is being held to this many copies.
+pub spec fn Kit.requires(self, copies: Int) -> Bool {
+  all_require(@ready, copies) and all_require(@in_cameras, copies) and all_require(@queue, copies)
+}
+
+spec fn all_require(cards: [Card], copies: Int) -> Bool {
+  every card in cards {
+    if card.backup is some(backup) { backup.job.copies == copies }
+  }
+}
+
 pub fn Kit.new(packed: [CardCount]) -> Kit {
   claim result.packed == packed and result.in_cameras.is_empty() and result.queue.is_empty()
+  claim every card in result.ready { card.backup is none }
 
   var ready = List<Card>()
   for camera, count in packed {
@@ -73,6 +85,9 @@ pub fn Kit.film(edit self, day: Int, haul: Haul) -> Int {
   claim (result > 0) == (old @ready_for(haul.camera) < haul.cards())
   claim if result == 0 { @backlog() == old @backlog() + haul.seconds() }
   claim @queue == old @queue and @packed == old @packed
+  claim every copies: Copies {
+    if old @requires(copies) and haul.requires(copies) { @requires(copies) }
+  }
 
   for filled in 0..haul.cards() {
     invariant @ready_for(haul.camera) == old @ready_for(haul.camera) - filled
@@ -92,6 +107,9 @@ pub fn Kit.film(edit self, day: Int, haul: Haul) -> Int {
 pub fn Kit.return_to_camp(edit self) {
   claim @in_cameras.is_empty() and @backlog() == old @backlog()
   claim @ready == old @ready and @packed == old @packed
+  claim every copies: Copies {
+    if old @requires(copies) { @requires(copies) }
+  }
 
   while not @in_cameras.is_empty() {
     invariant @backlog() == old @backlog()
@@ -115,6 +133,9 @@ pub fn Kit.run_generator(edit self, seconds: Size) -> List<Pass> {
   claim @backlog() == max(0, old @backlog() - seconds)
   claim result.sum(pass => pass.seconds) == old @backlog() - @backlog()
   claim @in_cameras.is_empty() and @packed == old @packed
+  claim every copies: Copies {
+    if old @requires(copies) { @requires(copies) }
+  }
 
   var passes = List<Pass>(), clock: Size = 0
   while clock < seconds and not @queue.is_empty() {

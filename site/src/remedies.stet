@@ -31,7 +31,7 @@ pub fn for_plan(plan: Plan) -> List<Remedy> {
   }
 
   if topped_up(plan, packing.cards_needed(plan, none)) is some(more) { ideas.push(more) }
-  ideas.filter(idea => outlook.first_shortage(trip.run(idea.applied_to(plan), none)) is none)
+  ideas.filter(idea => outlook.first_shortage(trip.run(idea.applied_to(copy plan), none)) is none)
 }
 
 // Rounds up to a quarter of an hour. Returns none if a whole day and night wouldn't do.

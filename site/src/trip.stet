@@ -42,22 +42,24 @@ pub fn run(plan: Plan, big_day: Int?) -> List<Day> {
   days
 }
 
-// All the cards are there throughout, and the backlog falls only by the generator's hours.
+// All the cards are there throughout, each is held to the plan's number of copies, and the backlog
+// falls only by the generator's hours.
 spec fn Day.follows_the_rules(self, plan: Plan) -> Bool {
-  packed = plan.cameras.map(camera => camera.cards)
   generator = plan.camp.generator_seconds()
-  @morning.packed == packed
-    and @dusk.packed == packed
-    and @after.packed == packed
+  fits(@morning, plan)
+    and fits(@dusk, plan)
+    and fits(@after, plan)
     and @after.backlog() == max(0, @dusk.backlog() - generator)
     and every pass in @passes { pass.start + pass.seconds <= generator }
 }
 
+spec fn fits(cards: Kit, plan: Plan) -> Bool {
+  cards.packed == plan.cameras.map(camera => camera.cards) and cards.requires(plan.camp.copies)
+}
+
 fn live_through(plan: Plan, number: Int, kind: DayKind, morning: Kit) -> Day {
   claim result.number == number and result.morning == morning
-  claim if morning.packed == plan.cameras.map(camera => camera.cards) {
-    result.follows_the_rules(plan)
-  }
+  claim if fits(morning, plan) { result.follows_the_rules(plan) }
 
   var cards = morning
   misses = film_all(edit cards, number, footage.hauls(plan, kind))
@@ -68,8 +70,17 @@ fn live_through(plan: Plan, number: Int, kind: DayKind, morning: Kit) -> Day {
 }
 
 fn film_all(edit cards: Kit, day: Int, hauls: [Haul]) -> List<Miss> {
+  // If nothing is reported as missed, all of the day's work has joined the backlog.
+  claim if result.is_empty() {
+    cards.backlog() == (old cards).backlog() + hauls.sum(Haul.seconds)
+  }
+
   var misses = List<Miss>()
-  for haul in hauls {
+  for at, haul in hauls {
+    invariant if misses.is_empty() {
+      cards.backlog() == (old cards).backlog() + hauls[..at].sum(Haul.seconds)
+    }
+
     megabytes = cards.film(day, haul)
     if megabytes > 0 { misses.push(Miss { camera: haul.camera, megabytes }) }
   }
