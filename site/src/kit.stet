@@ -45,10 +45,6 @@ pub fn Kit.new(packed: [CardCount]) -> Kit {
 
   var ready = List<Card>()
   for camera, count in packed {
-    invariant every id: CardId {
-      times_in(ready, id) == if is_packed(packed, id) and id.camera < camera { 1 } else { 0 }
-    }
-
     for number in 1..=count {
       invariant every id: CardId {
         is_earlier = id.camera < camera or (id.camera == camera and id.number < number)
