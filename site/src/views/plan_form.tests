@@ -83,3 +83,24 @@ test "Undo is withdrawn at the next edit, so that it can't erase it" {
   tab.type("Filming days", "30")
   expect not tab.is_visible("Undo")
 }
+
+test "each kind of field takes its limits, and refuses what's just past them" {
+  (label, accepted, refused) = each(
+    ("Generator each night", "24", "24.01"),
+    ("Copies required", "4", "5"),
+    ("Copies required", "1", "0"),
+    ("Drive size", "0.1", "0.09"),
+    ("Fill drives to", "50", "49"),
+    ("Checking speed", "1", "0"),
+    ("Slow motion, camera A", "1440", "1441"),
+    ("Ordinary data rate, camera A", "100000", "100001"),
+    ("Cards you have, camera A", "200", "201"),
+    ("Card size, camera A", "16000", "16001"),
+  )
+  tab = open_tab("/")
+  tab.type(label, accepted)
+  expect tab.texts(css(".limits")).is_empty()
+  tab.type(label, refused)
+  [hint] = tab.texts(css(".limits")) else panic("Just one field is refused.")
+  expect hint.contains(accepted)
+}

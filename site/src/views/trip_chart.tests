@@ -30,3 +30,18 @@ test "an empty chart says why it's empty" {
   tab.type("Generator each night", "2")
   expect tab.is_visible("No backlog: every night ends with every card ready.")
 }
+
+test "the scale's lines are at the heights that their labels name" {
+  tab = open_plan(Plan { ..round_plan, days: 4 })
+  expect tab.attribute(css(".backlog .rule", text: "1 h"), "style") == "bottom: 66.67%;"
+  expect tab.attribute(css(".camera-0 .rule"), "style") == "bottom: 83.33%;"
+}
+
+// The hide misses 150 GB, which is two cards, so its columns are seven high.
+test "an extraordinary day shows every card that it lacks, and the board follows it" {
+  tab = open_plan(Plan { ..round_plan, days: 2 })
+  tab.click("With an extraordinary day")
+  expect bar_heights(tab, ".camera-0", "short", 2) == [0.0, 28.57]
+  tab.click(css(".picker .big"))
+  expect tab.texts(css(".states dd")) == ["0", "6", "2", "0", "0"]
+}
