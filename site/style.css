@@ -86,7 +86,9 @@ tbody tr, thead tr { --row-background: var(--card); }
 @media print {
   html, body { background: none; }
   .workspace { padding: 1rem 0 0; print-color-adjust: exact; }
-  .plan { order: 1; grid-template-columns: 1fr 1fr; }
+  .plan { order: 1; grid-template: auto 1fr / 1fr 1fr; align-items: start; }
+  .plan > :nth-child(3) { grid-area: 1 / 2 / 3; }
+  .plan button, .picker { visibility: hidden; }
   .panel { break-inside: avoid; }
   .follow, .ledger, .link-notice { display: none !important; }
 }

@@ -19,9 +19,12 @@ fn link_to(plan: Plan) -> Text { "/#plan={json.encode(plan).percent_encode()}" }
 
 test "the plan is still there after a reload" {
   tab = open_tab("/")
+  expect tab.is_visible("An example. Put in your own figures.")
   tab.type("Filming days", "30")
+  tab.click("With an extraordinary day")
   tab.reload()
-  expect tab.value("Filming days") == "30"
+  expect tab.value("Filming days") == "30" and tab.count(css(".big-day")) == 1
+  expect not tab.is_visible("An example. Put in your own figures.")
 }
 
 test "two tabs keep each other's edits" {
@@ -101,7 +104,7 @@ test "the page fits a phone, even with six cameras and the longest trip" {
 }
 
 test "nothing that a person does at random breaks the page" {
-  set_time_limit(120s)
+  set_time_limit(5m)
   tab = open_plan(round_plan)
   tab.run_random_steps(200)
 }

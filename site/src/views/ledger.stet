@@ -34,11 +34,11 @@ fn entry(day: Day) -> Entry {
 pub view Ledger(days: [Day]) {
   live columns = [
     data_table.column("day", "Day"),
-    data_table.column("ready", "Cards ready"),
+    data_table.column("ready", "Ready at dawn"),
     data_table.column("filmed", "Filmed"),
     data_table.column("missed", "Missed"),
     data_table.column("worked", "Work done"),
-    data_table.column("held", "Cards held"),
+    data_table.column("held", "Held overnight"),
     data_table.column("backlog", "Backlog"),
   ]
   live table = data_table.table(days.map(entry), row => "{row.day}", @columns)

@@ -11,7 +11,12 @@ const cards_for_a_new_camera = 4
 
 pub view PlanForm(edit plan: Plan, on.remove_camera: Int) {
   <section class="panel">
-    <h2>"The trip"</h2>
+    <header class="row">
+      <h2>"The trip"</h2>
+      if @plan == examples.okavango {
+        <span class="note end">"An example. Put in your own figures."</span>
+      }
+    </header>
     <div class="fields">
       <Field label="Filming days" measure={:days} value={edit @plan.days}/>
       <Field label="Generator each night" measure={:hours} value={edit @plan.camp.generator_hours}/>
