@@ -9,6 +9,8 @@ pub type PassSeconds = Int where 1 <= it <= 16_000_000
 pub data Shooting { ordinary: Minutes, slow: Minutes }
 
 pub fn ordinary_shooting(camera: Camera) -> Shooting {
+  claim result.ordinary == camera.ordinary_minutes and result.slow == camera.slow_minutes
+
   Shooting { ordinary: camera.ordinary_minutes, slow: camera.slow_minutes }
 }
 
@@ -21,6 +23,13 @@ pub fn big_shooting(camera: Camera, big_day: BigDay) -> Shooting {
     result.ordinary == ordinary and result.slow == slow
   }
 
+  // It stops at 24 hours. The form only warns of an ordinary day that's longer, which stays as it
+  // is.
+  spec usual = camera.ordinary_minutes + camera.slow_minutes
+  claim result.ordinary + result.slow == max(usual, min(ordinary + slow, minutes_in_a_day))
+  claim result.ordinary <= ordinary and result.slow <= slow
+  claim result.slow == slow or result.ordinary == camera.ordinary_minutes
+
   room = max(0, minutes_in_a_day - camera.ordinary_minutes - camera.slow_minutes)
   more_slow = min(room, camera.slow_minutes * (big_day.slow_times - 1))
   more_ordinary = min(room - more_slow, camera.ordinary_minutes * (big_day.ordinary_times - 1))
@@ -31,6 +40,11 @@ pub fn big_shooting(camera: Camera, big_day: BigDay) -> Shooting {
 }
 
 pub fn megabytes_filmed(camera: Camera, shooting: Shooting) -> Size {
+  // The rates are in megabits a second, and only the last megabyte is rounded up.
+  spec ordinary = shooting.ordinary * 60 * camera.ordinary_rate
+  spec slow = shooting.slow * 60 * camera.slow_rate
+  claim (result - 1) * 8 < ordinary + slow <= result * 8
+
   megabits = 60 * (shooting.ordinary * camera.ordinary_rate + shooting.slow * camera.slow_rate)
   megabits.ceil_div(8)
 }
@@ -46,11 +60,20 @@ pub data Job {
 
 pub fn Job.new(megabytes: CardLoad, camera: Camera, camp: Camp) -> Job {
   claim result.megabytes == megabytes and result.copies == camp.copies
+  claim result.is_at_once == camp.copies_at_once
 
   // No copy goes faster than the reader or the drive can.
   claim result.copy_seconds * camera.reader_speed >= megabytes
   claim result.copy_seconds * camp.write_speed >= megabytes
   claim result.check_seconds * camp.check_speed >= megabytes
+
+  // Nor is it given a second more than it needs, which would overstate the cards to pack.
+  claim (result.copy_seconds - 1) * min(camera.reader_speed, camp.write_speed) < megabytes
+  claim (result.check_seconds - 1) * camp.check_speed < megabytes
+
+  // Each copy takes its turn, unless the plan says that they're written at once.
+  spec one_copy = result.copy_seconds + result.check_seconds
+  claim result.seconds() == if camp.copies_at_once { one_copy } else { camp.copies * one_copy }
 
   Job {
     megabytes,
@@ -81,6 +104,13 @@ pub fn haul(index: Size, camera: Camera, shooting: Shooting, camp: Camp) -> Haul
       and it.megabytes() == megabytes_filmed(camera, shooting)
       and it.last.megabytes <= it.full.megabytes == camera.card_size * 1000
       and it.requires(camp.copies)
+  }
+
+  // It takes the fewest cards that hold it, and each is backed up at this camera's speeds.
+  claim if result is some(it) {
+    it.cards() == megabytes_filmed(camera, shooting).ceil_div(camera.card_size * 1000)
+      and it.full == Job(it.full.megabytes, camera, camp)
+      and it.last == Job(it.last.megabytes, camera, camp)
   }
 
   megabytes = megabytes_filmed(camera, shooting)
@@ -123,12 +153,60 @@ pub fn Haul.cards_held(self, seconds_left: Size) -> Size {
 
 pub type DayKind = ordinary | big
 
+pub spec fn minutes_on(plan: Plan, kind: DayKind, camera: Camera) -> Shooting {
+  if kind is :big { big_shooting(camera, plan.big_day) } else { ordinary_shooting(camera) }
+}
+
+pub spec fn megabytes_on(plan: Plan, kind: DayKind, camera: Camera) -> Int {
+  megabytes_filmed(camera, minutes_on(plan, kind, camera))
+}
+
+// What all the cameras film in a day.
+pub spec fn footage_on(plan: Plan, kind: DayKind) -> Int {
+  plan.cameras.sum(camera => megabytes_on(plan, kind, camera))
+}
+
+pub spec fn haul_on(plan: Plan, kind: DayKind, index: Size) -> Haul? {
+  require index < plan.cameras.size
+
+  haul(index, plan.cameras[index], minutes_on(plan, kind, plan.cameras[index]), plan.camp)
+}
+
+// The hauls of the plan's first `count` cameras.
+spec fn first_hauls(plan: Plan, kind: DayKind, count: Int) -> [Haul] {
+  require 0 <= count <= plan.cameras.size
+  claim result.size <= count
+  claim every it in result { it.camera < count and haul_on(plan, kind, it.camera) == it }
+  claim are_in_camera_order(result)
+
+  if count == 0 { return [] }
+  earlier = first_hauls(plan, kind, count - 1)
+  if haul_on(plan, kind, count - 1) is some(it) { earlier + [it] } else { earlier }
+}
+
+// A haul from each camera that films, in the plan's order.
+pub spec fn hauls_on(plan: Plan, kind: DayKind) -> [Haul] {
+  first_hauls(plan, kind, plan.cameras.size)
+}
+
+pub spec fn are_in_camera_order(day: [Haul]) -> Bool {
+  every later in 0..day.size {
+    every earlier in 0..later { day[earlier].camera < day[later].camera }
+  }
+}
+
 // A day's hauls, in the order that they're copied.
 pub fn hauls(plan: Plan, kind: DayKind) -> List<Haul> {
   claim every it in result { it.requires(plan.camp.copies) }
+  claim result == hauls_on(plan, kind)
+  claim result.sum(Haul.megabytes) == footage_on(plan, kind)
 
   var found = List<Haul>()
   for index, camera in plan.cameras {
+    invariant found == first_hauls(plan, kind, index)
+    invariant found.sum(Haul.megabytes)
+      == plan.cameras[..index].sum(it => megabytes_on(plan, kind, it))
+
     shooting = match kind {
       :ordinary => ordinary_shooting(camera)
       :big => big_shooting(camera, plan.big_day)
@@ -140,8 +218,14 @@ pub fn hauls(plan: Plan, kind: DayKind) -> List<Haul> {
   found
 }
 
-pub fn seconds_of_work(plan: Plan, kind: DayKind) -> Int { hauls(plan, kind).sum(Haul.seconds) }
+pub fn seconds_of_work(plan: Plan, kind: DayKind) -> Int {
+  claim result == hauls_on(plan, kind).sum(Haul.seconds)
+
+  hauls(plan, kind).sum(Haul.seconds)
+}
 
 pub fn megabytes_in_a_day(plan: Plan, kind: DayKind) -> Int {
+  claim result == footage_on(plan, kind)
+
   hauls(plan, kind).sum(Haul.megabytes)
 }

@@ -33,3 +33,8 @@ test "the extraordinary day multiplies each kind of shooting, up to 24 hours" {
   busy = Camera { ..hide_camera, ordinary_minutes: 800 }
   expect big_shooting(busy, round_plan.big_day) == Shooting { ordinary: 1410, slow: 30 }
 }
+
+test "an ordinary day that's already over 24 hours gets no extra minutes" {
+  busy = Camera { ..hide_camera, ordinary_minutes: 1435 }
+  expect big_shooting(busy, round_plan.big_day) == Shooting { ordinary: 1435, slow: 10 }
+}

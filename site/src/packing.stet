@@ -6,12 +6,17 @@ import ./plan { Camp, Plan }
 pub data Packing { cards: List<Int>, megabytes: Int, drives_per_copy: Int, drives: Int }
 
 pub fn for_ordinary_trip(plan: Plan) -> Packing {
+  claim result.has_drives_for(plan.days * footage.footage_on(plan, :ordinary), plan.camp)
+
   megabytes = plan.days * footage.megabytes_in_a_day(plan, :ordinary)
   with_drives(cards_needed(plan, none), megabytes, plan.camp)
 }
 
 // Nobody knows when the extraordinary day will come, so this is enough wherever it falls.
 pub fn for_any_big_day(plan: Plan) -> Packing {
+  spec other_days = (plan.days - 1) * footage.footage_on(plan, :ordinary)
+  claim result.has_drives_for(other_days + footage.footage_on(plan, :big), plan.camp)
+
   var cards = List.filled(plan.cameras.size, 0)
   for big_day in 1..=plan.days { raise(edit cards, cards_needed(plan, big_day)) }
   ordinary = (plan.days - 1) * footage.megabytes_in_a_day(plan, :ordinary)
@@ -49,13 +54,17 @@ fn raise(edit counts: List<Int>, at_least: [Int]) {
   for camera, count in at_least { counts[camera] = max(counts[camera], count) }
 }
 
+// There's a set for each copy, which holds all the footage and wouldn't with one drive fewer.
+pub spec fn Packing.has_drives_for(self, megabytes: Int, camp: Camp) -> Bool {
+  room = camp.drive_size.units * 10_000 * camp.drive_fill / 100
+  @megabytes == megabytes
+    and @drives == @drives_per_copy * camp.copies
+    and (@drives_per_copy - 1) * room < megabytes <= @drives_per_copy * room
+}
+
 // Each copy has a set of drives to itself, since two copies on one drive would be lost together.
 fn with_drives(take cards: List<Int>, megabytes: Size, camp: Camp) -> Packing {
-  spec room = camp.drive_size.units * 10_000 * camp.drive_fill / 100
-  claim result.drives == result.drives_per_copy * camp.copies
-
-  // A set holds all the footage, and wouldn't with one drive fewer.
-  claim (result.drives_per_copy - 1) * room < megabytes <= result.drives_per_copy * room
+  claim result.has_drives_for(megabytes, camp)
 
   drives_per_copy = megabytes.ceil_div(usable_megabytes(camp))
   Packing { cards, megabytes, drives_per_copy, drives: drives_per_copy * camp.copies }
