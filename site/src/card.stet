@@ -88,6 +88,7 @@ pub fn Card.record(edit self, day: Int, job: Job) {
   // Nothing is ever recorded over footage that isn't safe.
   proved require @state is :ready
   claim @state is :in_camera and @seconds_left() == job.seconds()
+  claim @id == old @id and @backup?.job == job and @backup?.day == day
 
   @backup = Backup { day, job }
   @state = :in_camera

@@ -135,6 +135,15 @@ pub fn Haul.megabytes(self) -> Int { @full_cards * @full.megabytes + @last.megab
 
 pub fn Haul.seconds(self) -> Int { @full_cards * @full.seconds() + @last.seconds() }
 
+// The footage that's missed, and the work that's made, if the camera has only `ready` cards.
+pub spec fn Haul.missed_with(self, ready: Int) -> Int {
+  if ready >= @cards() { 0 } else { @megabytes() - ready * @full.megabytes }
+}
+
+pub spec fn Haul.seconds_with(self, ready: Int) -> Int {
+  if ready >= @cards() { @seconds() } else { ready * @full.seconds() }
+}
+
 // The work on the haul's last few cards, which are the last to be copied.
 pub fn Haul.seconds_for_last(self, cards: Size) -> Int {
   if cards == 0 { 0 } else { @last.seconds() + (cards - 1) * @full.seconds() }
@@ -177,6 +186,10 @@ spec fn first_hauls(plan: Plan, kind: DayKind, count: Int) -> [Haul] {
   require 0 <= count <= plan.cameras.size
   claim result.size <= count
   claim every it in result { it.camera < count and haul_on(plan, kind, it.camera) == it }
+  claim every index in 0..count {
+    if haul_on(plan, kind, index) is some(it) { result.has(it) }
+  }
+
   claim are_in_camera_order(result)
 
   if count == 0 { return [] }

@@ -67,6 +67,9 @@ pub spec fn Kit.backlog(self) -> Int {
   @in_cameras.sum(Card.seconds_left) + @queue.sum(Card.seconds_left)
 }
 
+// The footage that has been recorded since the cameras last came back to camp.
+pub spec fn Kit.recorded(self) -> Int { @in_cameras.sum(Card.unsafe_megabytes) }
+
 pub fn Kit.seconds_queued(self) -> Int {
   claim if @in_cameras.is_empty() { result == @backlog() }
 
@@ -80,6 +83,16 @@ pub fn Kit.film(edit self, day: Int, haul: Haul) -> Int {
   // Footage is missed just when the camera has too few cards that are ready.
   claim (result > 0) == (old @ready_for(haul.camera) < haul.cards())
   claim if result == 0 { @backlog() == old @backlog() + haul.seconds() }
+
+  // Whatever isn't missed is on a card, and no other camera's cards are used.
+  spec ready = old @ready_for(haul.camera)
+  claim result == haul.missed_with(ready)
+  claim @recorded() == old @recorded() + haul.megabytes() - result
+  claim @backlog() == old @backlog() + haul.seconds_with(ready)
+  claim every other: Size {
+    other == haul.camera or @ready_for(other) == old @ready_for(other)
+  }
+
   claim @queue == old @queue and @packed == old @packed
   claim every copies: Copies {
     if old @requires(copies) and haul.requires(copies) { @requires(copies) }
@@ -89,6 +102,11 @@ pub fn Kit.film(edit self, day: Int, haul: Haul) -> Int {
     invariant @ready_for(haul.camera) == old @ready_for(haul.camera) - filled
     invariant @backlog() - old @backlog()
       == if filled <= haul.full_cards { filled * haul.full.seconds() } else { haul.seconds() }
+    invariant @recorded() - old @recorded()
+      == if filled <= haul.full_cards { filled * haul.full.megabytes } else { haul.megabytes() }
+    invariant every other: Size {
+      other == haul.camera or @ready_for(other) == old @ready_for(other)
+    }
 
     at = @ready.find_where(card => card.id.camera == haul.camera)
       else return haul.megabytes() - filled * haul.full.megabytes

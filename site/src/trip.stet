@@ -1,7 +1,9 @@
 // The whole trip, played out card by card with the cards that the crew has.
-import ./footage { DayKind, Haul }
+import ./footage { DayKind, Haul, are_in_camera_order, footage_on, hauls_on }
 import ./kit { Kit, Pass }
-import ./plan { Plan }
+import ./plan { Copies, Plan }
+
+part proofs/trip
 
 // Footage that a camera had no card for.
 pub data Miss { camera: Size, megabytes: Int }
@@ -26,6 +28,16 @@ fn kind_of_day(number: Int, big_day: Int?) -> DayKind {
 pub fn run(plan: Plan, big_day: Int?) -> List<Day> {
   claim result.size == plan.days
   claim every i, day in result { day.number == i + 1 and day.follows_the_rules(plan) }
+  claim every day in result { day.films_the_plan(plan) }
+
+  // A camera misses footage just when it films more than its ready cards hold.
+  claim every day in result { day.misses_just_the_overflow(plan) }
+
+  // The chosen day is extraordinary, and no other is.
+  claim every day in result { (day.kind is :big) == (big_day == day.number) }
+
+  // The trip starts with every card ready.
+  claim result[0].morning.queue.is_empty()
 
   // Nothing happens to a card between the generator stopping and the next day's filming.
   claim every i in 1..result.size { result[i].morning == result[i - 1].after }
@@ -35,6 +47,7 @@ pub fn run(plan: Plan, big_day: Int?) -> List<Day> {
     invariant if days.last() is some(yesterday) { cards == yesterday.after }
 
     day = live_through(plan, number, kind_of_day(number, big_day), cards)
+    proof misses_are_the_overflow(plan, day)
     cards = day.after
     days.push(day)
   }
@@ -57,8 +70,42 @@ spec fn fits(cards: Kit, plan: Plan) -> Bool {
   cards.packed == plan.cameras.map(camera => camera.cards) and cards.requires(plan.camp.copies)
 }
 
+// Each camera's filming goes onto the cards that it had ready that morning, and joins the backlog.
+// The rest of it is reported as missed, and nothing else is.
+spec fn Day.films_the_plan(self, plan: Plan) -> Bool {
+  hauls = hauls_on(plan, @kind)
+  @morning.in_cameras.is_empty()
+    and @misses == misses_with(@morning, hauls)
+    and @dusk.backlog() == @morning.backlog() + work_with(@morning, hauls)
+    and @megabytes_filmed() + @megabytes_missed() == footage_on(plan, @kind)
+}
+
+pub spec fn Day.is_short_for(self, camera: Int) -> Bool {
+  any miss in @misses { miss.camera == camera }
+}
+
+spec fn Day.misses_just_the_overflow(self, plan: Plan) -> Bool {
+  every index, camera in plan.cameras {
+    room = @morning.ready_for(index) * camera.card_size * 1000
+    @is_short_for(index) == (footage.megabytes_on(plan, @kind, camera) > room)
+  }
+}
+
+spec fn misses_with(cards: Kit, hauls: [Haul]) -> [Miss] {
+  hauls.filter(haul => cards.ready_for(haul.camera) < haul.cards()).map(haul => Miss {
+    camera: haul.camera,
+    megabytes: haul.missed_with(cards.ready_for(haul.camera)),
+  })
+}
+
+spec fn work_with(cards: Kit, hauls: [Haul]) -> Int {
+  hauls.sum(haul => haul.seconds_with(cards.ready_for(haul.camera)))
+}
+
 fn live_through(plan: Plan, number: Int, kind: DayKind, morning: Kit) -> Day {
-  claim result.number == number and result.morning == morning
+  proved require morning.in_cameras.is_empty()
+  claim result.number == number and result.kind == kind and result.morning == morning
+  claim result.films_the_plan(plan) and result.after.in_cameras.is_empty()
   claim if fits(morning, plan) { result.follows_the_rules(plan) }
 
   var cards = morning
@@ -70,6 +117,19 @@ fn live_through(plan: Plan, number: Int, kind: DayKind, morning: Kit) -> Day {
 }
 
 fn film_all(edit cards: Kit, day: Int, hauls: [Haul]) -> List<Miss> {
+  proved require are_in_camera_order(hauls)
+  claim result == misses_with(old cards, hauls)
+  claim cards.backlog() == (old cards).backlog() + work_with(old cards, hauls)
+  claim cards.recorded() + result.sum(miss => miss.megabytes)
+    == (old cards).recorded() + hauls.sum(Haul.megabytes)
+
+  claim cards.packed == (old cards).packed
+  claim every copies: Copies {
+    if (old cards).requires(copies) and hauls.all(haul => haul.requires(copies)) {
+      cards.requires(copies)
+    }
+  }
+
   // If nothing is reported as missed, all of the day's work has joined the backlog.
   claim if result.is_empty() {
     cards.backlog() == (old cards).backlog() + hauls.sum(Haul.seconds)
@@ -77,6 +137,14 @@ fn film_all(edit cards: Kit, day: Int, hauls: [Haul]) -> List<Miss> {
 
   var misses = List<Miss>()
   for at, haul in hauls {
+    invariant every later in hauls[at..] {
+      cards.ready_for(later.camera) == (old cards).ready_for(later.camera)
+    }
+
+    invariant misses == misses_with(old cards, hauls[..at])
+    invariant cards.backlog() == (old cards).backlog() + work_with(old cards, hauls[..at])
+    invariant cards.recorded() + misses.sum(miss => miss.megabytes)
+      == (old cards).recorded() + hauls[..at].sum(Haul.megabytes)
     invariant if misses.is_empty() {
       cards.backlog() == (old cards).backlog() + hauls[..at].sum(Haul.seconds)
     }
