@@ -3,6 +3,7 @@
 import ./card { Card, CardId }
 import ./footage { Haul }
 import ./plan { CardCount, Copies }
+import ./queue { Load, full_loads, haul_loads, worked }
 
 // `packed` has the number of cards for each camera. Cards are used, and copied, in the order that
 // they joined their lists.
@@ -17,12 +18,19 @@ pub type Kit {
     times_in(@ready, id) + times_in(@in_cameras, id) + times_in(@queue, id)
       == if is_packed(@packed, id) { 1 } else { 0 }
   }
+  claim every camera, count in @packed {
+    belonging(@ready, camera) + belonging(@in_cameras, camera) + belonging(@queue, camera) == count
+  }
   // A card's state agrees with its place.
   claim every card in @ready { card.state is :ready }
   claim every card in @in_cameras { card.state is :in_camera }
   claim every card in @queue { card.state is :waiting }
 
 spec fn times_in(cards: [Card], id: CardId) -> Int { cards.count(card => card.id == id) }
+
+spec fn belonging(cards: [Card], camera: Int) -> Int {
+  cards.count(card => card.id.camera == camera)
+}
 
 spec fn is_packed(packed: [CardCount], id: CardId) -> Bool {
   id.camera < packed.size and 1 <= id.number <= packed[id.camera]
@@ -51,6 +59,11 @@ pub fn Kit.new(packed: [CardCount]) -> Kit {
         times_in(ready, id) == if is_packed(packed, id) and is_earlier { 1 } else { 0 }
       }
 
+      invariant every other, packed_for in packed {
+        belonging(ready, other)
+          == if other < camera { packed_for } else if other == camera { number - 1 } else { 0 }
+      }
+
       ready.push(Card(CardId { camera, number }))
     }
   }
@@ -65,6 +78,13 @@ pub fn Kit.ready_for(self, camera: Size) -> Int { @ready.count(card => card.id.c
 // The generator time that it would take to make every card ready.
 pub spec fn Kit.backlog(self) -> Int {
   @in_cameras.sum(Card.seconds_left) + @queue.sum(Card.seconds_left)
+}
+
+// The cards that aren't ready, in the order that they were filled.
+pub spec fn Kit.loads(self) -> [Load] { loads_on(@queue) + loads_on(@in_cameras) }
+
+spec fn loads_on(cards: [Card]) -> [Load] {
+  cards.map(card => Load { camera: card.id.camera, seconds: max(1, card.seconds_left()) })
 }
 
 // The footage that has been recorded since the cameras last came back to camp.
@@ -93,6 +113,7 @@ pub fn Kit.film(edit self, day: Int, haul: Haul) -> Int {
     other == haul.camera or @ready_for(other) == old @ready_for(other)
   }
 
+  claim if result == 0 { @loads() == old @loads() + haul_loads(haul) }
   claim @queue == old @queue and @packed == old @packed
   claim every copies: Copies {
     if old @requires(copies) and haul.requires(copies) { @requires(copies) }
@@ -108,6 +129,10 @@ pub fn Kit.film(edit self, day: Int, haul: Haul) -> Int {
       other == haul.camera or @ready_for(other) == old @ready_for(other)
     }
 
+    invariant @loads()
+      == old @loads()
+        + if filled <= haul.full_cards { full_loads(haul, filled) } else { haul_loads(haul) }
+
     at = @ready.find_where(card => card.id.camera == haul.camera)
       else return haul.megabytes() - filled * haul.full.megabytes
     var card = @ready.remove(at)
@@ -120,13 +145,14 @@ pub fn Kit.film(edit self, day: Int, haul: Haul) -> Int {
 
 pub fn Kit.return_to_camp(edit self) {
   claim @in_cameras.is_empty() and @backlog() == old @backlog()
+  claim @loads() == old @loads()
   claim @ready == old @ready and @packed == old @packed
   claim every copies: Copies {
     if old @requires(copies) { @requires(copies) }
   }
 
   while not @in_cameras.is_empty() {
-    invariant @backlog() == old @backlog()
+    invariant @backlog() == old @backlog() and @loads() == old @loads()
 
     var card = @in_cameras.remove(0)
     card.set_aside()
@@ -146,6 +172,9 @@ pub fn Kit.run_generator(edit self, seconds: Size) -> List<Pass> {
   claim every pass in result { pass.start + pass.seconds <= seconds }
   claim @backlog() == max(0, old @backlog() - seconds)
   claim result.sum(pass => pass.seconds) == old @backlog() - @backlog()
+
+  // The oldest card is always the one that's worked on.
+  claim @loads() == worked(old @loads(), seconds)
   claim @in_cameras.is_empty() and @packed == old @packed
   claim every copies: Copies {
     if old @requires(copies) { @requires(copies) }
@@ -154,6 +183,7 @@ pub fn Kit.run_generator(edit self, seconds: Size) -> List<Pass> {
   var passes = List<Pass>(), clock: Size = 0
   while clock < seconds and not @queue.is_empty() {
     invariant @backlog() == old @backlog() - clock and passes.sum(pass => pass.seconds) == clock
+    invariant worked(@loads(), seconds - clock) == worked(old @loads(), seconds)
 
     var card = @queue.remove(0)
     card.start_pass()
