@@ -196,3 +196,8 @@ pub fn Kit.run_generator(edit self, seconds: Size) -> List<Pass> {
 
   passes
 }
+
+pub proof fn ready_is_the_rest(kit: Kit, camera: Size) {
+  require camera < kit.packed.size
+  claim kit.ready_for(camera) == kit.packed[camera] - queue.cards_of(kit.loads(), camera)
+}

@@ -21,6 +21,11 @@ pub spec fn worked(loads: [Load], seconds: Int) -> [Load] {
 }
 
 pub spec fn full_loads(haul: Haul, count: Int) -> [Load] {
+  claim result.size == max(count, 0) and total(result) == result.size * haul.full.seconds()
+  claim every load in result {
+    load == Load { camera: haul.camera, seconds: haul.full.seconds() }
+  }
+
   if count <= 0 { return [] }
   full_loads(haul, count - 1) + [Load { camera: haul.camera, seconds: haul.full.seconds() }]
 }
@@ -32,4 +37,22 @@ pub spec fn haul_loads(haul: Haul) -> [Load] {
 pub spec fn loads_of(hauls: [Haul]) -> [Load] {
   last = hauls.last() else return []
   loads_of(hauls[..hauls.size - 1]) + haul_loads(last)
+}
+
+pub proof fn cards_of_haul(haul: Haul, camera: Int) {
+  claim cards_of(haul_loads(haul), camera) == if haul.camera == camera { haul.cards() } else { 0 }
+}
+
+pub proof fn cards_of_day(hauls: [Haul], camera: Int) {
+  require footage.are_in_camera_order(hauls)
+  claim every haul in hauls {
+    if haul.camera == camera { cards_of(loads_of(hauls), camera) == haul.cards() }
+  }
+
+  claim if every haul in hauls { haul.camera != camera } { cards_of(loads_of(hauls), camera) == 0 }
+
+  if hauls.last() is some(last) {
+    cards_of_day(hauls[..hauls.size - 1], camera)
+    cards_of_haul(last, camera)
+  }
 }

@@ -1,7 +1,9 @@
 // The whole trip, played out card by card with the cards that the crew has.
+import ./demand { is_short, lasts, queue_at_dusk }
 import ./footage { DayKind, Haul, are_in_camera_order, footage_on, hauls_on }
 import ./kit { Kit, Pass }
 import ./plan { Copies, Plan }
+import ./queue { cards_of, loads_of, worked }
 
 part proofs/trip
 
@@ -36,6 +38,9 @@ pub fn run(plan: Plan, big_day: Int?) -> List<Day> {
   // The chosen day is extraordinary, and no other is.
   claim every day in result { (day.kind is :big) == (big_day == day.number) }
 
+  // It's the cards that the filming ties up that decide whether footage is missed, and when.
+  claim meets_demand(plan, big_day, result)
+
   // The trip starts with every card ready.
   claim result[0].morning.queue.is_empty()
 
@@ -45,9 +50,15 @@ pub fn run(plan: Plan, big_day: Int?) -> List<Day> {
   var days = List<Day>(), cards = Kit(plan.cameras.map(camera => camera.cards))
   for number in 1..=plan.days {
     invariant if days.last() is some(yesterday) { cards == yesterday.after }
+    invariant meets_demand(plan, big_day, days)
+    invariant if lasts(plan, big_day, number - 1) {
+      cards.loads()
+        == worked(queue_at_dusk(plan, big_day, number - 1), plan.camp.generator_seconds())
+    }
 
     day = live_through(plan, number, kind_of_day(number, big_day), cards)
     proof misses_are_the_overflow(plan, day)
+    proof day_meets_demand(plan, big_day, day)
     cards = day.after
     days.push(day)
   }
@@ -91,6 +102,29 @@ spec fn Day.misses_just_the_overflow(self, plan: Plan) -> Bool {
   }
 }
 
+// Up to and including the first day that the cards run out, the cameras that miss footage are just
+// those that are short.
+pub spec fn meets_demand(plan: Plan, big_day: Int?, days: [Day]) -> Bool {
+  every i, day in days { day.number == i + 1 and day.meets_demand(plan, big_day) }
+}
+
+pub spec fn Day.meets_demand(self, plan: Plan, big_day: Int?) -> Bool {
+  if lasts(plan, big_day, @number - 1) {
+    (every miss in @misses { is_short(plan, big_day, @number, miss.camera) })
+      and every camera in 0..plan.cameras.size {
+        if is_short(plan, big_day, @number, camera) { @is_short_for(camera) }
+      }
+  }
+}
+
+// If no footage is missed, the day's cards go behind those that are waiting, and are done in turn.
+spec fn Day.takes_turns(self, plan: Plan) -> Bool {
+  if @misses.is_empty() {
+    queued = @morning.loads() + loads_of(hauls_on(plan, @kind))
+    @after.loads() == worked(queued, plan.camp.generator_seconds())
+  }
+}
+
 spec fn misses_with(cards: Kit, hauls: [Haul]) -> [Miss] {
   hauls.filter(haul => cards.ready_for(haul.camera) < haul.cards()).map(haul => Miss {
     camera: haul.camera,
@@ -106,6 +140,7 @@ fn live_through(plan: Plan, number: Int, kind: DayKind, morning: Kit) -> Day {
   proved require morning.in_cameras.is_empty()
   claim result.number == number and result.kind == kind and result.morning == morning
   claim result.films_the_plan(plan) and result.after.in_cameras.is_empty()
+  claim result.takes_turns(plan)
   claim if fits(morning, plan) { result.follows_the_rules(plan) }
 
   var cards = morning
@@ -131,6 +166,7 @@ fn film_all(edit cards: Kit, day: Int, hauls: [Haul]) -> List<Miss> {
   }
 
   // If nothing is reported as missed, all of the day's work has joined the backlog.
+  claim if result.is_empty() { cards.loads() == (old cards).loads() + loads_of(hauls) }
   claim if result.is_empty() {
     cards.backlog() == (old cards).backlog() + hauls.sum(Haul.seconds)
   }
@@ -141,6 +177,7 @@ fn film_all(edit cards: Kit, day: Int, hauls: [Haul]) -> List<Miss> {
       cards.ready_for(later.camera) == (old cards).ready_for(later.camera)
     }
 
+    invariant if misses.is_empty() { cards.loads() == (old cards).loads() + loads_of(hauls[..at]) }
     invariant misses == misses_with(old cards, hauls[..at])
     invariant cards.backlog() == (old cards).backlog() + work_with(old cards, hauls[..at])
     invariant cards.recorded() + misses.sum(miss => miss.megabytes)

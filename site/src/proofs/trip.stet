@@ -1,5 +1,11 @@
 part of trip
 
+proof fn who_misses(cards: Kit, hauls: [Haul], camera: Size) {
+  claim (any miss in misses_with(cards, hauls) { miss.camera == camera }) == any haul in hauls {
+    haul.camera == camera and cards.ready_for(camera) < haul.cards()
+  }
+}
+
 proof fn misses_are_the_overflow(plan: Plan, day: Day) {
   require day.misses == misses_with(day.morning, hauls_on(plan, day.kind))
   claim day.misses_just_the_overflow(plan)
@@ -22,8 +28,57 @@ proof fn miss_is_the_overflow(plan: Plan, day: Day, index: Size) {
     == (footage.megabytes_on(plan, day.kind, camera) > ready * camera.card_size * 1000)
 
   hauls = hauls_on(plan, day.kind)
-  prove day.is_short_for(index)
-    == any haul in hauls { haul.camera == index and ready < haul.cards() }
+  who_misses(day.morning, hauls, index)
   prove day.is_short_for(index)
     == (footage.haul_on(plan, day.kind, index) is some(haul) and ready < haul.cards())
+}
+
+proof fn day_meets_demand(plan: Plan, big_day: Int?, day: Day) {
+  require day.number >= 1, day.kind == demand.kind_on(big_day, day.number)
+  require fits(day.morning, plan), day.takes_turns(plan)
+  require day.misses == misses_with(day.morning, hauls_on(plan, day.kind))
+
+  spec generator = plan.camp.generator_seconds()
+
+  require if lasts(plan, big_day, day.number - 1) {
+    day.morning.loads() == worked(queue_at_dusk(plan, big_day, day.number - 1), generator)
+  }
+
+  claim day.meets_demand(plan, big_day)
+  claim if lasts(plan, big_day, day.number) {
+    day.after.loads() == worked(queue_at_dusk(plan, big_day, day.number), generator)
+  }
+
+  if lasts(plan, big_day, day.number - 1) {
+    prove every camera in 0..plan.cameras.size {
+      day.is_short_for(camera) == is_short(plan, big_day, day.number, camera)
+    } by {
+      camera_meets_demand(plan, big_day, day, camera)
+    }
+
+    prove every miss in day.misses {
+      miss.camera < plan.cameras.size and day.is_short_for(miss.camera)
+    }
+
+    prove if lasts(plan, big_day, day.number) { day.misses.is_empty() } by {
+      if day.misses.first() is some(miss) { prove is_short(plan, big_day, day.number, miss.camera) }
+    }
+  }
+}
+
+proof fn camera_meets_demand(plan: Plan, big_day: Int?, day: Day, camera: Size) {
+  require camera < plan.cameras.size, fits(day.morning, plan)
+
+  spec hauls = hauls_on(plan, day.kind)
+
+  require day.misses == misses_with(day.morning, hauls)
+  require queue_at_dusk(plan, big_day, day.number) == day.morning.loads() + loads_of(hauls)
+
+  claim day.is_short_for(camera) == is_short(plan, big_day, day.number, camera)
+
+  ready = day.morning.ready_for(camera)
+  kit.ready_is_the_rest(day.morning, camera)
+  queue.cards_of_day(hauls, camera)
+  who_misses(day.morning, hauls, camera)
+  prove day.is_short_for(camera) == (ready < cards_of(loads_of(hauls), camera))
 }

@@ -1,0 +1,34 @@
+// How many cards the filming would tie up, for a crew that had all that it wanted. This is what the
+// page's answers are proved against: the trip, the packing count and a day after the trip's end.
+// It takes no notice of the trip's length or of the cards that the crew has, and never runs.
+import ./footage { haul_on, hauls_on, DayKind }
+import ./plan { Plan }
+import ./queue { Load, cards_of, loads_of, worked }
+
+// The cards that aren't ready at the end of a day's filming, oldest first.
+pub spec fn queue_at_dusk(plan: Plan, big_day: Int?, day: Int) -> [Load] {
+  if day <= 0 { return [] }
+  left_over = worked(queue_at_dusk(plan, big_day, day - 1), plan.camp.generator_seconds())
+  left_over + loads_of(hauls_on(plan, kind_on(big_day, day)))
+}
+
+pub spec fn kind_on(big_day: Int?, day: Int) -> DayKind {
+  if big_day is some(chosen) and chosen == day { :big } else { :ordinary }
+}
+
+pub spec fn cards_in_use(plan: Plan, big_day: Int?, day: Int, camera: Int) -> Int {
+  cards_of(queue_at_dusk(plan, big_day, day), camera)
+}
+
+// Whether the day calls for more of a camera's cards than the crew has.
+pub spec fn is_short(plan: Plan, big_day: Int?, day: Int, camera: Int) -> Bool {
+  0 <= camera < plan.cameras.size
+    and cards_in_use(plan, big_day, day, camera) > plan.cameras[camera].cards
+}
+
+// Whether no camera is short on any of the first so many days.
+pub spec fn lasts(plan: Plan, big_day: Int?, days: Int) -> Bool {
+  every day in 1..=days {
+    every camera in 0..plan.cameras.size { not is_short(plan, big_day, day, camera) }
+  }
+}
