@@ -2,8 +2,10 @@
 // page's answers are proved against: the trip, the packing count and a day after the trip's end.
 // It takes no notice of the trip's length or of the cards that the crew has, and never runs.
 import ./footage { haul_on, hauls_on, DayKind }
-import ./plan { Plan }
+import ./plan { Plan, is_same_shoot }
 import ./queue { Load, cards_of, loads_of, worked }
+
+part proofs/demand
 
 // The cards that aren't ready at the end of a day's filming, oldest first.
 pub spec fn queue_at_dusk(plan: Plan, big_day: Int?, day: Int) -> [Load] {
@@ -31,4 +33,14 @@ pub spec fn lasts(plan: Plan, big_day: Int?, days: Int) -> Bool {
   every day in 1..=days {
     every camera in 0..plan.cameras.size { not is_short(plan, big_day, day, camera) }
   }
+}
+
+// The most of a camera's cards that are in use at once, in the first so many days.
+pub spec fn most_in_use(plan: Plan, big_day: Int?, days: Int, camera: Int) -> Int {
+  claim result >= 0
+  claim every day in 1..=days { cards_in_use(plan, big_day, day, camera) <= result }
+  claim result == 0 or any day in 1..=days { cards_in_use(plan, big_day, day, camera) == result }
+
+  if days <= 0 { return 0 }
+  max(most_in_use(plan, big_day, days - 1, camera), cards_in_use(plan, big_day, days, camera))
 }

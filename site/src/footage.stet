@@ -1,6 +1,8 @@
 // How much a camera films in a day, and how long that takes to back up. Sizes are in megabytes and
 // times are in seconds, and both are rounded up, so that no rounding leaves the crew short.
-import ./plan { BigDay, Camera, Camp, Copies, Minutes, Plan, minutes_in_a_day }
+import ./plan { BigDay, Camera, Camp, Copies, Minutes, Plan, is_same_shoot, minutes_in_a_day }
+
+part proofs/footage
 
 // These follow from the plan's limits: the largest card, and that card at the lowest speed.
 pub type CardLoad = Int where 1 <= it <= 16_000_000

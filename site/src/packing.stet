@@ -1,11 +1,16 @@
 // How many cards and drives to pack. This counts what the filming calls for, whatever the crew has.
+import ./demand { most_in_use, queue_at_dusk }
 import ./footage { Haul }
 import ./plan { Camp, Plan }
+import ./queue { haul_loads, loads_of, tail, total, worked }
+
+part proofs/packing
 
 // `cards` has a count for each camera.
 pub data Packing { cards: List<Int>, megabytes: Int, drives_per_copy: Int, drives: Int }
 
 pub fn for_ordinary_trip(plan: Plan) -> Packing {
+  claim is_just_enough(result.cards, plan, none)
   claim result.has_drives_for(plan.days * footage.footage_on(plan, :ordinary), plan.camp)
 
   megabytes = plan.days * footage.megabytes_in_a_day(plan, :ordinary)
@@ -14,24 +19,54 @@ pub fn for_ordinary_trip(plan: Plan) -> Packing {
 
 // Nobody knows when the extraordinary day will come, so this is enough wherever it falls.
 pub fn for_any_big_day(plan: Plan) -> Packing {
+  claim is_just_enough_for_any_day(result.cards, plan, plan.days)
   spec other_days = (plan.days - 1) * footage.footage_on(plan, :ordinary)
   claim result.has_drives_for(other_days + footage.footage_on(plan, :big), plan.camp)
 
   var cards = List.filled(plan.cameras.size, 0)
-  for big_day in 1..=plan.days { raise(edit cards, cards_needed(plan, big_day)) }
+  for big_day in 1..=plan.days {
+    invariant is_just_enough_for_any_day(cards, plan, big_day - 1)
+
+    raise(edit cards, cards_needed(plan, big_day))
+  }
+
   ordinary = (plan.days - 1) * footage.megabytes_in_a_day(plan, :ordinary)
   with_drives(cards, ordinary + footage.megabytes_in_a_day(plan, :big), plan.camp)
 }
 
+pub spec fn is_just_enough(cards: [Int], plan: Plan, big_day: Int?) -> Bool {
+  cards.size == plan.cameras.size
+    and every camera, count in cards { count == most_in_use(plan, big_day, plan.days, camera) }
+}
+
+// Each count is the one for the camera's worst choice of extraordinary day, from 1 to `last`.
+pub spec fn is_just_enough_for_any_day(cards: [Int], plan: Plan, last: Int) -> Bool {
+  cards.size == plan.cameras.size and every camera, count in cards {
+    (every big_day in 1..=last { most_in_use(plan, big_day, plan.days, camera) <= count })
+      and (count == 0
+        or any big_day in 1..=last { most_in_use(plan, big_day, plan.days, camera) == count })
+  }
+}
+
 // The most cards that each camera has out of use at once, which is at the end of a day's filming.
 pub fn cards_needed(plan: Plan, big_day: Int?) -> List<Int> {
+  claim is_just_enough(result, plan, big_day)
+
   (ordinary, big) = (footage.hauls(plan, :ordinary), footage.hauls(plan, :big))
   var most = List.filled(plan.cameras.size, 0), filmed = List<Haul>(), backlog = 0
   for day in 1..=plan.days {
+    invariant most.size == plan.cameras.size
+    invariant every camera, count in most { count == most_in_use(plan, big_day, day - 1, camera) }
+    invariant is_left_over(plan, big_day, day - 1, filmed, backlog)
+
     today = if big_day == day { big } else { ordinary }
+    proof next_day(plan, big_day, day, filmed, backlog, today)
     filmed.extend(today)
     backlog += today.sum(Haul.seconds)
-    raise(edit most, cards_held(filmed, backlog, plan.cameras.size))
+    in_use = cards_held(filmed, backlog, plan.cameras.size)
+    prove every camera, count in in_use { count == demand.cards_in_use(plan, big_day, day, camera) }
+    raise(edit most, in_use)
+    prove every camera, count in most { count == most_in_use(plan, big_day, day, camera) }
     backlog = max(0, backlog - plan.camp.generator_seconds())
   }
 
@@ -39,10 +74,27 @@ pub fn cards_needed(plan: Plan, big_day: Int?) -> List<Int> {
 }
 
 // Cards are copied oldest first, so the backlog is always the end of what has been filmed.
-fn cards_held(filmed: [Haul], backlog: Int, cameras: Size) -> List<Int> {
-  var held = List.filled(cameras, 0), seconds_left = backlog
-  for haul in reverse filmed {
+fn cards_held(filmed: [Haul], backlog: Size, cameras: Size) -> List<Int> {
+  claim result.size == cameras
+  claim every camera, count in result { count == queue.held(loads_of(filmed), backlog, camera) }
+
+  var held = List.filled(cameras, 0), seconds_left: Int = backlog
+  for at, haul in reverse filmed {
+    invariant held.size == cameras
+    invariant every camera, count in held {
+      count + queue.held(loads_of(filmed[..at]), seconds_left, camera)
+        == queue.held(loads_of(filmed), backlog, camera)
+    }
+
     if seconds_left <= 0 { break }
+    prove every camera in 0..cameras {
+      queue.held(loads_of(filmed[..at + 1]), seconds_left, camera)
+        == queue.held(loads_of(filmed[..at]), seconds_left - haul.seconds(), camera)
+          + if camera == haul.camera { haul.cards_held(seconds_left) } else { 0 }
+    } by {
+      last_haul(filmed[..at], haul, seconds_left, camera)
+    }
+
     held[haul.camera] += haul.cards_held(seconds_left)
     seconds_left -= haul.seconds()
   }
@@ -51,6 +103,10 @@ fn cards_held(filmed: [Haul], backlog: Int, cameras: Size) -> List<Int> {
 }
 
 fn raise(edit counts: List<Int>, at_least: [Int]) {
+  proved require counts.size == at_least.size
+  claim counts.size == at_least.size
+  claim every camera, count in counts { count == max((old counts)[camera], at_least[camera]) }
+
   for camera, count in at_least { counts[camera] = max(counts[camera], count) }
 }
 
@@ -64,7 +120,7 @@ pub spec fn Packing.has_drives_for(self, megabytes: Int, camp: Camp) -> Bool {
 
 // Each copy has a set of drives to itself, since two copies on one drive would be lost together.
 fn with_drives(take cards: List<Int>, megabytes: Size, camp: Camp) -> Packing {
-  claim result.has_drives_for(megabytes, camp)
+  claim result.cards == cards and result.has_drives_for(megabytes, camp)
 
   drives_per_copy = megabytes.ceil_div(usable_megabytes(camp))
   Packing { cards, megabytes, drives_per_copy, drives: drives_per_copy * camp.copies }

@@ -62,6 +62,16 @@ pub fn Camp.generator_seconds(self) -> Int { seconds_in(@generator_hours) }
 // A trip may be shortened after its extraordinary day was chosen, and that day then comes last.
 pub fn Plan.big_day_number(self) -> Days { min(@big_day.day, @days) }
 
+// Whether two plans differ in nothing but the crew's cards and the trip's length.
+pub spec fn is_same_shoot(plan: Plan, other: Plan) -> Bool {
+  other.camp == plan.camp
+    and other.big_day == plan.big_day
+    and other.cameras.size == plan.cameras.size
+    and every index, camera in other.cameras {
+      camera == Camera { ..plan.cameras[index], cards: camera.cards }
+    }
+}
+
 // The smallest id that no camera has.
 pub fn Plan.free_id(self) -> Int {
   var id = 1

@@ -40,6 +40,7 @@ pub fn run(plan: Plan, big_day: Int?) -> List<Day> {
 
   // It's the cards that the filming ties up that decide whether footage is missed, and when.
   claim meets_demand(plan, big_day, result)
+  claim misses_nothing(result) == lasts(plan, big_day, plan.days)
 
   // The trip starts with every card ready.
   claim result[0].morning.queue.is_empty()
@@ -51,6 +52,7 @@ pub fn run(plan: Plan, big_day: Int?) -> List<Day> {
   for number in 1..=plan.days {
     invariant if days.last() is some(yesterday) { cards == yesterday.after }
     invariant meets_demand(plan, big_day, days)
+    invariant misses_nothing(days) == lasts(plan, big_day, number - 1)
     invariant if lasts(plan, big_day, number - 1) {
       cards.loads()
         == worked(queue_at_dusk(plan, big_day, number - 1), plan.camp.generator_seconds())
@@ -100,6 +102,10 @@ spec fn Day.misses_just_the_overflow(self, plan: Plan) -> Bool {
     room = @morning.ready_for(index) * camera.card_size * 1000
     @is_short_for(index) == (footage.megabytes_on(plan, @kind, camera) > room)
   }
+}
+
+pub spec fn misses_nothing(days: [Day]) -> Bool {
+  every day in days { day.misses.is_empty() }
 }
 
 // Up to and including the first day that the cards run out, the cameras that miss footage are just

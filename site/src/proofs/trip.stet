@@ -45,6 +45,8 @@ proof fn day_meets_demand(plan: Plan, big_day: Int?, day: Day) {
   }
 
   claim day.meets_demand(plan, big_day)
+  claim lasts(plan, big_day, day.number)
+    == (lasts(plan, big_day, day.number - 1) and day.misses.is_empty())
   claim if lasts(plan, big_day, day.number) {
     day.after.loads() == worked(queue_at_dusk(plan, big_day, day.number), generator)
   }

@@ -1,0 +1,48 @@
+// What the page's answers mean for the trip itself, played out card by card. Each of these compares
+// two calculations, for every plan. Nothing calls them, and `stet prove` proves them.
+import ./demand
+import ./packing
+import ./plan { Plan, is_same_shoot }
+import ./trip { misses_nothing }
+
+// `packed` is the plan with any other numbers of cards. Nothing is missed if each camera has its
+// count, and something is if any camera has fewer, however many the others have.
+pub proof fn ordinary_count_is_just_enough(plan: Plan, packed: Plan) {
+  require is_same_shoot(plan, packed), packed.days == plan.days
+  claim if packing.for_ordinary_trip(plan) returns count and trip.run(packed, none) returns days {
+    misses_nothing(days) == has_at_least(packed, count.cards)
+  }
+
+  demand.lasts_with(plan, packed, none)
+}
+
+pub proof fn big_day_count_is_enough(plan: Plan, packed: Plan, big_day: Int) {
+  require is_same_shoot(plan, packed), packed.days == plan.days, 1 <= big_day <= plan.days
+  claim if packing.for_any_big_day(plan) returns count and trip.run(packed, big_day) returns days {
+    not has_at_least(packed, count.cards) or misses_nothing(days)
+  }
+
+  demand.lasts_with(plan, packed, big_day)
+}
+
+pub proof fn big_day_count_is_needed(plan: Plan, packed: Plan) {
+  require is_same_shoot(plan, packed), packed.days == plan.days
+  claim if packing.for_any_big_day(plan) returns count and not has_at_least(packed, count.cards) {
+    any big_day in 1..=plan.days {
+      if trip.run(packed, big_day) returns days { not misses_nothing(days) }
+    }
+  }
+
+  prove every big_day in 1..=plan.days {
+    demand.lasts(packed, big_day, plan.days) == every camera, it in packed.cameras {
+      it.cards >= demand.most_in_use(plan, big_day, plan.days, camera)
+    }
+  } by {
+    demand.lasts_with(plan, packed, big_day)
+  }
+}
+
+spec fn has_at_least(plan: Plan, counts: [Int]) -> Bool {
+  counts.size == plan.cameras.size
+    and every index, camera in plan.cameras { camera.cards >= counts[index] }
+}

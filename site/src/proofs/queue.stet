@@ -1,0 +1,109 @@
+part of queue
+
+pub proof fn cards_of_haul(haul: Haul, camera: Int) {
+  claim cards_of(haul_loads(haul), camera) == if haul.camera == camera { haul.cards() } else { 0 }
+}
+
+pub proof fn cards_of_day(hauls: [Haul], camera: Int) {
+  require footage.are_in_camera_order(hauls)
+  claim every haul in hauls {
+    if haul.camera == camera { cards_of(loads_of(hauls), camera) == haul.cards() }
+  }
+
+  claim if every haul in hauls { haul.camera != camera } { cards_of(loads_of(hauls), camera) == 0 }
+
+  if hauls.last() is some(last) {
+    cards_of_day(hauls[..hauls.size - 1], camera)
+    cards_of_haul(last, camera)
+  }
+}
+
+// It makes no difference where the generator stops and starts.
+pub proof fn worked_twice(loads: [Load], first: Int, second: Int) {
+  require first >= 0, second >= 0
+  claim worked(worked(loads, first), second) == worked(loads, first + second)
+
+  if not loads.is_empty() and loads[0].seconds <= first {
+    worked_twice(loads[1..], first - loads[0].seconds, second)
+  }
+}
+
+proof fn worked_join(front: [Load], back: [Load], seconds: Int) {
+  claim worked(front + back, seconds)
+    == worked(front, seconds) + worked(back, seconds - total(front))
+
+  if not front.is_empty() {
+    prove (front + back)[1..] == front[1..] + back
+    worked_join(front[1..], back, seconds - front[0].seconds)
+  }
+}
+
+pub proof fn tail_join(front: [Load], back: [Load], seconds_left: Int) {
+  claim tail(front + back, seconds_left)
+    == tail(front, seconds_left - total(back)) + tail(back, seconds_left)
+
+  worked_join(front, back, total(front + back) - seconds_left)
+}
+
+pub proof fn held_join(front: [Load], back: [Load], seconds_left: Int, camera: Int) {
+  claim held(front + back, seconds_left, camera)
+    == held(front, seconds_left - total(back), camera) + held(back, seconds_left, camera)
+
+  tail_join(front, back, seconds_left)
+}
+
+pub proof fn held_bounds(loads: [Load], seconds_left: Int, camera: Int) {
+  claim 0 <= held(loads, seconds_left, camera) <= cards_of(loads, camera)
+  claim if seconds_left <= 0 { held(loads, seconds_left, camera) == 0 }
+  claim if seconds_left >= total(loads) {
+    held(loads, seconds_left, camera) == cards_of(loads, camera)
+  }
+
+  if not loads.is_empty() { held_bounds(loads[1..], seconds_left, camera) }
+}
+
+proof fn held_of_one(load: Load, seconds_left: Int) {
+  claim held([load], seconds_left, load.camera) == if seconds_left > 0 { 1 } else { 0 }
+}
+
+proof fn held_of_full(haul: Haul, count: Int, seconds_left: Int, spare: Int) {
+  require count >= 0, spare >= 0
+  claim (held(full_loads(haul, count), seconds_left, haul.camera) > spare)
+    == (spare < count and seconds_left > spare * haul.full.seconds())
+
+  if count > 0 {
+    load = Load { camera: haul.camera, seconds: haul.full.seconds() }
+    earlier = full_loads(haul, count - 1)
+    held_join(earlier, [load], seconds_left, haul.camera)
+    held_of_one(load, seconds_left)
+    held_bounds(earlier, seconds_left - load.seconds, haul.camera)
+    if spare > 0 {
+      held_of_full(haul, count - 1, seconds_left - load.seconds, spare - 1)
+    }
+  }
+}
+
+// A haul holds more than `spare` cards just while the work that's left is more than they take.
+pub proof fn held_of_haul(haul: Haul, seconds_left: Int, spare: Size) {
+  require spare < haul.cards()
+  claim (held(haul_loads(haul), seconds_left, haul.camera) > spare)
+    == (seconds_left > haul.seconds_for_last(spare))
+
+  load = Load { camera: haul.camera, seconds: haul.last.seconds() }
+  earlier = full_loads(haul, haul.full_cards)
+  held_join(earlier, [load], seconds_left, haul.camera)
+  held_of_one(load, seconds_left)
+  held_bounds(earlier, seconds_left - load.seconds, haul.camera)
+  if spare > 0 {
+    held_of_full(haul, haul.full_cards, seconds_left - load.seconds, spare - 1)
+  }
+}
+
+pub proof fn loads_of_join(front: [Haul], back: [Haul]) {
+  claim loads_of(front + back) == loads_of(front) + loads_of(back)
+
+  if not back.is_empty() {
+    prove (front + back)[..front.size + back.size - 1] == front + back[..back.size - 1]
+    loads_of_join(front, back[..back.size - 1])
+  }
+}
