@@ -1,6 +1,7 @@
 // What the page's answers mean for the trip itself, played out card by card. Each of these compares
 // two calculations, for every plan. Nothing calls them, and `stet prove` proves them.
 import ./demand
+import ./outlook { Outlook }
 import ./packing
 import ./plan { Plan, is_same_shoot }
 import ./trip { misses_nothing }
@@ -39,6 +40,29 @@ pub proof fn big_day_count_is_needed(plan: Plan, packed: Plan) {
     }
   } by {
     demand.lasts_with(plan, packed, big_day)
+  }
+}
+
+// Whatever the verdict says of one trip holds for the same crew on a trip of any other length.
+pub proof fn named_day_is_when_footage_is_missed(plan: Plan, verdict: Outlook, other: Plan) {
+  require verdict.is_right_for(plan), other == Plan { ..plan, days: other.days }
+  claim if trip.run(other, none) returns days {
+    misses_nothing(days) == match verdict {
+      :keeps_up => true
+      :falls_behind(shortage) | :runs_out(shortage) => other.days < shortage.day
+    }
+  }
+
+  prove every day in 1..=other.days {
+    demand.queue_at_dusk(other, none, day) == demand.queue_at_dusk(plan, none, day)
+  } by {
+    demand.same_queue(plan, other, none, day)
+  }
+
+  prove demand.lasts(other, none, other.days) == demand.lasts(plan, none, other.days)
+
+  if verdict is :falls_behind(shortage) | :runs_out(shortage) {
+    prove demand.is_short(plan, none, shortage.day, shortage.cameras[0])
   }
 }
 

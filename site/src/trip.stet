@@ -109,14 +109,16 @@ pub spec fn misses_nothing(days: [Day]) -> Bool {
 }
 
 // Up to and including the first day that the cards run out, the cameras that miss footage are just
-// those that are short.
+// those that are short. Until then, each night ends with just the plain queue's cards still to do.
 pub spec fn meets_demand(plan: Plan, big_day: Int?, days: [Day]) -> Bool {
   every i, day in days { day.number == i + 1 and day.meets_demand(plan, big_day) }
 }
 
 pub spec fn Day.meets_demand(self, plan: Plan, big_day: Int?) -> Bool {
+  left_over = worked(queue_at_dusk(plan, big_day, @number), plan.camp.generator_seconds())
   if lasts(plan, big_day, @number - 1) {
-    (every miss in @misses { is_short(plan, big_day, @number, miss.camera) })
+    (not @misses.is_empty() or @after.loads() == left_over)
+      and (every miss in @misses { is_short(plan, big_day, @number, miss.camera) })
       and every camera in 0..plan.cameras.size {
         if is_short(plan, big_day, @number, camera) { @is_short_for(camera) }
       }

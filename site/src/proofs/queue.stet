@@ -107,3 +107,11 @@ pub proof fn loads_of_join(front: [Haul], back: [Haul]) {
     loads_of_join(front, back[..back.size - 1])
   }
 }
+
+pub proof fn held_of_others(hauls: [Haul], seconds_left: Int, camera: Int) {
+  require footage.are_in_camera_order(hauls), every haul in hauls { haul.camera != camera }
+  claim held(loads_of(hauls), seconds_left, camera) == 0
+
+  cards_of_day(hauls, camera)
+  held_bounds(loads_of(hauls), seconds_left, camera)
+}

@@ -84,3 +84,15 @@ proof fn camera_meets_demand(plan: Plan, big_day: Int?, day: Day, camera: Size) 
   who_misses(day.morning, hauls, camera)
   prove day.is_short_for(camera) == (ready < cards_of(loads_of(hauls), camera))
 }
+
+pub proof fn lasts_until_a_miss(plan: Plan, big_day: Int?, days: [Day], count: Int) {
+  require meets_demand(plan, big_day, days), 0 <= count <= days.size
+  require every i in 0..count { days[i].misses.is_empty() }
+  claim lasts(plan, big_day, count)
+
+  if count > 0 {
+    lasts_until_a_miss(plan, big_day, days, count - 1)
+    prove days[count - 1].meets_demand(plan, big_day)
+    prove every camera in 0..plan.cameras.size { not is_short(plan, big_day, count, camera) }
+  }
+}

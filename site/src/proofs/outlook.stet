@@ -1,0 +1,215 @@
+part of outlook
+
+// The same day's cards, day after day.
+spec fn repeated(day: [Load], times: Int) -> [Load] {
+  claim total(result) == max(times, 0) * total(day)
+
+  if times <= 0 { [] } else { repeated(day, times - 1) + day }
+}
+
+// The work from the end of a day's queue back to the card that's one more than `spare`.
+spec fn work_behind(hauls: [Haul], position: Int, spare: Size) -> Int {
+  require 0 <= position < hauls.size, spare < hauls[position].cards()
+
+  hauls[position + 1..].sum(Haul.seconds) + hauls[position].seconds_for_last(spare)
+}
+
+proof fn held_of_day(hauls: [Haul], position: Int, seconds_left: Int, spare: Size) {
+  require are_in_camera_order(hauls), 0 <= position < hauls.size
+
+  spec haul = hauls[position]
+
+  require spare < haul.cards()
+
+  claim (held(loads_of(hauls), seconds_left, haul.camera) > spare)
+    == (seconds_left > work_behind(hauls, position, spare))
+
+  (earlier, later) = (hauls[..position], hauls[position + 1..])
+  own = queue.haul_loads(haul)
+  rest = seconds_left - total(loads_of(later))
+  prove hauls == hauls[..position + 1] + later
+  queue.loads_of_join(hauls[..position + 1], later)
+  prove loads_of(hauls[..position + 1]) == loads_of(earlier) + own
+  queue.held_join(loads_of(earlier) + own, loads_of(later), seconds_left, haul.camera)
+  queue.held_join(loads_of(earlier), own, rest, haul.camera)
+  queue.held_of_others(later, seconds_left, haul.camera)
+  queue.held_of_others(earlier, rest - total(own), haul.camera)
+  queue.held_of_haul(haul, rest, spare)
+}
+
+proof fn held_of_days(
+  hauls: [Haul],
+  position: Int,
+  days: Int,
+  seconds_left: Int,
+  whole_days: Int,
+  spare: Size,
+) {
+  require are_in_camera_order(hauls), 0 <= position < hauls.size
+
+  spec haul = hauls[position]
+  spec day = loads_of(hauls)
+
+  require spare < haul.cards(), whole_days >= 0, days >= 0, seconds_left <= days * total(day)
+
+  claim (held(repeated(day, days), seconds_left, haul.camera) > whole_days * haul.cards() + spare)
+    == (seconds_left > whole_days * total(day) + work_behind(hauls, position, spare))
+
+  held_of_day(hauls, position, seconds_left, spare)
+  queue.held_bounds(day, seconds_left, haul.camera)
+  queue.cards_of_day(hauls, haul.camera)
+  prove cards_of(day, haul.camera) == haul.cards()
+  prove work_behind(hauls, position, spare) >= 0
+  if days > 0 {
+    earlier = repeated(day, days - 1)
+    queue.held_join(earlier, day, seconds_left, haul.camera)
+    queue.held_bounds(earlier, seconds_left - total(day), haul.camera)
+    if whole_days > 0 {
+      held_of_days(hauls, position, days - 1, seconds_left - total(day), whole_days - 1, spare)
+    }
+  }
+}
+
+proof fn backlog_grows(plan: Plan, nights: Int) {
+  spec day = loads_of(hauls_on(plan, :ordinary))
+  spec generator = plan.camp.generator_seconds()
+
+  require nights >= 0, total(day) > generator
+
+  claim worked(queue_at_dusk(plan, none, nights), generator)
+    == tail(repeated(day, nights), nights * (total(day) - generator))
+
+  if nights > 0 {
+    backlog_grows(plan, nights - 1)
+    at_dusk = (nights - 1) * (total(day) - generator) + total(day)
+    queue.tail_join(repeated(day, nights - 1), day, at_dusk)
+    prove queue_at_dusk(plan, none, nights) == tail(repeated(day, nights), at_dusk)
+    queue.worked_twice(repeated(day, nights), (nights - 1) * generator, generator)
+  }
+}
+
+// A camera is short on just those days that start with more backlog than it's allowed.
+proof fn short_when_over(plan: Plan, position: Int, day: Int) {
+  spec hauls = hauls_on(plan, :ordinary)
+  spec work = hauls.sum(Haul.seconds)
+  spec growth = work - plan.camp.generator_seconds()
+
+  require day >= 1, growth > 0, 0 <= position < hauls.size
+
+  spec haul = hauls[position]
+  spec spares = plan.cameras[haul.camera].cards - haul.cards()
+  claim is_short(plan, none, day, haul.camera)
+    == (spares < 0
+      or (day - 1) * growth
+        > spares / haul.cards() * work + work_behind(hauls, position, spares % haul.cards()))
+
+  (loads, backlog) = (loads_of(hauls), (day - 1) * growth)
+  backlog_grows(plan, day - 1)
+  queue.cards_of_day(hauls, haul.camera)
+  prove demand.cards_in_use(plan, none, day, haul.camera)
+    == held(repeated(loads, day - 1), backlog, haul.camera) + haul.cards()
+  if spares >= 0 {
+    held_of_days(hauls, position, day - 1, backlog, spares / haul.cards(), spares % haul.cards())
+  }
+}
+
+spec fn is_short_from(plan: Plan, first: Int, camera: Int) -> Bool {
+  first >= 1 and every day in 1..=first { is_short(plan, none, day, camera) == (day == first) }
+}
+
+spec fn is_most_allowed(hauls: [Haul], position: Size, cards: Size, allowed: Size?) -> Bool {
+  require position < hauls.size
+
+  a_day = hauls[position].cards()
+  spares = cards - a_day
+  match allowed {
+    none => spares < 0
+    some(limit) => spares >= 0
+      and limit
+        == spares / a_day * hauls.sum(Haul.seconds) + work_behind(hauls, position, spares % a_day)
+  }
+}
+
+proof fn short_from_then_on(plan: Plan, position: Size, allowed: Size?, first: Int) {
+  spec hauls = hauls_on(plan, :ordinary)
+  spec growth = hauls.sum(Haul.seconds) - plan.camp.generator_seconds()
+
+  require growth > 0, position < hauls.size
+
+  spec camera = hauls[position].camera
+
+  require is_most_allowed(hauls, position, plan.cameras[camera].cards, allowed)
+  require match allowed {
+    none => first == 1
+    some(limit) => (first - 2) * growth <= limit < (first - 1) * growth
+  }
+
+  claim is_short_from(plan, first, camera)
+
+  prove every day in 1..=first { is_short(plan, none, day, camera) == (day == first) } by {
+    short_when_over(plan, position, day)
+    prove day == first or (day - 1) * growth <= (first - 2) * growth
+  }
+}
+
+pub proof fn first_miss_is_first(plan: Plan, big_day: Int?, days: [Day]) {
+  require trip.meets_demand(plan, big_day, days)
+  claim if first_shortage(days) returns some(shortage) { shortage.is_first(plan, big_day) }
+
+  if days.find_where(day => not day.misses.is_empty()) is some(at) {
+    trip.lasts_until_a_miss(plan, big_day, days, at)
+    prove days[at].meets_demand(plan, big_day)
+  }
+}
+
+proof fn idle_is_never_short(plan: Plan, day: Int, camera: Int) {
+  spec hauls = hauls_on(plan, :ordinary)
+
+  require every haul in hauls { haul.camera != camera }
+
+  claim demand.cards_in_use(plan, none, day, camera) == 0
+
+  if day > 0 {
+    idle_is_never_short(plan, day - 1, camera)
+    yesterday = queue_at_dusk(plan, none, day - 1)
+    queue.held_bounds(yesterday, total(yesterday) - plan.camp.generator_seconds(), camera)
+    queue.cards_of_day(hauls, camera)
+  }
+}
+
+proof fn earliest_end_is_first(plan: Plan, ends: [(Int, Size)], shortage: Shortage) {
+  spec hauls = hauls_on(plan, :ordinary)
+
+  require ends.size == hauls.size
+  require every i, end in ends {
+    end.1 == hauls[i].camera and is_short_from(plan, end.0, end.1)
+  }
+
+  require every end in ends { shortage.day <= end.0 }
+  require any end in ends { end.0 == shortage.day }
+  require shortage.cameras == ends.filter(end => end.0 == shortage.day).map(end => end.1)
+
+  claim shortage.is_first(plan, none)
+
+  prove every camera in 0..plan.cameras.size {
+    every day in 1..=shortage.day {
+      is_short(plan, none, day, camera) == any end in ends { end.0 == day and end.1 == camera }
+    }
+  } by {
+    if hauls.find_where(haul => haul.camera == camera) is some(position) {
+      prove is_short_from(plan, ends[position].0, camera)
+    } else {
+      idle_is_never_short(plan, day, camera)
+    }
+  }
+}
+
+proof fn keeps_up_every_day(plan: Plan, day: Int) {
+  spec loads = loads_of(hauls_on(plan, :ordinary))
+
+  require total(loads) <= plan.camp.generator_seconds(), day >= 1
+
+  claim queue_at_dusk(plan, none, day) == loads
+
+  if day > 1 { keeps_up_every_day(plan, day - 1) }
+}
