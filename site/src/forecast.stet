@@ -2,6 +2,7 @@
 import ./outlook { Outlook }
 import ./packing { Packing }
 import ./plan { Plan }
+import ./remedies { Remedy }
 import ./trip { Day }
 
 pub data Forecast {
@@ -11,16 +12,33 @@ pub data Forecast {
   outlook: Outlook,
   ordinary_packing: Packing,
   big_packing: Packing,
+  // The cards to add, to be ready for an extraordinary day wherever it falls.
+  big_day_remedy: Remedy?,
 }
 
 pub fn Forecast.new(plan: Plan) -> Forecast {
+  claim result.plan == plan and result.outlook.is_right_for(plan)
+  claim result.ordinary_trip == trip.run(plan, none)
+  claim result.big_trip == trip.run(plan, plan.big_day_number())
+  claim result.ordinary_packing == packing.for_ordinary_trip(plan)
+  claim result.big_packing == packing.for_any_big_day(plan)
+  claim result.big_day_remedy == remedies.for_any_big_day(plan, result.big_packing.cards)
+
+  // One trip has no extraordinary day, and the other has just one.
+  claim every day in result.ordinary_trip { day.kind is :ordinary }
+  claim every i, day in result.big_trip {
+    (day.kind is :big) == (i + 1 == min(plan.big_day.day, result.big_trip.size))
+  }
+
   ordinary_trip = trip.run(plan, none)
+  big_packing = packing.for_any_big_day(plan)
   Forecast {
     plan,
     outlook: outlook.of(plan, ordinary_trip),
     ordinary_trip,
     big_trip: trip.run(plan, plan.big_day_number()),
     ordinary_packing: packing.for_ordinary_trip(plan),
-    big_packing: packing.for_any_big_day(plan),
+    big_packing,
+    big_day_remedy: remedies.for_any_big_day(plan, big_packing.cards),
   }
 }

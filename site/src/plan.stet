@@ -57,10 +57,18 @@ pub Plan is Json
 
 pub fn seconds_in(hours: Hours) -> Int { hours.units * 36 }
 
-pub fn Camp.generator_seconds(self) -> Int { seconds_in(@generator_hours) }
+pub fn Camp.generator_seconds(self) -> Int {
+  claim result * 100 == @generator_hours.units * 60 * 60
+
+  seconds_in(@generator_hours)
+}
 
 // A trip may be shortened after its extraordinary day was chosen, and that day then comes last.
-pub fn Plan.big_day_number(self) -> Days { min(@big_day.day, @days) }
+pub fn Plan.big_day_number(self) -> Days {
+  claim result == if @big_day.day <= @days { @big_day.day } else { @days }
+
+  min(@big_day.day, @days)
+}
 
 // Whether two plans differ in nothing but the crew's cards and the trip's length.
 pub spec fn is_same_shoot(plan: Plan, other: Plan) -> Bool {

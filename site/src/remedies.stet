@@ -1,15 +1,31 @@
 // Ways to make the cards last, which the page offers when they won't.
+import ./demand { lasts }
 import ./outlook
 import ./footage
 import ./packing
-import ./plan { CardCount, Hours, Hundredths, Plan, seconds_in }
+import ./plan { Camp, CardCount, Hours, Hundredths, Plan, is_same_shoot, max_cards, seconds_in }
 import ./trip
+
+part proofs/remedies
 
 pub type Remedy = run_longer(Hours) | copy_at_once | pack_more(List<CardCount>)
 
 pub fn Remedy.applied_to(self, take plan: Plan) -> Plan {
   // No remedy saves time by making fewer copies.
   claim result.camp.copies == (old plan).camp.copies
+
+  // Each makes the change that it names, and no other.
+  claim match self {
+    :run_longer(hours) => result
+      == Plan { ..old plan, camp: Camp { ..(old plan).camp, generator_hours: hours } }
+    :copy_at_once => result
+      == Plan { ..old plan, camp: Camp { ..(old plan).camp, copies_at_once: true } }
+    :pack_more(counts) => is_same_shoot(old plan, result)
+      and result.days == (old plan).days
+      and every camera, count in counts {
+        camera < result.cameras.size and result.cameras[camera].cards == count
+      }
+  }
 
   match self {
     :run_longer(hours) => plan.camp.generator_hours = hours
@@ -22,6 +38,8 @@ pub fn Remedy.applied_to(self, take plan: Plan) -> Plan {
 
 // Each remedy is enough by itself, since it's only offered once the trip has been played with it.
 pub fn for_plan(plan: Plan) -> List<Remedy> {
+  claim every remedy in result { remedy.is_enough(plan, none) }
+
   var ideas = List<Remedy>()
   if outlook.nightly_growth(plan) > 0 {
     if hours_to_keep_up(plan) is some(hours) { ideas.push(:run_longer(hours)) }
@@ -32,6 +50,47 @@ pub fn for_plan(plan: Plan) -> List<Remedy> {
 
   if topped_up(plan, packing.cards_needed(plan, none)) is some(more) { ideas.push(more) }
   ideas.filter(idea => outlook.first_shortage(trip.run(idea.applied_to(copy plan), none)) is none)
+}
+
+pub spec fn Remedy.is_enough(self, plan: Plan, big_day: Int?) -> Bool {
+  if @applied_to(plan) returns fixed { lasts(fixed, big_day, plan.days) }
+}
+
+// The cards that would get through an extraordinary day wherever it falls. It would take a trip for
+// each day to try them, so this rests on the proof of `needed`.
+pub fn for_any_big_day(plan: Plan, needed: [Int]) -> Remedy? {
+  proved require packing.is_just_enough_for_any_day(needed, plan, plan.days)
+  claim if result is some(remedy) {
+    every big_day in 1..=plan.days { remedy.is_enough(plan, big_day) }
+  }
+
+  // They're offered just when some day would need them, unless a plan couldn't hold so many.
+  claim if every count in needed { count <= max_cards } {
+    (result is none) == every big_day in 1..=plan.days { lasts(plan, big_day, plan.days) }
+  }
+
+  offer = topped_up(plan, needed)
+  prove every big_day in 1..=plan.days {
+    lasts(plan, big_day, plan.days) == every index, camera in plan.cameras {
+      camera.cards >= demand.most_in_use(plan, big_day, plan.days, index)
+    }
+  } by {
+    demand.lasts_with(plan, plan, big_day)
+  }
+
+  prove if offer is some(remedy) {
+    every big_day in 1..=plan.days { remedy.is_enough(plan, big_day) }
+  } by {
+    if offer is some(:pack_more(counts)) {
+      prove every big_day in 1..=plan.days {
+        Remedy.pack_more(counts).is_enough(plan, big_day)
+      } by {
+        enough_cards(plan, counts, big_day)
+      }
+    }
+  }
+
+  offer
 }
 
 // Rounds up to a quarter of an hour. Returns none if a whole day and night wouldn't do.
@@ -46,7 +105,19 @@ fn hours_to_keep_up(plan: Plan) -> Hours? {
 
 // Gives each camera the cards that it needs, and takes none away. Returns none if the crew has them
 // already, or if they're more than a plan can hold.
-pub fn topped_up(plan: Plan, needed: [Int]) -> Remedy? {
+fn topped_up(plan: Plan, needed: [Int]) -> Remedy? {
+  proved require needed.size == plan.cameras.size
+  claim match result {
+    none => (any count in needed { count > max_cards })
+      or every index, camera in plan.cameras { camera.cards >= needed[index] }
+    some(:pack_more(counts)) => counts.size == needed.size
+      and (every index, camera in plan.cameras {
+        counts[index] == max(camera.cards, needed[index])
+      })
+      and any index, camera in plan.cameras { camera.cards < needed[index] }
+    else => false
+  }
+
   var counts = List<CardCount>()
   for index, camera in plan.cameras {
     counts.push(try CardCount.of(max(camera.cards, needed[index])))

@@ -1,5 +1,5 @@
 import ./plan { Camera, Camp }
-import ./samples { hide_camera, round_plan }
+import ./samples { drone, hide_camera, round_plan }
 
 test "a growing backlog can be met with more hours, faster copying or more cards" {
   expect for_plan(round_plan) == [:run_longer(1.5), :copy_at_once, :pack_more([8, 3])]
@@ -18,4 +18,15 @@ test "a plan that keeps up needs nothing" {
 test "a hopeless plan gets no false hope" {
   plan = Plan { ..round_plan, days: 120, camp: Camp { ..round_plan.camp, write_speed: 1 } }
   expect for_plan(plan).is_empty()
+}
+
+// The hide would need 11 cards and the drone 5, and the drone's 9 are left alone.
+test "the cards for an extraordinary day are added to those that the crew has" {
+  plan = Plan { ..round_plan, cameras: [hide_camera, Camera { ..drone, cards: 9 }] }
+  expect for_any_big_day(plan, packing.for_any_big_day(plan).cards) == :pack_more([11, 9])
+}
+
+test "no cards are offered for an extraordinary day if a plan couldn't hold enough" {
+  plan = Plan { ..round_plan, cameras: [Camera { ..hide_camera, card_size: 1 }, drone] }
+  expect for_any_big_day(plan, packing.for_any_big_day(plan).cards) is none
 }

@@ -3,7 +3,6 @@ import ../footage
 import ../forecast { Forecast }
 import ../outlook
 import ../plan { BigDay, Plan }
-import ../remedies
 import ../trip
 import ../words
 import ./remedy_button { RemedyButton, Revision }
@@ -39,7 +38,7 @@ pub view BigDayPanel(edit big_day: BigDay, forecast: Forecast, on.revise: Revisi
     <p class="note minutes">"Ordinary and slow-motion minutes that day: {minutes(@plan)}."</p>
     <h3 class.short={trip.megabytes_missed(forecast.big_trip) > 0}>{headline(forecast)}</h3>
     <Effects forecast={forecast}/>
-    if remedies.topped_up(@plan, forecast.big_packing.cards) is some(remedy) {
+    if forecast.big_day_remedy is some(remedy) {
       <div class="row">
         <span class="muted">"To be ready for it on any day:"</span>
         <RemedyButton plan={@plan} remedy={remedy} on.revise={on.revise(value)}/>
