@@ -26,14 +26,21 @@ pub type Kit {
   claim every card in @in_cameras { card.state is :in_camera }
   claim every card in @queue { card.state is :waiting }
 
-spec fn times_in(cards: [Card], id: CardId) -> Int { cards.count(card => card.id == id) }
+pub spec fn times_in(cards: [Card], id: CardId) -> Int { cards.count(card => card.id == id) }
 
 spec fn belonging(cards: [Card], camera: Int) -> Int {
   cards.count(card => card.id.camera == camera)
 }
 
-spec fn is_packed(packed: [CardCount], id: CardId) -> Bool {
+pub spec fn is_packed(packed: [CardCount], id: CardId) -> Bool {
   id.camera < packed.size and 1 <= id.number <= packed[id.camera]
+}
+
+// Whether `cards` has each card that was packed just once, and no others.
+pub spec fn is_each_once(packed: [CardCount], cards: [Card]) -> Bool {
+  every id: CardId {
+    times_in(cards, id) == if is_packed(packed, id) { 1 } else { 0 }
+  }
 }
 
 // Whether every card that has been used is being held to this many copies.
@@ -41,7 +48,7 @@ pub spec fn Kit.requires(self, copies: Int) -> Bool {
   all_require(@ready, copies) and all_require(@in_cameras, copies) and all_require(@queue, copies)
 }
 
-spec fn all_require(cards: [Card], copies: Int) -> Bool {
+pub spec fn all_require(cards: [Card], copies: Int) -> Bool {
   every card in cards {
     if card.backup is some(backup) { backup.job.copies == copies }
   }
@@ -71,7 +78,11 @@ pub fn Kit.new(packed: [CardCount]) -> Kit {
   Kit { packed, ready }
 }
 
-pub fn Kit.cards(self) -> List<Card> { @ready + @in_cameras + @queue }
+pub fn Kit.cards(self) -> List<Card> {
+  claim is_each_once(@packed, result)
+
+  @ready + @in_cameras + @queue
+}
 
 pub fn Kit.ready_for(self, camera: Size) -> Int { @ready.count(card => card.id.camera == camera) }
 
@@ -164,6 +175,10 @@ pub fn Kit.return_to_camp(edit self) {
 // generator came on.
 pub data Pass { start: Size, seconds: Size, during: Card, after: Card }
 
+pub spec fn Pass.is_of_a_card_in(self, packed: [CardCount]) -> Bool {
+  is_packed(packed, @during.id) and @after.id == @during.id
+}
+
 // Backs up one card at a time, oldest first, until the queue is empty or the generator stops.
 pub fn Kit.run_generator(edit self, seconds: Size) -> List<Pass> {
   require @in_cameras.is_empty()
@@ -172,6 +187,12 @@ pub fn Kit.run_generator(edit self, seconds: Size) -> List<Pass> {
   claim every pass in result { pass.start + pass.seconds <= seconds }
   claim @backlog() == max(0, old @backlog() - seconds)
   claim result.sum(pass => pass.seconds) == old @backlog() - @backlog()
+
+  // Each pass is of one of the crew's cards, and starts when the one before it ends.
+  claim every pass in result { pass.is_of_a_card_in(@packed) }
+  claim every i in 1..result.size {
+    result[i].start == result[i - 1].start + result[i - 1].seconds
+  }
 
   // The oldest card is always the one that's worked on.
   claim @loads() == worked(old @loads(), seconds)
@@ -183,8 +204,11 @@ pub fn Kit.run_generator(edit self, seconds: Size) -> List<Pass> {
   var passes = List<Pass>(), clock: Size = 0
   while clock < seconds and not @queue.is_empty() {
     invariant @backlog() == old @backlog() - clock and passes.sum(pass => pass.seconds) == clock
+    invariant every pass in passes { pass.is_of_a_card_in(@packed) }
+    invariant if passes.last() is some(pass) { pass.start + pass.seconds == clock }
     invariant worked(@loads(), seconds - clock) == worked(old @loads(), seconds)
 
+    prove times_in(@queue, @queue[0].id) > 0
     var card = @queue.remove(0)
     card.start_pass()
     during = copy card

@@ -1,7 +1,10 @@
 // One day as a series of scenes, each of which has the state of every card.
-import ./card { Card }
-import ./kit { Pass }
+import ./card { Card, CardId }
+import ./kit { Pass, is_each_once, is_packed }
+import ./plan { CardCount }
 import ./trip { Day }
+
+part proofs/replay
 
 // `pass` holds a position in the day's passes.
 pub type Scene = morning | filming | back_at_camp | pass(Size) | night_over
@@ -25,6 +28,9 @@ pub fn scene_at(day: Day, step: Size) -> Scene {
 
 // Every card, in the order of their labels.
 pub fn cards_in(day: Day, scene: Scene) -> List<Card> {
+  // The board has each card once in every scene. trip.run claims this condition of all its days.
+  claim if day.keeps_its_cards() { is_each_once(day.morning.packed, result) }
+
   cards = match scene {
     :morning => day.morning.cards()
     :filming => day.dusk.cards()
@@ -37,16 +43,26 @@ pub fn cards_in(day: Day, scene: Scene) -> List<Card> {
 }
 
 fn cards_at_camp(day: Day) -> List<Card> {
+  claim is_each_once(day.dusk.packed, result)
+
   var kit = day.dusk
   kit.return_to_camp()
   kit.cards()
 }
 
 fn cards_during(day: Day, index: Size) -> List<Card> {
+  claim if day.keeps_its_cards() { is_each_once(day.morning.packed, result) }
+
   var cards = Map.of(cards_at_camp(day), card => (card.id, card))
-  for pass in day.passes[..index] { cards[pass.after.id] = pass.after }
+  for pass in day.passes[..index] {
+    invariant if day.keeps_its_cards() { has_each_by_id(day.morning.packed, cards) }
+
+    cards[pass.after.id] = pass.after
+  }
+
   under_way = day.passes[index].during
   cards[under_way.id] = under_way
+  proof if day.keeps_its_cards() { values_are_each_once(day.morning.packed, cards) }
   cards.values()
 }
 

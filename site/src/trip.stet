@@ -35,6 +35,8 @@ pub fn run(plan: Plan, big_day: Int?) -> List<Day> {
   // A camera misses footage just when it films more than its ready cards hold.
   claim every day in result { day.misses_just_the_overflow(plan) }
 
+  claim every day in result { day.keeps_its_cards() }
+
   // The chosen day is extraordinary, and no other is.
   claim every day in result { (day.kind is :big) == (big_day == day.number) }
 
@@ -77,6 +79,12 @@ spec fn Day.follows_the_rules(self, plan: Plan) -> Bool {
     and fits(@after, plan)
     and @after.backlog() == max(0, @dusk.backlog() - generator)
     and every pass in @passes { pass.start + pass.seconds <= generator }
+}
+
+pub spec fn Day.keeps_its_cards(self) -> Bool {
+  @dusk.packed == @morning.packed
+    and @after.packed == @morning.packed
+    and every pass in @passes { pass.is_of_a_card_in(@morning.packed) }
 }
 
 spec fn fits(cards: Kit, plan: Plan) -> Bool {
@@ -148,7 +156,7 @@ fn live_through(plan: Plan, number: Int, kind: DayKind, morning: Kit) -> Day {
   proved require morning.in_cameras.is_empty()
   claim result.number == number and result.kind == kind and result.morning == morning
   claim result.films_the_plan(plan) and result.after.in_cameras.is_empty()
-  claim result.takes_turns(plan)
+  claim result.takes_turns(plan) and result.keeps_its_cards()
   claim if fits(morning, plan) { result.follows_the_rules(plan) }
 
   var cards = morning
@@ -213,6 +221,11 @@ pub fn Day.megabytes_filmed(self) -> Int { @dusk.in_cameras.sum(card => card.uns
 pub data Tally { held: Int, filled: Int, spare: Int, short: Int }
 
 pub fn Day.tally(self, plan: Plan, camera: Size) -> Tally {
+  // Each of the camera's cards is counted once.
+  claim if fits(@dusk, plan) {
+    result.held + result.filled + result.spare == plan.cameras[camera].cards
+  }
+
   missed = @misses.sum(miss => if miss.camera == camera { miss.megabytes } else { 0 })
   Tally {
     held: @dusk.queue.count(card => card.id.camera == camera),
