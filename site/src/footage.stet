@@ -1,12 +1,18 @@
 // How much a camera films in a day, and how long that takes to back up. Sizes are in megabytes and
 // times are in seconds, and both are rounded up, so that no rounding leaves the crew short.
-import ./plan { BigDay, Camera, Camp, Copies, Minutes, Plan, is_same_shoot, minutes_in_a_day }
+import ./plan {
+  BigDay, Camera, Camp, Copies, Minutes, Plan, is_same_shoot, max_cameras, minutes_in_a_day,
+}
 
 part proofs/footage
 
 // These follow from the plan's limits: the largest card, and that card at the lowest speed.
 pub type CardLoad = Int where 1 <= it <= 16_000_000
 pub type PassSeconds = Int where 1 <= it <= 16_000_000
+
+// So do these, for one camera's day: 48 hours at the top rate, and four copies of that at 1 MB/s.
+pub const max_haul_megabytes = 2_160_000_000
+pub const max_haul_seconds = 8 * max_haul_megabytes
 
 pub data Shooting { ordinary: Minutes, slow: Minutes }
 
@@ -46,6 +52,7 @@ pub fn megabytes_filmed(camera: Camera, shooting: Shooting) -> Size {
   spec ordinary = shooting.ordinary * 60 * camera.ordinary_rate
   spec slow = shooting.slow * 60 * camera.slow_rate
   claim (result - 1) * 8 < ordinary + slow <= result * 8
+  claim result <= max_haul_megabytes
 
   megabits = 60 * (shooting.ordinary * camera.ordinary_rate + shooting.slow * camera.slow_rate)
   megabits.ceil_div(8)
@@ -76,6 +83,7 @@ pub fn Job.new(megabytes: CardLoad, camera: Camera, camp: Camp) -> Job {
   // Each copy takes its turn, unless the plan says that they're written at once.
   spec one_copy = result.copy_seconds + result.check_seconds
   claim result.seconds() == if camp.copies_at_once { one_copy } else { camp.copies * one_copy }
+  claim result.seconds() <= 8 * megabytes
 
   Job {
     megabytes,
@@ -114,6 +122,8 @@ pub fn haul(index: Size, camera: Camera, shooting: Shooting, camp: Camp) -> Haul
       and it.full == Job(it.full.megabytes, camera, camp)
       and it.last == Job(it.last.megabytes, camera, camp)
   }
+
+  claim if result is some(it) { it.seconds() <= 8 * it.megabytes() }
 
   megabytes = megabytes_filmed(camera, shooting)
   if megabytes == 0 { return none }
@@ -193,6 +203,11 @@ spec fn first_hauls(plan: Plan, kind: DayKind, count: Int) -> [Haul] {
   }
 
   claim are_in_camera_order(result)
+  claim every it in result {
+    it.megabytes() <= max_haul_megabytes and it.seconds() <= max_haul_seconds
+  }
+
+  claim 0 <= result.sum(Haul.megabytes) <= count * max_haul_megabytes
 
   if count == 0 { return [] }
   earlier = first_hauls(plan, kind, count - 1)
@@ -233,14 +248,35 @@ pub fn hauls(plan: Plan, kind: DayKind) -> List<Haul> {
   found
 }
 
+// Whether these could be hauls from one day, which keeps their sums well inside an Int.
+pub spec fn are_within_limits(day: [Haul]) -> Bool {
+  day.size <= max_cameras and every it in day { it.seconds() <= max_haul_seconds }
+}
+
+pub fn total_seconds(day: [Haul]) -> Int {
+  proved require are_within_limits(day)
+  claim never panics
+  claim result == day.sum(Haul.seconds) and 0 <= result <= day.size * max_haul_seconds
+
+  var seconds = 0
+  for at, it in day {
+    invariant seconds == day[..at].sum(Haul.seconds) and 0 <= seconds <= at * max_haul_seconds
+
+    seconds += it.seconds()
+  }
+
+  seconds
+}
+
 pub fn seconds_of_work(plan: Plan, kind: DayKind) -> Int {
   claim result == hauls_on(plan, kind).sum(Haul.seconds)
 
-  hauls(plan, kind).sum(Haul.seconds)
+  total_seconds(hauls(plan, kind))
 }
 
 pub fn megabytes_in_a_day(plan: Plan, kind: DayKind) -> Int {
   claim result == footage_on(plan, kind)
+  claim 0 <= result <= max_cameras * max_haul_megabytes
 
   hauls(plan, kind).sum(Haul.megabytes)
 }

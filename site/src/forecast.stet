@@ -17,6 +17,10 @@ pub data Forecast {
 }
 
 pub fn Forecast.new(plan: Plan) -> Forecast {
+  // No plan that the form accepts can blank the page, or hang it.
+  claim never panics
+  claim terminates
+
   claim result.plan == plan and result.outlook.is_right_for(plan)
   claim result.ordinary_trip == trip.run(plan, none)
   claim result.big_trip == trip.run(plan, plan.big_day_number())

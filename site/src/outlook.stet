@@ -129,14 +129,15 @@ fn eventual_shortage(plan: Plan) -> Shortage? {
 // the work from the end of the queue back to the oldest card that the camera can do without.
 // Returns none if the camera hasn't enough cards for even one day.
 fn backlog_allowed(hauls: [Haul], position: Size, cards: Size) -> Size? {
-  proved require position < hauls.size
+  proved require position < hauls.size, cards <= plan.max_cards, footage.are_within_limits(hauls)
+  claim never panics
   claim is_most_allowed(hauls, position, cards, result)
 
   haul = hauls[position]
   spares = cards - haul.cards()
   if spares < 0 { return none }
-  whole_days = spares / haul.cards() * hauls.sum(Haul.seconds)
-  later_cameras = hauls[position + 1..].sum(Haul.seconds)
+  whole_days = spares / haul.cards() * footage.total_seconds(hauls)
+  later_cameras = footage.total_seconds(hauls[position + 1..])
   whole_days + later_cameras + haul.seconds_for_last(spares % haul.cards())
 }
 

@@ -1,7 +1,7 @@
 // How many cards and drives to pack. This counts what the filming calls for, whatever the crew has.
 import ./demand { most_in_use, queue_at_dusk }
 import ./footage { Haul }
-import ./plan { Camp, Plan }
+import ./plan { Camp, Plan, max_cameras }
 import ./queue { haul_loads, loads_of, tail, total, worked }
 
 part proofs/packing
@@ -10,6 +10,7 @@ part proofs/packing
 pub data Packing { cards: List<Int>, megabytes: Int, drives_per_copy: Int, drives: Int }
 
 pub fn for_ordinary_trip(plan: Plan) -> Packing {
+  claim never panics
   claim is_just_enough(result.cards, plan, none)
   claim result.has_drives_for(plan.days * footage.footage_on(plan, :ordinary), plan.camp)
 
@@ -19,6 +20,7 @@ pub fn for_ordinary_trip(plan: Plan) -> Packing {
 
 // Nobody knows when the extraordinary day will come, so this is enough wherever it falls.
 pub fn for_any_big_day(plan: Plan) -> Packing {
+  claim never panics
   claim is_just_enough_for_any_day(result.cards, plan, plan.days)
   spec other_days = (plan.days - 1) * footage.footage_on(plan, :ordinary)
   claim result.has_drives_for(other_days + footage.footage_on(plan, :big), plan.camp)
@@ -55,14 +57,16 @@ pub fn cards_needed(plan: Plan, big_day: Int?) -> List<Int> {
   (ordinary, big) = (footage.hauls(plan, :ordinary), footage.hauls(plan, :big))
   var most = List.filled(plan.cameras.size, 0), filmed = List<Haul>(), backlog = 0
   for day in 1..=plan.days {
-    invariant most.size == plan.cameras.size
+    invariant most.size == plan.cameras.size and filmed.size <= (day - 1) * max_cameras
+    invariant 0 <= backlog <= (day - 1) * max_cameras * footage.max_haul_seconds
+    invariant every haul in filmed { haul.camera < plan.cameras.size }
     invariant every camera, count in most { count == most_in_use(plan, big_day, day - 1, camera) }
     invariant is_left_over(plan, big_day, day - 1, filmed, backlog)
 
     today = if big_day == day { big } else { ordinary }
     proof next_day(plan, big_day, day, filmed, backlog, today)
     filmed.extend(today)
-    backlog += today.sum(Haul.seconds)
+    backlog += footage.total_seconds(today)
     in_use = cards_held(filmed, backlog, plan.cameras.size)
     prove every camera, count in in_use { count == demand.cards_in_use(plan, big_day, day, camera) }
     raise(edit most, in_use)
@@ -75,6 +79,7 @@ pub fn cards_needed(plan: Plan, big_day: Int?) -> List<Int> {
 
 // Cards are copied oldest first, so the backlog is always the end of what has been filmed.
 fn cards_held(filmed: [Haul], backlog: Size, cameras: Size) -> List<Int> {
+  proved require cameras <= max_cameras, every haul in filmed { haul.camera < cameras }
   claim result.size == cameras
   claim every camera, count in result { count == queue.held(loads_of(filmed), backlog, camera) }
 

@@ -6,63 +6,45 @@ import ./packing
 import ./plan { Plan, is_same_shoot }
 import ./trip { misses_nothing }
 
+part proofs/promises
+
 // `packed` is the plan with any other numbers of cards. Nothing is missed if each camera has its
 // count, and something is if any camera has fewer, however many the others have.
 pub proof fn ordinary_count_is_just_enough(plan: Plan, packed: Plan) {
   require is_same_shoot(plan, packed), packed.days == plan.days
-  claim if packing.for_ordinary_trip(plan) returns count and trip.run(packed, none) returns days {
-    misses_nothing(days) == has_at_least(packed, count.cards)
-  }
+  claim misses_nothing(trip.run(packed, none))
+    == has_at_least(packed, packing.for_ordinary_trip(plan).cards)
 
   demand.lasts_with(plan, packed, none)
 }
 
 pub proof fn big_day_count_is_enough(plan: Plan, packed: Plan, big_day: Int) {
   require is_same_shoot(plan, packed), packed.days == plan.days, 1 <= big_day <= plan.days
-  claim if packing.for_any_big_day(plan) returns count and trip.run(packed, big_day) returns days {
-    not has_at_least(packed, count.cards) or misses_nothing(days)
+  claim if has_at_least(packed, packing.for_any_big_day(plan).cards) {
+    misses_nothing(trip.run(packed, big_day))
   }
 
   demand.lasts_with(plan, packed, big_day)
 }
 
+// A trip fails to return only if memory runs out.
 pub proof fn big_day_count_is_needed(plan: Plan, packed: Plan) {
   require is_same_shoot(plan, packed), packed.days == plan.days
-  claim if packing.for_any_big_day(plan) returns count and not has_at_least(packed, count.cards) {
-    any big_day in 1..=plan.days {
-      if trip.run(packed, big_day) returns days { not misses_nothing(days) }
-    }
+
+  spec counts = packing.for_any_big_day(plan).cards
+  claim has_at_least(packed, counts) or any big_day in 1..=plan.days {
+    if trip.run(packed, big_day) returns days { not misses_nothing(days) }
   }
 
-  if packing.for_any_big_day(plan) returns count and not has_at_least(packed, count.cards) {
-    prove any big_day in 1..=plan.days { not demand.lasts(packed, big_day, plan.days) } by {
-      some_day_is_too_much(plan, packed, count.cards)
-    }
-  }
-}
-
-proof fn some_day_is_too_much(plan: Plan, packed: Plan, counts: [Int]) {
-  require is_same_shoot(plan, packed), not has_at_least(packed, counts)
-  require packing.is_just_enough_for_any_day(counts, plan, plan.days)
-  claim any big_day in 1..=plan.days { not demand.lasts(packed, big_day, plan.days) }
-
-  prove every big_day in 1..=plan.days {
-    demand.lasts(packed, big_day, plan.days) == every camera, it in packed.cameras {
-      it.cards >= demand.most_in_use(plan, big_day, plan.days, camera)
-    }
-  } by {
-    demand.lasts_with(plan, packed, big_day)
-  }
+  if not has_at_least(packed, counts) { some_day_is_too_much(plan, packed, counts) }
 }
 
 // Whatever the verdict says of one trip holds for the same crew on a trip of any other length.
 pub proof fn named_day_is_when_footage_is_missed(plan: Plan, verdict: Outlook, other: Plan) {
   require verdict.is_right_for(plan), other == Plan { ..plan, days: other.days }
-  claim if trip.run(other, none) returns days {
-    misses_nothing(days) == match verdict {
-      :keeps_up => true
-      :falls_behind(shortage) | :runs_out(shortage) => other.days < shortage.day
-    }
+  claim misses_nothing(trip.run(other, none)) == match verdict {
+    :keeps_up => true
+    :falls_behind(shortage) | :runs_out(shortage) => other.days < shortage.day
   }
 
   prove every day in 1..=other.days {

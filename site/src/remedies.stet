@@ -38,6 +38,8 @@ pub fn Remedy.applied_to(self, take plan: Plan) -> Plan {
 
 // Each remedy is enough by itself, since it's only offered once the trip has been played with it.
 pub fn for_plan(plan: Plan) -> List<Remedy> {
+  claim never panics
+  claim terminates
   claim every remedy in result { remedy.is_enough(plan, none) }
 
   var ideas = List<Remedy>()

@@ -28,6 +28,8 @@ fn kind_of_day(number: Int, big_day: Int?) -> DayKind {
 
 // `big_day` is the number of the extraordinary day, if there is one.
 pub fn run(plan: Plan, big_day: Int?) -> List<Day> {
+  claim never panics
+  claim terminates
   claim result.size == plan.days
   claim every i, day in result { day.number == i + 1 and day.follows_the_rules(plan) }
   claim every day in result { day.films_the_plan(plan) }
