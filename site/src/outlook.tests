@@ -38,3 +38,10 @@ test "the calculated day is the one that a long trip really meets" (small: Small
   found = first_shortage(trip.run(plan, none))
   expect found == if expected.day <= plan.days { some(expected) } else { none }
 }
+
+// The page says how many days sooner they run out, and has no words for later.
+test "an extraordinary day never makes the cards last longer" (small: SmallPlan) {
+  plan = small.plan()
+  usual = first_shortage(trip.run(plan, none)) else return
+  expect first_shortage(trip.run(plan, plan.big_day_number())) is some(big) and big.day <= usual.day
+}

@@ -51,3 +51,8 @@ test "the count for an extraordinary day is just enough, whenever it falls" (sma
     false
   })
 }
+
+test "the cards for an extraordinary day are enough if it never comes" (small: SmallPlan) {
+  plan = small.plan()
+  expect not misses_footage(plan, for_any_big_day(plan).cards, none)
+}

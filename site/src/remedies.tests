@@ -1,5 +1,5 @@
 import ./plan { Camera, Camp }
-import ./samples { drone, hide_camera, round_plan }
+import ./samples { SmallPlan, drone, hide_camera, round_plan }
 
 test "a growing backlog can be met with more hours, faster copying or more cards" {
   expect for_plan(round_plan) == [:run_longer(1.5), :copy_at_once, :pack_more([8, 3])]
@@ -29,4 +29,10 @@ test "the cards for an extraordinary day are added to those that the crew has" {
 test "no cards are offered for an extraordinary day if a plan couldn't hold enough" {
   plan = Plan { ..round_plan, cameras: [Camera { ..hide_camera, card_size: 1 }, drone] }
   expect for_any_big_day(plan, packing.for_any_big_day(plan).cards) is none
+}
+
+test "more cards are always offered if they run out, and never if they last" (small: SmallPlan) {
+  plan = small.plan()
+  runs_out = outlook.first_shortage(trip.run(plan, none)) is not none
+  expect for_plan(plan).any(remedy => remedy is :pack_more(_)) == runs_out
 }

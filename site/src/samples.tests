@@ -1,5 +1,5 @@
 // A plan with round numbers, so that tests can work its answers out by hand.
-import ./plan { BigDay, Camera, Camp, Copies, Hundredths, Plan }
+import ./plan { BigDay, Camera, Camp, Copies, Hundredths, Plan, max_cameras }
 
 // It films 180 GB and 90 GB of slow motion, on cards of 120, 120 and 30 GB. The drive limits it to
 // 200 MB/s, so a full card takes 10 minutes to copy and 5 to check, and 30 in all for two copies.
@@ -46,27 +46,45 @@ pub const round_plan = Plan {
 }
 
 // Generated plans are built from these. They're small, and their times are multiples of a few
-// round numbers, so that a card is often finished just as the generator stops.
+// round numbers, so that a card is often finished just as the generator stops. Some rates and
+// speeds divide nothing evenly, so that sizes and times have to be rounded.
 pub type Few = Int where 0 <= it <= 5
-pub data SmallCamera { minutes: Few, slow_minutes: Few, size: Few, is_slow: Bool, cards: Few }
+
+pub data SmallCamera {
+  minutes: Few,
+  slow_minutes: Few,
+  size: Few,
+  rate: Few,
+  is_slow: Bool,
+  cards: Few,
+}
+
+pub type OtherCameras = List<SmallCamera> where it.size < max_cameras
+
+const data_rates = [400, 400, 200, 37, 401, 555]
+const write_speeds = [200, 200, 100, 33, 333, 900]
+const check_speeds = [400, 400, 200, 47, 777, 5000]
 
 pub data SmallPlan {
   first: SmallCamera,
-  second: SmallCamera?,
-  third: SmallCamera?,
+  others: OtherCameras,
   days: Few,
   hours: Few,
   quarters: Few,
   copies: Copies,
   copies_at_once: Bool,
+  write_speed: Few,
+  check_speed: Few,
   big_day: Few,
   times: Few,
+  slow_times: Few,
 }
 
 fn SmallCamera.camera(self, id: Int) -> Camera {
   Camera {
     ..hide_camera,
     id,
+    ordinary_rate: data_rates[@rate],
     ordinary_minutes: @minutes * 20,
     slow_minutes: @slow_minutes * 3,
     card_size: (@size + 1) * 60,
@@ -77,8 +95,7 @@ fn SmallCamera.camera(self, id: Int) -> Camera {
 
 pub fn SmallPlan.plan(self) -> Plan {
   var cameras: List<Camera> = [@first.camera(1)]
-  if @second is some(second) { cameras.push(second.camera(2)) }
-  if @third is some(third) { cameras.push(third.camera(3)) }
+  for index, other in @others { cameras.push(other.camera(index + 2)) }
   Plan {
     days: @days * 2 + 1,
     cameras,
@@ -87,7 +104,9 @@ pub fn SmallPlan.plan(self) -> Plan {
       generator_hours: Hundredths.units(@hours * 100 + @quarters * 25),
       copies: @copies,
       copies_at_once: @copies_at_once,
+      write_speed: write_speeds[@write_speed],
+      check_speed: check_speeds[@check_speed],
     },
-    big_day: BigDay { day: @big_day + 1, ordinary_times: @times + 1, slow_times: 2 },
+    big_day: BigDay { day: @big_day + 1, ordinary_times: @times + 1, slow_times: @slow_times + 1 },
   }
 }

@@ -1,4 +1,5 @@
-import ./samples { round_plan }
+import ./model { CameraDay, ModelDay }
+import ./samples { SmallPlan, round_plan }
 
 test "the backlog grows by what the generator can't get through" {
   days = run(round_plan, none)
@@ -20,4 +21,29 @@ test "only the chosen day is extraordinary" {
   days = run(round_plan, 2)
   expect days.filter(day => day.kind is :big).map(day => day.number) == [2]
   expect days[1].misses == [Miss { camera: 0, megabytes: 150_000 }]
+}
+
+fn figures(plan: Plan, day: Day) -> ModelDay {
+  cameras = List.filled_by(plan.cameras.size, camera => {
+    Tally { held, filled, spare, short } = day.tally(plan, camera)
+    missed = day.misses.filter(miss => miss.camera == camera).sum(miss => miss.megabytes)
+    CameraDay { held, filled, spare, short, missed }
+  })
+
+  ModelDay {
+    cameras,
+    filmed: day.megabytes_filmed(),
+    worked: day.seconds_worked(),
+    backlog: day.backlog(),
+    held_overnight: day.after.queue.size,
+  }
+}
+
+test "each day's figures are the plain model's, even after the cards have run out" (
+  small: SmallPlan,
+  has_big_day: Bool,
+) {
+  plan = small.plan()
+  days = run(plan, if has_big_day { plan.big_day_number() } else { none })
+  expect days.map(day => figures(plan, day)) == model.play(plan, has_big_day)
 }

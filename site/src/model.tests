@@ -1,0 +1,78 @@
+// The trip worked out again from README.md alone, for tests to compare the code and the page with.
+// It must call none of the code's functions, or one mistake could be in both.
+import ./plan { Camera, Camp, Plan }
+
+// One camera at the end of a day's filming. `missed` is in megabytes, and the rest are cards.
+pub data CameraDay { held: Int, filled: Int, spare: Int, short: Int, missed: Int }
+
+pub data ModelDay {
+  cameras: List<CameraDay>,
+  filmed: Int,
+  worked: Int,
+  backlog: Int,
+  held_overnight: Int,
+}
+
+data Waiting { camera: Int, seconds: Int }
+
+fn megabytes(camera: Camera, ordinary_times: Int, slow_times: Int) -> Int {
+  var slow: Int = camera.slow_minutes, ordinary: Int = camera.ordinary_minutes
+  while slow < camera.slow_minutes * slow_times and slow + ordinary < 1440 { slow += 1 }
+  while ordinary < camera.ordinary_minutes * ordinary_times and slow + ordinary < 1440 {
+    ordinary += 1
+  }
+
+  (ordinary * 60 * camera.ordinary_rate + slow * 60 * camera.slow_rate).ceil_div(8)
+}
+
+fn backup_seconds(size: Int, camera: Camera, camp: Camp) -> Int {
+  copying = max(size.ceil_div(camera.reader_speed), size.ceil_div(camp.write_speed))
+  one_copy = copying + size.ceil_div(camp.check_speed)
+  if camp.copies_at_once { one_copy } else { one_copy * camp.copies }
+}
+
+pub fn play(plan: Plan, has_big_day: Bool) -> List<ModelDay> {
+  var days = List<ModelDay>(), waiting = List<Waiting>()
+  for number in 1..=plan.days {
+    is_big = has_big_day and number == min(plan.big_day.day, plan.days)
+    var cameras = List<CameraDay>(), filmed = 0
+    for index, camera in plan.cameras {
+      held = waiting.count(card => card.camera == index)
+      var counts = CameraDay { held, filled: 0, spare: camera.cards - held, short: 0, missed: 0 }
+      var left = if is_big {
+        megabytes(camera, plan.big_day.ordinary_times, plan.big_day.slow_times)
+      } else {
+        megabytes(camera, 1, 1)
+      }
+
+      while left > 0 {
+        size = min(left, camera.card_size * 1000)
+        left -= size
+        if counts.spare == 0 {
+          counts.short += 1
+          counts.missed += size
+        } else {
+          counts.spare -= 1
+          counts.filled += 1
+          filmed += size
+          waiting.push(Waiting { camera: index, seconds: backup_seconds(size, camera, plan.camp) })
+        }
+      }
+
+      cameras.push(counts)
+    }
+
+    var worked = 0
+    for edit card in waiting {
+      used = min(card.seconds, plan.camp.generator_hours.units * 3600 / 100 - worked)
+      card.seconds -= used
+      worked += used
+    }
+
+    waiting.retain(card => card.seconds > 0)
+    backlog = waiting.sum(card => card.seconds)
+    days.push(ModelDay { cameras, filmed, worked, backlog, held_overnight: waiting.size })
+  }
+
+  days
+}
