@@ -1,6 +1,8 @@
 import test_tabs { css }
 import ../browsing { bar_heights, open_plan }
-import ../samples { round_plan }
+import ../model
+import ../plan { BigDay, Camera, Camp }
+import ../samples { SmallPlan, drone, hide_camera, round_plan }
 
 with test_tabs
 
@@ -44,4 +46,96 @@ test "an extraordinary day shows every card that it lacks, and the board follows
   expect bar_heights(tab, ".camera-0", "short", 2) == [0.0, 28.57]
   tab.click(css(".picker .big"))
   expect tab.texts(css(".states dd")) == ["0", "6", "2", "0", "0"]
+}
+
+// A bar's height is drawn to a hundredth of a percent.
+fn are_to_scale(heights: [F64], amounts: [Int], top: Int) -> Bool {
+  heights == amounts.map(amount => (F64(amount * 10_000) / F64(top)).round() / 100.0)
+}
+
+fn seconds_in_label(label: Str) -> Int {
+  var seconds = 0
+  for pair in label.words().list().chunks(2) {
+    count = pair[0].replace(",", "").to_int() else panic("A number comes before its unit.")
+    seconds += count * if pair[1] == "h" { 3600 } else { 60 }
+  }
+
+  seconds
+}
+
+test "every bar is the plain model's, and fits its scale" (small: SmallPlan, has_big_day: Bool) {
+  set_time_limit(5m)
+  plan = small.plan()
+  (days, ordinary) = (model.play(plan, has_big_day), model.play(plan, false))
+  tab = open_plan(plan)
+  if has_big_day { tab.click("With an extraordinary day") }
+
+  top = seconds_in_label(tab.texts(css(".backlog .rule")).last() else panic("It has a scale."))
+  usual = List.filled_by(plan.days, i => min(days[i].backlog, ordinary[i].backlog))
+  extra = List.filled_by(plan.days, i => max(0, days[i].backlog - ordinary[i].backlog))
+  expect days.all(day => day.backlog <= top)
+  expect are_to_scale(bar_heights(tab, ".backlog", "usual", plan.days), usual, top)
+  expect are_to_scale(bar_heights(tab, ".backlog", "extra", plan.days), extra, top)
+
+  for index, camera in plan.cameras {
+    counts = days.map(day => day.cameras[index])
+    tallest = max(1, counts.map(it => camera.cards + it.short).max() else 0)
+    row = ".camera-{index}"
+    expect tab.attribute(css(".bars{row}"), "style") == "--cards: {tallest};"
+    for (kind, amounts) in [
+      ("held", counts.map(it => it.held)),
+      ("filled", counts.map(it => it.filled)),
+      ("spare", counts.map(it => it.spare)),
+      ("short", counts.map(it => it.short)),
+    ] {
+      expect are_to_scale(bar_heights(tab, row, kind, plan.days), amounts, tallest)
+    }
+  }
+}
+
+// The hide films 900 GB on the first day, which is a card more than its seven. With the drone's
+// 108 GB, that's 255 minutes of work. It leaves 135 that night, and then 37.5 fewer each night.
+test "the scales hold the worst day, though the trip has recovered by its end" {
+  hide = Camera { ..hide_camera, cards: 7 }
+  camp = Camp { ..round_plan.camp, generator_hours: 2 }
+  big_day = BigDay { day: 1, ordinary_times: 3, slow_times: 4 }
+  tab = open_plan(Plan { ..round_plan, cameras: [hide, drone], camp, big_day })
+  tab.click("With an extraordinary day")
+  expect tab.texts(css(".backlog .rule")) == ["0 min", "1 h", "2 h", "3 h"]
+  expect bar_heights(tab, ".camera-0", "short", 6) == [12.5, 0.0, 0.0, 0.0, 0.0, 0.0]
+  expect tab.attribute("Day 6", "data-tip") == "Day 6: 306 GB filmed, no backlog"
+}
+
+test "each row is named for its camera, and is ruled only while its cards can be told apart" {
+  tab = open_plan(Plan {
+    ..round_plan,
+    cameras: [Camera { ..hide_camera, cards: 21 }, Camera { ..drone, cards: 20 }],
+  })
+
+  expect tab.texts(css(".chart .title"))
+    == ["Backlog when the generator stops", "A Hide", "B Drone"]
+  expect (tab.count(css(".ruled.camera-0")), tab.count(css(".ruled.camera-1"))) == (0, 1)
+}
+
+test "a day's number is under its own column" {
+  tab = open_plan(Plan { ..round_plan, days: 30 })
+  expect tab.texts(css(".numbers .wide-only"))[..3] == ["2", "4", "6"]
+
+  // The caption comes before the first day.
+  expect tab.texts(css(".numbers > :nth-child(31) .wide-only")) == ["30"]
+  tab.resize(360, 740)
+  expect tab.texts(css(".numbers > :nth-child(6) .narrow-only")) == ["5"]
+}
+
+test "the legend explains each kind of bar, and notes only what the trip has" {
+  tab = open_plan(Plan { ..round_plan, days: 3 })
+  expect ["held", "filled", "spare", "short"].flat_map(
+    kind => tab.texts(css(".legend span:has(.{kind})"))
+  ) == ["Held from an earlier day", "Filled that day", "Ready, unused", "Needed, but none left"]
+  expect tab.count(css(".legend span")) == 4
+  tab.click("With an extraordinary day")
+  expect tab.texts(css(".legend span"))[4..] == [
+    "Backlog added by the extraordinary day (★)",
+    "Missed footage makes no work, so more cards would mean a larger backlog.",
+  ]
 }
