@@ -1,5 +1,5 @@
-import ./plan { Camp }
-import ./samples { round_plan }
+import ./plan { Camera, Camp }
+import ./samples { drone, hide_camera, round_plan }
 import ./trip
 
 fn captions(plan: Plan, number: Int) -> List<Text> {
@@ -38,4 +38,15 @@ test "copies that are made at once are told together" {
   told = captions(Plan { ..round_plan, camp: Camp { ..round_plan.camp, copies_at_once: true } }, 1)
   expect told[3] == "Making 2 copies of card A1, filmed on day 1."
   expect told.last() == "The night's work is done, and every card is ready."
+}
+
+test "just the cameras that run out are named, however many they are" {
+  empty = ["Drone", "Trap", "Gimbal"]
+  var cameras: List<Camera> = [hide_camera]
+  for index, name in empty {
+    cameras.push(Camera { ..drone, id: index + 2, name, cards: 0 })
+  }
+
+  expect captions(Plan { ..round_plan, cameras }, 1)[1]
+    == "Out filming. 270 GB goes onto 3 cards. There's no card left for Drone, Trap and Gimbal, and 108 GB is missed."
 }

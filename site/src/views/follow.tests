@@ -1,6 +1,8 @@
 import test_tabs { BrowserTab, css, wait }
 import ../browsing { open_plan }
-import ../samples { round_plan }
+import ../model
+import ../plan { Camera, Camp }
+import ../samples { SmallPlan, drone, hide_camera, round_plan }
 
 with test_tabs
 
@@ -76,4 +78,63 @@ test "the plan can shrink under a replay that's playing" {
   wait(3s)
   expect tab.is_visible("There's no power, with 4 cards held and 1 h 23 min still to do.")
   expect tab.is_visible("Play")
+}
+
+test "the columns are headed in the order that the cards are placed in" {
+  tab = open_plan(round_plan)
+  expect tab.texts(css(".states dt")) == ["Ready", "In camera", "Waiting", "Copying", "Checking"]
+}
+
+test "each camera that has a card has a lane, under its own name" {
+  cameras: List<Camera> = [Camera { ..hide_camera, cards: 0 }, Camera { ..drone, cards: 1 }]
+  tab = open_plan(Plan { ..round_plan, cameras })
+  expect tab.attribute(css(".lanes ul"), "aria-label") == "Cards for Drone"
+  expect tab.attribute(css(".chip"), "aria-label") == "B1: Ready. Not used yet."
+}
+
+test "a card has a dot for each copy that's required, and none is filled early" {
+  tab = open_plan(Plan { ..round_plan, camp: Camp { ..round_plan.camp, copies: 3 } })
+  for _ in 0..4 { tab.click("Step forward") }
+  chip = ".chip[data-state=checking]"
+  expect tab.attribute(css(chip), "aria-label")
+    == "A1: Checking. 120 GB from day 1, with 1 of 3 copied and 0 checked."
+  expect [".pip", ".made", ".checked"].map(dot => tab.count(css("{chip} {dot}"))) == [3, 1, 0]
+}
+
+test "the board has the plain model's cards at the end of a day's filming" (
+  small: SmallPlan,
+  has_big_day: Bool,
+) {
+  set_time_limit(5m)
+  plan = small.plan()
+  day = model.play(plan, has_big_day)[plan.days - 1]
+  tab = open_plan(plan)
+  if has_big_day { tab.click("With an extraordinary day") }
+  tab.click(css(".picker [aria-label='Day {plan.days}']"))
+  for index, camera in day.cameras {
+    shown = ["ready", "in_camera", "waiting"].map(
+      state => tab.count(css(".lanes .camera-{index} .chip[data-state={state}]"))
+    )
+    expect shown == [camera.spare, camera.filled, camera.held]
+  }
+
+  expect tab.count(css(".chip")) == plan.cameras.sum(camera => camera.cards)
+}
+
+test "the slider goes to a day's filming, and names the day" {
+  tab = open_plan(round_plan)
+  tab.type("Day to follow", "4")
+  expect tab.texts(css(".follow .day b")) == ["Day 4"] and counts(tab) == "1 3 4 0 0"
+}
+
+// The night's last pass is the drone's second check, which takes the 90 seconds from minute 81.
+test "the strip is as long as the generator's run, though the work ends sooner" {
+  tab = open_plan(Plan { ..round_plan, camp: Camp { ..round_plan.camp, generator_hours: 2 } })
+  last = css(".strip button:last-child")
+  expect tab.texts(css(".night .ends span")) == ["Generator on", "Off after 2 h"]
+  expect ["style", "data-state", "data-tip"].map(name => tab.attribute(last, name) else "")
+    == ["left: 67.5%; width: 1.25%;", "checking", "Checking B1, 2 min"]
+  expect (tab.count(css(".strip .camera-0")), tab.count(css(".strip .camera-1"))) == (12, 4)
+  tab.click(last)
+  expect tab.attribute(css(".strip [aria-pressed=true]"), "data-tip") == "Checking B1, 2 min"
 }
