@@ -59,3 +59,28 @@ test "a shorter trip has its extraordinary day last, and a longer one gets it ba
   tab.type("Filming days", "12")
   expect tab.value("Extraordinary day: It falls on") == "5"
 }
+
+test "the sliders and the verdict name the day that's played, on a trip that ends before the chosen one" {
+  tab = open_big_day("1")
+  tab.type("Filming days", "1")
+  expect tab.texts(css(".sliders b")) == ["day 1", "× 2", "× 3"]
+  expect tab.texts(css(".asides li")).last()
+    == "If day 1 is extraordinary, the cards run out on day 1. See what it does"
+}
+
+// On the last day, the hide has two cards ready for 630 GB, or for an ordinary 270.
+test "footage that would be missed anyway is shown beside the extraordinary day's" {
+  tab = open_big_day("1")
+  tab.type("Filming days", "4")
+  tab.type("Extraordinary day: It falls on", "4")
+  expect tab.texts(css(".effects > :last-child dd")) == ["390 GB", "Without it: 30 GB"]
+}
+
+test "the headline is marked, and cards are offered, only while the day would cost footage" {
+  tab = open_big_day("2")
+  expect tab.count(css(".big-day h3.short")) == 1
+  expect tab.texts(css(".big-day .row > *"))
+    == ["To be ready for it on any day:", "Pack 1 more card"]
+  tab.click("Pack 1 more card")
+  expect (tab.count(css(".big-day h3.short")), tab.count(css(".big-day .row"))) == (0, 0)
+}

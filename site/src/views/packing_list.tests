@@ -31,3 +31,9 @@ test "a camera with no name goes by its letter" {
   tab.type("Name of camera B", "  ")
   expect tab.texts(css(".packing .item b")) == ["Hide", "Camera B", "Drives"]
 }
+
+test "a camera that's one card short is marked" {
+  tab = open_plan(round_plan)
+  tab.type("Cards you have, camera A", "7")
+  expect tab.texts(css(".needed"))[..2] == ["1 short 8", "4 short 11"]
+}

@@ -68,3 +68,37 @@ test "it warns of cards that go home without their backup, and of the extraordin
   tab.click("See what it does")
   expect tab.is_visible("The cards still last the trip.")
 }
+
+test "the verdict's color, and its copy for narrow screens, agree with its words" {
+  (days, hours, tone, words) = each(
+    ("6", "2", "good", "The cards last the whole trip."),
+    ("3", "1", "close", "The cards last, but would run out on day 4."),
+    ("6", "1", "bad", "The cards run out on day 4."),
+  )
+  tab = open_plan(round_plan)
+  tab.resize(360, 740)
+  tab.type("Filming days", days)
+  tab.type("Generator each night", hours)
+  expect tab.texts(css(".verdict h2, .verdict-bar")) == [words, words]
+  expect [".verdict", ".verdict-bar"].all(it => tab.attribute(css(it), "data-tone") == tone)
+}
+
+// That's 4,968 seconds, for 4,950 of work.
+test "less than a minute over isn't called spare time" {
+  tab = open_plan(round_plan)
+  tab.type("Generator each night", "1.38")
+  expect verdict(tab)[1].contains("which uses all of the generator's time.")
+}
+
+test "a camera's bar names its own share of the work" {
+  tab = open_plan(round_plan)
+  expect tab.attribute(css(".budget .camera-1"), "data-tip") == "Drone: 15 min"
+}
+
+test "the fixes are offered as a choice only if there are several" {
+  tab = open_plan(round_plan)
+  expect tab.texts(css(".remedies .muted")) == ["Any one of these fixes it:"]
+  tab.type("Generator each night", "2")
+  tab.type("Cards you have, camera A", "2")
+  expect tab.texts(css(".remedies > *")) == ["To fix it:", "Pack 1 more card"]
+}
