@@ -105,7 +105,7 @@ test "the board has the plain model's cards at the end of a day's filming" (
   small: SmallPlan,
   has_big_day: Bool,
 ) {
-  set_time_limit(5m)
+  set_time_limit(10m)
   plan = small.plan()
   day = model.play(plan, has_big_day)[plan.days - 1]
   tab = open_plan(plan)

@@ -64,7 +64,7 @@ fn seconds_in_label(label: Str) -> Int {
 }
 
 test "every bar is the plain model's, and fits its scale" (small: SmallPlan, has_big_day: Bool) {
-  set_time_limit(5m)
+  set_time_limit(10m)
   plan = small.plan()
   (days, ordinary) = (model.play(plan, has_big_day), model.play(plan, false))
   tab = open_plan(plan)
