@@ -94,6 +94,7 @@ pub spec fn Kit.backlog(self) -> Int {
 // The cards that aren't ready, in the order that they were filled.
 pub spec fn Kit.loads(self) -> [Load] { loads_on(@queue) + loads_on(@in_cameras) }
 
+// A card that isn't ready always has a second to go, so `max` only shows that it fits a Load.
 spec fn loads_on(cards: [Card]) -> [Load] {
   cards.map(card => Load { camera: card.id.camera, seconds: max(1, card.seconds_left()) })
 }

@@ -37,6 +37,7 @@ pub fn run(plan: Plan, big_day: Int?) -> List<Day> {
   // A camera misses footage just when it films more than its ready cards hold.
   claim every day in result { day.misses_just_the_overflow(plan) }
 
+  // The board relies on this.
   claim every day in result { day.keeps_its_cards() }
 
   // The chosen day is extraordinary, and no other is.
@@ -73,13 +74,14 @@ pub fn run(plan: Plan, big_day: Int?) -> List<Day> {
 }
 
 // All the cards are there throughout, each is held to the plan's number of copies, and the backlog
-// falls only by the generator's hours.
+// falls only by the generator's hours, which the passes account for.
 spec fn Day.follows_the_rules(self, plan: Plan) -> Bool {
   generator = plan.camp.generator_seconds()
   fits(@morning, plan)
     and fits(@dusk, plan)
     and fits(@after, plan)
     and @after.backlog() == max(0, @dusk.backlog() - generator)
+    and @passes.sum(pass => pass.seconds) == @dusk.backlog() - @after.backlog()
     and every pass in @passes { pass.start + pass.seconds <= generator }
 }
 
@@ -211,7 +213,11 @@ fn film_all(edit cards: Kit, day: Int, hauls: [Haul]) -> List<Miss> {
   misses
 }
 
-pub fn Day.backlog(self) -> Int { @after.seconds_queued() }
+pub fn Day.backlog(self) -> Int {
+  claim if @after.in_cameras.is_empty() { result == @after.backlog() }
+
+  @after.seconds_queued()
+}
 
 pub fn Day.seconds_worked(self) -> Int { @passes.sum(pass => pass.seconds) }
 
