@@ -17,12 +17,12 @@ pub data Forecast {
 }
 
 pub fn Forecast.new(plan: Plan) -> Forecast {
-  // No plan that the form accepts can blank the page, or hang it.
   claim never panics
   claim terminates
 
   claim result.plan == plan and result.outlook.is_right_for(plan)
   claim result.ordinary_trip == trip.run(plan, none)
+  claim result.outlook == outlook.of(plan, result.ordinary_trip)
   claim result.big_trip == trip.run(plan, plan.big_day_number())
   claim result.ordinary_packing == packing.for_ordinary_trip(plan)
   claim result.big_packing == packing.for_any_big_day(plan)

@@ -37,6 +37,8 @@ pub fn run(plan: Plan, big_day: Int?) -> List<Day> {
   // A camera misses footage just when it films more than its ready cards hold.
   claim every day in result { day.misses_just_the_overflow(plan) }
 
+  claim every day in result { day.goes_oldest_first(plan) }
+
   // The board relies on this.
   claim every day in result { day.keeps_its_cards() }
 
@@ -83,6 +85,15 @@ spec fn Day.follows_the_rules(self, plan: Plan) -> Bool {
     and @after.backlog() == max(0, @dusk.backlog() - generator)
     and @passes.sum(pass => pass.seconds) == @dusk.backlog() - @after.backlog()
     and every pass in @passes { pass.start + pass.seconds <= generator }
+}
+
+// The day's cards go behind those that are waiting, and one pass follows another.
+spec fn Day.goes_oldest_first(self, plan: Plan) -> Bool {
+  @dusk.queue == @morning.queue
+    and @after.loads() == worked(@dusk.loads(), plan.camp.generator_seconds())
+    and every i in 1..@passes.size {
+      @passes[i].start == @passes[i - 1].start + @passes[i - 1].seconds
+    }
 }
 
 pub spec fn Day.keeps_its_cards(self) -> Bool {
@@ -160,7 +171,7 @@ fn live_through(plan: Plan, number: Int, kind: DayKind, morning: Kit) -> Day {
   proved require morning.in_cameras.is_empty()
   claim result.number == number and result.kind == kind and result.morning == morning
   claim result.films_the_plan(plan) and result.after.in_cameras.is_empty()
-  claim result.takes_turns(plan) and result.keeps_its_cards()
+  claim result.takes_turns(plan) and result.goes_oldest_first(plan) and result.keeps_its_cards()
   claim if fits(morning, plan) { result.follows_the_rules(plan) }
 
   var cards = morning
@@ -178,7 +189,7 @@ fn film_all(edit cards: Kit, day: Int, hauls: [Haul]) -> List<Miss> {
   claim cards.recorded() + result.sum(miss => miss.megabytes)
     == (old cards).recorded() + hauls.sum(Haul.megabytes)
 
-  claim cards.packed == (old cards).packed
+  claim cards.packed == (old cards).packed and cards.queue == (old cards).queue
   claim every copies: Copies {
     if (old cards).requires(copies) and hauls.all(haul => haul.requires(copies)) {
       cards.requires(copies)
