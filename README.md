@@ -17,7 +17,7 @@ over https, it opens again without a network.
 It's written in Stet, whose pages are experimental. It has been tried only in Chromium.
 
     stet run --watch    # serves it at http://127.0.0.1:8080, and needs Node 22.15 or later
-    stet test           # runs the tests, two of which need Chromium
+    stet test           # runs the tests, a few of which need Chromium
     stet prove          # proves the claims
     stet release        # writes the site to site/dist
 
@@ -32,51 +32,71 @@ It's written in Stet, whose pages are experimental. It has been tried only in Ch
   missed, and the trip goes on. The packing count assumes that none is missed.
 - The extraordinary day multiplies each camera's minutes, up to 24 hours. Its packing count is enough
   whichever day it falls on, so it may be more than the chosen day needs.
+- An ordinary day of more than 24 hours gets a warning, but is counted as it's entered. An extraordinary
+  day adds nothing to it.
 - Each copy has its own set of drives, and a card's footage may span two drives of a set.
 - Sizes are decimal, sizes and times are rounded up, and no count includes spares.
 - A plan has up to 120 days and six cameras, with up to 200 cards each. The packing count can be higher.
 
 ## The rules, and how they're checked
 
-**Proved,** for every plan. A proof says nothing about a call that panics.
+**Proved,** for every plan that the form accepts.
 
 - A card that has been used is ready again only when the plan's number of copies have all been made
   and checked, and only a ready card is recorded on.
-- Every card that was packed is in exactly one state, and none appears or goes missing. That's proved
-  of the trip. The board's picture of it, partway through a night, is only tested.
-- Nothing is copied or checked outside the generator's hours. Each night, the backlog falls by those
-  hours or to nothing.
-- If a day's work is more than the generator's hours, the verdict names a day that the cards run out,
-  however far off. That a day after the trip's end is the right one is only tested.
-- A camera misses footage just when it has too few ready cards. The verdict says that the cards run
-  out just when the trip has such a miss, and the search for it finds the first.
-- No copy or check is given less time than the speeds allow, and a camera's footage is split over its
-  cards with none lost and no card overfilled.
-- Each copy's set of drives holds the footage that it's sized for, and one drive fewer wouldn't.
-  Adding up that footage is only tested.
-- No fix that the page offers changes the number of copies.
+- Every card that was packed is in exactly one state, and none appears or goes missing. Each scene of
+  the board has each card once. Which state a scene gives it is only tested.
+- A camera's megabytes follow from its minutes and data rates, and go on the fewest cards that hold
+  them. A copy or a check is given the time that the speeds call for, rounded up to a second, and
+  copies are made one after another unless the plan says at once.
+- On every day of the trip, a camera misses footage just when it films more than its ready cards hold.
+  The rest joins the backlog, and what's filmed and what's missed add up to the day's footage.
+- Nothing is copied or checked outside the generator's hours. One card is worked on at a time, oldest
+  first, and each night the backlog falls by those hours or to nothing.
+- The chosen day is the only extraordinary one, and its extra minutes stop at 24 hours.
+- With the count of cards, the trip misses nothing, and with one fewer for any camera it misses
+  something. The extraordinary day's count is enough on whichever day it falls, and one fewer fails on
+  some day.
+- The verdict names the first day that the cards run out, and just the cameras that are short then. If
+  the backlog grows nightly it always names a day, and a longer trip would first miss footage on that
+  day. If it names none, every card is ready by morning and no trip is too long. Past the 120 days that
+  a plan can have, that's proved of the plain queue in demand.stet, which the trip is proved to follow.
+- Each copy's set of drives holds the whole trip's footage, and one drive fewer wouldn't.
+- The cards that are offered "to be ready for it on any day" are enough on every day. They're offered
+  just when some day would need them, unless a camera would need more than 200.
+- No fix changes anything in the plan but what it names, so none lowers the number of copies.
+- Working out the trips, the verdict, the counts and the fixes never panics, and always ends.
+
+The proofs stop at those answers. They say nothing of the words and pictures that are made from them,
+of time or memory, or of whether a real camp behaves as "Where the brief was silent" says.
 
 **Checked on every call.** A fix in the verdict is offered only after the ordinary trip has been played
-out with it, and the cards have lasted.
+out with it, and the cards have lasted. It's proved that no fix gets past that check.
 
 **Only tested.**
 
-- The count of cards is enough, and one fewer for any camera isn't. On generated plans, it's compared
-  with the trip played out card by card, which is a separate calculation. So is the day that a growing
-  backlog would use up the cards.
-- Turning minutes and data rates into megabytes, adding a card's copies and checks into a total time,
-  and taking the oldest card first. The proofs take the first two as they're written.
-- All that the page shows. Page tests read back its figures, bars and board, and compare them with
-  answers worked out by hand. Others cover refused entries, Undo, reloads, two tabs, links, a phone's
-  width and random clicking.
+- The verdict offers a fix when there is one.
+- An extraordinary day never makes the cards last longer, and its count also covers an ordinary trip.
+- How the chart divides a camera's cards into held, filled and short, and the night that a backlog
+  clears. The first is compared with a plain model of the trip, on generated plans with up to six
+  cameras, and the second with answers worked out by hand.
+- All that the page shows. Page tests read back its figures, bars and board, and compare them with that
+  model or with answers worked out by hand. Others cover refused entries, Undo, reloads, two tabs,
+  links, a phone's width and random clicking.
 
 Opening without a network was tried by hand, and the print styles were only looked at on a screen.
 
 ## The code
 
 The rules are in site/src, in files with no vars or views. In the order that they build on each other,
-they're plan, footage, card, kit and trip, and then packing, outlook, remedies and replay. app.stet
-keeps the plan, and site/src/views draws it.
+they're plan, footage, card, kit and trip, and then packing, outlook, remedies and replay. forecast
+gathers their answers, app.stet keeps the plan, and site/src/views draws it.
+
+Some files are only for checking, and aren't in the page. queue and demand say in the plainest way how
+many cards the filming ties up, and the trip, the counts and the verdict are each proved against them.
+promises.stet says what follows for the trip itself, and is the place to start reading. The lemmas are
+in site/src/proofs, and model.tests has the tests' own version of the trip. Don't merge any of these
+with the code that they check.
 
 The page uses Stet's look, icons, data table, tabs, menus, toasts and tooltips. It leaves three parts
 that might have fitted. extra/undo keeps a history, where one toast's Undo is enough. widgets/dialog
