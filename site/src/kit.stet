@@ -210,6 +210,7 @@ pub fn Kit.run_generator(edit self, seconds: Size) -> List<Pass> {
     invariant worked(@loads(), seconds - clock) == worked(old @loads(), seconds)
 
     prove times_in(@queue, @queue[0].id) > 0
+    spec before = @loads()
     var card = @queue.remove(0)
     card.start_pass()
     during = copy card
@@ -217,6 +218,10 @@ pub fn Kit.run_generator(edit self, seconds: Size) -> List<Pass> {
     passes.push(Pass { start: clock, seconds: used, during, after: card })
     clock += used
     if card.state is :ready { @ready.push(card) } else { @queue.insert(0, card) }
+
+    // The time that was used came off the oldest card.
+    prove @loads() == worked(before, used)
+    proof queue.worked_twice(before, used, seconds - clock)
   }
 
   passes

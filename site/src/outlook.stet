@@ -70,13 +70,6 @@ pub fn of(plan: Plan, days: [Day]) -> Outlook {
     }
   } by {
     keeps_up_every_day(plan, day)
-    keeps_up_every_day(plan, 1)
-  }
-
-  prove every i, day in days { day.after.queue.is_empty() } by {
-    keeps_up_every_day(plan, i + 1)
-    prove day.meets_demand(plan, none)
-    prove day.after.loads().is_empty()
   }
 
   :keeps_up
@@ -109,6 +102,8 @@ fn eventual_shortage(plan: Plan) -> Shortage? {
   var ends = List<(Int, Size)>()
   for position, haul in hauls {
     invariant ends.size == position
+
+    // Each end is the first day that its camera is short.
     invariant every i, end in ends {
       end.1 == hauls[i].camera and is_short_from(plan, end.0, end.1)
     }

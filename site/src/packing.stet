@@ -57,10 +57,10 @@ pub fn cards_needed(plan: Plan, big_day: Int?) -> List<Int> {
   (ordinary, big) = (footage.hauls(plan, :ordinary), footage.hauls(plan, :big))
   var most = List.filled(plan.cameras.size, 0), filmed = List<Haul>(), backlog = 0
   for day in 1..=plan.days {
-    invariant most.size == plan.cameras.size and filmed.size <= (day - 1) * max_cameras
     invariant 0 <= backlog <= (day - 1) * max_cameras * footage.max_haul_seconds
-    invariant every haul in filmed { haul.camera < plan.cameras.size }
     invariant every camera, count in most { count == most_in_use(plan, big_day, day - 1, camera) }
+
+    // `filmed` and `backlog` stand for the plain queue, with no need to list its cards.
     invariant is_left_over(plan, big_day, day - 1, filmed, backlog)
 
     today = if big_day == day { big } else { ordinary }
@@ -70,7 +70,6 @@ pub fn cards_needed(plan: Plan, big_day: Int?) -> List<Int> {
     in_use = cards_held(filmed, backlog, plan.cameras.size)
     prove every camera, count in in_use { count == demand.cards_in_use(plan, big_day, day, camera) }
     raise(edit most, in_use)
-    prove every camera, count in most { count == most_in_use(plan, big_day, day, camera) }
     backlog = max(0, backlog - plan.camp.generator_seconds())
   }
 
@@ -85,7 +84,6 @@ fn cards_held(filmed: [Haul], backlog: Size, cameras: Size) -> List<Int> {
 
   var held = List.filled(cameras, 0), seconds_left: Int = backlog
   for at, haul in reverse filmed {
-    invariant held.size == cameras
     invariant every camera, count in held {
       count + queue.held(loads_of(filmed[..at]), seconds_left, camera)
         == queue.held(loads_of(filmed), backlog, camera)

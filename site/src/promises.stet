@@ -47,6 +47,7 @@ pub proof fn named_day_is_when_footage_is_missed(plan: Plan, verdict: Outlook, o
     :falls_behind(shortage) | :runs_out(shortage) => other.days < shortage.day
   }
 
+  // A trip's length makes no difference to any of its days.
   prove every day in 1..=other.days {
     demand.queue_at_dusk(other, none, day) == demand.queue_at_dusk(plan, none, day)
   } by {

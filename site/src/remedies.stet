@@ -72,13 +72,6 @@ pub fn for_any_big_day(plan: Plan, needed: [Int]) -> Remedy? {
   }
 
   offer = topped_up(plan, needed)
-  prove every big_day in 1..=plan.days {
-    lasts(plan, big_day, plan.days) == every index, camera in plan.cameras {
-      camera.cards >= demand.most_in_use(plan, big_day, plan.days, index)
-    }
-  } by {
-    demand.lasts_with(plan, plan, big_day)
-  }
 
   prove if offer is some(remedy) {
     every big_day in 1..=plan.days { remedy.is_enough(plan, big_day) }

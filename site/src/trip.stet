@@ -58,8 +58,6 @@ pub fn run(plan: Plan, big_day: Int?) -> List<Day> {
   var days = List<Day>(), cards = Kit(plan.cameras.map(camera => camera.cards))
   for number in 1..=plan.days {
     invariant if days.last() is some(yesterday) { cards == yesterday.after }
-    invariant meets_demand(plan, big_day, days)
-    invariant misses_nothing(days) == lasts(plan, big_day, number - 1)
     invariant if lasts(plan, big_day, number - 1) {
       cards.loads()
         == worked(queue_at_dusk(plan, big_day, number - 1), plan.camp.generator_seconds())

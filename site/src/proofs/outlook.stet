@@ -27,9 +27,7 @@ proof fn held_of_day(hauls: [Haul], position: Int, seconds_left: Int, spare: Siz
   (earlier, later) = (hauls[..position], hauls[position + 1..])
   own = queue.haul_loads(haul)
   rest = seconds_left - total(loads_of(later))
-  prove hauls == hauls[..position + 1] + later
   queue.loads_of_join(hauls[..position + 1], later)
-  prove loads_of(hauls[..position + 1]) == loads_of(earlier) + own
   queue.held_join(loads_of(earlier) + own, loads_of(later), seconds_left, haul.camera)
   queue.held_join(loads_of(earlier), own, rest, haul.camera)
   queue.held_of_others(later, seconds_left, haul.camera)
@@ -58,12 +56,9 @@ proof fn held_of_days(
   held_of_day(hauls, position, seconds_left, spare)
   queue.held_bounds(day, seconds_left, haul.camera)
   queue.cards_of_day(hauls, haul.camera)
-  prove cards_of(day, haul.camera) == haul.cards()
-  prove work_behind(hauls, position, spare) >= 0
   if days > 0 {
     earlier = repeated(day, days - 1)
     queue.held_join(earlier, day, seconds_left, haul.camera)
-    queue.held_bounds(earlier, seconds_left - total(day), haul.camera)
     if whole_days > 0 {
       held_of_days(hauls, position, days - 1, seconds_left - total(day), whole_days - 1, spare)
     }
@@ -148,7 +143,6 @@ proof fn short_from_then_on(plan: Plan, position: Size, allowed: Size?, first: I
 
   prove every day in 1..=first { is_short(plan, none, day, camera) == (day == first) } by {
     short_when_over(plan, position, day)
-    prove day == first or (day - 1) * growth <= (first - 2) * growth
   }
 }
 

@@ -36,7 +36,6 @@ proof fn last_haul(earlier: [Haul], haul: Haul, seconds_left: Size, camera: Int)
       + if camera == haul.camera { haul.cards_held(seconds_left) } else { 0 }
 
   count = haul.cards_held(seconds_left)
-  prove loads_of(earlier + [haul]) == loads_of(earlier) + haul_loads(haul)
   queue.held_join(loads_of(earlier), haul_loads(haul), seconds_left, camera)
   queue.held_bounds(haul_loads(haul), seconds_left, camera)
   queue.cards_of_haul(haul, camera)

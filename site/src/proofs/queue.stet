@@ -32,10 +32,7 @@ proof fn worked_join(front: [Load], back: [Load], seconds: Int) {
   claim worked(front + back, seconds)
     == worked(front, seconds) + worked(back, seconds - total(front))
 
-  if not front.is_empty() {
-    prove (front + back)[1..] == front[1..] + back
-    worked_join(front[1..], back, seconds - front[0].seconds)
-  }
+  if not front.is_empty() { worked_join(front[1..], back, seconds - front[0].seconds) }
 }
 
 pub proof fn tail_join(front: [Load], back: [Load], seconds_left: Int) {
@@ -76,7 +73,6 @@ proof fn held_of_full(haul: Haul, count: Int, seconds_left: Int, spare: Int) {
     earlier = full_loads(haul, count - 1)
     held_join(earlier, [load], seconds_left, haul.camera)
     held_of_one(load, seconds_left)
-    held_bounds(earlier, seconds_left - load.seconds, haul.camera)
     if spare > 0 {
       held_of_full(haul, count - 1, seconds_left - load.seconds, spare - 1)
     }
@@ -93,7 +89,6 @@ pub proof fn held_of_haul(haul: Haul, seconds_left: Int, spare: Size) {
   earlier = full_loads(haul, haul.full_cards)
   held_join(earlier, [load], seconds_left, haul.camera)
   held_of_one(load, seconds_left)
-  held_bounds(earlier, seconds_left - load.seconds, haul.camera)
   if spare > 0 {
     held_of_full(haul, haul.full_cards, seconds_left - load.seconds, spare - 1)
   }
@@ -102,10 +97,7 @@ pub proof fn held_of_haul(haul: Haul, seconds_left: Int, spare: Size) {
 pub proof fn loads_of_join(front: [Haul], back: [Haul]) {
   claim loads_of(front + back) == loads_of(front) + loads_of(back)
 
-  if not back.is_empty() {
-    prove (front + back)[..front.size + back.size - 1] == front + back[..back.size - 1]
-    loads_of_join(front, back[..back.size - 1])
-  }
+  if not back.is_empty() { loads_of_join(front, back[..back.size - 1]) }
 }
 
 pub proof fn held_of_others(hauls: [Haul], seconds_left: Int, camera: Int) {

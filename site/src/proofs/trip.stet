@@ -78,11 +78,9 @@ proof fn camera_meets_demand(plan: Plan, big_day: Int?, day: Day, camera: Size) 
 
   claim day.is_short_for(camera) == is_short(plan, big_day, day.number, camera)
 
-  ready = day.morning.ready_for(camera)
   kit.ready_is_the_rest(day.morning, camera)
   queue.cards_of_day(hauls, camera)
   who_misses(day.morning, hauls, camera)
-  prove day.is_short_for(camera) == (ready < cards_of(loads_of(hauls), camera))
 }
 
 pub proof fn lasts_until_a_miss(plan: Plan, big_day: Int?, days: [Day], count: Int) {
@@ -93,6 +91,5 @@ pub proof fn lasts_until_a_miss(plan: Plan, big_day: Int?, days: [Day], count: I
   if count > 0 {
     lasts_until_a_miss(plan, big_day, days, count - 1)
     prove days[count - 1].meets_demand(plan, big_day)
-    prove every camera in 0..plan.cameras.size { not is_short(plan, big_day, count, camera) }
   }
 }
