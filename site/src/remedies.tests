@@ -36,3 +36,13 @@ test "more cards are always offered if they run out, and never if they last" (sm
   runs_out = outlook.first_shortage(trip.run(plan, none)) is not none
   expect for_plan(plan).any(remedy => remedy is :pack_more(_)) == runs_out
 }
+
+// A day's work is 24 h 43 min, and the hide would need 245 cards. Its 150 cover the 43 minutes that
+// a whole day and night leave, or the 4 h 21 min that eight hours leave with the copies at once.
+test "a change that only slows the backlog is offered, if it gets the cards through the trip" {
+  cameras: List<Camera> = [Camera { ..hide_camera, cards: 150 }, Camera { ..drone, cards: 100 }]
+  camp = Camp { ..round_plan.camp, generator_hours: 8, write_speed: 7 }
+  plan = Plan { ..round_plan, days: 120, cameras, camp }
+  expect packing.for_ordinary_trip(plan).cards[0] == 245
+  expect for_plan(plan) == [:run_longer(24), :copy_at_once]
+}
