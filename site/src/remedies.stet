@@ -42,6 +42,27 @@ pub fn for_plan(plan: Plan) -> List<Remedy> {
   claim terminates
   claim every remedy in result { remedy.is_enough(plan, none) }
 
+  // A crew whose cards run out is offered each kind of change that could make them last.
+  spec runs_out = not lasts(plan, none, plan.days)
+  spec at_once = Plan { ..plan, camp: Camp { ..plan.camp, copies_at_once: true } }
+  claim if runs_out and lasts(at_once, none, plan.days) { result.has(:copy_at_once) }
+  claim every hours: Hours {
+    if runs_out and lasts(with_hours(plan, hours), none, plan.days) {
+      any remedy in result { remedy is :run_longer(_) }
+    }
+  }
+
+  claim every packed: Plan {
+    if runs_out and is_same_shoot(plan, packed) and lasts(packed, none, plan.days) {
+      any remedy in result { remedy is :pack_more(_) }
+    }
+  }
+
+  // If they last already, just getting through the trip would fix nothing.
+  claim every remedy in result {
+    runs_out or (outlook.nightly_growth(plan) > 0 and remedy.keeps_up(plan))
+  }
+
   var ideas = List<Remedy>()
   if outlook.nightly_growth(plan) > 0 {
     if hours_to_keep_up(plan) is some(hours) { ideas.push(:run_longer(hours)) }
@@ -56,6 +77,14 @@ pub fn for_plan(plan: Plan) -> List<Remedy> {
 
 pub spec fn Remedy.is_enough(self, plan: Plan, big_day: Int?) -> Bool {
   if @applied_to(plan) returns fixed { lasts(fixed, big_day, plan.days) }
+}
+
+spec fn with_hours(plan: Plan, hours: Hours) -> Plan {
+  Plan { ..plan, camp: Camp { ..plan.camp, generator_hours: hours } }
+}
+
+spec fn Remedy.keeps_up(self, plan: Plan) -> Bool {
+  if @applied_to(plan) returns fixed { outlook.nightly_growth(fixed) <= 0 }
 }
 
 // The cards that would get through an extraordinary day wherever it falls. It would take a trip for
