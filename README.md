@@ -64,6 +64,9 @@ It's written in Stet, whose pages are experimental. It has been tried only in Ch
 - Each copy's set of drives holds the whole trip's footage, and one drive fewer wouldn't.
 - The cards that are offered "to be ready for it on any day" are enough on every day. They're offered
   just when some day would need them, unless a camera would need more than 200.
+- If the cards run out, the verdict offers each of its three fixes that could make them last by
+  itself: more generator hours, copies at once, or more cards, up to 200 a camera. If they last, it
+  offers only what stops the backlog from growing.
 - No fix changes anything in the plan but what it names, so none lowers the number of copies.
 - Working out the trips, the verdict, the counts and the fixes never panics, and always ends.
 
@@ -75,7 +78,7 @@ out with it, and the cards have lasted. It's proved that no fix gets past that c
 
 **Only tested.**
 
-- The verdict offers a fix when there is one.
+- When the cards last but the backlog grows, the verdict offers a way to stop that if it has one.
 - An extraordinary day never makes the cards last longer, and its count also covers an ordinary trip.
 - How the chart divides a camera's cards into held, filled and short, and the night that a backlog
   clears. The first is compared with a plain model of the trip, on generated plans with up to six

@@ -63,16 +63,46 @@ pub fn for_plan(plan: Plan) -> List<Remedy> {
     runs_out or (outlook.nightly_growth(plan) > 0 and remedy.keeps_up(plan))
   }
 
-  var ideas = List<Remedy>()
-  if outlook.nightly_growth(plan) > 0 {
-    if hours_to_keep_up(plan) is some(hours) { ideas.push(:run_longer(hours)) }
-    if outlook.nightly_growth(Remedy.copy_at_once.applied_to(plan)) <= 0 {
-      ideas.push(:copy_at_once)
+  does_last = lasts_the_trip(plan)
+  if does_last and outlook.nightly_growth(plan) <= 0 { return [] }
+
+  var found = List<Remedy>()
+  hours = hours_to_keep_up(plan)
+  if fixes(:run_longer(hours), plan, does_last) { found.push(:run_longer(hours)) }
+  if fixes(:copy_at_once, plan, does_last) { found.push(:copy_at_once) }
+  needed = packing.cards_needed(plan, none)
+  if topped_up(plan, needed) is some(more) and fixes(more, plan, does_last) { found.push(more) }
+
+  prove every other: Hours {
+    if lasts(with_hours(plan, other), none, plan.days) {
+      lasts(with_hours(plan, hours), none, plan.days)
     }
+  } by {
+    no_hours_do_better(plan, hours, other)
   }
 
-  if topped_up(plan, packing.cards_needed(plan, none)) is some(more) { ideas.push(more) }
-  ideas.filter(idea => outlook.first_shortage(trip.run(idea.applied_to(copy plan), none)) is none)
+  prove every packed: Plan {
+    if is_same_shoot(plan, packed) {
+      lasts(packed, none, plan.days)
+        == every index, camera in packed.cameras { camera.cards >= needed[index] }
+    }
+  } by {
+    if is_same_shoot(plan, packed) { demand.lasts_with(plan, packed, none) }
+  }
+
+  found
+}
+
+// Cards that last already can only be helped by stopping the backlog from growing.
+fn fixes(remedy: Remedy, plan: Plan, does_last: Bool) -> Bool {
+  fixed = remedy.applied_to(copy plan)
+  (not does_last or outlook.nightly_growth(fixed) <= 0) and lasts_the_trip(fixed)
+}
+
+fn lasts_the_trip(plan: Plan) -> Bool {
+  claim result == lasts(plan, none, plan.days)
+
+  outlook.first_shortage(trip.run(plan, none)) is none
 }
 
 pub spec fn Remedy.is_enough(self, plan: Plan, big_day: Int?) -> Bool {
@@ -117,14 +147,12 @@ pub fn for_any_big_day(plan: Plan, needed: [Int]) -> Remedy? {
   offer
 }
 
-// Rounds up to a quarter of an hour. Returns none if a whole day and night wouldn't do.
-fn hours_to_keep_up(plan: Plan) -> Hours? {
-  claim if result is some(hours) {
-    seconds_in(hours) >= footage.seconds_of_work(plan, :ordinary)
-  }
+// Rounds up to a quarter of an hour, and stops at a whole day and night.
+fn hours_to_keep_up(plan: Plan) -> Hours {
+  claim seconds_in(result) >= footage.seconds_of_work(plan, :ordinary) or result == 24
 
   quarters = footage.seconds_of_work(plan, :ordinary).ceil_div(900)
-  Hours.of(Hundredths.units(quarters * 25))
+  Hours.of(Hundredths.units(quarters * 25)) else 24
 }
 
 // Gives each camera the cards that it needs, and takes none away. Returns none if the crew has them

@@ -46,3 +46,11 @@ test "a change that only slows the backlog is offered, if it gets the cards thro
   expect packing.for_ordinary_trip(plan).cards[0] == 245
   expect for_plan(plan) == [:run_longer(24), :copy_at_once]
 }
+
+// Half an hour is too short even with the copies at once, which take 41 minutes.
+test "cards that last are offered only what stops the backlog from growing" {
+  plan = Plan { ..round_plan, days: 1 }
+  expect for_plan(plan) == [:run_longer(1.5), :copy_at_once]
+  expect for_plan(Plan { ..plan, camp: Camp { ..plan.camp, generator_hours: 0.5 } })
+    == [:run_longer(1.5)]
+}

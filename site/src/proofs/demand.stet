@@ -22,3 +22,45 @@ pub proof fn lasts_with(plan: Plan, packed: Plan, big_day: Int?) {
     same_queue(plan, packed, big_day, day)
   }
 }
+
+// Whether `faster` has the same work to do, and either as many hours or all that it can use.
+spec fn has_more_hours(slower: Plan, faster: Plan) -> Bool {
+  work = queue.total(loads_of(hauls_on(slower, :ordinary)))
+  hauls_on(faster, :ordinary) == hauls_on(slower, :ordinary)
+    and faster.camp.generator_seconds() >= min(slower.camp.generator_seconds(), work)
+}
+
+// The faster crew has the same queue, and is further through it.
+proof fn more_hours_are_ahead(slower: Plan, faster: Plan, day: Int) {
+  require has_more_hours(slower, faster), day >= 0
+
+  spec behind = worked(queue_at_dusk(slower, none, day), slower.camp.generator_seconds())
+  spec ahead = worked(queue_at_dusk(faster, none, day), faster.camp.generator_seconds())
+  claim ahead == queue.tail(behind, queue.total(ahead))
+  claim if faster.camp.generator_seconds() < slower.camp.generator_seconds() { ahead.is_empty() }
+
+  if day > 0 {
+    more_hours_are_ahead(slower, faster, day - 1)
+    (slow, fast) = (slower.camp.generator_seconds(), faster.camp.generator_seconds())
+    today = loads_of(hauls_on(slower, :ordinary))
+    was_behind = worked(queue_at_dusk(slower, none, day - 1), slow)
+    was_ahead = worked(queue_at_dusk(faster, none, day - 1), fast)
+    lead = queue.total(was_behind) - queue.total(was_ahead)
+    if fast >= slow {
+      queue.tail_join(was_behind, today, queue.total(was_ahead) + queue.total(today))
+      prove was_ahead + today == worked(was_behind + today, lead)
+      queue.worked_twice(was_behind + today, lead, fast)
+      queue.worked_twice(was_behind + today, slow, lead + fast - slow)
+    }
+  }
+}
+
+pub proof fn more_hours_hold_fewer(slower: Plan, faster: Plan, day: Int, camera: Int) {
+  require has_more_hours(slower, faster), day >= 1
+  claim cards_in_use(faster, none, day, camera) <= cards_in_use(slower, none, day, camera)
+
+  more_hours_are_ahead(slower, faster, day - 1)
+  behind = worked(queue_at_dusk(slower, none, day - 1), slower.camp.generator_seconds())
+  ahead = worked(queue_at_dusk(faster, none, day - 1), faster.camp.generator_seconds())
+  queue.held_bounds(behind, queue.total(ahead), camera)
+}

@@ -1,8 +1,11 @@
 part of footage
 
-// Neither the crew's cards nor the trip's length makes any difference to a day's hauls.
+// A day's hauls don't depend on the crew's cards, the trip's length or the generator's hours.
 pub proof fn same_hauls(plan: Plan, other: Plan, kind: DayKind, count: Int) {
-  require is_same_shoot(plan, other), 0 <= count <= plan.cameras.size
+  spec camp = Camp { ..other.camp, generator_hours: plan.camp.generator_hours }
+
+  require is_same_shoot(plan, Plan { ..other, camp }), 0 <= count <= plan.cameras.size
+
   claim first_hauls(other, kind, count) == first_hauls(plan, kind, count)
 
   if count > 0 {

@@ -12,3 +12,23 @@ proof fn enough_cards(plan: Plan, counts: List<CardCount>, big_day: Int?) {
     demand.lasts_with(plan, fixed, big_day)
   }
 }
+
+proof fn no_hours_do_better(plan: Plan, best: Hours, other: Hours) {
+  require best == 24
+    or seconds_in(best) >= footage.hauls_on(plan, :ordinary).sum(footage.Haul.seconds)
+
+  spec slower = with_hours(plan, other)
+  spec faster = with_hours(plan, best)
+  claim if lasts(slower, none, plan.days) { lasts(faster, none, plan.days) }
+
+  footage.same_hauls(plan, slower, :ordinary, plan.cameras.size)
+  footage.same_hauls(plan, faster, :ordinary, plan.cameras.size)
+  prove every day in 1..=plan.days {
+    every camera in 0..plan.cameras.size {
+      demand.cards_in_use(faster, none, day, camera)
+        <= demand.cards_in_use(slower, none, day, camera)
+    }
+  } by {
+    demand.more_hours_hold_fewer(slower, faster, day, camera)
+  }
+}
