@@ -1,5 +1,5 @@
 import json
-import test_tabs { css, open_tab }
+import test_tabs { css, open_tab, wait }
 import ./browsing { open_plan }
 import ./plan { Camera, Camp }
 import ./samples { drone, round_plan }
@@ -43,6 +43,24 @@ test "starting over can be undone, even if it's pressed twice" {
   tab.click("Undo")
   tab.reload()
   expect tab.value("Filming days") == "6"
+}
+
+test "starting over can still be undone after a look at the page" {
+  tab = open_plan(round_plan)
+  tab.click("Start over")
+  wait(1m)
+  tab.click("Undo")
+  expect tab.value("Name of camera A") == "Hide"
+}
+
+test "two cameras that are removed can both be brought back" {
+  tab = open_plan(Plan { ..round_plan, cameras: examples.okavango.cameras })
+  tab.click("Remove camera A")
+  tab.click("Remove camera A")
+  tab.click("Undo")
+  expect tab.is_visible("Removed Long lens.")
+  tab.click("Undo")
+  expect tab.count(css(".camera")) == 3 and not tab.is_visible("Undo")
 }
 
 test "a saved plan that's damaged gives way to the example" {
