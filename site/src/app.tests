@@ -1,5 +1,5 @@
 import json
-import test_tabs { css, open_tab, wait }
+import test_tabs { BrowserTab, css, open_tab, wait }
 import ./browsing { open_plan }
 import ./plan { Camera, Camp }
 import ./samples { drone, round_plan }
@@ -61,6 +61,40 @@ test "two cameras that are removed can both be brought back" {
   expect tab.is_visible("Removed Long lens.")
   tab.click("Undo")
   expect tab.count(css(".camera")) == 3 and not tab.is_visible("Undo")
+}
+
+// The buttons that change the plan in a way that the person didn't type.
+type Press = remove_camera | start_over | take_a_fix
+
+// Does nothing if the page has no such button to press.
+fn press(tab: BrowserTab, button: Press) {
+  fix = css(".remedies button:last-child")
+  match button {
+    :remove_camera => if tab.is_enabled("Remove camera A") { tab.click("Remove camera A") }
+    :start_over => tab.click("Start over")
+    :take_a_fix => if tab.count(fix) == 1 { tab.click(fix) }
+  }
+}
+
+test "Undo goes back through every plan that a button replaced, however long it waits" {
+  set_time_limit(5m)
+  presses = [each(Press.all), each(Press.all), each(Press.all)]
+  tab = open_plan(round_plan)
+  var replaced = List<Text?>()
+  for button in presses {
+    before = tab.stored(:local, "plan")
+    press(tab, button)
+    wait(1h)
+    if tab.stored(:local, "plan") != before { replaced.push(before) }
+  }
+
+  for before in reverse replaced {
+    tab.click("Undo")
+    expect tab.stored(:local, "plan") == before
+    wait(1h)
+  }
+
+  expect tab.value("Name of camera A") == "Hide" and not tab.is_visible("Undo")
 }
 
 test "a saved plan that's damaged gives way to the example" {
