@@ -12,7 +12,8 @@ Replace the example's cameras, speeds and generator hours with your own, and the
 - **Follow the cards** plays any day, and moves each card from camera to backup to reuse.
 
 The plan is saved in the browser, and can be printed or sent as a link. Once the page has been opened
-over https, it opens again without a network.
+over https, it opens again without a network. Undo takes back Start over, a fix or a camera's removal,
+one after another, until it's dismissed, the plan is edited or the page is reloaded.
 
 It's written in Stet, whose pages are experimental. It has been tried only in Chromium.
 
@@ -102,6 +103,6 @@ in site/src/proofs, and model.tests has the tests' own version of the trip. Don'
 with the code that they check.
 
 The page uses Stet's look, icons, data table, tabs, menus, toasts and tooltips. It leaves three parts
-that might have fitted. extra/undo keeps a history, where one toast's Undo is enough. widgets/dialog
+that might have fitted. extra/undo adds Redo, but has no words for what each step did. widgets/dialog
 isn't needed, since each change can be undone in place of being confirmed. extra/panes fills its
 parent, and this page scrolls and becomes one column on a phone. Stet has no part for charts.

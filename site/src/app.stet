@@ -19,7 +19,9 @@ const config = site.Config { base: "./", offline: site.Offline { files: ["dusk.s
 
 live saved = storage.slot("plan", examples.okavango, on.outside_change: follow_other_tab())
 var plan = @saved.value
-var replacement: Replacement? = none
+
+// The changes that Undo can take back, oldest first.
+var replacements: List<Replacement> = []
 
 // A plan that came in a link isn't saved over the person's own until they say so.
 var is_from_link = false
@@ -70,20 +72,21 @@ action copy_link() {
 // Makes a change that the person didn't type, and offers to undo it.
 fn replace_plan(after: Plan, message: Str) {
   if after == @plan { return }
-  @replacement = Replacement { before: @plan, after, message }
+  @replacements.push(Replacement { before: @plan, after, message })
   @plan = after
 }
 
-// The offer goes at the next edit, which Undo would otherwise erase too.
+// The offer stays until it's dismissed, or until the next edit, which Undo would erase too.
 task offer_undo {
-  restart on @replacement, @plan
+  restart on @replacements, @plan
 
-  change = @replacement else return
-  if change.after == @plan and await toasts.show_with_button(change.message, "Undo") {
+  change = @replacements.last() else return
+  if change.after == @plan and await toasts.show_with_button(change.message, "Undo", duration: 0s) {
     @plan = change.before
+    _ = @replacements.pop()
+  } else {
+    @replacements.clear()
   }
-
-  @replacement = none
 }
 
 view Page() {
