@@ -125,6 +125,13 @@ test "a linked plan can be edited without touching one's own" {
   expect tab.value("Filming days") == "6"
 }
 
+test "edits to a linked plan are still there after a reload" {
+  tab = open_tab(link_to(round_plan))
+  tab.type("Copies required", "3")
+  tab.reload()
+  expect tab.value("Copies required") == "3" and tab.is_visible("Back to mine")
+}
+
 test "a linked plan can be saved, and that can be undone" {
   tab = open_plan(round_plan)
   tab.visit(link_to(Plan { ..round_plan, days: 50 }))
