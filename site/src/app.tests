@@ -132,6 +132,57 @@ test "edits to a linked plan are still there after a reload" {
   expect tab.value("Copies required") == "3" and tab.is_visible("Back to mine")
 }
 
+type Edit = field | slider | new_camera | button
+type Exit = reload | back_to_mine | another_link | saved_and_undone
+
+fn make(tab: BrowserTab, change: Edit) {
+  match change {
+    :field => tab.type("Name of camera A", "Kgosi's #2 & 100% ☀")
+    :slider => {
+      tab.click("With an extraordinary day")
+      tab.type("Extraordinary day: Slow motion", "9")
+    }
+    :new_camera => {
+      tab.click("Add a camera")
+      tab.click("Gimbal")
+    }
+    :button => press(tab, :take_a_fix)
+  }
+}
+
+fn leave_and_return(tab: BrowserTab, exit: Exit) {
+  match exit {
+    :reload => return tab.reload()
+    :back_to_mine => tab.click("Back to mine")
+    :another_link => tab.visit(link_to(Plan { ..round_plan, days: 2 }))
+    :saved_and_undone => {
+      tab.click("Save it in place of mine")
+      tab.click("Undo")
+    }
+  }
+
+  tab.back()
+}
+
+fn plan_on_screen(tab: BrowserTab) -> Plan {
+  tab.click("Copy link")
+  text = tab.copied()?.cut('=').1?.percent_decode() else panic("A link was copied.")
+  json.decode<Plan>(text)
+}
+
+test "however a linked plan is edited and then left, Back returns to the edits" {
+  set_time_limit(5m)
+  (change, exit) = (each(Edit.all), each(Exit.all))
+  sent = Plan { ..round_plan, days: 5 }
+  tab = open_plan(round_plan)
+  tab.visit(link_to(sent))
+  make(tab, change)
+  edited = plan_on_screen(tab)
+  leave_and_return(tab, exit)
+  expect edited != sent and plan_on_screen(tab) == edited
+  expect tab.stored(:local, "plan") == json.encode(round_plan)
+}
+
 test "a linked plan can be saved, and that can be undone" {
   tab = open_plan(round_plan)
   tab.visit(link_to(Plan { ..round_plan, days: 50 }))
