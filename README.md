@@ -13,7 +13,8 @@ Replace the example's cameras, speeds and generator hours with your own, and the
 
 The plan is saved in the browser, and can be printed or sent as a link. Once the page has been opened
 over https, it opens again without a network. Undo takes back Start over, a fix or a camera's removal,
-one after another, until it's dismissed, the plan is edited or the page is reloaded.
+one after another, until it's dismissed, the plan is edited or the page is reloaded. A plan that came
+in a link leaves your own alone. Its edits are kept in the page's address, so Back returns to them.
 
 It's written in Stet, whose pages are experimental. It has been tried only in Chromium.
 

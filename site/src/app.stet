@@ -26,30 +26,41 @@ var replacements: List<Replacement> = []
 // A plan that came in a link isn't saved over the person's own until they say so.
 var is_from_link = false
 
+// A linked plan's edits are kept in the address, so a reload or Back finds them again.
 task save {
   restart on @plan, @is_from_link
 
-  if not @is_from_link and @plan != @saved.value { @saved.set(@plan) }
+  if @is_from_link {
+    if plan_in_address() != @plan { router.step("#plan={json.encode(@plan)}", name: "edit") }
+  } else if @plan != @saved.value {
+    @saved.set(@plan)
+  }
 }
 
 fn follow_other_tab() {
   if not @is_from_link { @plan = @saved.value }
 }
 
+fn plan_in_address() -> Plan? {
+  fragment = router.fragment()
+  json.try_decode<Plan>(try fragment.strip_prefix("plan="))
+}
+
 task open_link {
   restart on router.url
 
-  if @is_from_link { (@plan, @is_from_link) = (@saved.value, false) }
-  fragment = router.fragment()
-  text = fragment.strip_prefix("plan=") else return
-  if json.try_decode<Plan>(text) is some(shared) {
+  if plan_in_address() is some(shared) {
     (@plan, @is_from_link) = (shared, true)
-  } else {
+    return
+  }
+
+  if @is_from_link { (@plan, @is_from_link) = (@saved.value, false) }
+  if router.fragment().starts_with("plan=") {
     toasts.show("The plan in that link couldn't be read.", kind: :error, duration: 0s)
   }
 }
 
-fn leave_link() { router.replace("./") }
+fn leave_link() { router.push("./") }
 
 fn keep_linked_plan() {
   linked = @plan
@@ -105,7 +116,9 @@ view Page() {
 
 view LinkNotice() {
   <aside class="link-notice row">
-    <p>"This plan came in a link. It isn't saved, and your own is untouched."</p>
+    <p>
+      "This plan came in a link, and is kept only in this page's address. Your own is untouched."
+    </p>
     <button class="small" on.click={keep_linked_plan()}>"Save it in place of mine"</button>
     <button class="small" on.click={leave_link()}>"Back to mine"</button>
   </aside>
