@@ -192,6 +192,15 @@ test "a linked plan can be saved, and that can be undone" {
   expect open_tab("/").value("Filming days") == "6"
 }
 
+test "a linked plan's Undo can't replace one's own" {
+  tab = open_plan(Plan { ..round_plan, cameras: [drone] })
+  tab.visit(link_to(round_plan))
+  tab.click("Remove camera A")
+  tab.click("Back to mine")
+  if tab.is_visible("Undo") { tab.click("Undo") }
+  expect open_tab("/").count(css(".camera")) == 1
+}
+
 test "a link that's cut short or has a camera twice is refused" {
   whole = link_to(round_plan)
   tab = open_tab(each(whole[..200], whole.replace("id%22%3A2", "id%22%3A1")))
