@@ -201,6 +201,25 @@ test "a linked plan's Undo can't replace one's own" {
   expect open_tab("/").count(css(".camera")) == 1
 }
 
+test "Undo stays with the plan that was changed, even if the other has the same figures" {
+  set_time_limit(5m)
+  (button, is_in_link) = (each(Press.all), each(true, false))
+  tab = open_plan(round_plan)
+  if is_in_link { tab.visit(link_to(round_plan)) }
+  press(tab, button)
+  changed = plan_on_screen(tab)
+  expect tab.is_visible("Undo")
+  if is_in_link {
+    tab.store(:local, "plan", json.encode(changed))
+    tab.click("Back to mine")
+  } else {
+    tab.visit(link_to(changed))
+  }
+
+  expect tab.is_visible("Back to mine") != is_in_link
+  expect plan_on_screen(tab) == changed and not tab.is_visible("Undo")
+}
+
 test "a link that's cut short or has a camera twice is refused" {
   whole = link_to(round_plan)
   tab = open_tab(each(whole[..200], whole.replace("id%22%3A2", "id%22%3A1")))
