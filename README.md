@@ -12,9 +12,11 @@ Replace the example's cameras, speeds and generator hours with your own, and the
 - **Follow the cards** plays any day, and moves each card from camera to backup to reuse.
 
 The plan is saved in the browser, and can be printed or sent as a link. Once the page has been opened
-over https, it opens again without a network. Undo takes back Start over, a fix or a camera's removal,
-one after another, until it's dismissed, the plan is edited or the page is reloaded. A plan that came
-in a link leaves your own alone. Its edits are kept in the page's address, so Back returns to them.
+over https, it opens again without a network. A plan that came in a link leaves your own alone. Its
+edits are kept in the page's address, so Back returns to them.
+
+Undo takes back Start over, a fix or a camera's removal, one after another. It's on offer until you
+dismiss it, edit the plan, go to another plan or reload.
 
 It's written in Stet, whose pages are experimental. It has been tried only in Chromium.
 

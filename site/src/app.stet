@@ -12,7 +12,7 @@ import ./plan { Plan }
 import ./views/masthead { Masthead }
 import ./views/workspace { Workspace }
 
-data Replacement { before: Plan, after: Plan, message: Text }
+data Replacement { before: Plan, after: Plan, is_from_link: Bool, message: Text }
 
 // The page keeps a copy of itself, since camp has no network.
 const config = site.Config { base: "./", offline: site.Offline { files: ["dusk.svg", "icon.svg"] } }
@@ -83,16 +83,17 @@ action copy_link() {
 // Makes a change that the person didn't type, and offers to undo it.
 fn replace_plan(after: Plan, message: Str) {
   if after == @plan { return }
-  @replacements.push(Replacement { before: @plan, after, message })
+  @replacements.push(Replacement { before: @plan, after, is_from_link: @is_from_link, message })
   @plan = after
 }
 
 // The offer stays until it's dismissed, or until the next edit, which Undo would erase too.
 task offer_undo {
-  restart on @replacements, @plan
+  restart on @replacements, @plan, @is_from_link
 
   change = @replacements.last() else return
-  if change.after == @plan and await toasts.show_with_button(change.message, "Undo", duration: 0s) {
+  is_on_screen = change.after == @plan and change.is_from_link == @is_from_link
+  if is_on_screen and await toasts.show_with_button(change.message, "Undo", duration: 0s) {
     @plan = change.before
     _ = @replacements.pop()
   } else {
