@@ -102,3 +102,9 @@ test "the fixes are offered as a choice only if there are several" {
   tab.type("Cards you have, camera A", "2")
   expect tab.texts(css(".remedies > *")) == ["To fix it:", "Pack 1 more card"]
 }
+
+test "two cameras with one name are told apart" {
+  tab = open_plan(round_plan)
+  tab.type("Name of camera B", "Hide")
+  expect verdict(tab)[1].contains("Hide (A) will be short first")
+}
