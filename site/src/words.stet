@@ -32,7 +32,14 @@ pub fn letter(camera: Size) -> Text { "{Char(u8(65 + camera))}" }
 
 pub fn card_label(id: CardId) -> Text { "{letter(id.camera)}{id.number}" }
 
+// If two cameras have one name, they all get their letters.
 pub fn camera_name(plan: Plan, camera: Size) -> Text {
+  keys = List.filled_by(plan.cameras.size, index => unicode.name_key(given_name(plan, index)))
+  name = given_name(plan, camera)
+  if Set.of(keys).size == keys.size { name } else { "{name} ({letter(camera)})" }
+}
+
+fn given_name(plan: Plan, camera: Size) -> Text {
   name = unicode.trim(plan.cameras[camera].name)
   if name.is_empty() { "Camera {letter(camera)}" } else { name }
 }
