@@ -104,3 +104,17 @@ test "each kind of field takes its limits, and refuses what's just past them" {
   [hint] = tab.texts(css(".limits")) else panic("Just one field is refused.")
   expect hint.contains(accepted)
 }
+
+test "a menu that's still open can't add a seventh camera, once another tab has added the sixth" {
+  (first, second) = (open_tab("/"), open_tab("/"))
+  for _ in 0..2 {
+    first.click("Add a camera")
+    first.click("High-speed")
+  }
+
+  first.click("Add a camera")
+  second.click("Add a camera")
+  second.click("High-speed")
+  first.fire_event("Camera trap", "click")
+  expect first.count(css(".camera")) == 6
+}
