@@ -41,16 +41,19 @@ pub view PlanForm(edit plan: Plan, on.remove_camera: Int) {
 }
 
 view AddCamera(edit plan: Plan) {
+  // Another tab can fill the plan while the menu is open.
+  live is_full = @plan.cameras.size == max_cameras
+
   fn add(preset: Preset) {
     id = @plan.free_id()
     @plan.cameras.push(preset.camera(id, cards_for_a_new_camera))
     Window.focus("camera-name-{id}")
   }
 
-  <menus.Menu class="small end" disabled={@plan.cameras.size == max_cameras}>
+  <menus.Menu class="small end" disabled={@is_full}>
     view label() { <Icon name={icons.plus}/>"Add a camera" }
     for preset in Preset.all {
-      <menus.MenuItem on.click={add(preset)}>{preset.label}</menus.MenuItem>
+      <menus.MenuItem disabled={@is_full} on.click={add(preset)}>{preset.label}</menus.MenuItem>
     }
   </menus.Menu>
 }

@@ -115,6 +115,6 @@ test "a menu that's still open can't add a seventh camera, once another tab has 
   first.click("Add a camera")
   second.click("Add a camera")
   second.click("High-speed")
-  first.fire_event("Camera trap", "click")
+  expect first.is_disabled("Camera trap")
   expect first.count(css(".camera")) == 6
 }
