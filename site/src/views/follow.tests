@@ -138,3 +138,11 @@ test "the strip is as long as the generator's run, though the work ends sooner" 
   tab.click(last)
   expect tab.attribute(css(".strip [aria-pressed=true]"), "data-tip") == "Checking B1, 2 min"
 }
+
+test "a keyboard can find what's on a card, and how long its copy takes" {
+  tab = open_plan(round_plan)
+  for _ in 0..3 { tab.press_in("Step forward", "enter") }
+  expect tab.is_visible("Copying A1, 10 min")
+  tab.press_in("Every card, in words", "enter")
+  expect tab.is_visible("A3: Waiting. 30 GB from day 1, with 0 of 2 copied and 0 checked.")
+}
