@@ -146,3 +146,27 @@ test "a keyboard can find what's on a card, and how long its copy takes" {
   tab.press_in("Every card, in words", "enter")
   expect tab.is_visible("A3: Waiting. 30 GB from day 1, with 0 of 2 copied and 0 checked.")
 }
+
+// A tooltip needs a mouse. The chart's are in the table of days, and the verdict's in the form.
+test "whatever a tooltip says of the cards is also written out, in every scene" {
+  set_time_limit(5m)
+  cameras: List<Camera> = [Camera { ..hide_camera, cards: each(5, 25) }, drone]
+  tab = open_plan(Plan { ..round_plan, days: 1, cameras })
+  expect tab.count(css("[data-tip]"))
+    == tab.count(css(".chip, .strip button, .picker button, .work"))
+  tab.press_in("Every card, in words", "enter")
+  while tab.is_enabled("Step forward") {
+    tab.press_in("Step forward", "enter")
+    var tips = List<Text?>()
+    for index, camera in cameras {
+      for nth in 1..=camera.cards {
+        tips.push(tab.attribute(css(".lanes .camera-{index} .chip:nth-child({nth})"), "data-tip"))
+      }
+    }
+
+    under_way = css(".strip [aria-pressed=true]")
+    if tab.count(under_way) == 1 { tips.push(tab.attribute(under_way, "data-tip")) }
+    screen = tab.screen()
+    expect tips.all(tip => tip is some(text) and screen.contains(text))
+  }
+}
