@@ -21,7 +21,7 @@ dismiss it, edit the plan, go to another plan or reload.
 It's written in Stet, whose pages are experimental. It has been tried only in Chromium.
 
     stet run --watch    # serves it at http://127.0.0.1:8080, and needs Node 22.15 or later
-    stet test           # runs the tests, two of which need Chromium
+    stet test           # runs the tests, three of which need Chromium
     stet prove          # proves the claims
     stet release        # writes the site to site/dist
 

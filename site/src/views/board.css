@@ -51,6 +51,9 @@
 .key { display: flex; flex-wrap: wrap; gap: 0.1rem 0.8rem; }
 .key .pip { width: 9px; height: 9px; margin-right: 0.3rem; }
 
+.card-list ul { columns: 24rem; margin: 0; padding: 0; font-size: 0.82rem; list-style: none; }
+.card-list li { margin: 0 0 0.2rem; break-inside: avoid; }
+
 .packed { --chip-width: 0.7rem; --chip-height: 0.9rem; }
 .packed .chip { border-radius: 2px; }
 .packed .chip span, .packed + .key { display: none; }

@@ -33,6 +33,16 @@ pub view Board(plan: Plan, cards: [Card]) {
   </p>
 }
 
+// What the cards' tooltips say, for people who have no mouse.
+pub view CardList(cards: [Card]) {
+  <details class="card-list">
+    <summary>"Every card, in words"</summary>
+    <ul>
+      for card in cards key card.id { <li>{describe(card)}</li> }
+    </ul>
+  </details>
+}
+
 view Chip(card: Card) {
   <li
     class="chip"

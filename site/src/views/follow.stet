@@ -1,11 +1,12 @@
 // Steps or plays through the trip, scene by scene.
 import icons { Icon }
 import ../captions
+import ../kit { Pass }
 import ../plan { Plan }
 import ../replay { Scene }
 import ../trip { Day }
 import ../words
-import ./board { Board }
+import ./board { Board, CardList }
 import ./parts { percent }
 
 const scene_time = 900ms
@@ -35,6 +36,7 @@ pub view Follow(plan: Plan, days: List<Day>, edit place: Place) {
   live here = @place.within(days)
   live day = days[@here.day - 1]
   live scene = replay.scene_at(@day, @here.step)
+  live cards = replay.cards_in(@day, @scene)
 
   task play {
     run while @is_playing
@@ -98,13 +100,14 @@ pub view Follow(plan: Plan, days: List<Day>, edit place: Place) {
     <p class="caption" aria-live={if @is_playing { "off" } else { "polite" }}>
       {captions.caption(plan, @day, @scene)}
     </p>
-    <Board plan={plan} cards={replay.cards_in(@day, @scene)}/>
+    <Board plan={plan} cards={@cards}/>
     <NightStrip
       day={@day}
       generator={plan.camp.generator_seconds()}
       scene={@scene}
       on.pick={go_to(Place { day: @here.day, step: replay.step_of_pass(value) })}
     />
+    <CardList cards={@cards}/>
   </div>
 }
 
@@ -113,6 +116,7 @@ view NightStrip(day: Day, generator: Int, scene: Scene, on.pick: Size) {
   <div class="night">
     <p class="note ends">
       <span>"Generator on"</span>
+      if scene is :pass(index) { <b>{describe(day.passes[index])}</b> }
       <span>"Off after {words.duration(generator)}"</span>
     </p>
     <div class="strip">
@@ -123,7 +127,7 @@ view NightStrip(day: Day, generator: Int, scene: Scene, on.pick: Size) {
           data-state={pass.during.state}
           aria-label="{pass.during.state.label} {words.card_label(pass.during.id)}"
           aria-pressed={scene == :pass(index)}
-          data-tip="{pass.during.state.label} {words.card_label(pass.during.id)}, {words.duration(pass.seconds)}"
+          data-tip={describe(pass)}
           style.left="{percent(pass.start, generator)}%"
           style.width="{percent(pass.seconds, generator)}%"
           on.click={on.pick(index)}
@@ -134,4 +138,8 @@ view NightStrip(day: Day, generator: Int, scene: Scene, on.pick: Size) {
     </div>
     <p class="note">"Solid blocks are copies, and pale ones are checks."</p>
   </div>
+}
+
+fn describe(pass: Pass) -> Text {
+  "{pass.during.state.label} {words.card_label(pass.during.id)}, {words.duration(pass.seconds)}"
 }
