@@ -139,3 +139,12 @@ test "the legend explains each kind of bar, and notes only what the trip has" {
     "Missed footage makes no work, so more cards would mean a larger backlog.",
   ]
 }
+
+test "a crew that only lacks a card isn't told that packing it would make a backlog" {
+  camp = Camp { ..round_plan.camp, generator_hours: 2 }
+  tab = open_plan(Plan { ..round_plan, cameras: [Camera { ..hide_camera, cards: 2 }], camp })
+  expect tab.texts(css(".legend span")).last()
+    == "Missed footage makes no work, so it isn't in the backlog."
+  tab.click("Pack 1 more card")
+  expect tab.is_visible("No backlog: every night ends with every card ready.")
+}
