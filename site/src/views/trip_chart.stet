@@ -40,7 +40,7 @@ pub view TripChart(plan: Plan, days: [Day], ordinary: [Day], selected: Int, on.s
         <span><i class="extra"></i>"Backlog added by the extraordinary day (★)"</span>
       }
       if days.any(day => not day.misses.is_empty()) {
-        <span>"Missed footage makes no work, so more cards would mean a larger backlog."</span>
+        <span>"Missed footage makes no work, so it isn't in the backlog."</span>
       }
     </figcaption>
   </figure>

@@ -136,7 +136,7 @@ test "the legend explains each kind of bar, and notes only what the trip has" {
   tab.click("With an extraordinary day")
   expect tab.texts(css(".legend span"))[4..] == [
     "Backlog added by the extraordinary day (★)",
-    "Missed footage makes no work, so more cards would mean a larger backlog.",
+    "Missed footage makes no work, so it isn't in the backlog.",
   ]
 }
 
