@@ -8,8 +8,5 @@ pub proof fn same_hauls(plan: Plan, other: Plan, kind: DayKind, count: Int) {
 
   claim first_hauls(other, kind, count) == first_hauls(plan, kind, count)
 
-  if count > 0 {
-    same_hauls(plan, other, kind, count - 1)
-    prove haul_on(other, kind, count - 1) == haul_on(plan, kind, count - 1)
-  }
+  if count > 0 { same_hauls(plan, other, kind, count - 1) }
 }

@@ -21,6 +21,7 @@ proof fn no_hours_do_better(plan: Plan, best: Hours, other: Hours) {
   spec faster = with_hours(plan, best)
   claim if lasts(slower, none, plan.days) { lasts(faster, none, plan.days) }
 
+  // Both crews have the same work to do.
   footage.same_hauls(plan, slower, :ordinary, plan.cameras.size)
   footage.same_hauls(plan, faster, :ordinary, plan.cameras.size)
   prove every day in 1..=plan.days {
