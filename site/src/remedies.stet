@@ -125,6 +125,13 @@ pub fn for_any_big_day(plan: Plan, needed: [Int]) -> Remedy? {
     every big_day in 1..=plan.days { remedy.is_enough(plan, big_day) }
   }
 
+  // It's a count for each camera, which adds no card that isn't needed and takes none away.
+  claim if result is some(remedy) {
+    remedy is :pack_more(counts)
+      and counts.size == plan.cameras.size
+      and every index, camera in plan.cameras { counts[index] == max(camera.cards, needed[index]) }
+  }
+
   // They're offered just when some day would need them, unless a plan couldn't hold so many.
   claim if every count in needed { count <= max_cards } {
     (result is none) == every big_day in 1..=plan.days { lasts(plan, big_day, plan.days) }
