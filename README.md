@@ -25,6 +25,20 @@ It's written in Stet, whose pages are experimental. It has been tried only in Ch
     stet prove          # proves the claims
     stet release        # writes the site to site/dist
 
+## Questions for the owner
+
+- Should filming and the generator have to fit in one day together? The page takes all of the
+  generator's hours to fall between one day's filming and the next. So a crew that films for 10 hours
+  can be offered 21 hours of generator, and then be told that every card is ready by morning. A limit
+  on the night's length would stop that.
+- Should the form refuse an ordinary day of more than 24 hours? It only warns, and an extraordinary day
+  then adds nothing for that camera.
+- Is 200 cards a camera enough? A higher packing count is shown, but can't be entered or played, and no
+  button offers it.
+- Should Start over ask first? Its Undo doesn't outlast a reload or an edit.
+- Should the plan outlast a power cut? A browser that's killed can lose its last minute of edits. Stet's
+  `:unsent` storage would keep them, but the plans that people have saved would have to move there.
+
 ## Where the brief was silent
 
 - Each camera has its own cards. A card that has been used comes out that evening, even if it isn't full.
@@ -41,6 +55,9 @@ It's written in Stet, whose pages are experimental. It has been tried only in Ch
 - Each copy has its own set of drives, and a card's footage may span two drives of a set.
 - Sizes are decimal, sizes and times are rounded up, and no count includes spares.
 - A plan has up to 120 days and six cameras, with up to 200 cards each. The packing count can be higher.
+  At those limits, with every card filled every day, an edit takes several seconds and over 1 GB.
+- If two cameras have the same name, every camera's letter is added to its name.
+- A saved plan that can't be read gives way to the example.
 
 ## The rules, and how they're checked
 
@@ -60,14 +77,14 @@ It's written in Stet, whose pages are experimental. It has been tried only in Ch
 - The chosen day is the only extraordinary one, and its extra minutes stop at 24 hours.
 - With the count of cards, the trip misses nothing, and with one fewer for any camera it misses
   something. The extraordinary day's count is enough on whichever day it falls, and one fewer fails on
-  some day.
+  some day. A count over 200 is proved only of the plain queue in demand.stet.
 - The verdict names the first day that the cards run out, and just the cameras that are short then. If
   the backlog grows nightly it always names a day, and a longer trip would first miss footage on that
   day. If it names none, every card is ready by morning and no trip is too long. Past the 120 days that
   a plan can have, that's proved of the plain queue in demand.stet, which the trip is proved to follow.
 - Each copy's set of drives holds the whole trip's footage, and one drive fewer wouldn't.
-- The cards that are offered "to be ready for it on any day" are enough on every day. They're offered
-  just when some day would need them, unless a camera would need more than 200.
+- The cards that are offered "to be ready for it on any day" are enough on every day, with none to
+  spare. They're offered just when some day would need them, unless a camera would need more than 200.
 - If the cards run out, the verdict offers each of its three fixes that could make them last by
   itself: more generator hours, copies at once, or more cards, up to 200 a camera. If they last, it
   offers only what stops the backlog from growing.
@@ -91,7 +108,7 @@ out with it, and the cards have lasted. It's proved that no fix gets past that c
   model or with answers worked out by hand. Others cover refused entries, Undo, reloads, two tabs,
   links, a phone's width and random clicking.
 
-Opening without a network was tried by hand, and the print styles were only looked at on a screen.
+Opening without a network, and printing to a PDF, were only tried by hand.
 
 ## The code
 
