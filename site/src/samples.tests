@@ -1,4 +1,5 @@
 // A plan with round numbers, so that tests can work its answers out by hand.
+import ./examples { Preset, okavango }
 import ./plan { BigDay, Camera, Camp, Copies, Hundredths, Plan, max_cameras }
 
 // It films 180 GB and 90 GB of slow motion, on cards of 120, 120 and 30 GB. The drive limits it to
@@ -43,6 +44,17 @@ pub const round_plan = Plan {
     drive_fill: 100,
   },
   big_day: BigDay { day: 2, ordinary_times: 2, slow_times: 3 },
+}
+
+// The page's example, but with a long lens that films for 10 h 15 min. A day is 19 h 53 min of
+// work.
+pub const long_day = Plan {
+  ..okavango,
+  cameras: [
+    Camera { ..Preset.long_lens.camera(1, 15), ordinary_minutes: 600 },
+    okavango.cameras[1],
+    okavango.cameras[2],
+  ],
 }
 
 // Generated plans are built from these. They're small, and their times are multiples of a few

@@ -1,6 +1,6 @@
 import test_tabs { BrowserTab, css }
 import ../browsing { open_plan }
-import ../samples { round_plan }
+import ../samples { long_day, round_plan }
 
 with test_tabs
 
@@ -107,4 +107,11 @@ test "two cameras with one name are told apart" {
   tab = open_plan(round_plan)
   tab.type("Name of camera B", "Hide")
   expect verdict(tab)[1].contains("Hide (A) will be short first")
+}
+
+test "a crew that films for ten hours isn't offered twenty of generator" {
+  tab = open_plan(long_day)
+  expect verdict(tab)[0] == "The cards run out on day 2."
+  expect tab.texts(css(".remedies button")) == []
+  expect tab.texts(css(".totals .count"))[0] == "320 cards, 46 drives"
 }
