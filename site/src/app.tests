@@ -1,5 +1,5 @@
 import json
-import test_tabs { BrowserTab, css, open_tab, wait }
+import test_tabs { BrowserTab, css, open_blank_tab, open_tab, wait }
 import ./browsing { open_plan }
 import ./plan { Camera, Camp }
 import ./samples { drone, round_plan }
@@ -102,6 +102,53 @@ test "a saved plan that's damaged gives way to the example" {
   tab.store(:local, "plan", json.encode(round_plan).replace(`"days":6`, `"days":0`))
   tab.reload()
   expect tab.value("Filming days") == "21"
+}
+
+test "the hours in camp are saved, linked and printed with the plan" {
+  tab = open_tab("/")
+  expect tab.value("In camp each night") == "12.00"
+  tab.type("In camp each night", "9.51")
+  tab.reload()
+  expect open_tab(link_to(plan_on_screen(tab)), browser: "phone").value("In camp each night")
+    == "9.51"
+  tab.set_printing(true)
+  expect tab.is_visible("In camp each night") and tab.value("In camp each night") == "9.51"
+}
+
+// The example, just as the page wrote it before plans had hours in camp.
+const old_example = `{"days":21,"cameras":[{"id":1,"name":"Long lens","ordinary_rate":1600,`
+  + `"ordinary_minutes":60,"slow_rate":3200,"slow_minutes":15,"card_size":512,"reader_speed":800,`
+  + `"cards":8},{"id":2,"name":"Gimbal","ordinary_rate":400,"ordinary_minutes":45,"slow_rate":800,`
+  + `"slow_minutes":10,"card_size":160,"reader_speed":250,"cards":8},{"id":3,"name":"Drone",`
+  + `"ordinary_rate":200,"ordinary_minutes":30,"slow_rate":400,"slow_minutes":0,"card_size":128,`
+  + `"reader_speed":90,"cards":4}],"camp":{"generator_hours":3.25,"copies":2,`
+  + `"copies_at_once":false,"write_speed":400,"check_speed":500,"drive_size":8.00,`
+  + `"drive_fill":90},"big_day":{"day":6,"ordinary_times":2,"slow_times":4}}`
+
+fn open_text(text: Str, is_in_link: Bool) -> BrowserTab {
+  tab = open_blank_tab()
+  if not is_in_link { tab.store(:local, "plan", text) }
+  tab.visit(if is_in_link { "/#plan={text.percent_encode()}" } else { "/" })
+  tab
+}
+
+test "an old plan opens with 12 hours in camp, and the same answers" {
+  tab = open_text(old_example.replace("Gimbal", "Old gimbal"), each(true, false))
+  expect tab.value("Name of camera B") == "Old gimbal"
+  expect tab.value("In camp each night") == "12.00"
+  expect tab.texts(css(".verdict h2")) == ["The cards run out on day 16."]
+  expect tab.texts(css(".totals .count"))[0] == "23 cards, 8 drives"
+}
+
+test "an old plan with more generator than that has as many hours in camp" {
+  old_long_day = old_example
+    .replace(`"ordinary_minutes":60`, `"ordinary_minutes":600`)
+    .replace(`"reader_speed":800,"cards":8`, `"reader_speed":800,"cards":15`)
+    .replace("3.25", "20.00")
+  tab = open_text(old_long_day, each(true, false))
+  expect tab.value("In camp each night") == "20.00"
+  expect tab.texts(css(".verdict h2")) == ["The cards last the whole trip."]
+  expect tab.texts(css(".totals .count"))[0] == "18 cards, 46 drives"
 }
 
 test "a copied link opens the same plan on another device" {

@@ -30,6 +30,7 @@ pub const okavango = Plan {
   cameras: [Preset.long_lens.camera(1, 8), Preset.gimbal.camera(2, 8), Preset.drone.camera(3, 4)],
   camp: Camp {
     generator_hours: 3.25,
+    hours_in_camp: 12,
     copies: 2,
     copies_at_once: false,
     write_speed: 400,

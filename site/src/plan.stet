@@ -37,6 +37,8 @@ pub data Camera {
 
 pub data Camp {
   generator_hours: Hours,
+  // From the cards' return to their going out again.
+  hours_in_camp: Hours,
   copies: Copies,
   // Whether the copies are written side by side, and then checked side by side.
   copies_at_once: Bool,
@@ -46,6 +48,37 @@ pub data Camp {
   drive_fill: Percent,
 }
 
+// A camp as it was saved or linked before plans had hours in camp.
+data CampV1 {
+  generator_hours: Hours,
+  copies: Copies,
+  copies_at_once: Bool,
+  write_speed: Speed,
+  check_speed: Speed,
+  drive_size: DriveSize,
+  drive_fill: Percent,
+}
+
+pub CampV1 is Json
+
+pub Camp is Json {
+  version = 2
+
+  // The night is long enough for all of the generator's hours, so the plan's counts stay the same.
+  fn upgrade(take old: CampV1) -> Camp {
+    Camp {
+      generator_hours: old.generator_hours,
+      hours_in_camp: max(12, old.generator_hours),
+      copies: old.copies,
+      copies_at_once: old.copies_at_once,
+      write_speed: old.write_speed,
+      check_speed: old.check_speed,
+      drive_size: old.drive_size,
+      drive_fill: old.drive_fill,
+    }
+  }
+}
+
 // The extraordinary day has so many times the minutes of an ordinary one.
 pub data BigDay { day: Days, ordinary_times: Multiple, slow_times: Multiple }
 
@@ -53,7 +86,8 @@ pub data Plan { days: Days, cameras: List<Camera>, camp: Camp, big_day: BigDay }
   where 1 <= cameras.size <= max_cameras,
     cameras.all(camera => cameras.count(other => other.id == camera.id) == 1)
 
-pub Plan is Json
+// A link may be opened long after it was made, so it counts as saved too.
+pub Plan is Json { is_saved = true }
 
 pub fn seconds_in(hours: Hours) -> Int { hours.units * 36 }
 

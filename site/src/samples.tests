@@ -36,6 +36,7 @@ pub const round_plan = Plan {
   cameras: [hide_camera, drone],
   camp: Camp {
     generator_hours: 1,
+    hours_in_camp: 12,
     copies: 2,
     copies_at_once: false,
     write_speed: 200,

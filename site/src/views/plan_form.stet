@@ -20,6 +20,8 @@ pub view PlanForm(edit plan: Plan, on.remove_camera: Int) {
     <div class="fields">
       <Field label="Filming days" measure={:days} value={edit @plan.days}/>
       <Field label="Generator each night" measure={:hours} value={edit @plan.camp.generator_hours}/>
+      <Field label="In camp each night" measure={:hours} value={edit @plan.camp.hours_in_camp}/>
+      <p class="note">"From the cards' return to their going out again."</p>
     </div>
   </section>
   <BackupFields camp={edit @plan.camp}/>

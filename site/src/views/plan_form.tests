@@ -87,6 +87,8 @@ test "Undo is withdrawn at the next edit, so that it can't erase it" {
 test "each kind of field takes its limits, and refuses what's just past them" {
   (label, accepted, refused) = each(
     ("Generator each night", "24", "24.01"),
+    ("In camp each night", "24", "24.01"),
+    ("In camp each night", "0", "-0.01"),
     ("Copies required", "4", "5"),
     ("Copies required", "1", "0"),
     ("Drive size", "0.1", "0.09"),
