@@ -64,7 +64,9 @@ pub fn play(plan: Plan, has_big_day: Bool) -> List<ModelDay> {
 
     var worked = 0
     for edit card in waiting {
-      used = min(card.seconds, plan.camp.generator_hours.units * 3600 / 100 - worked)
+      power_left = plan.camp.generator_hours.units * 3600 / 100 - worked
+      night_left = plan.camp.hours_in_camp.units * 3600 / 100 - worked
+      used = min(card.seconds, min(power_left, night_left))
       card.seconds -= used
       worked += used
     }

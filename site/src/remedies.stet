@@ -42,6 +42,11 @@ pub fn for_plan(plan: Plan) -> List<Remedy> {
   claim terminates
   claim every remedy in result { remedy.is_enough(plan, none) }
 
+  // The generator is no use while the cards are out filming.
+  claim every remedy in result {
+    if remedy is :run_longer(hours) { hours <= plan.camp.hours_in_camp }
+  }
+
   // A crew whose cards run out is offered each kind of change that could make them last.
   spec runs_out = not lasts(plan, none, plan.days)
   spec at_once = Plan { ..plan, camp: Camp { ..plan.camp, copies_at_once: true } }

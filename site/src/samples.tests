@@ -1,6 +1,6 @@
 // A plan with round numbers, so that tests can work its answers out by hand.
 import ./examples { Preset, okavango }
-import ./plan { BigDay, Camera, Camp, Copies, Hundredths, Plan, max_cameras }
+import ./plan { BigDay, Camera, Camp, Copies, Hours, Hundredths, Plan, max_cameras }
 
 // It films 180 GB and 90 GB of slow motion, on cards of 120, 120 and 30 GB. The drive limits it to
 // 200 MB/s, so a full card takes 10 minutes to copy and 5 to check, and 30 in all for two copies.
@@ -77,6 +77,7 @@ pub type OtherCameras = List<SmallCamera> where it.size < max_cameras
 const data_rates = [400, 400, 200, 37, 401, 555]
 const write_speeds = [200, 200, 100, 33, 333, 900]
 const check_speeds = [400, 400, 200, 47, 777, 5000]
+const night_lengths: List<Hours> = [12, 24, 3, 1.5, 0.83, 0]
 
 pub data SmallPlan {
   first: SmallCamera,
@@ -84,6 +85,7 @@ pub data SmallPlan {
   days: Few,
   hours: Few,
   quarters: Few,
+  night: Few,
   copies: Copies,
   copies_at_once: Bool,
   write_speed: Few,
@@ -115,6 +117,7 @@ pub fn SmallPlan.plan(self) -> Plan {
     camp: Camp {
       ..round_plan.camp,
       generator_hours: Hundredths.units(@hours * 100 + @quarters * 25),
+      hours_in_camp: night_lengths[@night],
       copies: @copies,
       copies_at_once: @copies_at_once,
       write_speed: write_speeds[@write_speed],

@@ -2,7 +2,7 @@
 import ./demand { is_short, lasts, queue_at_dusk }
 import ./footage { DayKind, Haul, are_in_camera_order, footage_on, hauls_on }
 import ./kit { Kit, Pass }
-import ./plan { Copies, Plan }
+import ./plan { Copies, Hours, Plan }
 import ./queue { cards_of, loads_of, worked }
 
 part proofs/trip
@@ -33,6 +33,11 @@ pub fn run(plan: Plan, big_day: Int?) -> List<Day> {
   claim result.size == plan.days
   claim every i, day in result { day.number == i + 1 and day.follows_the_rules(plan) }
   claim every day in result { day.films_the_plan(plan) }
+
+  // The crew is never promised work for which it has no power, or for which the cards are away.
+  claim every day in result {
+    day.works_within(plan.camp.generator_hours) and day.works_within(plan.camp.hours_in_camp)
+  }
 
   // A camera misses footage just when it films more than its ready cards hold.
   claim every day in result { day.misses_just_the_overflow(plan) }
@@ -83,6 +88,13 @@ spec fn Day.follows_the_rules(self, plan: Plan) -> Bool {
     and @after.backlog() == max(0, @dusk.backlog() - generator)
     and @passes.sum(pass => pass.seconds) == @dusk.backlog() - @after.backlog()
     and every pass in @passes { pass.start + pass.seconds <= generator }
+}
+
+// The night takes no more than this off the backlog, and no copy or check ends any later.
+spec fn Day.works_within(self, hours: Hours) -> Bool {
+  limit = hours.units * 60 * 60 / 100
+  @dusk.backlog() - @after.backlog() <= limit
+    and every pass in @passes { pass.start + pass.seconds <= limit }
 }
 
 // The day's cards go behind those that are waiting, and one pass follows another.
