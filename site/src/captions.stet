@@ -46,11 +46,7 @@ fn copies(backup: Backup) -> Text {
 
 fn night_over(plan: Plan, day: Day) -> Text {
   if day.backlog() == 0 { return "The night's work is done, and every card is ready." }
-  opening = if plan.camp.generator_seconds() == 0 {
-    "There's no power"
-  } else {
-    "The generator stops"
-  }
+  opening = if plan.camp.night_seconds() == 0 { "There's no power" } else { "The generator stops" }
 
   "{opening}, with {words.cards(day.after.queue.size)} held and {words.duration(day.backlog())} still to do."
 }

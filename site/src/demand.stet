@@ -10,7 +10,7 @@ part proofs/demand
 // The cards that aren't ready at the end of a day's filming, oldest first.
 pub spec fn queue_at_dusk(plan: Plan, big_day: Int?, day: Int) -> [Load] {
   if day <= 0 { return [] }
-  left_over = worked(queue_at_dusk(plan, big_day, day - 1), plan.camp.generator_seconds())
+  left_over = worked(queue_at_dusk(plan, big_day, day - 1), plan.camp.night_seconds())
   left_over + loads_of(hauls_on(plan, kind_on(big_day, day)))
 }
 

@@ -36,11 +36,11 @@ pub spec fn Outlook.is_right_for(self, plan: Plan) -> Bool {
   }
 }
 
-// The work that an ordinary day leaves undone, which is negative if the generator has time over.
+// The work that an ordinary day leaves undone, which is negative if the night has time over.
 pub fn nightly_growth(plan: Plan) -> Int {
-  claim result == hauls_on(plan, :ordinary).sum(Haul.seconds) - plan.camp.generator_seconds()
+  claim result == hauls_on(plan, :ordinary).sum(Haul.seconds) - plan.camp.night_seconds()
 
-  footage.seconds_of_work(plan, :ordinary) - plan.camp.generator_seconds()
+  footage.seconds_of_work(plan, :ordinary) - plan.camp.night_seconds()
 }
 
 // `days` is the plan's ordinary trip.

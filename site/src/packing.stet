@@ -70,7 +70,7 @@ pub fn cards_needed(plan: Plan, big_day: Int?) -> List<Int> {
     in_use = cards_held(filmed, backlog, plan.cameras.size)
     prove every camera, count in in_use { count == demand.cards_in_use(plan, big_day, day, camera) }
     raise(edit most, in_use)
-    backlog = max(0, backlog - plan.camp.generator_seconds())
+    backlog = max(0, backlog - plan.camp.night_seconds())
   }
 
   most

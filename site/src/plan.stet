@@ -65,16 +65,18 @@ pub Camp is Json {
   version = 2
 
   // The night is long enough for all of the generator's hours, so the plan's counts stay the same.
-  fn upgrade(take old: CampV1) -> Camp {
+  fn upgrade(take saved: CampV1) -> Camp {
+    claim result.night_seconds() == seconds_in(saved.generator_hours)
+
     Camp {
-      generator_hours: old.generator_hours,
-      hours_in_camp: max(12, old.generator_hours),
-      copies: old.copies,
-      copies_at_once: old.copies_at_once,
-      write_speed: old.write_speed,
-      check_speed: old.check_speed,
-      drive_size: old.drive_size,
-      drive_fill: old.drive_fill,
+      generator_hours: saved.generator_hours,
+      hours_in_camp: max(12, saved.generator_hours),
+      copies: saved.copies,
+      copies_at_once: saved.copies_at_once,
+      write_speed: saved.write_speed,
+      check_speed: saved.check_speed,
+      drive_size: saved.drive_size,
+      drive_fill: saved.drive_fill,
     }
   }
 }
@@ -91,10 +93,11 @@ pub Plan is Json { is_saved = true }
 
 pub fn seconds_in(hours: Hours) -> Int { hours.units * 36 }
 
-pub fn Camp.generator_seconds(self) -> Int {
-  claim result * 100 == @generator_hours.units * 60 * 60
+// The time that a night has for copying and checking, which needs both the power and the cards.
+pub fn Camp.night_seconds(self) -> Int {
+  claim result * 100 == min(@generator_hours.units, @hours_in_camp.units) * 60 * 60
 
-  seconds_in(@generator_hours)
+  seconds_in(min(@generator_hours, @hours_in_camp))
 }
 
 // A trip may be shortened after its extraordinary day was chosen, and that day then comes last.

@@ -14,6 +14,9 @@ pub fn Remedy.applied_to(self, take plan: Plan) -> Plan {
   // No remedy saves time by making fewer copies.
   claim result.camp.copies == (old plan).camp.copies
 
+  // Nor does any keep the crew in camp for longer.
+  claim result.camp.hours_in_camp == (old plan).camp.hours_in_camp
+
   // Each makes the change that it names, and no other.
   claim match self {
     :run_longer(hours) => result
@@ -159,12 +162,14 @@ pub fn for_any_big_day(plan: Plan, needed: [Int]) -> Remedy? {
   offer
 }
 
-// Rounds up to a quarter of an hour, and stops at a whole day and night.
+// Rounds up to a quarter of an hour, and stops at the hours in camp.
 fn hours_to_keep_up(plan: Plan) -> Hours {
-  claim seconds_in(result) >= footage.seconds_of_work(plan, :ordinary) or result == 24
+  claim result <= plan.camp.hours_in_camp
+  claim seconds_in(result) >= footage.seconds_of_work(plan, :ordinary)
+    or result == plan.camp.hours_in_camp
 
   quarters = footage.seconds_of_work(plan, :ordinary).ceil_div(900)
-  Hours.of(Hundredths.units(quarters * 25)) else 24
+  Hundredths.units(min(quarters * 25, plan.camp.hours_in_camp.units))
 }
 
 // Gives each camera the cards that it needs, and takes none away. Returns none if the crew has them

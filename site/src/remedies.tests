@@ -1,3 +1,4 @@
+import ./examples { okavango }
 import ./plan { Camera, Camp }
 import ./samples { SmallPlan, drone, hide_camera, round_plan }
 
@@ -41,7 +42,7 @@ test "more cards are always offered if they run out, and never if they last" (sm
 // a whole day and night leave, or the 4 h 21 min that eight hours leave with the copies at once.
 test "a change that only slows the backlog is offered, if it gets the cards through the trip" {
   cameras: List<Camera> = [Camera { ..hide_camera, cards: 150 }, Camera { ..drone, cards: 100 }]
-  camp = Camp { ..round_plan.camp, generator_hours: 8, write_speed: 7 }
+  camp = Camp { ..round_plan.camp, generator_hours: 8, hours_in_camp: 24, write_speed: 7 }
   plan = Plan { ..round_plan, days: 120, cameras, camp }
   expect packing.for_ordinary_trip(plan).cards[0] == 245
   expect for_plan(plan) == [:run_longer(24), :copy_at_once]
@@ -53,4 +54,17 @@ test "cards that last are offered only what stops the backlog from growing" {
   expect for_plan(plan) == [:run_longer(1.5), :copy_at_once]
   expect for_plan(Plan { ..plan, camp: Camp { ..plan.camp, generator_hours: 0.5 } })
     == [:run_longer(1.5)]
+}
+
+fn example_in_camp_for(hours_in_camp: Hours) -> Plan {
+  Plan { ..okavango, camp: Camp { ..okavango.camp, hours_in_camp } }
+}
+
+test "the generator is offered for the hours in camp if they're fewer, but only if they'll do" {
+  others: List<Remedy> = [:copy_at_once, :pack_more([11, 8, 4])]
+  expect for_plan(example_in_camp_for(12)) == [Remedy.run_longer(3.75)] + others
+  expect for_plan(example_in_camp_for(3.5)) == [Remedy.run_longer(3.5)] + others
+  expect for_plan(example_in_camp_for(3.3)) == others
+  all_night = Remedy.run_longer(3.3).applied_to(example_in_camp_for(3.3))
+  expect outlook.first_shortage(trip.run(all_night, none))?.day == 18
 }

@@ -11,7 +11,7 @@ part proofs/trip
 pub data Miss { camera: Size, megabytes: Int }
 
 // One day and the night after it. The kits are as they were before filming, at the end of filming,
-// and when the generator stopped.
+// and when the night's work stopped.
 pub data Day {
   number: Int,
   kind: DayKind,
@@ -64,8 +64,7 @@ pub fn run(plan: Plan, big_day: Int?) -> List<Day> {
   for number in 1..=plan.days {
     invariant if days.last() is some(yesterday) { cards == yesterday.after }
     invariant if lasts(plan, big_day, number - 1) {
-      cards.loads()
-        == worked(queue_at_dusk(plan, big_day, number - 1), plan.camp.generator_seconds())
+      cards.loads() == worked(queue_at_dusk(plan, big_day, number - 1), plan.camp.night_seconds())
     }
 
     day = live_through(plan, number, kind_of_day(number, big_day), cards)
@@ -79,15 +78,15 @@ pub fn run(plan: Plan, big_day: Int?) -> List<Day> {
 }
 
 // All the cards are there throughout, each is held to the plan's number of copies, and the backlog
-// falls only by the generator's hours, which the passes account for.
+// falls only by the night's hours, which the passes account for.
 spec fn Day.follows_the_rules(self, plan: Plan) -> Bool {
-  generator = plan.camp.generator_seconds()
+  night = plan.camp.night_seconds()
   fits(@morning, plan)
     and fits(@dusk, plan)
     and fits(@after, plan)
-    and @after.backlog() == max(0, @dusk.backlog() - generator)
+    and @after.backlog() == max(0, @dusk.backlog() - night)
     and @passes.sum(pass => pass.seconds) == @dusk.backlog() - @after.backlog()
-    and every pass in @passes { pass.start + pass.seconds <= generator }
+    and every pass in @passes { pass.start + pass.seconds <= night }
 }
 
 // The night takes no more than this off the backlog, and no copy or check ends any later.
@@ -100,7 +99,7 @@ spec fn Day.works_within(self, hours: Hours) -> Bool {
 // The day's cards go behind those that are waiting, and one pass follows another.
 spec fn Day.goes_oldest_first(self, plan: Plan) -> Bool {
   @dusk.queue == @morning.queue
-    and @after.loads() == worked(@dusk.loads(), plan.camp.generator_seconds())
+    and @after.loads() == worked(@dusk.loads(), plan.camp.night_seconds())
     and every i in 1..@passes.size {
       @passes[i].start == @passes[i - 1].start + @passes[i - 1].seconds
     }
@@ -148,7 +147,7 @@ pub spec fn meets_demand(plan: Plan, big_day: Int?, days: [Day]) -> Bool {
 }
 
 pub spec fn Day.meets_demand(self, plan: Plan, big_day: Int?) -> Bool {
-  left_over = worked(queue_at_dusk(plan, big_day, @number), plan.camp.generator_seconds())
+  left_over = worked(queue_at_dusk(plan, big_day, @number), plan.camp.night_seconds())
   if lasts(plan, big_day, @number - 1) {
     (not @misses.is_empty() or @after.loads() == left_over)
       and (every miss in @misses { is_short(plan, big_day, @number, miss.camera) })
@@ -162,7 +161,7 @@ pub spec fn Day.meets_demand(self, plan: Plan, big_day: Int?) -> Bool {
 spec fn Day.takes_turns(self, plan: Plan) -> Bool {
   if @misses.is_empty() {
     queued = @morning.loads() + loads_of(hauls_on(plan, @kind))
-    @after.loads() == worked(queued, plan.camp.generator_seconds())
+    @after.loads() == worked(queued, plan.camp.night_seconds())
   }
 }
 
@@ -188,7 +187,7 @@ fn live_through(plan: Plan, number: Int, kind: DayKind, morning: Kit) -> Day {
   misses = film_all(edit cards, number, footage.hauls(plan, kind))
   dusk = copy cards
   cards.return_to_camp()
-  passes = cards.run_generator(plan.camp.generator_seconds())
+  passes = cards.run_generator(plan.camp.night_seconds())
   Day { number, kind, morning, dusk, passes, after: cards, misses }
 }
 

@@ -27,21 +27,21 @@ pub proof fn lasts_with(plan: Plan, packed: Plan, big_day: Int?) {
 spec fn has_more_hours(slower: Plan, faster: Plan) -> Bool {
   work = queue.total(loads_of(hauls_on(slower, :ordinary)))
   hauls_on(faster, :ordinary) == hauls_on(slower, :ordinary)
-    and faster.camp.generator_seconds() >= min(slower.camp.generator_seconds(), work)
+    and faster.camp.night_seconds() >= min(slower.camp.night_seconds(), work)
 }
 
 // The faster crew has the same queue, and is further through it.
 proof fn more_hours_are_ahead(slower: Plan, faster: Plan, day: Int) {
   require has_more_hours(slower, faster), day >= 0
 
-  spec behind = worked(queue_at_dusk(slower, none, day), slower.camp.generator_seconds())
-  spec ahead = worked(queue_at_dusk(faster, none, day), faster.camp.generator_seconds())
+  spec behind = worked(queue_at_dusk(slower, none, day), slower.camp.night_seconds())
+  spec ahead = worked(queue_at_dusk(faster, none, day), faster.camp.night_seconds())
   claim ahead == queue.tail(behind, queue.total(ahead))
-  claim if faster.camp.generator_seconds() < slower.camp.generator_seconds() { ahead.is_empty() }
+  claim if faster.camp.night_seconds() < slower.camp.night_seconds() { ahead.is_empty() }
 
   if day > 0 {
     more_hours_are_ahead(slower, faster, day - 1)
-    (slow, fast) = (slower.camp.generator_seconds(), faster.camp.generator_seconds())
+    (slow, fast) = (slower.camp.night_seconds(), faster.camp.night_seconds())
     today = loads_of(hauls_on(slower, :ordinary))
     was_behind = worked(queue_at_dusk(slower, none, day - 1), slow)
     was_ahead = worked(queue_at_dusk(faster, none, day - 1), fast)
@@ -60,7 +60,7 @@ pub proof fn more_hours_hold_fewer(slower: Plan, faster: Plan, day: Int, camera:
   claim cards_in_use(faster, none, day, camera) <= cards_in_use(slower, none, day, camera)
 
   more_hours_are_ahead(slower, faster, day - 1)
-  behind = worked(queue_at_dusk(slower, none, day - 1), slower.camp.generator_seconds())
-  ahead = worked(queue_at_dusk(faster, none, day - 1), faster.camp.generator_seconds())
+  behind = worked(queue_at_dusk(slower, none, day - 1), slower.camp.night_seconds())
+  ahead = worked(queue_at_dusk(faster, none, day - 1), faster.camp.night_seconds())
   queue.held_bounds(behind, queue.total(ahead), camera)
 }

@@ -67,19 +67,19 @@ proof fn held_of_days(
 
 proof fn backlog_grows(plan: Plan, nights: Int) {
   spec day = loads_of(hauls_on(plan, :ordinary))
-  spec generator = plan.camp.generator_seconds()
+  spec night = plan.camp.night_seconds()
 
-  require nights >= 0, total(day) > generator
+  require nights >= 0, total(day) > night
 
-  claim worked(queue_at_dusk(plan, none, nights), generator)
-    == tail(repeated(day, nights), nights * (total(day) - generator))
+  claim worked(queue_at_dusk(plan, none, nights), night)
+    == tail(repeated(day, nights), nights * (total(day) - night))
 
   if nights > 0 {
     backlog_grows(plan, nights - 1)
-    at_dusk = (nights - 1) * (total(day) - generator) + total(day)
+    at_dusk = (nights - 1) * (total(day) - night) + total(day)
     queue.tail_join(repeated(day, nights - 1), day, at_dusk)
     prove queue_at_dusk(plan, none, nights) == tail(repeated(day, nights), at_dusk)
-    queue.worked_twice(repeated(day, nights), (nights - 1) * generator, generator)
+    queue.worked_twice(repeated(day, nights), (nights - 1) * night, night)
   }
 }
 
@@ -87,7 +87,7 @@ proof fn backlog_grows(plan: Plan, nights: Int) {
 proof fn short_when_over(plan: Plan, position: Int, day: Int) {
   spec hauls = hauls_on(plan, :ordinary)
   spec work = hauls.sum(Haul.seconds)
-  spec growth = work - plan.camp.generator_seconds()
+  spec growth = work - plan.camp.night_seconds()
 
   require day >= 1, growth > 0, 0 <= position < hauls.size
 
@@ -127,7 +127,7 @@ spec fn is_most_allowed(hauls: [Haul], position: Size, cards: Size, allowed: Siz
 
 proof fn short_from_then_on(plan: Plan, position: Size, allowed: Size?, first: Int) {
   spec hauls = hauls_on(plan, :ordinary)
-  spec growth = hauls.sum(Haul.seconds) - plan.camp.generator_seconds()
+  spec growth = hauls.sum(Haul.seconds) - plan.camp.night_seconds()
 
   require growth > 0, position < hauls.size
 
@@ -166,7 +166,7 @@ proof fn idle_is_never_short(plan: Plan, day: Int, camera: Int) {
   if day > 0 {
     idle_is_never_short(plan, day - 1, camera)
     yesterday = queue_at_dusk(plan, none, day - 1)
-    queue.held_bounds(yesterday, total(yesterday) - plan.camp.generator_seconds(), camera)
+    queue.held_bounds(yesterday, total(yesterday) - plan.camp.night_seconds(), camera)
     queue.cards_of_day(hauls, camera)
   }
 }
@@ -201,7 +201,7 @@ proof fn earliest_end_is_first(plan: Plan, ends: [(Int, Size)], shortage: Shorta
 proof fn keeps_up_every_day(plan: Plan, day: Int) {
   spec loads = loads_of(hauls_on(plan, :ordinary))
 
-  require total(loads) <= plan.camp.generator_seconds(), day >= 1
+  require total(loads) <= plan.camp.night_seconds(), day >= 1
 
   claim queue_at_dusk(plan, none, day) == loads
 

@@ -5,7 +5,7 @@ part of packing
 spec fn is_left_over(plan: Plan, big_day: Int?, days: Int, filmed: [Haul], backlog: Int) -> Bool {
   0 <= backlog <= total(loads_of(filmed))
     and tail(loads_of(filmed), backlog)
-      == worked(queue_at_dusk(plan, big_day, days), plan.camp.generator_seconds())
+      == worked(queue_at_dusk(plan, big_day, days), plan.camp.night_seconds())
 }
 
 proof fn next_day(
@@ -20,14 +20,14 @@ proof fn next_day(
   require today == footage.hauls_on(plan, demand.kind_on(big_day, day))
 
   spec at_dusk = backlog + today.sum(Haul.seconds)
-  spec generator = plan.camp.generator_seconds()
+  spec night = plan.camp.night_seconds()
   claim queue_at_dusk(plan, big_day, day) == tail(loads_of(filmed + today), at_dusk)
-  claim is_left_over(plan, big_day, day, filmed + today, max(0, at_dusk - generator))
+  claim is_left_over(plan, big_day, day, filmed + today, max(0, at_dusk - night))
 
   loads = loads_of(filmed + today)
   queue.loads_of_join(filmed, today)
   queue.tail_join(loads_of(filmed), loads_of(today), at_dusk)
-  queue.worked_twice(loads, total(loads) - at_dusk, generator)
+  queue.worked_twice(loads, total(loads) - at_dusk, night)
 }
 
 proof fn last_haul(earlier: [Haul], haul: Haul, seconds_left: Size, camera: Int) {

@@ -38,17 +38,17 @@ proof fn day_meets_demand(plan: Plan, big_day: Int?, day: Day) {
   require fits(day.morning, plan), day.takes_turns(plan)
   require day.misses == misses_with(day.morning, hauls_on(plan, day.kind))
 
-  spec generator = plan.camp.generator_seconds()
+  spec night = plan.camp.night_seconds()
 
   require if lasts(plan, big_day, day.number - 1) {
-    day.morning.loads() == worked(queue_at_dusk(plan, big_day, day.number - 1), generator)
+    day.morning.loads() == worked(queue_at_dusk(plan, big_day, day.number - 1), night)
   }
 
   claim day.meets_demand(plan, big_day)
   claim lasts(plan, big_day, day.number)
     == (lasts(plan, big_day, day.number - 1) and day.misses.is_empty())
   claim if lasts(plan, big_day, day.number) {
-    day.after.loads() == worked(queue_at_dusk(plan, big_day, day.number), generator)
+    day.after.loads() == worked(queue_at_dusk(plan, big_day, day.number), night)
   }
 
   if lasts(plan, big_day, day.number - 1) {

@@ -103,7 +103,7 @@ pub view Follow(plan: Plan, days: List<Day>, edit place: Place) {
     <Board plan={plan} cards={@cards}/>
     <NightStrip
       day={@day}
-      generator={plan.camp.generator_seconds()}
+      generator={plan.camp.night_seconds()}
       scene={@scene}
       on.pick={go_to(Place { day: @here.day, step: replay.step_of_pass(value) })}
     />

@@ -116,7 +116,7 @@ fn big_day_outcome(forecast: Forecast) -> Text {
 view NightBudget(plan: Plan) {
   live hauls = footage.hauls(plan, :ordinary)
   live work = @hauls.sum(Haul.seconds)
-  live generator = plan.camp.generator_seconds()
+  live generator = plan.camp.night_seconds()
   live scale = max(@work, @generator)
 
   <dl class="budget">

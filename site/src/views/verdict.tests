@@ -1,5 +1,6 @@
 import test_tabs { BrowserTab, css }
 import ../browsing { open_plan }
+import ../examples
 import ../samples { long_day, round_plan }
 
 with test_tabs
@@ -114,4 +115,29 @@ test "a crew that films for ten hours isn't offered twenty of generator" {
   expect verdict(tab)[0] == "The cards run out on day 2."
   expect tab.texts(css(".remedies button")) == []
   expect tab.texts(css(".totals .count"))[0] == "320 cards, 46 drives"
+}
+
+test "generator hours past the hours in camp do no work" {
+  tab = open_plan(long_day)
+  tab.type("Generator each night", "20")
+  expect verdict(tab)[0] == "The cards run out on day 2."
+  expect verdict(tab)[1].contains("the backlog grows by 7 h 53 min a night")
+  expect tab.texts(css(".budget .amount")) == ["19 h 53 min", "12 h"]
+  expect tab.texts(css(".totals .count"))[0] == "161 cards, 46 drives"
+  expect tab.texts(css(".packing tbody td:nth-child(3) b")) == ["134", "18", "9", "46"]
+  expect tab.texts(css(".remedies button")) == ["Write the copies at once", "Pack 134 more cards"]
+  expect tab.value("Generator each night") == "20"
+
+  tab.type("In camp each night", "20")
+  expect verdict(tab)[0] == "The cards last the whole trip."
+  expect tab.texts(css(".totals .count"))[0] == "18 cards, 46 drives"
+}
+
+test "the generator's fix stops at the hours in camp, and leaves them alone" {
+  tab = open_plan(examples.okavango)
+  tab.type("In camp each night", "3.5")
+  tab.click("Run the generator for 3 h 30 min")
+  expect verdict(tab)[0] == "The cards last, but would run out on day 36."
+  expect tab.texts(css(".totals .count"))[0] == "12 cards, 8 drives"
+  expect tab.value("In camp each night") == "3.5"
 }
