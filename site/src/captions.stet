@@ -14,7 +14,7 @@ pub fn caption(plan: Plan, day: Day, scene: Scene) -> Text {
       work = day.seconds_worked() + day.backlog()
       "Back at camp, with {words.duration(work)} of copying and checking to do."
     }
-    :pass(index) => pass(day.passes[index])
+    :pass(index) => pass(plan, day.passes[index])
     :night_over => night_over(plan, day)
   }
 }
@@ -27,13 +27,13 @@ fn filming(plan: Plan, day: Day) -> Text {
   "{filmed} There's no card left for {names}, and {words.size(day.megabytes_missed())} is missed."
 }
 
-fn pass(it: Pass) -> Text {
+fn pass(plan: Plan, it: Pass) -> Text {
   backup = it.during.backup else panic("Only a card with footage has a pass.")
   verb = if it.during.state is :checking { "Checking" } else { "Making" }
   card = "{words.card_label(it.during.id)}, filmed on day {backup.day}"
   doing = "{verb} {copies(backup)} of card {card}"
   if replay.was_cut_short(it) {
-    return "{doing}. The generator stops before that's finished."
+    return "{doing}. The {words.night_end(plan.camp)} before that's finished."
   }
 
   if it.after.state is :ready { "{doing}. After that it can be reused." } else { "{doing}." }
@@ -46,7 +46,11 @@ fn copies(backup: Backup) -> Text {
 
 fn night_over(plan: Plan, day: Day) -> Text {
   if day.backlog() == 0 { return "The night's work is done, and every card is ready." }
-  opening = if plan.camp.night_seconds() == 0 { "There's no power" } else { "The generator stops" }
+  opening = if plan.camp.generator_hours == 0 {
+    "There's no power"
+  } else {
+    "The {words.night_end(plan.camp)}"
+  }
 
   "{opening}, with {words.cards(day.after.queue.size)} held and {words.duration(day.backlog())} still to do."
 }

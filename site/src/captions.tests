@@ -50,3 +50,13 @@ test "just the cameras that run out are named, however many they are" {
   expect captions(Plan { ..round_plan, cameras }, 1)[1]
     == "Out filming. 270 GB goes onto 3 cards. There's no card left for Drone, Trap and Gimbal, and 108 GB is missed."
 }
+
+test "a night that's cut short by the hours in camp isn't blamed on the generator" {
+  camp = Camp { ..round_plan.camp, generator_hours: 5, hours_in_camp: 1 }
+  expect captions(Plan { ..round_plan, camp }, 2)[15..] == [
+    "Making copy 1 of card A5, filmed on day 2. The time in camp ends before that's finished.",
+    "The time in camp ends, with 3 cards held and 45 min still to do.",
+  ]
+  expect captions(Plan { ..round_plan, camp: Camp { ..camp, hours_in_camp: 0 } }, 1).last()
+    == "The time in camp ends, with 4 cards held and 1 h 23 min still to do."
+}

@@ -100,6 +100,9 @@ pub fn Camp.night_seconds(self) -> Int {
   seconds_in(min(@generator_hours, @hours_in_camp))
 }
 
+// Whether the generator would still be running when the cards go out again.
+pub fn Camp.generator_outlasts_night(self) -> Bool { @generator_hours > @hours_in_camp }
+
 // A trip may be shortened after its extraordinary day was chosen, and that day then comes last.
 pub fn Plan.big_day_number(self) -> Days {
   claim result == if @big_day.day <= @days { @big_day.day } else { @days }

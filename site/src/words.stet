@@ -1,7 +1,7 @@
 // How quantities and cameras are written on the page.
 import unicode
 import ./card { CardId }
-import ./plan { Plan }
+import ./plan { Camp, Hours, Plan, seconds_in }
 
 // Rounds up, so that work that's still to do never reads as none.
 pub fn duration(seconds: Int) -> Text {
@@ -11,7 +11,18 @@ pub fn duration(seconds: Int) -> Text {
   if minutes == 0 { "{hours.with_commas()} h" } else { "{hours.with_commas()} h {minutes} min" }
 }
 
-// Rounds up too, to a gigabyte or to a hundredth of a terabyte.
+// Hours from the plan aren't rounded, or they could read as more than the crew has.
+pub fn exact_hours(time: Hours) -> Text {
+  seconds = seconds_in(time)
+  if seconds % 60 == 0 { duration(seconds) } else { "{hundredths(time.units)} h" }
+}
+
+// What brings a night's work to an end. It follows "the".
+pub fn night_end(camp: Camp) -> Str {
+  if camp.generator_outlasts_night() { "time in camp ends" } else { "generator stops" }
+}
+
+// Rounds up, to a gigabyte or to a hundredth of a terabyte.
 pub fn size(megabytes: Int) -> Text {
   gigabytes = megabytes.ceil_div(1000)
   if gigabytes < 1000 { "{gigabytes} GB" } else { "{hundredths(gigabytes.ceil_div(10))} TB" }

@@ -2,7 +2,7 @@
 import icons { Icon }
 import ../captions
 import ../kit { Pass }
-import ../plan { Plan }
+import ../plan { Camp, Plan }
 import ../replay { Scene }
 import ../trip { Day }
 import ../words
@@ -103,7 +103,7 @@ pub view Follow(plan: Plan, days: List<Day>, edit place: Place) {
     <Board plan={plan} cards={@cards}/>
     <NightStrip
       day={@day}
-      generator={plan.camp.night_seconds()}
+      camp={plan.camp}
       scene={@scene}
       on.pick={go_to(Place { day: @here.day, step: replay.step_of_pass(value) })}
     />
@@ -111,13 +111,16 @@ pub view Follow(plan: Plan, days: List<Day>, edit place: Place) {
   </div>
 }
 
-// The generator's run from left to right, with a block for each copy and each check.
-view NightStrip(day: Day, generator: Int, scene: Scene, on.pick: Size) {
+// The night's working time from left to right, with a block for each copy and each check.
+view NightStrip(day: Day, camp: Camp, scene: Scene, on.pick: Size) {
+  live night = camp.night_seconds()
+  live ending = if camp.generator_outlasts_night() { "Cards go out" } else { "Off" }
+
   <div class="night">
     <p class="note ends">
       <span>"Generator on"</span>
       if scene is :pass(index) { <b>{describe(day.passes[index])}</b> }
-      <span>"Off after {words.duration(generator)}"</span>
+      <span>"{@ending} after {words.duration(@night)}"</span>
     </p>
     <div class="strip">
       for index, pass in day.passes key index {
@@ -128,8 +131,8 @@ view NightStrip(day: Day, generator: Int, scene: Scene, on.pick: Size) {
           aria-label="{pass.during.state.label} {words.card_label(pass.during.id)}"
           aria-pressed={scene == :pass(index)}
           data-tip={describe(pass)}
-          style.left="{percent(pass.start, generator)}%"
-          style.width="{percent(pass.seconds, generator)}%"
+          style.left="{percent(pass.start, @night)}%"
+          style.width="{percent(pass.seconds, @night)}%"
           on.click={on.pick(index)}
         >
           <span>{words.card_label(pass.during.id)}</span>

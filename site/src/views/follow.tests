@@ -139,6 +139,14 @@ test "the strip is as long as the generator's run, though the work ends sooner" 
   expect tab.attribute(css(".strip [aria-pressed=true]"), "data-tip") == "Checking B1, 2 min"
 }
 
+test "the strip and the chart stop at the hours in camp, if the generator runs on" {
+  camp = Camp { ..round_plan.camp, generator_hours: 5, hours_in_camp: 2 }
+  tab = open_plan(Plan { ..round_plan, camp })
+  expect tab.texts(css(".night .ends span")) == ["Generator on", "Cards go out after 2 h"]
+  expect tab.attribute(css(".strip button:last-child"), "style") == "left: 67.5%; width: 1.25%;"
+  expect tab.is_visible("Backlog when the time in camp ends")
+}
+
 test "a keyboard can find what's on a card, and how long its copy takes" {
   tab = open_plan(round_plan)
   for _ in 0..3 { tab.press_in("Step forward", "enter") }

@@ -1,5 +1,5 @@
 import icons { Icon }
-import ../plan { Plan, seconds_in }
+import ../plan { Plan }
 import ../remedies { Remedy }
 import ../words
 
@@ -13,7 +13,7 @@ pub view RemedyButton(plan: Plan, remedy: Remedy, on.revise: Revision) {
 
   match remedy {
     :run_longer(hours) => {
-      time = words.duration(seconds_in(hours))
+      time = words.exact_hours(hours)
       <button on.click={apply("The generator now runs for {time}.")}>
         <Icon name={icons.zap}/>"Run the generator for {time}"
       </button>

@@ -1,6 +1,6 @@
 // The backlog and each camera's cards, with a column for every day of the trip.
 import ../axes
-import ../plan { Plan }
+import ../plan { Camp, Plan }
 import ../trip { Day }
 import ../words
 import ./parts { CameraTag, percent }
@@ -12,7 +12,7 @@ const most_cards_ruled = 20
 pub view TripChart(plan: Plan, days: [Day], ordinary: [Day], selected: Int, on.select: Int) {
   <figure class="chart" class.crowded={days.size > 45}>
     <div class="plot">
-      <BacklogRow days={days} ordinary={ordinary}/>
+      <BacklogRow camp={plan.camp} days={days} ordinary={ordinary}/>
       for index, camera in plan.cameras {
         <CameraRow plan={plan} days={days} camera={index}/>
       }
@@ -52,11 +52,11 @@ fn summary(day: Day) -> Text {
   "Day {day.number}: {words.size(day.megabytes_filmed())} filmed{missed}, {left} backlog"
 }
 
-view BacklogRow(days: [Day], ordinary: [Day]) {
+view BacklogRow(camp: Camp, days: [Day], ordinary: [Day]) {
   live longest = days.map(Day.backlog).max() else 0
   live scale = axes.time_scale(@longest)
 
-  <h3 class="title">"Backlog when the generator stops"</h3>
+  <h3 class="title">"Backlog when the {words.night_end(camp)}"</h3>
   <div class="bars backlog">
     for seconds in 0..=@scale.top by @scale.step {
       <span class="rule" style.bottom="{percent(seconds, @scale.top)}%">

@@ -3,7 +3,7 @@ import icons { Icon }
 import ../footage { Haul }
 import ../forecast { Forecast }
 import ../outlook { Outlook }
-import ../plan { Plan }
+import ../plan { Camp, Plan }
 import ../remedies
 import ../trip
 import ../words
@@ -22,6 +22,7 @@ pub view Verdict(forecast: Forecast, on.revise: Revision, on.show_big_day) {
     <div role="status">
       <h2>{headline(forecast)}</h2>
       <p class="reason">"{balance(forecast.plan)} {consequence(forecast)}"</p>
+      if hours_counted(forecast.plan.camp) is some(counted) { <p class="reason">{counted}</p> }
     </div>
     <NightBudget plan={forecast.plan}/>
     if not @offered.is_empty() {
@@ -100,6 +101,13 @@ fn consequence(forecast: Forecast) -> Text {
   }
 }
 
+fn hours_counted(camp: Camp) -> Text? {
+  if not camp.generator_outlasts_night() { return none }
+  (counted, entered) =
+    (words.exact_hours(camp.hours_in_camp), words.exact_hours(camp.generator_hours))
+  "Only {counted} of the generator's {entered} is counted, because that's how long the cards are in camp."
+}
+
 fn left_over(forecast: Forecast) -> Text? {
   last = try forecast.ordinary_trip.last()
   if last.backlog() == 0 { return none }
@@ -112,7 +120,7 @@ fn big_day_outcome(forecast: Forecast) -> Text {
   "{opening} run out on day {shortage.day}."
 }
 
-// A night's work and the generator's hours, as two bars on one scale.
+// A night's work and the generator's hours that count, as two bars on one scale.
 view NightBudget(plan: Plan) {
   live hauls = footage.hauls(plan, :ordinary)
   live work = @hauls.sum(Haul.seconds)

@@ -141,3 +141,23 @@ test "the generator's fix stops at the hours in camp, and leaves them alone" {
   expect tab.texts(css(".totals .count"))[0] == "12 cards, 8 drives"
   expect tab.value("In camp each night") == "3.5"
 }
+
+test "the verdict says how many hours it counted, just when the generator has more" {
+  tab = open_plan(long_day)
+  tab.type("Generator each night", "20")
+  expect verdict(tab)[2..] == [
+    "Only 12 h of the generator's 20 h is counted, because that's how long the cards are in camp.",
+  ]
+  tab.type("In camp each night", "19.99")
+  expect verdict(tab)[2].starts_with("Only 19.99 h of the generator's 20 h")
+  tab.type("In camp each night", "20")
+  expect verdict(tab).size == 2
+}
+
+// That's 3 h 30 min 36 s.
+test "the generator's fix isn't rounded up past the hours in camp" {
+  tab = open_plan(examples.okavango)
+  tab.type("In camp each night", "3.51")
+  tab.click("Run the generator for 3.51 h")
+  expect tab.value("Generator each night") == "3.51"
+}
