@@ -3,7 +3,7 @@ import icons { Icon }
 import ../footage { Haul }
 import ../forecast { Forecast }
 import ../outlook { Outlook }
-import ../plan { Camp, Plan }
+import ../plan { Camp, Plan, max_cards }
 import ../remedies
 import ../trip
 import ../words
@@ -23,6 +23,11 @@ pub view Verdict(forecast: Forecast, on.revise: Revision, on.show_big_day) {
       <h2>{headline(forecast)}</h2>
       <p class="reason">"{balance(forecast.plan)} {consequence(forecast)}"</p>
       if hours_counted(forecast.plan.camp) is some(counted) { <p class="reason">{counted}</p> }
+      if forecast.outlook is :runs_out(_) and @offered.is_empty() {
+        <p class="reason no-fix">
+          "None of the fixes is enough alone: running the generator for all the hours in camp, writing the copies at once, or packing up to {max_cards} cards a camera."
+        </p>
+      }
     </div>
     <NightBudget plan={forecast.plan}/>
     if not @offered.is_empty() {

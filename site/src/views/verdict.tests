@@ -161,3 +161,24 @@ test "the generator's fix isn't rounded up past the hours in camp" {
   tab.click("Run the generator for 3.51 h")
   expect tab.value("Generator each night") == "3.51"
 }
+
+test "if the cards run out and no fix will do, the verdict says so" {
+  tab = open_plan(long_day)
+  expect tab.texts(css(".no-fix")) == [
+    "None of the fixes is enough alone: running the generator for all the hours in camp, writing the copies at once, or packing up to 200 cards a camera.",
+  ]
+  tab.type("Generator each night", "20")
+  expect tab.count(css(".no-fix")) == 0
+}
+
+// Half an hour frees one of the hide's three cards, so its five just cover a second day.
+test "cards that last aren't said to be past fixing" {
+  (hours_in_camp, headline) = each(
+    ("12", "The cards last the whole trip."),
+    ("0.5", "The cards last, but would run out on day 3."),
+  )
+  tab = open_plan(Plan { ..round_plan, days: 1 })
+  tab.type("Generator each night", "2")
+  tab.type("In camp each night", hours_in_camp)
+  expect verdict(tab)[0] == headline and tab.count(css(".remedies, .no-fix")) == 0
+}
