@@ -149,6 +149,7 @@ test "an old plan with more generator than that has as many hours in camp" {
   expect tab.value("In camp each night") == "20.00"
   expect tab.texts(css(".verdict h2")) == ["The cards last the whole trip."]
   expect tab.texts(css(".totals .count"))[0] == "18 cards, 46 drives"
+  expect tab.count(css(".warning")) == 1 and tab.count(css("[aria-label='camera A'] .warning")) == 1
 }
 
 test "a copied link opens the same plan on another device" {

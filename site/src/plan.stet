@@ -103,6 +103,19 @@ pub fn Camp.night_seconds(self) -> Int {
 // Whether the generator would still be running when the cards go out again.
 pub fn Camp.generator_outlasts_night(self) -> Bool { @generator_hours > @hours_in_camp }
 
+// What doesn't fit in 24 hours. The form warns of it, and it's counted as it was entered.
+pub type Overrun = shooting | shooting_and_camp
+
+pub fn Camera.overrun(self, camp: Camp) -> Overrun? {
+  spec minutes = @ordinary_minutes + @slow_minutes
+  claim (result is none) == (minutes * 100 + camp.hours_in_camp.units * 60 <= 24 * 60 * 100)
+  claim (result == :shooting) == (minutes > 24 * 60)
+
+  minutes_left = minutes_in_a_day - @ordinary_minutes - @slow_minutes
+  if minutes_left < 0 { return :shooting }
+  if minutes_left * 60 < seconds_in(camp.hours_in_camp) { :shooting_and_camp } else { none }
+}
+
 // A trip may be shortened after its extraordinary day was chosen, and that day then comes last.
 pub fn Plan.big_day_number(self) -> Days {
   claim result == if @big_day.day <= @days { @big_day.day } else { @days }

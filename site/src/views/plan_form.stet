@@ -3,7 +3,7 @@ import icons { Icon }
 import widgets/menus
 import ../examples { Preset }
 import ../footage
-import ../plan { Camera, Camp, Plan, max_cameras, minutes_in_a_day }
+import ../plan { Camera, Camp, Overrun, Plan, max_cameras }
 import ../words
 import ./parts { CameraTag }
 
@@ -119,10 +119,13 @@ view CameraFields(edit camera: Camera, index: Size, camp: Camp, can_remove: Bool
       />
     </div>
     <p class="note daily">{daily_summary(@camera, index, camp)}</p>
-    if @camera.ordinary_minutes + @camera.slow_minutes > minutes_in_a_day {
-      <p class="alert warning">"That's more than 24 hours of shooting a day."</p>
-    }
+    if @camera.overrun(camp) is some(overrun) { <p class="alert warning">{warning(overrun)}</p> }
   </div>
+}
+
+table warning(overrun: Overrun) -> Str {
+  :shooting          => "That's more than 24 hours of shooting a day."
+  :shooting_and_camp => "That shooting and the hours in camp come to more than 24 hours a day."
 }
 
 fn daily_summary(camera: Camera, index: Size, camp: Camp) -> Text {

@@ -1,4 +1,6 @@
 import test_tabs { css, open_tab }
+import ../browsing { open_plan }
+import ../samples { long_day }
 
 with test_tabs
 
@@ -53,6 +55,20 @@ test "more shooting than a day holds is pointed out" {
   expect not tab.is_visible("That's more than 24 hours of shooting a day.")
   tab.type("Ordinary shooting, camera A", "1426")
   expect tab.is_visible("That's more than 24 hours of shooting a day.")
+}
+
+// The long lens films for 10 h 15 min.
+test "a camera whose shooting doesn't fit beside the hours in camp has one warning" {
+  too_long = "That shooting and the hours in camp come to more than 24 hours a day."
+  tab = open_plan(long_day)
+  for (hours, warnings) in [("12", 0), ("13.75", 0), ("13.76", 1), ("20", 1)] {
+    tab.type("In camp each night", hours)
+    expect tab.texts(css(".camera .warning")) == List<Text>.filled(warnings, too_long)
+  }
+
+  expect tab.texts(css("[aria-label='camera A'] .warning")) == [too_long]
+  tab.type("Ordinary shooting, camera A", "1426")
+  expect tab.texts(css(".camera .warning")) == ["That's more than 24 hours of shooting a day."]
 }
 
 test "cameras can be added, up to six" {
