@@ -4,7 +4,7 @@ A calculator for crews who film all day, and can only copy their cards while the
 says how many memory cards and drives to pack, whether the cards you have will last, and what one
 extraordinary day of filming would do.
 
-Replace the example's cameras, speeds and generator hours with your own, and the rest follows:
+Replace the example's cameras, speeds and hours with your own, and the rest follows:
 
 - **The verdict** names the day that the cards run out, and offers the changes that would fix it.
 - **What to pack** has the fewest cards and drives that will do, with and without an extraordinary day.
@@ -25,19 +25,23 @@ It's written in Stet, whose pages are experimental. It has been tried only in Ch
     stet prove          # proves the claims
     stet release        # writes the site to site/dist
 
-## Questions for the owner
+## The owner's rules
 
-- Should filming and the generator have to fit in one day together? The page takes all of the
-  generator's hours to fall between one day's filming and the next. So a crew that films for 10 hours
-  can be offered 21 hours of generator, and then be told that every card is ready by morning. A limit
-  on the night's length would stop that.
-- Should the form refuse an ordinary day of more than 24 hours? It only warns, and an extraordinary day
-  then adds nothing for that camera.
-- Is 200 cards a camera enough? A higher packing count is shown, but can't be entered or played, and no
-  button offers it.
-- Should Start over ask first? Its Undo doesn't outlast a reload or an edit.
-- Should the plan outlast a power cut? A browser that's killed can lose its last minute of edits. Stet's
-  `:unsent` storage would keep them, but the plans that people have saved would have to move there.
+- The hours in camp run from the cards' return to their going out again. A night's work is limited to
+  those or to the generator's hours, whichever is less. If the generator's are more, both entries stay
+  as they were typed, and the verdict says how many it counted.
+- The generator's fix is a day's work rounded up to a quarter of an hour, or the hours in camp if those
+  are fewer. No fix changes the hours in camp. If the cards run out and no fix is enough alone, the
+  verdict says so.
+- An extraordinary day doesn't shorten its night.
+- A camera gets one warning if its ordinary day and the hours in camp come to more than 24 hours, or if
+  its shooting alone does. It's counted as it's entered, since one entry may stand for two bodies that
+  share cards.
+- A plan that was saved or linked without hours in camp opens with 12, or with its generator's hours if
+  they're more, so its counts stay the same.
+- A camera has up to 200 cards. A higher packing count is shown, but can't be entered or offered.
+- Start over doesn't ask first, since it has Undo.
+- A browser that's killed may lose its last minute of edits.
 
 ## Where the brief was silent
 
@@ -45,17 +49,17 @@ It's written in Stet, whose pages are experimental. It has been tried only in Ch
 - One card is backed up at a time, oldest day first and then in camera order. Swapping takes no time.
 - A copy goes at the speed of the reader or the drive, whichever is slower, and is then checked. Copies
   are made one after another, or all at once in the time of one.
-- Work that the generator cuts short goes on the next night from where it stopped.
+- Work that a night has no time to finish goes on the next night from where it stopped.
 - The cards "run out" on the first day that a camera has footage and no ready card. That footage is
   missed, and the trip goes on. The packing count assumes that none is missed.
 - The extraordinary day multiplies each camera's minutes, up to 24 hours. Its packing count is enough
   whichever day it falls on, so it may be more than the chosen day needs.
-- An ordinary day of more than 24 hours gets a warning, but is counted as it's entered. An extraordinary
-  day adds nothing to it.
+- An extraordinary day adds nothing to an ordinary one of more than 24 hours.
 - Each copy has its own set of drives, and a card's footage may span two drives of a set.
-- Sizes are decimal, sizes and times are rounded up, and no count includes spares.
-- A plan has up to 120 days and six cameras, with up to 200 cards each. The packing count can be higher.
-  At those limits, with every card filled every day, an edit takes several seconds and over 1 GB.
+- Sizes are decimal, sizes and times are rounded up, and no count includes spares. The hours that a fix
+  offers, or that the verdict says it counted, aren't rounded, so they may read as "3.51 h".
+- A plan has up to 120 days and six cameras. At those limits, with 200 cards each and every card filled
+  every day, an edit takes several seconds and over 1 GB.
 - If two cameras have the same name, every camera's letter is added to its name.
 - A saved plan that can't be read gives way to the example.
 
@@ -72,8 +76,9 @@ It's written in Stet, whose pages are experimental. It has been tried only in Ch
   copies are made one after another unless the plan says at once.
 - On every day of the trip, a camera misses footage just when it films more than its ready cards hold.
   The rest joins the backlog, and what's filmed and what's missed add up to the day's footage.
-- Nothing is copied or checked outside the generator's hours. One card is worked on at a time, oldest
-  first, and each night the backlog falls by those hours or to nothing.
+- No night has more copying and checking than the generator's hours or the hours in camp. One card is
+  worked on at a time, oldest first, and each night the backlog falls by the lesser of the two, or to
+  nothing.
 - The chosen day is the only extraordinary one, and its extra minutes stop at 24 hours.
 - With the count of cards, the trip misses nothing, and with one fewer for any camera it misses
   something. The extraordinary day's count is enough on whichever day it falls, and one fewer fails on
@@ -87,8 +92,11 @@ It's written in Stet, whose pages are experimental. It has been tried only in Ch
   spare. They're offered just when some day would need them, unless a camera would need more than 200.
 - If the cards run out, the verdict offers each of its three fixes that could make them last by
   itself: more generator hours, copies at once, or more cards, up to 200 a camera. If they last, it
-  offers only what stops the backlog from growing.
-- No fix changes anything in the plan but what it names, so none lowers the number of copies.
+  offers only what stops the backlog from growing. It never offers more generator than the hours in camp.
+- No fix changes anything in the plan but what it names, so none lowers the number of copies or changes
+  the hours in camp.
+- A camera is found to overrun just when its ordinary day and the hours in camp pass 24 hours.
+- A plan from before the hours in camp is given a night with room for all of its generator's hours.
 - Working out the trips, the verdict, the counts and the fixes never panics, and always ends.
 
 The proofs stop at those answers. They say nothing of the words and pictures that are made from them,
@@ -100,6 +108,7 @@ out with it, and the cards have lasted. It's proved that no fix gets past that c
 **Only tested.**
 
 - When the cards last but the backlog grows, the verdict offers a way to stop that if it has one.
+- A plan from before the hours in camp opens, from the browser or a link, with all its other figures.
 - An extraordinary day never makes the cards last longer, and its count also covers an ordinary trip.
 - How the chart divides a camera's cards into held, filled and short, and the night that a backlog
   clears. The first is compared with a plain model of the trip, on generated plans with up to six

@@ -1,6 +1,7 @@
 import test_tabs { BrowserTab, css }
 import ../browsing { bar_heights, open_plan }
-import ../samples { round_plan }
+import ../plan { Camera, Camp }
+import ../samples { hide_camera, round_plan }
 
 with test_tabs
 
@@ -83,4 +84,15 @@ test "the headline is marked, and cards are offered, only while the day would co
     == ["To be ready for it on any day:", "Pack 1 more card"]
   tab.click("Pack 1 more card")
   expect (tab.count(css(".big-day h3.short")), tab.count(css(".big-day .row"))) == (0, 0)
+}
+
+// The hide films for 2 h 30 min that day, and its 630 GB take 30 hours to back up.
+test "an extraordinary day has as long a night as any other, and the page says so" {
+  camp = Camp { ..round_plan.camp, generator_hours: 24, hours_in_camp: 23, write_speed: 12 }
+  cameras: List<Camera> = [Camera { ..hide_camera, cards: 20 }]
+  tab = open_plan(Plan { ..round_plan, cameras, camp })
+  tab.click("With an extraordinary day")
+  tab.click("Day by day, in figures")
+  expect tab.texts(css(".ledger tbody td"))[7..12] == ["★ 2", "20", "630 GB", "–", "23 h"]
+  expect tab.is_visible("An extraordinary day doesn't shorten its night.")
 }
