@@ -104,6 +104,16 @@ test "a saved plan that's damaged gives way to the example" {
   expect tab.value("Filming days") == "21"
 }
 
+const unreadable_notice = "Your saved plan couldn't be read, so this is the example."
+
+test "a saved plan that can't be read is reported, and a first visit isn't" {
+  tab = open_tab("/")
+  expect not tab.is_visible(unreadable_notice)
+  tab.store(:local, "plan", "not a plan")
+  tab.reload()
+  expect tab.value("Filming days") == "21" and tab.is_visible(unreadable_notice)
+}
+
 test "the hours in camp are saved, linked and printed with the plan" {
   tab = open_tab("/")
   expect tab.value("In camp each night") == "12.00"
