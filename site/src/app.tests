@@ -114,6 +114,54 @@ test "a saved plan that can't be read is reported, and a first visit isn't" {
   expect tab.value("Filming days") == "21" and tab.is_visible(unreadable_notice)
 }
 
+// The ways that the page comes to read the person's own plan.
+type Reading = on_load | from_another_tab | back_from_a_link
+
+test "however a damaged plan is met, the page says so until that's dismissed" {
+  set_time_limit(5m)
+  whole = json.encode(round_plan)
+  damaged = each(
+    "",
+    whole[..200],
+    whole.replace(`"days":6`, `"days":0`),
+    whole.replace(`"stet_version":2`, `"stet_version":3`),
+  )
+  reading = each(Reading.all)
+  tab = open_plan(round_plan)
+  if reading is :back_from_a_link { tab.visit(link_to(round_plan)) }
+  tab.store(:local, "plan", damaged)
+  match reading {
+    :on_load => tab.reload()
+    :from_another_tab => {}
+    :back_from_a_link => {
+      tab.reload()
+      expect not tab.is_visible(unreadable_notice)
+      tab.click("Back to mine")
+    }
+  }
+
+  expect plan_on_screen(tab) == examples.okavango and tab.is_visible(unreadable_notice)
+  expect tab.stored(:local, "plan") == damaged
+  tab.type("Filming days", "9")
+  wait(1h)
+  expect tab.is_visible(unreadable_notice)
+  tab.click("Dismiss")
+  expect not tab.is_visible(unreadable_notice)
+}
+
+test "a plan that takes a damaged one's place isn't called the example" {
+  tab = open_text("not a plan", false)
+  if each(true, false) {
+    tab.store(:local, "plan", json.encode(round_plan))
+  } else {
+    tab.visit(link_to(round_plan))
+    tab.click("Save it in place of mine")
+    expect tab.is_visible("Saved in place of your plan, which couldn't be read.")
+  }
+
+  expect tab.value("Filming days") == "6" and not tab.is_visible(unreadable_notice)
+}
+
 test "the hours in camp are saved, linked and printed with the plan" {
   tab = open_tab("/")
   expect tab.value("In camp each night") == "12.00"
