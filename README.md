@@ -39,6 +39,8 @@ It's written in Stet, whose pages are experimental. It has been tried only in Ch
   share cards.
 - A plan that was saved or linked without hours in camp opens with 12, or with its generator's hours if
   they're more, so its counts stay the same.
+- A saved plan that can't be read gives way to the example, with a notice that stays until it's
+  dismissed or another plan is opened. The first edit saves over it, and until then a reload says so again.
 - A camera has up to 200 cards. A higher packing count is shown, but can't be entered or offered.
 - Start over doesn't ask first, since it has Undo.
 - A browser that's killed may lose its last minute of edits.
@@ -61,7 +63,6 @@ It's written in Stet, whose pages are experimental. It has been tried only in Ch
 - A plan has up to 120 days and six cameras. At those limits, with 200 cards each and every card filled
   every day, an edit takes several seconds and over 1 GB.
 - If two cameras have the same name, every camera's letter is added to its name.
-- A saved plan that can't be read gives way to the example.
 
 ## The rules, and how they're checked
 

@@ -54,7 +54,7 @@ tbody tr, thead tr { --row-background: var(--card); }
   }
 }
 
-.link-notice { justify-content: center; padding: 0.6rem var(--gutter); background: color-mix(in srgb, var(--power) 35%, var(--card)); }
+.plan-notice { justify-content: center; padding: 0.6rem var(--gutter); background: color-mix(in srgb, var(--power) 35%, var(--card)); }
 
 .workspace p { margin-block: 0; }
 .note { color: var(--muted-foreground); font-size: 0.82rem; }
@@ -90,7 +90,7 @@ tbody tr, thead tr { --row-background: var(--card); }
   .plan > :nth-child(3) { grid-area: 1 / 2 / 3; }
   .plan button, .picker { visibility: hidden; }
   .panel { break-inside: avoid; }
-  .follow, .ledger, .link-notice { display: none !important; }
+  .follow, .ledger, .plan-notice { display: none !important; }
 }
 
 @media (prefers-reduced-motion: reduce) {

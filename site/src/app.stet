@@ -20,6 +20,12 @@ const config = site.Config { base: "./", offline: site.Offline { files: ["dusk.s
 live saved = storage.slot("plan", examples.okavango, on.outside_change: follow_other_tab())
 var plan = @saved.value
 
+// If another tab damages the saved plan, the slot keeps the one that it had already read.
+live is_plan_lost = @saved.is_unreadable and @saved.found is none
+
+// An edit saves over a plan that couldn't be read, but the notice of it stays until it's dismissed.
+var reports_unreadable = @is_plan_lost
+
 // The changes that Undo can take back, oldest first.
 var replacements: List<Replacement> = []
 
@@ -37,8 +43,13 @@ task save {
   }
 }
 
+fn open_own_plan() {
+  (@plan, @is_from_link) = (@saved.value, false)
+  @reports_unreadable = @is_plan_lost
+}
+
 fn follow_other_tab() {
-  if not @is_from_link { @plan = @saved.value }
+  if not @is_from_link { open_own_plan() }
 }
 
 fn plan_in_address() -> Plan? {
@@ -54,7 +65,7 @@ task open_link {
     return
   }
 
-  if @is_from_link { (@plan, @is_from_link) = (@saved.value, false) }
+  if @is_from_link { open_own_plan() }
   if router.fragment().starts_with("plan=") {
     toasts.show("The plan in that link couldn't be read.", kind: :error, duration: 0s)
   }
@@ -64,8 +75,9 @@ fn leave_link() { router.push("./") }
 
 fn keep_linked_plan() {
   linked = @plan
-  (@plan, @is_from_link) = (@saved.value, false)
-  replace_plan(linked, "Saved in place of your plan.")
+  (@plan, @is_from_link, @reports_unreadable) = (@saved.value, false, false)
+  replaced = if @is_plan_lost { "your plan, which couldn't be read" } else { "your plan" }
+  replace_plan(linked, "Saved in place of {replaced}.")
   leave_link()
 }
 
@@ -109,18 +121,25 @@ view Page() {
       <Icon name={icons.rotate_ccw}/>"Start over"
     </button>
   </Masthead>
-  if @is_from_link { <LinkNotice/> }
+  if @is_from_link { <LinkNotice/> } else if @reports_unreadable { <UnreadableNotice/> }
   <Workspace plan={edit @plan} on.revise={replace_plan(value.plan, value.message)}/>
   <toasts.ToastList/>
   <tooltips.Tooltips/>
 }
 
 view LinkNotice() {
-  <aside class="link-notice row">
+  <aside class="plan-notice row">
     <p>
       "This plan came in a link, and is kept only in this page's address. Your own is untouched."
     </p>
     <button class="small" on.click={keep_linked_plan()}>"Save it in place of mine"</button>
     <button class="small" on.click={leave_link()}>"Back to mine"</button>
+  </aside>
+}
+
+view UnreadableNotice() {
+  <aside class="plan-notice row">
+    <p role="alert">"Your saved plan couldn't be read, so this is the example."</p>
+    <button class="small" on.click={@reports_unreadable = false}>"Dismiss"</button>
   </aside>
 }

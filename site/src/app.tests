@@ -114,9 +114,6 @@ test "a saved plan that can't be read is reported, and a first visit isn't" {
   expect tab.value("Filming days") == "21" and tab.is_visible(unreadable_notice)
 }
 
-// The ways that the page comes to read the person's own plan.
-type Reading = on_load | from_another_tab | back_from_a_link
-
 test "however a damaged plan is met, the page says so until that's dismissed" {
   set_time_limit(5m)
   whole = json.encode(round_plan)
@@ -126,18 +123,14 @@ test "however a damaged plan is met, the page says so until that's dismissed" {
     whole.replace(`"days":6`, `"days":0`),
     whole.replace(`"stet_version":2`, `"stet_version":3`),
   )
-  reading = each(Reading.all)
-  tab = open_plan(round_plan)
-  if reading is :back_from_a_link { tab.visit(link_to(round_plan)) }
+  tab = open_blank_tab()
   tab.store(:local, "plan", damaged)
-  match reading {
-    :on_load => tab.reload()
-    :from_another_tab => {}
-    :back_from_a_link => {
-      tab.reload()
-      expect not tab.is_visible(unreadable_notice)
-      tab.click("Back to mine")
-    }
+  if each(true, false) {
+    tab.visit("/")
+  } else {
+    tab.visit(link_to(round_plan))
+    expect not tab.is_visible(unreadable_notice)
+    tab.click("Back to mine")
   }
 
   expect plan_on_screen(tab) == examples.okavango and tab.is_visible(unreadable_notice)
@@ -160,6 +153,15 @@ test "a plan that takes a damaged one's place isn't called the example" {
   }
 
   expect tab.value("Filming days") == "6" and not tab.is_visible(unreadable_notice)
+}
+
+test "a plan that's open outlasts another tab's damage, and isn't called the example" {
+  tab = open_plan(round_plan)
+  tab.store(:local, "plan", "not a plan")
+  expect plan_on_screen(tab) == round_plan and not tab.is_visible(unreadable_notice)
+  tab.visit(link_to(Plan { ..round_plan, days: 3 }))
+  tab.click("Back to mine")
+  expect plan_on_screen(tab) == round_plan and not tab.is_visible(unreadable_notice)
 }
 
 test "the hours in camp are saved, linked and printed with the plan" {
