@@ -8,9 +8,13 @@ pub view Assumptions() {
         "One card is backed up at a time, oldest day first and then in camera order. Swapping cards takes no time."
       </li>
       <li>"A copy goes at the speed of the reader or the drive, whichever is slower."</li>
-      <li>"A night's work is limited to the generator's hours or the hours in camp, whichever is less."</li>
+      <li>
+        "A night's work is limited to the generator's hours or the hours in camp, whichever is less."
+      </li>
       <li>"An extraordinary day doesn't shorten its night."</li>
-      <li>"Work that a night has no time to finish goes on the next night from where it stopped."</li>
+      <li>
+        "Work that a night has no time to finish goes on the next night from where it stopped."
+      </li>
       <li>
         "Slow motion counts the minutes that the camera runs, and not how long the clip plays."
       </li>
