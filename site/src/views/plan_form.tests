@@ -1,4 +1,4 @@
-import test_tabs { css, open_tab }
+import test_tabs { css, open_tab, role }
 import ../browsing { open_plan }
 import ../samples { long_day }
 
@@ -40,6 +40,25 @@ test "an entry that's refused shows its limits, and changes nothing" {
   tab.press("tab")
   expect tab.value("Filming days") == "21"
   expect tab.is_visible("The cards run out on day 16.")
+}
+
+test "refused entries are told their limits and what was kept, clear of the packing list" {
+  tab = open_tab("/")
+  tab.resize(1400, 1000)
+  for (label, entry, kept, limits) in [
+    ("Slow motion, camera A", "0.5", "15", "a whole number from 0 to 1440"),
+    ("Filming days", "200", "21", "a whole number from 1 to 120"),
+    ("In camp each night", "24.5", "12.00", "from 0 to 24, to a hundredth"),
+  ] {
+    tab.type(label, entry)
+    tab.press("tab")
+    expect tab.value(label) == kept
+    expect tab.texts(role(:alert)) == ["{label}: Enter {limits}. Kept {kept}."]
+  }
+
+  message = tab.bounding_box(css(".refusal"))
+  expect message.y >= 0.0 and message.y + message.height <= 1000.0
+  expect not tab.bounding_boxes(css(".verdict, .results")).any(box => box.overlaps(message))
 }
 
 test "a field that's left empty gets its number back" {
