@@ -1,6 +1,6 @@
 import test_tabs { css, open_tab, role }
 import ../browsing { open_plan }
-import ../samples { long_day }
+import ../samples { drone, long_day, round_plan }
 
 with test_tabs
 
@@ -59,6 +59,39 @@ test "refused entries are told their limits and what was kept, clear of the pack
   message = tab.bounding_box(css(".refusal"))
   expect message.y >= 0.0 and message.y + message.height <= 1000.0
   expect not tab.bounding_boxes(css(".verdict, .results")).any(box => box.overlaps(message))
+}
+
+// It finds the fields on the page, so one that's added later is tried too.
+test "whichever field is left with whatever it refuses, one message says what would do" {
+  set_time_limit(5m)
+  entry = each("", "soon", "-1", "1.005", "999999")
+  tab = open_plan(Plan { ..round_plan, days: 1, cameras: [drone] })
+  saved = tab.stored(:local, "plan")
+  for name in tab.texts(css(".fields .name")) {
+    label = if tab.is_visible("{name}, camera A") { "{name}, camera A" } else { "{name}" }
+    kept = tab.value(label)
+    tab.type(label, entry)
+    [limits] = tab.texts(css(".limits")) else panic("Just one field is refused.")
+    tab.press("tab")
+    expect tab.texts(role(:alert)) == ["{label}: {limits} Kept {kept}."]
+    expect tab.value(label) == kept and tab.stored(:local, "plan") == saved
+  }
+}
+
+test "a refusal's message doesn't get in the way, and goes once it's dismissed or put right" {
+  tab = open_tab("/")
+  tab.type("Filming days", "200")
+  tab.press("tab")
+  tab.press("5")
+  expect tab.value("Generator each night") == "5" and tab.count(role(:alert)) == 1
+  tab.type("Filming days", "20")
+  expect tab.count(role(:alert)) == 0
+
+  tab.type("Checking speed", "0")
+  tab.click("Write and check all copies at once")
+  expect tab.is_checked("Write and check all copies at once") and tab.count(role(:alert)) == 1
+  tab.click("Dismiss")
+  expect tab.count(role(:alert)) == 0
 }
 
 test "a field that's left empty gets its number back" {
