@@ -41,6 +41,8 @@ It's written in Stet, whose pages are experimental. It has been tried only in Ch
   they're more, so its counts stay the same.
 - A saved plan that can't be read gives way to the example, with a notice that stays until it's
   dismissed or another plan is opened. The first edit saves over it, and until then a reload says so again.
+- A field that's left with an entry that it refuses goes back to its value, and a message gives that and
+  its limits. Only the latest shows, over the form's column, until it's dismissed or that field is edited.
 - A camera has up to 200 cards. A higher packing count is shown, but can't be entered or offered.
 - Start over doesn't ask first, since it has Undo.
 - A browser that's killed may lose its last minute of edits.
@@ -135,4 +137,6 @@ with the code that they check.
 The page uses Stet's look, icons, data table, tabs, menus, toasts and tooltips. It leaves three parts
 that might have fitted. extra/undo adds Redo, but has no words for what each step did. widgets/dialog
 isn't needed, since each change can be undone in place of being confirmed. extra/panes fills its
-parent, and this page scrolls and becomes one column on a phone. Stet has no part for charts.
+parent, and this page scrolls and becomes one column on a phone. A refused entry's message isn't a
+toast, since those pile up over the packing list. Nor is the notice of a plan that couldn't be read,
+which has to go while a linked plan is open. Stet has no part for charts.

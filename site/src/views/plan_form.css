@@ -22,6 +22,30 @@ h2 { font-size: 1.15rem; }
 }
 label:has(:invalid) .limits { display: block; }
 
+/* It clears the verdict's bar on a narrow screen, and keeps to the form's column on a wide one. */
+.refusal {
+  position: fixed;
+  bottom: 4rem;
+  z-index: 2;
+  display: flex;
+  align-items: center;
+  justify-content: space-between;
+  width: min(23.5rem, 100vw - 2 * var(--gutter));
+  padding: 0.4rem 0.4rem 0.4rem 1rem;
+  border: 2px solid var(--bad);
+  border-radius: 8px;
+  background: var(--card);
+  box-shadow: 0 4px 16px #0004;
+}
+
+@media (min-width: 1000px) {
+  .refusal { bottom: 0.5rem; }
+}
+
+@media print {
+  .refusal { display: none; }
+}
+
 .camera { display: grid; gap: 0.5rem; padding-top: 0.75rem; border-top: 1px solid var(--border); }
 .title { display: flex; gap: 0.5rem; align-items: center; }
 .title input { flex: 1; min-width: 0; font-weight: 600; }

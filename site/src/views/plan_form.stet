@@ -1,4 +1,5 @@
 // The fields of the plan. Each is tied to a type that refuses what's out of range.
+import browser
 import icons { Icon }
 import widgets/menus
 import ../examples { Preset }
@@ -8,6 +9,11 @@ import ../words
 import ./parts { CameraTag }
 
 const cards_for_a_new_camera = 4
+
+data Refusal { field: Text, measure: Measure, kept: Text }
+
+// The last field that was left with an entry that's refused. There's one, so they can't pile up.
+var refusal: Refusal? = none
 
 pub view PlanForm(edit plan: Plan, on.remove_camera: Int) {
   <section class="panel">
@@ -40,6 +46,7 @@ pub view PlanForm(edit plan: Plan, on.remove_camera: Int) {
       />
     }
   </section>
+  <RefusalNotice/>
 }
 
 view AddCamera(edit plan: Plan) {
@@ -159,31 +166,61 @@ view BackupFields(edit camp: Camp) {
 // What a field counts, and the limits that it shows while its entry is refused.
 table Measure | unit: Str   | limits: Str {
   days        | "days"      | "a whole number from 1 to 120"
-  hours       | "hours"     | "from 0 to 24, such as 3.25"
+  hours       | "hours"     | "from 0 to 24, to a hundredth"
   minutes     | "min a day" | "a whole number from 0 to 1440"
   data_rate   | "Mb/s"      | "a whole number from 1 to 100000"
   cards       | ""          | "a whole number from 0 to 200"
   card_size   | "GB"        | "a whole number from 1 to 16000"
   speed       | "MB/s"      | "a whole number from 1 to 20000"
   copies      | ""          | "1, 2, 3 or 4"
-  drive_size  | "TB"        | "from 0.1 to 500"
+  drive_size  | "TB"        | "from 0.1 to 500, to a hundredth"
   percent     | "%"         | "a whole number from 50 to 100"
 }
 
 // `owner` tells a screen reader which camera the field belongs to.
 view Field(label: Str, measure: Measure, owner: Str = "", ...input) {
-  <label>
-    <span class="name">{label}</span>
-    <span class="input">
-      <input
-        aria-label={if owner.is_empty() { label } else { "{label}, {owner}" }}
-        aria-description={measure.unit}
-        inputmode={if measure is :hours | :drive_size { "decimal" } else { "numeric" }}
-        autocomplete="off"
-        ...
-      />
-      <span class="unit">{measure.unit}</span>
-    </span>
-    <small class="limits">"Enter {measure.limits}."</small>
-  </label>
+  live name = if owner.is_empty() { "{label}" } else { "{label}, {owner}" }
+
+  // A reset gives the input the plan's value again, once the browser has cleared it.
+  fn leave(blur: browser.Event?) {
+    field = blur?.target?.as<HTMLInputElement>() else return
+    if field.validity.valid { return }
+    await field.form?.reset()
+    await sleep(0ms)
+    @refusal = Refusal { field: @name, measure, kept: field.value }
+  }
+
+  // Outside a form, Stet would add a notice of its own. A shared one would reset the next field
+  // too.
+  <form on.submit={}>
+    <label>
+      <span class="name">{label}</span>
+      <span class="input">
+        <input
+          aria-label={@name}
+          aria-description={measure.unit}
+          inputmode={if measure is :hours | :drive_size { "decimal" } else { "numeric" }}
+          autocomplete="off"
+          on.input={if @refusal?.field == @name { @refusal = none }}
+          on.blur={await leave(browser.event_of(event.handle))}
+          on.invalid.prevent={}
+          ...
+        />
+        <span class="unit">{measure.unit}</span>
+      </span>
+      <small class="limits">"Enter {measure.limits}."</small>
+    </label>
+  </form>
+}
+
+// It floats, since a message that moved the form would make the click that left the field miss.
+view RefusalNotice() {
+  if @refusal is some(refusal) {
+    <div class="refusal">
+      <p role="alert">"{refusal.field}: Enter {refusal.measure.limits}. Kept {refusal.kept}."</p>
+      <button class="ghost icon" aria-label="Dismiss" on.click={@refusal = none}>
+        <Icon name={icons.x}/>
+      </button>
+    </div>
+  }
 }
