@@ -16,7 +16,7 @@ pub view PackingList(forecast: Forecast) {
     data_table.column("item", "Item", sortable: false, cell_class: "wrap"),
     data_table.column("have", "You have", sortable: false),
     data_table.column("ordinary", "Ordinary trip", sortable: false),
-    data_table.column("big", "Extraordinary day", sortable: false),
+    data_table.column("big", "Trip with an extraordinary day", sortable: false),
   ]
   live table = data_table.table(lines(forecast), line => "{line.camera else -1}", @columns)
 

@@ -37,3 +37,8 @@ test "a camera that's one card short is marked" {
   tab.type("Cards you have, camera A", "7")
   expect tab.texts(css(".needed"))[..2] == ["1 short 8", "4 short 11"]
 }
+
+test "both counts are headed as a whole trip's" {
+  expect open_plan(round_plan).texts(css(".packing th"))
+    == ["Item", "You have", "Ordinary trip", "Trip with an extraordinary day"]
+}
