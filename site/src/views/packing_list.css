@@ -4,6 +4,7 @@
 .totals dd { margin: 0; }
 .count { font: 700 1.75rem/1.3 var(--font-heading); }
 
+.packing :global(th:last-child) { white-space: normal; }
 .item { display: inline-flex; gap: 0.6rem; align-items: center; overflow-wrap: anywhere; }
 .item :global(svg) { flex: none; width: 1.25rem; height: 1.25rem; }
 .needed b { display: inline-block; min-width: 1.6em; font-size: 1rem; }

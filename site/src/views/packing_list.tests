@@ -1,6 +1,6 @@
 import test_tabs { css }
 import ../browsing { open_plan }
-import ../samples { round_plan }
+import ../samples { long_day, round_plan }
 
 with test_tabs
 
@@ -41,4 +41,10 @@ test "a camera that's one card short is marked" {
 test "both counts are headed as a whole trip's" {
   expect open_plan(round_plan).texts(css(".packing th"))
     == ["Item", "You have", "Ordinary trip", "Trip with an extraordinary day"]
+}
+
+test "the last column isn't cut off where the list is narrowest beside the form" {
+  tab = open_plan(long_day)
+  tab.resize(1000, 800)
+  expect tab.bounding_box(css(".packing table")).width <= tab.bounding_box(css(".totals")).width
 }
