@@ -21,7 +21,7 @@ dismiss it, edit the plan, go to another plan or reload.
 It's written in Stet, whose pages are experimental. It has been tried only in Chromium.
 
     stet run --watch    # serves it at http://127.0.0.1:8080, and needs Node 22.15 or later
-    stet test           # runs the tests, three of which need Chromium
+    stet test           # runs the tests, some of which need Chromium
     stet prove          # proves the claims
     stet release        # writes the site to site/dist
 
@@ -98,7 +98,7 @@ It's written in Stet, whose pages are experimental. It has been tried only in Ch
   offers only what stops the backlog from growing. It never offers more generator than the hours in camp.
 - No fix changes anything in the plan but what it names, so none lowers the number of copies or changes
   the hours in camp.
-- A camera is found to overrun just when its ordinary day and the hours in camp pass 24 hours.
+- A camera has a warning just when its ordinary day and the hours in camp come to more than 24 hours.
 - A plan from before the hours in camp is given a night with room for all of its generator's hours.
 - Working out the trips, the verdict, the counts and the fixes never panics, and always ends.
 
@@ -111,14 +111,15 @@ out with it, and the cards have lasted. It's proved that no fix gets past that c
 **Only tested.**
 
 - When the cards last but the backlog grows, the verdict offers a way to stop that if it has one.
+- That the generator's fix is the nearest quarter of an hour that keeps up, where the night has room.
 - A plan from before the hours in camp opens, from the browser or a link, with all its other figures.
 - An extraordinary day never makes the cards last longer, and its count also covers an ordinary trip.
 - How the chart divides a camera's cards into held, filled and short, and the night that a backlog
   clears. The first is compared with a plain model of the trip, on generated plans with up to six
   cameras, and the second with answers worked out by hand.
 - All that the page shows. Page tests read back its figures, bars and board, and compare them with that
-  model or with answers worked out by hand. Others cover refused entries, Undo, reloads, two tabs,
-  links, a phone's width and random clicking.
+  model or with answers worked out by hand. Others cover refused entries, damaged plans, Undo,
+  reloads, two tabs, links, a phone's width and random clicking.
 
 Opening without a network, and printing to a PDF, were only tried by hand.
 
