@@ -6,6 +6,7 @@ extraordinary day of filming would do.
 
 Replace the example's cameras, speeds and hours with your own, and the rest follows:
 
+- **Days that differ** lists the fly camps, lodges and rest days, each as a stretch of days.
 - **The verdict** names the day that the cards run out, and offers the changes that would fix it.
 - **What to pack** has the fewest cards and drives that will do, with and without an extraordinary day.
 - **Across the trip** charts the backlog and each camera's cards. Its second tab has the extraordinary day.
@@ -15,8 +16,8 @@ The plan is saved in the browser, and can be printed or sent as a link. Once the
 over https, it opens again without a network. A plan that came in a link leaves your own alone. Its
 edits are kept in the page's address, so Back returns to them.
 
-Undo takes back Start over, a fix or a camera's removal, one after another. It's on offer until you
-dismiss it, edit the plan, go to another plan or reload.
+Undo takes back Start over, a fix, or the removal of a camera or a stretch, one after another. It's on
+offer until you dismiss it, edit the plan, go to another plan or reload.
 
 It's written in Stet, whose pages are experimental. It has been tried only in Chromium.
 
@@ -27,13 +28,27 @@ It's written in Stet, whose pages are experimental. It has been tried only in Ch
 
 ## The owner's rules
 
-- The hours in camp run from the cards' return to their going out again. A night's work is limited to
-  those or to the generator's hours, whichever is less. If the generator's are more, both entries stay
-  as they were typed, and the verdict says how many it counted.
-- The generator's fix is a day's work rounded up to a quarter of an hour, or the hours in camp if those
-  are fewer. No fix changes the hours in camp. If the cards run out and no fix is enough alone, the
-  verdict says so.
-- An extraordinary day doesn't shorten its night.
+- The hours in camp run from the cards' return to their going out again. A usual night's work is
+  limited to those or to the generator's hours, whichever is less. If the generator's are more, both
+  entries stay as they were typed, and the verdict says how many it counted.
+- A plan has up to 30 stretches. Each has a name, a first and a last day, filming as usual or none, and
+  the generator as usual or its own hours. Night 8 follows day 8. A last day before the first is
+  refused, and raising the first past the last takes the last along. Older plans open with none.
+- On a day with no filming no card is used, but the backlog is still worked on that night.
+- A stretch's own hours are limited by the hours in camp, except on a day with no filming. The usual
+  hours are always limited. Where stretches overlap, any "no filming" wins, and so do the fewest own
+  hours. Days after the trip's end are kept, but count for nothing. A stretch says when its hours are
+  cut or its days aren't counted.
+- If the cards last but a usual night doesn't keep up, the verdict names the day that they'd run out if
+  usual days and nights followed the trip. If a usual night keeps up, it says that every card is ready
+  by morning, or else gives the largest backlog and the first night that leaves it. If the cards run
+  out but would last without the stretches, it says so.
+- The generator's fix sets the usual hours, to a usual day's work rounded up to a quarter of an hour. If
+  the cards wouldn't last, it's the first quarter above that with which they would. Where the hours in
+  camp come first, it's those. No fix changes a stretch or the hours in camp. If the cards run out and
+  no fix is enough alone, the verdict says so.
+- The extraordinary day falls only on a filming day: the chosen one, or the next, or failing that the
+  last. With no filming at all there's none. It doesn't shorten its night.
 - A camera gets one warning if its ordinary day and the hours in camp come to more than 24 hours, or if
   its shooting alone does. It's counted as it's entered, since one entry may stand for two bodies that
   share cards.
@@ -57,7 +72,7 @@ It's written in Stet, whose pages are experimental. It has been tried only in Ch
 - The cards "run out" on the first day that a camera has footage and no ready card. That footage is
   missed, and the trip goes on. The packing count assumes that none is missed.
 - The extraordinary day multiplies each camera's minutes, up to 24 hours. Its packing count is enough
-  whichever day it falls on, so it may be more than the chosen day needs.
+  whichever filming day it falls on, so it may be more than the chosen day needs.
 - An extraordinary day adds nothing to an ordinary one of more than 24 hours.
 - Each copy has its own set of drives, and a card's footage may span two drives of a set.
 - Sizes are decimal, sizes and times are rounded up, and no count includes spares. The hours that a fix
@@ -65,6 +80,9 @@ It's written in Stet, whose pages are experimental. It has been tried only in Ch
 - A plan has up to 120 days and six cameras. At those limits, with 200 cards each and every card filled
   every day, an edit takes several seconds and over 1 GB.
 - If two cameras have the same name, every camera's letter is added to its name.
+- A new stretch is day 1, with everything as usual. Its own hours start as the usual ones. One with no
+  name goes by its place in the list, and one that changes nothing isn't marked on the charts.
+- A stretch also says when another's fewer hours are counted in place of its own.
 
 ## The rules, and how they're checked
 
