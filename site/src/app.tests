@@ -20,29 +20,29 @@ fn link_to(plan: Plan) -> Text { "/#plan={json.encode(plan).percent_encode()}" }
 test "the plan is still there after a reload" {
   tab = open_tab("/")
   expect tab.is_visible("An example. Put in your own figures.")
-  tab.type("Filming days", "30")
+  tab.type("Days on the trip", "30")
   tab.click("With an extraordinary day")
   tab.reload()
-  expect tab.value("Filming days") == "30" and tab.count(css(".big-day")) == 1
+  expect tab.value("Days on the trip") == "30" and tab.count(css(".big-day")) == 1
   expect not tab.is_visible("An example. Put in your own figures.")
 }
 
 test "two tabs keep each other's edits" {
   (first, second) = (open_tab("/"), open_tab("/"))
-  first.type("Filming days", "30")
+  first.type("Days on the trip", "30")
   second.type("Copies required", "3")
-  expect (first.value("Filming days"), first.value("Copies required")) == ("30", "3")
-  expect (second.value("Filming days"), second.value("Copies required")) == ("30", "3")
+  expect (first.value("Days on the trip"), first.value("Copies required")) == ("30", "3")
+  expect (second.value("Days on the trip"), second.value("Copies required")) == ("30", "3")
 }
 
 test "starting over can be undone, even if it's pressed twice" {
   tab = open_plan(round_plan)
   tab.click("Start over")
   tab.click("Start over")
-  expect tab.value("Filming days") == "21"
+  expect tab.value("Days on the trip") == "21"
   tab.click("Undo")
   tab.reload()
-  expect tab.value("Filming days") == "6"
+  expect tab.value("Days on the trip") == "6"
 }
 
 test "starting over can still be undone after a look at the page" {
@@ -101,7 +101,7 @@ test "a saved plan that's damaged gives way to the example" {
   tab = open_tab("/")
   tab.store(:local, "plan", json.encode(round_plan).replace(`"days":6`, `"days":0`))
   tab.reload()
-  expect tab.value("Filming days") == "21"
+  expect tab.value("Days on the trip") == "21"
 }
 
 const unreadable_notice = "Your saved plan couldn't be read, so this is the example."
@@ -111,7 +111,7 @@ test "a saved plan that can't be read is reported, and a first visit isn't" {
   expect not tab.is_visible(unreadable_notice)
   tab.store(:local, "plan", "not a plan")
   tab.reload()
-  expect tab.value("Filming days") == "21" and tab.is_visible(unreadable_notice)
+  expect tab.value("Days on the trip") == "21" and tab.is_visible(unreadable_notice)
 }
 
 test "however a damaged plan is met, the page says so until that's dismissed" {
@@ -135,7 +135,7 @@ test "however a damaged plan is met, the page says so until that's dismissed" {
 
   expect plan_on_screen(tab) == examples.okavango and tab.is_visible(unreadable_notice)
   expect tab.stored(:local, "plan") == damaged
-  tab.type("Filming days", "9")
+  tab.type("Days on the trip", "9")
   wait(1h)
   expect tab.is_visible(unreadable_notice)
   tab.click("Dismiss")
@@ -152,7 +152,7 @@ test "a plan that takes a damaged one's place isn't called the example" {
     expect tab.is_visible("Saved in place of your plan, which couldn't be read.")
   }
 
-  expect tab.value("Filming days") == "6" and not tab.is_visible(unreadable_notice)
+  expect tab.value("Days on the trip") == "6" and not tab.is_visible(unreadable_notice)
 }
 
 test "a plan that's open outlasts another tab's damage, and isn't called the example" {
@@ -226,11 +226,11 @@ test "a linked plan can be edited without touching one's own" {
   tab = open_plan(round_plan)
   tab.visit(link_to(Plan { ..round_plan, days: 50 }))
   tab.type("Copies required", "3")
-  expect tab.value("Filming days") == "50"
+  expect tab.value("Days on the trip") == "50"
   tab.click("Back to mine")
-  expect (tab.value("Filming days"), tab.value("Copies required")) == ("6", "2")
+  expect (tab.value("Days on the trip"), tab.value("Copies required")) == ("6", "2")
   tab.reload()
-  expect tab.value("Filming days") == "6"
+  expect tab.value("Days on the trip") == "6"
 }
 
 test "edits to a linked plan are still there after a reload" {
@@ -295,9 +295,9 @@ test "a linked plan can be saved, and that can be undone" {
   tab = open_plan(round_plan)
   tab.visit(link_to(Plan { ..round_plan, days: 50 }))
   tab.click("Save it in place of mine")
-  expect open_tab("/").value("Filming days") == "50" and not tab.is_visible("Back to mine")
+  expect open_tab("/").value("Days on the trip") == "50" and not tab.is_visible("Back to mine")
   tab.click("Undo")
-  expect open_tab("/").value("Filming days") == "6"
+  expect open_tab("/").value("Days on the trip") == "6"
 }
 
 test "a linked plan's Undo can't replace one's own" {
@@ -332,7 +332,7 @@ test "a link that's cut short or has a camera twice is refused" {
   whole = link_to(round_plan)
   tab = open_tab(each(whole[..200], whole.replace("id%22%3A2", "id%22%3A1")))
   expect tab.is_visible("The plan in that link couldn't be read.")
-  expect tab.value("Filming days") == "21"
+  expect tab.value("Days on the trip") == "21"
 }
 
 // Six cameras like this one, on the longest trip.

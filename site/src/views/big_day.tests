@@ -55,15 +55,15 @@ test "the extra cards that are offered get through it on every day" {
 test "a shorter trip has its extraordinary day last, and a longer one gets it back" {
   tab = open_big_day("1")
   tab.type("Extraordinary day: It falls on", "5")
-  tab.type("Filming days", "3")
+  tab.type("Days on the trip", "3")
   expect tab.attribute(css(".picker .big"), "aria-label") == "Day 3"
-  tab.type("Filming days", "12")
+  tab.type("Days on the trip", "12")
   expect tab.value("Extraordinary day: It falls on") == "5"
 }
 
 test "the sliders and the verdict name the day that's played, on a trip that ends before the chosen one" {
   tab = open_big_day("1")
-  tab.type("Filming days", "1")
+  tab.type("Days on the trip", "1")
   expect tab.texts(css(".sliders b")) == ["day 1", "× 2", "× 3"]
   expect tab.texts(css(".asides li")).last()
     == "If day 1 is extraordinary, the cards run out on day 1. See what it does"
@@ -72,7 +72,7 @@ test "the sliders and the verdict name the day that's played, on a trip that end
 // On the last day, the hide has two cards ready for 630 GB, or for an ordinary 270.
 test "footage that would be missed anyway is shown beside the extraordinary day's" {
   tab = open_big_day("1")
-  tab.type("Filming days", "4")
+  tab.type("Days on the trip", "4")
   tab.type("Extraordinary day: It falls on", "4")
   expect tab.texts(css(".effects > :last-child dd")) == ["390 GB", "Without it: 30 GB"]
 }

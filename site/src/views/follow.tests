@@ -73,7 +73,7 @@ test "the plan can shrink under a replay that's playing" {
   tab.type("Day to follow", "6")
   tab.click("Play")
   wait(6s)
-  tab.type("Filming days", "1")
+  tab.type("Days on the trip", "1")
   tab.type("Generator each night", "0")
   wait(3s)
   expect tab.is_visible("There's no power, with 4 cards held and 1 h 23 min still to do.")

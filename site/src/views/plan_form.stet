@@ -24,7 +24,7 @@ pub view PlanForm(edit plan: Plan, on.remove_camera: Int) {
       }
     </header>
     <div class="fields">
-      <Field label="Filming days" measure={:days} value={edit @plan.days}/>
+      <Field label="Days on the trip" measure={:days} value={edit @plan.days}/>
       <Field label="Generator each night" measure={:hours} value={edit @plan.camp.generator_hours}/>
       <Field label="In camp each night" measure={:hours} value={edit @plan.camp.hours_in_camp}/>
       <p class="note">"From the cards' return to their going out again."</p>

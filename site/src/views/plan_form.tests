@@ -35,10 +35,10 @@ test "an entry that's refused shows its limits, and changes nothing" {
   entry = each("121", "0", "-3", "2.5", "soon")
   tab = open_tab("/")
   expect not tab.is_visible("Enter a whole number from 1 to 120.")
-  tab.type("Filming days", entry)
+  tab.type("Days on the trip", entry)
   expect tab.is_visible("Enter a whole number from 1 to 120.")
   tab.press("tab")
-  expect tab.value("Filming days") == "21"
+  expect tab.value("Days on the trip") == "21"
   expect tab.is_visible("The cards run out on day 16.")
 }
 
@@ -47,7 +47,7 @@ test "refused entries are told their limits and what was kept, clear of the pack
   tab.resize(1400, 1000)
   for (label, entry, kept, limits) in [
     ("Slow motion, camera A", "0.5", "15", "a whole number from 0 to 1440"),
-    ("Filming days", "200", "21", "a whole number from 1 to 120"),
+    ("Days on the trip", "200", "21", "a whole number from 1 to 120"),
     ("In camp each night", "24.5", "12.00", "from 0 to 24, to a hundredth"),
   ] {
     tab.type(label, entry)
@@ -80,11 +80,11 @@ test "whichever field is left with whatever it refuses, one message says what wo
 
 test "a refusal's message doesn't get in the way, and goes once it's dismissed or put right" {
   tab = open_tab("/")
-  tab.type("Filming days", "200")
+  tab.type("Days on the trip", "200")
   tab.press("tab")
   tab.press("5")
   expect tab.value("Generator each night") == "5" and tab.count(role(:alert)) == 1
-  tab.type("Filming days", "20")
+  tab.type("Days on the trip", "20")
   expect tab.count(role(:alert)) == 0
 
   tab.type("Checking speed", "0")
@@ -148,7 +148,7 @@ test "Undo is withdrawn at the next edit, so that it can't erase it" {
   tab = open_tab("/")
   tab.click("Remove camera A")
   expect tab.is_visible("Undo")
-  tab.type("Filming days", "30")
+  tab.type("Days on the trip", "30")
   expect not tab.is_visible("Undo")
 }
 

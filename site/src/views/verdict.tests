@@ -78,7 +78,7 @@ test "the verdict's color, and its copy for narrow screens, agree with its words
   )
   tab = open_plan(round_plan)
   tab.resize(360, 740)
-  tab.type("Filming days", days)
+  tab.type("Days on the trip", days)
   tab.type("Generator each night", hours)
   expect tab.texts(css(".verdict h2, .verdict-bar")) == [words, words]
   expect [".verdict", ".verdict-bar"].all(it => tab.attribute(css(it), "data-tone") == tone)
