@@ -8,3 +8,4 @@
 .item { display: inline-flex; gap: 0.6rem; align-items: center; overflow-wrap: anywhere; }
 .item :global(svg) { flex: none; width: 1.25rem; height: 1.25rem; }
 .needed b { display: inline-block; min-width: 1.6em; font-size: 1rem; }
+.needed .badge { margin-inline-end: 0.6rem; }

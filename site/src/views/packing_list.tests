@@ -48,3 +48,14 @@ test "the last column isn't cut off where the list is narrowest beside the form"
   tab.resize(1000, 800)
   expect tab.bounding_box(css(".packing table")).width <= tab.bounding_box(css(".totals")).width
 }
+
+test "a shortfall stands clear of its count, even one of three digits" {
+  tab = open_plan(long_day)
+  tab.type("Generator each night", "20")
+  expect tab.texts(css(".needed"))[0] == "119 short 134"
+  for width in [1400, 1000, 360] {
+    tab.resize(width, 800)
+    [badge, count, ..] = tab.bounding_boxes(css(".needed > *")) else panic("The lens is short.")
+    expect count.x - (badge.x + badge.width) >= 12.0
+  }
+}
