@@ -3,6 +3,7 @@ import json { Json }
 
 pub const max_cameras = 6
 pub const max_cards = 200
+pub const max_stretches = 30
 pub const minutes_in_a_day = 1440
 
 pub type Days = Int where 1 <= it <= 120
@@ -84,9 +85,28 @@ pub Camp is Json {
 // The extraordinary day has so many times the minutes of an ordinary one.
 pub data BigDay { day: Days, ordinary_times: Multiple, slow_times: Multiple }
 
-pub data Plan { days: Days, cameras: List<Camera>, camp: Camp, big_day: BigDay }
+// Days that differ from the usual, each with the night that follows it.
+pub data Stretch {
+  key id: Int,
+  name: Text = "",
+  first: Days,
+  last: Days,
+  has_no_filming: Bool = false,
+  // The generator's hours, if they aren't the usual ones.
+  own_hours: Hours? = none,
+} where first <= last
+
+pub data Plan {
+  days: Days,
+  cameras: List<Camera>,
+  camp: Camp,
+  big_day: BigDay,
+  stretches: List<Stretch> = [],
+}
   where 1 <= cameras.size <= max_cameras,
-    cameras.all(camera => cameras.count(other => other.id == camera.id) == 1)
+    cameras.all(camera => cameras.count(other => other.id == camera.id) == 1),
+    stretches.size <= max_stretches,
+    stretches.all(stretch => stretches.count(other => other.id == stretch.id) == 1)
 
 // A link may be opened long after it was made, so it counts as saved too.
 pub Plan is Json { is_saved = true }
@@ -102,6 +122,60 @@ pub fn Camp.night_seconds(self) -> Int {
 
 // Whether the generator would still be running when the cards go out again.
 pub fn Camp.generator_outlasts_night(self) -> Bool { @generator_hours > @hours_in_camp }
+
+// A stretch's days after the end of the trip count for nothing.
+pub fn Stretch.covers(self, day: Int, trip_days: Days) -> Bool {
+  @first <= day <= min(@last, trip_days)
+}
+
+pub fn Plan.films_on(self, day: Int) -> Bool {
+  claim result
+    == (day > @days
+      or every it in @stretches { not (it.has_no_filming and it.first <= day <= it.last) })
+
+  not @stretches.any(stretch => stretch.has_no_filming and stretch.covers(day, @days))
+}
+
+// The fewest hours that any stretch gives the night after this day.
+pub fn Plan.own_hours_on(self, day: Int) -> Hours? {
+  claim every it in @stretches {
+    if it.first <= day <= it.last and day <= @days and it.own_hours is some(hours) {
+      result is some(fewest) and fewest <= hours
+    }
+  }
+
+  claim result is none or any it in @stretches {
+    it.first <= day <= it.last and day <= @days and it.own_hours == result
+  }
+
+  var fewest: Hours? = none
+  for stretch in @stretches {
+    hours = stretch.own_hours else continue
+    if stretch.covers(day, @days) { fewest = min(hours, fewest else hours) }
+  }
+
+  fewest
+}
+
+// The camp as it is on the night after this day. With no filming the cards never leave, but only a
+// stretch's own hours gain from that.
+pub fn Plan.camp_on(self, day: Int) -> Camp {
+  generator_hours = @own_hours_on(day) else return @camp
+  Camp {
+    ..@camp,
+    generator_hours,
+    hours_in_camp: if @films_on(day) { @camp.hours_in_camp } else { 24 },
+  }
+}
+
+pub fn Plan.night_seconds(self, day: Int) -> Int {
+  claim result == match @own_hours_on(day) {
+    none => @camp.night_seconds()
+    some(hours) => seconds_in(if @films_on(day) { min(hours, @camp.hours_in_camp) } else { hours })
+  }
+
+  @camp_on(day).night_seconds()
+}
 
 // What doesn't fit in 24 hours. The form warns of it, and it's counted as it was entered.
 pub type Overrun = shooting | shooting_and_camp

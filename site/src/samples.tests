@@ -1,6 +1,6 @@
 // A plan with round numbers, so that tests can work its answers out by hand.
 import ./examples { Preset, okavango }
-import ./plan { BigDay, Camera, Camp, Copies, Hours, Hundredths, Plan, max_cameras }
+import ./plan { BigDay, Camera, Camp, Copies, Days, Hours, Hundredths, Plan, Stretch, max_cameras }
 
 // It films 180 GB and 90 GB of slow motion, on cards of 120, 120 and 30 GB. The drive limits it to
 // 200 MB/s, so a full card takes 10 minutes to copy and 5 to check, and 30 in all for two copies.
@@ -56,6 +56,22 @@ pub const long_day = Plan {
     okavango.cameras[1],
     okavango.cameras[2],
   ],
+}
+
+// The example, with enough generator for a usual day's 3 h 41 min of work.
+pub const steady_crew = Plan { ..okavango, camp: Camp { ..okavango.camp, generator_hours: 3.75 } }
+
+pub fn at_hours(first: Days, last: Days, hours: Hours) -> Stretch {
+  Stretch { id: 0, first, last, own_hours: hours }
+}
+
+pub fn resting(first: Days, last: Days) -> Stretch {
+  Stretch { id: 0, first, last, has_no_filming: true }
+}
+
+// Numbers the stretches from 1.
+pub fn with_stretches(plan: Plan, stretches: [Stretch]) -> Plan {
+  Plan { ..plan, stretches: List.filled_by(stretches.size, i => Stretch { ..stretches[i], id: i + 1 }) }
 }
 
 // Generated plans are built from these. They're small, and their times are multiples of a few
