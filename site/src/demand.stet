@@ -1,8 +1,9 @@
 // How many cards the filming would tie up, for a crew that had all that it wanted. This is what the
 // page's answers are proved against: the trip, the packing count and a day after the trip's end.
-// It takes no notice of the trip's length or of the cards that the crew has, and never runs.
+// It takes no notice of the cards that the crew has, goes on past the trip's end with usual days and
+// nights, and never runs.
 import ./footage { haul_on, hauls_on, DayKind }
-import ./plan { Plan, is_same_shoot }
+import ./plan { Plan, has_same_usual_day, is_same_on, is_same_shoot }
 import ./queue { Load, cards_of, loads_of, worked }
 
 part proofs/demand
@@ -10,11 +11,17 @@ part proofs/demand
 // The cards that aren't ready at the end of a day's filming, oldest first.
 pub spec fn queue_at_dusk(plan: Plan, big_day: Int?, day: Int) -> [Load] {
   if day <= 0 { return [] }
-  left_over = worked(queue_at_dusk(plan, big_day, day - 1), plan.camp.night_seconds())
-  left_over + loads_of(hauls_on(plan, kind_on(big_day, day)))
+  waiting = worked(queue_at_dusk(plan, big_day, day - 1), plan.night_seconds(day - 1))
+  waiting + loads_of(hauls_on(plan, kind_on(plan, big_day, day)))
 }
 
-pub spec fn kind_on(big_day: Int?, day: Int) -> DayKind {
+// Those that still aren't when that night's work is over.
+pub spec fn left_over(plan: Plan, big_day: Int?, night: Int) -> [Load] {
+  worked(queue_at_dusk(plan, big_day, night), plan.night_seconds(night))
+}
+
+pub spec fn kind_on(plan: Plan, big_day: Int?, day: Int) -> DayKind {
+  if not plan.films_on(day) { return :rest }
   if big_day is some(chosen) and chosen == day { :big } else { :ordinary }
 }
 

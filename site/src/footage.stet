@@ -1,7 +1,7 @@
 // How much a camera films in a day, and how long that takes to back up. Sizes are in megabytes and
 // times are in seconds, and both are rounded up, so that no rounding leaves the crew short.
 import ./plan {
-  BigDay, Camera, Camp, Copies, Minutes, Plan, is_same_shoot, max_cameras, minutes_in_a_day,
+  BigDay, Camera, Camp, Copies, Minutes, Plan, has_same_usual_day, max_cameras, minutes_in_a_day,
 }
 
 part proofs/footage
@@ -172,10 +172,15 @@ pub fn Haul.cards_held(self, seconds_left: Size) -> Size {
   min(full_cards + 1, @cards())
 }
 
-pub type DayKind = ordinary | big
+// A day of `rest` has no filming.
+pub type DayKind = ordinary | big | rest
 
 pub spec fn minutes_on(plan: Plan, kind: DayKind, camera: Camera) -> Shooting {
-  if kind is :big { big_shooting(camera, plan.big_day) } else { ordinary_shooting(camera) }
+  match kind {
+    :ordinary => ordinary_shooting(camera)
+    :big => big_shooting(camera, plan.big_day)
+    :rest => Shooting { ordinary: 0, slow: 0 }
+  }
 }
 
 pub spec fn megabytes_on(plan: Plan, kind: DayKind, camera: Camera) -> Int {
@@ -196,7 +201,7 @@ pub spec fn haul_on(plan: Plan, kind: DayKind, index: Size) -> Haul? {
 // The hauls of the plan's first `count` cameras.
 spec fn first_hauls(plan: Plan, kind: DayKind, count: Int) -> [Haul] {
   require 0 <= count <= plan.cameras.size
-  claim result.size <= count
+  claim result.size <= if kind is :rest { 0 } else { count }
   claim every it in result { it.camera < count and haul_on(plan, kind, it.camera) == it }
   claim every index in 0..count {
     if haul_on(plan, kind, index) is some(it) { result.has(it) }
@@ -240,6 +245,7 @@ pub fn hauls(plan: Plan, kind: DayKind) -> List<Haul> {
     shooting = match kind {
       :ordinary => ordinary_shooting(camera)
       :big => big_shooting(camera, plan.big_day)
+      :rest => Shooting { ordinary: 0, slow: 0 }
     }
 
     if haul(index, camera, shooting, plan.camp) is some(filmed) { found.push(filmed) }

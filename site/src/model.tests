@@ -31,6 +31,23 @@ fn backup_seconds(size: Int, camera: Camera, camp: Camp) -> Int {
   if camp.copies_at_once { one_copy } else { one_copy * camp.copies }
 }
 
+fn is_rest_day(plan: Plan, day: Int) -> Bool {
+  plan.stretches.any(it => it.has_no_filming and it.first <= day and day <= it.last)
+}
+
+fn seconds_of_night(plan: Plan, day: Int) -> Int {
+  var limits = plan.stretches
+    .filter(it => it.first <= day and day <= it.last)
+    .filter_map(it => it.own_hours)
+  if limits.is_empty() {
+    limits = [plan.camp.generator_hours, plan.camp.hours_in_camp]
+  } else if not is_rest_day(plan, day) {
+    limits.push(plan.camp.hours_in_camp)
+  }
+
+  limits.sorted()[0].units * 3600 / 100
+}
+
 pub fn play(plan: Plan, has_big_day: Bool) -> List<ModelDay> {
   var days = List<ModelDay>(), waiting = List<Waiting>()
   for number in 1..=plan.days {
@@ -39,7 +56,9 @@ pub fn play(plan: Plan, has_big_day: Bool) -> List<ModelDay> {
     for index, camera in plan.cameras {
       held = waiting.count(card => card.camera == index)
       var counts = CameraDay { held, filled: 0, spare: camera.cards - held, short: 0, missed: 0 }
-      var left = if is_big {
+      var left = if is_rest_day(plan, number) {
+        0
+      } else if is_big {
         megabytes(camera, plan.big_day.ordinary_times, plan.big_day.slow_times)
       } else {
         megabytes(camera, 1, 1)
@@ -62,11 +81,10 @@ pub fn play(plan: Plan, has_big_day: Bool) -> List<ModelDay> {
       cameras.push(counts)
     }
 
+    night = seconds_of_night(plan, number)
     var worked = 0
     for edit card in waiting {
-      power_left = plan.camp.generator_hours.units * 3600 / 100 - worked
-      night_left = plan.camp.hours_in_camp.units * 3600 / 100 - worked
-      used = min(card.seconds, min(power_left, night_left))
+      used = min(card.seconds, night - worked)
       card.seconds -= used
       worked += used
     }

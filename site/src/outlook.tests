@@ -33,7 +33,7 @@ test "too few cards for one day run out on the first, however long the generator
 }
 
 test "the calculated day is the one that a long trip really meets" (small: SmallPlan) {
-  plan = Plan { ..small.plan(), days: 60 }
+  plan = Plan { ..small.plan(), days: 60, stretches: [] }
   expected = eventual_shortage(plan) else return
   found = first_shortage(trip.run(plan, none))
   expect found == if expected.day <= plan.days { some(expected) } else { none }

@@ -12,27 +12,31 @@ pub data Packing { cards: List<Int>, megabytes: Int, drives_per_copy: Int, drive
 pub fn for_ordinary_trip(plan: Plan) -> Packing {
   claim never panics
   claim is_just_enough(result.cards, plan, none)
-  claim result.has_drives_for(plan.days * footage.footage_on(plan, :ordinary), plan.camp)
+  spec filming_days = plan.filming_days_to(plan.days)
+  claim result.has_drives_for(filming_days * footage.footage_on(plan, :ordinary), plan.camp)
 
-  megabytes = plan.days * footage.megabytes_in_a_day(plan, :ordinary)
+  megabytes = plan.filming_days() * footage.megabytes_in_a_day(plan, :ordinary)
   with_drives(cards_needed(plan, none), megabytes, plan.camp)
 }
 
-// Nobody knows when the extraordinary day will come, so this is enough wherever it falls.
+// Nobody knows when the extraordinary day will come, so this is enough on any filming day.
 pub fn for_any_big_day(plan: Plan) -> Packing {
   claim never panics
   claim is_just_enough_for_any_day(result.cards, plan, plan.days)
-  spec other_days = (plan.days - 1) * footage.footage_on(plan, :ordinary)
-  claim result.has_drives_for(other_days + footage.footage_on(plan, :big), plan.camp)
+  spec days = plan.filming_days_to(plan.days)
+  spec filmed = (days - 1) * footage.footage_on(plan, :ordinary) + footage.footage_on(plan, :big)
+  claim result.has_drives_for(if days == 0 { 0 } else { filmed }, plan.camp)
 
   var cards = List.filled(plan.cameras.size, 0)
   for big_day in 1..=plan.days {
     invariant is_just_enough_for_any_day(cards, plan, big_day - 1)
 
-    raise(edit cards, cards_needed(plan, big_day))
+    if plan.films_on(big_day) { raise(edit cards, cards_needed(plan, big_day)) }
   }
 
-  ordinary = (plan.days - 1) * footage.megabytes_in_a_day(plan, :ordinary)
+  filming_days = plan.filming_days()
+  if filming_days == 0 { return with_drives(cards, 0, plan.camp) }
+  ordinary = (filming_days - 1) * footage.megabytes_in_a_day(plan, :ordinary)
   with_drives(cards, ordinary + footage.megabytes_in_a_day(plan, :big), plan.camp)
 }
 
@@ -41,12 +45,15 @@ pub spec fn is_just_enough(cards: [Int], plan: Plan, big_day: Int?) -> Bool {
     and every camera, count in cards { count == most_in_use(plan, big_day, plan.days, camera) }
 }
 
-// Each count is the one for the camera's worst choice of extraordinary day, from 1 to `last`.
+// Each count is the one for the camera's worst choice among the filming days from 1 to `last`.
 pub spec fn is_just_enough_for_any_day(cards: [Int], plan: Plan, last: Int) -> Bool {
   cards.size == plan.cameras.size and every camera, count in cards {
-    (every big_day in 1..=last { most_in_use(plan, big_day, plan.days, camera) <= count })
-      and (count == 0
-        or any big_day in 1..=last { most_in_use(plan, big_day, plan.days, camera) == count })
+    (every big_day in 1..=last {
+      if plan.films_on(big_day) { most_in_use(plan, big_day, plan.days, camera) <= count }
+    })
+      and (count == 0 or any big_day in 1..=last {
+        plan.films_on(big_day) and most_in_use(plan, big_day, plan.days, camera) == count
+      })
   }
 }
 
@@ -63,14 +70,21 @@ pub fn cards_needed(plan: Plan, big_day: Int?) -> List<Int> {
     // `filmed` and `backlog` stand for the plain queue, with no need to list its cards.
     invariant is_left_over(plan, big_day, day - 1, filmed, backlog)
 
-    today = if big_day == day { big } else { ordinary }
+    today: [Haul] = if not plan.films_on(day) {
+      []
+    } else if big_day == day {
+      big
+    } else {
+      ordinary
+    }
+
     proof next_day(plan, big_day, day, filmed, backlog, today)
     filmed.extend(today)
     backlog += footage.total_seconds(today)
     in_use = cards_held(filmed, backlog, plan.cameras.size)
     prove every camera, count in in_use { count == demand.cards_in_use(plan, big_day, day, camera) }
     raise(edit most, in_use)
-    backlog = max(0, backlog - plan.camp.night_seconds())
+    backlog = max(0, backlog - plan.night_seconds(day))
   }
 
   most

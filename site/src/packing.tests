@@ -1,4 +1,4 @@
-import ./samples { SmallPlan, round_plan }
+import ./samples { SmallPlan, at_hours, resting, round_plan, steady_crew, with_stretches }
 import ./trip
 
 // The sixth day's filming ends with 195 minutes to do: days 6 and 5, and the last 30 minutes of
@@ -18,6 +18,23 @@ test "each copy has its own drives, filled only as far as the plan allows" {
   roomy = Plan { ..round_plan, camp: Camp { ..round_plan.camp, drive_fill: 90, copies: 3 } }
   expect for_ordinary_trip(roomy).drives == 9
   expect for_any_big_day(round_plan).megabytes == 5 * 306_000 + 702_000
+}
+
+test "three nights with no generator hold four days' cards" {
+  expect for_ordinary_trip(steady_crew).cards == [3, 2, 1]
+  expect for_ordinary_trip(with_stretches(steady_crew, [at_hours(8, 10, 0)])).cards == [12, 8, 4]
+}
+
+test "the drives hold only what's filmed" {
+  plan = with_stretches(round_plan, [resting(2, 3), resting(3, 3), resting(6, 9)])
+  expect for_ordinary_trip(plan).megabytes == 3 * 306_000
+  expect for_any_big_day(plan).megabytes == 2 * 306_000 + 702_000
+}
+
+test "a trip with no filming needs nothing, even for an extraordinary day" {
+  plan = with_stretches(round_plan, [resting(1, 6)])
+  nothing = Packing { cards: [0, 0], megabytes: 0, drives_per_copy: 0, drives: 0 }
+  expect for_ordinary_trip(plan) == nothing and for_any_big_day(plan) == nothing
 }
 
 // Plays the trip out card by card, which is a different calculation from the one being tested.

@@ -136,6 +136,30 @@ pub fn Plan.films_on(self, day: Int) -> Bool {
   not @stretches.any(stretch => stretch.has_no_filming and stretch.covers(day, @days))
 }
 
+// How many of the first so many days have filming.
+pub spec fn Plan.filming_days_to(self, day: Int) -> Int {
+  claim 0 <= result <= max(day, 0)
+
+  if day <= 0 {
+    0
+  } else {
+    @filming_days_to(day - 1) + if @films_on(day) { 1 } else { 0 }
+  }
+}
+
+pub fn Plan.filming_days(self) -> Int {
+  claim result == @filming_days_to(@days)
+
+  var count = 0
+  for day in 1..=@days {
+    invariant count == @filming_days_to(day - 1)
+
+    if @films_on(day) { count += 1 }
+  }
+
+  count
+}
+
 // The fewest hours that any stretch gives the night after this day.
 pub fn Plan.own_hours_on(self, day: Int) -> Hours? {
   claim every it in @stretches {
@@ -199,6 +223,16 @@ pub fn Plan.big_day_number(self) -> Days {
 
 // Whether two plans differ in nothing but the crew's cards and the trip's length.
 pub spec fn is_same_shoot(plan: Plan, other: Plan) -> Bool {
+  has_same_usual_day(plan, other) and every day: Int { is_same_on(plan, other, day) }
+}
+
+// Whether two plans' stretches do the same to a day and its night.
+pub spec fn is_same_on(plan: Plan, other: Plan, day: Int) -> Bool {
+  other.films_on(day) == plan.films_on(day) and other.own_hours_on(day) == plan.own_hours_on(day)
+}
+
+// Whether they differ in nothing but the crew's cards, the trip's length and the stretches.
+pub spec fn has_same_usual_day(plan: Plan, other: Plan) -> Bool {
   other.camp == plan.camp
     and other.big_day == plan.big_day
     and other.cameras.size == plan.cameras.size

@@ -19,7 +19,8 @@ pub proof fn ordinary_count_is_just_enough(plan: Plan, packed: Plan) {
 }
 
 pub proof fn big_day_count_is_enough(plan: Plan, packed: Plan, big_day: Int) {
-  require is_same_shoot(plan, packed), packed.days == plan.days, 1 <= big_day <= plan.days
+  require is_same_shoot(plan, packed), packed.days == plan.days
+  require 1 <= big_day <= plan.days, plan.films_on(big_day)
   claim if has_at_least(packed, packing.for_any_big_day(plan).cards) {
     misses_nothing(trip.run(packed, big_day))
   }
@@ -33,7 +34,7 @@ pub proof fn big_day_count_is_needed(plan: Plan, packed: Plan) {
 
   spec counts = packing.for_any_big_day(plan).cards
   claim has_at_least(packed, counts) or any big_day in 1..=plan.days {
-    if trip.run(packed, big_day) returns days { not misses_nothing(days) }
+    plan.films_on(big_day) and if trip.run(packed, big_day) returns days { not misses_nothing(days) }
   }
 
   if not has_at_least(packed, counts) { some_day_is_too_much(plan, packed, counts) }

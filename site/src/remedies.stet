@@ -130,7 +130,9 @@ spec fn Remedy.keeps_up(self, plan: Plan) -> Bool {
 pub fn for_any_big_day(plan: Plan, needed: [Int]) -> Remedy? {
   proved require packing.is_just_enough_for_any_day(needed, plan, plan.days)
   claim if result is some(remedy) {
-    every big_day in 1..=plan.days { remedy.is_enough(plan, big_day) }
+    every big_day in 1..=plan.days {
+      if plan.films_on(big_day) { remedy.is_enough(plan, big_day) }
+    }
   }
 
   // It's a count for each camera, which adds no card that isn't needed and takes none away.
@@ -142,17 +144,21 @@ pub fn for_any_big_day(plan: Plan, needed: [Int]) -> Remedy? {
 
   // They're offered just when some day would need them, unless a plan couldn't hold so many.
   claim if every count in needed { count <= max_cards } {
-    (result is none) == every big_day in 1..=plan.days { lasts(plan, big_day, plan.days) }
+    (result is none) == every big_day in 1..=plan.days {
+      if plan.films_on(big_day) { lasts(plan, big_day, plan.days) }
+    }
   }
 
   offer = topped_up(plan, needed)
 
   prove if offer is some(remedy) {
-    every big_day in 1..=plan.days { remedy.is_enough(plan, big_day) }
+    every big_day in 1..=plan.days {
+      if plan.films_on(big_day) { remedy.is_enough(plan, big_day) }
+    }
   } by {
     if offer is some(:pack_more(counts)) {
       prove every big_day in 1..=plan.days {
-        Remedy.pack_more(counts).is_enough(plan, big_day)
+        if plan.films_on(big_day) { Remedy.pack_more(counts).is_enough(plan, big_day) }
       } by {
         enough_cards(plan, counts, big_day)
       }

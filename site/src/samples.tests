@@ -90,6 +90,11 @@ pub data SmallCamera {
 
 pub type OtherCameras = List<SmallCamera> where it.size < max_cameras
 
+pub data SmallStretch { start: Few, is_late: Bool, length: Few, has_no_filming: Bool, hours: Few }
+
+pub type SmallStretches = List<SmallStretch> where it.size <= 4
+
+const own_hours: List<Hours?> = [none, 0, 0.5, 1.37, 4, 20]
 const data_rates = [400, 400, 200, 37, 401, 555]
 const write_speeds = [200, 200, 100, 33, 333, 900]
 const check_speeds = [400, 400, 200, 47, 777, 5000]
@@ -109,6 +114,12 @@ pub data SmallPlan {
   big_day: Few,
   times: Few,
   slow_times: Few,
+  stretches: SmallStretches,
+}
+
+fn SmallStretch.stretch(self, id: Int) -> Stretch {
+  first = @start + if @is_late { 7 } else { 1 }
+  Stretch { id, first, last: first + @length, has_no_filming: @has_no_filming, own_hours: own_hours[@hours] }
 }
 
 fn SmallCamera.camera(self, id: Int) -> Camera {
@@ -140,5 +151,6 @@ pub fn SmallPlan.plan(self) -> Plan {
       check_speed: check_speeds[@check_speed],
     },
     big_day: BigDay { day: @big_day + 1, ordinary_times: @times + 1, slow_times: @slow_times + 1 },
+    stretches: List.filled_by(@stretches.size, i => @stretches[i].stretch(i + 1)),
   }
 }

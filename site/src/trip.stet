@@ -1,5 +1,5 @@
 // The whole trip, played out card by card with the cards that the crew has.
-import ./demand { is_short, lasts, queue_at_dusk }
+import ./demand { is_short, lasts, left_over, queue_at_dusk }
 import ./footage { DayKind, Haul, are_in_camera_order, footage_on, hauls_on }
 import ./kit { Kit, Pass }
 import ./plan { Copies, Hours, Plan }
@@ -22,7 +22,8 @@ pub data Day {
   misses: List<Miss>,
 }
 
-fn kind_of_day(number: Int, big_day: Int?) -> DayKind {
+fn kind_of_day(plan: Plan, number: Int, big_day: Int?) -> DayKind {
+  if not plan.films_on(number) { return :rest }
   if big_day == number { :big } else { :ordinary }
 }
 
@@ -35,8 +36,14 @@ pub fn run(plan: Plan, big_day: Int?) -> List<Day> {
   claim every day in result { day.films_the_plan(plan) }
 
   // The crew is never promised work for which it has no power, or for which the cards are away.
+  claim every day in result { day.keeps_to_its_hours(plan) }
+
+  // A day with no filming uses no card, and every other day films.
+  claim every day in result { (day.kind is :rest) == not plan.films_on(day.number) }
   claim every day in result {
-    day.works_within(plan.camp.generator_hours) and day.works_within(plan.camp.hours_in_camp)
+    if day.kind is :rest {
+      day.dusk == day.morning and day.dusk.in_cameras.is_empty() and day.misses.is_empty()
+    }
   }
 
   // A camera misses footage just when it films more than its ready cards hold.
@@ -47,8 +54,10 @@ pub fn run(plan: Plan, big_day: Int?) -> List<Day> {
   // The board relies on this.
   claim every day in result { day.keeps_its_cards() }
 
-  // The chosen day is extraordinary, and no other is.
-  claim every day in result { (day.kind is :big) == (big_day == day.number) }
+  // The chosen day is extraordinary if it has filming, and no other is.
+  claim every day in result {
+    (day.kind is :big) == (big_day == day.number and plan.films_on(day.number))
+  }
 
   // It's the cards that the filming ties up that decide whether footage is missed, and when.
   claim meets_demand(plan, big_day, result)
@@ -64,10 +73,10 @@ pub fn run(plan: Plan, big_day: Int?) -> List<Day> {
   for number in 1..=plan.days {
     invariant if days.last() is some(yesterday) { cards == yesterday.after }
     invariant if lasts(plan, big_day, number - 1) {
-      cards.loads() == worked(queue_at_dusk(plan, big_day, number - 1), plan.camp.night_seconds())
+      cards.loads() == left_over(plan, big_day, number - 1)
     }
 
-    day = live_through(plan, number, kind_of_day(number, big_day), cards)
+    day = live_through(plan, number, kind_of_day(plan, number, big_day), cards)
     proof misses_are_the_overflow(plan, day)
     proof day_meets_demand(plan, big_day, day)
     cards = day.after
@@ -80,13 +89,24 @@ pub fn run(plan: Plan, big_day: Int?) -> List<Day> {
 // All the cards are there throughout, each is held to the plan's number of copies, and the backlog
 // falls only by the night's hours, which the passes account for.
 spec fn Day.follows_the_rules(self, plan: Plan) -> Bool {
-  night = plan.camp.night_seconds()
+  night = plan.night_seconds(@number)
   fits(@morning, plan)
     and fits(@dusk, plan)
     and fits(@after, plan)
     and @after.backlog() == max(0, @dusk.backlog() - night)
     and @passes.sum(pass => pass.seconds) == @dusk.backlog() - @after.backlog()
     and every pass in @passes { pass.start + pass.seconds <= night }
+}
+
+// No stretch that gives this night its hours is exceeded, and the usual hours apply if none does.
+// Only a stretch's own hours, on a day with no filming, can pass the hours in camp.
+spec fn Day.keeps_to_its_hours(self, plan: Plan) -> Bool {
+  is_usual = plan.own_hours_on(@number) is none
+  (every it in plan.stretches {
+    if it.first <= @number <= it.last and it.own_hours is some(hours) { @works_within(hours) }
+  })
+    and (not is_usual or @works_within(plan.camp.generator_hours))
+    and (@works_within(plan.camp.hours_in_camp) or (not is_usual and not plan.films_on(@number)))
 }
 
 // The night takes no more than this off the backlog, and no copy or check ends any later.
@@ -99,7 +119,7 @@ spec fn Day.works_within(self, hours: Hours) -> Bool {
 // The day's cards go behind those that are waiting, and one pass follows another.
 spec fn Day.goes_oldest_first(self, plan: Plan) -> Bool {
   @dusk.queue == @morning.queue
-    and @after.loads() == worked(@dusk.loads(), plan.camp.night_seconds())
+    and @after.loads() == worked(@dusk.loads(), plan.night_seconds(@number))
     and every i in 1..@passes.size {
       @passes[i].start == @passes[i - 1].start + @passes[i - 1].seconds
     }
@@ -147,9 +167,8 @@ pub spec fn meets_demand(plan: Plan, big_day: Int?, days: [Day]) -> Bool {
 }
 
 pub spec fn Day.meets_demand(self, plan: Plan, big_day: Int?) -> Bool {
-  left_over = worked(queue_at_dusk(plan, big_day, @number), plan.camp.night_seconds())
   if lasts(plan, big_day, @number - 1) {
-    (not @misses.is_empty() or @after.loads() == left_over)
+    (not @misses.is_empty() or @after.loads() == left_over(plan, big_day, @number))
       and (every miss in @misses { is_short(plan, big_day, @number, miss.camera) })
       and every camera in 0..plan.cameras.size {
         if is_short(plan, big_day, @number, camera) { @is_short_for(camera) }
@@ -161,7 +180,7 @@ pub spec fn Day.meets_demand(self, plan: Plan, big_day: Int?) -> Bool {
 spec fn Day.takes_turns(self, plan: Plan) -> Bool {
   if @misses.is_empty() {
     queued = @morning.loads() + loads_of(hauls_on(plan, @kind))
-    @after.loads() == worked(queued, plan.camp.night_seconds())
+    @after.loads() == worked(queued, plan.night_seconds(@number))
   }
 }
 
@@ -181,19 +200,21 @@ fn live_through(plan: Plan, number: Int, kind: DayKind, morning: Kit) -> Day {
   claim result.number == number and result.kind == kind and result.morning == morning
   claim result.films_the_plan(plan) and result.after.in_cameras.is_empty()
   claim result.takes_turns(plan) and result.goes_oldest_first(plan) and result.keeps_its_cards()
+  claim if kind is :rest { result.dusk == morning and result.misses.is_empty() }
   claim if fits(morning, plan) { result.follows_the_rules(plan) }
 
   var cards = morning
   misses = film_all(edit cards, number, footage.hauls(plan, kind))
   dusk = copy cards
   cards.return_to_camp()
-  passes = cards.run_generator(plan.camp.night_seconds())
+  passes = cards.run_generator(plan.night_seconds(number))
   Day { number, kind, morning, dusk, passes, after: cards, misses }
 }
 
 fn film_all(edit cards: Kit, day: Int, hauls: [Haul]) -> List<Miss> {
   proved require are_in_camera_order(hauls)
   claim result == misses_with(old cards, hauls)
+  claim if hauls.is_empty() { cards == old cards }
   claim cards.backlog() == (old cards).backlog() + work_with(old cards, hauls)
   claim cards.recorded() + result.sum(miss => miss.megabytes)
     == (old cards).recorded() + hauls.sum(Haul.megabytes)

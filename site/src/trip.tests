@@ -1,5 +1,6 @@
 import ./model { CameraDay, ModelDay }
-import ./samples { SmallPlan, round_plan }
+import ./examples { okavango }
+import ./samples { SmallPlan, at_hours, resting, round_plan, with_stretches }
 
 test "the backlog grows by what the generator can't get through" {
   days = run(round_plan, none)
@@ -21,6 +22,20 @@ test "only the chosen day is extraordinary" {
   days = run(round_plan, 2)
   expect days.filter(day => day.kind is :big).map(day => day.number) == [2]
   expect days[1].misses == [Miss { camera: 0, megabytes: 150_000 }]
+}
+
+// A day is 13,240 seconds of work, and six nights of 11,700 leave 9,240.
+test "a day with no filming uses no card, and its night works on the backlog" {
+  days = run(with_stretches(okavango, [resting(7, 7), resting(14, 14)]), none)
+  for day in [days[6], days[13]] {
+    expect day.dusk.ready == day.morning.ready and day.megabytes_filmed() == 0
+    expect (day.seconds_worked(), day.backlog()) == (9240, 0)
+  }
+}
+
+test "each night has its own hours" {
+  days = run(with_stretches(okavango, [at_hours(8, 14, 6), at_hours(10, 10, 0)]), none)
+  expect days[7..12].map(Day.backlog) == [2420, 0, 13_240, 4880, 0]
 }
 
 fn figures(plan: Plan, day: Day) -> ModelDay {

@@ -1,12 +1,12 @@
 part of demand
 
 pub proof fn same_queue(plan: Plan, other: Plan, big_day: Int?, day: Int) {
-  require is_same_shoot(plan, other)
+  require has_same_usual_day(plan, other), every it in 1..=day { is_same_on(plan, other, it) }
   claim queue_at_dusk(other, big_day, day) == queue_at_dusk(plan, big_day, day)
 
   if day > 0 {
     same_queue(plan, other, big_day, day - 1)
-    footage.same_hauls(plan, other, kind_on(big_day, day), plan.cameras.size)
+    footage.same_hauls(plan, other, kind_on(plan, big_day, day), plan.cameras.size)
   }
 }
 

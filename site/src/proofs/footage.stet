@@ -1,10 +1,11 @@
 part of footage
 
-// A day's hauls don't depend on the crew's cards, the trip's length or the generator's hours.
+// A day's hauls don't depend on the crew's cards, the trip's length, the stretches or the
+// generator's hours.
 pub proof fn same_hauls(plan: Plan, other: Plan, kind: DayKind, count: Int) {
   spec camp = Camp { ..other.camp, generator_hours: plan.camp.generator_hours }
 
-  require is_same_shoot(plan, Plan { ..other, camp }), 0 <= count <= plan.cameras.size
+  require has_same_usual_day(plan, Plan { ..other, camp }), 0 <= count <= plan.cameras.size
 
   claim first_hauls(other, kind, count) == first_hauls(plan, kind, count)
 

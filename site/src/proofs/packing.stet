@@ -4,8 +4,7 @@ part of packing
 // filmed.
 spec fn is_left_over(plan: Plan, big_day: Int?, days: Int, filmed: [Haul], backlog: Int) -> Bool {
   0 <= backlog <= total(loads_of(filmed))
-    and tail(loads_of(filmed), backlog)
-      == worked(queue_at_dusk(plan, big_day, days), plan.camp.night_seconds())
+    and tail(loads_of(filmed), backlog) == demand.left_over(plan, big_day, days)
 }
 
 proof fn next_day(
@@ -17,10 +16,10 @@ proof fn next_day(
   today: [Haul],
 ) {
   require day >= 1, is_left_over(plan, big_day, day - 1, filmed, backlog)
-  require today == footage.hauls_on(plan, demand.kind_on(big_day, day))
+  require today == footage.hauls_on(plan, demand.kind_on(plan, big_day, day))
 
   spec at_dusk = backlog + today.sum(Haul.seconds)
-  spec night = plan.camp.night_seconds()
+  spec night = plan.night_seconds(day)
   claim queue_at_dusk(plan, big_day, day) == tail(loads_of(filmed + today), at_dusk)
   claim is_left_over(plan, big_day, day, filmed + today, max(0, at_dusk - night))
 

@@ -34,21 +34,18 @@ proof fn miss_is_the_overflow(plan: Plan, day: Day, index: Size) {
 }
 
 proof fn day_meets_demand(plan: Plan, big_day: Int?, day: Day) {
-  require day.number >= 1, day.kind == demand.kind_on(big_day, day.number)
+  require day.number >= 1, day.kind == demand.kind_on(plan, big_day, day.number)
   require fits(day.morning, plan), day.takes_turns(plan)
   require day.misses == misses_with(day.morning, hauls_on(plan, day.kind))
-
-  spec night = plan.camp.night_seconds()
-
   require if lasts(plan, big_day, day.number - 1) {
-    day.morning.loads() == worked(queue_at_dusk(plan, big_day, day.number - 1), night)
+    day.morning.loads() == left_over(plan, big_day, day.number - 1)
   }
 
   claim day.meets_demand(plan, big_day)
   claim lasts(plan, big_day, day.number)
     == (lasts(plan, big_day, day.number - 1) and day.misses.is_empty())
   claim if lasts(plan, big_day, day.number) {
-    day.after.loads() == worked(queue_at_dusk(plan, big_day, day.number), night)
+    day.after.loads() == left_over(plan, big_day, day.number)
   }
 
   if lasts(plan, big_day, day.number - 1) {
