@@ -28,11 +28,9 @@ pub fn Forecast.new(plan: Plan) -> Forecast {
   claim result.big_packing == packing.for_any_big_day(plan)
   claim result.big_day_remedy == remedies.for_any_big_day(plan, result.big_packing.cards)
 
-  // One trip has no extraordinary day, and the other has just one.
-  claim every day in result.ordinary_trip { day.kind is :ordinary }
-  claim every i, day in result.big_trip {
-    (day.kind is :big) == (i + 1 == min(plan.big_day.day, result.big_trip.size))
-  }
+  // One trip has no extraordinary day, and the other has just one, unless no day has filming.
+  claim every day in result.ordinary_trip { day.kind is not :big }
+  claim every i, day in result.big_trip { (day.kind is :big) == (plan.big_day_number() == i + 1) }
 
   ordinary_trip = trip.run(plan, none)
   big_packing = packing.for_any_big_day(plan)

@@ -48,10 +48,15 @@ fn seconds_of_night(plan: Plan, day: Int) -> Int {
   limits.sorted()[0].units * 3600 / 100
 }
 
+fn big_day(plan: Plan) -> Int? {
+  filming = List.filled_by(plan.days, i => i + 1).filter(day => not is_rest_day(plan, day))
+  filming.first_where(day => day >= plan.big_day.day) else filming.last()
+}
+
 pub fn play(plan: Plan, has_big_day: Bool) -> List<ModelDay> {
   var days = List<ModelDay>(), waiting = List<Waiting>()
   for number in 1..=plan.days {
-    is_big = has_big_day and number == min(plan.big_day.day, plan.days)
+    is_big = has_big_day and big_day(plan) == number
     var cameras = List<CameraDay>(), filmed = 0
     for index, camera in plan.cameras {
       held = waiting.count(card => card.camera == index)

@@ -215,10 +215,32 @@ pub fn Camera.overrun(self, camp: Camp) -> Overrun? {
 }
 
 // A trip may be shortened after its extraordinary day was chosen, and that day then comes last.
-pub fn Plan.big_day_number(self) -> Days {
+pub fn Plan.chosen_big_day(self) -> Days {
   claim result == if @big_day.day <= @days { @big_day.day } else { @days }
 
   min(@big_day.day, @days)
+}
+
+// The first filming day from the chosen one on, or failing that the last, or none if no day films.
+pub fn Plan.big_day_number(self) -> Days? {
+  spec chosen = @chosen_big_day()
+  claim match result {
+    none => every day in 1..=@days { not @films_on(day) }
+    some(used) => used <= @days
+      and @films_on(used)
+      and (every day in chosen..used { not @films_on(day) })
+      and (used >= chosen or every day in used + 1..=@days { not @films_on(day) })
+  }
+
+  for day in @chosen_big_day()..=@days {
+    if @films_on(day) { return day }
+  }
+
+  for day in reverse 1..@chosen_big_day() {
+    if @films_on(day) { return day }
+  }
+
+  none
 }
 
 // Whether two plans differ in nothing but the crew's cards and the trip's length.

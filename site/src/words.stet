@@ -3,6 +3,8 @@ import unicode
 import ./card { CardId }
 import ./plan { Camp, Hours, Plan, seconds_in }
 
+pub const no_big_day = "No day has filming, so there's no day to be extraordinary."
+
 // Rounds up, so that work that's still to do never reads as none.
 pub fn duration(seconds: Int) -> Text {
   total = seconds.ceil_div(60)

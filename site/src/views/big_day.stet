@@ -7,7 +7,8 @@ import ../trip
 import ../words
 import ./remedy_button { RemedyButton, Revision }
 
-pub view BigDayPanel(edit big_day: BigDay, forecast: Forecast, on.revise: Revision) {
+// `day` is the one that's used, which isn't the chosen one if that has no filming.
+pub view BigDayPanel(edit big_day: BigDay, day: Int, forecast: Forecast, on.revise: Revision) {
   live plan = forecast.plan
 
   <div class="big-day" tabindex="-1">
@@ -17,9 +18,9 @@ pub view BigDayPanel(edit big_day: BigDay, forecast: Forecast, on.revise: Revisi
     <div class="sliders">
       <Slider
         label="It falls on"
-        shown="day {@plan.big_day_number()}"
+        shown="day {day}"
         max={@plan.days}
-        value={@plan.big_day_number()}
+        value={@plan.chosen_big_day()}
         on.input={@big_day.day = value}
       />
       <Slider
@@ -35,9 +36,12 @@ pub view BigDayPanel(edit big_day: BigDay, forecast: Forecast, on.revise: Revisi
         value={edit @big_day.slow_times}
       />
     </div>
+    if day != @plan.chosen_big_day() {
+      <p class="moved">"Day {@plan.chosen_big_day()} has no filming, so day {day} is used."</p>
+    }
     <p class="note minutes">"Ordinary and slow-motion minutes that day: {minutes(@plan)}."</p>
     <h3 class.short={trip.megabytes_missed(forecast.big_trip) > 0}>{headline(forecast)}</h3>
-    <Effects forecast={forecast}/>
+    <Effects forecast={forecast} day={day}/>
     if forecast.big_day_remedy is some(remedy) {
       <div class="row">
         <span class="muted">"To be ready for it on any day:"</span>
@@ -73,7 +77,7 @@ fn headline(forecast: Forecast) -> Text {
   "{opening}, {(usual.day - shortage.day).with_noun("day", "days")} sooner."
 }
 
-view Effects(forecast: Forecast) {
+view Effects(forecast: Forecast, day: Int) {
   live plan = forecast.plan
 
   <dl class="effects">
@@ -89,8 +93,8 @@ view Effects(forecast: Forecast) {
     />
     <Effect
       label="Backlog cleared"
-      big={recovery(@plan, forecast.big_trip)}
-      usual={recovery(@plan, forecast.ordinary_trip)}
+      big={recovery(day, forecast.big_trip)}
+      usual={recovery(day, forecast.ordinary_trip)}
     />
     <Effect
       label="Missed over the trip"
@@ -108,7 +112,7 @@ view Effect(label: Str, big: Str, usual: Str) {
   </div>
 }
 
-fn recovery(plan: Plan, days: [trip.Day]) -> Text {
-  night = trip.first_clear_night(days, plan.big_day_number()) else return "Not on this trip"
-  if night == plan.big_day_number() { "That night" } else { "Night {night}" }
+fn recovery(big_day: Int, days: [trip.Day]) -> Text {
+  night = trip.first_clear_night(days, big_day) else return "Not on this trip"
+  if night == big_day { "That night" } else { "Night {night}" }
 }

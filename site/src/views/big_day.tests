@@ -1,7 +1,8 @@
 import test_tabs { BrowserTab, css }
 import ../browsing { bar_heights, open_plan }
+import ../examples { okavango }
 import ../plan { Camera, Camp }
-import ../samples { hide_camera, round_plan }
+import ../samples { hide_camera, resting, round_plan, steady_crew, with_stretches }
 
 with test_tabs
 
@@ -95,4 +96,35 @@ test "an extraordinary day has as long a night as any other, and the page says s
   tab.click("Day by day, in figures")
   expect tab.texts(css(".ledger tbody td"))[7..12] == ["★ 2", "20", "630 GB", "–", "23 h"]
   expect tab.is_visible("An extraordinary day doesn't shorten its night.")
+}
+
+test "a chosen day with no filming gives way to the next that has" {
+  tab = open_plan(with_stretches(okavango, [resting(7, 7), resting(14, 14)]))
+  tab.click("With an extraordinary day")
+  expect tab.count(css(".moved")) == 0
+  tab.type("Extraordinary day: It falls on", "7")
+  expect tab.texts(css(".moved")) == ["Day 7 has no filming, so day 8 is used."]
+  expect tab.texts(css(".sliders b"))[0] == "day 8"
+  expect tab.value("Extraordinary day: It falls on") == "7"
+  expect tab.attribute(css(".picker .big"), "aria-label") == "Day 8"
+  expect tab.texts(css(".big-day h3")) == ["The cards for Long lens run out on day 11."]
+  expect tab.texts(css(".asides li")).last()
+    == "If day 8 is extraordinary, the cards run out on day 11. See what it does"
+}
+
+test "with no filming after the chosen day, the last day that has any is used" {
+  tab = open_plan(with_stretches(okavango, [resting(20, 21)]))
+  tab.click("With an extraordinary day")
+  tab.type("Extraordinary day: It falls on", "21")
+  expect tab.texts(css(".moved")) == ["Day 21 has no filming, so day 19 is used."]
+  expect tab.attribute(css(".picker .big"), "aria-label") == "Day 19"
+}
+
+test "with no filming at all, there's no extraordinary day and nothing to pack" {
+  tab = open_plan(with_stretches(steady_crew, [resting(1, 21)]))
+  tab.click("With an extraordinary day")
+  no_day = "No day has filming, so there's no day to be extraordinary."
+  expect tab.texts(css(".asides li, #trip .alert")) == [no_day, no_day]
+  expect tab.texts(css(".totals .count")) == ["0 cards, 0 drives", "0 cards, 0 drives"]
+  expect tab.count(css(".picker .big")) == 0
 }

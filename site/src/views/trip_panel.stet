@@ -4,6 +4,7 @@ import widgets/tabs
 import ../forecast { Forecast }
 import ../plan { BigDay }
 import ../replay { filming_step }
+import ../words
 import ./big_day { BigDayPanel }
 import ./follow { Follow, Place }
 import ./ledger { Ledger }
@@ -43,7 +44,11 @@ pub view TripPanel(
     </header>
     <tabs.Panel id="scenario" class="stack">
       if scenario is :with_big_day {
-        <BigDayPanel big_day={edit @big_day} forecast={forecast} on.revise={on.revise(value)}/>
+        if forecast.plan.big_day_number() is some(day) {
+          <BigDayPanel big_day={edit @big_day} day={day} forecast={forecast} on.revise={on.revise(value)}/>
+        } else {
+          <p class="alert">{words.no_big_day}</p>
+        }
       }
       <TripChart
         plan={forecast.plan}

@@ -48,7 +48,9 @@ pub view Verdict(forecast: Forecast, on.revise: Revision, on.show_big_day) {
         <Icon name={icons.star}/>
         <span>
           "{big_day_outcome(forecast)} "
-          <button class="link" on.click={on.show_big_day()}>"See what it does"</button>
+          if forecast.plan.big_day_number() is not none {
+            <button class="link" on.click={on.show_big_day()}>"See what it does"</button>
+          }
         </span>
       </li>
     </ul>
@@ -120,7 +122,8 @@ fn left_over(forecast: Forecast) -> Text? {
 }
 
 fn big_day_outcome(forecast: Forecast) -> Text {
-  opening = "If day {forecast.plan.big_day_number()} is extraordinary, the cards"
+  day = forecast.plan.big_day_number() else return words.no_big_day
+  opening = "If day {day} is extraordinary, the cards"
   shortage = outlook.first_shortage(forecast.big_trip) else return "{opening} still last."
   "{opening} run out on day {shortage.day}."
 }
