@@ -1,7 +1,7 @@
 // Whether the cards last, and the day that they run out if they don't.
-import ./demand { is_short, lasts, queue_at_dusk }
+import ./demand { is_short, lasts, left_over, queue_at_dusk }
 import ./footage { Haul, are_in_camera_order, hauls_on }
-import ./plan { Plan }
+import ./plan { Plan, max_cameras }
 import ./queue { Load, cards_of, held, loads_of, tail, total, worked }
 import ./trip { Day }
 
@@ -22,21 +22,25 @@ pub spec fn Shortage.is_first(self, plan: Plan, big_day: Int?) -> Bool {
 }
 
 pub type Outlook =
+  // The cards last the trip, and a usual night gets through a usual day's work.
   | keeps_up
-  // The cards last the trip, but the backlog grows, and would stop a longer one.
+  // The cards last the trip, but would run out if usual days and nights followed it.
   | falls_behind(Shortage)
   | runs_out(Shortage)
 
-// The day that's named is the right one, and if none is named then no trip is too long.
+// The day that's named is the right one. If none is named the cards last, and with no stretches no
+// trip is too long.
 pub spec fn Outlook.is_right_for(self, plan: Plan) -> Bool {
   match self {
     :runs_out(shortage) => shortage.is_first(plan, none) and shortage.day <= plan.days
     :falls_behind(shortage) => shortage.is_first(plan, none) and shortage.day > plan.days
-    :keeps_up => every length: Int { lasts(plan, none, length) }
+    :keeps_up => every length: Int {
+      if length <= plan.days or plan.stretches.is_empty() { lasts(plan, none, length) }
+    }
   }
 }
 
-// The work that an ordinary day leaves undone, which is negative if the night has time over.
+// The work that a usual day leaves undone, which is negative if a usual night has time over.
 pub fn nightly_growth(plan: Plan) -> Int {
   claim result == hauls_on(plan, :ordinary).sum(Haul.seconds) - plan.camp.night_seconds()
 
@@ -50,13 +54,14 @@ pub fn of(plan: Plan, days: [Day]) -> Outlook {
 
   claim result.is_right_for(plan)
 
-  // A crew that's told that it keeps up has every card back by the time that the generator stops.
-  claim if result is :keeps_up {
+  // With no stretches, a crew that keeps up has every card back when the generator stops.
+  claim if result is :keeps_up and plan.stretches.is_empty() {
     every day in days { day.after.queue.is_empty() }
   }
 
-  // If the backlog grows nightly, a day is named, however far off it is.
+  // If a usual night doesn't keep up, a day is named, however far off it is.
   claim if nightly_growth(plan) > 0 { result is not :keeps_up }
+  claim if result is :falls_behind(_) { nightly_growth(plan) > 0 }
 
   // The crew is never told that the cards last when they don't.
   claim (result is :runs_out(_)) == days.any(day => not day.misses.is_empty())
@@ -65,7 +70,7 @@ pub fn of(plan: Plan, days: [Day]) -> Outlook {
   if first_shortage(days) is some(shortage) { return :runs_out(shortage) }
   if eventual_shortage(plan) is some(shortage) { return :falls_behind(shortage) }
   prove every day: Int {
-    if day >= 1 {
+    if day >= 1 and plan.stretches.is_empty() {
       queue_at_dusk(plan, none, day) == queue_at_dusk(plan, none, 1)
     }
   } by {
@@ -90,15 +95,32 @@ pub fn first_shortage(days: [Day]) -> Shortage? {
   Shortage { day: day.number, cameras: day.misses.map(miss => miss.camera) }
 }
 
-// When a growing backlog would use up the cards, if ordinary days went on for ever. That can be
-// years away, so it's calculated and not played out.
+// The first night that leaves the largest backlog, or none if every night ends with every card
+// ready.
+pub fn worst_night(days: [Day]) -> Size? {
+  claim match result {
+    none => every day in days { day.after.queue.is_empty() }
+    some(at) => at < days.size
+      and days[at].backlog() > 0
+      and (every day in days { day.backlog() <= days[at].backlog() })
+      and every earlier in days[..at] { earlier.backlog() < days[at].backlog() }
+  }
+
+  backlogs = days.map(Day.backlog)
+  largest = try backlogs.max()
+  if largest == 0 { none } else { backlogs.find(largest) }
+}
+
+// When a growing backlog would use up the cards, if usual days and nights followed the trip for
+// ever. That can be years away, so it's calculated and not played out.
 fn eventual_shortage(plan: Plan) -> Shortage? {
+  proved require lasts(plan, none, plan.days)
   claim (result is not none) == (nightly_growth(plan) > 0)
   claim if result is some(shortage) { shortage.is_first(plan, none) }
 
   growth = nightly_growth(plan)
   if growth <= 0 { return none }
-  hauls = footage.hauls(plan, :ordinary)
+  (hauls, backlog) = (footage.hauls(plan, :ordinary), backlog_at_end(plan))
   var ends = List<(Int, Size)>()
   for position, haul in hauls {
     invariant ends.size == position
@@ -109,7 +131,7 @@ fn eventual_shortage(plan: Plan) -> Shortage? {
     }
 
     slack = backlog_allowed(hauls, position, plan.cameras[haul.camera].cards)
-    first = first_morning_over(slack, growth)
+    first = plan.days + first_morning_over(slack, backlog, growth)
     proof short_from_then_on(plan, position, slack, first)
     ends.push((first, haul.camera))
   }
@@ -118,6 +140,23 @@ fn eventual_shortage(plan: Plan) -> Shortage? {
   shortage = Shortage { day, cameras: ends.filter(end => end.0 == day).map(end => end.1) }
   proof earliest_end_is_first(plan, ends, shortage)
   shortage
+}
+
+// The work that's left after the trip's last night, if no footage is missed.
+fn backlog_at_end(plan: Plan) -> Size {
+  claim result == total(left_over(plan, none, plan.days))
+
+  work = footage.seconds_of_work(plan, :ordinary)
+  var backlog = 0
+  for day in 1..=plan.days {
+    invariant backlog == total(left_over(plan, none, day - 1))
+    invariant backlog <= (day - 1) * max_cameras * footage.max_haul_seconds
+
+    if plan.films_on(day) { backlog += work }
+    backlog = max(0, backlog - plan.night_seconds(day))
+  }
+
+  backlog
 }
 
 // The largest backlog that a camera can start a day with. Cards are copied oldest first, so it's
@@ -136,11 +175,11 @@ fn backlog_allowed(hauls: [Haul], position: Size, cards: Size) -> Size? {
   whole_days + later_cameras + haul.seconds_for_last(spares % haul.cards())
 }
 
-// The first morning has no backlog, and each night adds `growth`.
-fn first_morning_over(allowed: Size?, growth: Int) -> Int {
+// The first morning has `backlog`, and each night adds `growth`.
+fn first_morning_over(allowed: Size?, backlog: Size, growth: Int) -> Int {
   require growth > 0
-  claim if allowed is some(limit) { (result - 2) * growth <= limit < (result - 1) * growth }
+  claim is_first_over(allowed, backlog, growth, result)
 
   limit = allowed else return 1
-  limit / growth + 2
+  if backlog > limit { 1 } else { (limit - backlog) / growth + 2 }
 }

@@ -1,5 +1,9 @@
-import ./plan { Camera, Camp, Hours }
-import ./samples { SmallPlan, drone, hide_camera, round_plan }
+import ./examples { okavango }
+import ./packing
+import ./plan { Camera, Camp, Hours, Stretch }
+import ./samples {
+  SmallPlan, at_hours, drone, hide_camera, resting, round_plan, steady_crew, with_stretches,
+}
 
 fn outlook_for(plan: Plan) -> Outlook { of(plan, trip.run(plan, none)) }
 
@@ -32,11 +36,56 @@ test "too few cards for one day run out on the first, however long the generator
     == :runs_out(Shortage { day: 1, cameras: [0, 1] })
 }
 
-test "the calculated day is the one that a long trip really meets" (small: SmallPlan) {
-  plan = Plan { ..small.plan(), days: 60, stretches: [] }
-  expected = eventual_shortage(plan) else return
-  found = first_shortage(trip.run(plan, none))
-  expect found == if expected.day <= plan.days { some(expected) } else { none }
+// Night 14 leaves nothing, and each of the next 15 adds 1,540 seconds, as from the example's start.
+test "the day after the trip's end starts from the backlog that the trip leaves" {
+  rests = [resting(7, 7), resting(14, 14)]
+  expect outlook_for(with_stretches(okavango, rests))
+    == :falls_behind(Shortage { day: 30, cameras: [0] })
+  expect outlook_for(with_stretches(okavango, rests + [at_hours(22, 120, 12)]))
+    == :falls_behind(Shortage { day: 30, cameras: [0] })
+  expect outlook_for(with_stretches(okavango, rests + [at_hours(21, 120, 0)]))
+    == :falls_behind(Shortage { day: 22, cameras: [0] })
+}
+
+test "a camera with too few cards is short on the first usual day after a trip with no filming" {
+  plan = Plan { ..round_plan, cameras: [Camera { ..hide_camera, cards: 2 }] }
+  expect outlook_for(with_stretches(plan, [resting(1, 6)]))
+    == :falls_behind(Shortage { day: 7, cameras: [0] })
+}
+
+fn followed_by_usual_days(plan: Plan) -> Plan {
+  stretches = plan.stretches
+    .filter(it => it.first <= plan.days)
+    .map(it => Stretch { ..it, last: min(it.last, plan.days) })
+  Plan { ..plan, days: 60, stretches }
+}
+
+// Most generated crews would run out during the trip, so each is also tried with enough cards.
+test "the calculated day is the one that a long trip really meets" (
+  small: SmallPlan,
+  is_topped_up: Bool,
+) {
+  var plan = small.plan()
+  if is_topped_up {
+    for camera, count in packing.cards_needed(plan, none) { plan.cameras[camera].cards += count }
+  }
+
+  (:falls_behind(expected) | :runs_out(expected)) = outlook_for(plan) else return
+  found = first_shortage(trip.run(followed_by_usual_days(plan), none))
+  expect found == if expected.day <= 60 { some(expected) } else { none }
+}
+
+test "the worst night is the first of those that leave the most" {
+  expect worst_night(trip.run(steady_crew, none)) is none
+  days = trip.run(
+    with_stretches(steady_crew, [
+      at_hours(3, 3, 3), at_hours(4, 4, 9), at_hours(8, 8, 0), at_hours(9, 9, 9),
+      at_hours(12, 12, 0),
+    ]),
+    none,
+  )
+  expect [2, 7, 11].map(at => days[at].backlog()) == [2440, 13_240, 13_240]
+  expect worst_night(days) == 7
 }
 
 // The page says how many days sooner they run out, and has no words for later.

@@ -3,7 +3,7 @@
 import ./demand
 import ./outlook { Outlook }
 import ./packing
-import ./plan { Plan, is_same_shoot }
+import ./plan { Plan, is_same_on, is_same_shoot }
 import ./trip { misses_nothing }
 
 part proofs/promises
@@ -40,9 +40,12 @@ pub proof fn big_day_count_is_needed(plan: Plan, packed: Plan) {
   if not has_at_least(packed, counts) { some_day_is_too_much(plan, packed, counts) }
 }
 
-// Whatever the verdict says of one trip holds for the same crew on a trip of any other length.
+// Whatever the verdict says of one trip holds for the same crew on a shorter one, or on a longer one
+// that goes on with usual days and nights. After a stretch, keeping up promises only the trip.
 pub proof fn named_day_is_when_footage_is_missed(plan: Plan, verdict: Outlook, other: Plan) {
-  require verdict.is_right_for(plan), other == Plan { ..plan, days: other.days }
+  require verdict.is_right_for(plan), other == Plan { ..plan, days: other.days, stretches: other.stretches }
+  require every day in 1..=other.days { is_same_on(plan, other, day) }
+  require verdict is not :keeps_up or other.days <= plan.days or plan.stretches.is_empty()
   claim misses_nothing(trip.run(other, none)) == match verdict {
     :keeps_up => true
     :falls_behind(shortage) | :runs_out(shortage) => other.days < shortage.day

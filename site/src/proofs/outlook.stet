@@ -125,6 +125,14 @@ spec fn is_most_allowed(hauls: [Haul], position: Size, cards: Size, allowed: Siz
   }
 }
 
+spec fn is_first_over(allowed: Size?, backlog: Int, growth: Int, morning: Int) -> Bool {
+  morning >= 1 and match allowed {
+    none => morning == 1
+    some(limit) => limit < backlog + (morning - 1) * growth
+      and (morning == 1 or backlog + (morning - 2) * growth <= limit)
+  }
+}
+
 proof fn short_from_then_on(plan: Plan, position: Size, allowed: Size?, first: Int) {
   spec hauls = hauls_on(plan, :ordinary)
   spec growth = hauls.sum(Haul.seconds) - plan.camp.night_seconds()
@@ -134,10 +142,8 @@ proof fn short_from_then_on(plan: Plan, position: Size, allowed: Size?, first: I
   spec camera = hauls[position].camera
 
   require is_most_allowed(hauls, position, plan.cameras[camera].cards, allowed)
-  require match allowed {
-    none => first == 1
-    some(limit) => (first - 2) * growth <= limit < (first - 1) * growth
-  }
+  require lasts(plan, none, plan.days)
+  require is_first_over(allowed, total(left_over(plan, none, plan.days)), growth, first - plan.days)
 
   claim is_short_from(plan, first, camera)
 
