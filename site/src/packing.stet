@@ -90,6 +90,18 @@ pub fn cards_needed(plan: Plan, big_day: Int?) -> List<Int> {
   most
 }
 
+// Whether the crew's cards last the ordinary trip. It's much quicker than playing the trip out.
+pub fn has_enough(plan: Plan) -> Bool {
+  claim result == demand.lasts(plan, none, plan.days)
+
+  proof demand.lasts_with(plan, plan, none)
+  for camera, count in cards_needed(plan, none) {
+    if plan.cameras[camera].cards < count { return false }
+  }
+
+  true
+}
+
 // Cards are copied oldest first, so the backlog is always the end of what has been filmed.
 fn cards_held(filmed: [Haul], backlog: Size, cameras: Size) -> List<Int> {
   proved require cameras <= max_cameras, every haul in filmed { haul.camera < cameras }

@@ -17,6 +17,9 @@ pub fn Remedy.applied_to(self, take plan: Plan) -> Plan {
   // Nor does any keep the crew in camp for longer.
   claim result.camp.hours_in_camp == (old plan).camp.hours_in_camp
 
+  // Nor does any change a stretch.
+  claim result.stretches == (old plan).stretches
+
   // Each makes the change that it names, and no other.
   claim match self {
     :run_longer(hours) => result
@@ -50,6 +53,17 @@ pub fn for_plan(plan: Plan) -> List<Remedy> {
     if remedy is :run_longer(hours) { hours <= plan.camp.hours_in_camp }
   }
 
+  claim every remedy in result {
+    if remedy is :run_longer(hours) { is_first_to_last(plan, hours) }
+  }
+
+  // With no stretches, there's never a reason to go past the hours that keep up.
+  claim every remedy in result {
+    if plan.stretches.is_empty() and remedy is :run_longer(hours) {
+      hours == hours_to_keep_up(plan)
+    }
+  }
+
   // A crew whose cards run out is offered each kind of change that could make them last.
   spec runs_out = not lasts(plan, none, plan.days)
   spec at_once = Plan { ..plan, camp: Camp { ..plan.camp, copies_at_once: true } }
@@ -75,19 +89,13 @@ pub fn for_plan(plan: Plan) -> List<Remedy> {
   if does_last and outlook.nightly_growth(plan) <= 0 { return [] }
 
   var found = List<Remedy>()
-  hours = hours_to_keep_up(plan)
-  if fixes(:run_longer(hours), plan, does_last) { found.push(:run_longer(hours)) }
+  if hours_to_last(plan) is some(hours) and fixes(:run_longer(hours), plan, does_last) {
+    found.push(:run_longer(hours))
+  }
+
   if fixes(:copy_at_once, plan, does_last) { found.push(:copy_at_once) }
   needed = packing.cards_needed(plan, none)
   if topped_up(plan, needed) is some(more) and fixes(more, plan, does_last) { found.push(more) }
-
-  prove every other: Hours {
-    if lasts(with_hours(plan, other), none, plan.days) {
-      lasts(with_hours(plan, hours), none, plan.days)
-    }
-  } by {
-    no_hours_do_better(plan, hours, other)
-  }
 
   prove every packed: Plan {
     if is_same_shoot(plan, packed) {
@@ -166,6 +174,53 @@ pub fn for_any_big_day(plan: Plan, needed: [Int]) -> Remedy? {
   }
 
   offer
+}
+
+// The hours are a quarter-hour or the hours in camp, and keep up with a usual day if the night has
+// room. The cards wouldn't last with any earlier quarter-hour that keeps up.
+spec fn is_first_to_last(plan: Plan, hours: Hours) -> Bool {
+  work = footage.hauls_on(plan, :ordinary).sum(footage.Haul.seconds)
+  (hours == plan.camp.hours_in_camp or (hours.units % 25 == 0 and seconds_in(hours) >= work))
+    and every fewer: Hours {
+      if fewer < hours and fewer.units % 25 == 0 and seconds_in(fewer) >= work {
+        not lasts(with_hours(plan, fewer), none, plan.days)
+      }
+    }
+}
+
+// The usual hours to offer. Keeping up may not be enough, since a stretch can leave a backlog that
+// the usual nights have to clear. Returns none if no hours would make the cards last.
+fn hours_to_last(plan: Plan) -> Hours? {
+  claim match result {
+    none => every hours: Hours { not lasts(with_hours(plan, hours), none, plan.days) }
+    some(hours) => hours <= plan.camp.hours_in_camp
+      and lasts(with_hours(plan, hours), none, plan.days)
+      and is_first_to_last(plan, hours)
+      and if plan.stretches.is_empty() { hours == hours_to_keep_up(plan) }
+  }
+
+  in_camp = plan.camp.hours_in_camp
+  prove every other: Hours {
+    if lasts(with_hours(plan, other), none, plan.days) {
+      lasts(with_hours(plan, in_camp), none, plan.days)
+    }
+  } by {
+    no_hours_do_better(plan, in_camp, other)
+  }
+
+  if not would_last(plan, in_camp) { return none }
+  var hours = hours_to_keep_up(plan)
+  while hours < in_camp and not would_last(plan, hours) {
+    hours = Hundredths.units(min(hours.units + 25, in_camp.units))
+  }
+
+  hours
+}
+
+fn would_last(plan: Plan, hours: Hours) -> Bool {
+  claim result == lasts(with_hours(plan, hours), none, plan.days)
+
+  packing.has_enough(Remedy.run_longer(hours).applied_to(copy plan))
 }
 
 // Rounds up to a quarter of an hour, and stops at the hours in camp.

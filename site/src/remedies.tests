@@ -1,6 +1,9 @@
 import ./examples { okavango }
+import ./model
 import ./plan { Camera, Camp }
-import ./samples { SmallPlan, drone, hide_camera, round_plan }
+import ./samples {
+  SmallPlan, at_hours, drone, hide_camera, round_plan, steady_crew, with_stretches,
+}
 
 test "a growing backlog can be met with more hours, faster copying or more cards" {
   expect for_plan(round_plan) == [:run_longer(1.5), :copy_at_once, :pack_more([8, 3])]
@@ -67,4 +70,43 @@ test "the generator is offered for the hours in camp if they're fewer, but only 
   expect for_plan(example_in_camp_for(3.3)) == others
   all_night = Remedy.run_longer(3.3).applied_to(example_in_camp_for(3.3))
   expect outlook.first_shortage(trip.run(all_night, none))?.day == 18
+}
+
+test "no usual hours help a crew that runs out at a fly camp" {
+  expect for_plan(with_stretches(steady_crew, [at_hours(8, 10, 0)])) == [:pack_more([12, 8, 4])]
+}
+
+test "the generator's fix goes past keeping up, to clear what one stretch leaves before the next" {
+  plan = with_stretches(steady_crew, [at_hours(8, 8, 0), at_hours(12, 12, 0)])
+  others: List<Remedy> = [:copy_at_once, :pack_more([9, 8, 4])]
+  (hours_in_camp, offered): (Hours, List<Remedy>) =
+    each((12, [:run_longer(4.25)]), (4.25, [:run_longer(4.25)]), (4.2, [:run_longer(4.2)]), (4, []))
+  expect for_plan(Plan { ..plan, camp: Camp { ..plan.camp, hours_in_camp } }) == offered + others
+}
+
+fn lasts_in_the_model(plan: Plan) -> Bool {
+  model.play(plan, false).all(day => day.cameras.all(camera => camera.missed == 0))
+}
+
+// The crew has just the cards for `enough` hours, so that the search often has some way to go.
+test "the generator's fix is the first that keeps up and lasts in the plain model" (
+  small: SmallPlan,
+  enough: Hours,
+) {
+  var plan = small.plan()
+  for camera, count in packing.cards_needed(Remedy.run_longer(enough).applied_to(plan), none) {
+    plan.cameras[camera].cards = count
+  }
+
+  if lasts_in_the_model(plan) { return }
+  (in_camp, work) = (plan.camp.hours_in_camp, footage.seconds_of_work(plan, :ordinary))
+  quarters = List<Hours>.filled_by(97, count => Hundredths.units(count * 25))
+  choices = quarters.filter(hours => hours.units * 36 >= work and hours <= in_camp) + [in_camp]
+  expected = choices.first_where(generator_hours => lasts_in_the_model(Plan {
+    ..plan,
+    camp: Camp { ..plan.camp, generator_hours },
+  }))
+
+  expect for_plan(plan).first_where(remedy => remedy is :run_longer(_))
+    == expected.map(hours => Remedy.run_longer(hours))
 }

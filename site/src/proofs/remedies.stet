@@ -15,7 +15,8 @@ proof fn enough_cards(plan: Plan, counts: List<CardCount>, big_day: Int?) {
 
 proof fn no_hours_do_better(plan: Plan, best: Hours, other: Hours) {
   require best == plan.camp.hours_in_camp
-    or seconds_in(best) >= footage.hauls_on(plan, :ordinary).sum(footage.Haul.seconds)
+    or (plan.stretches.is_empty()
+      and seconds_in(best) >= footage.hauls_on(plan, :ordinary).sum(footage.Haul.seconds))
 
   spec slower = with_hours(plan, other)
   spec faster = with_hours(plan, best)
