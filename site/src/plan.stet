@@ -263,9 +263,9 @@ pub spec fn has_same_usual_day(plan: Plan, other: Plan) -> Bool {
     }
 }
 
-// The smallest id that no camera has.
-pub fn Plan.free_id(self) -> Int {
+// The smallest id that isn't taken, for a new camera or stretch.
+pub fn free_id(taken: [Int]) -> Int {
   var id = 1
-  while @cameras.any(camera => camera.id == id) { id += 1 }
+  while taken.has(id) { id += 1 }
   id
 }

@@ -57,6 +57,11 @@ fn given_name(plan: Plan, camera: Size) -> Text {
   if name.is_empty() { "Camera {letter(camera)}" } else { name }
 }
 
+pub fn stretch_name(plan: Plan, stretch: Size) -> Text {
+  name = unicode.trim(plan.stretches[stretch].name)
+  if name.is_empty() { "Stretch {stretch + 1}" } else { name }
+}
+
 pub fn camera_names(plan: Plan, cameras: [Size]) -> Text {
   names = cameras.map(camera => camera_name(plan, camera))
   last = names.last() else return ""

@@ -6,7 +6,7 @@ h2 { font-size: 1.15rem; }
 .fields label { position: relative; gap: 0.15rem; }
 .name { color: var(--muted-foreground); font-size: 0.78rem; font-weight: 400; }
 .input input { min-width: 0; width: 100%; font-variant-numeric: tabular-nums; }
-.input:has(:invalid) { border-color: var(--bad); outline-color: var(--bad); }
+.input:has(:invalid, [aria-invalid]) { border-color: var(--bad); outline-color: var(--bad); }
 .unit { color: var(--muted-foreground); font-size: 0.75rem; font-weight: 400; white-space: nowrap; }
 
 .limits {
@@ -20,7 +20,7 @@ h2 { font-size: 1.15rem; }
   color: var(--on-camera);
   pointer-events: none;
 }
-label:has(:invalid) .limits { display: block; }
+label:has(:invalid, [aria-invalid]) .limits { display: block; }
 
 /* It clears the verdict's bar on a narrow screen, and keeps to the form's column on a wide one. */
 .refusal {
@@ -46,6 +46,6 @@ label:has(:invalid) .limits { display: block; }
   .refusal { display: none; }
 }
 
-.camera { display: grid; gap: 0.5rem; padding-top: 0.75rem; border-top: 1px solid var(--border); }
+.camera, .stretch { display: grid; gap: 0.5rem; padding-top: 0.75rem; border-top: 1px solid var(--border); }
 .title { display: flex; gap: 0.5rem; align-items: center; }
 .title input { flex: 1; min-width: 0; font-weight: 600; }

@@ -4,18 +4,18 @@ import icons { Icon }
 import widgets/menus
 import ../examples { Preset }
 import ../footage
-import ../plan { Camera, Camp, Overrun, Plan, max_cameras }
+import ../plan { Camera, Camp, Days, Overrun, Plan, Stretch, free_id, max_cameras, max_stretches }
 import ../words
 import ./parts { CameraTag }
 
 const cards_for_a_new_camera = 4
 
-data Refusal { field: Text, measure: Measure, kept: Text }
+data Refusal { field: Text, limits: Text, kept: Text }
 
 // The last field that was left with an entry that's refused. There's one, so they can't pile up.
 var refusal: Refusal? = none
 
-pub view PlanForm(edit plan: Plan, on.remove_camera: Int) {
+pub view PlanForm(edit plan: Plan, on.remove_camera: Int, on.remove_stretch: Int) {
   <section class="panel">
     <header class="row">
       <h2>"The trip"</h2>
@@ -30,6 +30,7 @@ pub view PlanForm(edit plan: Plan, on.remove_camera: Int) {
       <p class="note">"From the cards' return to their going out again."</p>
     </div>
   </section>
+  <Stretches plan={edit @plan} on.remove={on.remove_stretch(value)}/>
   <BackupFields camp={edit @plan.camp}/>
   <section class="panel" tabindex="-1">
     <header class="row">
@@ -49,12 +50,137 @@ pub view PlanForm(edit plan: Plan, on.remove_camera: Int) {
   <RefusalNotice/>
 }
 
+view Stretches(edit plan: Plan, on.remove: Int) {
+  fn add() {
+    id = free_id(@plan.stretches.map(stretch => stretch.id))
+    @plan.stretches.push(Stretch { id, first: 1, last: 1 })
+    Window.focus("stretch-name-{id}")
+  }
+
+  <section class="panel stretches" tabindex="-1">
+    <header class="row">
+      <h2>"Days that differ"</h2>
+      <button class="small end" disabled={@plan.stretches.size == max_stretches} on.click={add()}>
+        <Icon name={icons.plus}/>"Add a stretch"
+      </button>
+    </header>
+    if @plan.stretches.is_empty() {
+      <p class="note">
+        "None. A stretch could be a fly camp, a lodge with mains power or a rest day."
+      </p>
+    }
+    for index, stretch in @plan.stretches {
+      <StretchFields
+        stretch={edit @plan.stretches[index]}
+        index={index}
+        camp={@plan.camp}
+        on.remove={on.remove(stretch.id)}
+      />
+    }
+  </section>
+}
+
+view StretchFields(edit stretch: Stretch, index: Size, camp: Camp, on.remove) {
+  live owner = "stretch {index + 1}"
+
+  <div class="stretch" role="group" aria-label={@owner}>
+    <div class="title">
+      <input
+        id="stretch-name-{@stretch.id}"
+        aria-label="Name of {@owner}"
+        placeholder="Stretch {index + 1}"
+        maxlength="40"
+        value={edit @stretch.name}
+      />
+      <button class="ghost icon" aria-label="Remove {@owner}" on.click={on.remove()}>
+        <Icon name={icons.x}/>
+      </button>
+    </div>
+    <DayFields key={@stretch.id} stretch={edit @stretch} owner={@owner}/>
+    <label>
+      <input
+        type="checkbox"
+        role="switch"
+        aria-label="No filming, {@owner}"
+        checked={edit @stretch.has_no_filming}
+      />
+      "No filming"
+    </label>
+    <label>
+      <input
+        type="checkbox"
+        role="switch"
+        aria-label="Its own generator hours, {@owner}"
+        checked={@stretch.own_hours is not none}
+        on.change={@stretch.own_hours = if checked { camp.generator_hours } else { none }}
+      />
+      "Its own generator hours"
+    </label>
+    if @stretch.own_hours is some(hours) {
+      <div class="fields">
+        <Field label="Generator each night" owner={@owner} measure={:hours} value={edit hours}/>
+      </div>
+    }
+  </div>
+}
+
+// What's typed is held apart from the plan, since 12 begins with a 1 that may be too early. Each
+// key starts again from `last_before`, so an entry that's refused or put right leaves no trace.
+view DayFields(edit stretch: Stretch, owner: Str) {
+  live days = (@stretch.first, @stretch.last)
+  var first = @stretch.first
+  var last = @stretch.last
+  var last_before = @stretch.last
+  var entered = @days
+
+  fn enter(from: Days, to: Days) {
+    @stretch = Stretch { ..@stretch, first: from, last: max(from, to) }
+    @entered = @days
+  }
+
+  fn end_edit() {
+    (@first, @last) = @days
+    (@last_before, @entered) = (@last, @days)
+  }
+
+  // Another tab, a link or Undo can change the days too.
+  task follow_plan {
+    restart on @days
+
+    if @days != @entered { end_edit() }
+  }
+
+  <div class="fields" on.keydown.enter={@last_before = @stretch.last}>
+    <Field
+      label="First day"
+      owner={owner}
+      measure={:day}
+      value={edit @first}
+      on.input={
+        enter(@first, @last_before)
+        @last = @stretch.last
+      }
+      on.blur={end_edit()}
+    />
+    <Field
+      label="Last day"
+      owner={owner}
+      measure={:day}
+      stricter_limits="a whole number from {@stretch.first} to 120"
+      is_refused={@last < @stretch.first}
+      value={edit @last}
+      on.input={enter(@stretch.first, if @last < @stretch.first { @last_before } else { @last })}
+      on.blur={end_edit()}
+    />
+  </div>
+}
+
 view AddCamera(edit plan: Plan) {
   // Another tab can fill the plan while the menu is open.
   live is_full = @plan.cameras.size == max_cameras
 
   fn add(preset: Preset) {
-    id = @plan.free_id()
+    id = free_id(@plan.cameras.map(camera => camera.id))
     @plan.cameras.push(preset.camera(id, cards_for_a_new_camera))
     Window.focus("camera-name-{id}")
   }
@@ -166,6 +292,7 @@ view BackupFields(edit camp: Camp) {
 // What a field counts, and the limits that it shows while its entry is refused.
 table Measure | unit: Str   | limits: Str {
   days        | "days"      | "a whole number from 1 to 120"
+  day         | ""          | "a whole number from 1 to 120"
   hours       | "hours"     | "from 0 to 24, to a hundredth"
   minutes     | "min a day" | "a whole number from 0 to 1440"
   data_rate   | "Mb/s"      | "a whole number from 1 to 100000"
@@ -177,17 +304,26 @@ table Measure | unit: Str   | limits: Str {
   percent     | "%"         | "a whole number from 50 to 100"
 }
 
-// `owner` tells a screen reader which camera the field belongs to.
-view Field(label: Str, measure: Measure, owner: Str = "", ...input) {
+// `owner` tells a screen reader which camera or stretch the field belongs to. One that refuses more
+// than its type does gives `stricter_limits`, and says when its entry `is_refused` by them.
+view Field(
+  label: Str,
+  measure: Measure,
+  owner: Str = "",
+  stricter_limits: Text? = none,
+  is_refused: Bool = false,
+  ...input,
+) {
+  live limits: Text = stricter_limits else measure.limits
   live name = if owner.is_empty() { "{label}" } else { "{label}, {owner}" }
 
   // A reset gives the input the plan's value again, once the browser has cleared it.
   fn leave(blur: browser.Event?) {
     field = blur?.target?.as<HTMLInputElement>() else return
-    if field.validity.valid { return }
+    if field.validity.valid and not is_refused { return }
     await field.form?.reset()
     await sleep(0ms)
-    @refusal = Refusal { field: @name, measure, kept: field.value }
+    @refusal = Refusal { field: @name, limits: @limits, kept: field.value }
   }
 
   // Outside a form, Stet would add a notice of its own. A shared one would reset the next field
@@ -200,6 +336,7 @@ view Field(label: Str, measure: Measure, owner: Str = "", ...input) {
           aria-label={@name}
           aria-description={measure.unit}
           inputmode={if measure is :hours | :drive_size { "decimal" } else { "numeric" }}
+          aria-invalid={if is_refused { "true" } else { none }}
           autocomplete="off"
           on.input={if @refusal?.field == @name { @refusal = none }}
           on.blur={await leave(browser.event_of(event.handle))}
@@ -208,7 +345,7 @@ view Field(label: Str, measure: Measure, owner: Str = "", ...input) {
         />
         <span class="unit">{measure.unit}</span>
       </span>
-      <small class="limits">"Enter {measure.limits}."</small>
+      <small class="limits">"Enter {@limits}."</small>
     </label>
   </form>
 }
@@ -217,7 +354,7 @@ view Field(label: Str, measure: Measure, owner: Str = "", ...input) {
 view RefusalNotice() {
   if @refusal is some(refusal) {
     <div class="refusal">
-      <p role="alert">"{refusal.field}: Enter {refusal.measure.limits}. Kept {refusal.kept}."</p>
+      <p role="alert">"{refusal.field}: Enter {refusal.limits}. Kept {refusal.kept}."</p>
       <button class="ghost icon" aria-label="Dismiss" on.click={@refusal = none}>
         <Icon name={icons.x}/>
       </button>

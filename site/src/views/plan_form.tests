@@ -1,6 +1,8 @@
-import test_tabs { css, open_tab, role }
+import json
+import test_tabs { BrowserTab, css, open_tab, role }
 import ../browsing { open_plan }
-import ../samples { drone, long_day, round_plan }
+import ../examples { okavango }
+import ../samples { at_hours, drone, long_day, resting, round_plan, with_stretches }
 
 with test_tabs
 
@@ -65,10 +67,15 @@ test "refused entries are told their limits and what was kept, clear of the pack
 test "whichever field is left with whatever it refuses, one message says what would do" {
   set_time_limit(5m)
   entry = each("", "soon", "-1", "1.005", "999999")
-  tab = open_plan(Plan { ..round_plan, days: 1, cameras: [drone] })
+  tab = open_plan(with_stretches(Plan { ..round_plan, days: 1, cameras: [drone] }, [
+    at_hours(3, 5, 2),
+  ]))
   saved = tab.stored(:local, "plan")
-  for name in tab.texts(css(".fields .name")) {
-    label = if tab.is_visible("{name}, camera A") { "{name}, camera A" } else { "{name}" }
+  labels = tab.texts(css(".panel > .fields .name"))
+    + tab.texts(css(".camera .name")).map(name => "{name}, camera A")
+    + tab.texts(css(".stretch .name")).map(name => "{name}, stretch 1")
+  expect labels.size == tab.count(css(".fields .name"))
+  for label in labels {
     kept = tab.value(label)
     tab.type(label, entry)
     [limits] = tab.texts(css(".limits")) else panic("Just one field is refused.")
@@ -187,4 +194,86 @@ test "a menu that's still open can't add a seventh camera, once another tab has 
   second.click("High-speed")
   expect first.is_disabled("Camera trap")
   expect first.count(css(".camera")) == 6
+}
+
+fn saved_stretches(tab: BrowserTab) -> List<Stretch> {
+  json.decode<Plan>(tab.stored(:local, "plan") else panic("It was saved.")).stretches
+}
+
+test "a stretch is added as usual, and each of its fields goes into the plan" {
+  tab = open_tab("/")
+  expect tab.count(css(".stretch")) == 0
+  tab.click("Add a stretch")
+  expect tab.is_focused("Name of stretch 1")
+  expect saved_stretches(tab) == [Stretch { id: 1, first: 1, last: 1 }]
+  tab.type("Name of stretch 1", "Lodge")
+  tab.type("First day, stretch 1", "8")
+  tab.type("Last day, stretch 1", "10")
+  tab.click("No filming, stretch 1")
+  tab.click("Its own generator hours, stretch 1")
+  expect tab.value("Generator each night, stretch 1") == "3.25"
+  tab.type("Generator each night, stretch 1", "23.99")
+  lodge = Stretch { id: 1, name: "Lodge", first: 8, last: 10, has_no_filming: true }
+  expect saved_stretches(tab) == [Stretch { ..lodge, own_hours: 23.99 }]
+  tab.click("Its own generator hours, stretch 1")
+  expect saved_stretches(tab) == [lodge] and not tab.is_visible("Generator each night, stretch 1")
+}
+
+fn days_shown(tab: BrowserTab) -> List<Text> {
+  [tab.value("First day, stretch 1"), tab.value("Last day, stretch 1")]
+}
+
+test "a last day before the first is refused, and a first day past the last takes it along" {
+  tab = open_plan(with_stretches(okavango, [at_hours(8, 14, 6), at_hours(10, 10, 0)]))
+  tab.type("Last day, stretch 1", "7")
+  expect tab.texts(css(".limits")) == ["Enter a whole number from 8 to 120."]
+  tab.press("tab")
+  expect tab.texts(role(:alert))
+    == ["Last day, stretch 1: Enter a whole number from 8 to 120. Kept 14."]
+  expect days_shown(tab) == ["8", "14"] and tab.texts(css(".limits")).is_empty()
+  tab.type("First day, stretch 1", "16")
+  expect days_shown(tab) == ["16", "16"]
+  expect saved_stretches(tab).map(it => (it.first, it.last)) == [(16, 16), (10, 10)]
+  tab.type("Last day, stretch 1", "16")
+  expect tab.texts(css(".limits")).is_empty()
+}
+
+test "a day that's typed a key at a time ends as if it had been entered whole" {
+  (label, keys, first, last) = each(
+    ("Last day", "1 2", 8, 12),
+    ("Last day", "1 2 5", 8, 14),
+    ("Last day", "1 2 backspace", 8, 14),
+    ("Last day", "1 2 backspace 0", 8, 10),
+    ("Last day", "1 2 enter backspace", 8, 12),
+    ("First day", "2 0", 20, 20),
+    ("First day", "2 0 0", 8, 14),
+    ("First day", "2 0 backspace", 2, 14),
+  )
+  tab = open_plan(with_stretches(okavango, [resting(8, 14)]))
+  tab.type("{label}, stretch 1", "")
+  for key in keys.words() { tab.press(key) }
+  tab.press("tab")
+  expect days_shown(tab) == ["{first}", "{last}"]
+  expect saved_stretches(tab).map(it => (Int(it.first), Int(it.last))) == [(first, last)]
+}
+
+test "a stretch's days follow another tab's edits, even in a field that has the focus" {
+  first = open_plan(with_stretches(okavango, [resting(8, 14)]))
+  second = open_tab("/")
+  first.focus("{each("First day", "Last day")}, stretch 1")
+  second.type("First day, stretch 1", "16")
+  expect days_shown(first) == ["16", "16"]
+  second.type("Last day, stretch 1", "19")
+  first.type("First day, stretch 1", "17")
+  expect days_shown(first) == ["17", "19"] and days_shown(second) == ["17", "19"]
+}
+
+test "stretches can be added up to thirty, and a removal can be undone" {
+  tab = open_plan(with_stretches(round_plan, List.filled_by(29, i => resting(i + 1, i + 2))))
+  tab.click("Add a stretch")
+  expect tab.count(css(".stretch")) == 30 and tab.is_disabled("Add a stretch")
+  tab.click("Remove stretch 1")
+  expect tab.is_visible("Removed Stretch 1.") and days_shown(tab) == ["2", "3"]
+  tab.click("Undo")
+  expect tab.count(css(".stretch")) == 30 and days_shown(tab) == ["1", "2"]
 }

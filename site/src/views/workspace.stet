@@ -22,6 +22,14 @@ pub view Workspace(edit plan: Plan, on.revise: Revision) {
     })
   }
 
+  fn remove_stretch(id: Int) {
+    index = @plan.stretches.find_where(stretch => stretch.id == id) else return
+    on.revise(Revision {
+      plan: Plan { ..@plan, stretches: @plan.stretches.filter(stretch => stretch.id != id) },
+      message: "Removed {words.stretch_name(@plan, index)}.",
+    })
+  }
+
   fn show_big_day() {
     @scenario.set(:with_big_day)
     Window.scroll_to("trip")
@@ -30,7 +38,7 @@ pub view Workspace(edit plan: Plan, on.revise: Revision) {
   <main class="workspace">
     <Verdict forecast={@forecast} on.revise={on.revise(value)} on.show_big_day={show_big_day()}/>
     <div class="plan">
-      <PlanForm plan={edit @plan} on.remove_camera={remove_camera(value)}/>
+      <PlanForm plan={edit @plan} on.remove_camera={remove_camera(value)} on.remove_stretch={remove_stretch(value)}/>
       <VerdictBar forecast={@forecast}/>
     </div>
     <div class="results">
