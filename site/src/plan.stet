@@ -201,6 +201,27 @@ pub fn Plan.night_seconds(self, day: Int) -> Int {
   @camp_on(day).night_seconds()
 }
 
+// Whether it's the hours in camp that limit one of a stretch's nights, to fewer than it gives.
+pub fn Plan.cuts_short(self, stretch: Stretch) -> Bool {
+  hours = stretch.own_hours else return false
+  for day in stretch.first..=min(stretch.last, @days) {
+    camp = @camp_on(day)
+    if camp.hours_in_camp <= camp.generator_hours and camp.hours_in_camp < hours { return true }
+  }
+
+  false
+}
+
+// Whether another stretch gives one of its nights fewer hours.
+pub fn Plan.overrules(self, stretch: Stretch) -> Bool {
+  if stretch.own_hours is none { return false }
+  for day in stretch.first..=min(stretch.last, @days) {
+    if @own_hours_on(day) != stretch.own_hours { return true }
+  }
+
+  false
+}
+
 // What doesn't fit in 24 hours. The form warns of it, and it's counted as it was entered.
 pub type Overrun = shooting | shooting_and_camp
 

@@ -4,7 +4,9 @@ import icons { Icon }
 import widgets/menus
 import ../examples { Preset }
 import ../footage
-import ../plan { Camera, Camp, Days, Overrun, Plan, Stretch, free_id, max_cameras, max_stretches }
+import ../plan {
+  Camera, Camp, Days, Hours, Overrun, Plan, Stretch, free_id, max_cameras, max_stretches,
+}
 import ../words
 import ./parts { CameraTag }
 
@@ -73,14 +75,42 @@ view Stretches(edit plan: Plan, on.remove: Int) {
       <StretchFields
         stretch={edit @plan.stretches[index]}
         index={index}
-        camp={@plan.camp}
+        usual_hours={@plan.camp.generator_hours}
+        warnings={stretch_warnings(@plan, stretch)}
         on.remove={on.remove(stretch.id)}
       />
     }
   </section>
 }
 
-view StretchFields(edit stretch: Stretch, index: Size, camp: Camp, on.remove) {
+// What the stretch says that isn't counted.
+fn stretch_warnings(plan: Plan, stretch: Stretch) -> List<Text> {
+  var found = List<Text>()
+  if stretch.own_hours is some(hours) and plan.cuts_short(stretch) {
+    (counted, entered) = (words.exact_hours(plan.camp.hours_in_camp), words.exact_hours(hours))
+    found.push(
+      "Only {counted} of its {entered} is counted on a filming day, because that's how long the cards are in camp."
+    )
+  }
+
+  if plan.overrules(stretch) {
+    found.push("It overlaps a stretch with fewer hours, which win on the nights that they share.")
+  }
+
+  if stretch.last > plan.days {
+    found.push("Its days after {plan.days} aren't counted, because the trip ends then.")
+  }
+
+  found
+}
+
+view StretchFields(
+  edit stretch: Stretch,
+  index: Size,
+  usual_hours: Hours,
+  warnings: [Text],
+  on.remove,
+) {
   live owner = "stretch {index + 1}"
 
   <div class="stretch" role="group" aria-label={@owner}>
@@ -112,7 +142,7 @@ view StretchFields(edit stretch: Stretch, index: Size, camp: Camp, on.remove) {
         role="switch"
         aria-label="Its own generator hours, {@owner}"
         checked={@stretch.own_hours is not none}
-        on.change={@stretch.own_hours = if checked { camp.generator_hours } else { none }}
+        on.change={@stretch.own_hours = if checked { usual_hours } else { none }}
       />
       "Its own generator hours"
     </label>
@@ -121,6 +151,7 @@ view StretchFields(edit stretch: Stretch, index: Size, camp: Camp, on.remove) {
         <Field label="Generator each night" owner={@owner} measure={:hours} value={edit hours}/>
       </div>
     }
+    for text in warnings { <p class="alert warning">{text}</p> }
   </div>
 }
 

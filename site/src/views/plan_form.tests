@@ -2,7 +2,7 @@ import json
 import test_tabs { BrowserTab, css, open_tab, role }
 import ../browsing { open_plan }
 import ../examples { okavango }
-import ../samples { at_hours, drone, long_day, resting, round_plan, with_stretches }
+import ../samples { at_hours, drone, long_day, resting, round_plan, steady_crew, with_stretches }
 
 with test_tabs
 
@@ -276,4 +276,39 @@ test "stretches can be added up to thirty, and a removal can be undone" {
   expect tab.is_visible("Removed Stretch 1.") and days_shown(tab) == ["2", "3"]
   tab.click("Undo")
   expect tab.count(css(".stretch")) == 30 and days_shown(tab) == ["1", "2"]
+}
+
+fn warnings_of(tab: BrowserTab, stretch: Int) -> List<Text> {
+  tab.texts(css("[aria-label='stretch {stretch}'] .warning"))
+}
+
+test "a stretch says that its hours are cut, just when a filming day of the trip cuts them" {
+  cut = "Only 12 h of its 20 h is counted on a filming day, because that's how long the cards are in camp."
+  overruled = "It overlaps a stretch with fewer hours, which win on the nights that they share."
+  tab = open_plan(with_stretches(steady_crew, [at_hours(10, 10, 20), resting(9, 9)]))
+  expect warnings_of(tab, 1) == [cut]
+  tab.type("In camp each night", "20")
+  expect warnings_of(tab, 1) == []
+  tab.type("In camp each night", "12")
+  tab.type("Last day, stretch 2", "10")
+  expect warnings_of(tab, 1) == []
+  tab.click("No filming, stretch 2")
+  tab.click("Its own generator hours, stretch 2")
+  expect warnings_of(tab, 1) == [overruled]
+  tab.type("Last day, stretch 1", "11")
+  expect warnings_of(tab, 1) == [cut, overruled] and warnings_of(tab, 2) == []
+  tab.type("Days on the trip", "9")
+  expect warnings_of(tab, 1) == ["Its days after 9 aren't counted, because the trip ends then."]
+}
+
+test "a stretch's days after the trip's end are kept, and count once the trip is longer" {
+  tab = open_plan(with_stretches(steady_crew, [at_hours(21, 25, 0)]))
+  expect warnings_of(tab, 1) == ["Its days after 21 aren't counted, because the trip ends then."]
+  expect tab.texts(css(".verdict h2")) == ["The cards last the whole trip."]
+  expect tab.texts(css(".totals .count"))[0] == "6 cards, 8 drives"
+  expect tab.texts(css(".asides li"))[0].starts_with("The trip ends with 6 cards not yet backed up")
+  tab.type("Days on the trip", "25")
+  expect warnings_of(tab, 1) == [] and days_shown(tab) == ["21", "25"]
+  expect tab.texts(css(".verdict h2")) == ["The cards run out on day 23."]
+  expect tab.texts(css(".totals .count"))[0] == "30 cards, 10 drives"
 }
