@@ -2,7 +2,7 @@ import json
 import test_tabs { BrowserTab, css, open_blank_tab, open_tab, wait }
 import ./browsing { open_plan }
 import ./plan { Camera, Camp }
-import ./samples { drone, round_plan }
+import ./samples { drone, round_plan, steady_crew }
 
 with test_tabs
 
@@ -173,6 +173,48 @@ test "the hours in camp are saved, linked and printed with the plan" {
     == "9.51"
   tab.set_printing(true)
   expect tab.is_visible("In camp each night") and tab.value("In camp each night") == "9.51"
+}
+
+fn answers(tab: BrowserTab) -> List<Text> {
+  tab.texts(css(".verdict h2, .remedies button, .packing tbody td:nth-child(3) b"))
+}
+
+test "a fly camp is kept through a reload and a link, and its removal can be undone" {
+  tab = open_plan(steady_crew)
+  tab.click("Add a stretch")
+  tab.type("Name of stretch 1", "Fly camp")
+  tab.type("First day, stretch 1", "8")
+  tab.type("Last day, stretch 1", "10")
+  tab.click("Its own generator hours, stretch 1")
+  tab.type("Generator each night, stretch 1", "0")
+  at_fly_camp: List<Text> = [
+    "The cards run out on day 10.",
+    "Pack 4 more cards",
+    "12",
+    "8",
+    "4",
+    "8",
+  ]
+  expect answers(tab) == at_fly_camp
+  tab.reload()
+  other = open_tab(link_to(plan_on_screen(tab)), browser: "phone")
+  expect answers(tab) == at_fly_camp and answers(other) == at_fly_camp
+  expect other.value("Name of stretch 1") == "Fly camp"
+
+  tab.click("Remove stretch 1")
+  expect tab.is_visible("Removed Fly camp.")
+  expect answers(tab) == ["The cards last the whole trip.", "3", "2", "1", "8"]
+  tab.click("Undo")
+  expect answers(tab) == at_fly_camp
+}
+
+test "a plan from before the stretches opens with none" {
+  text = old_example.replace(
+    `"generator_hours":3.25`,
+    `"stet_version":2,"generator_hours":3.75,"hours_in_camp":12.00`,
+  )
+  tab = open_text(text, each(true, false))
+  expect plan_on_screen(tab) == steady_crew and tab.count(css(".stretch")) == 0
 }
 
 // The example, just as the page wrote it before plans had hours in camp.

@@ -1,4 +1,5 @@
 // Everything that the page works out from a plan.
+import ./demand { lasts }
 import ./outlook { Outlook }
 import ./packing { Packing }
 import ./plan { Plan }
@@ -10,6 +11,8 @@ pub data Forecast {
   ordinary_trip: List<Day>,
   big_trip: List<Day>,
   outlook: Outlook,
+  // Whether the cards run out, but would last without the stretches.
+  blames_stretches: Bool,
   ordinary_packing: Packing,
   big_packing: Packing,
   // The cards to add, to be ready for an extraordinary day wherever it falls.
@@ -23,6 +26,8 @@ pub fn Forecast.new(plan: Plan) -> Forecast {
   claim result.plan == plan and result.outlook.is_right_for(plan)
   claim result.ordinary_trip == trip.run(plan, none)
   claim result.outlook == outlook.of(plan, result.ordinary_trip)
+  claim result.blames_stretches
+    == (not lasts(plan, none, plan.days) and lasts(Plan { ..plan, stretches: [] }, none, plan.days))
   claim result.big_trip == trip.run(plan, plan.big_day_number())
   claim result.ordinary_packing == packing.for_ordinary_trip(plan)
   claim result.big_packing == packing.for_any_big_day(plan)
@@ -33,10 +38,12 @@ pub fn Forecast.new(plan: Plan) -> Forecast {
   claim every i, day in result.big_trip { (day.kind is :big) == (plan.big_day_number() == i + 1) }
 
   ordinary_trip = trip.run(plan, none)
+  verdict = outlook.of(plan, ordinary_trip)
   big_packing = packing.for_any_big_day(plan)
   Forecast {
     plan,
-    outlook: outlook.of(plan, ordinary_trip),
+    blames_stretches: verdict is :runs_out(_) and packing.has_enough(Plan { ..plan, stretches: [] }),
+    outlook: verdict,
     ordinary_trip,
     big_trip: trip.run(plan, plan.big_day_number()),
     ordinary_packing: packing.for_ordinary_trip(plan),

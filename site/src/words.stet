@@ -24,6 +24,11 @@ pub fn night_end(camp: Camp) -> Str {
   if camp.generator_outlasts_night() { "time in camp ends" } else { "generator stops" }
 }
 
+// What to call a day on which the extraordinary one could fall.
+pub fn filming_day(plan: Plan) -> Str {
+  if plan.filming_days() == plan.days { "day" } else { "filming day" }
+}
+
 // Rounds up, to a gigabyte or to a hundredth of a terabyte.
 pub fn size(megabytes: Int) -> Text {
   gigabytes = megabytes.ceil_div(1000)

@@ -44,7 +44,7 @@ pub view BigDayPanel(edit big_day: BigDay, day: Int, forecast: Forecast, on.revi
     <Effects forecast={forecast} day={day}/>
     if forecast.big_day_remedy is some(remedy) {
       <div class="row">
-        <span class="muted">"To be ready for it on any day:"</span>
+        <span class="muted">"To be ready for it on any {words.filming_day(@plan)}:"</span>
         <RemedyButton plan={@plan} remedy={remedy} on.revise={on.revise(value)}/>
       </div>
     }

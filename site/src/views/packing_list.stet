@@ -19,12 +19,13 @@ pub view PackingList(forecast: Forecast) {
     data_table.column("big", "Trip with an extraordinary day", sortable: false),
   ]
   live table = data_table.table(lines(forecast), line => "{line.camera else -1}", @columns)
+  live any_day = words.filming_day(forecast.plan)
 
   <section class="panel packing">
     <h2>"What to pack"</h2>
     <dl class="totals">
       <Total label="For an ordinary trip" packing={forecast.ordinary_packing}/>
-      <Total label="With an extraordinary day, on any day" packing={forecast.big_packing}/>
+      <Total label="With an extraordinary day, on any {@any_day}" packing={forecast.big_packing}/>
     </dl>
     <data_table.Table table={@table} label="Packing list">
       view cell(line, field) {

@@ -3,7 +3,7 @@ import icons { Icon }
 import ../footage { Haul }
 import ../forecast { Forecast }
 import ../outlook { Outlook }
-import ../plan { Camp, Plan, max_cards }
+import ../plan { Plan, max_cards }
 import ../remedies
 import ../trip
 import ../words
@@ -22,10 +22,13 @@ pub view Verdict(forecast: Forecast, on.revise: Revision, on.show_big_day) {
     <div role="status">
       <h2>{headline(forecast)}</h2>
       <p class="reason">"{balance(forecast.plan)} {consequence(forecast)}"</p>
-      if hours_counted(forecast.plan.camp) is some(counted) { <p class="reason">{counted}</p> }
+      if forecast.blames_stretches {
+        <p class="reason">"The cards would last without the stretches of days that differ."</p>
+      }
+      if hours_counted(forecast.plan) is some(counted) { <p class="reason">{counted}</p> }
       if forecast.outlook is :runs_out(_) and @offered.is_empty() {
         <p class="reason no-fix">
-          "None of the fixes is enough alone: running the generator for all the hours in camp, writing the copies at once, or packing up to {max_cards} cards a camera."
+          "None of the fixes is enough alone: running the generator for all the hours in camp{on_a_usual_night(forecast.plan)}, writing the copies at once, or packing up to {max_cards} cards a camera."
         </p>
       }
     </div>
@@ -79,27 +82,49 @@ fn headline(forecast: Forecast) -> Text {
   }
 }
 
+// With stretches, what's said of a night isn't true of them all.
+fn on_a_usual_night(plan: Plan) -> Str {
+  if plan.stretches.is_empty() { "" } else { " on a usual night" }
+}
+
 fn balance(plan: Plan) -> Text {
   work = footage.seconds_of_work(plan, :ordinary)
   if work == 0 { return "No camera films anything yet." }
   growth = outlook.nightly_growth(plan)
   filmed = words.size(footage.megabytes_in_a_day(plan, :ordinary))
-  opening = "A day's {filmed} takes {words.duration(work)} to copy and check"
+  (day, when) =
+    (if plan.stretches.is_empty() { "day" } else { "usual day" }, on_a_usual_night(plan))
+  opening = "A {day}'s {filmed} takes {words.duration(work)} to copy and check"
   if growth > 0 {
-    return "{opening}, so the backlog grows by {words.duration(growth)} a night."
+    rate = if when.is_empty() { " a night" } else { when }
+    return "{opening}, so the backlog grows by {words.duration(growth)}{rate}."
   }
 
-  if growth > -60 { return "{opening}, which uses all of the generator's time." }
-  "{opening}, which leaves {words.duration(-growth / 60 * 60)} of generator time spare."
+  if growth > -60 {
+    return "{opening}, which uses all of the generator's time{when}."
+  }
+
+  "{opening}, which leaves {words.duration(-growth / 60 * 60)} of generator time spare{when}."
 }
 
 fn consequence(forecast: Forecast) -> Text {
   plan = forecast.plan
   match forecast.outlook {
-    :keeps_up => "Every card is ready again by morning."
+    :keeps_up => {
+      worst = outlook.worst_night(forecast.ordinary_trip)
+        else return "Every card is ready again by morning."
+      day = forecast.ordinary_trip[worst]
+      "The largest backlog is {words.duration(day.backlog())}, on night {day.number}."
+    }
     :falls_behind(shortage) => {
       margin = (shortage.day - plan.days).with_noun("day", "days")
-      "{words.camera_names(plan, shortage.cameras)} would be short {margin} after the trip ends."
+      proviso = if plan.stretches.is_empty() {
+        ""
+      } else {
+        ", if usual days and nights followed it"
+      }
+
+      "{words.camera_names(plan, shortage.cameras)} would be short {margin} after the trip ends{proviso}."
     }
     :runs_out(shortage) => {
       missed = words.size(trip.megabytes_missed(forecast.ordinary_trip))
@@ -108,11 +133,12 @@ fn consequence(forecast: Forecast) -> Text {
   }
 }
 
-fn hours_counted(camp: Camp) -> Text? {
+fn hours_counted(plan: Plan) -> Text? {
+  camp = plan.camp
   if not camp.generator_outlasts_night() { return none }
   (counted, entered) =
     (words.exact_hours(camp.hours_in_camp), words.exact_hours(camp.generator_hours))
-  "Only {counted} of the generator's {entered} is counted, because that's how long the cards are in camp."
+  "Only {counted} of the generator's {entered} is counted{on_a_usual_night(plan)}, because that's how long the cards are in camp."
 }
 
 fn left_over(forecast: Forecast) -> Text? {
@@ -128,7 +154,7 @@ fn big_day_outcome(forecast: Forecast) -> Text {
   "{opening} run out on day {shortage.day}."
 }
 
-// A night's work and the generator's hours that count, as two bars on one scale.
+// A usual day's work and the usual generator hours that count, as two bars on one scale.
 view NightBudget(plan: Plan) {
   live hauls = footage.hauls(plan, :ordinary)
   live work = @hauls.sum(Haul.seconds)
@@ -136,7 +162,9 @@ view NightBudget(plan: Plan) {
   live scale = max(@work, @generator)
 
   <dl class="budget">
-    <dt>"Copying and checking"</dt>
+    <dt>
+      "Copying and checking" if not plan.stretches.is_empty() { " for a usual day" }
+    </dt>
     <dd class="track" aria-hidden="true">
       for haul in @hauls key haul.camera {
         <span
@@ -149,7 +177,7 @@ view NightBudget(plan: Plan) {
       }
     </dd>
     <dd class="amount">{words.duration(@work)}</dd>
-    <dt>"Generator"</dt>
+    <dt>"Generator{on_a_usual_night(plan)}"</dt>
     <dd class="track" aria-hidden="true">
       <span class="power" style.width="{percent(@generator, @scale)}%"></span>
       if @work > @generator {

@@ -1,7 +1,7 @@
 import test_tabs { BrowserTab, css }
 import ../browsing { open_plan }
 import ../examples
-import ../samples { long_day, round_plan }
+import ../samples { at_hours, long_day, resting, round_plan, steady_crew, with_stretches }
 
 with test_tabs
 
@@ -181,4 +181,69 @@ test "cards that last aren't said to be past fixing" {
   tab.type("Generator each night", "2")
   tab.type("In camp each night", hours_in_camp)
   expect verdict(tab)[0] == headline and tab.count(css(".remedies, .no-fix")) == 0
+}
+
+const steady_day = "A usual day's 1.32 TB takes 3 h 41 min to copy and check, which leaves 4 min of generator time spare on a usual night."
+
+test "cards that run out at a fly camp are said to last without it" {
+  tab = open_plan(with_stretches(steady_crew, [at_hours(8, 10, 0)]))
+  expect verdict(tab) == [
+    "The cards run out on day 10.",
+    "{steady_day} Long lens will be short first, and 1.31 TB goes unfilmed over the trip.",
+    "The cards would last without the stretches of days that differ.",
+  ]
+  expect tab.texts(css(".totals .count")) == ["24 cards, 8 drives", "37 cards, 10 drives"]
+  expect tab.texts(css(".remedies button")) == ["Pack 4 more cards"]
+  tab.type("Generator each night", "3.25")
+  expect verdict(tab).size == 2 and verdict(tab)[0].starts_with("The cards run out")
+}
+
+test "the bars and the hours that are counted are called usual just when there are stretches" {
+  tab = open_plan(with_stretches(long_day, [at_hours(8, 10, 0)]))
+  expect tab.texts(css(".no-fix"))[0].contains("all the hours in camp on a usual night, writing")
+  tab.type("Generator each night", "20")
+  expect tab.texts(css(".budget dt, .budget .amount"))
+    == ["Copying and checking for a usual day", "19 h 53 min", "Generator on a usual night", "12 h"]
+  expect verdict(tab)[2]
+    .starts_with("Only 12 h of the generator's 20 h is counted on a usual night,")
+  tab.click("Remove stretch 1")
+  expect tab.texts(css(".budget dt")) == ["Copying and checking", "Generator"]
+}
+
+test "cards that last with a backlog are told its largest, and not that they're ready by morning" {
+  tab = open_plan(with_stretches(steady_crew, [at_hours(8, 8, 0)]))
+  expect verdict(tab) == [
+    "The cards last the whole trip.",
+    "{steady_day} The largest backlog is 3 h 41 min, on night 8.",
+  ]
+  expect tab.texts(css(".asides li"))[0]
+    == "The trip ends with 6 cards not yet backed up, and 2 h 45 min of work to do."
+  expect tab.texts(css(".totals .count"))[0] == "12 cards, 8 drives"
+  expect tab.count(css(".remedies, .no-fix")) == 0
+  tab.click("No filming, stretch 1")
+  expect verdict(tab)[1] == "{steady_day} Every card is ready again by morning."
+}
+
+test "the generator's fix makes the cards last through two stretches, and leaves them alone" {
+  tab = open_plan(with_stretches(steady_crew, [at_hours(8, 8, 0), at_hours(12, 12, 0)]))
+  expect verdict(tab)[0] == "The cards run out on day 13."
+  expect tab.texts(css(".remedies button"))
+    == ["Run the generator for 4 h 15 min", "Write the copies at once", "Pack 1 more card"]
+  tab.click("Run the generator for 4 h 15 min")
+  expect verdict(tab)[0] == "The cards last the whole trip."
+  expect [1, 2].map(n => tab.value("Generator each night, stretch {n}")) == ["0.00", "0.00"]
+  tab.click("Undo")
+  tab.type("In camp each night", "4.2")
+  expect tab.texts(css(".remedies button"))[0] == "Run the generator for 4 h 12 min"
+}
+
+test "rest days get the example through, and the day is named that usual ones would reach" {
+  tab = open_plan(with_stretches(examples.okavango, [resting(7, 7), resting(14, 14)]))
+  expect verdict(tab) == [
+    "The cards last, but would run out on day 30.",
+    "A usual day's 1.32 TB takes 3 h 41 min to copy and check, so the backlog grows by 26 min on a usual night. Long lens would be short 9 days after the trip ends, if usual days and nights followed it.",
+  ]
+  expect tab.texts(css(".totals dd"))[..3]
+    == ["12 cards, 8 drives", "25.08 TB of footage", "22 cards, 8 drives"]
+  expect tab.texts(css(".totals dt"))[1] == "With an extraordinary day, on any filming day"
 }
