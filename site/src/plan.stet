@@ -128,6 +128,8 @@ pub fn Stretch.covers(self, day: Int, trip_days: Days) -> Bool {
   @first <= day <= min(@last, trip_days)
 }
 
+pub fn Stretch.differs(self) -> Bool { @has_no_filming or @own_hours is not none }
+
 pub fn Plan.films_on(self, day: Int) -> Bool {
   claim result
     == (day > @days

@@ -74,6 +74,19 @@ pub fn with_stretches(plan: Plan, stretches: [Stretch]) -> Plan {
   Plan { ..plan, stretches: List.filled_by(stretches.size, i => Stretch { ..stretches[i], id: i + 1 }) }
 }
 
+// Stretches that overlap, are cut, run past the trip's end, come after it, and change nothing.
+pub const varied_plan = with_stretches(
+  Plan { ..round_plan, days: 10 },
+  [
+    Stretch { ..at_hours(2, 3, 0), name: "Fly camp" },
+    Stretch { ..at_hours(5, 6, 20), name: "Lodge" },
+    Stretch { ..resting(6, 7), name: "Rest" },
+    Stretch { ..resting(10, 14), own_hours: 1.5 },
+    at_hours(11, 12, 0),
+    Stretch { id: 0, name: "As usual", first: 1, last: 10 },
+  ],
+)
+
 // Generated plans are built from these. They're small, and their times are multiples of a few
 // round numbers, so that a card is often finished just as the generator stops. Some rates and
 // speeds divide nothing evenly, so that sizes and times have to be rounded.

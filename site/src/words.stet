@@ -67,8 +67,36 @@ pub fn stretch_name(plan: Plan, stretch: Size) -> Text {
   if name.is_empty() { "Stretch {stretch + 1}" } else { name }
 }
 
+// The stretches that make a day or its night differ, or "" if none does.
+pub fn stretch_names(plan: Plan, day: Int) -> Text {
+  var names = List<Text>()
+  for index, stretch in plan.stretches {
+    if stretch.differs() and stretch.covers(day, plan.days) { names.push(stretch_name(plan, index)) }
+  }
+
+  listed(names)
+}
+
+// What those stretches come to, with the hours that are counted.
+pub fn difference(plan: Plan, day: Int) -> Text {
+  var parts = List<Text>()
+  if not plan.films_on(day) { parts.push("no filming") }
+  if plan.own_hours_on(day) is some(hours) {
+    parts.push(generator(min(hours, plan.camp_on(day).hours_in_camp)))
+  }
+
+  parts.join(", ")
+}
+
+pub fn generator(hours: Hours) -> Text {
+  if hours == 0 { "no generator" } else { "{exact_hours(hours)} of generator" }
+}
+
 pub fn camera_names(plan: Plan, cameras: [Size]) -> Text {
-  names = cameras.map(camera => camera_name(plan, camera))
+  listed(cameras.map(camera => camera_name(plan, camera)))
+}
+
+fn listed(names: [Text]) -> Text {
   last = names.last() else return ""
   if names.size == 1 { last } else { "{names[..names.size - 1].join(", ")} and {last}" }
 }

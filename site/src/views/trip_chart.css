@@ -37,6 +37,22 @@
 .spare { background: color-mix(in srgb, var(--backlog) 16%, transparent); }
 .short { background: var(--bad); }
 
+/* Every band is as wide as the plot and is clipped to its days, so overlapping patterns line up. */
+.band { position: absolute; inset: -0.45rem 0 0; clip-path: inset(0 var(--after) 0 var(--before)); }
+.no-filming { --stripes: repeating-linear-gradient(135deg, var(--mark) 0 12%, transparent 0 50%) 0 0 / 6px 6px; }
+.own-hours { --dots: radial-gradient(var(--mark) 1.1px, transparent 1.4px) 0 0 / 6px 6px; }
+.no-filming, .own-hours { --mark: var(--foreground); background: var(--stripes, none), var(--dots, none); }
+.bars .band { --mark: color-mix(in srgb, var(--foreground) 30%, var(--card)); }
+
+.stretch-row { margin-top: 0.4rem; font-size: 0.8rem; overflow-wrap: anywhere; }
+.span { position: relative; height: 0.8rem; margin-top: 0.1rem; background: var(--muted); }
+.span .band { inset: 0; background-color: color-mix(in srgb, var(--power) 45%, var(--card)); }
+
+/* A label starts where its stretch does, and moves left if it wouldn't fit. */
+.stretch-row p { display: flex; }
+.stretch-row p::before { content: ""; flex: 0 1 var(--before); }
+.stretch-row p > span { flex: none; max-width: 100%; }
+
 /* A rule is a line across the plot, with its label in the margin. */
 .rule, .numbers { color: var(--muted-foreground); font-size: 0.72rem; white-space: nowrap; }
 .rule {

@@ -1,6 +1,6 @@
 // The backlog and each camera's cards, with a column for every day of the trip.
 import ../axes
-import ../plan { Camp, Plan }
+import ../plan { Plan, Stretch }
 import ../trip { Day }
 import ../words
 import ./parts { CameraTag, percent }
@@ -12,10 +12,11 @@ const most_cards_ruled = 20
 pub view TripChart(plan: Plan, days: [Day], ordinary: [Day], selected: Int, on.select: Int) {
   <figure class="chart" class.crowded={days.size > 45}>
     <div class="plot">
-      <BacklogRow camp={plan.camp} days={days} ordinary={ordinary}/>
+      <BacklogRow plan={plan} days={days} ordinary={ordinary}/>
       for index, camera in plan.cameras {
         <CameraRow plan={plan} days={days} camera={index}/>
       }
+      <StretchRows plan={plan}/>
       <DayNumbers count={days.size}/>
       <div class="picker">
         for day in days key day.number {
@@ -25,7 +26,7 @@ pub view TripChart(plan: Plan, days: [Day], ordinary: [Day], selected: Int, on.s
             tabindex="-1"
             aria-label="Day {day.number}"
             aria-pressed={day.number == selected}
-            data-tip={summary(day)}
+            data-tip={summary(plan, day)}
             on.click={on.select(day.number)}
           ></button>
         }
@@ -36,6 +37,10 @@ pub view TripChart(plan: Plan, days: [Day], ordinary: [Day], selected: Int, on.s
       <span><i class="filled"></i>"Filled that day"</span>
       <span><i class="spare"></i>"Ready, unused"</span>
       <span><i class="short"></i>"Needed, but none left"</span>
+      if days.any(day => day.kind is :rest) { <span><i class="no-filming"></i>"No filming"</span> }
+      if days.any(day => plan.own_hours_on(day.number) is not none) {
+        <span><i class="own-hours"></i>"A night with its own hours"</span>
+      }
       if days.any(day => day.kind is :big) {
         <span><i class="extra"></i>"Backlog added by the extraordinary day (★)"</span>
       }
@@ -46,18 +51,25 @@ pub view TripChart(plan: Plan, days: [Day], ordinary: [Day], selected: Int, on.s
   </figure>
 }
 
-fn summary(day: Day) -> Text {
+fn summary(plan: Plan, day: Day) -> Text {
   left = if day.backlog() == 0 { "no" } else { "{words.duration(day.backlog())} of" }
   missed = if day.misses.is_empty() { "" } else { ", {words.size(day.megabytes_missed())} missed" }
-  "Day {day.number}: {words.size(day.megabytes_filmed())} filmed{missed}, {left} backlog"
+  figures = "Day {day.number}: {words.size(day.megabytes_filmed())} filmed{missed}, {left} backlog"
+  names = words.stretch_names(plan, day.number)
+  if names.is_empty() {
+    figures
+  } else {
+    "{figures}. {names}: {words.difference(plan, day.number)}"
+  }
 }
 
-view BacklogRow(camp: Camp, days: [Day], ordinary: [Day]) {
+view BacklogRow(plan: Plan, days: [Day], ordinary: [Day]) {
   live longest = days.map(Day.backlog).max() else 0
   live scale = axes.time_scale(@longest)
 
-  <h3 class="title">"Backlog when the {words.night_end(camp)}"</h3>
+  <h3 class="title">"Backlog when the {night_end(plan, days)}"</h3>
   <div class="bars backlog">
+    <Bands plan={plan}/>
     for seconds in 0..=@scale.top by @scale.step {
       <span class="rule" style.bottom="{percent(seconds, @scale.top)}%">
         {words.duration(seconds)}
@@ -76,6 +88,12 @@ view BacklogRow(camp: Camp, days: [Day], ordinary: [Day]) {
   </div>
 }
 
+fn night_end(plan: Plan, days: [Day]) -> Text {
+  first = words.night_end(plan.camp_on(1))
+  is_always_so = days.all(day => words.night_end(plan.camp_on(day.number)) == first)
+  if is_always_so { first } else { "night's work ends" }
+}
+
 view CameraRow(plan: Plan, days: [Day], camera: Size) {
   live owned = plan.cameras[camera].cards
   live tallies = days.map(day => day.tally(plan, camera))
@@ -90,6 +108,7 @@ view CameraRow(plan: Plan, days: [Day], camera: Size) {
     class.ruled={@top <= most_cards_ruled}
     style.--cards={@top}
   >
+    <Bands plan={plan}/>
     <span class="rule" style.bottom="{percent(@owned, @top)}%">{words.cards(@owned)}</span>
     for index, tally in @tallies key index {
       <div class="column" data-day={index + 1}>
@@ -100,6 +119,57 @@ view CameraRow(plan: Plan, days: [Day], camera: Size) {
       </div>
     }
   </div>
+}
+
+fn is_marked(plan: Plan, stretch: Stretch) -> Bool {
+  stretch.differs() and stretch.first <= plan.days
+}
+
+view Bands(plan: Plan) {
+  for stretch in plan.stretches {
+    if is_marked(plan, stretch) { <Band stretch={stretch} days={plan.days}/> }
+  }
+}
+
+// Stripes for no filming, and dots for nights with their own hours.
+view Band(stretch: Stretch, days: Int) {
+  <span
+    class="band"
+    class.no-filming={stretch.has_no_filming}
+    class.own-hours={stretch.own_hours is not none}
+    style.--before="{percent(stretch.first - 1, days)}%"
+    style.--after="{percent(days - min(stretch.last, days), days)}%"
+  ></span>
+}
+
+// A name doesn't fit in a day's column, so each stretch has a row of its own.
+view StretchRows(plan: Plan) {
+  if plan.stretches.any(stretch => is_marked(plan, stretch)) {
+    <h3 class="title">"Days that differ"</h3>
+  }
+  for index, stretch in plan.stretches {
+    if not is_marked(plan, stretch) { continue }
+    <div class="stretch-row">
+      <p style.--before="{percent(stretch.first - 1, plan.days)}%">
+        <span><b>{words.stretch_name(plan, index)}</b> " {describe(plan, stretch)}"</span>
+      </p>
+      <div class="span"><Band stretch={stretch} days={plan.days}/></div>
+    </div>
+  }
+}
+
+fn describe(plan: Plan, stretch: Stretch) -> Text {
+  (first, last) = (stretch.first, min(stretch.last, plan.days))
+  var parts: List<Text> = [if first == last { "day {first}" } else { "days {first} to {last}" }]
+  if stretch.has_no_filming { parts.push("no filming") }
+  if stretch.own_hours is some(hours) {
+    is_cut = plan.cuts_short(stretch) or plan.overrules(stretch)
+    parts.push(
+      if is_cut { "{words.generator(hours)}, not all counted" } else { words.generator(hours) }
+    )
+  }
+
+  parts.join(", ")
 }
 
 view Bar(kind: Literal, amount: Int, top: Int) {

@@ -2,7 +2,7 @@ import test_tabs { css }
 import ../browsing { bar_heights, open_plan }
 import ../model
 import ../plan { BigDay, Camera, Camp }
-import ../samples { SmallPlan, drone, hide_camera, round_plan }
+import ../samples { SmallPlan, drone, hide_camera, round_plan, varied_plan }
 
 with test_tabs
 
@@ -147,4 +147,35 @@ test "a crew that only lacks a card isn't told that packing it would make a back
     == "Missed footage makes no work, so it isn't in the backlog."
   tab.click("Pack 1 more card")
   expect tab.is_visible("No backlog: every night ends with every card ready.")
+}
+
+test "each stretch that makes a difference is named, over the days that are counted" {
+  tab = open_plan(varied_plan)
+  expect tab.texts(css(".stretch-row")) == [
+    "Fly camp days 2 to 3, no generator",
+    "Lodge days 5 to 6, 20 h of generator, not all counted",
+    "Rest days 6 to 7, no filming",
+    "Stretch 4 day 10, no filming, 1 h 30 min of generator",
+  ]
+  expect [1, 3, 5, 6].map(day => tab.attribute("Day {day}", "data-tip") else "") == [
+    "Day 1: 306 GB filmed, 23 min of backlog",
+    "Day 3: 156 GB filmed, 150 GB missed, 2 h 30 min of backlog. Fly camp: no generator",
+    "Day 5: 276 GB filmed, 30 GB missed, no backlog. Lodge: 12 h of generator",
+    "Day 6: 0 GB filmed, no backlog. Lodge and Rest: no filming, 20 h of generator",
+  ]
+  expect tab.texts(css(".chart .title"))[0] == "Backlog when the night's work ends"
+}
+
+test "every row marks no filming and own hours with a pattern, which the legend explains" {
+  tab = open_plan(varied_plan)
+  for row in [".backlog", ".bars.camera-0", ".bars.camera-1"] {
+    expect [".no-filming", ".own-hours"].map(mark => tab.count(css("{row} {mark}"))) == [2, 3]
+    expect tab.attribute(css("{row} .no-filming:not(.own-hours)"), "style")
+      == "--before: 50%; --after: 30%;"
+    expect tab.attribute(css("{row} .no-filming.own-hours"), "style")
+      == "--before: 90%; --after: 0%;"
+  }
+
+  expect tab.texts(css(".legend span:has(.no-filming), .legend span:has(.own-hours)"))
+    == ["No filming", "A night with its own hours"]
 }
