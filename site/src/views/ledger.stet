@@ -1,6 +1,7 @@
 // The chart's figures as a table, which also serves people who can't see the chart.
 import fields
 import extra/data_table
+import ../plan { Plan }
 import ../trip { Day }
 import ../words
 
@@ -8,6 +9,8 @@ import ../words
 data Entry {
   day: Int,
   is_big: Bool,
+  stretches: Text,
+  difference: Text,
   ready: Int,
   filmed: Int,
   missed: Int,
@@ -18,10 +21,12 @@ data Entry {
 
 Entry is fields.Fields
 
-fn entry(day: Day) -> Entry {
+fn entry(plan: Plan, day: Day) -> Entry {
   Entry {
     day: day.number,
     is_big: day.kind is :big,
+    stretches: words.stretch_names(plan, day.number),
+    difference: words.difference(plan, day.number),
     ready: day.morning.ready.size,
     filmed: day.megabytes_filmed(),
     missed: day.megabytes_missed(),
@@ -31,9 +36,16 @@ fn entry(day: Day) -> Entry {
   }
 }
 
-pub view Ledger(days: [Day]) {
+pub view Ledger(plan: Plan, days: [Day]) {
   live columns = [
     data_table.column("day", "Day"),
+    data_table.column(
+      "stretches",
+      "What differs",
+      sortable: false,
+      hidden: plan.stretches.is_empty(),
+      cell_class: "wrap",
+    ),
     data_table.column("ready", "Ready at dawn"),
     data_table.column("filmed", "Filmed"),
     data_table.column("missed", "Missed"),
@@ -41,7 +53,7 @@ pub view Ledger(days: [Day]) {
     data_table.column("held", "Held overnight"),
     data_table.column("backlog", "Backlog"),
   ]
-  live table = data_table.table(days.map(entry), row => "{row.day}", @columns)
+  live table = data_table.table(days.map(day => entry(plan, day)), row => "{row.day}", @columns)
 
   <details class="ledger">
     <summary>"Day by day, in figures"</summary>
@@ -49,6 +61,13 @@ pub view Ledger(days: [Day]) {
       view cell(row, field) {
         match field {
           "day" => if row.is_big { "★ {row.day}" } else { "{row.day}" }
+          "stretches" => if row.stretches.is_empty() {
+            "–"
+          } else {
+            <span class="differs">
+              <b>{row.stretches}</b> " " <span class="muted">{row.difference}</span>
+            </span>
+          }
           "filmed" => "{words.size(row.filmed)}"
           "missed" => if row.missed == 0 {
             "–"

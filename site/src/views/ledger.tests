@@ -1,7 +1,8 @@
-import test_tabs { css }
+import test_tabs { BrowserTab, css }
 import ../browsing { open_plan }
-import ../plan { Camp, Plan }
-import ../samples { round_plan }
+import ../examples { okavango }
+import ../plan { Camp, Plan, Stretch }
+import ../samples { at_hours, resting, round_plan, steady_crew, varied_plan, with_stretches }
 
 with test_tabs
 
@@ -27,4 +28,72 @@ test "the work that's done is less than the generator's hours once the queue is 
 
   tab.click("Day by day, in figures")
   expect tab.texts(css(".ledger tbody td")) == ["1", "8", "306 GB", "–", "1 h 23 min", "0", "0 min"]
+}
+
+fn open_ledger(plan: Plan) -> BrowserTab {
+  tab = open_plan(plan)
+  tab.click("Day by day, in figures")
+  tab
+}
+
+fn column(tab: BrowserTab, heading: Str) -> List<Text> {
+  at = tab.texts(css(".ledger th")).find(heading) else panic("There's no such column.")
+  tab.texts(css(".ledger tbody td:nth-child({at + 1})"))
+}
+
+test "a day that differs has its stretches' names, and what they come to" {
+  expect column(open_ledger(varied_plan), "What differs") == [
+    "–",
+    "Fly camp no generator",
+    "Fly camp no generator",
+    "–",
+    "Lodge 12 h of generator",
+    "Lodge and Rest no filming, 20 h of generator",
+    "Rest no filming",
+    "–",
+    "–",
+    "Stretch 4 no filming, 1 h 30 min of generator",
+  ]
+}
+
+test "the column comes with the first stretch, and goes with the last" {
+  tab = open_ledger(round_plan)
+  expect not tab.is_visible("What differs")
+  tab.click("Add a stretch")
+  tab.click("No filming, stretch 1")
+  expect column(tab, "What differs")[0] == "Stretch 1 no filming"
+  tab.click("Remove stretch 1")
+  expect not tab.is_visible("What differs")
+}
+
+test "a rest day's night clears the example's backlog" {
+  tab = open_ledger(with_stretches(okavango, [resting(7, 7), resting(14, 14)]))
+  for at in [6, 13] {
+    expect ["Filmed", "Work done", "Backlog"].map(heading => column(tab, heading)[at])
+      == ["0 GB", "2 h 34 min", "0 min"]
+  }
+}
+
+test "a rest day's own hours go past the hours in camp, and a filming day's don't" {
+  var crew = steady_crew
+  for camera, count in [20, 12, 6] { crew.cameras[camera].cards = count }
+  lodge = Stretch { ..resting(10, 10), own_hours: 20 }
+  tab = open_ledger(with_stretches(crew, [at_hours(5, 9, 0), lodge]))
+  expect (column(tab, "Work done")[9], column(tab, "Backlog")[9]) == ("18 h 24 min", "0 min")
+  expect tab.texts(css(".totals .count"))[0].starts_with("30 cards")
+  expect tab.count(css(".stretch .warning")) == 0
+
+  tab.click("No filming, stretch 2")
+  expect (column(tab, "Work done")[9], column(tab, "Backlog")[9]) == ("12 h", "10 h 4 min")
+  expect tab.texts(css(".totals .count"))[0].starts_with("36 cards")
+  expect tab.texts(css(".stretch .warning"))[0].starts_with("Only 12 h of its 20 h is counted")
+}
+
+test "the fewest hours win a night that two stretches share, in either order" {
+  both = [at_hours(8, 14, 6), at_hours(10, 10, 0)]
+  tab = open_ledger(
+    with_stretches(okavango, if each(true, false) { both } else { both.reversed() })
+  )
+  expect column(tab, "Backlog")[7..12] == ["41 min", "0 min", "3 h 41 min", "1 h 22 min", "0 min"]
+  expect tab.texts(css(".totals .count"))[0] == "12 cards, 8 drives"
 }

@@ -58,7 +58,7 @@ pub view TripPanel(
         on.select={@place = Place { day: value, step: filming_step }}
       />
       <Follow plan={forecast.plan} days={@days} place={edit @place}/>
-      <Ledger days={@days}/>
+      <Ledger plan={forecast.plan} days={@days}/>
     </tabs.Panel>
   </section>
 }

@@ -1,0 +1,1 @@
+.differs { display: grid; min-width: 8rem; overflow-wrap: anywhere; }
