@@ -1,5 +1,5 @@
 import ./plan { Camera, Camp }
-import ./samples { drone, hide_camera, round_plan }
+import ./samples { at_hours, drone, hide_camera, resting, round_plan, with_stretches }
 import ./trip
 
 fn captions(plan: Plan, number: Int) -> List<Text> {
@@ -59,4 +59,22 @@ test "a night that's cut short by the hours in camp isn't blamed on the generato
   ]
   expect captions(Plan { ..round_plan, camp: Camp { ..camp, hours_in_camp: 0 } }, 1).last()
     == "The time in camp ends, with 4 cards held and 1 h 23 min still to do."
+}
+
+test "a day with no filming, and a night with no generator, are told as such" {
+  expect captions(with_stretches(round_plan, [resting(2, 2), at_hours(2, 2, 0)]), 2) == [
+    "Morning. 6 cards ready, and 2 still held.",
+    "There's no filming today, so no card is used.",
+    "Still in camp, with 23 min of copying and checking to do.",
+    "There's no power, with 2 cards held and 23 min still to do.",
+  ]
+}
+
+test "a stretch's night is ended by its own hours or the hours in camp, and not the usual ones" {
+  camp = Camp { ..round_plan.camp, generator_hours: 0, hours_in_camp: 1 }
+  plan = with_stretches(Plan { ..round_plan, camp }, [at_hours(1, 1, 5), at_hours(2, 2, 0.5)])
+  expect captions(plan, 1).last()
+    == "The time in camp ends, with 2 cards held and 23 min still to do."
+  expect captions(plan, 2).last()
+    == "The generator stops, with 4 cards held and 1 h 15 min still to do."
 }

@@ -6,6 +6,8 @@ h3 { margin: 0; font: 700 1.2rem/1.2 var(--font-heading); }
 .day b { min-width: 3.8rem; white-space: nowrap; }
 .day input { flex: 1; min-width: 0; }
 
+.today { font-weight: 600; }
+
 /* It has room for its longest sentence, so that the board stays still. */
 .caption { min-height: 1.5em; font-size: 1rem; }
 @media (max-width: 1250px) { .caption { min-height: 3em; } }

@@ -97,18 +97,28 @@ pub view Follow(plan: Plan, days: List<Day>, edit place: Place) {
         />
       </label>
     </div>
+    if not plan.stretches.is_empty() { <p class="today">{today(plan, @day.number)}</p> }
     <p class="caption" aria-live={if @is_playing { "off" } else { "polite" }}>
       {captions.caption(plan, @day, @scene)}
     </p>
     <Board plan={plan} cards={@cards}/>
     <NightStrip
       day={@day}
-      camp={plan.camp}
+      camp={plan.camp_on(@day.number)}
       scene={@scene}
       on.pick={go_to(Place { day: @here.day, step: replay.step_of_pass(value) })}
     />
     <CardList cards={@cards}/>
   </div>
+}
+
+fn today(plan: Plan, day: Int) -> Text {
+  names = words.stretch_names(plan, day)
+  if names.is_empty() {
+    "A usual day and night."
+  } else {
+    "{names}: {words.difference(plan, day)}."
+  }
 }
 
 // The night's working time from left to right, with a block for each copy and each check.
@@ -118,9 +128,13 @@ view NightStrip(day: Day, camp: Camp, scene: Scene, on.pick: Size) {
 
   <div class="night">
     <p class="note ends">
-      <span>"Generator on"</span>
-      if scene is :pass(index) { <b>{describe(day.passes[index])}</b> }
-      <span>"{@ending} after {words.duration(@night)}"</span>
+      if camp.generator_hours == 0 {
+        <span>"No generator tonight"</span>
+      } else {
+        <span>"Generator on"</span>
+        if scene is :pass(index) { <b>{describe(day.passes[index])}</b> }
+        <span>"{@ending} after {words.duration(@night)}"</span>
+      }
     </p>
     <div class="strip">
       for index, pass in day.passes key index {

@@ -2,7 +2,7 @@ import test_tabs { BrowserTab, css, wait }
 import ../browsing { open_plan }
 import ../model
 import ../plan { Camera, Camp }
-import ../samples { SmallPlan, drone, hide_camera, round_plan }
+import ../samples { SmallPlan, drone, hide_camera, round_plan, varied_plan }
 
 with test_tabs
 
@@ -177,4 +177,29 @@ test "whatever a tooltip says of the cards is also written out, in every scene" 
     screen = tab.screen()
     expect tips.all(tip => tip is some(text) and screen.contains(text))
   }
+}
+
+test "each day is told its stretches and its own night's hours" {
+  tab = open_plan(varied_plan)
+  var told = List<Text>()
+  for day in [1, 2, 5, 6, 7] {
+    tab.type("Day to follow", "{day}")
+    told.push(tab.texts(css(".today, .night .ends span")).join(" | "))
+  }
+
+  expect told == [
+    "A usual day and night. | Generator on | Off after 1 h",
+    "Fly camp: no generator. | No generator tonight",
+    "Lodge: 12 h of generator. | Generator on | Cards go out after 12 h",
+    "Lodge and Rest: no filming, 20 h of generator. | Generator on | Off after 20 h",
+    "Rest: no filming. | Generator on | Off after 1 h",
+  ]
+  expect counts(tab) == "8 0 0 0 0"
+}
+
+// Night 9 leaves 45 minutes of the 90, and the last pass is the drone's check of 90 seconds.
+test "the strip is as long as a stretch's own hours" {
+  tab = open_plan(varied_plan)
+  tab.type("Day to follow", "10")
+  expect tab.attribute(css(".strip button:last-child"), "style") == "left: 48.33%; width: 1.67%;"
 }
