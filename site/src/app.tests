@@ -1,8 +1,8 @@
 import json
 import test_tabs { BrowserTab, css, open_blank_tab, open_tab, wait }
 import ./browsing { open_plan }
-import ./plan { Camera, Camp }
-import ./samples { drone, round_plan, steady_crew }
+import ./plan { Camera, Camp, Stretch }
+import ./samples { drone, resting, round_plan, steady_crew, varied_plan, with_stretches }
 
 with test_tabs
 
@@ -382,9 +382,18 @@ fn largest_plan(camera: Camera, camp: Camp) -> Plan {
   Plan { ..round_plan, days: 120, cameras: List.filled_by(6, id => Camera { ..camera, id }), camp }
 }
 
-test "the page fits a phone, even with six cameras and the longest trip" {
+test "the page fits a phone, even with six cameras, the longest trip and every stretch" {
   set_time_limit(120s)
-  tab = open_plan(largest_plan(Camera { ..drone, name: "W".repeat(40) }, round_plan.camp))
+  name = "W".repeat(40)
+  stretches = List.filled_by(each(0, 30), i => Stretch {
+    ..resting(4 * i + 1, 4 * i + 4),
+    name,
+    own_hours: 23.99,
+  })
+
+  tab = open_plan(
+    with_stretches(largest_plan(Camera { ..drone, name }, round_plan.camp), stretches)
+  )
   tab.resize(360, 740)
   tab.click("With an extraordinary day")
   tab.click("Day by day, in figures")
@@ -393,7 +402,7 @@ test "the page fits a phone, even with six cameras and the longest trip" {
 
 test "nothing that a person does at random breaks the page" {
   set_time_limit(5m)
-  tab = open_plan(round_plan)
+  tab = open_plan(each(round_plan, varied_plan))
   tab.run_random_steps(200)
 }
 

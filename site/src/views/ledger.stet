@@ -39,13 +39,6 @@ fn entry(plan: Plan, day: Day) -> Entry {
 pub view Ledger(plan: Plan, days: [Day]) {
   live columns = [
     data_table.column("day", "Day"),
-    data_table.column(
-      "stretches",
-      "What differs",
-      sortable: false,
-      hidden: plan.stretches.is_empty(),
-      cell_class: "wrap",
-    ),
     data_table.column("ready", "Ready at dawn"),
     data_table.column("filmed", "Filmed"),
     data_table.column("missed", "Missed"),
@@ -60,13 +53,14 @@ pub view Ledger(plan: Plan, days: [Day]) {
     <data_table.Table table={@table} label="Day by day" class="pin-first" cards={false}>
       view cell(row, field) {
         match field {
-          "day" => if row.is_big { "★ {row.day}" } else { "{row.day}" }
-          "stretches" => if row.stretches.is_empty() {
-            "–"
-          } else {
-            <span class="differs">
-              <b>{row.stretches}</b> " " <span class="muted">{row.difference}</span>
-            </span>
+          "day" => {
+            if row.is_big { "★ {row.day}" } else { "{row.day}" }
+            if not row.stretches.is_empty() {
+              " "
+              <small class="differs">
+                <b>{row.stretches}</b> " " <span>{row.difference}</span>
+              </small>
+            }
           }
           "filmed" => "{words.size(row.filmed)}"
           "missed" => if row.missed == 0 {

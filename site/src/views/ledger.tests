@@ -42,28 +42,27 @@ fn column(tab: BrowserTab, heading: Str) -> List<Text> {
 }
 
 test "a day that differs has its stretches' names, and what they come to" {
-  expect column(open_ledger(varied_plan), "What differs") == [
-    "–",
-    "Fly camp no generator",
-    "Fly camp no generator",
-    "–",
-    "Lodge 12 h of generator",
-    "Lodge and Rest no filming, 20 h of generator",
-    "Rest no filming",
-    "–",
-    "–",
-    "Stretch 4 no filming, 1 h 30 min of generator",
+  expect column(open_ledger(varied_plan), "Day") == [
+    "1",
+    "2 Fly camp no generator",
+    "3 Fly camp no generator",
+    "4",
+    "5 Lodge 12 h of generator",
+    "6 Lodge and Rest no filming, 20 h of generator",
+    "7 Rest no filming",
+    "8",
+    "9",
+    "10 Stretch 4 no filming, 1 h 30 min of generator",
   ]
 }
 
-test "the column comes with the first stretch, and goes with the last" {
+test "a day's mark comes with its stretch, and goes with it" {
   tab = open_ledger(round_plan)
-  expect not tab.is_visible("What differs")
   tab.click("Add a stretch")
   tab.click("No filming, stretch 1")
-  expect column(tab, "What differs")[0] == "Stretch 1 no filming"
+  expect column(tab, "Day")[0] == "1 Stretch 1 no filming"
   tab.click("Remove stretch 1")
-  expect not tab.is_visible("What differs")
+  expect column(tab, "Day")[0] == "1"
 }
 
 test "a rest day's night clears the example's backlog" {
