@@ -87,7 +87,8 @@ tbody tr, thead tr { --row-background: var(--card); }
   html, body { background: none; }
   .workspace { padding: 1rem 0 0; print-color-adjust: exact; }
   .plan { order: 1; grid-template: auto 1fr / 1fr 1fr; align-items: start; }
-  .plan > :nth-child(3) { grid-area: 1 / 2 / 3; }
+  .plan > :nth-child(4) { grid-area: 1 / 2 / 3; }
+  .plan > .stretches { order: 1; grid-column: 1 / -1; }
   .plan button, .picker { visibility: hidden; }
   .panel { break-inside: avoid; }
   .follow, .ledger, .plan-notice { display: none !important; }

@@ -208,6 +208,17 @@ test "a fly camp is kept through a reload and a link, and its removal can be und
   expect answers(tab) == at_fly_camp
 }
 
+test "the stretches are printed, under the rest of the plan" {
+  tab = open_plan(varied_plan)
+  tab.resize(760, 1000)
+  tab.set_printing(true)
+  expect tab.texts(css(".stretch-row b")) == ["Fly camp", "Lodge", "Rest", "Stretch 4"]
+  expect tab.is_visible("Name of stretch 5") and tab.value("First day, stretch 5") == "11"
+  [trip, stretches, backup, cameras] =
+    tab.bounding_boxes(css(".plan > .panel")) else panic("There are four.")
+  expect backup.x == trip.x and cameras.y == trip.y and stretches.y >= cameras.y + cameras.height
+}
+
 test "a plan from before the stretches opens with none" {
   text = old_example.replace(
     `"generator_hours":3.25`,

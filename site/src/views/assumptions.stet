@@ -9,7 +9,7 @@ pub view Assumptions() {
       </li>
       <li>"A copy goes at the speed of the reader or the drive, whichever is slower."</li>
       <li>
-        "A night's work is limited to the generator's hours or the hours in camp, whichever is less."
+        "A usual night's work is limited to the generator's hours or the hours in camp, whichever is less."
       </li>
       <li>"A stretch's own hours can pass the hours in camp only on a day with no filming."</li>
       <li>"Night 8 follows day 8. Where stretches overlap, no filming wins, and so do the fewest hours."</li>

@@ -43,7 +43,10 @@ label:has(:invalid, [aria-invalid]) .limits { display: block; }
 }
 
 @media print {
-  .refusal { display: none; }
+  .refusal, .stretches:not(:has(.stretch)) { display: none; }
+  .stretches { grid-template-columns: repeat(2, minmax(0, 1fr)); align-items: start; column-gap: 2rem; }
+  .stretches header { grid-column: 1 / -1; }
+  .stretch { break-inside: avoid; }
 }
 
 .camera, .stretch { display: grid; gap: 0.5rem; padding-top: 0.75rem; border-top: 1px solid var(--border); }
