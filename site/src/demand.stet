@@ -1,7 +1,7 @@
 // How many cards the filming would tie up, for a crew that had all that it wanted. This is what the
 // page's answers are proved against: the trip, the packing count and a day after the trip's end.
-// It takes no notice of the cards that the crew has, goes on past the trip's end with usual days and
-// nights, and never runs.
+// It takes no notice of the cards that the crew has, goes on past the trip's end with usual days
+// and nights, and never runs.
 import ./footage { haul_on, hauls_on, DayKind }
 import ./plan { Plan, has_same_usual_day, is_same_on, is_same_shoot }
 import ./queue { Load, cards_of, loads_of, worked }

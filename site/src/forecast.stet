@@ -42,7 +42,8 @@ pub fn Forecast.new(plan: Plan) -> Forecast {
   big_packing = packing.for_any_big_day(plan)
   Forecast {
     plan,
-    blames_stretches: verdict is :runs_out(_) and packing.has_enough(Plan { ..plan, stretches: [] }),
+    blames_stretches: verdict is :runs_out(_)
+      and packing.has_enough(Plan { ..plan, stretches: [] }),
     outlook: verdict,
     ordinary_trip,
     big_trip: trip.run(plan, plan.big_day_number()),

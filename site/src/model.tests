@@ -36,9 +36,8 @@ fn is_rest_day(plan: Plan, day: Int) -> Bool {
 }
 
 fn seconds_of_night(plan: Plan, day: Int) -> Int {
-  var limits = plan.stretches
-    .filter(it => it.first <= day and day <= it.last)
-    .filter_map(it => it.own_hours)
+  var limits =
+    plan.stretches.filter(it => it.first <= day and day <= it.last).filter_map(it => it.own_hours)
   if limits.is_empty() {
     limits = [plan.camp.generator_hours, plan.camp.hours_in_camp]
   } else if not is_rest_day(plan, day) {

@@ -34,16 +34,18 @@ pub proof fn big_day_count_is_needed(plan: Plan, packed: Plan) {
 
   spec counts = packing.for_any_big_day(plan).cards
   claim has_at_least(packed, counts) or any big_day in 1..=plan.days {
-    plan.films_on(big_day) and if trip.run(packed, big_day) returns days { not misses_nothing(days) }
+    plan.films_on(big_day)
+      and if trip.run(packed, big_day) returns days { not misses_nothing(days) }
   }
 
   if not has_at_least(packed, counts) { some_day_is_too_much(plan, packed, counts) }
 }
 
-// Whatever the verdict says of one trip holds for the same crew on a shorter one, or on a longer one
-// that goes on with usual days and nights. After a stretch, keeping up promises only the trip.
+// Whatever the verdict says of one trip holds for the same crew on a shorter one, or on a longer
+// one that goes on with usual days and nights. After a stretch, keeping up promises only the trip.
 pub proof fn named_day_is_when_footage_is_missed(plan: Plan, verdict: Outlook, other: Plan) {
-  require verdict.is_right_for(plan), other == Plan { ..plan, days: other.days, stretches: other.stretches }
+  require verdict.is_right_for(plan),
+    other == Plan { ..plan, days: other.days, stretches: other.stretches }
   require every day in 1..=other.days { is_same_on(plan, other, day) }
   require verdict is not :keeps_up or other.days <= plan.days or plan.stretches.is_empty()
   claim misses_nothing(trip.run(other, none)) == match verdict {

@@ -3,7 +3,9 @@ import ./demand { lasts }
 import ./outlook
 import ./footage
 import ./packing
-import ./plan { Camp, CardCount, Hours, Hundredths, Plan, is_same_shoot, max_cards, seconds_in }
+import ./plan {
+  Camp, CardCount, Hours, Hundredths, Plan, is_same_on, is_same_shoot, max_cards, seconds_in,
+}
 import ./trip
 
 part proofs/remedies
@@ -210,7 +212,12 @@ fn hours_to_last(plan: Plan) -> Hours? {
 
   if not would_last(plan, in_camp) { return none }
   var hours = hours_to_keep_up(plan)
+  proof if plan.stretches.is_empty() { no_hours_do_better(plan, hours, in_camp) }
   while hours < in_camp and not would_last(plan, hours) {
+    invariant hours <= in_camp and is_first_to_last(plan, hours)
+    invariant if plan.stretches.is_empty() { hours == hours_to_keep_up(plan) }
+    decreases in_camp.units - hours.units
+
     hours = Hundredths.units(min(hours.units + 25, in_camp.units))
   }
 
@@ -225,7 +232,7 @@ fn would_last(plan: Plan, hours: Hours) -> Bool {
 
 // Rounds up to a quarter of an hour, and stops at the hours in camp.
 fn hours_to_keep_up(plan: Plan) -> Hours {
-  claim result <= plan.camp.hours_in_camp
+  claim result <= plan.camp.hours_in_camp and is_first_to_last(plan, result)
   claim seconds_in(result) >= footage.seconds_of_work(plan, :ordinary)
     or result == plan.camp.hours_in_camp
 

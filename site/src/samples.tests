@@ -71,21 +71,21 @@ pub fn resting(first: Days, last: Days) -> Stretch {
 
 // Numbers the stretches from 1.
 pub fn with_stretches(plan: Plan, stretches: [Stretch]) -> Plan {
-  Plan { ..plan, stretches: List.filled_by(stretches.size, i => Stretch { ..stretches[i], id: i + 1 }) }
+  Plan {
+    ..plan,
+    stretches: List.filled_by(stretches.size, i => Stretch { ..stretches[i], id: i + 1 }),
+  }
 }
 
 // Stretches that overlap, are cut, run past the trip's end, come after it, and change nothing.
-pub const varied_plan = with_stretches(
-  Plan { ..round_plan, days: 10 },
-  [
-    Stretch { ..at_hours(2, 3, 0), name: "Fly camp" },
-    Stretch { ..at_hours(5, 6, 20), name: "Lodge" },
-    Stretch { ..resting(6, 7), name: "Rest" },
-    Stretch { ..resting(10, 14), own_hours: 1.5 },
-    at_hours(11, 12, 0),
-    Stretch { id: 0, name: "As usual", first: 1, last: 10 },
-  ],
-)
+pub const varied_plan = with_stretches(Plan { ..round_plan, days: 10 }, [
+  Stretch { ..at_hours(2, 3, 0), name: "Fly camp" },
+  Stretch { ..at_hours(5, 6, 20), name: "Lodge" },
+  Stretch { ..resting(6, 7), name: "Rest" },
+  Stretch { ..resting(10, 14), own_hours: 1.5 },
+  at_hours(11, 12, 0),
+  Stretch { id: 0, name: "As usual", first: 1, last: 10 },
+])
 
 // Generated plans are built from these. They're small, and their times are multiples of a few
 // round numbers, so that a card is often finished just as the generator stops. Some rates and
@@ -132,7 +132,13 @@ pub data SmallPlan {
 
 fn SmallStretch.stretch(self, id: Int) -> Stretch {
   first = @start + if @is_late { 7 } else { 1 }
-  Stretch { id, first, last: first + @length, has_no_filming: @has_no_filming, own_hours: own_hours[@hours] }
+  Stretch {
+    id,
+    first,
+    last: first + @length,
+    has_no_filming: @has_no_filming,
+    own_hours: own_hours[@hours],
+  }
 }
 
 fn SmallCamera.camera(self, id: Int) -> Camera {

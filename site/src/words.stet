@@ -71,7 +71,9 @@ pub fn stretch_name(plan: Plan, stretch: Size) -> Text {
 pub fn stretch_names(plan: Plan, day: Int) -> Text {
   var names = List<Text>()
   for index, stretch in plan.stretches {
-    if stretch.differs() and stretch.covers(day, plan.days) { names.push(stretch_name(plan, index)) }
+    if stretch.differs() and stretch.covers(day, plan.days) {
+      names.push(stretch_name(plan, index))
+    }
   }
 
   listed(names)

@@ -23,44 +23,46 @@ pub proof fn lasts_with(plan: Plan, packed: Plan, big_day: Int?) {
   }
 }
 
-// Whether `faster` has the same work to do, and either as many hours or all that it can use.
-spec fn has_more_hours(slower: Plan, faster: Plan) -> Bool {
-  work = queue.total(loads_of(hauls_on(slower, :ordinary)))
-  hauls_on(faster, :ordinary) == hauls_on(slower, :ordinary)
-    and faster.camp.night_seconds() >= min(slower.camp.night_seconds(), work)
-}
-
-// The faster crew has the same queue, and is further through it.
-proof fn more_hours_are_ahead(slower: Plan, faster: Plan, day: Int) {
-  require has_more_hours(slower, faster), day >= 0
-
-  spec behind = worked(queue_at_dusk(slower, none, day), slower.camp.night_seconds())
-  spec ahead = worked(queue_at_dusk(faster, none, day), faster.camp.night_seconds())
-  claim ahead == queue.tail(behind, queue.total(ahead))
-  claim if faster.camp.night_seconds() < slower.camp.night_seconds() { ahead.is_empty() }
-
-  if day > 0 {
-    more_hours_are_ahead(slower, faster, day - 1)
-    (slow, fast) = (slower.camp.night_seconds(), faster.camp.night_seconds())
-    today = loads_of(hauls_on(slower, :ordinary))
-    was_behind = worked(queue_at_dusk(slower, none, day - 1), slow)
-    was_ahead = worked(queue_at_dusk(faster, none, day - 1), fast)
-    lead = queue.total(was_behind) - queue.total(was_ahead)
-    if fast >= slow {
-      queue.tail_join(was_behind, today, queue.total(was_ahead) + queue.total(today))
-      prove was_ahead + today == worked(was_behind + today, lead)
-      queue.worked_twice(was_behind + today, lead, fast)
-      queue.worked_twice(was_behind + today, slow, lead + fast - slow)
-    }
+// Whether `faster` has the same work to do each day, and at least as many hours each night.
+pub spec fn has_more_hours(slower: Plan, faster: Plan) -> Bool {
+  hauls_on(faster, :ordinary) == hauls_on(slower, :ordinary) and every day: Int {
+    faster.films_on(day) == slower.films_on(day)
+      and faster.night_seconds(day) >= slower.night_seconds(day)
   }
 }
 
-pub proof fn more_hours_hold_fewer(slower: Plan, faster: Plan, day: Int, camera: Int) {
+// The faster crew has the same queue, and is further through it.
+proof fn more_hours_are_ahead(slower: Plan, faster: Plan, day: Size) {
+  require has_more_hours(slower, faster)
+
+  spec behind = left_over(slower, none, day)
+  spec ahead = left_over(faster, none, day)
+  claim queue.total(ahead) <= queue.total(behind)
+    and ahead == queue.tail(behind, queue.total(ahead))
+
+  if day > 0 {
+    more_hours_are_ahead(slower, faster, day - 1)
+    (slow, fast) = (slower.night_seconds(day), faster.night_seconds(day))
+    today = loads_of(hauls_on(slower, kind_on(slower, none, day)))
+    prove today == loads_of(hauls_on(faster, kind_on(faster, none, day)))
+    (was_behind, was_ahead) = (left_over(slower, none, day - 1), left_over(faster, none, day - 1))
+    lead = queue.total(was_behind) - queue.total(was_ahead)
+    queue.tail_join(was_behind, today, queue.total(was_ahead) + queue.total(today))
+    prove was_ahead + today == worked(was_behind + today, lead)
+    queue.worked_twice(was_behind + today, lead, fast)
+    queue.worked_twice(was_behind + today, slow, lead + fast - slow)
+  }
+}
+
+pub proof fn more_hours_hold_fewer(slower: Plan, faster: Plan, day: Size, camera: Int) {
   require has_more_hours(slower, faster), day >= 1
   claim cards_in_use(faster, none, day, camera) <= cards_in_use(slower, none, day, camera)
 
   more_hours_are_ahead(slower, faster, day - 1)
-  behind = worked(queue_at_dusk(slower, none, day - 1), slower.camp.night_seconds())
-  ahead = worked(queue_at_dusk(faster, none, day - 1), faster.camp.night_seconds())
-  queue.held_bounds(behind, queue.total(ahead), camera)
+  prove hauls_on(faster, kind_on(faster, none, day)) == hauls_on(slower, kind_on(slower, none, day))
+  queue.held_bounds(
+    left_over(slower, none, day - 1),
+    queue.total(left_over(faster, none, day - 1)),
+    camera,
+  )
 }

@@ -65,46 +65,62 @@ proof fn held_of_days(
   }
 }
 
-proof fn backlog_grows(plan: Plan, nights: Int) {
+// Every filming day brings the same cards, so whatever the stretches do, those that wait are the
+// last of so many days'.
+proof fn backlog_is_a_tail(plan: Plan, nights: Int) {
+  require nights >= 0
+
   spec day = loads_of(hauls_on(plan, :ordinary))
-  spec night = plan.camp.night_seconds()
-
-  require nights >= 0, total(day) > night
-
-  claim worked(queue_at_dusk(plan, none, nights), night)
-    == tail(repeated(day, nights), nights * (total(day) - night))
+  spec filmed = repeated(day, plan.filming_days_to(nights))
+  spec left = left_over(plan, none, nights)
+  claim total(left) <= total(filmed) and left == tail(filmed, total(left))
 
   if nights > 0 {
-    backlog_grows(plan, nights - 1)
-    at_dusk = (nights - 1) * (total(day) - night) + total(day)
-    queue.tail_join(repeated(day, nights - 1), day, at_dusk)
-    prove queue_at_dusk(plan, none, nights) == tail(repeated(day, nights), at_dusk)
-    queue.worked_twice(repeated(day, nights), (nights - 1) * night, night)
+    backlog_is_a_tail(plan, nights - 1)
+    earlier = repeated(day, plan.filming_days_to(nights - 1))
+    at_dusk = total(queue_at_dusk(plan, none, nights))
+    if plan.films_on(nights) { queue.tail_join(earlier, day, at_dusk) }
+    prove queue_at_dusk(plan, none, nights) == tail(filmed, at_dusk)
+    queue.tail_worked(filmed, at_dusk, plan.night_seconds(nights))
   }
 }
 
-// A camera is short on just those days that start with more backlog than it's allowed.
+proof fn backlog_grows(plan: Plan, nights: Int) {
+  spec growth = hauls_on(plan, :ordinary).sum(Haul.seconds) - plan.camp.night_seconds()
+
+  require nights >= plan.days, growth > 0
+
+  claim total(left_over(plan, none, nights))
+    == total(left_over(plan, none, plan.days)) + (nights - plan.days) * growth
+
+  if nights > plan.days { backlog_grows(plan, nights - 1) }
+}
+
+// After the trip, a camera is short on just those days that start with more backlog than it's
+// allowed.
 proof fn short_when_over(plan: Plan, position: Int, day: Int) {
   spec hauls = hauls_on(plan, :ordinary)
   spec work = hauls.sum(Haul.seconds)
   spec growth = work - plan.camp.night_seconds()
 
-  require day >= 1, growth > 0, 0 <= position < hauls.size
+  require day > plan.days, growth > 0, 0 <= position < hauls.size
 
   spec haul = hauls[position]
   spec spares = plan.cameras[haul.camera].cards - haul.cards()
+  spec backlog = total(left_over(plan, none, plan.days)) + (day - 1 - plan.days) * growth
   claim is_short(plan, none, day, haul.camera)
     == (spares < 0
-      or (day - 1) * growth
+      or backlog
         > spares / haul.cards() * work + work_behind(hauls, position, spares % haul.cards()))
 
-  (loads, backlog) = (loads_of(hauls), (day - 1) * growth)
+  (loads, days) = (loads_of(hauls), plan.filming_days_to(day - 1))
+  backlog_is_a_tail(plan, day - 1)
   backlog_grows(plan, day - 1)
   queue.cards_of_day(hauls, haul.camera)
   prove demand.cards_in_use(plan, none, day, haul.camera)
-    == held(repeated(loads, day - 1), backlog, haul.camera) + haul.cards()
+    == held(repeated(loads, days), backlog, haul.camera) + haul.cards()
   if spares >= 0 {
-    held_of_days(hauls, position, day - 1, backlog, spares / haul.cards(), spares % haul.cards())
+    held_of_days(hauls, position, days, backlog, spares / haul.cards(), spares % haul.cards())
   }
 }
 
@@ -148,7 +164,7 @@ proof fn short_from_then_on(plan: Plan, position: Size, allowed: Size?, first: I
   claim is_short_from(plan, first, camera)
 
   prove every day in 1..=first { is_short(plan, none, day, camera) == (day == first) } by {
-    short_when_over(plan, position, day)
+    if day > plan.days { short_when_over(plan, position, day) }
   }
 }
 
@@ -172,7 +188,7 @@ proof fn idle_is_never_short(plan: Plan, day: Int, camera: Int) {
   if day > 0 {
     idle_is_never_short(plan, day - 1, camera)
     yesterday = queue_at_dusk(plan, none, day - 1)
-    queue.held_bounds(yesterday, total(yesterday) - plan.camp.night_seconds(), camera)
+    queue.held_bounds(yesterday, total(yesterday) - plan.night_seconds(day - 1), camera)
     queue.cards_of_day(hauls, camera)
   }
 }
@@ -204,10 +220,10 @@ proof fn earliest_end_is_first(plan: Plan, ends: [(Int, Size)], shortage: Shorta
   }
 }
 
-proof fn keeps_up_every_day(plan: Plan, day: Int) {
+pub proof fn keeps_up_every_day(plan: Plan, day: Int) {
   spec loads = loads_of(hauls_on(plan, :ordinary))
 
-  require total(loads) <= plan.camp.night_seconds(), day >= 1
+  require plan.stretches.is_empty(), total(loads) <= plan.camp.night_seconds(), day >= 1
 
   claim queue_at_dusk(plan, none, day) == loads
 

@@ -28,6 +28,13 @@ pub proof fn worked_twice(loads: [Load], first: Int, second: Int) {
   }
 }
 
+pub proof fn tail_worked(loads: [Load], seconds_left: Int, seconds: Int) {
+  require 0 <= seconds_left <= total(loads), seconds >= 0
+  claim worked(tail(loads, seconds_left), seconds) == tail(loads, max(0, seconds_left - seconds))
+
+  worked_twice(loads, total(loads) - seconds_left, seconds)
+}
+
 proof fn worked_join(front: [Load], back: [Load], seconds: Int) {
   claim worked(front + back, seconds)
     == worked(front, seconds) + worked(back, seconds - total(front))

@@ -12,7 +12,9 @@ pub view Assumptions() {
         "A usual night's work is limited to the generator's hours or the hours in camp, whichever is less."
       </li>
       <li>"A stretch's own hours can pass the hours in camp only on a day with no filming."</li>
-      <li>"Night 8 follows day 8. Where stretches overlap, no filming wins, and so do the fewest hours."</li>
+      <li>
+        "Night 8 follows day 8. Where stretches overlap, no filming wins, and so do the fewest hours."
+      </li>
       <li>"An extraordinary day doesn't shorten its night."</li>
       <li>
         "Work that a night has no time to finish goes on the next night from where it stopped."

@@ -45,7 +45,12 @@ pub view TripPanel(
     <tabs.Panel id="scenario" class="stack">
       if scenario is :with_big_day {
         if forecast.plan.big_day_number() is some(day) {
-          <BigDayPanel big_day={edit @big_day} day={day} forecast={forecast} on.revise={on.revise(value)}/>
+          <BigDayPanel
+            big_day={edit @big_day}
+            day={day}
+            forecast={forecast}
+            on.revise={on.revise(value)}
+          />
         } else {
           <p class="alert">{words.no_big_day}</p>
         }

@@ -38,7 +38,11 @@ pub view Workspace(edit plan: Plan, on.revise: Revision) {
   <main class="workspace">
     <Verdict forecast={@forecast} on.revise={on.revise(value)} on.show_big_day={show_big_day()}/>
     <div class="plan">
-      <PlanForm plan={edit @plan} on.remove_camera={remove_camera(value)} on.remove_stretch={remove_stretch(value)}/>
+      <PlanForm
+        plan={edit @plan}
+        on.remove_camera={remove_camera(value)}
+        on.remove_stretch={remove_stretch(value)}
+      />
       <VerdictBar forecast={@forecast}/>
     </div>
     <div class="results">
