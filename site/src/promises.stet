@@ -67,6 +67,25 @@ pub proof fn named_day_is_when_footage_is_missed(plan: Plan, verdict: Outlook, o
   }
 }
 
+// The order of the stretches makes no difference to any day or night.
+pub proof fn order_of_stretches_is_ignored(plan: Plan, other: Plan, day: Int) {
+  require other == Plan { ..plan, stretches: other.stretches }
+  require is_permutation(plan.stretches, other.stretches)
+  claim other.films_on(day) == plan.films_on(day)
+  claim other.night_seconds(day) == plan.night_seconds(day)
+}
+
+// With no stretches every day and night is a usual one, and the chosen day is the extraordinary
+// one.
+pub proof fn no_stretches_change_nothing(plan: Plan, day: Int) {
+  require plan.stretches.is_empty()
+  claim plan.films_on(day) and plan.camp_on(day) == plan.camp
+  claim plan.filming_days() == plan.days
+  claim plan.big_day_number() == min(plan.big_day.day, plan.days)
+
+  prove every count in 0..=plan.days { plan.filming_days_to(count) == count }
+}
+
 spec fn has_at_least(plan: Plan, counts: [Int]) -> Bool {
   counts.size == plan.cameras.size
     and every index, camera in plan.cameras { camera.cards >= counts[index] }
