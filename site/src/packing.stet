@@ -29,6 +29,7 @@ pub fn for_any_big_day(plan: Plan) -> Packing {
 
   var cards = List.filled(plan.cameras.size, 0)
   for big_day in 1..=plan.days {
+    // The counts cover each filming day that has been tried so far.
     invariant is_just_enough_for_any_day(cards, plan, big_day - 1)
 
     if plan.films_on(big_day) { raise(edit cards, cards_needed(plan, big_day)) }
@@ -94,7 +95,6 @@ pub fn cards_needed(plan: Plan, big_day: Int?) -> List<Int> {
 pub fn has_enough(plan: Plan) -> Bool {
   claim result == demand.lasts(plan, none, plan.days)
 
-  proof demand.lasts_with(plan, plan, none)
   for camera, count in cards_needed(plan, none) {
     if plan.cameras[camera].cards < count { return false }
   }

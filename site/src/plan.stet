@@ -154,8 +154,6 @@ pub fn Plan.filming_days(self) -> Int {
 
   var count = 0
   for day in 1..=@days {
-    invariant count == @filming_days_to(day - 1)
-
     if @films_on(day) { count += 1 }
   }
 

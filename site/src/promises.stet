@@ -82,8 +82,6 @@ pub proof fn no_stretches_change_nothing(plan: Plan, day: Int) {
   claim plan.films_on(day) and plan.camp_on(day) == plan.camp
   claim plan.filming_days() == plan.days
   claim plan.big_day_number() == min(plan.big_day.day, plan.days)
-
-  prove every count in 0..=plan.days { plan.filming_days_to(count) == count }
 }
 
 spec fn has_at_least(plan: Plan, counts: [Int]) -> Bool {

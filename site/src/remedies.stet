@@ -3,9 +3,7 @@ import ./demand { lasts }
 import ./outlook
 import ./footage
 import ./packing
-import ./plan {
-  Camp, CardCount, Hours, Hundredths, Plan, is_same_on, is_same_shoot, max_cards, seconds_in,
-}
+import ./plan { Camp, CardCount, Hours, Hundredths, Plan, is_same_shoot, max_cards, seconds_in }
 import ./trip
 
 part proofs/remedies
@@ -202,6 +200,8 @@ fn hours_to_last(plan: Plan) -> Hours? {
   }
 
   in_camp = plan.camp.hours_in_camp
+
+  // More hours never do worse, so if the whole night won't do, there's nothing to search for.
   prove every other: Hours {
     if lasts(with_hours(plan, other), none, plan.days) {
       lasts(with_hours(plan, in_camp), none, plan.days)
@@ -214,8 +214,8 @@ fn hours_to_last(plan: Plan) -> Hours? {
   var hours = hours_to_keep_up(plan)
   proof if plan.stretches.is_empty() { no_hours_do_better(plan, hours, in_camp) }
   while hours < in_camp and not would_last(plan, hours) {
+    // Every earlier quarter-hour that keeps up has been tried.
     invariant hours <= in_camp and is_first_to_last(plan, hours)
-    invariant if plan.stretches.is_empty() { hours == hours_to_keep_up(plan) }
     decreases in_camp.units - hours.units
 
     hours = Hundredths.units(min(hours.units + 25, in_camp.units))

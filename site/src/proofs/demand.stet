@@ -59,7 +59,6 @@ pub proof fn more_hours_hold_fewer(slower: Plan, faster: Plan, day: Size, camera
   claim cards_in_use(faster, none, day, camera) <= cards_in_use(slower, none, day, camera)
 
   more_hours_are_ahead(slower, faster, day - 1)
-  prove hauls_on(faster, kind_on(faster, none, day)) == hauls_on(slower, kind_on(slower, none, day))
   queue.held_bounds(
     left_over(slower, none, day - 1),
     queue.total(left_over(faster, none, day - 1)),

@@ -25,9 +25,6 @@ proof fn no_hours_do_better(plan: Plan, best: Hours, other: Hours) {
   // Both crews have the same work to do.
   footage.same_hauls(plan, slower, :ordinary, plan.cameras.size)
   footage.same_hauls(plan, faster, :ordinary, plan.cameras.size)
-  prove every day: Int {
-    is_same_on(plan, slower, day) and is_same_on(plan, faster, day)
-  }
 
   prove if best == plan.camp.hours_in_camp { demand.has_more_hours(slower, faster) }
   prove every day in 1..=plan.days {
