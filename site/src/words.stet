@@ -24,6 +24,11 @@ pub fn night_end(camp: Camp) -> Str {
   if camp.generator_outlasts_night() { "time in camp ends" } else { "generator stops" }
 }
 
+// With stretches, what's said of the usual hours isn't true of every night.
+pub fn on_a_usual_night(plan: Plan) -> Str {
+  if plan.stretches.is_empty() { "" } else { " on a usual night" }
+}
+
 // What to call a day on which the extraordinary one could fall.
 pub fn filming_day(plan: Plan) -> Str {
   if plan.filming_days() == plan.days { "day" } else { "filming day" }
@@ -84,14 +89,14 @@ pub fn difference(plan: Plan, day: Int) -> Text {
   var parts = List<Text>()
   if not plan.films_on(day) { parts.push("no filming") }
   if plan.own_hours_on(day) is some(hours) {
-    parts.push(generator(min(hours, plan.camp_on(day).hours_in_camp)))
+    parts.push(generator(hours, limit: plan.camp_on(day).hours_in_camp))
   }
 
   parts.join(", ")
 }
 
-pub fn generator(hours: Hours) -> Text {
-  if hours == 0 { "no generator" } else { "{exact_hours(hours)} of generator" }
+pub fn generator(hours: Hours, limit: Hours = 24) -> Text {
+  if hours == 0 { "no generator" } else { "{exact_hours(min(hours, limit))} of generator" }
 }
 
 pub fn camera_names(plan: Plan, cameras: [Size]) -> Text {

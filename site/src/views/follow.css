@@ -11,7 +11,7 @@ h3 { margin: 0; font: 700 1.2rem/1.2 var(--font-heading); }
 /* It has room for its longest sentence, so that the board stays still. */
 .caption { min-height: 1.5em; font-size: 1rem; }
 @media (max-width: 1250px) { .caption { min-height: 3em; } }
-@media (max-width: 560px) { .caption { min-height: 4.5em; } }
+@media (max-width: 560px) { .caption { min-height: 4.5em; } .today { min-height: 3em; } }
 
 .night { display: grid; gap: 0.25rem; }
 .ends { display: flex; justify-content: space-between; }

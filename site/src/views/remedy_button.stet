@@ -14,7 +14,7 @@ pub view RemedyButton(plan: Plan, remedy: Remedy, on.revise: Revision) {
   match remedy {
     :run_longer(hours) => {
       time = words.exact_hours(hours)
-      <button on.click={apply("The generator now runs for {time}.")}>
+      <button on.click={apply("The generator now runs for {time}{words.on_a_usual_night(plan)}.")}>
         <Icon name={icons.zap}/>"Run the generator for {time}"
       </button>
     }

@@ -6,7 +6,7 @@ import ../outlook { Outlook }
 import ../plan { Plan, max_cards }
 import ../remedies
 import ../trip
-import ../words
+import ../words { on_a_usual_night }
 import ./parts { percent }
 import ./remedy_button { RemedyButton, Revision }
 
@@ -80,11 +80,6 @@ fn headline(forecast: Forecast) -> Text {
       "The cards last, but would run out on day {shortage.day.with_commas()}."
     :runs_out(shortage) => "The cards run out on day {shortage.day}."
   }
-}
-
-// With stretches, what's said of a night isn't true of them all.
-fn on_a_usual_night(plan: Plan) -> Str {
-  if plan.stretches.is_empty() { "" } else { " on a usual night" }
 }
 
 fn balance(plan: Plan) -> Text {

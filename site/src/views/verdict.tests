@@ -230,6 +230,7 @@ test "the generator's fix makes the cards last through two stretches, and leaves
   expect tab.texts(css(".remedies button"))
     == ["Run the generator for 4 h 15 min", "Write the copies at once", "Pack 1 more card"]
   tab.click("Run the generator for 4 h 15 min")
+  expect tab.is_visible("The generator now runs for 4 h 15 min on a usual night.")
   expect verdict(tab)[0] == "The cards last the whole trip."
   expect [1, 2].map(n => tab.value("Generator each night, stretch {n}")) == ["0.00", "0.00"]
   tab.click("Undo")
