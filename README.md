@@ -97,28 +97,38 @@ It's written in Stet, whose pages are experimental. It has been tried only in Ch
   copies are made one after another unless the plan says at once.
 - On every day of the trip, a camera misses footage just when it films more than its ready cards hold.
   The rest joins the backlog, and what's filmed and what's missed add up to the day's footage.
-- No night has more copying and checking than the generator's hours or the hours in camp. One card is
-  worked on at a time, oldest first, and each night the backlog falls by the lesser of the two, or to
-  nothing.
-- The chosen day is the only extraordinary one, and its extra minutes stop at 24 hours.
+- No night has more copying and checking than any of its stretches gives it, or than the usual hours if
+  none gives it any. Nor does it pass the hours in camp, except with its own hours on a day with no
+  filming. One card is worked on at a time, oldest first, and each night the backlog falls by all the
+  hours that count, or to nothing.
+- A day has no filming just when a stretch says so, and then it uses no card. The order of the stretches
+  changes no day or night, and with none, every day and night is a usual one.
+- The extraordinary day is the first filming day from the chosen one on, or else the last, and no other
+  day is extraordinary. Its extra minutes stop at 24 hours.
 - With the count of cards, the trip misses nothing, and with one fewer for any camera it misses
-  something. The extraordinary day's count is enough on whichever day it falls, and one fewer fails on
-  some day. A count over 200 is proved only of the plain queue in demand.stet.
+  something. The extraordinary day's count is enough on whichever filming day it falls, and one fewer
+  fails on some such day. A count over 200 is proved only of the plain queue in demand.stet.
 - The verdict names the first day that the cards run out, and just the cameras that are short then. If
-  the backlog grows nightly it always names a day, and a longer trip would first miss footage on that
-  day. If it names none, every card is ready by morning and no trip is too long. Past the 120 days that
-  a plan can have, that's proved of the plain queue in demand.stet, which the trip is proved to follow.
-- Each copy's set of drives holds the whole trip's footage, and one drive fewer wouldn't.
-- The cards that are offered "to be ready for it on any day" are enough on every day, with none to
-  spare. They're offered just when some day would need them, unless a camera would need more than 200.
+  a usual night doesn't keep up it always names a day, and a trip that went on with usual days and
+  nights would first miss footage on that day. If it names none, the cards last, and with no stretches
+  every card is ready by morning and no trip is too long. Past the 120 days that a plan can have, that's
+  proved of the plain queue in demand.stet, which the trip is proved to follow.
+- The stretches are blamed just when the cards run out and would last without them. The night that's
+  given for the largest backlog is the first to leave it, and there's none only if every night ends with
+  every card ready.
+- Each copy's set of drives holds the footage of the trip's filming days, and one drive fewer wouldn't.
+- The cards that are offered "to be ready for it on any day" are enough on every filming day, with none
+  to spare. They're offered just when some day would need them, unless a camera would need more than 200.
 - If the cards run out, the verdict offers each of its three fixes that could make them last by
   itself: more generator hours, copies at once, or more cards, up to 200 a camera. If they last, it
   offers only what stops the backlog from growing. It never offers more generator than the hours in camp.
-- No fix changes anything in the plan but what it names, so none lowers the number of copies or changes
-  the hours in camp.
+- The generator's fix is the hours in camp or a quarter-hour that keeps up, and the cards wouldn't last
+  with any earlier quarter-hour that does. With no stretches, it never goes past the first that keeps up.
+- No fix changes anything in the plan but what it names, so none lowers the number of copies, or changes
+  a stretch or the hours in camp.
 - A camera has a warning just when its ordinary day and the hours in camp come to more than 24 hours.
 - A plan from before the hours in camp is given a night with room for all of its generator's hours.
-- Working out the trips, the verdict, the counts and the fixes never panics, and always ends.
+- Working out the trips, the day that's named, the counts and the fixes never panics, and always ends.
 
 The proofs stop at those answers. They say nothing of the words and pictures that are made from them,
 of time or memory, or of whether a real camp behaves as "Where the brief was silent" says.
@@ -129,17 +139,19 @@ out with it, and the cards have lasted. It's proved that no fix gets past that c
 **Only tested.**
 
 - When the cards last but the backlog grows, the verdict offers a way to stop that if it has one.
-- That the generator's fix is the nearest quarter of an hour that keeps up, where the night has room.
 - A plan from before the hours in camp opens, from the browser or a link, with all its other figures.
+  One from before the stretches opens with none.
+- When a stretch says that its hours are cut or overlapped, and how its days are typed.
 - An extraordinary day never makes the cards last longer, and its count also covers an ordinary trip.
 - How the chart divides a camera's cards into held, filled and short, and the night that a backlog
   clears. The first is compared with a plain model of the trip, on generated plans with up to six
-  cameras, and the second with answers worked out by hand.
+  cameras and four stretches, and the second with answers worked out by hand.
 - All that the page shows. Page tests read back its figures, bars and board, and compare them with that
   model or with answers worked out by hand. Others cover refused entries, damaged plans, Undo,
   reloads, two tabs, links, a phone's width and random clicking.
 
-Opening without a network, and printing to a PDF, were only tried by hand.
+Opening without a network, and printing to a PDF, were only tried by hand. So was the comparison with
+the release before the stretches, which showed the same answers for 200 plans that have none.
 
 ## The code
 
