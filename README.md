@@ -58,6 +58,12 @@ It's written in Stet, whose pages are experimental. It has been tried only in Ch
   dismissed or another plan is opened. The first edit saves over it, and until then a reload says so again.
 - A field that's left with an entry that it refuses goes back to its value, and a message gives that and
   its limits. Only the latest shows, over the form's column, until it's dismissed or that field is edited.
+- "Drives you have" is all the drives that the crew takes, for all the copies together. It's a whole
+  number from 0 to 999, or empty if they haven't been bought, which isn't 0. The example and older plans
+  leave it empty, and then no drives are said to be short.
+- Each count of drives is marked with how many the crew is short, if it has fewer. The verdict says so
+  only for the ordinary trip. The numbers of cards and drives to pack don't depend on the crew's drives.
+- An older release may ignore what it doesn't know in a newer plan.
 - A camera has up to 200 cards. A higher packing count is shown, but can't be entered or offered.
 - Start over doesn't ask first, since it has Undo.
 - A browser that's killed may lose its last minute of edits.
