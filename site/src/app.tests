@@ -228,6 +228,35 @@ test "a plan from before the stretches opens with none" {
   expect plan_on_screen(tab) == steady_crew and tab.count(css(".stretch")) == 0
 }
 
+test "a plan from before the drives were entered opens with them empty" {
+  text = old_example
+    .replace(`"generator_hours"`, `"stet_version":2,"hours_in_camp":12.00,"generator_hours"`)
+    .replace(`"slow_times":4}`, `"slow_times":4},"stretches":[]`)
+    .replace(`"days":21`, `"days":20`)
+  tab = open_text(text, each(true, false))
+  expect tab.value("Drives you have") == ""
+  expect plan_on_screen(tab) == Plan { ..examples.okavango, days: 20, drives: none }
+}
+
+test "the crew's drives are saved, linked and printed with the plan" {
+  tab = open_tab("/")
+  expect tab.value("Drives you have") == ""
+  tab.type("Drives you have", "8")
+  tab.reload()
+  expect open_tab(link_to(plan_on_screen(tab)), browser: "phone").value("Drives you have") == "8"
+  tab.set_printing(true)
+  expect tab.is_visible("Drives you have") and tab.value("Drives you have") == "8"
+}
+
+test "starting over empties the drives, and Undo brings them back" {
+  tab = open_tab("/")
+  tab.type("Drives you have", "10")
+  tab.click("Start over")
+  expect tab.value("Drives you have") == ""
+  tab.click("Undo")
+  expect tab.value("Drives you have") == "10" and plan_on_screen(tab).drives == 10
+}
+
 // The example, just as the page wrote it before plans had hours in camp.
 const old_example = `{"days":21,"cameras":[{"id":1,"name":"Long lens","ordinary_rate":1600,`
   + `"ordinary_minutes":60,"slow_rate":3200,"slow_minutes":15,"card_size":512,"reader_speed":800,`

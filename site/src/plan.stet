@@ -10,6 +10,7 @@ pub type Days = Int where 1 <= it <= 120
 pub type Minutes = Int where 0 <= it <= minutes_in_a_day
 pub type CardCount = Int where 0 <= it <= max_cards
 pub type CardSize = Int where 1 <= it <= 16_000
+pub type DriveCount = Int where 0 <= it <= 999
 pub type Copies = Int where 1 <= it <= 4
 pub type Percent = Int where 50 <= it <= 100
 pub type Multiple = Int where 1 <= it <= 10
@@ -102,6 +103,8 @@ pub data Plan {
   camp: Camp,
   big_day: BigDay,
   stretches: List<Stretch> = [],
+  // All that the crew takes, for all the copies together. It's none if they haven't been bought.
+  drives: DriveCount? = none,
 }
   where 1 <= cameras.size <= max_cameras,
     cameras.all(camera => cameras.count(other => other.id == camera.id) == 1),
@@ -264,7 +267,7 @@ pub fn Plan.big_day_number(self) -> Days? {
   none
 }
 
-// Whether two plans differ in nothing but the crew's cards and the trip's length.
+// Whether two plans differ in nothing but the crew's cards and drives, and the trip's length.
 pub spec fn is_same_shoot(plan: Plan, other: Plan) -> Bool {
   has_same_usual_day(plan, other) and every day: Int { is_same_on(plan, other, day) }
 }
@@ -274,7 +277,8 @@ pub spec fn is_same_on(plan: Plan, other: Plan, day: Int) -> Bool {
   other.films_on(day) == plan.films_on(day) and other.own_hours_on(day) == plan.own_hours_on(day)
 }
 
-// Whether they differ in nothing but the crew's cards, the trip's length and the stretches.
+// Whether they differ in nothing but the crew's cards and drives, the trip's length and the
+// stretches.
 pub spec fn has_same_usual_day(plan: Plan, other: Plan) -> Bool {
   other.camp == plan.camp
     and other.big_day == plan.big_day

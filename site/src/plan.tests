@@ -47,3 +47,10 @@ test "a plan is refused if a stretch ends before it starts, or is there twice, o
   )
   expect json.try_decode<Plan>(damaged) is none
 }
+
+test "a plan is refused if its drives aren't a whole number from 0 to 999" {
+  plan = Plan { ..round_plan, drives: 999 }
+  text = json.encode(plan)
+  expect json.try_decode<Plan>(text) == plan
+  expect json.try_decode<Plan>(text.replace("999", each("1000", "2.5", "-1"))) is none
+}

@@ -28,6 +28,7 @@ pub fn Remedy.applied_to(self, take plan: Plan) -> Plan {
       == Plan { ..old plan, camp: Camp { ..(old plan).camp, copies_at_once: true } }
     :pack_more(counts) => is_same_shoot(old plan, result)
       and result.days == (old plan).days
+      and result.drives == (old plan).drives
       and every camera, count in counts {
         camera < result.cameras.size and result.cameras[camera].cards == count
       }

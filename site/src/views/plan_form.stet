@@ -5,7 +5,8 @@ import widgets/menus
 import ../examples { Preset }
 import ../footage
 import ../plan {
-  Camera, Camp, Days, Hours, Overrun, Plan, Stretch, free_id, max_cameras, max_stretches,
+  Camera, Camp, Days, DriveCount, Hours, Overrun, Plan, Stretch, free_id, max_cameras,
+  max_stretches,
 }
 import ../words
 import ./parts { CameraTag }
@@ -33,7 +34,7 @@ pub view PlanForm(edit plan: Plan, on.remove_camera: Int, on.remove_stretch: Int
     </div>
   </section>
   <Stretches plan={edit @plan} on.remove={on.remove_stretch(value)}/>
-  <BackupFields camp={edit @plan.camp}/>
+  <BackupFields camp={edit @plan.camp} drives={edit @plan.drives}/>
   <section class="panel" tabindex="-1">
     <header class="row">
       <h2>"Cameras"</h2>
@@ -298,15 +299,19 @@ fn daily_summary(camera: Camera, index: Size, camp: Camp) -> Text {
   "{words.size(haul.megabytes())} a day on {words.cards(haul.cards())}, backed up in {words.duration(haul.seconds())}."
 }
 
-view BackupFields(edit camp: Camp) {
+view BackupFields(edit camp: Camp, edit drives: DriveCount?) {
   <section class="panel">
     <h2>"Backing up"</h2>
-    <div class="fields three">
-      <Field label="Copies required" measure={:copies} value={edit @camp.copies}/>
-      <Field label="Drive size" measure={:drive_size} value={edit @camp.drive_size}/>
-      <Field label="Fill drives to" measure={:percent} value={edit @camp.drive_fill}/>
-    </div>
     <div class="fields">
+      <Field label="Drive size" measure={:drive_size} value={edit @camp.drive_size}/>
+      <DrivesField drives={edit @drives}/>
+    </div>
+    <p class="note">
+      "Count the drives for all the copies together, or leave it empty if you haven't bought them yet."
+    </p>
+    <div class="fields">
+      <Field label="Copies required" measure={:copies} value={edit @camp.copies}/>
+      <Field label="Fill drives to" measure={:percent} value={edit @camp.drive_fill}/>
       <Field label="Drive writing speed" measure={:speed} value={edit @camp.write_speed}/>
       <Field label="Checking speed" measure={:speed} value={edit @camp.check_speed}/>
     </div>
@@ -318,6 +323,38 @@ view BackupFields(edit camp: Camp) {
       "Cameras are rated in megabits (Mb/s), and readers and drives in megabytes (MB/s), which are eight times as large."
     </p>
   </section>
+}
+
+// An optional that's tied to a field is none while its entry is refused, which would lose the
+// crew's count. So what's typed is held apart from the plan, which goes back to `before` instead.
+view DrivesField(edit drives: DriveCount?) {
+  var typed = @drives
+  var before = @drives
+  var entered = @drives
+
+  fn enter(input: browser.Event?) {
+    field = input?.target?.as<HTMLInputElement>() else return
+    @drives = if field.validity.valid { @typed } else { @before }
+    @entered = @drives
+  }
+
+  fn end_edit() { (@typed, @before, @entered) = (@drives, @drives, @drives) }
+
+  // Another tab, a link or Undo can change the count too.
+  task follow_plan {
+    restart on @drives
+
+    if @drives != @entered { end_edit() }
+  }
+
+  <Field
+    label="Drives you have"
+    measure={:drives}
+    value={edit @typed}
+    on.input={enter(browser.event_of(event.handle))}
+    on.keydown.enter={@before = @drives}
+    on.blur={end_edit()}
+  />
 }
 
 // What a field counts, and the limits that it shows while its entry is refused.
@@ -332,6 +369,7 @@ table Measure | unit: Str   | limits: Str {
   speed       | "MB/s"      | "a whole number from 1 to 20000"
   copies      | ""          | "1, 2, 3 or 4"
   drive_size  | "TB"        | "from 0.1 to 500, to a hundredth"
+  drives      | ""          | "a whole number from 0 to 999, or leave it empty"
   percent     | "%"         | "a whole number from 50 to 100"
 }
 
@@ -354,6 +392,9 @@ view Field(
     if field.validity.valid and not is_refused { return }
     await field.form?.reset()
     await sleep(0ms)
+
+    // A field that goes back to being empty would otherwise stay marked as refused.
+    field.set_custom_validity("")
     @refusal = Refusal { field: @name, limits: @limits, kept: field.value }
   }
 
@@ -384,8 +425,9 @@ view Field(
 // It floats, since a message that moved the form would make the click that left the field miss.
 view RefusalNotice() {
   if @refusal is some(refusal) {
+    kept: Text = if refusal.kept.is_empty() { "it empty" } else { refusal.kept }
     <div class="refusal">
-      <p role="alert">"{refusal.field}: Enter {refusal.limits}. Kept {refusal.kept}."</p>
+      <p role="alert">"{refusal.field}: Enter {refusal.limits}. Kept {kept}."</p>
       <button class="ghost icon" aria-label="Dismiss" on.click={@refusal = none}>
         <Icon name={icons.x}/>
       </button>

@@ -67,7 +67,7 @@ test "refused entries are told their limits and what was kept, clear of the pack
 test "whichever field is left with whatever it refuses, one message says what would do" {
   set_time_limit(5m)
   entry = each("", "soon", "-1", "1.005", "999999")
-  tab = open_plan(with_stretches(Plan { ..round_plan, days: 1, cameras: [drone] }, [
+  tab = open_plan(with_stretches(Plan { ..round_plan, days: 1, cameras: [drone], drives: 8 }, [
     at_hours(3, 5, 2),
   ]))
   saved = tab.stored(:local, "plan")
@@ -76,6 +76,8 @@ test "whichever field is left with whatever it refuses, one message says what wo
     + tab.texts(css(".stretch .name")).map(name => "{name}, stretch 1")
   expect labels.size == tab.count(css(".fields .name"))
   for label in labels {
+    // This is the one field that may be left empty.
+    if label == "Drives you have" and entry == "" { continue }
     kept = tab.value(label)
     tab.type(label, entry)
     [limits] = tab.texts(css(".limits")) else panic("Just one field is refused.")
@@ -167,6 +169,8 @@ test "each kind of field takes its limits, and refuses what's just past them" {
     ("Copies required", "4", "5"),
     ("Copies required", "1", "0"),
     ("Drive size", "0.1", "0.09"),
+    ("Drives you have", "999", "1000"),
+    ("Drives you have", "0", "-1"),
     ("Fill drives to", "50", "49"),
     ("Checking speed", "1", "0"),
     ("Slow motion, camera A", "1440", "1441"),
@@ -196,9 +200,11 @@ test "a menu that's still open can't add a seventh camera, once another tab has 
   expect first.count(css(".camera")) == 6
 }
 
-fn saved_stretches(tab: BrowserTab) -> List<Stretch> {
-  json.decode<Plan>(tab.stored(:local, "plan") else panic("It was saved.")).stretches
+fn saved_plan(tab: BrowserTab) -> Plan {
+  json.decode<Plan>(tab.stored(:local, "plan") else panic("It was saved."))
 }
+
+fn saved_stretches(tab: BrowserTab) -> List<Stretch> { saved_plan(tab).stretches }
 
 test "a stretch is added as usual, and each of its fields goes into the plan" {
   tab = open_tab("/")
@@ -311,4 +317,95 @@ test "a stretch's days after the trip's end are kept, and count once the trip is
   expect warnings_of(tab, 1) == [] and days_shown(tab) == ["21", "25"]
   expect tab.texts(css(".verdict h2")) == ["The cards run out on day 23."]
   expect tab.texts(css(".totals .count"))[0] == "30 cards, 10 drives"
+}
+
+const drives_field = "Drives you have"
+const drives_limits = "Enter a whole number from 0 to 999, or leave it empty."
+
+test "a count of drives that's refused never reaches the plan, and the field goes back" {
+  entry = each("1000", "2.5", "-1")
+  tab = open_plan(Plan { ..okavango, drives: 8 })
+  tab.focus(drives_field)
+  tab.press("ctrl+a")
+  tab.paste(drives_field, entry)
+  expect tab.value(drives_field) == entry and tab.texts(css(".limits")) == [drives_limits]
+  expect saved_plan(tab).drives == 8
+  tab.press("tab")
+  expect tab.texts(role(:alert)) == ["Drives you have: {drives_limits} Kept 8."]
+  expect tab.value(drives_field) == "8" and saved_plan(tab).drives == 8
+  expect tab.texts(css(".limits")).is_empty()
+}
+
+test "the drives can be emptied, which isn't refused and isn't 0" {
+  tab = open_plan(Plan { ..okavango, drives: 8 })
+  if each(true, false) { tab.type(drives_field, "soon") }
+  tab.type(drives_field, each("", " "))
+  tab.press("tab")
+  expect tab.texts(css(".limits, .refusal")).is_empty() and saved_plan(tab).drives is none
+  tab.reload()
+  expect tab.value(drives_field) == ""
+  tab.type(drives_field, "0")
+  tab.reload()
+  expect tab.value(drives_field) == "0"
+}
+
+test "drives that were empty are empty again after a refusal" {
+  tab = open_plan(okavango)
+  tab.focus(drives_field)
+  for key in "1 0 0 0 tab".words() { tab.press(key) }
+  expect tab.texts(role(:alert)) == ["Drives you have: {drives_limits} Kept it empty."]
+  expect tab.value(drives_field) == "" and saved_plan(tab).drives is none
+  expect tab.texts(css(".limits")).is_empty()
+
+  tab.click("Dismiss")
+  tab.focus(drives_field)
+  tab.press("tab")
+  expect tab.count(role(:alert)) == 0
+  tab.type(drives_field, "1000")
+  expect tab.texts(css(".limits")) == [drives_limits]
+}
+
+// The cards' field is tied straight to the plan, so it shows what Stet does by itself.
+test "drives that are typed a key at a time end as the cards do" {
+  (keys, kept) = each(
+    ("1 2", 12),
+    ("1 0 0 0", 8),
+    ("2 . 5", 8),
+    ("- 1", 8),
+    ("1 0 0 0 backspace", 100),
+    ("1 2 enter x", 12),
+    ("1 2 x enter", 8),
+    ("1 2 tab shift+tab x", 12),
+  )
+  tab = open_plan(Plan { ..okavango, days: 2, drives: 8 })
+  for label in [drives_field, "Cards you have, camera A"] {
+    tab.type(label, "")
+    for key in keys.words() { tab.press(key) }
+    tab.press("tab")
+    expect tab.value(label) == "{kept}"
+  }
+
+  expect saved_plan(tab).drives == kept
+}
+
+test "the drives follow another tab's edit, and a refusal doesn't take that back" {
+  first = open_plan(Plan { ..okavango, drives: 8 })
+  second = open_tab("/")
+  first.type(drives_field, each("9", "soon"))
+  second.type(drives_field, "12")
+  expect first.value(drives_field) == "12"
+  first.type(drives_field, "1000")
+  first.press("tab")
+  expect first.value(drives_field) == "12" and second.value(drives_field) == "12"
+}
+
+test "the drives are beside their size, on a phone and on a desk" {
+  tab = open_plan(Plan { ..okavango, drives: 999 })
+  for width in [320, 390, 1400] {
+    tab.resize(width, 800)
+    (size, count) = (tab.bounding_box("Drive size"), tab.bounding_box(drives_field))
+    expect count.y == size.y and count.x > size.x + size.width
+    expect not tab.overflows_horizontally(drives_field)
+    expect not tab.overflows_horizontally(css("html"))
+  }
 }
