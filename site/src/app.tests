@@ -1,6 +1,6 @@
 import json
 import test_tabs { BrowserTab, css, open_blank_tab, open_tab, wait }
-import ./browsing { open_plan }
+import ./browsing { drives_row, open_plan }
 import ./plan { Camera, Camp, Stretch }
 import ./samples { drone, resting, round_plan, steady_crew, varied_plan, with_stretches }
 
@@ -243,9 +243,12 @@ test "the crew's drives are saved, linked and printed with the plan" {
   expect tab.value("Drives you have") == ""
   tab.type("Drives you have", "8")
   tab.reload()
-  expect open_tab(link_to(plan_on_screen(tab)), browser: "phone").value("Drives you have") == "8"
+  other = open_tab(link_to(plan_on_screen(tab)), browser: "phone")
+  expect other.value("Drives you have") == "8" and answers(other) == answers(tab)
+  expect drives_row(tab) == ["8", "8", "2 short 10"] and drives_row(other) == drives_row(tab)
   tab.set_printing(true)
   expect tab.is_visible("Drives you have") and tab.value("Drives you have") == "8"
+  expect drives_row(tab) == ["8", "8", "2 short 10"]
 }
 
 test "starting over empties the drives, and Undo brings them back" {

@@ -10,6 +10,11 @@ pub fn open_plan(plan: Plan) -> BrowserTab {
   tab
 }
 
+// What the packing list says of drives: how many the crew has, and then the two counts.
+pub fn drives_row(tab: BrowserTab) -> List<Text> {
+  tab.texts(css(".packing tbody tr:last-child td:not(:first-child)"))
+}
+
 // Reads one kind of bar from a row of the chart, as a percentage for each day.
 pub fn bar_heights(tab: BrowserTab, row: Str, kind: Str, days: Int) -> List<F64> {
   var heights = List<F64>()

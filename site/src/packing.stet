@@ -102,6 +102,16 @@ pub fn has_enough(plan: Plan) -> Bool {
   true
 }
 
+// How many more cards or drives the crew needs. It's none if they have enough, or haven't said.
+pub fn shortfall(needed: Int, have: Size?) -> Int? {
+  claim never panics
+  claim (result is not none) == (have is some(owned) and owned < needed)
+  claim if result is some(missing) { have is some(owned) and owned + missing == needed }
+
+  owned = try have
+  if owned < needed { needed - owned } else { none }
+}
+
 // Cards are copied oldest first, so the backlog is always the end of what has been filmed.
 fn cards_held(filmed: [Haul], backlog: Size, cameras: Size) -> List<Int> {
   proved require cameras <= max_cameras, every haul in filmed { haul.camera < cameras }

@@ -7,8 +7,8 @@ import ../packing { Packing }
 import ../words
 import ./parts { CameraTag }
 
-// The drives' line has no camera, and the plan doesn't say how many of them the crew has.
-data Line { item: Text, detail: Text, camera: Size?, have: Int?, ordinary: Int, big: Int }
+// The drives' line has no camera, and the plan may not say how many of them the crew has.
+data Line { item: Text, detail: Text, camera: Size?, have: Size?, ordinary: Int, big: Int }
 Line is fields.Fields
 
 pub view PackingList(forecast: Forecast) {
@@ -62,7 +62,7 @@ fn lines(forecast: Forecast) -> List<Line> {
     item: "Drives",
     detail: "{words.hundredths(plan.camp.drive_size.units)} TB each, in {sets}",
     camera: none,
-    have: none,
+    have: plan.drives,
     ordinary: ordinary.drives,
     big: big.drives,
   })
@@ -89,10 +89,10 @@ view Item(line: Line) {
   </span>
 }
 
-view Count(needed: Int, have: Int?) {
+view Count(needed: Int, have: Size?) {
   <span class="needed">
-    if have is some(owned) and needed > owned {
-      <span class="badge danger">"{(needed - owned).with_commas()} short"</span> " "
+    if packing.shortfall(needed, have) is some(missing) {
+      <span class="badge danger">"{missing.with_commas()} short"</span> " "
     }
     <b>{needed.with_commas()}</b>
   </span>

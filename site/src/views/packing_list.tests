@@ -1,6 +1,8 @@
-import test_tabs { css }
-import ../browsing { open_plan }
-import ../samples { long_day, round_plan }
+import test_tabs { css, open_tab }
+import ../browsing { drives_row, open_plan }
+import ../examples { okavango }
+import ../plan { Plan }
+import ../samples { long_day, resting, round_plan, steady_crew, with_stretches }
 
 with test_tabs
 
@@ -24,6 +26,55 @@ test "the drives follow their size and how far they're filled" {
   expect tab.texts(css(".totals .count"))[0] == "11 cards, 8 drives"
   tab.type("Fill drives to", "50")
   expect tab.texts(css(".totals .count"))[0] == "11 cards, 16 drives"
+}
+
+test "each count of drives is marked just when the crew has fewer, and no count changes" {
+  tab = open_tab("/")
+  expect drives_row(tab) == ["–", "8", "10"]
+  at_first = tab.texts(css(".needed"))
+  for (entry, ordinary, big) in [
+    ("0", "8 short 8", "10 short 10"),
+    ("7", "1 short 8", "3 short 10"),
+    ("8", "8", "2 short 10"),
+    ("9", "8", "1 short 10"),
+    ("10", "8", "10"),
+    ("999", "8", "10"),
+  ] {
+    tab.type("Drives you have", entry)
+    expect drives_row(tab) == [entry, ordinary, big]
+    expect tab.texts(css(".needed"))[..6] == at_first[..6]
+    expect tab.texts(css(".totals .count")) == ["23 cards, 8 drives", "32 cards, 10 drives"]
+    expect tab.texts(css(".verdict h2")) == ["The cards run out on day 16."]
+  }
+}
+
+test "drives that are emptied have their dash again, also after a reload" {
+  tab = open_plan(Plan { ..okavango, drives: 8 })
+  tab.type("Drives you have", "")
+  tab.press("tab")
+  expect drives_row(tab) == ["–", "8", "10"]
+  tab.reload()
+  expect drives_row(tab) == ["–", "8", "10"]
+}
+
+test "the crew's drives are shared among all the copies" {
+  tab = open_plan(Plan { ..okavango, drives: 12 })
+  tab.type("Copies required", "3")
+  expect drives_row(tab) == ["12", "12", "3 short 15"]
+  expect tab.texts(css(".verdict h2")) == ["The cards run out on day 6."]
+}
+
+test "two rest days make eight drives enough, even for an extraordinary day" {
+  tab = open_plan(with_stretches(Plan { ..steady_crew, drives: 8 }, [
+    resting(7, 7), resting(14, 14),
+  ]))
+  expect drives_row(tab) == ["8", "8", "8"]
+  expect tab.texts(css(".verdict h2")) == ["The cards last the whole trip."]
+}
+
+test "no drives are enough for a trip with no filming, and read as 0" {
+  tab = open_plan(with_stretches(Plan { ..okavango, drives: 0 }, [resting(1, 21)]))
+  expect drives_row(tab) == ["0", "0", "0"]
 }
 
 test "a camera with no name goes by its letter" {
