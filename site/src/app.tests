@@ -463,9 +463,13 @@ test "the most footage at the slowest speeds still gets an answer" {
     cards: 200,
   }
 
-  tab = open_plan(largest_plan(camera, Camp { ..round_plan.camp, generator_hours: 0, copies: 4 }))
+  camp = Camp { ..round_plan.camp, generator_hours: 0, copies: 4 }
+  tab = open_plan(Plan { ..largest_plan(camera, camp), drives: 999 })
   expect tab.texts(css(".verdict h2")) == ["The cards run out on day 1."]
   expect tab.texts(css(".totals .count"))[0] == "1,555,200,000 cards, 6,220,800 drives"
+  expect tab.is_visible(
+    "The crew is 6,219,801 drives short of the 6,220,800 that an ordinary trip needs."
+  )
 }
 
 test "a crew that films nothing, with no cards and no generator, needs nothing" {

@@ -15,6 +15,8 @@ pub data Forecast {
   blames_stretches: Bool,
   ordinary_packing: Packing,
   big_packing: Packing,
+  // How many more drives the ordinary trip needs than the crew has.
+  drives_short: Int?,
   // The cards to add, to be ready for an extraordinary day wherever it falls.
   big_day_remedy: Remedy?,
 }
@@ -31,6 +33,7 @@ pub fn Forecast.new(plan: Plan) -> Forecast {
   claim result.big_trip == trip.run(plan, plan.big_day_number())
   claim result.ordinary_packing == packing.for_ordinary_trip(plan)
   claim result.big_packing == packing.for_any_big_day(plan)
+  claim result.drives_short == packing.shortfall(result.ordinary_packing.drives, plan.drives)
   claim result.big_day_remedy == remedies.for_any_big_day(plan, result.big_packing.cards)
 
   // One trip has no extraordinary day, and the other has just one, unless no day has filming.
@@ -39,6 +42,7 @@ pub fn Forecast.new(plan: Plan) -> Forecast {
 
   ordinary_trip = trip.run(plan, none)
   verdict = outlook.of(plan, ordinary_trip)
+  ordinary_packing = packing.for_ordinary_trip(plan)
   big_packing = packing.for_any_big_day(plan)
   Forecast {
     plan,
@@ -47,7 +51,8 @@ pub fn Forecast.new(plan: Plan) -> Forecast {
     outlook: verdict,
     ordinary_trip,
     big_trip: trip.run(plan, plan.big_day_number()),
-    ordinary_packing: packing.for_ordinary_trip(plan),
+    drives_short: packing.shortfall(ordinary_packing.drives, plan.drives),
+    ordinary_packing,
     big_packing,
     big_day_remedy: remedies.for_any_big_day(plan, big_packing.cards),
   }

@@ -30,6 +30,10 @@ h2 { font-size: clamp(1.6rem, 3.2vw, 2.3rem); line-height: 1.15; color: var(--to
 .power { background: var(--power); }
 .shortfall { background: var(--missed-hatch); }
 
+/* It's there even when it's empty, so that a screen reader hears it change, but takes no room. */
+.drives { display: contents; }
+.drives p { font-weight: 600; }
+
 .asides { display: grid; gap: 0.35rem; margin: 0; padding: 0.9rem 0 0; border-top: 1px solid var(--border); list-style: none; }
 .asides li { display: flex; gap: 0.5rem; margin: 0; }
 .asides :global(svg) { flex: none; margin-top: 0.2em; color: var(--close); }

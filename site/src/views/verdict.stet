@@ -43,6 +43,14 @@ pub view Verdict(forecast: Forecast, on.revise: Revision, on.show_big_day) {
         }
       </div>
     }
+    // This comes after the fixes, since they're only for the cards.
+    <div class="drives" role="status">
+      if forecast.drives_short is some(missing) {
+        <p class="alert danger">
+          "The crew is {words.drives(missing)} short of the {forecast.ordinary_packing.drives.with_commas()} that an ordinary trip needs."
+        </p>
+      }
+    </div>
     <ul class="asides">
       if left_over(forecast) is some(warning) {
         <li><Icon name={icons.triangle_alert}/><span>{warning}</span></li>

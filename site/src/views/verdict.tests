@@ -1,5 +1,5 @@
 import test_tabs { BrowserTab, css }
-import ../browsing { open_plan }
+import ../browsing { drives_row, open_plan }
 import ../examples
 import ../samples { at_hours, long_day, resting, round_plan, steady_crew, with_stretches }
 
@@ -247,4 +247,42 @@ test "rest days get the example through, and the day is named that usual ones wo
   expect tab.texts(css(".totals dd"))[..3]
     == ["12 cards, 8 drives", "25.08 TB of footage", "22 cards, 8 drives"]
   expect tab.texts(css(".totals dt"))[1] == "With an extraordinary day, on any filming day"
+}
+
+fn drives_warning(tab: BrowserTab) -> List<Text> { tab.texts(css(".verdict .drives p")) }
+
+test "drives that are filled less leave the crew short, and the cards' answers stand" {
+  tab = open_plan(Plan { ..examples.okavango, drives: 8 })
+  about_cards = verdict(tab)
+  expect drives_warning(tab) == [] and about_cards[0] == "The cards run out on day 16."
+  tab.type("Fill drives to", "85")
+  expect drives_row(tab) == ["8", "2 short 10", "2 short 10"]
+  expect drives_warning(tab)
+    == ["The crew is 2 drives short of the 10 that an ordinary trip needs."]
+  expect verdict(tab) == about_cards
+  expect tab.texts(css(".totals .count")) == ["23 cards, 10 drives", "32 cards, 10 drives"]
+}
+
+// An ordinary trip needs 8, and one with an extraordinary day needs 10.
+test "the verdict counts the drives that an ordinary trip lacks, whether or not the cards last" {
+  tab = open_plan(each(examples.okavango, steady_crew))
+  for (entry, missing) in [("0", "8 drives"), ("7", "1 drive")] {
+    tab.type("Drives you have", entry)
+    expect drives_warning(tab)
+      == ["The crew is {missing} short of the 8 that an ordinary trip needs."]
+  }
+
+  for entry in ["8", "9", ""] {
+    tab.type("Drives you have", entry)
+    expect drives_warning(tab) == []
+  }
+}
+
+test "a fix for the cards leaves the drives as short as they were" {
+  tab = open_plan(Plan { ..examples.okavango, drives: 6 })
+  tab.click(
+    each("Run the generator for 3 h 45 min", "Write the copies at once", "Pack 3 more cards")
+  )
+  expect verdict(tab)[0].starts_with("The cards last") and tab.value("Drives you have") == "6"
+  expect drives_warning(tab) == ["The crew is 2 drives short of the 8 that an ordinary trip needs."]
 }
