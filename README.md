@@ -81,6 +81,11 @@ It's written in Stet, whose pages are experimental. It has been tried only in Ch
   whichever filming day it falls on, so it may be more than the chosen day needs.
 - An extraordinary day adds nothing to an ordinary one of more than 24 hours.
 - Each copy has its own set of drives, and a card's footage may span two drives of a set.
+- A card can't be reused without its copies, so the backing up stops at the first card that the crew's
+  drives have no room for. No part of it is copied, and no later card goes ahead of it. The trip, the day
+  that's named and the fixes all allow for that, but the packing counts assume enough drives.
+- The crew's drives are shared equally among the copies, and any that are left over aren't used.
+- A day that's named after the trip's end assumes enough drives from then on.
 - Sizes are decimal, sizes and times are rounded up, and no count includes spares. The hours that a fix
   offers, or that the verdict says it counted, aren't rounded, so they may read as "3.51 h".
 - A plan has up to 120 days and six cameras. At those limits, with 200 cards each and every card filled
