@@ -1,23 +1,49 @@
 // How many cards the filming would tie up, for a crew that had all that it wanted. This is what the
 // page's answers are proved against: the trip, the packing count and a day after the trip's end.
-// It takes no notice of the cards that the crew has, goes on past the trip's end with usual days
-// and nights, and never runs.
+// It takes no notice of the cards that the crew has, but does of its drives. It goes on past the
+// trip's end with usual days and nights, and never runs.
 import ./footage { haul_on, hauls_on, DayKind }
 import ./plan { Plan, has_same_usual_day, is_same_on, is_same_shoot }
-import ./queue { Load, cards_of, loads_of, worked }
+import ./queue { Load, beyond, cards_of, loads_of, total, worked }
 
 part proofs/demand
 
 // The cards that aren't ready at the end of a day's filming, oldest first.
 pub spec fn queue_at_dusk(plan: Plan, big_day: Int?, day: Int) -> [Load] {
   if day <= 0 { return [] }
-  waiting = worked(queue_at_dusk(plan, big_day, day - 1), plan.night_seconds(day - 1))
+  yesterday = queue_at_dusk(plan, big_day, day - 1)
+  waiting = worked(yesterday, seconds_used(plan, big_day, day - 1, total(yesterday)))
   waiting + loads_of(hauls_on(plan, kind_on(plan, big_day, day)))
 }
 
 // Those that still aren't when that night's work is over.
 pub spec fn left_over(plan: Plan, big_day: Int?, night: Int) -> [Load] {
-  worked(queue_at_dusk(plan, big_day, night), plan.night_seconds(night))
+  at_dusk = queue_at_dusk(plan, big_day, night)
+  worked(at_dusk, seconds_used(plan, big_day, night, total(at_dusk)))
+}
+
+// A night works until its time is up, or until all that's left is what the drives can't hold.
+pub spec fn seconds_used(plan: Plan, big_day: Int?, night: Int, backlog: Int) -> Int {
+  max(0, min(plan.night_seconds(night), backlog - stranded(plan, big_day, night)))
+}
+
+// The work on the cards so far that the crew's drives have no room for.
+pub spec fn stranded(plan: Plan, big_day: Int?, night: Int) -> Int {
+  claim result >= 0
+
+  room = plan.drive_room_on(night) else return 0
+  beyond(filmed_by(plan, big_day, night), room)
+}
+
+// Whether the crew's drives never hold the work up, as they can't if it hasn't entered any.
+pub spec fn has_room(plan: Plan, big_day: Int?) -> Bool {
+  every night: Int { stranded(plan, big_day, night) == 0 }
+}
+
+// Every card that the first so many days fill.
+pub spec fn filmed_by(plan: Plan, big_day: Int?, day: Int) -> [Load] {
+  if day <= 0 { return [] }
+  filmed_by(plan, big_day, day - 1) + loads_of(hauls_on(plan, kind_on(plan, big_day, day)))
 }
 
 pub spec fn kind_on(plan: Plan, big_day: Int?, day: Int) -> DayKind {

@@ -172,6 +172,12 @@ pub fn Haul.cards_held(self, seconds_left: Size) -> Size {
   min(full_cards + 1, @cards())
 }
 
+// The work on those of the haul's cards that don't fit in so many megabytes.
+pub fn Haul.seconds_beyond(self, room: Int) -> Int {
+  if room >= @megabytes() { return 0 }
+  @seconds() - min(max(room, 0) / @full.megabytes, Int(@full_cards)) * @full.seconds()
+}
+
 // A day of `rest` has no filming.
 pub type DayKind = ordinary | big | rest
 

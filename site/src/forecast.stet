@@ -31,10 +31,12 @@ pub fn Forecast.new(plan: Plan) -> Forecast {
   claim result.blames_stretches
     == (not lasts(plan, none, plan.days) and lasts(Plan { ..plan, stretches: [] }, none, plan.days))
   claim result.big_trip == trip.run(plan, plan.big_day_number())
-  claim result.ordinary_packing == packing.for_ordinary_trip(plan)
-  claim result.big_packing == packing.for_any_big_day(plan)
+
+  // What to pack doesn't depend on the drives that the crew has, but the cards on offer do.
+  claim result.ordinary_packing == packing.for_ordinary_trip(Plan { ..plan, drives: none })
+  claim result.big_packing == packing.for_any_big_day(Plan { ..plan, drives: none })
   claim result.drives_short == packing.shortfall(result.ordinary_packing.drives, plan.drives)
-  claim result.big_day_remedy == remedies.for_any_big_day(plan, result.big_packing.cards)
+  claim result.big_day_remedy == remedies.for_any_big_day(plan, packing.for_any_big_day(plan).cards)
 
   // One trip has no extraordinary day, and the other has just one, unless no day has filming.
   claim every day in result.ordinary_trip { day.kind is not :big }
@@ -42,8 +44,10 @@ pub fn Forecast.new(plan: Plan) -> Forecast {
 
   ordinary_trip = trip.run(plan, none)
   verdict = outlook.of(plan, ordinary_trip)
-  ordinary_packing = packing.for_ordinary_trip(plan)
-  big_packing = packing.for_any_big_day(plan)
+  unlimited = Plan { ..plan, drives: none }
+  ordinary_packing = packing.for_ordinary_trip(unlimited)
+  big_packing = packing.for_any_big_day(unlimited)
+  to_be_ready = if plan == unlimited { big_packing } else { packing.for_any_big_day(plan) }
   Forecast {
     plan,
     blames_stretches: verdict is :runs_out(_)
@@ -54,6 +58,6 @@ pub fn Forecast.new(plan: Plan) -> Forecast {
     drives_short: packing.shortfall(ordinary_packing.drives, plan.drives),
     ordinary_packing,
     big_packing,
-    big_day_remedy: remedies.for_any_big_day(plan, big_packing.cards),
+    big_day_remedy: remedies.for_any_big_day(plan, to_be_ready.cards),
   }
 }

@@ -3,7 +3,7 @@
 import ./card { Card, CardId }
 import ./footage { Haul }
 import ./plan { CardCount, Copies }
-import ./queue { Load, full_loads, haul_loads, worked }
+import ./queue { Load, beyond, footage_in, full_loads, haul_loads, total, worked }
 
 // `packed` has the number of cards for each camera. Cards are used, and copied, in the order that
 // they joined their lists.
@@ -94,9 +94,14 @@ pub spec fn Kit.backlog(self) -> Int {
 // The cards that aren't ready, in the order that they were filled.
 pub spec fn Kit.loads(self) -> [Load] { loads_on(@queue) + loads_on(@in_cameras) }
 
-// A card that isn't ready always has a second to go, so `max` only shows that it fits a Load.
+// A card that isn't ready always has footage and a second to go, so `max` only shows that it fits a
+// Load.
 spec fn loads_on(cards: [Card]) -> [Load] {
-  cards.map(card => Load { camera: card.id.camera, seconds: max(1, card.seconds_left()) })
+  cards.map(card => Load {
+    camera: card.id.camera,
+    megabytes: max(1, card.unsafe_megabytes()),
+    seconds: max(1, card.seconds_left()),
+  })
 }
 
 // The footage that has been recorded since the cameras last came back to camp.
@@ -170,6 +175,24 @@ pub fn Kit.return_to_camp(edit self) {
     card.set_aside()
     @queue.push(card)
   }
+}
+
+// How many of a night's seconds can be used before the next card is too much for the drives, and
+// the room that the cards which are finished by then leave.
+pub fn Kit.work_that_fits(self, seconds: Size, room: Size) -> (Size, Size) {
+  proved require @in_cameras.is_empty()
+  claim result.0 == min(seconds, total(@loads()) - beyond(@loads(), room))
+  claim result.1 == room - (footage_in(@loads()) - footage_in(worked(@loads(), result.0)))
+
+  var used: Size = 0, room_left = room
+  for card in @queue {
+    if card.unsafe_megabytes() > room_left { break }
+    if card.seconds_left() > seconds - used { return (seconds, room_left) }
+    used += card.seconds_left()
+    room_left -= card.unsafe_megabytes()
+  }
+
+  (used, room_left)
 }
 
 // One copy or check of a card, or as much of it as there was time for. `start` counts from when the

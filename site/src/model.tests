@@ -13,7 +13,7 @@ pub data ModelDay {
   held_overnight: Int,
 }
 
-data Waiting { camera: Int, seconds: Int }
+data Waiting { camera: Int, seconds: Int, has_room: Bool }
 
 fn megabytes(camera: Camera, ordinary_times: Int, slow_times: Int) -> Int {
   var slow: Int = camera.slow_minutes, ordinary: Int = camera.ordinary_minutes
@@ -52,8 +52,15 @@ fn big_day(plan: Plan) -> Int? {
   filming.first_where(day => day >= plan.big_day.day) else filming.last()
 }
 
+// The footage would need so many drives for each copy.
+fn drives_hold(plan: Plan, footage: Int) -> Bool {
+  drives = plan.drives else return true
+  per_drive = plan.camp.drive_size.units * 10_000 * plan.camp.drive_fill / 100
+  footage.ceil_div(per_drive) * plan.camp.copies <= drives
+}
+
 pub fn play(plan: Plan, has_big_day: Bool) -> List<ModelDay> {
-  var days = List<ModelDay>(), waiting = List<Waiting>()
+  var days = List<ModelDay>(), waiting = List<Waiting>(), on_the_trip = 0
   for number in 1..=plan.days {
     is_big = has_big_day and big_day(plan) == number
     var cameras = List<CameraDay>(), filmed = 0
@@ -78,7 +85,9 @@ pub fn play(plan: Plan, has_big_day: Bool) -> List<ModelDay> {
           counts.spare -= 1
           counts.filled += 1
           filmed += size
-          waiting.push(Waiting { camera: index, seconds: backup_seconds(size, camera, plan.camp) })
+          on_the_trip += size
+          seconds = backup_seconds(size, camera, plan.camp)
+          waiting.push(Waiting { camera: index, seconds, has_room: drives_hold(plan, on_the_trip) })
         }
       }
 
@@ -88,6 +97,7 @@ pub fn play(plan: Plan, has_big_day: Bool) -> List<ModelDay> {
     night = seconds_of_night(plan, number)
     var worked = 0
     for edit card in waiting {
+      if not card.has_room { break }
       used = min(card.seconds, night - worked)
       card.seconds -= used
       worked += used

@@ -1,6 +1,7 @@
 // Whether the cards last, and the day that they run out if they don't.
-import ./demand { is_short, lasts, left_over, queue_at_dusk }
+import ./demand { has_room, is_short, lasts, left_over, queue_at_dusk }
 import ./footage { Haul, are_in_camera_order, hauls_on }
+import ./packing
 import ./plan { Plan, max_cameras }
 import ./queue { Load, cards_of, held, loads_of, tail, total, worked }
 import ./trip { Day }
@@ -28,14 +29,16 @@ pub type Outlook =
   | falls_behind(Shortage)
   | runs_out(Shortage)
 
-// The day that's named is the right one. If none is named the cards last, and with no stretches no
-// trip is too long.
+// The day that's named is the right one. If none is named the cards last, and with no stretches and
+// enough drives no trip is too long.
 pub spec fn Outlook.is_right_for(self, plan: Plan) -> Bool {
   match self {
     :runs_out(shortage) => shortage.is_first(plan, none) and shortage.day <= plan.days
     :falls_behind(shortage) => shortage.is_first(plan, none) and shortage.day > plan.days
     :keeps_up => every length: Int {
-      if length <= plan.days or plan.stretches.is_empty() { lasts(plan, none, length) }
+      if length <= plan.days or (plan.stretches.is_empty() and has_room(plan, none)) {
+        lasts(plan, none, length)
+      }
     }
   }
 }
@@ -54,8 +57,8 @@ pub fn of(plan: Plan, days: [Day]) -> Outlook {
 
   claim result.is_right_for(plan)
 
-  // With no stretches, a crew that keeps up has every card back when the generator stops.
-  claim if result is :keeps_up and plan.stretches.is_empty() {
+  // With no stretches and enough drives, a crew that keeps up has every card back by morning.
+  claim if result is :keeps_up and plan.stretches.is_empty() and has_room(plan, none) {
     every day in days { day.after.queue.is_empty() }
   }
 
@@ -70,7 +73,7 @@ pub fn of(plan: Plan, days: [Day]) -> Outlook {
   if first_shortage(days) is some(shortage) { return :runs_out(shortage) }
   if eventual_shortage(plan) is some(shortage) { return :falls_behind(shortage) }
   prove every day: Int {
-    if day >= 1 and plan.stretches.is_empty() {
+    if day >= 1 and plan.stretches.is_empty() and has_room(plan, none) {
       queue_at_dusk(plan, none, day) == queue_at_dusk(plan, none, 1)
     }
   } by {
@@ -147,13 +150,14 @@ fn backlog_at_end(plan: Plan) -> Size {
   claim result == total(left_over(plan, none, plan.days))
 
   work = footage.seconds_of_work(plan, :ordinary)
+  stranded = packing.seconds_stranded(plan, none)
   var backlog = 0
   for day in 1..=plan.days {
     invariant backlog == total(left_over(plan, none, day - 1))
     invariant backlog <= (day - 1) * max_cameras * footage.max_haul_seconds
 
     if plan.films_on(day) { backlog += work }
-    backlog = max(0, backlog - plan.night_seconds(day))
+    backlog = max(stranded[day - 1], backlog - plan.night_seconds(day))
   }
 
   backlog

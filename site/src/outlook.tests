@@ -53,6 +53,14 @@ test "a camera with too few cards is short on the first usual day after a trip w
     == :falls_behind(Shortage { day: 7, cameras: [0] })
 }
 
+// Four drives are full on night 11, which leaves the long lens 6 cards held after night 13.
+test "the day after the trip's end starts from the backlog that full drives leave" {
+  camp = Camp { ..okavango.camp, generator_hours: 3.67 }
+  plan = Plan { ..okavango, days: 13, camp, drives: 4 }
+  expect outlook_for(plan) == :falls_behind(Shortage { day: 14, cameras: [0] })
+  expect outlook_for(Plan { ..plan, drives: 6 }) == outlook_for(Plan { ..plan, drives: none })
+}
+
 fn followed_by_usual_days(plan: Plan) -> Plan {
   stretches = plan.stretches
     .filter(it => it.first <= plan.days)
@@ -65,7 +73,8 @@ test "the calculated day is the one that a long trip really meets" (
   small: SmallPlan,
   is_topped_up: Bool,
 ) {
-  var plan = small.plan()
+  // A longer trip would need more drives too, which the calculated day takes for granted.
+  var plan = Plan { ..small.plan(), drives: none }
   if is_topped_up {
     for camera, count in packing.cards_needed(plan, none) { plan.cameras[camera].cards += count }
   }

@@ -1,4 +1,5 @@
-// How many cards and drives to pack. This counts what the filming calls for, whatever the crew has.
+// How many cards and drives to pack. This counts what the filming calls for, whatever cards the
+// crew has. If the plan has too few drives, it includes the cards that they'd leave held.
 import ./demand { most_in_use, queue_at_dusk }
 import ./footage { Haul }
 import ./plan { Camp, Plan, max_cameras }
@@ -63,6 +64,7 @@ pub fn cards_needed(plan: Plan, big_day: Int?) -> List<Int> {
   claim is_just_enough(result, plan, big_day)
 
   (ordinary, big) = (footage.hauls(plan, :ordinary), footage.hauls(plan, :big))
+  stranded = seconds_stranded(plan, big_day)
   var most = List.filled(plan.cameras.size, 0), filmed = List<Haul>(), backlog = 0
   for day in 1..=plan.days {
     invariant 0 <= backlog <= (day - 1) * max_cameras * footage.max_haul_seconds
@@ -85,10 +87,38 @@ pub fn cards_needed(plan: Plan, big_day: Int?) -> List<Int> {
     in_use = cards_held(filmed, backlog, plan.cameras.size)
     prove every camera, count in in_use { count == demand.cards_in_use(plan, big_day, day, camera) }
     raise(edit most, in_use)
-    backlog = max(0, backlog - plan.night_seconds(day))
+    backlog = max(stranded[day - 1], backlog - plan.night_seconds(day))
   }
 
   most
+}
+
+// For each night, the work on the cards so far that the crew's drives have no room for.
+pub fn seconds_stranded(plan: Plan, big_day: Int?) -> List<Int> {
+  claim result.size == plan.days
+  claim every i, seconds in result { seconds == demand.stranded(plan, big_day, i + 1) }
+
+  var room: Int = plan.drive_room() else return List.filled(plan.days, 0)
+  (ordinary, big) = (footage.hauls(plan, :ordinary), footage.hauls(plan, :big))
+  var nights = List<Int>(), seconds = 0
+  for day in 1..=plan.days {
+    today: [Haul] = if not plan.films_on(day) {
+      []
+    } else if big_day == day {
+      big
+    } else {
+      ordinary
+    }
+
+    for haul in today {
+      seconds += haul.seconds_beyond(room)
+      room -= haul.megabytes()
+    }
+
+    nights.push(seconds)
+  }
+
+  nights
 }
 
 // Whether the crew's cards last the ordinary trip. It's much quicker than playing the trip out.
@@ -161,9 +191,6 @@ pub spec fn Packing.has_drives_for(self, megabytes: Int, camp: Camp) -> Bool {
 fn with_drives(take cards: List<Int>, megabytes: Size, camp: Camp) -> Packing {
   claim result.cards == cards and result.has_drives_for(megabytes, camp)
 
-  drives_per_copy = megabytes.ceil_div(usable_megabytes(camp))
+  drives_per_copy = megabytes.ceil_div(camp.megabytes_per_drive())
   Packing { cards, megabytes, drives_per_copy, drives: drives_per_copy * camp.copies }
 }
-
-// A hundredth of a terabyte is 10,000 MB, so each percent of that is 100 MB.
-fn usable_megabytes(camp: Camp) -> Int { camp.drive_size.units * camp.drive_fill * 100 }

@@ -126,6 +126,25 @@ pub fn Camp.night_seconds(self) -> Int {
 // Whether the generator would still be running when the cards go out again.
 pub fn Camp.generator_outlasts_night(self) -> Bool { @generator_hours > @hours_in_camp }
 
+// A hundredth of a terabyte is 10,000 MB, so each percent of that is 100 MB.
+pub fn Camp.megabytes_per_drive(self) -> Int { @drive_size.units * @drive_fill * 100 }
+
+// The megabytes that each copy's set of the crew's drives holds, or none if they haven't said.
+pub fn Plan.drive_room(self) -> Size? {
+  claim (result is none) == (@drives is none)
+  claim if @drives is some(count) {
+    result == count / @camp.copies * (@camp.drive_size.units * 10_000 * @camp.drive_fill / 100)
+  }
+
+  drives = try @drives
+  drives / @camp.copies * @camp.megabytes_per_drive()
+}
+
+// The drives were packed for this trip, so they set no limit on the nights that might follow it.
+pub spec fn Plan.drive_room_on(self, night: Int) -> Size? {
+  if night <= @days { @drive_room() } else { none }
+}
+
 // A stretch's days after the end of the trip count for nothing.
 pub fn Stretch.covers(self, day: Int, trip_days: Days) -> Bool {
   @first <= day <= min(@last, trip_days)
@@ -267,14 +286,16 @@ pub fn Plan.big_day_number(self) -> Days? {
   none
 }
 
-// Whether two plans differ in nothing but the crew's cards and drives, and the trip's length.
+// Whether two plans differ in nothing but the crew's cards and the trip's length.
 pub spec fn is_same_shoot(plan: Plan, other: Plan) -> Bool {
   has_same_usual_day(plan, other) and every day: Int { is_same_on(plan, other, day) }
 }
 
-// Whether two plans' stretches do the same to a day and its night.
+// Whether two plans' stretches and drives do the same to a day and its night.
 pub spec fn is_same_on(plan: Plan, other: Plan, day: Int) -> Bool {
-  other.films_on(day) == plan.films_on(day) and other.own_hours_on(day) == plan.own_hours_on(day)
+  other.films_on(day) == plan.films_on(day)
+    and other.own_hours_on(day) == plan.own_hours_on(day)
+    and other.drive_room_on(day) == plan.drive_room_on(day)
 }
 
 // Whether they differ in nothing but the crew's cards and drives, the trip's length and the

@@ -84,6 +84,11 @@ test "the generator's fix goes past keeping up, to clear what one stretch leaves
   expect for_plan(Plan { ..plan, camp: Camp { ..plan.camp, hours_in_camp } }) == offered + others
 }
 
+// Four drives leave the last ten days' cards held, and day 11's for the gimbal and the drone.
+test "only more cards can make up for drives that are full" {
+  expect for_plan(Plan { ..each(okavango, steady_crew), drives: 4 }) == [:pack_more([30, 22, 11])]
+}
+
 fn lasts_in_the_model(plan: Plan) -> Bool {
   model.play(plan, false).all(day => day.cameras.all(camera => camera.missed == 0))
 }

@@ -1,6 +1,8 @@
 // A plan with round numbers, so that tests can work its answers out by hand.
 import ./examples { Preset, okavango }
-import ./plan { BigDay, Camera, Camp, Copies, Days, Hours, Hundredths, Plan, Stretch, max_cameras }
+import ./plan {
+  BigDay, Camera, Camp, Copies, Days, DriveCount, Hours, Hundredths, Plan, Stretch, max_cameras,
+}
 
 // It films 180 GB and 90 GB of slow motion, on cards of 120, 120 and 30 GB. The drive limits it to
 // 200 MB/s, so a full card takes 10 minutes to copy and 5 to check, and 30 in all for two copies.
@@ -111,6 +113,7 @@ const own_hours: List<Hours?> = [none, 0, 0.5, 1.37, 4, 20]
 const data_rates = [400, 400, 200, 37, 401, 555]
 const write_speeds = [200, 200, 100, 33, 333, 900]
 const check_speeds = [400, 400, 200, 47, 777, 5000]
+const drive_counts: List<DriveCount?> = [none, none, 1, 3, 7, 12]
 const night_lengths: List<Hours> = [12, 24, 3, 1.5, 0.83, 0]
 
 pub data SmallPlan {
@@ -128,6 +131,7 @@ pub data SmallPlan {
   times: Few,
   slow_times: Few,
   stretches: SmallStretches,
+  drives: Few,
 }
 
 fn SmallStretch.stretch(self, id: Int) -> Stretch {
@@ -171,5 +175,6 @@ pub fn SmallPlan.plan(self) -> Plan {
     },
     big_day: BigDay { day: @big_day + 1, ordinary_times: @times + 1, slow_times: @slow_times + 1 },
     stretches: List.filled_by(@stretches.size, i => @stretches[i].stretch(i + 1)),
+    drives: drive_counts[@drives],
   }
 }

@@ -1,9 +1,9 @@
-// The whole trip, played out card by card with the cards that the crew has.
+// The whole trip, played out card by card with the cards and drives that the crew has.
 import ./demand { is_short, lasts, left_over, queue_at_dusk }
 import ./footage { DayKind, Haul, are_in_camera_order, footage_on, hauls_on }
 import ./kit { Kit, Pass }
 import ./plan { Copies, Hours, Plan }
-import ./queue { cards_of, loads_of, worked }
+import ./queue { beyond, cards_of, footage_in, loads_of, worked }
 
 part proofs/trip
 
@@ -11,7 +11,9 @@ part proofs/trip
 pub data Miss { camera: Size, megabytes: Int }
 
 // One day and the night after it. The kits are as they were before filming, at the end of filming,
-// and when the night's work stopped.
+// and when the night's work stopped. The rooms are the megabytes on each copy's drives that no
+// finished card has taken, before and after that work, or none if the crew hasn't entered its
+// drives.
 pub data Day {
   number: Int,
   kind: DayKind,
@@ -20,6 +22,8 @@ pub data Day {
   passes: List<Pass>,
   after: Kit,
   misses: List<Miss>,
+  room_at_dusk: Size?,
+  room_after: Size?,
 }
 
 fn kind_of_day(plan: Plan, number: Int, big_day: Int?) -> DayKind {
@@ -69,17 +73,27 @@ pub fn run(plan: Plan, big_day: Int?) -> List<Day> {
   // Nothing happens to a card between the generator stopping and the next day's filming.
   claim every i in 1..result.size { result[i].morning == result[i - 1].after }
 
+  // The drives start empty, and each card that's made ready takes its footage's room on them.
+  claim result[0].room_at_dusk == plan.drive_room()
+  claim every i in 1..result.size { result[i].room_at_dusk == result[i - 1].room_after }
+  claim every day in result { day.fills_the_drives() }
+
   var days = List<Day>(), cards = Kit(plan.cameras.map(camera => camera.cards))
+  var room = plan.drive_room()
   for number in 1..=plan.days {
-    invariant if days.last() is some(yesterday) { cards == yesterday.after }
+    invariant if days.last() is some(yesterday) {
+      cards == yesterday.after and room == yesterday.room_after
+    }
+
     invariant if lasts(plan, big_day, number - 1) {
       cards.loads() == left_over(plan, big_day, number - 1)
     }
 
-    day = live_through(plan, number, kind_of_day(plan, number, big_day), cards)
+    day = live_through(plan, number, kind_of_day(plan, number, big_day), cards, room)
     proof misses_are_the_overflow(plan, day)
     proof day_meets_demand(plan, big_day, day)
     cards = day.after
+    room = day.room_after
     days.push(day)
   }
 
@@ -87,15 +101,30 @@ pub fn run(plan: Plan, big_day: Int?) -> List<Day> {
 }
 
 // All the cards are there throughout, each is held to the plan's number of copies, and the backlog
-// falls only by the night's hours, which the passes account for.
+// falls only by the night's working time, which the passes account for.
 spec fn Day.follows_the_rules(self, plan: Plan) -> Bool {
-  night = plan.night_seconds(@number)
+  night = @working_time(plan)
   fits(@morning, plan)
     and fits(@dusk, plan)
     and fits(@after, plan)
     and @after.backlog() == max(0, @dusk.backlog() - night)
     and @passes.sum(pass => pass.seconds) == @dusk.backlog() - @after.backlog()
     and every pass in @passes { pass.start + pass.seconds <= night }
+}
+
+// All of the night's hours, unless the work first comes to a card that the drives can't hold.
+spec fn Day.working_time(self, plan: Plan) -> Int {
+  night = plan.night_seconds(@number)
+  room = @room_at_dusk else return night
+  min(night, @dusk.backlog() - beyond(@dusk.loads(), room))
+}
+
+spec fn Day.fills_the_drives(self) -> Bool {
+  match @room_at_dusk {
+    none => @room_after is none
+    some(room) => @room_after is some(left)
+      and left == room - (footage_in(@dusk.loads()) - footage_in(@after.loads()))
+  }
 }
 
 // No stretch that gives this night its hours is exceeded, and the usual hours apply if none does.
@@ -119,7 +148,7 @@ spec fn Day.works_within(self, hours: Hours) -> Bool {
 // The day's cards go behind those that are waiting, and one pass follows another.
 spec fn Day.goes_oldest_first(self, plan: Plan) -> Bool {
   @dusk.queue == @morning.queue
-    and @after.loads() == worked(@dusk.loads(), plan.night_seconds(@number))
+    and @after.loads() == worked(@dusk.loads(), @working_time(plan))
     and every i in 1..@passes.size {
       @passes[i].start == @passes[i - 1].start + @passes[i - 1].seconds
     }
@@ -179,8 +208,8 @@ pub spec fn Day.meets_demand(self, plan: Plan, big_day: Int?) -> Bool {
 // If no footage is missed, the day's cards go behind those that are waiting, and are done in turn.
 spec fn Day.takes_turns(self, plan: Plan) -> Bool {
   if @misses.is_empty() {
-    queued = @morning.loads() + loads_of(hauls_on(plan, @kind))
-    @after.loads() == worked(queued, plan.night_seconds(@number))
+    @dusk.loads() == @morning.loads() + loads_of(hauls_on(plan, @kind))
+      and @after.loads() == worked(@dusk.loads(), @working_time(plan))
   }
 }
 
@@ -195,9 +224,10 @@ spec fn work_with(cards: Kit, hauls: [Haul]) -> Int {
   hauls.sum(haul => haul.seconds_with(cards.ready_for(haul.camera)))
 }
 
-fn live_through(plan: Plan, number: Int, kind: DayKind, morning: Kit) -> Day {
+fn live_through(plan: Plan, number: Int, kind: DayKind, morning: Kit, room: Size?) -> Day {
   proved require morning.in_cameras.is_empty()
   claim result.number == number and result.kind == kind and result.morning == morning
+  claim result.room_at_dusk == room and result.fills_the_drives()
   claim result.films_the_plan(plan) and result.after.in_cameras.is_empty()
   claim result.takes_turns(plan) and result.goes_oldest_first(plan) and result.keeps_its_cards()
   claim if kind is :rest { result.dusk == morning and result.misses.is_empty() }
@@ -207,8 +237,10 @@ fn live_through(plan: Plan, number: Int, kind: DayKind, morning: Kit) -> Day {
   misses = film_all(edit cards, number, footage.hauls(plan, kind))
   dusk = copy cards
   cards.return_to_camp()
-  passes = cards.run_generator(plan.night_seconds(number))
-  Day { number, kind, morning, dusk, passes, after: cards, misses }
+  var seconds: Size = plan.night_seconds(number), room_after = room
+  if room is some(free) { (seconds, room_after) = cards.work_that_fits(seconds, free) }
+  passes = cards.run_generator(seconds)
+  Day { number, kind, morning, dusk, passes, after: cards, misses, room_at_dusk: room, room_after }
 }
 
 fn film_all(edit cards: Kit, day: Int, hauls: [Haul]) -> List<Miss> {

@@ -1,6 +1,7 @@
 import ./model { CameraDay, ModelDay }
 import ./examples { okavango }
-import ./samples { SmallPlan, at_hours, resting, round_plan, with_stretches }
+import ./plan { Camp }
+import ./samples { SmallPlan, at_hours, resting, round_plan, steady_crew, with_stretches }
 
 test "the backlog grows by what the generator can't get through" {
   days = run(round_plan, none)
@@ -36,6 +37,30 @@ test "a day with no filming uses no card, and its night works on the backlog" {
 test "each night has its own hours" {
   days = run(with_stretches(okavango, [at_hours(8, 14, 6), at_hours(10, 10, 0)]), none)
   expect days[7..12].map(Day.backlog) == [2420, 0, 13_240, 4880, 0]
+}
+
+// Two drives a copy hold 14,400 GB. Ten days fill 13,200 of that, and day 11's long lens 1,080. The
+// gimbal's first card is 160 GB, and the drone's 45 GB waits behind it although it would fit.
+test "the backing up stops at the first card that the drives can't hold" {
+  days = run(Plan { ..steady_crew, drives: each(4, 5) }, none)
+  expect days[9..13].map(Day.seconds_worked) == [13_240, 9720, 0, 0]
+  expect days[9..13].map(day => day.after.queue.size) == [0, 3, 9, 15]
+  expect days.first_where(day => not day.misses.is_empty())?.number == 14
+}
+
+test "fewer drives than copies back nothing up" {
+  days = run(Plan { ..steady_crew, drives: each(0, 1) }, none)
+  expect days.all(day => day.passes.is_empty())
+  expect days.first_where(day => not day.misses.is_empty())?.number == 3
+}
+
+// Five days are 1,530 GB, and the last card is the drone's.
+test "a card that just fills the drives is backed up" {
+  camp = Camp { ..round_plan.camp, generator_hours: 2, drive_size: 1.53 }
+  plan = Plan { ..round_plan, days: 5, camp, drives: 2 }
+  expect run(plan, none)[4].after.queue.is_empty()
+  expect run(Plan { ..plan, camp: Camp { ..camp, drive_size: 1.52 } }, none)[4].after.queue.size
+    == 1
 }
 
 fn figures(plan: Plan, day: Day) -> ModelDay {

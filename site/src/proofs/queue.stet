@@ -76,7 +76,7 @@ proof fn held_of_full(haul: Haul, count: Int, seconds_left: Int, spare: Int) {
     == (spare < count and seconds_left > spare * haul.full.seconds())
 
   if count > 0 {
-    load = Load { camera: haul.camera, seconds: haul.full.seconds() }
+    load = load_of(haul.camera, haul.full)
     earlier = full_loads(haul, count - 1)
     held_join(earlier, [load], seconds_left, haul.camera)
     held_of_one(load, seconds_left)
@@ -92,7 +92,7 @@ pub proof fn held_of_haul(haul: Haul, seconds_left: Int, spare: Size) {
   claim (held(haul_loads(haul), seconds_left, haul.camera) > spare)
     == (seconds_left > haul.seconds_for_last(spare))
 
-  load = Load { camera: haul.camera, seconds: haul.last.seconds() }
+  load = load_of(haul.camera, haul.last)
   earlier = full_loads(haul, haul.full_cards)
   held_join(earlier, [load], seconds_left, haul.camera)
   held_of_one(load, seconds_left)

@@ -44,7 +44,10 @@ test "each count of drives is marked just when the crew has fewer, and no count 
     expect drives_row(tab) == [entry, ordinary, big]
     expect tab.texts(css(".needed"))[..6] == at_first[..6]
     expect tab.texts(css(".totals .count")) == ["23 cards, 8 drives", "32 cards, 10 drives"]
-    expect tab.texts(css(".verdict h2")) == ["The cards run out on day 16."]
+
+    // With no drives, the long lens's 8 cards are each used once, at 3 a day.
+    day = if entry == "0" { 3 } else { 16 }
+    expect tab.texts(css(".verdict h2")) == ["The cards run out on day {day}."]
   }
 }
 

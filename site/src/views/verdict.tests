@@ -279,10 +279,12 @@ test "the verdict counts the drives that an ordinary trip lacks, whether or not 
 }
 
 test "a fix for the cards leaves the drives as short as they were" {
-  tab = open_plan(Plan { ..examples.okavango, drives: 6 })
+  tab = open_plan(Plan { ..examples.okavango, drives: 8 })
+  tab.type("Fill drives to", "85")
   tab.click(
     each("Run the generator for 3 h 45 min", "Write the copies at once", "Pack 3 more cards")
   )
-  expect verdict(tab)[0].starts_with("The cards last") and tab.value("Drives you have") == "6"
-  expect drives_warning(tab) == ["The crew is 2 drives short of the 8 that an ordinary trip needs."]
+  expect verdict(tab)[0].starts_with("The cards last") and tab.value("Drives you have") == "8"
+  expect drives_warning(tab)
+    == ["The crew is 2 drives short of the 10 that an ordinary trip needs."]
 }
