@@ -48,7 +48,9 @@ fn copies(backup: Backup) -> Text {
 
 fn night_over(camp: Camp, day: Day) -> Text {
   if day.backlog() == 0 { return "The night's work is done, and every card is ready." }
-  opening = if camp.generator_hours == 0 {
+  opening = if day.card_without_room() is some(id) {
+    "The drives have no room for card {words.card_label(id)}"
+  } else if camp.generator_hours == 0 {
     "There's no power"
   } else {
     "The {words.night_end(camp)}"

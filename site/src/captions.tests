@@ -1,5 +1,5 @@
 import ./plan { Camera, Camp }
-import ./samples { at_hours, drone, hide_camera, resting, round_plan, with_stretches }
+import ./samples { at_hours, drone, hide_camera, resting, round_plan, steady_crew, with_stretches }
 import ./trip
 
 fn captions(plan: Plan, number: Int) -> List<Text> {
@@ -77,4 +77,12 @@ test "a stretch's night is ended by its own hours or the hours in camp, and not 
     == "The time in camp ends, with 2 cards held and 23 min still to do."
   expect captions(plan, 2).last()
     == "The generator stops, with 4 cards held and 1 h 15 min still to do."
+}
+
+// The gimbal has used 20 cards by then, so its first of the day is B5.
+test "a night that's ended by full drives isn't blamed on the generator" {
+  plan = Plan { ..steady_crew, drives: 4 }
+  expect captions(plan, 10).last() == "The night's work is done, and every card is ready."
+  expect captions(plan, 11).last()
+    == "The drives have no room for card B5, with 3 cards held and 59 min still to do."
 }

@@ -1,4 +1,5 @@
 // The whole trip, played out card by card with the cards and drives that the crew has.
+import ./card { CardId }
 import ./demand { is_short, lasts, left_over, queue_at_dusk }
 import ./footage { DayKind, Haul, are_in_camera_order, footage_on, hauls_on }
 import ./kit { Kit, Pass }
@@ -292,6 +293,12 @@ pub fn Day.backlog(self) -> Int {
   @after.seconds_queued()
 }
 
+// The card that's next to be backed up, if the drives have no room for it.
+pub fn Day.card_without_room(self) -> CardId? {
+  next = try @after.queue.first()
+  if next.unsafe_megabytes() > try @room_after { next.id } else { none }
+}
+
 pub fn Day.seconds_worked(self) -> Int { @passes.sum(pass => pass.seconds) }
 
 pub fn Day.megabytes_missed(self) -> Int { @misses.sum(miss => miss.megabytes) }
@@ -321,4 +328,9 @@ pub fn megabytes_missed(days: [Day]) -> Int { days.sum(Day.megabytes_missed) }
 // The first day, from `number` on, whose night ends with no backlog.
 pub fn first_clear_night(days: [Day], number: Int) -> Int? {
   days.first_where(day => day.number >= number and day.backlog() == 0)?.number
+}
+
+// The night that the backing up comes to a card that the drives can't hold.
+pub fn night_drives_fill(days: [Day]) -> Int? {
+  days.first_where(day => day.card_without_room() is not none)?.number
 }

@@ -24,6 +24,10 @@ pub fn night_end(camp: Camp) -> Str {
   if camp.generator_outlasts_night() { "time in camp ends" } else { "generator stops" }
 }
 
+pub fn drives_full(night: Int) -> Text {
+  "The backing up stops on night {night}, with no room on the drives for the next card."
+}
+
 // With stretches, what's said of the usual hours isn't true of every night.
 pub fn on_a_usual_night(plan: Plan) -> Str {
   if plan.stretches.is_empty() { "" } else { " on a usual night" }

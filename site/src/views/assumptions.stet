@@ -26,6 +26,9 @@ pub view Assumptions() {
         "Each copy has its own set of drives, and a card's footage may span two drives of a set."
       </li>
       <li>
+        "Your drives are shared equally among the copies, and the backing up stops at the first card that they can't hold."
+      </li>
+      <li>
         "A gigabyte is 1,000 MB. Enter what a card really holds, and speeds that you've measured."
       </li>
     </ul>

@@ -39,6 +39,9 @@ pub view PackingList(forecast: Forecast) {
     </data_table.Table>
     <p class="note">
       "These are the fewest that will do. Add spares for cards and drives that fail."
+      if packing.shortfall(forecast.big_packing.drives, forecast.plan.drives) is not none {
+        " The counts of cards assume that you take enough drives."
+      }
     </p>
   </section>
 }

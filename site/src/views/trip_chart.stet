@@ -47,6 +47,7 @@ pub view TripChart(plan: Plan, days: [Day], ordinary: [Day], selected: Int, on.s
       if days.any(day => not day.misses.is_empty()) {
         <span>"Missed footage makes no work, so it isn't in the backlog."</span>
       }
+      if trip.night_drives_fill(days) is some(night) { <span>{words.drives_full(night)}</span> }
     </figcaption>
   </figure>
 }

@@ -2,7 +2,7 @@ import test_tabs { css }
 import ../browsing { bar_heights, open_plan }
 import ../model
 import ../plan { BigDay, Camera, Camp }
-import ../samples { SmallPlan, drone, hide_camera, round_plan, varied_plan }
+import ../samples { SmallPlan, drone, hide_camera, round_plan, steady_crew, varied_plan }
 
 with test_tabs
 
@@ -178,4 +178,15 @@ test "every row marks no filming and own hours with a pattern, which the legend 
 
   expect tab.texts(css(".legend span:has(.no-filming), .legend span:has(.own-hours)"))
     == ["No filming", "A night with its own hours"]
+}
+
+// Eight drives hold 28.8 TB a copy. The extraordinary trip has filled 28.56 before its last day.
+test "the chart says when the drives fill up, on just the trip where they do" {
+  note = "The backing up stops on night 21, with no room on the drives for the next card."
+  tab = open_plan(Plan { ..steady_crew, drives: 8 })
+  tab.type("Generator each night", "12")
+  tab.click("With an extraordinary day")
+  expect tab.has_text(css(".legend"), note)
+  tab.click("Ordinary trip")
+  expect not tab.has_text(css(".legend"), note)
 }

@@ -25,6 +25,9 @@ pub view Verdict(forecast: Forecast, on.revise: Revision, on.show_big_day) {
       if forecast.blames_stretches {
         <p class="reason">"The cards would last without the stretches of days that differ."</p>
       }
+      if trip.night_drives_fill(forecast.ordinary_trip) is some(night) {
+        <p class="reason">{words.drives_full(night)}</p>
+      }
       if hours_counted(forecast.plan) is some(counted) { <p class="reason">{counted}</p> }
       if forecast.outlook is :runs_out(_) and @offered.is_empty() {
         <p class="reason no-fix">
@@ -121,19 +124,21 @@ fn consequence(forecast: Forecast) -> Text {
     }
     :falls_behind(shortage) => {
       margin = (shortage.day - plan.days).with_noun("day", "days")
-      proviso = if plan.stretches.is_empty() {
-        ""
-      } else {
-        ", if usual days and nights followed it"
-      }
-
-      "{words.camera_names(plan, shortage.cameras)} would be short {margin} after the trip ends{proviso}."
+      "{words.camera_names(plan, shortage.cameras)} would be short {margin} after the trip ends{proviso(plan)}."
     }
     :runs_out(shortage) => {
       missed = words.size(trip.megabytes_missed(forecast.ordinary_trip))
       "{words.camera_names(plan, shortage.cameras)} will be short first, and {missed} goes unfilmed over the trip."
     }
   }
+}
+
+// What a day after the trip's end takes for granted.
+fn proviso(plan: Plan) -> Text {
+  var conditions = List<Text>()
+  if not plan.stretches.is_empty() { conditions.push("usual days and nights followed it") }
+  if plan.drives is not none { conditions.push("there were drives to go on with") }
+  if conditions.is_empty() { "" } else { ", if {conditions.join(" and ")}" }
 }
 
 fn hours_counted(plan: Plan) -> Text? {

@@ -288,3 +288,38 @@ test "a fix for the cards leaves the drives as short as they were" {
   expect drives_warning(tab)
     == ["The crew is 2 drives short of the 10 that an ordinary trip needs."]
 }
+
+// Three drives a copy hold 21.6 TB. Sixteen days fill 21.12, and the next card has 512 GB.
+test "a crew whose drives fill up isn't told that its cards last" {
+  tab = open_plan(Plan { ..steady_crew, drives: 6 })
+  expect verdict(tab)[0] == "The cards run out on day 19."
+  expect verdict(tab)[2..]
+    == ["The backing up stops on night 17, with no room on the drives for the next card."]
+  expect tab.texts(css(".remedies button")) == ["Pack 10 more cards"]
+  expect tab.texts(css(".totals .count"))[0] == "6 cards, 8 drives"
+  expect tab.has_text(css(".packing"), "The counts of cards assume that you take enough drives.")
+
+  tab.type("Drives you have", "10")
+  [headline, reason] = verdict(tab) else panic("The drives don't fill.")
+  expect headline == "The cards last the whole trip."
+  expect reason.ends_with("Every card is ready again by morning.")
+  expect not tab.has_text(css(".packing"), "assume")
+}
+
+// Four drives a copy at 85% hold 27.2 TB, which ends within the last day's second card.
+test "cards that outlast the drives aren't said to be ready by morning" {
+  tab = open_plan(Plan { ..steady_crew, drives: 8 })
+  tab.type("Fill drives to", "85")
+  expect verdict(tab)[0] == "The cards last the whole trip."
+  expect verdict(tab)[1].ends_with("The largest backlog is 2 h 24 min, on night 21.")
+  expect verdict(tab)[2].starts_with("The backing up stops on night 21,")
+  expect tab.texts(css(".asides li"))[0].starts_with("The trip ends with 5 cards not yet backed up")
+}
+
+test "a day after the trip's end says that it would take more drives" {
+  plan = Plan { ..round_plan, days: 3, drives: 2 }
+  expect verdict(open_plan(plan))[1]
+    .ends_with("1 day after the trip ends, if there were drives to go on with.")
+  expect verdict(open_plan(with_stretches(plan, [resting(9, 9)])))[1]
+    .ends_with(", if usual days and nights followed it and there were drives to go on with.")
+}
