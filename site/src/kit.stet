@@ -185,8 +185,14 @@ pub fn Kit.work_that_fits(self, seconds: Size, room: Size) -> (Size, Size) {
   claim result.1 == room - (footage_in(@loads()) - footage_in(worked(@loads(), result.0)))
 
   var used: Size = 0, room_left = room
-  for card in @queue {
-    if card.unsafe_megabytes() > room_left { break }
+  for at, card in @queue {
+    invariant used <= seconds and used == total(@loads()[..at])
+    invariant room_left == room - footage_in(@loads()[..at])
+
+    proof queue.beyond_join(@loads()[..at], @loads()[at..], room)
+    proof queue.worked_join(@loads()[..at], @loads()[at..], used)
+    proof queue.worked_join(@loads()[..at], @loads()[at..], seconds)
+    if card.unsafe_megabytes() > room_left { return (used, room_left) }
     if card.seconds_left() > seconds - used { return (seconds, room_left) }
     used += card.seconds_left()
     room_left -= card.unsafe_megabytes()

@@ -156,6 +156,7 @@ fn backlog_at_end(plan: Plan) -> Size {
     invariant backlog == total(left_over(plan, none, day - 1))
     invariant backlog <= (day - 1) * max_cameras * footage.max_haul_seconds
 
+    proof demand.stranded_is_left_over(plan, none, day)
     if plan.films_on(day) { backlog += work }
     backlog = max(stranded[day - 1], backlog - plan.night_seconds(day))
   }

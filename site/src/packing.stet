@@ -3,7 +3,7 @@
 import ./demand { most_in_use, queue_at_dusk }
 import ./footage { Haul }
 import ./plan { Camp, Plan, max_cameras }
-import ./queue { haul_loads, loads_of, tail, total, worked }
+import ./queue { Load, haul_loads, loads_of, tail, total, worked }
 
 part proofs/packing
 
@@ -98,10 +98,14 @@ pub fn seconds_stranded(plan: Plan, big_day: Int?) -> List<Int> {
   claim result.size == plan.days
   claim every i, seconds in result { seconds == demand.stranded(plan, big_day, i + 1) }
 
-  var room: Int = plan.drive_room() else return List.filled(plan.days, 0)
+  room = plan.drive_room() else return List.filled(plan.days, 0)
   (ordinary, big) = (footage.hauls(plan, :ordinary), footage.hauls(plan, :big))
-  var nights = List<Int>(), seconds = 0
+  var nights = List<Int>(), seconds = 0, room_left: Int = room
   for day in 1..=plan.days {
+    invariant is_stranded(demand.filmed_by(plan, big_day, day - 1), room, seconds, room_left)
+    invariant seconds <= (day - 1) * max_cameras * footage.max_haul_seconds
+    invariant room - room_left <= (day - 1) * max_cameras * footage.max_haul_megabytes
+
     today: [Haul] = if not plan.films_on(day) {
       []
     } else if big_day == day {
@@ -110,9 +114,16 @@ pub fn seconds_stranded(plan: Plan, big_day: Int?) -> List<Int> {
       ordinary
     }
 
-    for haul in today {
-      seconds += haul.seconds_beyond(room)
-      room -= haul.megabytes()
+    spec earlier = demand.filmed_by(plan, big_day, day - 1)
+    for at, haul in today {
+      invariant is_stranded(earlier + loads_of(today[..at]), room, seconds, room_left)
+      invariant seconds <= ((day - 1) * max_cameras + at) * footage.max_haul_seconds
+      invariant room - room_left <= ((day - 1) * max_cameras + at) * footage.max_haul_megabytes
+
+      proof queue.beyond_join(earlier + loads_of(today[..at]), haul_loads(haul), room)
+      proof queue.beyond_of_haul(haul, room_left)
+      seconds += haul.seconds_beyond(room_left)
+      room_left -= haul.megabytes()
     }
 
     nights.push(seconds)

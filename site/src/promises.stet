@@ -1,9 +1,11 @@
 // What the page's answers mean for the trip itself, played out card by card. Each of these compares
 // two calculations, for every plan. Nothing calls them, and `stet prove` proves them.
 import ./demand
+import ./footage { footage_on }
 import ./outlook { Outlook }
 import ./packing
 import ./plan { Plan, is_same_on, is_same_shoot }
+import ./queue
 import ./trip { misses_nothing }
 
 part proofs/promises
@@ -41,13 +43,48 @@ pub proof fn big_day_count_is_needed(plan: Plan, packed: Plan) {
   if not has_at_least(packed, counts) { some_day_is_too_much(plan, packed, counts) }
 }
 
+// A count of drives has no mark just when the crew's drives have room for every card of that trip.
+pub proof fn ordinary_mark_is_right(plan: Plan) {
+  spec needed = packing.for_ordinary_trip(Plan { ..plan, drives: none }).drives
+  claim (packing.shortfall(needed, plan.drives) is none) == demand.has_room(plan, none)
+
+  footage_adds_up(plan, none, plan.days)
+  room_is_for_the_footage(plan, none, packing.for_ordinary_trip(Plan { ..plan, drives: none }))
+}
+
+pub proof fn big_day_mark_is_right(plan: Plan, big_day: Int) {
+  require 1 <= big_day <= plan.days, plan.films_on(big_day)
+
+  spec needed = packing.for_any_big_day(Plan { ..plan, drives: none }).drives
+  claim (packing.shortfall(needed, plan.drives) is none) == demand.has_room(plan, big_day)
+
+  footage_adds_up(plan, big_day, plan.days)
+  room_is_for_the_footage(plan, big_day, packing.for_any_big_day(Plan { ..plan, drives: none }))
+}
+
+// Drives that have room hold no card up, so the cards last just as long as if none were entered.
+pub proof fn enough_drives_change_nothing(plan: Plan, big_day: Int?, days: Int) {
+  require demand.has_room(plan, big_day)
+  claim demand.lasts(plan, big_day, days)
+    == demand.lasts(Plan { ..plan, drives: none }, big_day, days)
+
+  prove every day in 1..=days {
+    demand.queue_at_dusk(plan, big_day, day)
+      == demand.queue_at_dusk(Plan { ..plan, drives: none }, big_day, day)
+  } by {
+    same_queue_with_room(plan, big_day, day)
+  }
+}
+
 // Whatever the verdict says of one trip holds for the same crew on a shorter one, or on a longer
 // one that goes on with usual days and nights. After a stretch, keeping up promises only the trip.
 pub proof fn named_day_is_when_footage_is_missed(plan: Plan, verdict: Outlook, other: Plan) {
   require verdict.is_right_for(plan),
     other == Plan { ..plan, days: other.days, stretches: other.stretches }
   require every day in 1..=other.days { is_same_on(plan, other, day) }
-  require verdict is not :keeps_up or other.days <= plan.days or plan.stretches.is_empty()
+  require verdict is not :keeps_up
+    or other.days <= plan.days
+    or (plan.stretches.is_empty() and demand.has_room(plan, none))
   claim misses_nothing(trip.run(other, none)) == match verdict {
     :keeps_up => true
     :falls_behind(shortage) | :runs_out(shortage) => other.days < shortage.day

@@ -58,6 +58,7 @@ pub spec fn held(loads: [Load], seconds_left: Int, camera: Int) -> Int {
 
 pub spec fn full_loads(haul: Haul, count: Int) -> [Load] {
   claim result.size == max(count, 0) and total(result) == result.size * haul.full.seconds()
+  claim footage_in(result) == result.size * haul.full.megabytes
   claim every load in result { load == load_of(haul.camera, haul.full) }
 
   if count <= 0 { return [] }
@@ -65,13 +66,14 @@ pub spec fn full_loads(haul: Haul, count: Int) -> [Load] {
 }
 
 pub spec fn haul_loads(haul: Haul) -> [Load] {
-  claim total(result) == haul.seconds()
+  claim total(result) == haul.seconds() and footage_in(result) == haul.megabytes()
 
   full_loads(haul, haul.full_cards) + [load_of(haul.camera, haul.last)]
 }
 
 pub spec fn loads_of(hauls: [Haul]) -> [Load] {
   claim total(result) == hauls.sum(Haul.seconds)
+  claim footage_in(result) == hauls.sum(Haul.megabytes)
 
   last = hauls.last() else return []
   loads_of(hauls[..hauls.size - 1]) + haul_loads(last)

@@ -4,7 +4,7 @@ import ./demand { is_short, lasts, left_over, queue_at_dusk }
 import ./footage { DayKind, Haul, are_in_camera_order, footage_on, hauls_on }
 import ./kit { Kit, Pass }
 import ./plan { Copies, Hours, Plan }
-import ./queue { beyond, cards_of, footage_in, loads_of, worked }
+import ./queue { Load, beyond, cards_of, footage_in, loads_of, worked }
 
 part proofs/trip
 
@@ -86,8 +86,14 @@ pub fn run(plan: Plan, big_day: Int?) -> List<Day> {
       cards == yesterday.after and room == yesterday.room_after
     }
 
+    invariant if days.is_empty() {
+      cards.queue.is_empty() and room == plan.drive_room()
+    } else {
+      days[0].morning.queue.is_empty() and days[0].room_at_dusk == plan.drive_room()
+    }
+
     invariant if lasts(plan, big_day, number - 1) {
-      cards.loads() == left_over(plan, big_day, number - 1)
+      is_in_step(plan, big_day, number - 1, cards.loads(), room)
     }
 
     day = live_through(plan, number, kind_of_day(plan, number, big_day), cards, room)
@@ -117,7 +123,7 @@ spec fn Day.follows_the_rules(self, plan: Plan) -> Bool {
 spec fn Day.working_time(self, plan: Plan) -> Int {
   night = plan.night_seconds(@number)
   room = @room_at_dusk else return night
-  min(night, @dusk.backlog() - beyond(@dusk.loads(), room))
+  min(night, queue.total(@dusk.loads()) - beyond(@dusk.loads(), room))
 }
 
 spec fn Day.fills_the_drives(self) -> Bool {

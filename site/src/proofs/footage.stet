@@ -11,3 +11,11 @@ pub proof fn same_hauls(plan: Plan, other: Plan, kind: DayKind, count: Int) {
 
   if count > 0 { same_hauls(plan, other, kind, count - 1) }
 }
+
+pub proof fn hauls_hold_the_footage(plan: Plan, kind: DayKind, count: Int) {
+  require 0 <= count <= plan.cameras.size
+  claim first_hauls(plan, kind, count).sum(Haul.megabytes)
+    == plan.cameras[..count].sum(it => megabytes_on(plan, kind, it))
+
+  if count > 0 { hauls_hold_the_footage(plan, kind, count - 1) }
+}

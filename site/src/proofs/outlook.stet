@@ -81,7 +81,7 @@ proof fn backlog_is_a_tail(plan: Plan, nights: Int) {
     at_dusk = total(queue_at_dusk(plan, none, nights))
     if plan.films_on(nights) { queue.tail_join(earlier, day, at_dusk) }
     prove queue_at_dusk(plan, none, nights) == tail(filmed, at_dusk)
-    queue.tail_worked(filmed, at_dusk, plan.night_seconds(nights))
+    queue.tail_worked(filmed, at_dusk, demand.seconds_used(plan, none, nights, at_dusk))
   }
 }
 
@@ -188,7 +188,8 @@ proof fn idle_is_never_short(plan: Plan, day: Int, camera: Int) {
   if day > 0 {
     idle_is_never_short(plan, day - 1, camera)
     yesterday = queue_at_dusk(plan, none, day - 1)
-    queue.held_bounds(yesterday, total(yesterday) - plan.night_seconds(day - 1), camera)
+    used = demand.seconds_used(plan, none, day - 1, total(yesterday))
+    queue.held_bounds(yesterday, total(yesterday) - used, camera)
     queue.cards_of_day(hauls, camera)
   }
 }
@@ -220,10 +221,11 @@ proof fn earliest_end_is_first(plan: Plan, ends: [(Int, Size)], shortage: Shorta
   }
 }
 
-pub proof fn keeps_up_every_day(plan: Plan, day: Int) {
+proof fn keeps_up_every_day(plan: Plan, day: Int) {
   spec loads = loads_of(hauls_on(plan, :ordinary))
 
   require plan.stretches.is_empty(), total(loads) <= plan.camp.night_seconds(), day >= 1
+  require has_room(plan, none)
 
   claim queue_at_dusk(plan, none, day) == loads
 

@@ -15,18 +15,19 @@ proof fn next_day(
   backlog: Int,
   today: [Haul],
 ) {
-  require day >= 1, is_left_over(plan, big_day, day - 1, filmed, backlog)
+  require 1 <= day <= plan.days, is_left_over(plan, big_day, day - 1, filmed, backlog)
   require today == footage.hauls_on(plan, demand.kind_on(plan, big_day, day))
 
   spec at_dusk = backlog + today.sum(Haul.seconds)
-  spec night = plan.night_seconds(day)
+  spec left = max(demand.stranded(plan, big_day, day), at_dusk - plan.night_seconds(day))
   claim queue_at_dusk(plan, big_day, day) == tail(loads_of(filmed + today), at_dusk)
-  claim is_left_over(plan, big_day, day, filmed + today, max(0, at_dusk - night))
+  claim is_left_over(plan, big_day, day, filmed + today, left)
 
   loads = loads_of(filmed + today)
   queue.loads_of_join(filmed, today)
   queue.tail_join(loads_of(filmed), loads_of(today), at_dusk)
-  queue.worked_twice(loads, total(loads) - at_dusk, night)
+  demand.stranded_is_left_over(plan, big_day, day)
+  queue.worked_twice(loads, total(loads) - at_dusk, at_dusk - left)
 }
 
 proof fn last_haul(earlier: [Haul], haul: Haul, seconds_left: Size, camera: Int) {
@@ -40,4 +41,9 @@ proof fn last_haul(earlier: [Haul], haul: Haul, seconds_left: Size, camera: Int)
   queue.cards_of_haul(haul, camera)
   if count > 0 { queue.held_of_haul(haul, seconds_left, count - 1) }
   if count < haul.cards() { queue.held_of_haul(haul, seconds_left, count) }
+}
+
+// `seconds` is the work on what doesn't fit in `room`, and `room_left` is negative if there's any.
+spec fn is_stranded(loads: [Load], room: Int, seconds: Int, room_left: Int) -> Bool {
+  seconds == queue.beyond(loads, room) and room_left == room - queue.footage_in(loads)
 }

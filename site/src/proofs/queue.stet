@@ -35,7 +35,7 @@ pub proof fn tail_worked(loads: [Load], seconds_left: Int, seconds: Int) {
   worked_twice(loads, total(loads) - seconds_left, seconds)
 }
 
-proof fn worked_join(front: [Load], back: [Load], seconds: Int) {
+pub proof fn worked_join(front: [Load], back: [Load], seconds: Int) {
   claim worked(front + back, seconds)
     == worked(front, seconds) + worked(back, seconds - total(front))
 
@@ -113,4 +113,44 @@ pub proof fn held_of_others(hauls: [Haul], seconds_left: Int, camera: Int) {
 
   cards_of_day(hauls, camera)
   held_bounds(loads_of(hauls), seconds_left, camera)
+}
+
+pub proof fn beyond_join(front: [Load], back: [Load], room: Int) {
+  claim beyond(front + back, room) == beyond(front, room) + beyond(back, room - footage_in(front))
+
+  if front.first() is some(first) { beyond_join(front[1..], back, room - first.megabytes) }
+}
+
+// Working on the cards that fit makes no difference to those that don't.
+pub proof fn beyond_worked(loads: [Load], room: Int, seconds: Int) {
+  require seconds <= total(loads) - beyond(loads, room)
+
+  spec left = worked(loads, seconds)
+  claim beyond(left, room - (footage_in(loads) - footage_in(left))) == beyond(loads, room)
+
+  if loads.first() is some(first) and first.seconds <= seconds {
+    beyond_worked(loads[1..], room - first.megabytes, seconds - first.seconds)
+  }
+}
+
+proof fn beyond_of_full(haul: Haul, count: Size, room: Int) {
+  claim beyond(full_loads(haul, count), room)
+    == (count - min(count, max(room, 0) / haul.full.megabytes)) * haul.full.seconds()
+
+  if count > 0 {
+    beyond_of_full(haul, count - 1, room)
+    beyond_join(full_loads(haul, count - 1), [load_of(haul.camera, haul.full)], room)
+  }
+}
+
+pub proof fn beyond_of_haul(haul: Haul, room: Int) {
+  claim beyond(haul_loads(haul), room) == haul.seconds_beyond(room)
+
+  beyond_of_full(haul, haul.full_cards, room)
+  beyond_join(full_loads(haul, haul.full_cards), [load_of(haul.camera, haul.last)], room)
+}
+
+// Any time past the end of the queue goes unused.
+pub proof fn worked_to_the_end(loads: [Load], seconds: Int) {
+  claim worked(loads, min(seconds, total(loads))) == worked(loads, seconds)
 }

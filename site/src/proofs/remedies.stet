@@ -26,17 +26,13 @@ proof fn no_hours_do_better(plan: Plan, best: Hours, other: Hours) {
   footage.same_hauls(plan, slower, :ordinary, plan.cameras.size)
   footage.same_hauls(plan, faster, :ordinary, plan.cameras.size)
 
-  prove if best == plan.camp.hours_in_camp { demand.has_more_hours(slower, faster) }
+  prove demand.has_more_hours(slower, faster)
   prove every day in 1..=plan.days {
     every camera in 0..plan.cameras.size {
       demand.cards_in_use(faster, none, day, camera)
         <= demand.cards_in_use(slower, none, day, camera)
     }
   } by {
-    if best == plan.camp.hours_in_camp {
-      demand.more_hours_hold_fewer(slower, faster, day, camera)
-    } else {
-      outlook.keeps_up_every_day(faster, day)
-    }
+    demand.more_hours_hold_fewer(slower, faster, day, camera)
   }
 }

@@ -33,22 +33,55 @@ proof fn miss_is_the_overflow(plan: Plan, day: Day, index: Size) {
     == (footage.haul_on(plan, day.kind, index) is some(haul) and ready < haul.cards())
 }
 
+// The cards that wait are the plain queue's, and all the others have taken their room on the
+// drives.
+spec fn is_in_step(plan: Plan, big_day: Int?, night: Int, waiting: [Load], room: Size?) -> Bool {
+  waiting == left_over(plan, big_day, night) and match plan.drive_room() {
+    none => room is none
+    some(whole) => room is some(left)
+      and has_same_excess(waiting, left, demand.filmed_by(plan, big_day, night), whole)
+  }
+}
+
+// Whether the same cards are too much for the room that's left as for the empty drives.
+spec fn has_same_excess(waiting: [Load], left: Int, filmed: [Load], whole: Int) -> Bool {
+  left - footage_in(waiting) == whole - footage_in(filmed)
+    and beyond(waiting, left) == beyond(filmed, whole)
+}
+
+proof fn stays_in_step(plan: Plan, big_day: Int?, day: Day) {
+  require 1 <= day.number <= plan.days, day.kind == demand.kind_on(plan, big_day, day.number)
+  require day.misses.is_empty(), day.takes_turns(plan), day.fills_the_drives()
+  require is_in_step(plan, big_day, day.number - 1, day.morning.loads(), day.room_at_dusk)
+  claim is_in_step(plan, big_day, day.number, day.after.loads(), day.room_after)
+
+  today = loads_of(hauls_on(plan, day.kind))
+  if plan.drive_room() is some(whole) and day.room_at_dusk is some(left) {
+    queue.beyond_join(day.morning.loads(), today, left)
+    queue.beyond_join(demand.filmed_by(plan, big_day, day.number - 1), today, whole)
+    queue.beyond_worked(day.dusk.loads(), left, day.working_time(plan))
+  } else {
+    queue.worked_to_the_end(day.dusk.loads(), plan.night_seconds(day.number))
+  }
+}
+
 proof fn day_meets_demand(plan: Plan, big_day: Int?, day: Day) {
-  require day.number >= 1, day.kind == demand.kind_on(plan, big_day, day.number)
-  require fits(day.morning, plan), day.takes_turns(plan)
+  require 1 <= day.number <= plan.days, day.kind == demand.kind_on(plan, big_day, day.number)
+  require fits(day.morning, plan), day.takes_turns(plan), day.fills_the_drives()
   require day.misses == misses_with(day.morning, hauls_on(plan, day.kind))
   require if lasts(plan, big_day, day.number - 1) {
-    day.morning.loads() == left_over(plan, big_day, day.number - 1)
+    is_in_step(plan, big_day, day.number - 1, day.morning.loads(), day.room_at_dusk)
   }
 
   claim day.meets_demand(plan, big_day)
   claim lasts(plan, big_day, day.number)
     == (lasts(plan, big_day, day.number - 1) and day.misses.is_empty())
   claim if lasts(plan, big_day, day.number) {
-    day.after.loads() == left_over(plan, big_day, day.number)
+    is_in_step(plan, big_day, day.number, day.after.loads(), day.room_after)
   }
 
   if lasts(plan, big_day, day.number - 1) {
+    if day.misses.is_empty() { stays_in_step(plan, big_day, day) }
     prove every camera in 0..plan.cameras.size {
       day.is_short_for(camera) == is_short(plan, big_day, day.number, camera)
     } by {
