@@ -48,7 +48,6 @@ pub proof fn ordinary_mark_is_right(plan: Plan) {
   spec needed = packing.for_ordinary_trip(Plan { ..plan, drives: none }).drives
   claim (packing.shortfall(needed, plan.drives) is none) == demand.has_room(plan, none)
 
-  footage_adds_up(plan, none, plan.days)
   room_is_for_the_footage(plan, none, packing.for_ordinary_trip(Plan { ..plan, drives: none }))
 }
 
@@ -71,8 +70,6 @@ pub proof fn enough_drives_change_nothing(plan: Plan, big_day: Int?, days: Int) 
   prove every day in 1..=days {
     demand.queue_at_dusk(plan, big_day, day)
       == demand.queue_at_dusk(Plan { ..plan, drives: none }, big_day, day)
-  } by {
-    same_queue_with_room(plan, big_day, day)
   }
 }
 

@@ -208,6 +208,7 @@ fn hours_to_last(plan: Plan) -> Hours? {
       lasts(with_hours(plan, in_camp), none, plan.days)
     }
   } by {
+    // The whole night is at least as far through the queue as any other hours are.
     no_hours_do_better(plan, in_camp, other)
   }
 

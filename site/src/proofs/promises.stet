@@ -16,18 +16,6 @@ proof fn some_day_is_too_much(plan: Plan, packed: Plan, counts: [Int]) {
   }
 }
 
-proof fn same_queue_with_room(plan: Plan, big_day: Int?, day: Int) {
-  require demand.has_room(plan, big_day)
-
-  spec unlimited = Plan { ..plan, drives: none }
-  claim demand.queue_at_dusk(plan, big_day, day) == demand.queue_at_dusk(unlimited, big_day, day)
-
-  if day > 0 {
-    same_queue_with_room(plan, big_day, day - 1)
-    footage.same_hauls(plan, unlimited, demand.kind_on(plan, big_day, day), plan.cameras.size)
-  }
-}
-
 // What the first so many days film.
 spec fn footage_by(plan: Plan, big_day: Int?, day: Int) -> Int {
   days = plan.filming_days_to(day)
@@ -63,9 +51,4 @@ proof fn room_is_for_the_footage(plan: Plan, big_day: Int?, counts: packing.Pack
   claim (packing.shortfall(counts.drives, plan.drives) is none) == demand.has_room(plan, big_day)
 
   footage_adds_up(plan, big_day, plan.days)
-  if plan.drives is some(owned) and plan.drive_room() is some(room) {
-    prove (owned >= counts.drives) == (owned / plan.camp.copies >= counts.drives_per_copy)
-    prove (owned >= counts.drives) == (counts.megabytes <= room)
-    prove (demand.stranded(plan, big_day, plan.days) == 0) == (counts.megabytes <= room)
-  }
 }

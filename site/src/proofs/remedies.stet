@@ -26,6 +26,7 @@ proof fn no_hours_do_better(plan: Plan, best: Hours, other: Hours) {
   footage.same_hauls(plan, slower, :ordinary, plan.cameras.size)
   footage.same_hauls(plan, faster, :ordinary, plan.cameras.size)
 
+  // The faster one has either the longest night that there is, or enough for each day's work.
   prove demand.has_more_hours(slower, faster)
   prove every day in 1..=plan.days {
     every camera in 0..plan.cameras.size {
