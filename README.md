@@ -7,8 +7,10 @@ extraordinary day of filming would do.
 Replace the example's cameras, speeds and hours with your own, and the rest follows:
 
 - **Days that differ** lists the fly camps, lodges and rest days, each as a stretch of days.
-- **The verdict** names the day that the cards run out, and offers the changes that would fix it.
-- **What to pack** has the fewest cards and drives that will do, with and without an extraordinary day.
+- **The verdict** names the day that the cards run out, and offers the changes that would fix it. It
+  also says how many drives you're short.
+- **What to pack** has the fewest cards and drives that will do, with and without an extraordinary day,
+  beside those that you have.
 - **Across the trip** charts the backlog and each camera's cards. Its second tab has the extraordinary day.
 - **Follow the cards** plays any day, and moves each card from camera to backup to reuse.
 
@@ -85,7 +87,9 @@ It's written in Stet, whose pages are experimental. It has been tried only in Ch
   drives have no room for. No part of it is copied, and no later card goes ahead of it. The trip, the day
   that's named and the fixes all allow for that, but the packing counts assume enough drives.
 - The crew's drives are shared equally among the copies, and any that are left over aren't used.
-- A day that's named after the trip's end assumes enough drives from then on.
+- A day that's named after the trip's end assumes enough drives from then on, and the verdict says so.
+- No fix adds drives. More cards are offered if they'd last with the drives full, although the footage
+  on them then has no copy. The verdict's headline and color are about the cards alone.
 - Sizes are decimal, sizes and times are rounded up, and no count includes spares. The hours that a fix
   offers, or that the verdict says it counted, aren't rounded, so they may read as "3.51 h".
 - A plan has up to 120 days and six cameras. At those limits, with 200 cards each and every card filled
@@ -111,23 +115,30 @@ It's written in Stet, whose pages are experimental. It has been tried only in Ch
 - No night has more copying and checking than any of its stretches gives it, or than the usual hours if
   none gives it any. Nor does it pass the hours in camp, except with its own hours on a day with no
   filming. One card is worked on at a time, oldest first, and each night the backlog falls by all the
-  hours that count, or to nothing.
+  hours that count, or to nothing, or until the next card is one that the crew's drives can't hold.
+- Each card that's made ready takes its footage's room on every copy's set of the crew's drives, and
+  together they never take more than there is.
 - A day has no filming just when a stretch says so, and then it uses no card. The order of the stretches
   changes no day or night, and with none, every day and night is a usual one.
 - The extraordinary day is the first filming day from the chosen one on, or else the last, and no other
   day is extraordinary. Its extra minutes stop at 24 hours.
-- With the count of cards, the trip misses nothing, and with one fewer for any camera it misses
-  something. The extraordinary day's count is enough on whichever filming day it falls, and one fewer
-  fails on some such day. A count over 200 is proved only of the plain queue in demand.stet.
+- Given enough drives, the trip misses nothing with the count of cards, and with one fewer for any camera
+  it misses something. The extraordinary day's count is enough on whichever filming day it falls, and one
+  fewer fails on some such day. A count over 200 is proved only of the plain queue in demand.stet.
 - The verdict names the first day that the cards run out, and just the cameras that are short then. If
   a usual night doesn't keep up it always names a day, and a trip that went on with usual days and
   nights would first miss footage on that day. If it names none, the cards last, and with no stretches
-  every card is ready by morning and no trip is too long. Past the 120 days that a plan can have, that's
-  proved of the plain queue in demand.stet, which the trip is proved to follow.
+  and enough drives every card is ready by morning and no trip is too long. Past the 120 days that a plan
+  can have, or past the trip's end if drives were entered, that's proved of the plain queue in
+  demand.stet, which the trip is proved to follow.
 - The stretches are blamed just when the cards run out and would last without them. The night that's
   given for the largest backlog is the first to leave it, and there's none only if every night ends with
   every card ready.
 - Each copy's set of drives holds the footage of the trip's filming days, and one drive fewer wouldn't.
+- The counts of cards and drives to pack are those for the same plan with its drives left empty.
+- A count of drives is short just when the crew has entered fewer, and by just the difference. That's also
+  just when its drives have no room for some card of that trip, if no footage is missed. Drives that have
+  room don't change how long the cards last. The verdict's shortage is the ordinary trip's.
 - The cards that are offered "to be ready for it on any day" are enough on every filming day, with none
   to spare. They're offered just when some day would need them, unless a camera would need more than 200.
 - If the cards run out, the verdict offers each of its three fixes that could make them last by
@@ -151,7 +162,8 @@ out with it, and the cards have lasted. It's proved that no fix gets past that c
 
 - When the cards last but the backlog grows, the verdict offers a way to stop that if it has one.
 - A plan from before the hours in camp opens, from the browser or a link, with all its other figures.
-  One from before the stretches opens with none.
+  One from before the stretches opens with none, and one from before the drives with that field empty.
+- How the drives are typed and refused, and which night the page says that they fill up.
 - When a stretch says that its hours are cut or overlapped, and how its days are typed.
 - An extraordinary day never makes the cards last longer, and its count also covers an ordinary trip.
 - How the chart divides a camera's cards into held, filled and short, and the night that a backlog
@@ -162,7 +174,8 @@ out with it, and the cards have lasted. It's proved that no fix gets past that c
   reloads, two tabs, links, a phone's width and random clicking.
 
 Opening without a network, and printing to a PDF, were only tried by hand. So was the comparison with
-the release before the stretches, which showed the same answers for 200 plans that have none.
+the release before the stretches, which showed the same answers for 200 plans that have none, and the one
+with the release before the drives, for 150 plans that leave them empty.
 
 ## The code
 
