@@ -143,7 +143,8 @@ It's written in Stet, whose pages are experimental. It has been tried only in Ch
   to spare. They're offered just when some day would need them, unless a camera would need more than 200.
 - If the cards run out, the verdict offers each of its three fixes that could make them last by
   itself: more generator hours, copies at once, or more cards, up to 200 a camera. If they last, it
-  offers only what stops the backlog from growing. It never offers more generator than the hours in camp.
+  offers only what lets a usual night keep up, which doesn't help once the drives are full. It never
+  offers more generator than the hours in camp.
 - The generator's fix is the hours in camp or a quarter-hour that keeps up, and the cards wouldn't last
   with any earlier quarter-hour that does. With no stretches, it never goes past the first that keeps up.
 - No fix changes anything in the plan but what it names, so none lowers the number of copies, or changes
