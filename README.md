@@ -101,60 +101,83 @@ It's written in Stet, whose pages are experimental. It has been tried only in Ch
 
 ## The rules, and how they're checked
 
-**Proved,** for every plan that the form accepts.
+**Proved,** for every plan that the form accepts, with these limits:
+
+- The proofs are of the answers that the page works out. They say nothing of the words and pictures that
+  are made from them, of time or memory, or of whether a real camp behaves as "Where the brief was
+  silent" says.
+- Cards that "last" or are "enough" miss no footage. That doesn't mean that the footage is backed up: a
+  trip may end with cards that have no copy, because of too few hours or too few drives.
+- A count of over 200 cards can't be played out card by card. Nor can a day past 120, or one after the
+  trip's end if drives were entered. Those are proved of a simpler model, in demand.stet, which the trip
+  is proved to follow wherever it can be played out.
+
+Cards and nights:
 
 - A card that has been used is ready again only when the plan's number of copies have all been made
   and checked, and only a ready card is recorded on.
 - Every card that was packed is in exactly one state, and none appears or goes missing. Each scene of
-  the board has each card once. Which state a scene gives it is only tested.
-- A camera's megabytes follow from its minutes and data rates, and go on the fewest cards that hold
-  them. A copy or a check is given the time that the speeds call for, rounded up to a second, and
-  copies are made one after another unless the plan says at once.
-- On every day of the trip, a camera misses footage just when it films more than its ready cards hold.
-  The rest joins the backlog, and what's filmed and what's missed add up to the day's footage.
-- No night has more copying and checking than any of its stretches gives it, or than the usual hours if
-  none gives it any. Nor does it pass the hours in camp, except with its own hours on a day with no
-  filming. One card is worked on at a time, oldest first, and each night the backlog falls by all the
-  hours that count, or to nothing, or until the next card is one that the crew's drives can't hold.
-- Each card that's made ready takes its footage's room on every copy's set of the crew's drives, and
-  together they never take more than there is.
+  "Follow the cards" has each card once. Which state a scene gives it is only tested.
+- A camera's footage follows from its minutes and data rates, and goes on the fewest cards that hold
+  it. A copy or a check takes the time that the speeds call for, rounded up to a second. Copies are made
+  one after another unless the plan says at once.
+- A camera misses footage just when it films more than its ready cards hold. All the rest of the day's
+  footage joins the backlog.
+- A night's work never passes the generator's hours, which are the fewest that any stretch gives it, or
+  else the usual ones. Nor does it pass the hours in camp, except with a stretch's own hours on a day with
+  no filming.
+- One card is worked on at a time, oldest first. The work goes on until the hours are up, the backlog is
+  cleared, or the next card won't fit on the crew's drives.
+- Each card that's made ready takes room on every copy's set of the crew's drives, and no set is
+  overfilled.
 - A day has no filming just when a stretch says so, and then it uses no card. The order of the stretches
   changes no day or night, and with none, every day and night is a usual one.
 - The extraordinary day is the first filming day from the chosen one on, or else the last, and no other
   day is extraordinary. Its extra minutes stop at 24 hours.
-- Given enough drives, the trip misses nothing with the count of cards, and with one fewer for any camera
-  it misses something. The extraordinary day's count is enough on whichever filming day it falls, and one
-  fewer fails on some such day. A count over 200 is proved only of the plain queue in demand.stet.
-- The verdict names the first day that the cards run out, and just the cameras that are short then. If
-  a usual night doesn't keep up it always names a day, and a trip that went on with usual days and
-  nights would first miss footage on that day. If it names none, the cards last, and with no stretches
-  and enough drives every card is ready by morning and no trip is too long. Past the 120 days that a plan
-  can have, or past the trip's end if drives were entered, that's proved of the plain queue in
-  demand.stet, which the trip is proved to follow.
-- The stretches are blamed just when the cards run out and would last without them. The night that's
-  given for the largest backlog is the first to leave it, and there's none only if every night ends with
-  every card ready.
-- Each copy's set of drives holds the footage of the trip's filming days, and one drive fewer wouldn't.
-- The counts of cards and drives to pack are those for the same plan with its drives left empty.
-- A count of drives is short just when the crew has entered fewer, and by just the difference. That's also
-  just when its drives have no room for some card of that trip, if no footage is missed. Drives that have
-  room don't change how long the cards last. The verdict's shortage is the ordinary trip's.
+
+What to pack:
+
+- Each count of cards is for a crew that also takes the drives in the same column of the list. With it
+  the trip misses nothing, and with one fewer for any camera it misses something. The extraordinary day's
+  count is enough on whichever filming day it falls, and one fewer fails on some such day.
+- Each copy's set of drives holds all of the trip's footage, and one drive fewer wouldn't.
+- The counts of cards and drives don't depend on "Drives you have".
+- A count of drives is short just when the crew has entered fewer, and by just the difference. A count
+  that isn't short means that the drives have room for every card of that trip, and don't change how long
+  the cards last. The shortage in the verdict is the ordinary trip's.
+
+The verdict:
+
+- If the cards run out, it names the first day, and just the cameras that are short then.
+- If they last, but a usual night has too few hours for a usual day's work, it names the day that they'd
+  run out if usual days and nights followed. That day assumes all the drives that those days would need,
+  so with only the crew's own it may come sooner.
+- If it names no day, the cards last the trip, though full drives may be making the backlog grow. With no
+  stretches and enough drives, every card is also ready by morning, and a longer trip would last too.
+- The stretches are blamed just when the cards run out and would last without them.
+- The night that's given for the largest backlog is the first to leave it. There's none only if every
+  night ends with every card ready.
+
+The fixes:
+
+- If the cards run out, the verdict offers each of its three fixes that could make them last by itself:
+  more generator hours, copies at once, or more cards, up to 200 a camera.
+- If they last, it offers only what fits a usual day's work into a usual night. That doesn't help once
+  the drives are full, although the page still calls it a fix.
+- The generator's fix never passes the hours in camp. Short of those, it's the first quarter-hour that
+  covers a usual day's work and makes the cards last. With no stretches, it's never more than the first
+  that covers the work.
 - The cards that are offered "to be ready for it on any day" are enough on every filming day, with none
-  to spare. They're offered just when some day would need them, unless a camera would need more than 200.
-- If the cards run out, the verdict offers each of its three fixes that could make them last by
-  itself: more generator hours, copies at once, or more cards, up to 200 a camera. If they last, it
-  offers only what lets a usual night keep up, which doesn't help once the drives are full. It never
-  offers more generator than the hours in camp.
-- The generator's fix is the hours in camp or a quarter-hour that keeps up, and the cards wouldn't last
-  with any earlier quarter-hour that does. With no stretches, it never goes past the first that keeps up.
+  to spare. They allow for the crew's own drives, so they may be more than the packing list's. They're
+  offered just when some day would need them, unless a camera would need more than 200.
 - No fix changes anything in the plan but what it names, so none lowers the number of copies, or changes
   a stretch or the hours in camp.
+
+The rest:
+
 - A camera has a warning just when its ordinary day and the hours in camp come to more than 24 hours.
 - A plan from before the hours in camp is given a night with room for all of its generator's hours.
 - Working out the trips, the day that's named, the counts and the fixes never panics, and always ends.
-
-The proofs stop at those answers. They say nothing of the words and pictures that are made from them,
-of time or memory, or of whether a real camp behaves as "Where the brief was silent" says.
 
 **Checked on every call.** A fix in the verdict is offered only after the ordinary trip has been played
 out with it, and the cards have lasted. It's proved that no fix gets past that check.
