@@ -50,3 +50,45 @@ README.md gives each of these as intended, but each could hurt a crew.
 5. **One's own plan is easily lost for good.** Undo is the only way back from "Save it in place of mine"
    or Start over. Pressing Back after the first withdraws it. So does typing 1000 as the drives after
    the second, although that's refused and the plan ends as it was. Pasting 1000 leaves Undo on offer.
+
+## 2027-01-09, of 76d8242
+
+I found no new wrong count or day, no lost plan and no panic. The code hasn't changed since the review
+above, so its bug and its questions stand.
+
+I tried the released page in Chromium, served from a folder, where that review hadn't looked:
+
+- "Day by day", the extraordinary day's recovery and missed footage, and each card's state in 3,700
+  scenes of "Follow the cards", against a separate model on 200 random plans. They all agreed.
+- About 1,100 random steps of typing, buttons, Undo, links, Back and reloads. The fields that I read back
+  always matched the kept plan, and editing a linked plan never changed one's own.
+- A tab that's frozen, or brought back from the browser's cache, after another tab's edit. Also fast
+  edits to a linked plan, the sliders and the table's pages as the trip's length changes, and double clicks.
+- Opening offline by four forms of address, and behind a server that hangs, fails or shows a login page.
+- Real PDFs, from light and dark mode and with six cameras, widths from 320 px, and high contrast.
+
+I had no real phone or printer, and no other browser.
+
+### For the owner to decide
+
+1. **The printout doesn't say how large the extraordinary day is.** Print the example as it opens. It
+   says to pack 32 cards and 10 drives for that day, but the × 2 and × 4 behind those counts aren't on
+   any sheet. They're printed only if the second tab is open, so a reader can't tell what's allowed for.
+2. **An extraordinary day can appear to save footage.** Take the example with 3 h of generator, and a day
+   of × 1 and × 2 on day 7. "Missed over the trip" reads 1.61 TB, and "Without it: 1.72 TB". My model
+   agrees, so it follows from README.md's rules, but nothing on the page explains it. It's rare: 3 of the
+   1,764 variations of the example that I modeled.
+3. **The verdict can say that the backlog grows while the chart says there's none.** Give the example's
+   Long lens 1 card. The verdict says "the backlog grows by 26 min a night", and the chart says "No
+   backlog: every night ends with every card ready", though 11.93 TB is missed. The verdict counts all the
+   footage, and the chart only what's filmed. Just the last line of the chart's legend hints at that.
+
+### Small faults in how it's shown
+
+- In high contrast (forced colors, emulated), the charts and the verdict's two bars are blank.
+- A right-to-left name reorders the figures after it. Name the example's first camera كاميرا. Its
+  extraordinary day's minutes appear as "60 + 120" for 120 + 60, and the name splits "512 GB cards".
+- On paper the chart has no ★, though its legend names one. With six cameras on A4, the chart's day
+  numbers and legend can fall on the sheet after its bars.
+- "The plan in that link couldn't be read" stays up after a good link is opened in the same tab.
+- A double click on a camera's Remove takes the next camera too, and it takes two Undos to get both back.
