@@ -63,6 +63,15 @@ pub const long_day = Plan {
 // The example, with enough generator for a usual day's 3 h 41 min of work.
 pub const steady_crew = Plan { ..okavango, camp: Camp { ..okavango.camp, generator_hours: 3.75 } }
 
+pub fn with_cards(take plan: Plan, counts: [Int]) -> Plan {
+  for camera, count in counts { plan.cameras[camera].cards = count }
+  plan
+}
+
+// Three drives a copy hold 21.6 TB. Sixteen days fill 21.12, and the next card has 512 GB. The cards
+// just cover the five days that are left, at 3, 2 and 1 a day.
+pub const full_drives = with_cards(Plan { ..steady_crew, drives: 6 }, [15, 10, 5])
+
 pub fn at_hours(first: Days, last: Days, hours: Hours) -> Stretch {
   Stretch { id: 0, first, last, own_hours: hours }
 }

@@ -1,7 +1,9 @@
 import test_tabs { BrowserTab, css }
 import ../browsing { drives_row, open_plan }
 import ../examples
-import ../samples { at_hours, long_day, resting, round_plan, steady_crew, with_stretches }
+import ../samples {
+  at_hours, full_drives, long_day, resting, round_plan, steady_crew, with_cards, with_stretches,
+}
 
 with test_tabs
 
@@ -322,4 +324,46 @@ test "a day after the trip's end says that it would take more drives" {
     .ends_with("1 day after the trip ends, if there were drives to go on with.")
   expect verdict(open_plan(with_stretches(plan, [resting(9, 9)])))[1]
     .ends_with(", if usual days and nights followed it and there were drives to go on with.")
+}
+
+fn tone_of(tab: BrowserTab) -> Text? { tab.attribute(css(".verdict"), "data-tone") }
+
+test "cards that outlast the drives get a red headline, with the night and the day" {
+  tab = open_plan(full_drives)
+  tab.resize(360, 740)
+  words = "The drives fill up on night 17, and the cards would run out on day 22."
+  expect tab.texts(css(".verdict h2, .verdict-bar")) == [words, words]
+  expect tone_of(tab) == "bad" and tab.attribute(css(".verdict-bar"), "data-tone") == "bad"
+}
+
+// The long lens has 15 cards held, and 15 for five more days. The others have enough for six.
+test "the day after full drives counts on no more backing up" {
+  (plan, night, day, margin) = each(
+    (with_cards(Plan { ..examples.okavango, drives: 6 }, [30, 22, 11]), 19, 27, "6 days"),
+    (with_cards(full_drives, [30, 22, 11]), 17, 27, "6 days"),
+    (Plan { ..steady_crew, days: 18, drives: 6 }, 17, 19, "1 day"),
+  )
+  [headline, reason, ..] = verdict(open_plan(plan)) else panic("It gives a reason.")
+  expect headline
+    == "The drives fill up on night {night}, and the cards would run out on day {day}."
+  expect reason.ends_with(". Long lens would be short {margin} after the trip ends.")
+}
+
+// Day 16's cards would fit, and are still waiting when the trip ends.
+const never_full = with_stretches(Plan { ..full_drives, days: 18 }, [at_hours(16, 18, 0)])
+
+test "a crew that's short of drives isn't shown green, even if it never fills them" {
+  tab = open_plan(never_full)
+  expect verdict(tab)[0] == "The cards last the whole trip." and tone_of(tab) == "close"
+  expect tab.attribute(css(".verdict-bar"), "data-tone") == "close"
+  tab.type("Drives you have", "8")
+  expect verdict(tab)[0] == "The cards last the whole trip." and tone_of(tab) == "good"
+}
+
+test "drives that are enough for the trip still aren't counted against the days after it" {
+  tab = open_plan(Plan { ..examples.okavango, drives: 8 })
+  tab.type("Generator each night", "3.5")
+  expect verdict(tab)[0] == "The cards last, but would run out on day 36."
+  expect verdict(tab)[1].ends_with(", if there were drives to go on with.")
+  expect drives_warning(tab) == []
 }
