@@ -61,3 +61,14 @@ pub fn Forecast.new(plan: Plan) -> Forecast {
     big_day_remedy: remedies.for_any_big_day(plan, to_be_ready.cards),
   }
 }
+
+// The verdict's color: green, amber or red.
+pub type Tone = good | close | bad
+
+pub fn Forecast.tone(self) -> Tone {
+  match @outlook {
+    :keeps_up => :good
+    :falls_behind(_) => :close
+    :runs_out(_) => :bad
+  }
+}

@@ -11,6 +11,8 @@ pub data ModelDay {
   worked: Int,
   backlog: Int,
   held_overnight: Int,
+  // Whether the night ends at a card that the drives can't hold.
+  has_stopped: Bool,
 }
 
 data Waiting { camera: Int, seconds: Int, has_room: Bool }
@@ -105,7 +107,15 @@ pub fn play(plan: Plan, has_big_day: Bool) -> List<ModelDay> {
 
     waiting.retain(card => card.seconds > 0)
     backlog = waiting.sum(card => card.seconds)
-    days.push(ModelDay { cameras, filmed, worked, backlog, held_overnight: waiting.size })
+    has_stopped = waiting.first()?.has_room == false
+    days.push(ModelDay {
+      cameras,
+      filmed,
+      worked,
+      backlog,
+      held_overnight: waiting.size,
+      has_stopped,
+    })
   }
 
   days

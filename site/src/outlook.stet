@@ -29,6 +29,13 @@ pub type Outlook =
   | falls_behind(Shortage)
   | runs_out(Shortage)
 
+pub spec fn Outlook.named_day(self) -> Int? {
+  match self {
+    :keeps_up => none
+    :falls_behind(shortage) | :runs_out(shortage) => shortage.day
+  }
+}
+
 // The day that's named is the right one. If none is named the cards last, and with no stretches and
 // enough drives no trip is too long.
 pub spec fn Outlook.is_right_for(self, plan: Plan) -> Bool {

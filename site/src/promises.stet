@@ -2,6 +2,7 @@
 // two calculations, for every plan. Nothing calls them, and `stet prove` proves them.
 import ./demand
 import ./footage { footage_on }
+import ./forecast { Forecast }
 import ./outlook { Outlook }
 import ./packing
 import ./plan { Plan, is_same_on, is_same_shoot }
@@ -101,6 +102,27 @@ pub proof fn named_day_is_when_footage_is_missed(plan: Plan, verdict: Outlook, o
   }
 }
 
+// If full drives stop the backing up, a day is named. It's the first on which the same crew would
+// miss footage if it stayed on with the same drives.
+pub proof fn full_drives_name_the_day(plan: Plan, longer: Plan) {
+  require goes_on_as_usual(plan, longer)
+
+  spec answers = Forecast(plan)
+  claim if trip.night_drives_fill(answers.ordinary_trip) is not none {
+    answers.outlook.named_day() is some(day)
+      and misses_nothing(trip.run(longer, none)) == (longer.days < day)
+  }
+}
+
+// The verdict is green just when nothing is missed, the drives have room for every card, and a
+// usual night keeps up.
+pub proof fn green_means_enough(plan: Plan) {
+  claim (Forecast(plan).tone() is :good)
+    == (misses_nothing(trip.run(plan, none))
+      and demand.has_room(plan, none)
+      and outlook.nightly_growth(plan) <= 0)
+}
+
 // The order of the stretches makes no difference to any day or night.
 pub proof fn order_of_stretches_is_ignored(plan: Plan, other: Plan, day: Int) {
   require other == Plan { ..plan, stretches: other.stretches }
@@ -121,4 +143,14 @@ pub proof fn no_stretches_change_nothing(plan: Plan, day: Int) {
 spec fn has_at_least(plan: Plan, counts: [Int]) -> Bool {
   counts.size == plan.cameras.size
     and every index, camera in plan.cameras { camera.cards >= counts[index] }
+}
+
+// Whether `longer` is the same trip, and then any number of usual days and nights.
+spec fn goes_on_as_usual(plan: Plan, longer: Plan) -> Bool {
+  longer == Plan { ..plan, days: longer.days, stretches: longer.stretches }
+    and longer.days >= plan.days
+    and every day in 1..=longer.days {
+      longer.films_on(day) == plan.films_on(day)
+        and longer.own_hours_on(day) == plan.own_hours_on(day)
+    }
 }

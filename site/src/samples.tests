@@ -68,8 +68,8 @@ pub fn with_cards(take plan: Plan, counts: [Int]) -> Plan {
   plan
 }
 
-// Three drives a copy hold 21.6 TB. Sixteen days fill 21.12, and the next card has 512 GB. The cards
-// just cover the five days that are left, at 3, 2 and 1 a day.
+// Three drives a copy hold 21.6 TB. Sixteen days fill 21.12, and the next card has 512 GB. The
+// cards just cover the five days that are left, at 3, 2 and 1 a day.
 pub const full_drives = with_cards(Plan { ..steady_crew, drives: 6 }, [15, 10, 5])
 
 pub fn at_hours(first: Days, last: Days, hours: Hours) -> Stretch {

@@ -76,6 +76,7 @@ fn figures(plan: Plan, day: Day) -> ModelDay {
     worked: day.seconds_worked(),
     backlog: day.backlog(),
     held_overnight: day.after.queue.size,
+    has_stopped: day.card_without_room() is not none,
   }
 }
 

@@ -2,7 +2,7 @@
 import icons { Icon }
 import ../footage { Haul }
 import ../forecast { Forecast }
-import ../outlook { Outlook }
+import ../outlook
 import ../plan { Plan, max_cards }
 import ../remedies
 import ../trip
@@ -13,12 +13,7 @@ import ./remedy_button { RemedyButton, Revision }
 pub view Verdict(forecast: Forecast, on.revise: Revision, on.show_big_day) {
   live offered = remedies.for_plan(forecast.plan)
 
-  <section
-    class="panel verdict"
-    data-tone={tone(forecast.outlook)}
-    aria-label="Verdict"
-    tabindex="-1"
-  >
+  <section class="panel verdict" data-tone={forecast.tone()} aria-label="Verdict" tabindex="-1">
     <div role="status">
       <h2>{headline(forecast)}</h2>
       <p class="reason">"{balance(forecast.plan)} {consequence(forecast)}"</p>
@@ -73,15 +68,7 @@ pub view Verdict(forecast: Forecast, on.revise: Revision, on.show_big_day) {
 
 // On a narrow screen the verdict scrolls away, so this repeats it under the fields.
 pub view VerdictBar(forecast: Forecast) {
-  <p class="verdict-bar" data-tone={tone(forecast.outlook)} aria-hidden="true">
-    {headline(forecast)}
-  </p>
-}
-
-table tone(outlook: Outlook) -> Literal {
-  :keeps_up        => "good"
-  :falls_behind(_) => "close"
-  :runs_out(_)     => "bad"
+  <p class="verdict-bar" data-tone={forecast.tone()} aria-hidden="true">{headline(forecast)}</p>
 }
 
 fn headline(forecast: Forecast) -> Text {
