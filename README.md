@@ -65,6 +65,12 @@ It's written in Stet, whose pages are experimental. It has been tried only in Ch
   leave it empty, and then no drives are said to be short.
 - Each count of drives is marked with how many the crew is short, if it has fewer. The verdict says so
   only for the ordinary trip. The numbers of cards and drives to pack don't depend on the crew's drives.
+- The backing up stops at the first card that the crew's drives have no room for, and no later card goes
+  ahead of it. The drives are shared equally among the copies. The packing counts assume enough drives.
+- If the cards last but the backing up stops during the ordinary trip, the headline is red. It gives that
+  night, and the first day that a camera would be short if usual days followed and nothing more were backed
+  up. Any other day that's named after the trip's end assumes enough drives, and the verdict says so.
+- The verdict is never green while the crew is short of drives for the ordinary trip.
 - An older release may ignore what it doesn't know in a newer plan.
 - A camera has up to 200 cards. A higher packing count is shown, but can't be entered or offered.
 - Start over doesn't ask first, since it has Undo.
@@ -83,13 +89,11 @@ It's written in Stet, whose pages are experimental. It has been tried only in Ch
   whichever filming day it falls on, so it may be more than the chosen day needs.
 - An extraordinary day adds nothing to an ordinary one of more than 24 hours.
 - Each copy has its own set of drives, and a card's footage may span two drives of a set.
-- A card can't be reused without its copies, so the backing up stops at the first card that the crew's
-  drives have no room for. No part of it is copied, and no later card goes ahead of it. The trip, the day
-  that's named and the fixes all allow for that, but the packing counts assume enough drives.
-- The crew's drives are shared equally among the copies, and any that are left over aren't used.
-- A day that's named after the trip's end assumes enough drives from then on, and the verdict says so.
+- No part of a card is copied if the drives have no room for all of it. Drives that are left over from
+  equal sets aren't used.
+- A headline that would be green but for a shortage of drives is amber.
 - No fix adds drives. More cards are offered if they'd last with the drives full, although the footage
-  on them then has no copy. The verdict's headline and color are about the cards alone.
+  on them then has no copy.
 - Sizes are decimal, sizes and times are rounded up, and no count includes spares. The hours that a fix
   offers, or that the verdict says it counted, aren't rounded, so they may read as "3.51 h".
 - A plan has up to 120 days and six cameras. At those limits, with 200 cards each and every card filled
@@ -108,9 +112,9 @@ It's written in Stet, whose pages are experimental. It has been tried only in Ch
   silent" says.
 - Cards that "last" or are "enough" miss no footage. That doesn't mean that the footage is backed up: a
   trip may end with cards that have no copy, because of too few hours or too few drives.
-- A count of over 200 cards can't be played out card by card. Nor can a day past 120, or one after the
-  trip's end if drives were entered. Those are proved of a simpler model, in demand.stet, which the trip
-  is proved to follow wherever it can be played out.
+- A count of over 200 cards can't be played out card by card. Nor can a day past 120, or one that
+  assumes more drives than were entered. Those are proved of a simpler model, in demand.stet, which the
+  trip is proved to follow wherever it can be played out.
 
 Cards and nights:
 
@@ -149,11 +153,16 @@ What to pack:
 The verdict:
 
 - If the cards run out, it names the first day, and just the cameras that are short then.
-- If they last, but a usual night has too few hours for a usual day's work, it names the day that they'd
+- If they last but full drives stop the backing up, it names the first night that they do. It also names
+  the first day that the crew would miss footage if it stayed on with the same drives, and just the
+  cameras that would be short then.
+- Otherwise, if a usual night has too few hours for a usual day's work, it names the day that they'd
   run out if usual days and nights followed. That day assumes all the drives that those days would need,
   so with only the crew's own it may come sooner.
-- If it names no day, the cards last the trip, though full drives may be making the backlog grow. With no
-  stretches and enough drives, every card is also ready by morning, and a longer trip would last too.
+- If it names no day, the cards last the trip and the backing up doesn't stop. With no stretches and
+  enough drives, every card is also ready by morning, and a longer trip would last too.
+- It's green just when the cards last, the drives have room for all of the ordinary trip, and a usual
+  night has the hours for a usual day's work.
 - The stretches are blamed just when the cards run out and would last without them.
 - The night that's given for the largest backlog is the first to leave it. There's none only if every
   night ends with every card ready.
@@ -187,7 +196,7 @@ out with it, and the cards have lasted. It's proved that no fix gets past that c
 - When the cards last but the backlog grows, the verdict offers a way to stop that if it has one.
 - A plan from before the hours in camp opens, from the browser or a link, with all its other figures.
   One from before the stretches opens with none, and one from before the drives with that field empty.
-- How the drives are typed and refused, and which night the page says that they fill up.
+- How the drives are typed and refused, and the night that they fill up on a trip that misses footage.
 - When a stretch says that its hours are cut or overlapped, and how its days are typed.
 - An extraordinary day never makes the cards last longer, and its count also covers an ordinary trip.
 - How the chart divides a camera's cards into held, filled and short, and the night that a backlog

@@ -1,7 +1,7 @@
 // How many cards the filming would tie up, for a crew that had all that it wanted. This is what the
 // page's answers are proved against: the trip, the packing count and a day after the trip's end.
 // It takes no notice of the cards that the crew has, but does of its drives. It goes on past the
-// trip's end with usual days and nights, and never runs.
+// trip's end with usual days and nights and enough drives, and never runs.
 import ./footage { haul_on, hauls_on, DayKind }
 import ./plan { Plan, has_same_usual_day, is_same_on, is_same_shoot }
 import ./queue { Load, beyond, cards_of, loads_of, total, worked }
@@ -40,6 +40,11 @@ pub spec fn has_room(plan: Plan, big_day: Int?) -> Bool {
   every night: Int { stranded(plan, big_day, night) == 0 }
 }
 
+// Whether a night ends at a card that the drives can't hold, after which nothing is backed up.
+pub spec fn has_stopped(plan: Plan, big_day: Int?, night: Int) -> Bool {
+  0 < stranded(plan, big_day, night) == total(left_over(plan, big_day, night))
+}
+
 // Every card that the first so many days fill.
 pub spec fn filmed_by(plan: Plan, big_day: Int?, day: Int) -> [Load] {
   if day <= 0 { return [] }
@@ -59,6 +64,14 @@ pub spec fn cards_in_use(plan: Plan, big_day: Int?, day: Int, camera: Int) -> In
 pub spec fn is_short(plan: Plan, big_day: Int?, day: Int, camera: Int) -> Bool {
   0 <= camera < plan.cameras.size
     and cards_in_use(plan, big_day, day, camera) > plan.cameras[camera].cards
+}
+
+// The same for a day after the ordinary trip, if usual days followed and nothing more were backed
+// up.
+pub spec fn is_short_once_stopped(plan: Plan, day: Int, camera: Int) -> Bool {
+  held = cards_of(left_over(plan, none, plan.days), camera)
+  a_day = cards_of(loads_of(hauls_on(plan, :ordinary)), camera)
+  0 <= camera < plan.cameras.size and held + (day - plan.days) * a_day > plan.cameras[camera].cards
 }
 
 // Whether no camera is short on any of the first so many days.

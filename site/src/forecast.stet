@@ -67,8 +67,8 @@ pub type Tone = good | close | bad
 
 pub fn Forecast.tone(self) -> Tone {
   match @outlook {
-    :keeps_up => :good
-    :falls_behind(_) => :close
-    :runs_out(_) => :bad
+    :keeps_up if @drives_short is none => :good
+    :keeps_up | :falls_behind(_) => :close
+    :drives_fill(_, _) | :runs_out(_) => :bad
   }
 }

@@ -1,6 +1,9 @@
 // Whether the cards last, and the day that they run out if they don't.
-import ./demand { has_room, is_short, lasts, left_over, queue_at_dusk }
+import ./demand {
+  has_room, has_stopped, is_short, is_short_once_stopped, lasts, left_over, queue_at_dusk,
+}
 import ./footage { Haul, are_in_camera_order, hauls_on }
+import ./kit { Kit }
 import ./packing
 import ./plan { Plan, max_cameras }
 import ./queue { Load, cards_of, held, loads_of, tail, total, worked }
@@ -22,17 +25,33 @@ pub spec fn Shortage.is_first(self, plan: Plan, big_day: Int?) -> Bool {
     }
 }
 
+// The same for a day after the trip's end, if nothing more were backed up.
+pub spec fn Shortage.is_first_once_stopped(self, plan: Plan) -> Bool {
+  @day > plan.days
+    and lasts(plan, none, plan.days)
+    and not @cameras.is_empty()
+    and (every camera in @cameras { is_short_once_stopped(plan, @day, camera) })
+    and every camera in 0..plan.cameras.size {
+      every day in plan.days + 1..=@day {
+        if is_short_once_stopped(plan, day, camera) { day == @day and @cameras.has(camera) }
+      }
+    }
+}
+
 pub type Outlook =
   // The cards last the trip, and a usual night gets through a usual day's work.
   | keeps_up
   // The cards last the trip, but would run out if usual days and nights followed it.
   | falls_behind(Shortage)
+  // The cards last the trip, but the backing up stops during it, so they'd run out if usual days
+  // followed.
+  | drives_fill(night: Int, shortage: Shortage)
   | runs_out(Shortage)
 
 pub spec fn Outlook.named_day(self) -> Int? {
   match self {
     :keeps_up => none
-    :falls_behind(shortage) | :runs_out(shortage) => shortage.day
+    :falls_behind(shortage) | :drives_fill(_, shortage) | :runs_out(shortage) => shortage.day
   }
 }
 
@@ -42,6 +61,10 @@ pub spec fn Outlook.is_right_for(self, plan: Plan) -> Bool {
   match self {
     :runs_out(shortage) => shortage.is_first(plan, none) and shortage.day <= plan.days
     :falls_behind(shortage) => shortage.is_first(plan, none) and shortage.day > plan.days
+    :drives_fill(night, shortage) => shortage.is_first_once_stopped(plan)
+      and 1 <= night <= plan.days
+      and has_stopped(plan, none, night)
+      and every earlier in 1..night { not has_stopped(plan, none, earlier) }
     :keeps_up => every length: Int {
       if length <= plan.days or (plan.stretches.is_empty() and has_room(plan, none)) {
         lasts(plan, none, length)
@@ -61,6 +84,7 @@ pub fn nightly_growth(plan: Plan) -> Int {
 pub fn of(plan: Plan, days: [Day]) -> Outlook {
   proved require days.size == plan.days, trip.meets_demand(plan, none, days)
   proved require trip.misses_nothing(days) == lasts(plan, none, plan.days)
+  proved require every day in days { trip.fits(day.after, plan) }
 
   claim result.is_right_for(plan)
 
@@ -73,11 +97,20 @@ pub fn of(plan: Plan, days: [Day]) -> Outlook {
   claim if nightly_growth(plan) > 0 { result is not :keeps_up }
   claim if result is :falls_behind(_) { nightly_growth(plan) > 0 }
 
+  // Cards that last are never said just to keep up or fall behind once the backing up has stopped.
+  claim if result is :keeps_up | :falls_behind(_) { trip.night_drives_fill(days) is none }
+
   // The crew is never told that the cards last when they don't.
   claim (result is :runs_out(_)) == days.any(day => not day.misses.is_empty())
 
   proof first_miss_is_first(plan, none, days)
   if first_shortage(days) is some(shortage) { return :runs_out(shortage) }
+  proof trip.fills_when_stopped(plan, none, days)
+  if trip.night_drives_fill(days) is some(night) {
+    proof if hauls_on(plan, :ordinary).is_empty() { demand.idle_crew_fills_nothing(plan, night) }
+    return :drives_fill(night, shortage_once_stopped(plan, days[plan.days - 1].after))
+  }
+
   if eventual_shortage(plan) is some(shortage) { return :falls_behind(shortage) }
   prove every day: Int {
     if day >= 1 and plan.stretches.is_empty() and has_room(plan, none) {
@@ -146,10 +179,40 @@ fn eventual_shortage(plan: Plan) -> Shortage? {
     ends.push((first, haul.camera))
   }
 
-  day = ends.map(end => end.0).min() else panic("A backlog can't grow unless something is filmed.")
-  shortage = Shortage { day, cameras: ends.filter(end => end.0 == day).map(end => end.1) }
+  shortage = earliest(ends)
   proof earliest_end_is_first(plan, ends, shortage)
   shortage
+}
+
+// When usual days would use up the cards that are ready at the trip's end, with none coming back.
+fn shortage_once_stopped(plan: Plan, at_end: Kit) -> Shortage {
+  proved require lasts(plan, none, plan.days), not hauls_on(plan, :ordinary).is_empty()
+  proved require trip.fits(at_end, plan), at_end.loads() == left_over(plan, none, plan.days)
+  claim result.is_first_once_stopped(plan)
+
+  var ends = List<(Int, Size)>()
+  hauls = footage.hauls(plan, :ordinary)
+  for position, haul in hauls {
+    invariant ends.size == position
+    invariant every i, end in ends {
+      end.1 == hauls[i].camera and is_stopped_short_from(plan, end.0, end.1)
+    }
+
+    first = plan.days + at_end.ready_for(haul.camera) / haul.cards() + 1
+    proof kit.ready_is_the_rest(at_end, haul.camera)
+    proof queue.cards_of_day(hauls, haul.camera)
+    ends.push((first, haul.camera))
+  }
+
+  shortage = earliest(ends)
+  proof earliest_is_first_once_stopped(plan, ends, shortage)
+  shortage
+}
+
+// `ends` has each camera that films, after the first day that it's short.
+fn earliest(ends: [(Int, Size)]) -> Shortage {
+  day = ends.map(end => end.0).min() else panic("A backlog can't grow unless something is filmed.")
+  Shortage { day, cameras: ends.filter(end => end.0 == day).map(end => end.1) }
 }
 
 // The work that's left after the trip's last night, if no footage is missed.

@@ -1,8 +1,9 @@
 import ./examples { okavango }
+import ./model
 import ./packing
 import ./plan { Camera, Camp, Hours, Stretch }
 import ./samples {
-  SmallPlan, at_hours, drone, hide_camera, resting, round_plan, steady_crew, with_stretches,
+  Few, SmallPlan, at_hours, drone, hide_camera, resting, round_plan, steady_crew, with_stretches,
 }
 
 fn outlook_for(plan: Plan) -> Outlook { of(plan, trip.run(plan, none)) }
@@ -54,10 +55,10 @@ test "a camera with too few cards is short on the first usual day after a trip w
 }
 
 // Four drives are full on night 11, which leaves the long lens 6 cards held after night 13.
-test "the day after the trip's end starts from the backlog that full drives leave" {
+test "the day after the trip's end starts from the cards that full drives leave held" {
   camp = Camp { ..okavango.camp, generator_hours: 3.67 }
   plan = Plan { ..okavango, days: 13, camp, drives: 4 }
-  expect outlook_for(plan) == :falls_behind(Shortage { day: 14, cameras: [0] })
+  expect outlook_for(plan) == :drives_fill(11, Shortage { day: 14, cameras: [0] })
   expect outlook_for(Plan { ..plan, drives: 6 }) == outlook_for(Plan { ..plan, drives: none })
 }
 
@@ -82,6 +83,26 @@ test "the calculated day is the one that a long trip really meets" (
   (:falls_behind(expected) | :runs_out(expected)) = outlook_for(plan) else return
   found = first_shortage(trip.run(followed_by_usual_days(plan), none))
   expect found == if expected.day <= 60 { some(expected) } else { none }
+}
+
+// The crew has enough cards for the trip, and a few to spare.
+test "once the drives are full, the night and the day are those that a long trip really meets" (
+  small: SmallPlan,
+  drives: Few,
+) {
+  var plan = Plan { ..small.plan(), drives }
+  for camera, count in packing.cards_needed(plan, none) { plan.cameras[camera].cards += count }
+  days = model.play(followed_by_usual_days(plan), false)
+  stop = days[..plan.days].find_where(day => day.has_stopped) else {
+    expect outlook_for(plan) is not :drives_fill(_, _)
+    return
+  }
+
+  first = days.find_where(day => day.cameras.any(it => it.missed > 0)) else return
+  cameras = List<Size>
+    .filled_by(plan.cameras.size, camera => camera)
+    .filter(camera => days[first].cameras[camera].missed > 0)
+  expect outlook_for(plan) == :drives_fill(stop + 1, Shortage { day: first + 1, cameras })
 }
 
 test "the worst night is the first of those that leave the most" {

@@ -83,9 +83,9 @@ pub proof fn named_day_is_when_footage_is_missed(plan: Plan, verdict: Outlook, o
   require verdict is not :keeps_up
     or other.days <= plan.days
     or (plan.stretches.is_empty() and demand.has_room(plan, none))
-  claim misses_nothing(trip.run(other, none)) == match verdict {
-    :keeps_up => true
-    :falls_behind(shortage) | :runs_out(shortage) => other.days < shortage.day
+  claim misses_nothing(trip.run(other, none)) == match verdict.named_day() {
+    none => true
+    some(day) => other.days < day
   }
 
   // A trip's length makes no difference to any of its days.
@@ -100,6 +100,11 @@ pub proof fn named_day_is_when_footage_is_missed(plan: Plan, verdict: Outlook, o
   if verdict is :falls_behind(shortage) | :runs_out(shortage) {
     prove demand.is_short(plan, none, shortage.day, shortage.cameras[0])
   }
+
+  // A longer trip would use the crew's drives on its extra nights, so it isn't the same on those.
+  prove if verdict is :drives_fill(_, _) {
+    not is_same_on(plan, other, other.days) or other.days <= plan.days
+  }
 }
 
 // If full drives stop the backing up, a day is named. It's the first on which the same crew would
@@ -112,6 +117,42 @@ pub proof fn full_drives_name_the_day(plan: Plan, longer: Plan) {
     answers.outlook.named_day() is some(day)
       and misses_nothing(trip.run(longer, none)) == (longer.days < day)
   }
+
+  // The longer trip is the same until this one ends.
+  prove every day in 1..=plan.days {
+    demand.queue_at_dusk(longer, none, day) == demand.queue_at_dusk(plan, none, day)
+  } by {
+    demand.same_queue(plan, longer, none, day)
+  }
+
+  match answers.outlook {
+    :runs_out(shortage) => prove demand.is_short(longer, none, shortage.day, shortage.cameras[0])
+    :drives_fill(night, shortage) => {
+      demand.is_still_stopped(plan, none, night, plan.days)
+      prove every day in plan.days + 1..=longer.days {
+        every camera in 0..plan.cameras.size {
+          demand.is_short(longer, none, day, camera)
+            == demand.is_short_once_stopped(plan, day, camera)
+        }
+      } by {
+        demand.same_queue(plan, longer, none, plan.days)
+        footage.same_hauls(plan, longer, :ordinary, plan.cameras.size)
+        demand.cards_pile_up(longer, plan.days, day, camera)
+      }
+
+      prove demand.is_short_once_stopped(plan, shortage.day, shortage.cameras[0])
+      prove every day in 1..=min(longer.days, shortage.day - 1) {
+        every camera in 0..plan.cameras.size { not demand.is_short(longer, none, day, camera) }
+      } by {
+        if day <= plan.days {
+          prove not demand.is_short(plan, none, day, camera)
+        } else {
+          prove not demand.is_short_once_stopped(plan, day, camera)
+        }
+      }
+    }
+    else => {}
+  }
 }
 
 // The verdict is green just when nothing is missed, the drives have room for every card, and a
@@ -121,6 +162,8 @@ pub proof fn green_means_enough(plan: Plan) {
     == (misses_nothing(trip.run(plan, none))
       and demand.has_room(plan, none)
       and outlook.nightly_growth(plan) <= 0)
+
+  ordinary_mark_is_right(plan)
 }
 
 // The order of the stretches makes no difference to any day or night.

@@ -167,7 +167,7 @@ pub spec fn Day.keeps_its_cards(self) -> Bool {
     and every pass in @passes { pass.is_of_a_card_in(@morning.packed) }
 }
 
-spec fn fits(cards: Kit, plan: Plan) -> Bool {
+pub spec fn fits(cards: Kit, plan: Plan) -> Bool {
   cards.packed == plan.cameras.map(camera => camera.cards) and cards.requires(plan.camp.copies)
 }
 
@@ -197,19 +197,25 @@ pub spec fn misses_nothing(days: [Day]) -> Bool {
 }
 
 // Up to and including the first day that the cards run out, the cameras that miss footage are just
-// those that are short. Until then, each night ends with just the plain queue's cards still to do.
+// those that are short. Until then, each night ends with just the plain queue's cards still to do,
+// and at full drives just when that does.
 pub spec fn meets_demand(plan: Plan, big_day: Int?, days: [Day]) -> Bool {
   every i, day in days { day.number == i + 1 and day.meets_demand(plan, big_day) }
 }
 
 pub spec fn Day.meets_demand(self, plan: Plan, big_day: Int?) -> Bool {
   if lasts(plan, big_day, @number - 1) {
-    (not @misses.is_empty() or @after.loads() == left_over(plan, big_day, @number))
+    (not @misses.is_empty() or @ends_as_planned(plan, big_day))
       and (every miss in @misses { is_short(plan, big_day, @number, miss.camera) })
       and every camera in 0..plan.cameras.size {
         if is_short(plan, big_day, @number, camera) { @is_short_for(camera) }
       }
   }
+}
+
+spec fn Day.ends_as_planned(self, plan: Plan, big_day: Int?) -> Bool {
+  @after.loads() == left_over(plan, big_day, @number)
+    and (@card_without_room() is not none) == demand.has_stopped(plan, big_day, @number)
 }
 
 // If no footage is missed, the day's cards go behind those that are waiting, and are done in turn.

@@ -100,3 +100,48 @@ pub proof fn more_hours_hold_fewer(slower: Plan, faster: Plan, day: Size, camera
     camera,
   )
 }
+
+// The card that stopped the backing up is still first in the queue, so the next night does nothing.
+proof fn stays_stopped(plan: Plan, big_day: Int?, night: Size) {
+  require night < plan.days, has_stopped(plan, big_day, night)
+  claim has_stopped(plan, big_day, night + 1)
+  claim left_over(plan, big_day, night + 1) == queue_at_dusk(plan, big_day, night + 1)
+
+  if plan.drive_room() is some(room) {
+    today = loads_of(hauls_on(plan, kind_on(plan, big_day, night + 1)))
+    queue.beyond_join(filmed_by(plan, big_day, night), today, room)
+  }
+}
+
+pub proof fn is_still_stopped(plan: Plan, big_day: Int?, night: Size, later: Size) {
+  require night <= later <= plan.days, has_stopped(plan, big_day, night)
+  claim has_stopped(plan, big_day, later)
+
+  if later > night {
+    is_still_stopped(plan, big_day, night, later - 1)
+    stays_stopped(plan, big_day, later - 1)
+  }
+}
+
+// From then on, each usual day ties up its cards for good.
+pub proof fn cards_pile_up(plan: Plan, night: Size, day: Size, camera: Int) {
+  require night < day <= plan.days, has_stopped(plan, none, night)
+  require every it in night + 1..=day { plan.films_on(it) }
+
+  spec a_day = cards_of(loads_of(hauls_on(plan, :ordinary)), camera)
+  claim cards_in_use(plan, none, day, camera)
+    == cards_of(left_over(plan, none, night), camera) + (day - night) * a_day
+
+  if day > night + 1 {
+    cards_pile_up(plan, night, day - 1, camera)
+    is_still_stopped(plan, none, night, day - 2)
+    stays_stopped(plan, none, day - 2)
+  }
+}
+
+pub proof fn idle_crew_fills_nothing(plan: Plan, day: Int) {
+  require hauls_on(plan, :ordinary).is_empty()
+  claim filmed_by(plan, none, day).is_empty()
+
+  if day > 0 { idle_crew_fills_nothing(plan, day - 1) }
+}

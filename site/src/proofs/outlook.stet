@@ -231,3 +231,38 @@ proof fn keeps_up_every_day(plan: Plan, day: Int) {
 
   if day > 1 { keeps_up_every_day(plan, day - 1) }
 }
+
+spec fn is_stopped_short_from(plan: Plan, first: Int, camera: Int) -> Bool {
+  first > plan.days and every day in plan.days + 1..=first {
+    is_short_once_stopped(plan, day, camera) == (day == first)
+  }
+}
+
+proof fn earliest_is_first_once_stopped(plan: Plan, ends: [(Int, Size)], shortage: Shortage) {
+  spec hauls = hauls_on(plan, :ordinary)
+
+  require lasts(plan, none, plan.days), ends.size == hauls.size
+  require every i, end in ends {
+    end.1 == hauls[i].camera and is_stopped_short_from(plan, end.0, end.1)
+  }
+
+  require every end in ends { shortage.day <= end.0 }
+  require any end in ends { end.0 == shortage.day }
+  require shortage.cameras == ends.filter(end => end.0 == shortage.day).map(end => end.1)
+
+  claim shortage.is_first_once_stopped(plan)
+
+  prove every camera in 0..plan.cameras.size {
+    every day in plan.days + 1..=shortage.day {
+      is_short_once_stopped(plan, day, camera)
+        == any end in ends { end.0 == day and end.1 == camera }
+    }
+  } by {
+    if hauls.find_where(haul => haul.camera == camera) is some(position) {
+      prove is_stopped_short_from(plan, ends[position].0, camera)
+    } else {
+      idle_is_never_short(plan, plan.days + 1, camera)
+      queue.cards_of_day(hauls, camera)
+    }
+  }
+}

@@ -121,6 +121,14 @@ pub proof fn beyond_join(front: [Load], back: [Load], room: Int) {
   if front.first() is some(first) { beyond_join(front[1..], back, room - first.megabytes) }
 }
 
+// None of the work can be done just when the first card doesn't fit.
+pub proof fn beyond_from_the_first(loads: [Load], room: Int) {
+  claim (0 < beyond(loads, room) == total(loads))
+    == (loads.first() is some(first) and first.megabytes > room)
+
+  if not loads.is_empty() { prove total(loads) == loads[0].seconds + total(loads[1..]) }
+}
+
 // Working on the cards that fit makes no difference to those that don't.
 pub proof fn beyond_worked(loads: [Load], room: Int, seconds: Int) {
   require seconds <= total(loads) - beyond(loads, room)

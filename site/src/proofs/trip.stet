@@ -65,9 +65,21 @@ proof fn stays_in_step(plan: Plan, big_day: Int?, day: Day) {
   }
 }
 
+proof fn stops_in_step(plan: Plan, big_day: Int?, day: Day) {
+  require day.number <= plan.days, day.after.in_cameras.is_empty()
+  require is_in_step(plan, big_day, day.number, day.after.loads(), day.room_after)
+  claim day.ends_as_planned(plan, big_day)
+
+  if day.room_after is some(left) { queue.beyond_from_the_first(day.after.loads(), left) }
+  if day.after.queue.first() is some(next) {
+    prove day.after.loads()[0].megabytes == next.unsafe_megabytes()
+  }
+}
+
 proof fn day_meets_demand(plan: Plan, big_day: Int?, day: Day) {
   require 1 <= day.number <= plan.days, day.kind == demand.kind_on(plan, big_day, day.number)
   require fits(day.morning, plan), day.takes_turns(plan), day.fills_the_drives()
+  require day.after.in_cameras.is_empty()
   require day.misses == misses_with(day.morning, hauls_on(plan, day.kind))
   require if lasts(plan, big_day, day.number - 1) {
     is_in_step(plan, big_day, day.number - 1, day.morning.loads(), day.room_at_dusk)
@@ -81,7 +93,11 @@ proof fn day_meets_demand(plan: Plan, big_day: Int?, day: Day) {
   }
 
   if lasts(plan, big_day, day.number - 1) {
-    if day.misses.is_empty() { stays_in_step(plan, big_day, day) }
+    if day.misses.is_empty() {
+      stays_in_step(plan, big_day, day)
+      stops_in_step(plan, big_day, day)
+    }
+
     prove every camera in 0..plan.cameras.size {
       day.is_short_for(camera) == is_short(plan, big_day, day.number, camera)
     } by {
@@ -121,5 +137,21 @@ pub proof fn lasts_until_a_miss(plan: Plan, big_day: Int?, days: [Day], count: I
   if count > 0 {
     lasts_until_a_miss(plan, big_day, days, count - 1)
     prove days[count - 1].meets_demand(plan, big_day)
+  }
+}
+
+pub proof fn fills_when_stopped(plan: Plan, big_day: Int?, days: [Day]) {
+  require meets_demand(plan, big_day, days), misses_nothing(days)
+  require lasts(plan, big_day, days.size)
+  claim every day in days { day.after.loads() == left_over(plan, big_day, day.number) }
+  claim match night_drives_fill(days) {
+    none => every night in 1..=days.size { not demand.has_stopped(plan, big_day, night) }
+    some(night) => 1 <= night <= days.size
+      and demand.has_stopped(plan, big_day, night)
+      and every earlier in 1..night { not demand.has_stopped(plan, big_day, earlier) }
+  }
+
+  prove every night in 1..=days.size { days[night - 1].ends_as_planned(plan, big_day) } by {
+    prove days[night - 1].meets_demand(plan, big_day)
   }
 }

@@ -76,6 +76,8 @@ fn headline(forecast: Forecast) -> Text {
     :keeps_up => "The cards last the whole trip."
     :falls_behind(shortage) =>
       "The cards last, but would run out on day {shortage.day.with_commas()}."
+    :drives_fill(night, shortage) =>
+      "The drives fill up on night {night}, and the cards would run out on day {shortage.day}."
     :runs_out(shortage) => "The cards run out on day {shortage.day}."
   }
 }
@@ -109,9 +111,9 @@ fn consequence(forecast: Forecast) -> Text {
       day = forecast.ordinary_trip[worst]
       "The largest backlog is {words.duration(day.backlog())}, on night {day.number}."
     }
-    :falls_behind(shortage) => {
+    :falls_behind(shortage) | :drives_fill(_, shortage) => {
       margin = (shortage.day - plan.days).with_noun("day", "days")
-      "{words.camera_names(plan, shortage.cameras)} would be short {margin} after the trip ends{proviso(plan)}."
+      "{words.camera_names(plan, shortage.cameras)} would be short {margin} after the trip ends{proviso(forecast)}."
     }
     :runs_out(shortage) => {
       missed = words.size(trip.megabytes_missed(forecast.ordinary_trip))
@@ -121,10 +123,14 @@ fn consequence(forecast: Forecast) -> Text {
 }
 
 // What a day after the trip's end takes for granted.
-fn proviso(plan: Plan) -> Text {
+fn proviso(forecast: Forecast) -> Text {
+  plan = forecast.plan
   var conditions = List<Text>()
   if not plan.stretches.is_empty() { conditions.push("usual days and nights followed it") }
-  if plan.drives is not none { conditions.push("there were drives to go on with") }
+  if plan.drives is not none and forecast.outlook is :falls_behind(_) {
+    conditions.push("there were drives to go on with")
+  }
+
   if conditions.is_empty() { "" } else { ", if {conditions.join(" and ")}" }
 }
 

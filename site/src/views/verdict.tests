@@ -283,10 +283,13 @@ test "the verdict counts the drives that an ordinary trip lacks, whether or not 
 test "a fix for the cards leaves the drives as short as they were" {
   tab = open_plan(Plan { ..examples.okavango, drives: 8 })
   tab.type("Fill drives to", "85")
-  tab.click(
-    each("Run the generator for 3 h 45 min", "Write the copies at once", "Pack 3 more cards")
+  (fix, opening) = each(
+    ("Run the generator for 3 h 45 min", "The drives fill up on night 21"),
+    ("Write the copies at once", "The drives fill up on night 21"),
+    ("Pack 3 more cards", "The cards last"),
   )
-  expect verdict(tab)[0].starts_with("The cards last") and tab.value("Drives you have") == "8"
+  tab.click(fix)
+  expect verdict(tab)[0].starts_with(opening) and tab.value("Drives you have") == "8"
   expect drives_warning(tab)
     == ["The crew is 2 drives short of the 10 that an ordinary trip needs."]
 }
@@ -312,10 +315,11 @@ test "a crew whose drives fill up isn't told that its cards last" {
 test "cards that outlast the drives aren't said to be ready by morning" {
   tab = open_plan(Plan { ..steady_crew, drives: 8 })
   tab.type("Fill drives to", "85")
-  expect verdict(tab)[0] == "The cards last the whole trip."
-  expect verdict(tab)[1].ends_with("The largest backlog is 2 h 24 min, on night 21.")
+  expect verdict(tab)[0] == "The drives fill up on night 21, and the cards would run out on day 24."
+  expect verdict(tab)[1].ends_with("spare. Long lens would be short 3 days after the trip ends.")
   expect verdict(tab)[2].starts_with("The backing up stops on night 21,")
-  expect tab.texts(css(".asides li"))[0].starts_with("The trip ends with 5 cards not yet backed up")
+  expect tab.texts(css(".asides li"))[0]
+    == "The trip ends with 5 cards not yet backed up, and 2 h 24 min of work to do."
 }
 
 test "a day after the trip's end says that it would take more drives" {
