@@ -1,6 +1,7 @@
 import test_tabs { BrowserTab, css }
 import ../browsing { drives_row, open_plan }
 import ../examples
+import ../plan { Camp }
 import ../samples {
   at_hours, full_drives, long_day, resting, round_plan, steady_crew, with_cards, with_stretches,
 }
@@ -370,4 +371,54 @@ test "drives that are enough for the trip still aren't counted against the days 
   expect verdict(tab)[0] == "The cards last, but would run out on day 36."
   expect verdict(tab)[1].ends_with(", if there were drives to go on with.")
   expect drives_warning(tab) == []
+}
+
+fn offers(tab: BrowserTab) -> List<Text> { tab.texts(css(".remedies > *")) }
+
+test "the drives that the crew lacks are the only fix, and can be undone" {
+  tab = open_plan(full_drives)
+  expect offers(tab) == ["To fix it:", "Pack 2 more drives"]
+  tab.click("Pack 2 more drives")
+  expect tab.value("Drives you have") == "8" and tab.is_visible("Added 2 drives.")
+  expect verdict(tab)[0] == "The cards last the whole trip." and tone_of(tab) == "good"
+  expect verdict(tab)[1].ends_with("Every card is ready again by morning.")
+  tab.click("Undo")
+  expect tab.value("Drives you have") == "6"
+}
+
+test "the drives are called a fix whenever the cards would last with them" {
+  tab = open_plan(
+    each(
+      Plan { ..full_drives, camp: examples.okavango.camp },
+      Plan { ..steady_crew, drives: 6 },
+      never_full,
+    )
+  )
+  expect offers(tab) == ["To fix it:", "Pack 2 more drives"] and tab.count(css(".no-fix")) == 0
+}
+
+test "drives that aren't enough alone are said not to be, and the other fixes follow them" {
+  (drives, button) = each((6, "Pack 2 more drives"), (7, "Pack 1 more drive"))
+  tab = open_plan(Plan { ..examples.okavango, drives })
+  expect verdict(tab)[0] == "The cards run out on day 16."
+  expect offers(tab) == ["To start with:", button]
+  expect tab.texts(css(".no-fix"))
+    == ["Packing the missing drives isn't enough alone, since the cards would still run out."]
+  tab.click(button)
+  expect verdict(tab)[0] == "The cards run out on day 16." and tab.count(css(".no-fix")) == 0
+  expect offers(tab) == [
+    "Any one of these fixes it:",
+    "Run the generator for 3 h 45 min",
+    "Write the copies at once",
+    "Pack 3 more cards",
+  ]
+}
+
+// More cards would last the trip, so it can't be said that no fix is enough.
+test "nothing is offered to a crew that needs more drives than can be entered" {
+  camp = Camp { ..examples.okavango.camp, drive_size: 0.1, copies: 4 }
+  tab = open_plan(Plan { ..examples.okavango, camp, drives: 8 })
+  expect drives_warning(tab)
+    == ["The crew is 1,224 drives short of the 1,232 that an ordinary trip needs."]
+  expect tab.count(css(".remedies, .no-fix")) == 0
 }
