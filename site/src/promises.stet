@@ -7,6 +7,7 @@ import ./outlook { Outlook }
 import ./packing
 import ./plan { Plan, is_same_on, is_same_shoot }
 import ./queue
+import ./remedies
 import ./trip { misses_nothing }
 
 part proofs/promises
@@ -164,6 +165,13 @@ pub proof fn green_means_enough(plan: Plan) {
       and outlook.nightly_growth(plan) <= 0)
 
   ordinary_mark_is_right(plan)
+}
+
+// After anything that the verdict offers, the drives have room for every card of the ordinary trip.
+pub proof fn no_fix_leaves_the_crew_short(plan: Plan) {
+  claim every remedy in remedies.for_plan(plan) {
+    if remedy.applied_to(plan) returns fixed { demand.has_room(fixed, none) }
+  }
 }
 
 // The order of the stretches makes no difference to any day or night.

@@ -1,6 +1,6 @@
 import ./examples { okavango }
 import ./model
-import ./plan { Camera, Camp }
+import ./plan { Camera, Camp, Stretch }
 import ./samples {
   SmallPlan, at_hours, drone, hide_camera, round_plan, steady_crew, with_stretches,
 }
@@ -87,6 +87,26 @@ test "the generator's fix goes past keeping up, to clear what one stretch leaves
 // Four drives leave the last ten days' cards held, and day 11's for the gimbal and the drone.
 test "only more cards can make up for drives that are full" {
   expect for_plan(Plan { ..each(okavango, steady_crew), drives: 4 }) == [:pack_more([30, 22, 11])]
+}
+
+// The model's crew has cards and hours to spare, so that only the drives can hold a card back.
+fn all_fits_in_the_model(plan: Plan) -> Bool {
+  camp = Camp {
+    ..plan.camp,
+    generator_hours: 24,
+    hours_in_camp: 24,
+    write_speed: 20_000,
+    check_speed: 20_000,
+  }
+
+  cameras = plan.cameras.map(camera => Camera { ..camera, cards: 200, reader_speed: 20_000 })
+  stretches = plan.stretches.map(stretch => Stretch { ..stretch, own_hours: none })
+  model.play(Plan { ..plan, camp, cameras, stretches }, false).all(day => not day.has_stopped)
+}
+
+test "whatever is offered leaves room on the drives for all of the footage" (small: SmallPlan) {
+  plan = small.plan()
+  expect for_plan(plan).all(remedy => all_fits_in_the_model(remedy.applied_to(plan)))
 }
 
 fn lasts_in_the_model(plan: Plan) -> Bool {
