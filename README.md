@@ -71,6 +71,9 @@ It's written in Stet, whose pages are experimental. It has been tried only in Ch
   night, and the first day that a camera would be short if usual days followed and nothing more were backed
   up. Any other day that's named after the trip's end assumes enough drives, and the verdict says so.
 - The verdict is never green while the crew is short of drives for the ordinary trip.
+- While it's short, the verdict offers only the missing drives, or nothing if it would then have over 999.
+  They're called a fix if the cards would then last, and otherwise are said not to be enough alone. The
+  other fixes return once the drives are enough.
 - An older release may ignore what it doesn't know in a newer plan.
 - A camera has up to 200 cards. A higher packing count is shown, but can't be entered or offered.
 - Start over doesn't ask first, since it has Undo.
@@ -92,8 +95,6 @@ It's written in Stet, whose pages are experimental. It has been tried only in Ch
 - No part of a card is copied if the drives have no room for all of it. Drives that are left over from
   equal sets aren't used.
 - A headline that would be green but for a shortage of drives is amber.
-- No fix adds drives. More cards are offered if they'd last with the drives full, although the footage
-  on them then has no copy.
 - Sizes are decimal, sizes and times are rounded up, and no count includes spares. The hours that a fix
   offers, or that the verdict says it counted, aren't rounded, so they may read as "3.51 h".
 - A plan has up to 120 days and six cameras. At those limits, with 200 cards each and every card filled
@@ -169,10 +170,12 @@ The verdict:
 
 The fixes:
 
-- If the cards run out, the verdict offers each of its three fixes that could make them last by itself:
-  more generator hours, copies at once, or more cards, up to 200 a camera.
-- If they last, it offers only what fits a usual day's work into a usual night. That doesn't help once
-  the drives are full, although the page still calls it a fix.
+- After anything that the verdict offers, the drives have room for every card of the ordinary trip.
+- A crew that's short of drives is offered just the packing list's count of them, or nothing if that's over
+  999. The answer to whether the cards would then last is right.
+- With enough drives, if the cards run out, it offers each of its three other fixes that could make them
+  last by itself: more generator hours, copies at once, or more cards, up to 200 a camera.
+- With enough drives, if they last, it offers only what fits a usual day's work into a usual night.
 - The generator's fix never passes the hours in camp. Short of those, it's the first quarter-hour that
   covers a usual day's work and makes the cards last. With no stretches, it's never more than the first
   that covers the work.
@@ -188,8 +191,9 @@ The rest:
 - A plan from before the hours in camp is given a night with room for all of its generator's hours.
 - Working out the trips, the day that's named, the counts and the fixes never panics, and always ends.
 
-**Checked on every call.** A fix in the verdict is offered only after the ordinary trip has been played
-out with it, and the cards have lasted. It's proved that no fix gets past that check.
+**Checked on every call.** More generator, copies at once or more cards are offered in the verdict only
+after the ordinary trip has been played out with them, and the cards have lasted. It's proved that none
+gets past that check.
 
 **Only tested.**
 

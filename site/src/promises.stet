@@ -5,7 +5,7 @@ import ./footage { footage_on }
 import ./forecast { Forecast }
 import ./outlook { Outlook }
 import ./packing
-import ./plan { Plan, is_same_on, is_same_shoot }
+import ./plan { Plan, has_same_usual_day, is_same_on, is_same_shoot }
 import ./queue
 import ./remedies
 import ./trip { misses_nothing }
@@ -171,6 +171,15 @@ pub proof fn green_means_enough(plan: Plan) {
 pub proof fn no_fix_leaves_the_crew_short(plan: Plan) {
   claim every remedy in remedies.for_plan(plan) {
     if remedy.applied_to(plan) returns fixed { demand.has_room(fixed, none) }
+  }
+
+  prove every remedy in remedies.for_plan(plan) {
+    if remedy.applied_to(plan) returns fixed { demand.has_room(fixed, none) }
+  } by {
+    if remedy.applied_to(plan) returns fixed {
+      same_footage(plan, fixed, none, plan.days)
+      room_is_for_the_footage(fixed, none, packing.for_ordinary_trip(Plan { ..plan, drives: none }))
+    }
   }
 }
 

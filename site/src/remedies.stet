@@ -1,14 +1,21 @@
-// Ways to make the cards last, which the page offers when they won't.
+// Ways to make the cards and drives last, which the page offers when they won't.
 import ./demand { lasts }
 import ./outlook
 import ./footage
 import ./packing
-import ./plan { Camp, CardCount, Hours, Hundredths, Plan, is_same_shoot, max_cards, seconds_in }
+import ./plan {
+  Camp, CardCount, DriveCount, Hours, Hundredths, Plan, is_same_shoot, max_cards, seconds_in,
+}
 import ./trip
 
 part proofs/remedies
 
-pub type Remedy = run_longer(Hours) | copy_at_once | pack_more(List<CardCount>)
+// The counts are all that the crew would then have.
+pub type Remedy =
+  | run_longer(Hours)
+  | copy_at_once
+  | pack_more(List<CardCount>)
+  | pack_drives(DriveCount)
 
 pub fn Remedy.applied_to(self, take plan: Plan) -> Plan {
   // No remedy saves time by making fewer copies.
@@ -32,22 +39,52 @@ pub fn Remedy.applied_to(self, take plan: Plan) -> Plan {
       and every camera, count in counts {
         camera < result.cameras.size and result.cameras[camera].cards == count
       }
+    :pack_drives(drives) => result == Plan { ..old plan, drives }
   }
 
   match self {
     :run_longer(hours) => plan.camp.generator_hours = hours
     :copy_at_once => plan.camp.copies_at_once = true
     :pack_more(counts) => for camera, count in counts { plan.cameras[camera].cards = count }
+    :pack_drives(drives) => plan.drives = drives
   }
 
   plan
 }
 
-// Each remedy is enough by itself, since it's only offered once the trip has been played with it.
+// What the verdict offers. Nothing else gets the footage backed up while there are too few drives,
+// so they come first, even if they aren't enough alone.
 pub fn for_plan(plan: Plan) -> List<Remedy> {
   claim never panics
   claim terminates
-  claim every remedy in result { remedy.is_enough(plan, none) }
+  spec to_pack = packing.for_ordinary_trip(Plan { ..plan, drives: none }).drives
+  claim if packing.shortfall(to_pack, plan.drives) is none {
+    result == for_the_cards(plan)
+  } else if to_pack <= 999 {
+    result is [:pack_drives(drives)] and drives == to_pack
+  } else {
+    result.is_empty()
+  }
+
+  needed = packing.for_ordinary_trip(Plan { ..plan, drives: none }).drives
+  if packing.shortfall(needed, plan.drives) is none { return for_the_cards(plan) }
+  drives = DriveCount.of(needed) else return []
+  [:pack_drives(drives)]
+}
+
+pub fn Remedy.makes_the_cards_last(self, plan: Plan) -> Bool {
+  claim result == @is_enough(plan, none)
+
+  packing.has_enough(@applied_to(copy plan))
+}
+
+// Each remedy is enough by itself, since it's only offered once the trip has been played with it.
+fn for_the_cards(plan: Plan) -> List<Remedy> {
+  claim never panics
+  claim terminates
+  claim every remedy in result {
+    remedy.is_enough(plan, none) and remedy is not :pack_drives(_)
+  }
 
   // The generator is no use while the cards are out filming.
   claim every remedy in result {

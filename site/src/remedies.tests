@@ -35,10 +35,11 @@ test "no cards are offered for an extraordinary day if a plan couldn't hold enou
   expect for_any_big_day(plan, packing.for_any_big_day(plan).cards) is none
 }
 
-test "more cards are always offered if they run out, and never if they last" (small: SmallPlan) {
+test "with enough drives, more cards are offered just when they run out" (small: SmallPlan) {
   plan = small.plan()
   runs_out = outlook.first_shortage(trip.run(plan, none)) is not none
-  expect for_plan(plan).any(remedy => remedy is :pack_more(_)) == runs_out
+  expect for_plan(plan).any(remedy => remedy is :pack_more(_))
+    == (runs_out and all_fits_in_the_model(plan))
 }
 
 // A day's work is 24 h 43 min, and the hide would need 245 cards. Its 150 cover the 43 minutes that
@@ -84,9 +85,16 @@ test "the generator's fix goes past keeping up, to clear what one stretch leaves
   expect for_plan(Plan { ..plan, camp: Camp { ..plan.camp, hours_in_camp } }) == offered + others
 }
 
-// Four drives leave the last ten days' cards held, and day 11's for the gimbal and the drone.
-test "only more cards can make up for drives that are full" {
-  expect for_plan(Plan { ..each(okavango, steady_crew), drives: 4 }) == [:pack_more([30, 22, 11])]
+test "only more drives can make up for drives that are full" {
+  expect for_plan(Plan { ..each(okavango, steady_crew), drives: 4 }) == [:pack_drives(8)]
+}
+
+// Each day's 1,320 GB fills 12 drives of 110 GB.
+test "the drives are offered up to the most that can be entered" {
+  camp = Camp { ..okavango.camp, copies: 1, drive_size: 0.11, drive_fill: 100 }
+  plan = Plan { ..okavango, days: 83, camp, drives: 0 }
+  expect for_plan(plan) == [:pack_drives(996)]
+  expect for_plan(Plan { ..plan, days: 84 }).is_empty()
 }
 
 // The model's crew has cards and hours to spare, so that only the drives can hold a card back.
@@ -107,6 +115,7 @@ fn all_fits_in_the_model(plan: Plan) -> Bool {
 test "whatever is offered leaves room on the drives for all of the footage" (small: SmallPlan) {
   plan = small.plan()
   expect for_plan(plan).all(remedy => all_fits_in_the_model(remedy.applied_to(plan)))
+  expect for_plan(plan).any(remedy => remedy is :pack_drives(_)) == not all_fits_in_the_model(plan)
 }
 
 fn lasts_in_the_model(plan: Plan) -> Bool {
@@ -133,5 +142,9 @@ test "the generator's fix is the first that keeps up and lasts in the plain mode
   }))
 
   expect for_plan(plan).first_where(remedy => remedy is :run_longer(_))
-    == expected.map(hours => Remedy.run_longer(hours))
+    == if all_fits_in_the_model(plan) {
+      expected.map(hours => Remedy.run_longer(hours))
+    } else {
+      none
+    }
 }

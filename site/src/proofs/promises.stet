@@ -52,3 +52,14 @@ proof fn room_is_for_the_footage(plan: Plan, big_day: Int?, counts: packing.Pack
 
   footage_adds_up(plan, big_day, plan.days)
 }
+
+// What's filmed doesn't depend on the crew's cards, its drives or its camp.
+proof fn same_footage(plan: Plan, other: Plan, big_day: Int?, day: Size) {
+  require other.days == plan.days, other.stretches == plan.stretches
+  require has_same_usual_day(plan, Plan { ..other, camp: plan.camp })
+  claim other.filming_days_to(day) == plan.filming_days_to(day)
+  claim plan.filming_days_to(day) == Plan { ..plan, drives: none }.filming_days_to(day)
+  claim footage_by(other, big_day, day) == footage_by(plan, big_day, day)
+
+  if day > 0 { same_footage(plan, other, big_day, day - 1) }
+}

@@ -29,5 +29,11 @@ pub view RemedyButton(plan: Plan, remedy: Remedy, on.revise: Revision) {
         <Icon name={icons.backpack}/>"Pack {more.with_noun("more card", "more cards")}"
       </button>
     }
+    :pack_drives(drives) => {
+      more = drives - (plan.drives else 0)
+      <button on.click={apply("Added {words.drives(more)}.")}>
+        <Icon name={icons.hard_drive}/>"Pack {more.with_noun("more drive", "more drives")}"
+      </button>
+    }
   }
 }

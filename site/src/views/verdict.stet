@@ -12,6 +12,7 @@ import ./remedy_button { RemedyButton, Revision }
 
 pub view Verdict(forecast: Forecast, on.revise: Revision, on.show_big_day) {
   live offered = remedies.for_plan(forecast.plan)
+  live is_enough = @offered.all(remedy => remedy.makes_the_cards_last(forecast.plan))
 
   <section class="panel verdict" data-tone={forecast.tone()} aria-label="Verdict" tabindex="-1">
     <div role="status">
@@ -24,24 +25,20 @@ pub view Verdict(forecast: Forecast, on.revise: Revision, on.show_big_day) {
         <p class="reason">{words.drives_full(night)}</p>
       }
       if hours_counted(forecast.plan) is some(counted) { <p class="reason">{counted}</p> }
-      if forecast.outlook is :runs_out(_) and @offered.is_empty() {
+      if not @is_enough {
+        <p class="reason no-fix">
+          "Packing the missing drives isn't enough alone, since the cards would still run out."
+        </p>
+      }
+      if forecast.outlook is :runs_out(_)
+          and forecast.drives_short is none
+          and @offered.is_empty() {
         <p class="reason no-fix">
           "None of the fixes is enough alone: running the generator for all the hours in camp{on_a_usual_night(forecast.plan)}, writing the copies at once, or packing up to {max_cards} cards a camera."
         </p>
       }
     </div>
     <NightBudget plan={forecast.plan}/>
-    if not @offered.is_empty() {
-      <div class="row remedies">
-        <span class="muted">
-          if @offered.size == 1 { "To fix it:" } else { "Any one of these fixes it:" }
-        </span>
-        for remedy in @offered key remedy {
-          <RemedyButton plan={forecast.plan} remedy={remedy} on.revise={on.revise(value)}/>
-        }
-      </div>
-    }
-    // This comes after the fixes, since they're only for the cards.
     <div class="drives" role="status">
       if forecast.drives_short is some(missing) {
         <p class="alert danger">
@@ -49,6 +46,22 @@ pub view Verdict(forecast: Forecast, on.revise: Revision, on.show_big_day) {
         </p>
       }
     </div>
+    if not @offered.is_empty() {
+      <div class="row remedies">
+        <span class="muted">
+          if not @is_enough {
+            "To start with:"
+          } else if @offered.size == 1 {
+            "To fix it:"
+          } else {
+            "Any one of these fixes it:"
+          }
+        </span>
+        for remedy in @offered key remedy {
+          <RemedyButton plan={forecast.plan} remedy={remedy} on.revise={on.revise(value)}/>
+        }
+      </div>
+    }
     <ul class="asides">
       if left_over(forecast) is some(warning) {
         <li><Icon name={icons.triangle_alert}/><span>{warning}</span></li>

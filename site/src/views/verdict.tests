@@ -252,6 +252,9 @@ test "rest days get the example through, and the day is named that usual ones wo
   expect tab.texts(css(".totals dt"))[1] == "With an extraordinary day, on any filming day"
 }
 
+const not_enough_alone: Text =
+  "Packing the missing drives isn't enough alone, since the cards would still run out."
+
 fn drives_warning(tab: BrowserTab) -> List<Text> { tab.texts(css(".verdict .drives p")) }
 
 test "drives that are filled less leave the crew short, and the cards' answers stand" {
@@ -262,7 +265,7 @@ test "drives that are filled less leave the crew short, and the cards' answers s
   expect drives_row(tab) == ["8", "2 short 10", "2 short 10"]
   expect drives_warning(tab)
     == ["The crew is 2 drives short of the 10 that an ordinary trip needs."]
-  expect verdict(tab) == about_cards
+  expect verdict(tab) == about_cards + [not_enough_alone]
   expect tab.texts(css(".totals .count")) == ["23 cards, 10 drives", "32 cards, 10 drives"]
 }
 
@@ -281,18 +284,16 @@ test "the verdict counts the drives that an ordinary trip lacks, whether or not 
   }
 }
 
-test "a fix for the cards leaves the drives as short as they were" {
+test "a fix for the cards comes after the drives, and leaves them alone" {
   tab = open_plan(Plan { ..examples.okavango, drives: 8 })
   tab.type("Fill drives to", "85")
-  (fix, opening) = each(
-    ("Run the generator for 3 h 45 min", "The drives fill up on night 21"),
-    ("Write the copies at once", "The drives fill up on night 21"),
-    ("Pack 3 more cards", "The cards last"),
+  expect tab.texts(css(".remedies button")) == ["Pack 2 more drives"]
+  tab.click("Pack 2 more drives")
+  tab.click(
+    each("Run the generator for 3 h 45 min", "Write the copies at once", "Pack 3 more cards")
   )
-  tab.click(fix)
-  expect verdict(tab)[0].starts_with(opening) and tab.value("Drives you have") == "8"
-  expect drives_warning(tab)
-    == ["The crew is 2 drives short of the 10 that an ordinary trip needs."]
+  expect verdict(tab)[0].starts_with("The cards last") and tab.value("Drives you have") == "10"
+  expect drives_warning(tab) == []
 }
 
 // Three drives a copy hold 21.6 TB. Sixteen days fill 21.12, and the next card has 512 GB.
@@ -301,7 +302,7 @@ test "a crew whose drives fill up isn't told that its cards last" {
   expect verdict(tab)[0] == "The cards run out on day 19."
   expect verdict(tab)[2..]
     == ["The backing up stops on night 17, with no room on the drives for the next card."]
-  expect tab.texts(css(".remedies button")) == ["Pack 10 more cards"]
+  expect tab.texts(css(".remedies button")) == ["Pack 2 more drives"]
   expect tab.texts(css(".totals .count"))[0] == "6 cards, 8 drives"
   expect tab.has_text(css(".packing"), "The counts of cards assume that you take enough drives.")
 
@@ -402,8 +403,7 @@ test "drives that aren't enough alone are said not to be, and the other fixes fo
   tab = open_plan(Plan { ..examples.okavango, drives })
   expect verdict(tab)[0] == "The cards run out on day 16."
   expect offers(tab) == ["To start with:", button]
-  expect tab.texts(css(".no-fix"))
-    == ["Packing the missing drives isn't enough alone, since the cards would still run out."]
+  expect tab.texts(css(".no-fix")) == [not_enough_alone]
   tab.click(button)
   expect verdict(tab)[0] == "The cards run out on day 16." and tab.count(css(".no-fix")) == 0
   expect offers(tab) == [
