@@ -1,8 +1,8 @@
 import test_tabs { BrowserTab, css }
 import ../browsing { bar_heights, open_plan }
 import ../examples { okavango }
-import ../plan { Camera, Camp }
-import ../samples { hide_camera, resting, round_plan, steady_crew, with_stretches }
+import ../plan { BigDay, Camera, Camp }
+import ../samples { hide_camera, resting, round_plan, steady_crew, with_cards, with_stretches }
 
 with test_tabs
 
@@ -127,4 +127,56 @@ test "with no filming at all, there's no extraordinary day and nothing to pack" 
   expect tab.texts(css(".asides li, #trip .alert")) == [no_day, no_day]
   expect tab.texts(css(".totals .count")) == ["0 cards, 0 drives", "0 cards, 0 drives"]
   expect tab.count(css(".picker .big")) == 0
+}
+
+// The drives hold an ordinary trip, but not one with this day.
+const huge_day = Plan {
+  ..okavango,
+  camp: Camp { ..okavango.camp, generator_hours: 6 },
+  big_day: BigDay { day: 6, ordinary_times: 4, slow_times: 10 },
+  drives: 8,
+}
+
+fn open_on_its_tab(plan: Plan) -> BrowserTab {
+  tab = open_plan(plan)
+  tab.click("With an extraordinary day")
+  tab
+}
+
+fn offer(tab: BrowserTab) -> List<Text> { tab.texts(css(".big-day .row button")) }
+
+fn crew_has(tab: BrowserTab) -> List<Text> { tab.texts(css(".packing tbody td:nth-child(2)")) }
+
+test "one button packs the cards and drives that are marked short, and one Undo takes both back" {
+  tab = open_on_its_tab(huge_day)
+  expect offer(tab) == ["Pack 10 more cards and 2 more drives"]
+  expect tab.count(css(".packing .badge")) == 4
+  tab.click("Pack 10 more cards and 2 more drives")
+  expect crew_has(tab) == ["13", "12", "5", "10"] and tab.count(css(".packing .badge")) == 0
+  expect offer(tab) == [] and not tab.screen().contains("backing up stops on night")
+  expect tab.is_visible("Added 10 cards and 2 drives.")
+  tab.click("Undo")
+  expect crew_has(tab) == ["8", "8", "4", "8"] and not tab.is_visible("Undo")
+}
+
+test "the offer leaves out whichever of the cards and the drives isn't marked short" {
+  (plan, button, drives) = each(
+    (with_cards(huge_day, [13, 12, 5]), "Pack 2 more drives", "10"),
+    (Plan { ..huge_day, drives: none }, "Pack 10 more cards", "–"),
+    (Plan { ..huge_day, drives: 11 }, "Pack 10 more cards", "11"),
+  )
+  tab = open_on_its_tab(plan)
+  expect offer(tab) == [button]
+  tab.click(button)
+  expect crew_has(tab) == ["13", "12", "5", drives]
+}
+
+test "cards that last through the day are told the night that it stops the backing up" {
+  tab = open_on_its_tab(with_cards(huge_day, [13, 12, 5]))
+  expect tab.attribute(css(".verdict"), "data-tone") == "good"
+  expect tab.texts(css(".asides li")) == [
+    "If day 6 is extraordinary, the cards still last, but the backing up stops on night 17. See what it does",
+  ]
+  expect tab.texts(css(".big-day h3.short"))
+    == ["The cards still last the trip, but the backing up stops on night 17."]
 }
