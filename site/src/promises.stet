@@ -183,6 +183,15 @@ pub proof fn no_fix_leaves_the_crew_short(plan: Plan) {
   }
 }
 
+// A crew that takes the offer for an extraordinary day misses nothing and has room for every card,
+// on whichever filming day it falls.
+pub proof fn big_day_offer_is_enough(plan: Plan, big_day: Int) {
+  require 1 <= big_day <= plan.days, plan.films_on(big_day)
+  claim if Forecast(plan).big_day_remedy is some(remedy) and remedy.applied_to(plan) returns ready {
+    demand.lasts(ready, big_day, plan.days) and demand.has_room(ready, big_day)
+  }
+}
+
 // The order of the stretches makes no difference to any day or night.
 pub proof fn order_of_stretches_is_ignored(plan: Plan, other: Plan, day: Int) {
   require other == Plan { ..plan, stretches: other.stretches }

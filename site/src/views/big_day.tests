@@ -1,8 +1,11 @@
 import test_tabs { BrowserTab, css }
 import ../browsing { bar_heights, open_plan }
 import ../examples { okavango }
+import ../model
 import ../plan { BigDay, Camera, Camp }
-import ../samples { hide_camera, resting, round_plan, steady_crew, with_cards, with_stretches }
+import ../samples {
+  Few, SmallPlan, hide_camera, resting, round_plan, steady_crew, with_cards, with_stretches,
+}
 
 with test_tabs
 
@@ -179,4 +182,20 @@ test "cards that last through the day are told the night that it stops the backi
   ]
   expect tab.texts(css(".big-day h3.short"))
     == ["The cards still last the trip, but the backing up stops on night 17."]
+}
+
+test "the verdict and the summary give the night just when the plain model's backing up stops" (
+  small: SmallPlan,
+  drives: Few,
+) {
+  set_time_limit(10m)
+  plan = Plan { ..small.plan(), drives }
+  if plan.big_day_number() is none { return }
+  stop = model.play(plan, true).find_where(day => day.has_stopped)
+  tab = open_on_its_tab(plan)
+  [aside, summary] = tab.texts(css(".asides li:last-child, .big-day h3")) else panic("Both show.")
+  for sentence in [aside, summary] {
+    night = sentence.cut_text("backing up stops on night ").1?.cut('.').0.to_int()
+    expect night == stop.map(at => at + 1)
+  }
 }
