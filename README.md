@@ -74,6 +74,9 @@ It's written in Stet, whose pages are experimental. It has been tried only in Ch
 - While it's short, the verdict offers only the missing drives, or nothing if it would then have over 999.
   They're called a fix if the cards would then last, and otherwise are said not to be enough alone. The
   other fixes return once the drives are enough.
+- "To be ready for it on any day" adds just the cards and drives that the packing list's last column marks
+  short, by one button. It isn't offered if a count can't be entered. If the backing up stops on the trip with
+  the extraordinary day, the verdict's line on that day and the day's summary give the night.
 - An older release may ignore what it doesn't know in a newer plan.
 - A camera has up to 200 cards. A higher packing count is shown, but can't be entered or offered.
 - Start over doesn't ask first, since it has Undo.
@@ -94,7 +97,8 @@ It's written in Stet, whose pages are experimental. It has been tried only in Ch
 - Each copy has its own set of drives, and a card's footage may span two drives of a set.
 - No part of a card is copied if the drives have no room for all of it. Drives that are left over from
   equal sets aren't used.
-- A headline that would be green but for a shortage of drives is amber.
+- A headline that would be green but for a shortage of drives is amber. The extraordinary day's summary is
+  red if its trip misses footage or the backing up stops.
 - Sizes are decimal, sizes and times are rounded up, and no count includes spares. The hours that a fix
   offers, or that the verdict says it counted, aren't rounded, so they may read as "3.51 h".
 - A plan has up to 120 days and six cameras. At those limits, with 200 cards each and every card filled
@@ -179,9 +183,10 @@ The fixes:
 - The generator's fix never passes the hours in camp. Short of those, it's the first quarter-hour that
   covers a usual day's work and makes the cards last. With no stretches, it's never more than the first
   that covers the work.
-- The cards that are offered "to be ready for it on any day" are enough on every filming day, with none
-  to spare. They allow for the crew's own drives, so they may be more than the packing list's. They're
-  offered just when some day would need them, unless a camera would need more than 200.
+- The offer "to be ready for it on any day" raises each count that's short to the packing list's. After it,
+  no footage is missed and the drives have room for every card, on whichever filming day it falls. It's made
+  just when some such day would miss footage or overfill the drives, unless it would take more than 200 cards
+  for a camera, or 999 drives.
 - No fix changes anything in the plan but what it names, so none lowers the number of copies, or changes
   a stretch or the hours in camp.
 
@@ -200,7 +205,8 @@ gets past that check.
 - When the cards last but the backlog grows, the verdict offers a way to stop that if it has one.
 - A plan from before the hours in camp opens, from the browser or a link, with all its other figures.
   One from before the stretches opens with none, and one from before the drives with that field empty.
-- How the drives are typed and refused, and the night that they fill up on a trip that misses footage.
+- How the drives are typed and refused, and the night that they fill up on a trip that misses footage or has
+  the extraordinary day. That night is compared with the plain model.
 - When a stretch says that its hours are cut or overlapped, and how its days are typed.
 - An extraordinary day never makes the cards last longer, and its count also covers an ordinary trip.
 - How the chart divides a camera's cards into held, filled and short, and the night that a backlog

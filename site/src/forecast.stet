@@ -17,7 +17,7 @@ pub data Forecast {
   big_packing: Packing,
   // How many more drives the ordinary trip needs than the crew has.
   drives_short: Int?,
-  // The cards to add, to be ready for an extraordinary day wherever it falls.
+  // The cards and drives to add, to be ready for an extraordinary day wherever it falls.
   big_day_remedy: Remedy?,
 }
 
@@ -32,11 +32,11 @@ pub fn Forecast.new(plan: Plan) -> Forecast {
     == (not lasts(plan, none, plan.days) and lasts(Plan { ..plan, stretches: [] }, none, plan.days))
   claim result.big_trip == trip.run(plan, plan.big_day_number())
 
-  // What to pack doesn't depend on the drives that the crew has, but the cards on offer do.
+  // What to pack doesn't depend on the drives that the crew has.
   claim result.ordinary_packing == packing.for_ordinary_trip(Plan { ..plan, drives: none })
   claim result.big_packing == packing.for_any_big_day(Plan { ..plan, drives: none })
   claim result.drives_short == packing.shortfall(result.ordinary_packing.drives, plan.drives)
-  claim result.big_day_remedy == remedies.for_any_big_day(plan, packing.for_any_big_day(plan).cards)
+  claim result.big_day_remedy == remedies.for_any_big_day(plan, result.big_packing)
 
   // One trip has no extraordinary day, and the other has just one, unless no day has filming.
   claim every day in result.ordinary_trip { day.kind is not :big }
@@ -47,7 +47,6 @@ pub fn Forecast.new(plan: Plan) -> Forecast {
   unlimited = Plan { ..plan, drives: none }
   ordinary_packing = packing.for_ordinary_trip(unlimited)
   big_packing = packing.for_any_big_day(unlimited)
-  to_be_ready = if plan == unlimited { big_packing } else { packing.for_any_big_day(plan) }
   Forecast {
     plan,
     blames_stretches: verdict is :runs_out(_)
@@ -56,9 +55,9 @@ pub fn Forecast.new(plan: Plan) -> Forecast {
     ordinary_trip,
     big_trip: trip.run(plan, plan.big_day_number()),
     drives_short: packing.shortfall(ordinary_packing.drives, plan.drives),
+    big_day_remedy: remedies.for_any_big_day(plan, big_packing),
     ordinary_packing,
     big_packing,
-    big_day_remedy: remedies.for_any_big_day(plan, to_be_ready.cards),
   }
 }
 

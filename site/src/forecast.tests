@@ -19,10 +19,11 @@ test "a crew with the drives to pack has the same trips as one that hasn't said"
 }
 
 // With two drives a copy, the cards that are counted for an extraordinary day aren't enough.
-test "the cards on offer for an extraordinary day allow for the crew's drives" {
+test "the offer for an extraordinary day allows for the crew's drives" {
   plan = Plan { ..steady_crew, drives: 4 }
   remedy = Forecast(plan).big_day_remedy else panic("Some are offered.")
   for day in 1..=plan.days {
-    expect trip.megabytes_missed(trip.run(remedy.applied_to(plan), day)) == 0
+    days = trip.run(remedy.applied_to(plan), day)
+    expect trip.megabytes_missed(days) == 0 and trip.night_drives_fill(days) is none
   }
 }

@@ -190,6 +190,21 @@ pub proof fn big_day_offer_is_enough(plan: Plan, big_day: Int) {
   claim if Forecast(plan).big_day_remedy is some(remedy) and remedy.applied_to(plan) returns ready {
     demand.lasts(ready, big_day, plan.days) and demand.has_room(ready, big_day)
   }
+
+  if Forecast(plan).big_day_remedy is some(remedy) and remedy.applied_to(plan) returns ready {
+    topped_up_is_ready(plan, ready, big_day)
+  }
+}
+
+// That offer is made just when some filming day would miss footage or overfill the drives, unless a
+// count can't be entered.
+pub proof fn big_day_offer_is_needed(plan: Plan) {
+  spec answers = Forecast(plan)
+  claim if remedies.can_be_entered(plan, answers.big_packing) {
+    (answers.big_day_remedy is none) == is_ready_on_any_day(plan)
+  }
+
+  ready_is_the_list(plan, answers.big_packing)
 }
 
 // The order of the stretches makes no difference to any day or night.
@@ -222,4 +237,12 @@ spec fn goes_on_as_usual(plan: Plan, longer: Plan) -> Bool {
       longer.films_on(day) == plan.films_on(day)
         and longer.own_hours_on(day) == plan.own_hours_on(day)
     }
+}
+
+spec fn is_ready_on_any_day(plan: Plan) -> Bool {
+  every big_day in 1..=plan.days {
+    if plan.films_on(big_day) {
+      demand.lasts(plan, big_day, plan.days) and demand.has_room(plan, big_day)
+    }
+  }
 }

@@ -2,9 +2,10 @@
 import ./demand { lasts }
 import ./outlook
 import ./footage
-import ./packing
+import ./packing { Packing }
 import ./plan {
-  Camp, CardCount, DriveCount, Hours, Hundredths, Plan, is_same_shoot, max_cards, seconds_in,
+  Camp, CardCount, DriveCount, Hours, Hundredths, Plan, has_same_usual_day, is_same_shoot,
+  max_cards, seconds_in,
 }
 import ./trip
 
@@ -16,6 +17,7 @@ pub type Remedy =
   | copy_at_once
   | pack_more(List<CardCount>)
   | pack_drives(DriveCount)
+  | pack_both(List<CardCount>, DriveCount)
 
 pub fn Remedy.applied_to(self, take plan: Plan) -> Plan {
   // No remedy saves time by making fewer copies.
@@ -33,13 +35,9 @@ pub fn Remedy.applied_to(self, take plan: Plan) -> Plan {
       == Plan { ..old plan, camp: Camp { ..(old plan).camp, generator_hours: hours } }
     :copy_at_once => result
       == Plan { ..old plan, camp: Camp { ..(old plan).camp, copies_at_once: true } }
-    :pack_more(counts) => is_same_shoot(old plan, result)
-      and result.days == (old plan).days
-      and result.drives == (old plan).drives
-      and every camera, count in counts {
-        camera < result.cameras.size and result.cameras[camera].cards == count
-      }
+    :pack_more(counts) => has_these_cards(old plan, counts, result)
     :pack_drives(drives) => result == Plan { ..old plan, drives }
+    :pack_both(counts, drives) => has_these_cards(Plan { ..old plan, drives }, counts, result)
   }
 
   match self {
@@ -47,9 +45,23 @@ pub fn Remedy.applied_to(self, take plan: Plan) -> Plan {
     :copy_at_once => plan.camp.copies_at_once = true
     :pack_more(counts) => for camera, count in counts { plan.cameras[camera].cards = count }
     :pack_drives(drives) => plan.drives = drives
+    :pack_both(counts, drives) => {
+      plan.drives = drives
+      for camera, count in counts { plan.cameras[camera].cards = count }
+    }
   }
 
   plan
+}
+
+// Whether `packed` is the plan with these counts of cards, and no other change.
+spec fn has_these_cards(plan: Plan, counts: [CardCount], packed: Plan) -> Bool {
+  is_same_shoot(plan, packed)
+    and packed.days == plan.days
+    and packed.drives == plan.drives
+    and every camera, count in counts {
+      camera < packed.cameras.size and packed.cameras[camera].cards == count
+    }
 }
 
 // What the verdict offers. Nothing else gets the footage backed up while there are too few drives,
@@ -83,7 +95,7 @@ fn for_the_cards(plan: Plan) -> List<Remedy> {
   claim never panics
   claim terminates
   claim every remedy in result {
-    remedy.is_enough(plan, none) and remedy is not :pack_drives(_)
+    remedy.is_enough(plan, none) and remedy is :run_longer(_) | :copy_at_once | :pack_more(_)
   }
 
   // The generator is no use while the cards are out filming.
@@ -171,47 +183,51 @@ spec fn Remedy.keeps_up(self, plan: Plan) -> Bool {
   if @applied_to(plan) returns fixed { outlook.nightly_growth(fixed) <= 0 }
 }
 
-// The cards that would get through an extraordinary day wherever it falls. It would take a trip for
-// each day to try them, so this rests on the proof of `needed`.
-pub fn for_any_big_day(plan: Plan, needed: [Int]) -> Remedy? {
-  proved require packing.is_just_enough_for_any_day(needed, plan, plan.days)
-  claim if result is some(remedy) {
-    every big_day in 1..=plan.days {
-      if plan.films_on(big_day) { remedy.is_enough(plan, big_day) }
-    }
+// Whatever the packing list marks short for an extraordinary day, which is `needed`. It would take
+// a trip for each day to try it, so that it's enough rests on the proof in promises.stet.
+pub fn for_any_big_day(plan: Plan, needed: Packing) -> Remedy? {
+  proved require needed.cards.size == plan.cameras.size
+
+  // It's offered just when something is short, unless a plan couldn't hold so many.
+  spec lacks_cards = any index, camera in plan.cameras { camera.cards < needed.cards[index] }
+  spec lacks_drives = plan.drives is some(owned) and owned < needed.drives
+  claim (result is not none) == ((lacks_cards or lacks_drives) and can_be_entered(plan, needed))
+
+  // It adds nothing that isn't needed, and takes nothing away.
+  claim if result is some(remedy) and remedy.applied_to(plan) returns ready {
+    is_topped_up(plan, needed, ready)
   }
 
-  // It's a count for each camera, which adds no card that isn't needed and takes none away.
-  claim if result is some(remedy) {
-    remedy is :pack_more(counts)
-      and counts.size == plan.cameras.size
-      and every index, camera in plan.cameras { counts[index] == max(camera.cards, needed[index]) }
+  more_cards = topped_up(plan, needed.cards)
+  if packing.shortfall(needed.drives, plan.drives) is none { return more_cards }
+  if needed.cards.any(count => count > max_cards) { return none }
+  drives = try DriveCount.of(needed.drives)
+  if more_cards is some(:pack_more(counts)) {
+    :pack_both(counts, drives)
+  } else {
+    :pack_drives(drives)
   }
+}
 
-  // They're offered just when some day would need them, unless a plan couldn't hold so many.
-  claim if every count in needed { count <= max_cards } {
-    (result is none) == every big_day in 1..=plan.days {
-      if plan.films_on(big_day) { lasts(plan, big_day, plan.days) }
+pub spec fn can_be_entered(plan: Plan, needed: Packing) -> Bool {
+  (every count in needed.cards { count <= max_cards })
+    and (plan.drives is none or needed.drives <= 999)
+}
+
+// Whether `ready` is the plan with each count raised to what's needed. Drives that the crew hasn't
+// entered stay that way.
+pub spec fn is_topped_up(plan: Plan, needed: Packing, ready: Plan) -> Bool {
+  has_same_usual_day(plan, ready)
+    and ready.days == plan.days
+    and ready.stretches == plan.stretches
+    and needed.cards.size == plan.cameras.size
+    and (every index, camera in plan.cameras {
+      ready.cameras[index].cards == max(camera.cards, needed.cards[index])
+    })
+    and match plan.drives {
+      none => ready.drives is none
+      some(owned) => ready.drives is some(count) and count == max(owned, needed.drives)
     }
-  }
-
-  offer = topped_up(plan, needed)
-
-  prove if offer is some(remedy) {
-    every big_day in 1..=plan.days {
-      if plan.films_on(big_day) { remedy.is_enough(plan, big_day) }
-    }
-  } by {
-    if offer is some(:pack_more(counts)) {
-      prove every big_day in 1..=plan.days {
-        if plan.films_on(big_day) { Remedy.pack_more(counts).is_enough(plan, big_day) }
-      } by {
-        enough_cards(plan, counts, big_day)
-      }
-    }
-  }
-
-  offer
 }
 
 // The hours are a quarter-hour or the hours in camp, and keep up with a usual day if the night has

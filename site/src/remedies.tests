@@ -27,12 +27,21 @@ test "a hopeless plan gets no false hope" {
 // The hide would need 11 cards and the drone 5, and the drone's 9 are left alone.
 test "the cards for an extraordinary day are added to those that the crew has" {
   plan = Plan { ..round_plan, cameras: [hide_camera, Camera { ..drone, cards: 9 }] }
-  expect for_any_big_day(plan, packing.for_any_big_day(plan).cards) == :pack_more([11, 9])
+  expect for_any_big_day(plan, packing.for_any_big_day(plan)) == :pack_more([11, 9])
 }
 
 test "no cards are offered for an extraordinary day if a plan couldn't hold enough" {
   plan = Plan { ..round_plan, cameras: [Camera { ..hide_camera, card_size: 1 }, drone] }
-  expect for_any_big_day(plan, packing.for_any_big_day(plan).cards) is none
+  expect for_any_big_day(plan, packing.for_any_big_day(plan)) is none
+}
+
+// With drives of 0.1 TB, 83 days need over a thousand.
+test "neither cards nor drives are offered for it if either count can't be entered" {
+  plan = each(
+    Plan { ..round_plan, cameras: [Camera { ..hide_camera, card_size: 1 }, drone] },
+    Plan { ..steady_crew, days: 83, camp: Camp { ..steady_crew.camp, drive_size: 0.1 } },
+  )
+  expect for_any_big_day(Plan { ..plan, drives: 0 }, packing.for_any_big_day(plan)) is none
 }
 
 test "with enough drives, more cards are offered just when they run out" (small: SmallPlan) {

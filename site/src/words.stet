@@ -2,6 +2,7 @@
 import unicode
 import ./card { CardId }
 import ./plan { Camp, Hours, Plan, seconds_in }
+import ./trip { Day }
 
 pub const no_big_day = "No day has filming, so there's no day to be extraordinary."
 
@@ -26,6 +27,13 @@ pub fn night_end(camp: Camp) -> Str {
 
 pub fn drives_full(night: Int) -> Text {
   "The backing up stops on night {night}, with no room on the drives for the next card."
+}
+
+// What follows a sentence on whether a trip's cards last, if its drives fill up.
+pub fn backups_stop(days: [Day]) -> Text {
+  night = trip.night_drives_fill(days) else return ""
+  link = if trip.megabytes_missed(days) == 0 { "but" } else { "and" }
+  ", {link} the backing up stops on night {night}"
 }
 
 // With stretches, what's said of the usual hours isn't true of every night.

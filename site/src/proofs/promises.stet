@@ -63,3 +63,60 @@ proof fn same_footage(plan: Plan, other: Plan, big_day: Int?, day: Size) {
 
   if day > 0 { same_footage(plan, other, big_day, day - 1) }
 }
+
+proof fn topped_up_is_ready(plan: Plan, ready: Plan, big_day: Int) {
+  spec unlimited = Plan { ..plan, drives: none }
+  spec needed = packing.for_any_big_day(unlimited)
+
+  require 1 <= big_day <= plan.days, plan.films_on(big_day)
+  require remedies.is_topped_up(plan, needed, ready)
+
+  claim demand.lasts(ready, big_day, plan.days) and demand.has_room(ready, big_day)
+
+  same_footage(plan, ready, big_day, plan.days)
+  footage_adds_up(plan, big_day, plan.days)
+  room_is_for_the_footage(ready, big_day, needed)
+  enough_drives_change_nothing(ready, big_day, plan.days)
+  demand.lasts_with(unlimited, Plan { ..ready, drives: none }, big_day)
+}
+
+proof fn ready_is_the_list(plan: Plan, needed: packing.Packing) {
+  spec unlimited = Plan { ..plan, drives: none }
+
+  require needed == packing.for_any_big_day(unlimited)
+
+  spec has_drives = packing.shortfall(needed.drives, plan.drives) is none
+  claim is_ready_on_any_day(plan) == (has_drives and has_at_least(plan, needed.cards))
+
+  if has_drives and has_at_least(plan, needed.cards) {
+    prove every big_day in 1..=plan.days {
+      if plan.films_on(big_day) {
+        demand.lasts(plan, big_day, plan.days) and demand.has_room(plan, big_day)
+      }
+    } by {
+      if plan.films_on(big_day) { topped_up_is_ready(plan, plan, big_day) }
+    }
+  } else if has_drives {
+    some_day_is_too_much(unlimited, unlimited, needed.cards)
+    prove every big_day in 1..=plan.days {
+      if demand.has_room(plan, big_day) {
+        demand.lasts(plan, big_day, plan.days) == demand.lasts(unlimited, big_day, plan.days)
+      }
+    } by {
+      if demand.has_room(plan, big_day) { enough_drives_change_nothing(plan, big_day, plan.days) }
+    }
+  } else {
+    some_day_films(unlimited, plan.days)
+    prove every big_day in 1..=plan.days {
+      if plan.films_on(big_day) { not demand.has_room(plan, big_day) }
+    } by {
+      if plan.films_on(big_day) { big_day_mark_is_right(plan, big_day) }
+    }
+  }
+}
+
+proof fn some_day_films(plan: Plan, days: Size) {
+  claim plan.filming_days_to(days) == 0 or any day in 1..=days { plan.films_on(day) }
+
+  if days > 0 { some_day_films(plan, days - 1) }
+}

@@ -1,18 +1,5 @@
 part of remedies
 
-proof fn enough_cards(plan: Plan, counts: List<CardCount>, big_day: Int?) {
-  require counts.size == plan.cameras.size
-  require every camera, count in counts {
-    count >= demand.most_in_use(plan, big_day, plan.days, camera)
-  }
-
-  claim Remedy.pack_more(counts).is_enough(plan, big_day)
-
-  if Remedy.pack_more(counts).applied_to(plan) returns fixed {
-    demand.lasts_with(plan, fixed, big_day)
-  }
-}
-
 proof fn no_hours_do_better(plan: Plan, best: Hours, other: Hours) {
   require best == plan.camp.hours_in_camp
     or (plan.stretches.is_empty()

@@ -10,6 +10,8 @@ import ./remedy_button { RemedyButton, Revision }
 // `day` is the one that's used, which isn't the chosen one if that has no filming.
 pub view BigDayPanel(edit big_day: BigDay, day: Int, forecast: Forecast, on.revise: Revision) {
   live plan = forecast.plan
+  live falls_short = trip.megabytes_missed(forecast.big_trip) > 0
+    or trip.night_drives_fill(forecast.big_trip) is not none
 
   <div class="big-day" tabindex="-1">
     <p>
@@ -40,7 +42,9 @@ pub view BigDayPanel(edit big_day: BigDay, day: Int, forecast: Forecast, on.revi
       <p class="moved">"Day {@plan.chosen_big_day()} has no filming, so day {day} is used."</p>
     }
     <p class="note minutes">"Ordinary and slow-motion minutes that day: {minutes(@plan)}."</p>
-    <h3 class.short={trip.megabytes_missed(forecast.big_trip) > 0}>{headline(forecast)}</h3>
+    <h3 class.short={@falls_short}>
+      "{headline(forecast)}{words.backups_stop(forecast.big_trip)}."
+    </h3>
     <Effects forecast={forecast} day={day}/>
     if forecast.big_day_remedy is some(remedy) {
       <div class="row">
@@ -69,12 +73,12 @@ fn minutes(plan: Plan) -> Text {
 }
 
 fn headline(forecast: Forecast) -> Text {
-  shortage = outlook.first_shortage(forecast.big_trip) else return "The cards still last the trip."
+  shortage = outlook.first_shortage(forecast.big_trip) else return "The cards still last the trip"
   names = words.camera_names(forecast.plan, shortage.cameras)
   opening = "The cards for {names} run out on day {shortage.day}"
-  usual = outlook.first_shortage(forecast.ordinary_trip) else return "{opening}."
-  if usual.day == shortage.day { return "{opening}, no sooner than without it." }
-  "{opening}, {(usual.day - shortage.day).with_noun("day", "days")} sooner."
+  usual = outlook.first_shortage(forecast.ordinary_trip) else return opening
+  if usual.day == shortage.day { return "{opening}, no sooner than without it" }
+  "{opening}, {(usual.day - shortage.day).with_noun("day", "days")} sooner"
 }
 
 view Effects(forecast: Forecast, day: Int) {

@@ -184,6 +184,15 @@ test "cards that last through the day are told the night that it stops the backi
     == ["The cards still last the trip, but the backing up stops on night 17."]
 }
 
+test "cards that run out are told that night too" {
+  tab = open_on_its_tab(Plan { ..huge_day, drives: 0 })
+  expect tab.texts(css(".asides li")).last()
+    == "If day 6 is extraordinary, the cards run out on day 3, and the backing up stops on night 1. See what it does"
+  expect tab.texts(css(".big-day h3")) == [
+    "The cards for Long lens run out on day 3, no sooner than without it, and the backing up stops on night 1.",
+  ]
+}
+
 test "the verdict and the summary give the night just when the plain model's backing up stops" (
   small: SmallPlan,
   drives: Few,

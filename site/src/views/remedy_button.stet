@@ -23,17 +23,24 @@ pub view RemedyButton(plan: Plan, remedy: Remedy, on.revise: Revision) {
         <Icon name={icons.copy_check}/>"Write the copies at once"
       </button>
     }
-    :pack_more(counts) => {
-      more = counts.sum() - plan.cameras.sum(camera => camera.cards)
-      <button on.click={apply("Added {words.cards(more)}.")}>
-        <Icon name={icons.backpack}/>"Pack {more.with_noun("more card", "more cards")}"
-      </button>
-    }
-    :pack_drives(drives) => {
-      more = drives - (plan.drives else 0)
-      <button on.click={apply("Added {words.drives(more)}.")}>
-        <Icon name={icons.hard_drive}/>"Pack {more.with_noun("more drive", "more drives")}"
+    :pack_more(_) | :pack_drives(_) | :pack_both(_, _) => {
+      <button on.click={apply("Added {additions(plan, remedy, "")}.")}>
+        <Icon name={icons.backpack}/>"Pack {additions(plan, remedy, "more ")}"
       </button>
     }
   }
+}
+
+// The cards and drives that a remedy adds, with `prefix` before each noun.
+fn additions(plan: Plan, remedy: Remedy, prefix: Str) -> Text {
+  packed = remedy.applied_to(copy plan)
+  cards = packed.cameras.sum(camera => camera.cards) - plan.cameras.sum(camera => camera.cards)
+  drives = (packed.drives else 0) - (plan.drives else 0)
+  var parts = List<Text>()
+  if cards > 0 { parts.push(cards.with_noun("{prefix}card", "{prefix}cards")) }
+  if drives > 0 {
+    parts.push(drives.with_noun("{prefix}drive", "{prefix}drives"))
+  }
+
+  parts.join(" and ")
 }

@@ -163,9 +163,9 @@ fn left_over(forecast: Forecast) -> Text? {
 
 fn big_day_outcome(forecast: Forecast) -> Text {
   day = forecast.plan.big_day_number() else return words.no_big_day
-  opening = "If day {day} is extraordinary, the cards"
-  shortage = outlook.first_shortage(forecast.big_trip) else return "{opening} still last."
-  "{opening} run out on day {shortage.day}."
+  shortage = outlook.first_shortage(forecast.big_trip)
+  outcome: Text = if shortage is some(it) { "run out on day {it.day}" } else { "still last" }
+  "If day {day} is extraordinary, the cards {outcome}{words.backups_stop(forecast.big_trip)}."
 }
 
 // A usual day's work and the usual generator hours that count, as two bars on one scale.
