@@ -413,6 +413,36 @@ test "Undo stays with the plan that was changed, even if the other has the same 
   expect plan_on_screen(tab) == changed and not tab.is_visible("Undo")
 }
 
+// Each key before the last makes a number that's accepted.
+test "starting over can still be undone after entries that are refused" {
+  tab = open_tab("/")
+  tab.type("Days on the trip", "10")
+  tab.click("Start over")
+  entries = [("Days on the trip", "5 0 0", "21"), ("Drives you have", "1 0 0 0", "")]
+  for (label, keys, kept) in entries[each(0, 1)..] {
+    tab.type(label, "")
+    for key in keys.words() { tab.press(key) }
+    tab.press("tab")
+    expect tab.value(label) == kept and tab.is_visible("Undo")
+  }
+
+  tab.click("Undo")
+  expect tab.value("Days on the trip") == "10"
+}
+
+test "saving a linked plan can still be undone after going Back to the link" {
+  tab = open_tab("/")
+  tab.type("Days on the trip", "10")
+  tab.visit(link_to(each(examples.okavango, steady_crew)))
+  tab.click("Save it in place of mine")
+  tab.back()
+  expect tab.is_visible("Back to mine") and not tab.is_visible("Undo")
+  if each(true, false) { tab.click("Back to mine") } else { tab.forward() }
+  tab.click("Undo")
+  tab.reload()
+  expect plan_on_screen(tab) == Plan { ..examples.okavango, days: 10 }
+}
+
 test "a link that's cut short or has a camera twice is refused" {
   whole = link_to(round_plan)
   tab = open_tab(each(whole[..200], whole.replace("id%22%3A2", "id%22%3A1")))
