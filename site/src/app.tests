@@ -1,5 +1,5 @@
 import json
-import test_tabs { BrowserTab, css, open_blank_tab, open_tab, wait }
+import test_tabs { BrowserTab, css, in_row, open_blank_tab, open_tab, wait }
 import ./browsing { drives_row, open_plan }
 import ./plan { Camera, Camp, Stretch }
 import ./samples { drone, resting, round_plan, steady_crew, varied_plan, with_stretches }
@@ -441,6 +441,80 @@ test "saving a linked plan can still be undone after going Back to the link" {
   tab.click("Undo")
   tab.reload()
   expect plan_on_screen(tab) == Plan { ..examples.okavango, days: 10 }
+}
+
+type Step =
+  | button(Press)
+  | refused_entry(is_drives: Bool)
+  | edit_and_change_back
+  | open_link(is_like_mine: Bool)
+  | leave_link(is_saved: Bool)
+  | dismiss
+  | undo
+
+type Steps = List<Step> where it.size <= 8
+
+// The plans that Undo should bring back, oldest first.
+data Earlier { own: List<Plan> = [], linked: List<Plan>? = none }
+
+fn Earlier.on_screen(self) -> edit List<Plan> {
+  if edit @linked is some(plans) { plans } else { @own }
+}
+
+fn enter(tab: BrowserTab, label: Str, entry: Str) {
+  tab.type(label, entry)
+  tab.press("tab")
+}
+
+test "whatever is done, Undo is on offer for just the changes to the plan that's on screen" (
+  steps: Steps,
+) {
+  set_time_limit(10m)
+  tab = open_plan(Plan { ..round_plan, days: 2 })
+  var earlier = Earlier {}, mine = plan_on_screen(tab)
+  for number, step in [Step.button(:remove_camera)] + steps {
+    before = plan_on_screen(tab)
+    if earlier.linked is none { mine = before }
+    match step {
+      :button(button) => {
+        press(tab, button)
+        if plan_on_screen(tab) != before { earlier.on_screen().push(before) }
+      }
+      :refused_entry(is_drives) =>
+        enter(tab, if is_drives { "Drives you have" } else { "Days on the trip" }, "5000")
+      :edit_and_change_back => {
+        for days in [before.days + 1, before.days] { enter(tab, "Days on the trip", "{days}") }
+        earlier.on_screen().clear()
+      }
+      :open_link(is_like_mine) => {
+        sent = if is_like_mine { mine } else { Plan { ..round_plan, days: number + 3 } }
+        tab.visit(link_to(sent))
+        if earlier.linked is none or sent != before { earlier.linked = [] }
+      }
+      :leave_link(is_saved) => if earlier.linked.take() is not none {
+        tab.click(if is_saved { "Save it in place of mine" } else { "Back to mine" })
+        if is_saved and before != mine { earlier.own.push(mine) }
+      }
+      :dismiss => if not earlier.on_screen().is_empty() {
+        tab.click(in_row("Undo", "Dismiss"))
+        earlier.on_screen().clear()
+      }
+      :undo => if earlier.on_screen().pop() is some(plan) {
+        tab.click("Undo")
+        expect plan_on_screen(tab) == plan
+      }
+    }
+
+    expect tab.is_visible("Undo") == not earlier.on_screen().is_empty()
+  }
+
+  if earlier.linked is not none { tab.click("Back to mine") }
+  for plan in reverse earlier.own {
+    tab.click("Undo")
+    expect plan_on_screen(tab) == plan
+  }
+
+  expect not tab.is_visible("Undo")
 }
 
 test "a link that's cut short or has a camera twice is refused" {

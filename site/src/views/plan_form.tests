@@ -64,12 +64,11 @@ test "refused entries are told their limits and what was kept, clear of the pack
 }
 
 // It finds the fields on the page, so one that's added later is tried too.
-test "whichever field is left with whatever it refuses, one message says what would do" {
+test "whichever field is left with whatever it refuses, one message says what would do, and Undo stays" {
   set_time_limit(5m)
   entry = each("", "soon", "-1", "1.005", "999999")
-  tab = open_plan(with_stretches(Plan { ..round_plan, days: 1, cameras: [drone], drives: 8 }, [
-    at_hours(3, 5, 2),
-  ]))
+  tab = open_plan(with_stretches(Plan { ..round_plan, days: 1, drives: 8 }, [at_hours(3, 5, 2)]))
+  tab.click("Remove camera A")
   saved = tab.stored(:local, "plan")
   labels = tab.texts(css(".panel > .fields .name"))
     + tab.texts(css(".camera .name")).map(name => "{name}, camera A")
@@ -84,7 +83,11 @@ test "whichever field is left with whatever it refuses, one message says what wo
     tab.press("tab")
     expect tab.texts(role(:alert)) == ["{label}: {limits} Kept {kept}."]
     expect tab.value(label) == kept and tab.stored(:local, "plan") == saved
+    expect tab.is_visible("Undo")
   }
+
+  tab.click("Undo")
+  expect tab.count(css(".camera")) == 2
 }
 
 test "a refusal's message doesn't get in the way, and goes once it's dismissed or put right" {
