@@ -19,7 +19,9 @@ over https, it opens again without a network. A plan that came in a link leaves 
 edits are kept in the page's address, so Back returns to them.
 
 Undo takes back Start over, a fix, or the removal of a camera or a stretch, one after another. It's on
-offer until you dismiss it, edit the plan, go to another plan or reload.
+offer until you dismiss it, edit the plan or reload. An entry that's refused doesn't count as an edit. Undo
+is never offered over another plan: your own plan's waits while you look at a linked one, and a linked
+plan's ends when you leave it.
 
 It's written in Stet, whose pages are experimental. It has been tried only in Chromium.
 
@@ -213,8 +215,9 @@ gets past that check.
   clears. The first is compared with a plain model of the trip, on generated plans with up to six
   cameras and four stretches, and the second with answers worked out by hand.
 - All that the page shows. Page tests read back its figures, bars and board, and compare them with that
-  model or with answers worked out by hand. Others cover refused entries, damaged plans, Undo,
+  model or with answers worked out by hand. Others cover refused entries, damaged plans,
   reloads, two tabs, links, a phone's width and random clicking.
+- Undo, which is compared with a plain list of earlier plans through generated edits, refusals and links.
 
 Opening without a network, and printing to a PDF, were only tried by hand. So was the comparison with
 the release before the stretches, which showed the same answers for 200 plans that have none, and the one

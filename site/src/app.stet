@@ -10,6 +10,7 @@ import widgets/tooltips
 import ./examples
 import ./plan { Plan }
 import ./views/masthead { Masthead }
+import ./views/plan_form
 import ./views/workspace { Workspace }
 
 data Replacement { before: Plan, after: Plan, is_from_link: Bool, message: Text }
@@ -26,11 +27,18 @@ live is_plan_lost = @saved.is_unreadable and @saved.found is none
 // An edit saves over a plan that couldn't be read, but the notice of it stays until it's dismissed.
 var reports_unreadable = @is_plan_lost
 
-// The changes that Undo can take back, oldest first.
+// The changes that Undo can take back, oldest first. A linked plan's come after those to one's own.
 var replacements: List<Replacement> = []
 
 // A plan that came in a link isn't saved over the person's own until they say so.
 var is_from_link = false
+
+// What another tab last saved, which may be partway through an entry.
+var from_other_tab: Plan? = none
+
+// Undo is only for the plan that's open, and not once that's edited, since it would erase the edit.
+live last_change = @replacements.last_where(change => change.is_from_link == @is_from_link)
+live undoable: Replacement? = if @last_change?.after == @plan { @last_change } else { none }
 
 // A linked plan's edits are kept in the address, so a reload or Back finds them again.
 task save {
@@ -49,7 +57,9 @@ fn open_own_plan() {
 }
 
 fn follow_other_tab() {
-  if not @is_from_link { open_own_plan() }
+  if @is_from_link { return }
+  open_own_plan()
+  @from_other_tab = @plan
 }
 
 fn plan_in_address() -> Plan? {
@@ -99,18 +109,31 @@ fn replace_plan(after: Plan, message: Str) {
   @plan = after
 }
 
-// The offer stays until it's dismissed, or until the next edit, which Undo would erase too.
 task offer_undo {
-  restart on @replacements, @plan, @is_from_link
+  restart on @undoable
 
-  change = @replacements.last() else return
-  is_on_screen = change.after == @plan and change.is_from_link == @is_from_link
-  if is_on_screen and await toasts.show_with_button(change.message, "Undo", duration: 0s) {
+  change = @undoable else return
+  if await toasts.show_with_button(change.message, "Undo", duration: 0s) {
     @plan = change.before
     _ = @replacements.pop()
   } else {
-    @replacements.clear()
+    forget_changes_to_open_plan()
   }
+}
+
+// An edit ends Undo for good, but not while it's being typed: 500 passes through 5 and 50 before
+// it's refused, and the plan then goes back. Leaving a linked plan ends only that plan's.
+task withdraw_undo {
+  restart on @plan, @is_from_link, plan_form.is_typing
+
+  if not @is_from_link { @replacements.retain(change => not change.is_from_link) }
+  may_go_back = plan_form.is_typing or @from_other_tab == @plan
+  if @undoable is none and not may_go_back { forget_changes_to_open_plan() }
+}
+
+fn forget_changes_to_open_plan() {
+  is_linked = @is_from_link
+  @replacements.retain(change => change.is_from_link != is_linked)
 }
 
 view Page() {

@@ -1,5 +1,5 @@
 import json
-import test_tabs { BrowserTab, css, in_row, open_blank_tab, open_tab, wait }
+import test_tabs { BrowserTab, css, open_blank_tab, open_tab, wait }
 import ./browsing { drives_row, open_plan }
 import ./plan { Camera, Camp, Stretch }
 import ./samples { drone, resting, round_plan, steady_crew, varied_plan, with_stretches }
@@ -430,6 +430,23 @@ test "starting over can still be undone after entries that are refused" {
   expect tab.value("Days on the trip") == "10"
 }
 
+test "Undo can be pressed straight from a field whose entry is refused" {
+  tab = open_plan(round_plan)
+  tab.click("Start over")
+  tab.type("Days on the trip", "500")
+  tab.click("Undo")
+  expect tab.value("Days on the trip") == "6" and plan_on_screen(tab) == round_plan
+}
+
+test "Undo outlasts an entry that's refused in another tab, but can't erase one that isn't" {
+  (first, second) = (open_plan(round_plan), open_tab("/"))
+  first.click("Start over")
+  enter(second, "Days on the trip", "500")
+  expect first.is_visible("Undo") and not second.is_visible("Undo")
+  enter(second, "Days on the trip", "50")
+  expect first.value("Days on the trip") == "50" and not first.is_visible("Undo")
+}
+
 test "saving a linked plan can still be undone after going Back to the link" {
   tab = open_tab("/")
   tab.type("Days on the trip", "10")
@@ -496,7 +513,8 @@ test "whatever is done, Undo is on offer for just the changes to the plan that's
         if is_saved and before != mine { earlier.own.push(mine) }
       }
       :dismiss => if not earlier.on_screen().is_empty() {
-        tab.click(in_row("Undo", "Dismiss"))
+        // Only Undo's toast has a second button.
+        tab.click(css("[aria-label='Notifications'] button ~ button"))
         earlier.on_screen().clear()
       }
       :undo => if earlier.on_screen().pop() is some(plan) {

@@ -18,6 +18,9 @@ data Refusal { field: Text, limits: Text, kept: Text }
 // The last field that was left with an entry that's refused. There's one, so they can't pile up.
 var refusal: Refusal? = none
 
+// Whether a field has an entry that isn't finished, and so may yet be refused.
+pub var is_typing = false
+
 pub view PlanForm(edit plan: Plan, on.remove_camera: Int, on.remove_stretch: Int) {
   <section class="panel">
     <header class="row">
@@ -388,6 +391,7 @@ view Field(
 
   // A reset gives the input the plan's value again, once the browser has cleared it.
   fn leave(blur: browser.Event?) {
+    @is_typing = false
     field = blur?.target?.as<HTMLInputElement>() else return
     if field.validity.valid and not is_refused { return }
     await field.form?.reset()
@@ -410,7 +414,10 @@ view Field(
           inputmode={if measure is :hours | :drive_size { "decimal" } else { "numeric" }}
           aria-invalid={if is_refused { "true" } else { none }}
           autocomplete="off"
-          on.input={if @refusal?.field == @name { @refusal = none }}
+          on.input={
+            @is_typing = true
+            if @refusal?.field == @name { @refusal = none }
+          }
           on.blur={await leave(browser.event_of(event.handle))}
           on.invalid.prevent={}
           ...
