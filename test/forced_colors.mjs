@@ -110,6 +110,49 @@ async function checkExample(scheme) {
   assert.equal(Math.round(work.reduce((sum, it) => sum + it.width, 0)), Math.round(track.width));
 }
 
+// A mark is anything whose background says something: it has no words, or has a camera's color.
+// They're found on the page, so one that's added later is checked too.
+function findMarks() {
+  window.marks = [...document.querySelectorAll("main :not(input, .icon, svg, svg *)")].filter((element) => {
+    const style = getComputedStyle(element);
+    const isPainted = style.backgroundImage !== "none" || style.backgroundColor !== "rgba(0, 0, 0, 0)";
+    return isPainted && (element.textContent.trim() === "" || style.getPropertyValue("--camera") !== "");
+  });
+}
+
+function paintOfMarks() {
+  return window.marks.map((element) => {
+    const { backgroundColor, backgroundImage, boxShadow } = getComputedStyle(element);
+    return { name: `${element.localName}.${[...element.classList].join(".")}`, paint: backgroundColor + backgroundImage + boxShadow };
+  });
+}
+
+async function checkEveryMark(scheme) {
+  await setColors(scheme, "none");
+  await inPage(findMarks);
+  const usual = await inPage(paintOfMarks);
+  await setColors(scheme, "active");
+  const changed = (await inPage(paintOfMarks)).filter((mark, at) => mark.paint !== usual[at].paint);
+  assert.ok(usual.length > 0);
+  assert.deepEqual([...new Set(changed.map((mark) => mark.name))], [], `In ${scheme}, these marks are painted over.`);
+}
+
+async function click(selector) {
+  await waitFor(selector);
+  await inPage((it) => document.querySelector(it).click(), selector);
+}
+
+// Adds the marks that the example starts without: a stretch, the extraordinary day and a card's copies.
+async function showEveryMark() {
+  await click(".stretches header button");
+  await click("[aria-label='No filming, stretch 1']");
+  await click("[aria-label='Its own generator hours, stretch 1']");
+  await click("[role='tab']:last-of-type");
+  await click(".picker .big");
+  await click(".strip button:last-child");
+  for (const mark of [".band.no-filming.own-hours", ".legend .extra", ".chip .pip.checked"]) await waitFor(mark);
+}
+
 try {
   const { targetId } = await send("Target.createTarget", { url: "about:blank" });
   ({ sessionId } = await send("Target.attachToTarget", { targetId, flatten: true }));
@@ -117,6 +160,8 @@ try {
   await send("Page.navigate", { url: `http://127.0.0.1:${server.address().port}/` });
   await waitFor(".chart");
   for (const scheme of ["light", "dark"]) await checkExample(scheme);
+  await showEveryMark();
+  for (const scheme of ["light", "dark"]) await checkEveryMark(scheme);
 } finally {
   chromium.kill();
   await exited;
