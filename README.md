@@ -26,7 +26,7 @@ plan's ends when you leave it.
 It's written in Stet, whose pages are experimental. It has been tried only in Chromium.
 
     stet run --watch    # serves it at http://127.0.0.1:8080, and needs Node 22.15 or later
-    stet test           # runs the tests, some of which need Chromium
+    stet test --scripts # runs the tests, some of which need Chromium
     stet prove          # proves the claims
     stet release        # writes the site to site/dist
 
@@ -79,6 +79,7 @@ It's written in Stet, whose pages are experimental. It has been tried only in Ch
 - "To be ready for it on any day" adds just the cards and drives that the packing list's last column marks
   short, by one button. It isn't offered if a count can't be entered. If the backing up stops on the trip with
   the extraordinary day, the verdict's line on that day and the day's summary give the night.
+- With the system's forced colors on, the charts, their legend and the verdict's bars keep their usual colors.
 - An older release may ignore what it doesn't know in a newer plan.
 - A camera has up to 200 cards. A higher packing count is shown, but can't be entered or offered.
 - Start over doesn't ask first, since it has Undo.
@@ -217,6 +218,8 @@ gets past that check.
 - All that the page shows. Page tests read back its figures, bars and board, and compare them with that
   model or with answers worked out by hand. Others cover refused entries, damaged plans,
   reloads, two tabs, links, a phone's width and random clicking.
+- The charts in forced colors, light and dark, as Chromium emulates them. test/forced_colors.mjs reads the
+  example's pixels, and checks that every mark on the page is painted as usual.
 - Undo, which is compared with a plain list of earlier plans through generated edits, refusals and links.
 
 Opening without a network, and printing to a PDF, were only tried by hand. So was the comparison with

@@ -18,12 +18,20 @@
 }
 
 /* No camera is red, which is kept for footage that's missed. */
-.camera-0 { --camera: light-dark(#1f6f7a, #62bcc7); }
-.camera-1 { --camera: light-dark(#667316, #b4c35a); }
-.camera-2 { --camera: light-dark(#7a4a8f, #c59ddb); }
-.camera-3 { --camera: light-dark(#a85d12, #eba660); }
-.camera-4 { --camera: light-dark(#3a5ba8, #92aef0); }
-.camera-5 { --camera: light-dark(#9c4070, #e79bc2); }
+:root {
+  --camera-0: light-dark(#1f6f7a, #62bcc7);
+  --camera-1: light-dark(#667316, #b4c35a);
+  --camera-2: light-dark(#7a4a8f, #c59ddb);
+  --camera-3: light-dark(#a85d12, #eba660);
+  --camera-4: light-dark(#3a5ba8, #92aef0);
+  --camera-5: light-dark(#9c4070, #e79bc2);
+}
+.camera-0 { --camera: var(--camera-0); }
+.camera-1 { --camera: var(--camera-1); }
+.camera-2 { --camera: var(--camera-2); }
+.camera-3 { --camera: var(--camera-3); }
+.camera-4 { --camera: var(--camera-4); }
+.camera-5 { --camera: var(--camera-5); }
 
 html, body { background: var(--sand); }
 h2 { margin: 0; font-family: var(--font-heading); font-size: 1.4rem; }
@@ -80,6 +88,7 @@ tbody tr, thead tr { --row-background: var(--card); }
   background: var(--camera);
   color: var(--on-camera);
   font: 700 0.75rem/1 var(--font-sans);
+  forced-color-adjust: none;
 }
 
 /* On paper the answers come first, and then the figures that they came from. */

@@ -3,7 +3,8 @@
 import assert from "node:assert/strict";
 import { spawn } from "node:child_process";
 import { once } from "node:events";
-import { mkdtempSync, readFileSync, rmSync } from "node:fs";
+import { mkdtempSync, readFileSync } from "node:fs";
+import { rm } from "node:fs/promises";
 import { createServer } from "node:http";
 import { tmpdir } from "node:os";
 import { extname, join } from "node:path";
@@ -94,8 +95,8 @@ async function checkExample(scheme) {
   const [paper, chart, night21] = await look(["#trip .title", ".backlog", ".backlog [data-day='21'] .usual"]);
   assertDistinct(`In ${scheme}, the backlog and the page`, [paper, night21]);
 
-  // That's 8 h 34 min, on a scale of 9 h.
-  assert.equal(Math.round((night21.height / chart.height) * 100), 95);
+  // That's 8 h 34 min, on a scale of 12 h.
+  assert.equal(Math.round((night21.height / chart.height) * 100), 71);
   assert.match(await inPage(() => document.querySelector("[aria-label='Day 21']").dataset.tip), /8 h 34 min of backlog/);
 
   const kinds = ["held", "filled", "short"];
@@ -111,19 +112,21 @@ async function checkExample(scheme) {
 }
 
 // A mark is anything whose background says something: it has no words, or has a camera's color.
-// They're found on the page, so one that's added later is checked too.
+// They're found on the page, so one that's added later is checked too. The days' buttons count, since
+// they lie over the chart.
 function findMarks() {
-  window.marks = [...document.querySelectorAll("main :not(input, .icon, svg, svg *)")].filter((element) => {
+  window.marks = [...document.querySelectorAll("main :not(input, .input, .icon, svg, svg *)")].filter((element) => {
     const style = getComputedStyle(element);
     const isPainted = style.backgroundImage !== "none" || style.backgroundColor !== "rgba(0, 0, 0, 0)";
-    return isPainted && (element.textContent.trim() === "" || style.getPropertyValue("--camera") !== "");
+    const isWordless = element.textContent.trim() === "";
+    return element.matches(".picker button") || (isPainted && (isWordless || style.getPropertyValue("--camera") !== ""));
   });
 }
 
 function paintOfMarks() {
   return window.marks.map((element) => {
-    const { backgroundColor, backgroundImage, boxShadow } = getComputedStyle(element);
-    return { name: `${element.localName}.${[...element.classList].join(".")}`, paint: backgroundColor + backgroundImage + boxShadow };
+    const { background, borderWidth, boxShadow } = getComputedStyle(element);
+    return { name: [element.localName, ...element.classList].join("."), paint: [background, borderWidth, boxShadow].join() };
   });
 }
 
@@ -163,9 +166,10 @@ try {
   await showEveryMark();
   for (const scheme of ["light", "dark"]) await checkEveryMark(scheme);
 } finally {
-  chromium.kill();
+  // It shuts down when its pipe is closed, though its helpers may write to the profile a moment longer.
+  chromium.stdio[3].end();
   await exited;
   server.close();
   server.closeAllConnections();
-  rmSync(profile, { recursive: true, force: true, maxRetries: 10 });
+  await rm(profile, { recursive: true, force: true, maxRetries: 10 });
 }

@@ -40,6 +40,7 @@
   font: 700 0.72rem/1 var(--font-sans);
   translate: calc(var(--column) * 20cqw);
   transition: translate 0.45s ease-in-out, background-color 0.45s, color 0.45s;
+  forced-color-adjust: none;
 }
 .chip[data-state="ready"] { background: color-mix(in srgb, var(--camera) 22%, var(--card)); color: var(--foreground); }
 
@@ -49,7 +50,7 @@
 .pip.checked { background: currentColor; }
 
 .key { display: flex; flex-wrap: wrap; gap: 0.1rem 0.8rem; }
-.key .pip { width: 9px; height: 9px; margin-right: 0.3rem; }
+.key .pip { width: 9px; height: 9px; margin-right: 0.3rem; forced-color-adjust: none; }
 
 .card-list ul { columns: 24rem; margin: 0; padding: 0; font-size: 0.82rem; list-style: none; }
 .card-list li { margin: 0 0 0.2rem; break-inside: avoid; }

@@ -15,7 +15,7 @@ h3 { margin: 0; font: 700 1.2rem/1.2 var(--font-heading); }
 
 .night { display: grid; gap: 0.25rem; }
 .ends { display: flex; justify-content: space-between; }
-.strip { position: relative; height: 2rem; overflow: hidden; border-radius: 5px; background: var(--muted); }
+.strip { position: relative; height: 2rem; overflow: hidden; border-radius: 5px; background: var(--muted); forced-color-adjust: none; }
 .strip button {
   container-type: inline-size;
   position: absolute;
@@ -23,6 +23,7 @@ h3 { margin: 0; font: 700 1.2rem/1.2 var(--font-heading); }
   min-height: 0;
   padding: 0;
   overflow: hidden;
+  border: 0;
   border-radius: 0;
   background: var(--camera);
   box-shadow: inset -1px 0 var(--card);

@@ -30,10 +30,13 @@
 /* Thin gaps cut each column into its cards. */
 .ruled .column { mask: linear-gradient(transparent 1.5px, #000 0) 0 0 / 100% calc(100% / var(--cards)); }
 
+/* Forced colors would paint over the backgrounds that the chart is drawn with. Its words follow them. */
+.column, .band, .span, .picker, .legend i { forced-color-adjust: none; }
+
 .usual { background: var(--backlog); }
 .extra { background: var(--power); }
 .held { background: var(--backlog); }
-.filled { background: var(--camera, linear-gradient(90deg, #1f6f7a 33%, #667316 0 66%, #7a4a8f 0)); }
+.filled { background: var(--camera, linear-gradient(90deg, var(--camera-0) 33%, var(--camera-1) 0 66%, var(--camera-2) 0)); }
 .spare { background: color-mix(in srgb, var(--backlog) 16%, transparent); }
 .short { background: var(--bad); }
 
@@ -71,7 +74,7 @@
 .numbers .caption { position: absolute; left: calc(-1 * var(--axis)); }
 
 .picker { position: absolute; inset: 1.9rem 0 -0.15rem var(--axis); }
-.picker button { position: relative; flex: 1; min-width: 0; height: auto; padding: 0; border-radius: 4px; }
+.picker button { position: relative; flex: 1; min-width: 0; height: auto; padding: 0; border: 0; border-radius: 4px; }
 .picker button:hover { background: color-mix(in srgb, var(--foreground) 7%, transparent); }
 .picker [aria-pressed="true"] { background: color-mix(in srgb, var(--foreground) 7%, transparent); box-shadow: 0 -2px var(--foreground) inset; }
 .picker .big::before { content: "★"; position: absolute; top: -0.6rem; left: 50%; translate: -50%; color: var(--close); }

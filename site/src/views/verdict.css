@@ -17,7 +17,7 @@ h2 { font-size: clamp(1.6rem, 3.2vw, 2.3rem); line-height: 1.15; color: var(--to
 .budget dd { margin: 0; }
 .amount { text-align: end; font-weight: 600; font-variant-numeric: tabular-nums; }
 
-.track { display: flex; height: 1.5rem; border-radius: 5px; overflow: hidden; background: var(--muted); }
+.track { display: flex; height: 1.5rem; border-radius: 5px; overflow: hidden; background: var(--muted); forced-color-adjust: none; }
 .track span { transition: width 0.25s; }
 .work {
   overflow: hidden;
