@@ -31,6 +31,8 @@ proof fn held_of_day(hauls: [Haul], position: Int, seconds_left: Int, spare: Siz
   queue.held_join(loads_of(earlier) + own, loads_of(later), seconds_left, haul.camera)
   queue.held_join(loads_of(earlier), own, rest, haul.camera)
   queue.held_of_others(later, seconds_left, haul.camera)
+
+  // The earlier cameras' cards don't count, any more than the later ones' do.
   queue.held_of_others(earlier, rest - total(own), haul.camera)
   queue.held_of_haul(haul, rest, spare)
 }

@@ -106,17 +106,10 @@ proof fn ready_is_the_list(plan: Plan, needed: packing.Packing) {
       if demand.has_room(plan, big_day) { enough_drives_change_nothing(plan, big_day, plan.days) }
     }
   } else {
-    some_day_films(unlimited, plan.days)
     prove every big_day in 1..=plan.days {
       if plan.films_on(big_day) { not demand.has_room(plan, big_day) }
     } by {
       if plan.films_on(big_day) { big_day_mark_is_right(plan, big_day) }
     }
   }
-}
-
-proof fn some_day_films(plan: Plan, days: Size) {
-  claim plan.filming_days_to(days) == 0 or any day in 1..=days { plan.films_on(day) }
-
-  if days > 0 { some_day_films(plan, days - 1) }
 }

@@ -125,8 +125,6 @@ pub proof fn beyond_join(front: [Load], back: [Load], room: Int) {
 pub proof fn beyond_from_the_first(loads: [Load], room: Int) {
   claim (0 < beyond(loads, room) == total(loads))
     == (loads.first() is some(first) and first.megabytes > room)
-
-  if not loads.is_empty() { prove total(loads) == loads[0].seconds + total(loads[1..]) }
 }
 
 // Working on the cards that fit makes no difference to those that don't.

@@ -9,8 +9,10 @@ proof fn no_hours_do_better(plan: Plan, best: Hours, other: Hours) {
   spec faster = with_hours(plan, best)
   claim if lasts(slower, none, plan.days) { lasts(faster, none, plan.days) }
 
-  // Both crews have the same work to do.
+  // The slower crew has the plan's work to do.
   footage.same_hauls(plan, slower, :ordinary, plan.cameras.size)
+
+  // So does the faster one.
   footage.same_hauls(plan, faster, :ordinary, plan.cameras.size)
 
   // The faster one has either the longest night that there is, or enough for each day's work.

@@ -71,9 +71,6 @@ proof fn stops_in_step(plan: Plan, big_day: Int?, day: Day) {
   claim day.ends_as_planned(plan, big_day)
 
   if day.room_after is some(left) { queue.beyond_from_the_first(day.after.loads(), left) }
-  if day.after.queue.first() is some(next) {
-    prove day.after.loads()[0].megabytes == next.unsafe_megabytes()
-  }
 }
 
 proof fn day_meets_demand(plan: Plan, big_day: Int?, day: Day) {
