@@ -17,3 +17,6 @@ h3.short { color: var(--bad); }
 .effects dt { color: var(--muted-foreground); font-size: 0.82rem; font-weight: 400; }
 .effects dd { margin: 0; }
 .with { font-size: 1.1rem; font-weight: 700; }
+
+/* The offer of both cards and drives is wider than a phone. */
+.row :global(button) { max-width: 100%; height: auto; white-space: normal; }

@@ -162,6 +162,12 @@ test "one button packs the cards and drives that are marked short, and one Undo 
   expect crew_has(tab) == ["8", "8", "4", "8"] and not tab.is_visible("Undo")
 }
 
+test "that button fits a narrow phone" {
+  tab = open_on_its_tab(huge_day)
+  tab.resize(320, 740)
+  expect not tab.overflows_horizontally(css(".big-day"))
+}
+
 test "the offer leaves out whichever of the cards and the drives isn't marked short" {
   (plan, button, drives) = each(
     (with_cards(huge_day, [13, 12, 5]), "Pack 2 more drives", "10"),

@@ -25,7 +25,7 @@ label:has(:invalid, [aria-invalid]) .limits { display: block; }
 /* It clears the verdict's bar on a narrow screen, and keeps to the form's column on a wide one. */
 .refusal {
   position: fixed;
-  bottom: 4rem;
+  bottom: 6rem;
   z-index: 2;
   display: flex;
   align-items: center;

@@ -342,6 +342,14 @@ test "cards that outlast the drives get a red headline, with the night and the d
   expect tone_of(tab) == "bad" and tab.attribute(css(".verdict-bar"), "data-tone") == "bad"
 }
 
+test "that headline's bar isn't covered by a refusal on a phone" {
+  tab = open_plan(full_drives)
+  tab.resize(each(320, 390), 740)
+  tab.type("Drives you have", "1000")
+  tab.press("tab")
+  expect not tab.bounding_box(css(".verdict-bar")).overlaps(tab.bounding_box(css(".refusal")))
+}
+
 // The long lens has 15 cards held, and 15 for five more days. The others have enough for six.
 test "the day after full drives counts on no more backing up" {
   (plan, night, day, margin) = each(
