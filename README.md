@@ -25,10 +25,10 @@ plan's ends when you leave it.
 
 It's written in Stet, whose pages are experimental. It has been tried only in Chromium.
 
-    stet run --watch    # serves it at http://127.0.0.1:8080, and needs Node 22.15 or later
-    stet test --scripts # runs the tests, some of which need Chromium
-    stet prove          # proves the claims
-    stet release        # writes the site to site/dist
+    stet run --watch       # serves it at http://127.0.0.1:8080, and needs Node 22.15 or later
+    stet test --scripts    # runs the tests, some of which need Chromium
+    stet prove             # proves the claims
+    stet release           # writes the site to site/dist
 
 ## The owner's rules
 
@@ -43,14 +43,14 @@ It's written in Stet, whose pages are experimental. It has been tried only in Ch
   hours are always limited. Where stretches overlap, any "no filming" wins, and so do the fewest own
   hours. Days after the trip's end are kept, but count for nothing. A stretch says when its hours are
   cut or its days aren't counted.
-- If the cards last but a usual night doesn't keep up, the verdict names the day that they'd run out if
-  usual days and nights followed the trip. If a usual night keeps up, it says that every card is ready
-  by morning, or else gives the largest backlog and the first night that leaves it. If the cards run
-  out but would last without the stretches, it says so.
+- If the cards last and the backing up doesn't stop, but a usual night doesn't keep up, the verdict names
+  the day that they'd run out if usual days and nights followed the trip. If a usual night keeps up, it
+  says that every card is ready by morning, or else gives the largest backlog and the first night that
+  leaves it. If the cards run out but would last without the stretches, it says so.
 - The generator's fix sets the usual hours, to a usual day's work rounded up to a quarter of an hour. If
   the cards wouldn't last, it's the first quarter above that with which they would. Where the hours in
-  camp come first, it's those. No fix changes a stretch or the hours in camp. If the cards run out and
-  no fix is enough alone, the verdict says so.
+  camp come first, it's those. No fix changes a stretch or the hours in camp. If the cards run out with
+  enough drives, and no fix is enough alone, the verdict says so.
 - The extraordinary day falls only on a filming day: the chosen one, or the next, or failing that the
   last. With no filming at all there's none. It doesn't shorten its night.
 - A camera gets one warning if its ordinary day and the hours in camp come to more than 24 hours, or if
@@ -100,6 +100,7 @@ It's written in Stet, whose pages are experimental. It has been tried only in Ch
 - Each copy has its own set of drives, and a card's footage may span two drives of a set.
 - No part of a card is copied if the drives have no room for all of it. Drives that are left over from
   equal sets aren't used.
+- Cards "would then last" if they'd last the trip, even with a backlog that grows.
 - A headline that would be green but for a shortage of drives is amber. The extraordinary day's summary is
   red if its trip misses footage or the backing up stops.
 - Sizes are decimal, sizes and times are rounded up, and no count includes spares. The hours that a fix
@@ -222,9 +223,9 @@ gets past that check.
   example's pixels, and checks that every mark on the page is painted as usual.
 - Undo, which is compared with a plain list of earlier plans through generated edits, refusals and links.
 
-Opening without a network, and printing to a PDF, were only tried by hand. So was the comparison with
-the release before the stretches, which showed the same answers for 200 plans that have none, and the one
-with the release before the drives, for 150 plans that leave them empty.
+Opening without a network, and printing to a PDF, were only tried by hand. So were the comparisons with
+earlier releases. They showed the same answers for 200 plans with no stretches, and, at each change to the
+drives' rules, for 150 plans that leave the drives empty.
 
 ## The code
 
