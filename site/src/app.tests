@@ -447,6 +447,38 @@ test "Undo outlasts an entry that's refused in another tab, but can't erase one 
   expect first.value("Days on the trip") == "50" and not first.is_visible("Undo")
 }
 
+test "a refusal keeps the drives that a fix or its Undo has left" {
+  tab = open_tab("/")
+  enter(tab, "Drives you have", "6")
+  tab.click("Pack 2 more drives")
+  tab.click("Run the generator for 3 h 45 min")
+  enter(tab, "Drives you have", "1000")
+  expect tab.texts(css(".refusal p"))[0].ends_with("Kept 8.")
+  tab.click("Undo")
+  expect (tab.value("Generator each night"), tab.value("Drives you have")) == ("3.25", "8")
+  tab.click("Undo")
+  expect tab.value("Drives you have") == "6"
+  enter(tab, "Drives you have", "1000")
+  expect tab.texts(css(".refusal p"))[0].ends_with("Kept 6.") and not tab.is_visible("Undo")
+}
+
+test "a switch ends Undo for good, even if it's switched back" {
+  tab = open_tab("/")
+  tab.click("Remove camera C")
+  expect tab.is_visible("Undo")
+  for _ in 0..2 {
+    tab.click("Write and check all copies at once")
+    expect not tab.is_visible("Undo")
+  }
+}
+
+test "a reload keeps a removal, and ends its Undo" {
+  tab = open_tab("/")
+  tab.click("Remove camera C")
+  tab.reload()
+  expect tab.count(css(".camera")) == 2 and not tab.is_visible("Undo")
+}
+
 test "saving a linked plan can still be undone after going Back to the link" {
   tab = open_tab("/")
   tab.type("Days on the trip", "10")

@@ -162,6 +162,16 @@ test "one button packs the cards and drives that are marked short, and one Undo 
   expect crew_has(tab) == ["8", "8", "4", "8"] and not tab.is_visible("Undo")
 }
 
+test "one card and one drive are offered as such, for any day that has filming" {
+  camp = Camp { ..okavango.camp, generator_hours: 6 }
+  crew = with_cards(Plan { ..okavango, camp, drives: 7 }, [6, 5, 2])
+  tab = open_on_its_tab(with_stretches(crew, [resting(7, 7)]))
+  expect tab.texts(css(".big-day .row > *"))
+    == ["To be ready for it on any filming day:", "Pack 1 more card and 1 more drive"]
+  tab.click("Pack 1 more card and 1 more drive")
+  expect crew_has(tab) == ["6", "6", "2", "8"] and tab.is_visible("Added 1 card and 1 drive.")
+}
+
 test "that button fits a narrow phone" {
   tab = open_on_its_tab(huge_day)
   tab.resize(320, 740)

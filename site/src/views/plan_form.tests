@@ -146,6 +146,22 @@ test "cameras can be added, up to six" {
   expect tab.is_disabled("Add a camera")
 }
 
+test "a new camera comes with four cards and its kind's figures, and is counted at once" {
+  tab = open_tab("/")
+  for preset in ["High-speed", "Camera trap"] {
+    tab.click("Add a camera")
+    tab.click(preset)
+  }
+
+  expect ["D", "E"].map(letter => tab.value("Cards you have, camera {letter}")) == ["4", "4"]
+  expect tab.texts(css(".daily"))[3..] == [
+    "360 GB a day on 1 card, backed up in 54 min.",
+    "30 GB a day on 1 card, backed up in 14 min.",
+  ]
+  expect tab.texts(css(".verdict h2")) == ["The cards run out on day 7."]
+  expect tab.texts(css(".totals .count")) == ["62 cards, 10 drives", "77 cards, 12 drives"]
+}
+
 test "the last camera can't be removed, and a removal can be undone" {
   tab = open_tab("/")
   tab.click("Remove camera A")

@@ -24,6 +24,16 @@ test "a backlog that grows names its day even when the trip ends first" {
   expect verdict(tab)[1].ends_with("Hide would be short 1 day after the trip ends.")
 }
 
+test "a backlog that barely grows has its day named, though that's years away" {
+  camp = Camp { ..examples.okavango.camp, generator_hours: 3.67 }
+  tab = open_plan(with_cards(Plan { ..examples.okavango, camp }, [11, 8, 4]))
+  [headline, reason] = verdict(tab) else panic("It gives one reason.")
+  expect headline == "The cards last, but would run out on day 1,256." and tone_of(tab) == "close"
+  expect reason.ends_with(
+    "the backlog grows by 1 min a night. Long lens would be short 1,235 days after the trip ends."
+  )
+}
+
 test "the bars compare each camera's work with the generator's time" {
   tab = open_plan(round_plan)
   widths = [".work.camera-0", ".work.camera-1", ".power", ".shortfall"].map(
@@ -363,6 +373,15 @@ test "the day after full drives counts on no more backing up" {
   expect reason.ends_with(". Long lens would be short {margin} after the trip ends.")
 }
 
+test "full drives after a rest day name every camera that would be short, if usual days followed" {
+  [headline, reason, ..] = verdict(open_plan(with_stretches(full_drives, [resting(7, 7)])))
+    else panic("It gives a reason.")
+  expect headline == "The drives fill up on night 18, and the cards would run out on day 23."
+  expect reason.ends_with(
+    ". Long lens, Gimbal and Drone would be short 2 days after the trip ends, if usual days and nights followed it."
+  )
+}
+
 // Day 16's cards would fit, and are still waiting when the trip ends.
 const never_full = with_stretches(Plan { ..full_drives, days: 18 }, [at_hours(16, 18, 0)])
 
@@ -420,6 +439,33 @@ test "drives that aren't enough alone are said not to be, and the other fixes fo
     "Write the copies at once",
     "Pack 3 more cards",
   ]
+}
+
+test "a crew that's short of drives and runs out at a fly camp is told of both" {
+  crew = with_cards(Plan { ..steady_crew, days: 17, drives: 6 }, [9, 8, 4])
+  tab = open_plan(with_stretches(crew, [at_hours(8, 10, 0)]))
+  expect verdict(tab)[0] == "The cards run out on day 11."
+  expect verdict(tab)[2..]
+    == ["The cards would last without the stretches of days that differ.", not_enough_alone]
+  expect offers(tab) == ["To start with:", "Pack 2 more drives"]
+  expect not tab.has_text(css(".verdict"), "backing up stops")
+}
+
+test "the most drives that can be entered are offered, and no more" {
+  camp = Camp { ..examples.okavango.camp, generator_hours: 6, copies: 3, drive_size: 0.15 }
+  tab = open_plan(Plan { ..examples.okavango, days: 34, camp, drives: 0 })
+  tab.click("With an extraordinary day")
+  expect offers(tab) == ["To fix it:", "Pack 999 more drives"]
+  expect drives_row(tab)[2] == "1,047 short 1,047" and tab.count(css(".big-day .row")) == 0
+  tab.click("Pack 999 more drives")
+  expect verdict(tab)[0] == "The cards last the whole trip."
+  expect drives_row(tab)[2] == "48 short 1,047" and tab.count(css(".big-day .row")) == 0
+
+  tab.type("Days on the trip", "35")
+  tab.type("Drives you have", "0")
+  expect drives_warning(tab)
+    == ["The crew is 1,029 drives short of the 1,029 that an ordinary trip needs."]
+  expect tab.count(css(".remedies, .no-fix, .big-day .row")) == 0
 }
 
 // More cards would last the trip, so it can't be said that no fix is enough.
