@@ -10,10 +10,8 @@ import widgets/tooltips
 import ./examples
 import ./plan { Plan }
 import ./views/masthead { Masthead }
-import ./views/plan_form
+import ./views/undo { Revision, UndoOffer }
 import ./views/workspace { Workspace }
-
-data Replacement { before: Plan, after: Plan, is_from_link: Bool, message: Text }
 
 // The page keeps a copy of itself, since camp has no network.
 const config = site.Config { base: "./", offline: site.Offline { files: ["dusk.svg", "icon.svg"] } }
@@ -27,18 +25,8 @@ live is_plan_lost = @saved.is_unreadable and @saved.found is none
 // An edit saves over a plan that couldn't be read, but the notice of it stays until it's dismissed.
 var reports_unreadable = @is_plan_lost
 
-// The changes that Undo can take back, oldest first. A linked plan's come after those to one's own.
-var replacements: List<Replacement> = []
-
 // A plan that came in a link isn't saved over the person's own until they say so.
 var is_from_link = false
-
-// What another tab last saved, which may be partway through an entry.
-var from_other_tab: Plan? = none
-
-// Undo is only for the plan that's open, and not once that's edited, since it would erase the edit.
-live last_change = @replacements.last_where(change => change.is_from_link == @is_from_link)
-live undoable: Replacement? = if @last_change?.after == @plan { @last_change } else { none }
 
 // A linked plan's edits are kept in the address, so a reload or Back finds them again.
 task save {
@@ -59,7 +47,7 @@ fn open_own_plan() {
 fn follow_other_tab() {
   if @is_from_link { return }
   open_own_plan()
-  @from_other_tab = @plan
+  undo.note_other_tab(@plan)
 }
 
 fn plan_in_address() -> Plan? {
@@ -87,7 +75,7 @@ fn keep_linked_plan() {
   linked = @plan
   (@plan, @is_from_link, @reports_unreadable) = (@saved.value, false, false)
   replaced = if @is_plan_lost { "your plan, which couldn't be read" } else { "your plan" }
-  replace_plan(linked, "Saved in place of {replaced}.")
+  revise(Revision { plan: linked, message: "Saved in place of {replaced}." })
   leave_link()
 }
 
@@ -103,49 +91,27 @@ action copy_link() {
 }
 
 // Makes a change that the person didn't type, and offers to undo it.
-fn replace_plan(after: Plan, message: Str) {
-  if after == @plan { return }
-  @replacements.push(Replacement { before: @plan, after, is_from_link: @is_from_link, message })
-  @plan = after
+fn revise(revision: Revision) {
+  if revision.plan == @plan { return }
+  undo.record(@plan, revision, @is_from_link)
+  @plan = revision.plan
 }
 
-task offer_undo {
-  restart on @undoable
-
-  change = @undoable else return
-  if await toasts.show_with_button(change.message, "Undo", duration: 0s) {
-    @plan = change.before
-    _ = @replacements.pop()
-  } else {
-    forget_changes_to_open_plan()
-  }
-}
-
-// An edit ends Undo for good, but not while it's being typed: 500 passes through 5 and 50 before
-// it's refused, and the plan then goes back. Leaving a linked plan ends only that plan's.
-task withdraw_undo {
-  restart on @plan, @is_from_link, plan_form.is_typing
-
-  if not @is_from_link { @replacements.retain(change => not change.is_from_link) }
-  may_go_back = plan_form.is_typing or @from_other_tab == @plan
-  if @undoable is none and not may_go_back { forget_changes_to_open_plan() }
-}
-
-fn forget_changes_to_open_plan() {
-  is_linked = @is_from_link
-  @replacements.retain(change => change.is_from_link != is_linked)
+fn start_over() {
+  revise(Revision { plan: examples.okavango, message: "Back to the example." })
 }
 
 view Page() {
   <Masthead>
     <button class="small" on.click={copy_link()}><Icon name={icons.link}/>"Copy link"</button>
     <button class="small" on.click={Window.print()}><Icon name={icons.printer}/>"Print"</button>
-    <button class="small" on.click={replace_plan(examples.okavango, "Back to the example.")}>
+    <button class="small" on.click={start_over()}>
       <Icon name={icons.rotate_ccw}/>"Start over"
     </button>
   </Masthead>
   if @is_from_link { <LinkNotice/> } else if @reports_unreadable { <UnreadableNotice/> }
-  <Workspace plan={edit @plan} on.revise={replace_plan(value.plan, value.message)}/>
+  <Workspace plan={edit @plan} on.revise={revise(value)}/>
+  <UndoOffer plan={edit @plan} is_from_link={@is_from_link}/>
   <toasts.ToastList/>
   <tooltips.Tooltips/>
 }

@@ -5,7 +5,8 @@ import ../outlook
 import ../plan { BigDay, Plan }
 import ../trip
 import ../words
-import ./remedy_button { RemedyButton, Revision }
+import ./remedy_button { RemedyButton }
+import ./undo { Revision }
 
 // `day` is the one that's used, which isn't the chosen one if that has no filming.
 pub view BigDayPanel(edit big_day: BigDay, day: Int, forecast: Forecast, on.revise: Revision) {

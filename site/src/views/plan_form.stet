@@ -10,6 +10,7 @@ import ../plan {
 }
 import ../words
 import ./parts { CameraTag }
+import ./undo
 
 const cards_for_a_new_camera = 4
 
@@ -17,9 +18,6 @@ data Refusal { field: Text, limits: Text, kept: Text }
 
 // The last field that was left with an entry that's refused. There's one, so they can't pile up.
 var refusal: Refusal? = none
-
-// Whether a field has an entry that isn't finished, and so may yet be refused.
-pub var is_typing = false
 
 pub view PlanForm(edit plan: Plan, on.remove_camera: Int, on.remove_stretch: Int) {
   <section class="panel">
@@ -391,7 +389,7 @@ view Field(
 
   // A reset gives the input the plan's value again, once the browser has cleared it.
   fn leave(blur: browser.Event?) {
-    @is_typing = false
+    undo.end_entry()
     field = blur?.target?.as<HTMLInputElement>() else return
     if field.validity.valid and not is_refused { return }
     await field.form?.reset()
@@ -415,7 +413,7 @@ view Field(
           aria-invalid={if is_refused { "true" } else { none }}
           autocomplete="off"
           on.input={
-            @is_typing = true
+            undo.begin_entry()
             if @refusal?.field == @name { @refusal = none }
           }
           on.blur={await leave(browser.event_of(event.handle))}

@@ -2,9 +2,7 @@ import icons { Icon }
 import ../plan { Plan }
 import ../remedies { Remedy }
 import ../words
-
-// A plan to use in place of the present one, and a sentence that says what changed.
-pub data Revision { plan: Plan, message: Text }
+import ./undo { Revision }
 
 pub view RemedyButton(plan: Plan, remedy: Remedy, on.revise: Revision) {
   fn apply(message: Str) {

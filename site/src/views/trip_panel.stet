@@ -8,8 +8,8 @@ import ../words
 import ./big_day { BigDayPanel }
 import ./follow { Follow, Place }
 import ./ledger { Ledger }
-import ./remedy_button { Revision }
 import ./trip_chart { TripChart }
+import ./undo { Revision }
 
 pub table Scenario | label: Str {
   ordinary         | "Ordinary trip"

@@ -8,7 +8,8 @@ import ../remedies
 import ../trip
 import ../words { on_a_usual_night }
 import ./parts { percent }
-import ./remedy_button { RemedyButton, Revision }
+import ./remedy_button { RemedyButton }
+import ./undo { Revision }
 
 pub view Verdict(forecast: Forecast, on.revise: Revision, on.show_big_day) {
   live offered = remedies.for_plan(forecast.plan)

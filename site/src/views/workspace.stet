@@ -6,8 +6,8 @@ import ../words
 import ./assumptions { Assumptions }
 import ./packing_list { PackingList }
 import ./plan_form { PlanForm }
-import ./remedy_button { Revision }
 import ./trip_panel { Scenario, TripPanel }
+import ./undo { Revision }
 import ./verdict { Verdict, VerdictBar }
 
 pub view Workspace(edit plan: Plan, on.revise: Revision) {
