@@ -33,8 +33,8 @@ pub fn Forecast.new(plan: Plan) -> Forecast {
   claim result.big_trip == trip.run(plan, plan.big_day_number())
 
   // What to pack doesn't depend on the drives that the crew has.
-  claim result.ordinary_packing == packing.for_ordinary_trip(Plan { ..plan, drives: none })
-  claim result.big_packing == packing.for_any_big_day(Plan { ..plan, drives: none })
+  claim result.ordinary_packing == packing.for_ordinary_trip(plan.without_drive_limit())
+  claim result.big_packing == packing.for_any_big_day(plan.without_drive_limit())
   claim result.drives_short == packing.shortfall(result.ordinary_packing.drives, plan.drives)
   claim result.big_day_remedy == remedies.for_any_big_day(plan, result.big_packing)
 
@@ -44,7 +44,7 @@ pub fn Forecast.new(plan: Plan) -> Forecast {
 
   ordinary_trip = trip.run(plan, none)
   verdict = outlook.of(plan, ordinary_trip)
-  unlimited = Plan { ..plan, drives: none }
+  unlimited = plan.without_drive_limit()
   ordinary_packing = packing.for_ordinary_trip(unlimited)
   big_packing = packing.for_any_big_day(unlimited)
   Forecast {

@@ -3,6 +3,7 @@ import json { Json }
 
 pub const max_cameras = 6
 pub const max_cards = 200
+pub const max_drives = 999
 pub const max_stretches = 30
 pub const minutes_in_a_day = 1440
 
@@ -10,7 +11,7 @@ pub type Days = Int where 1 <= it <= 120
 pub type Minutes = Int where 0 <= it <= minutes_in_a_day
 pub type CardCount = Int where 0 <= it <= max_cards
 pub type CardSize = Int where 1 <= it <= 16_000
-pub type DriveCount = Int where 0 <= it <= 999
+pub type DriveCount = Int where 0 <= it <= max_drives
 pub type Copies = Int where 1 <= it <= 4
 pub type Percent = Int where 50 <= it <= 100
 pub type Multiple = Int where 1 <= it <= 10
@@ -138,6 +139,13 @@ pub fn Plan.drive_room(self) -> Size? {
 
   drives = try @drives
   drives / @camp.copies * @camp.megabytes_per_drive()
+}
+
+// The same plan for a crew whose drives never fill up. The counts to pack are worked out for it.
+pub fn Plan.without_drive_limit(self) -> Plan {
+  claim result == Plan { ..self, drives: none } and result.drive_room() is none
+
+  Plan { ..self, drives: none }
 }
 
 // The drives were packed for this trip, so they set no limit on the nights that might follow it.

@@ -47,31 +47,30 @@ pub proof fn big_day_count_is_needed(plan: Plan, packed: Plan) {
 
 // A count of drives has no mark just when the crew's drives have room for every card of that trip.
 pub proof fn ordinary_mark_is_right(plan: Plan) {
-  spec needed = packing.for_ordinary_trip(Plan { ..plan, drives: none }).drives
+  spec needed = packing.for_ordinary_trip(plan.without_drive_limit()).drives
   claim (packing.shortfall(needed, plan.drives) is none) == demand.has_room(plan, none)
 
-  room_is_for_the_footage(plan, none, packing.for_ordinary_trip(Plan { ..plan, drives: none }))
+  room_is_for_the_footage(plan, none, packing.for_ordinary_trip(plan.without_drive_limit()))
 }
 
 pub proof fn big_day_mark_is_right(plan: Plan, big_day: Int) {
   require 1 <= big_day <= plan.days, plan.films_on(big_day)
 
-  spec needed = packing.for_any_big_day(Plan { ..plan, drives: none }).drives
+  spec needed = packing.for_any_big_day(plan.without_drive_limit()).drives
   claim (packing.shortfall(needed, plan.drives) is none) == demand.has_room(plan, big_day)
 
   footage_adds_up(plan, big_day, plan.days)
-  room_is_for_the_footage(plan, big_day, packing.for_any_big_day(Plan { ..plan, drives: none }))
+  room_is_for_the_footage(plan, big_day, packing.for_any_big_day(plan.without_drive_limit()))
 }
 
 // Drives that have room hold no card up, so the cards last just as long as if none were entered.
 pub proof fn enough_drives_change_nothing(plan: Plan, big_day: Int?, days: Int) {
   require demand.has_room(plan, big_day)
-  claim demand.lasts(plan, big_day, days)
-    == demand.lasts(Plan { ..plan, drives: none }, big_day, days)
+  claim demand.lasts(plan, big_day, days) == demand.lasts(plan.without_drive_limit(), big_day, days)
 
   prove every day in 1..=days {
     demand.queue_at_dusk(plan, big_day, day)
-      == demand.queue_at_dusk(Plan { ..plan, drives: none }, big_day, day)
+      == demand.queue_at_dusk(plan.without_drive_limit(), big_day, day)
   }
 }
 
@@ -178,7 +177,7 @@ pub proof fn no_fix_leaves_the_crew_short(plan: Plan) {
   } by {
     if remedy.applied_to(plan) returns fixed {
       same_footage(plan, fixed, none, plan.days)
-      room_is_for_the_footage(fixed, none, packing.for_ordinary_trip(Plan { ..plan, drives: none }))
+      room_is_for_the_footage(fixed, none, packing.for_ordinary_trip(plan.without_drive_limit()))
     }
   }
 }

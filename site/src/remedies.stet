@@ -5,7 +5,7 @@ import ./footage
 import ./packing { Packing }
 import ./plan {
   Camp, CardCount, DriveCount, Hours, Hundredths, Plan, has_same_usual_day, is_same_shoot,
-  max_cards, seconds_in,
+  max_cards, max_drives, seconds_in,
 }
 import ./trip
 
@@ -69,16 +69,16 @@ spec fn has_these_cards(plan: Plan, counts: [CardCount], packed: Plan) -> Bool {
 pub fn for_plan(plan: Plan) -> List<Remedy> {
   claim never panics
   claim terminates
-  spec to_pack = packing.for_ordinary_trip(Plan { ..plan, drives: none }).drives
+  spec to_pack = packing.for_ordinary_trip(plan.without_drive_limit()).drives
   claim if packing.shortfall(to_pack, plan.drives) is none {
     result == for_the_cards(plan)
-  } else if to_pack <= 999 {
+  } else if to_pack <= max_drives {
     result is [:pack_drives(drives)] and drives == to_pack
   } else {
     result.is_empty()
   }
 
-  needed = packing.for_ordinary_trip(Plan { ..plan, drives: none }).drives
+  needed = packing.for_ordinary_trip(plan.without_drive_limit()).drives
   if packing.shortfall(needed, plan.drives) is none { return for_the_cards(plan) }
   drives = DriveCount.of(needed) else return []
   [:pack_drives(drives)]
@@ -211,7 +211,7 @@ pub fn for_any_big_day(plan: Plan, needed: Packing) -> Remedy? {
 
 pub spec fn can_be_entered(plan: Plan, needed: Packing) -> Bool {
   (every count in needed.cards { count <= max_cards })
-    and (plan.drives is none or needed.drives <= 999)
+    and (plan.drives is none or needed.drives <= max_drives)
 }
 
 // Whether `ready` is the plan with each count raised to what's needed. Drives that the crew hasn't

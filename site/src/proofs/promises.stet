@@ -35,7 +35,7 @@ proof fn footage_adds_up(plan: Plan, big_day: Int?, day: Size) {
     }
   }
 
-  claim plan.filming_days_to(day) == Plan { ..plan, drives: none }.filming_days_to(day)
+  claim plan.filming_days_to(day) == plan.without_drive_limit().filming_days_to(day)
   claim if big_day is some(chosen) and 1 <= chosen <= day and plan.films_on(chosen) {
     plan.filming_days_to(day) > 0
   }
@@ -58,14 +58,14 @@ proof fn same_footage(plan: Plan, other: Plan, big_day: Int?, day: Size) {
   require other.days == plan.days, other.stretches == plan.stretches
   require has_same_usual_day(plan, Plan { ..other, camp: plan.camp })
   claim other.filming_days_to(day) == plan.filming_days_to(day)
-  claim plan.filming_days_to(day) == Plan { ..plan, drives: none }.filming_days_to(day)
+  claim plan.filming_days_to(day) == plan.without_drive_limit().filming_days_to(day)
   claim footage_by(other, big_day, day) == footage_by(plan, big_day, day)
 
   if day > 0 { same_footage(plan, other, big_day, day - 1) }
 }
 
 proof fn topped_up_is_ready(plan: Plan, ready: Plan, big_day: Int) {
-  spec unlimited = Plan { ..plan, drives: none }
+  spec unlimited = plan.without_drive_limit()
   spec needed = packing.for_any_big_day(unlimited)
 
   require 1 <= big_day <= plan.days, plan.films_on(big_day)
@@ -77,11 +77,11 @@ proof fn topped_up_is_ready(plan: Plan, ready: Plan, big_day: Int) {
   footage_adds_up(plan, big_day, plan.days)
   room_is_for_the_footage(ready, big_day, needed)
   enough_drives_change_nothing(ready, big_day, plan.days)
-  demand.lasts_with(unlimited, Plan { ..ready, drives: none }, big_day)
+  demand.lasts_with(unlimited, ready.without_drive_limit(), big_day)
 }
 
 proof fn ready_is_the_list(plan: Plan, needed: packing.Packing) {
-  spec unlimited = Plan { ..plan, drives: none }
+  spec unlimited = plan.without_drive_limit()
 
   require needed == packing.for_any_big_day(unlimited)
 
