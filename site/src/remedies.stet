@@ -11,13 +11,11 @@ import ./trip
 
 part proofs/remedies
 
-// The counts are all that the crew would then have.
 pub type Remedy =
   | run_longer(Hours)
   | copy_at_once
-  | pack_more(List<CardCount>)
-  | pack_drives(DriveCount)
-  | pack_both(List<CardCount>, DriveCount)
+  // The counts are all that the crew would then have, or none for what stays as it is.
+  | pack_more(cards: List<CardCount>?, drives: DriveCount?)
 
 pub fn Remedy.applied_to(self, take plan: Plan) -> Plan {
   // No remedy saves time by making fewer copies.
@@ -35,30 +33,35 @@ pub fn Remedy.applied_to(self, take plan: Plan) -> Plan {
       == Plan { ..old plan, camp: Camp { ..(old plan).camp, generator_hours: hours } }
     :copy_at_once => result
       == Plan { ..old plan, camp: Camp { ..(old plan).camp, copies_at_once: true } }
-    :pack_more(counts) => has_these_cards(old plan, counts, result)
-    :pack_drives(drives) => result == Plan { ..old plan, drives }
-    :pack_both(counts, drives) => has_these_cards(Plan { ..old plan, drives }, counts, result)
+    :pack_more(cards, drives) => is_packed_with(old plan, cards, drives, result)
   }
 
   match self {
     :run_longer(hours) => plan.camp.generator_hours = hours
     :copy_at_once => plan.camp.copies_at_once = true
-    :pack_more(counts) => for camera, count in counts { plan.cameras[camera].cards = count }
-    :pack_drives(drives) => plan.drives = drives
-    :pack_both(counts, drives) => {
-      plan.drives = drives
-      for camera, count in counts { plan.cameras[camera].cards = count }
+    :pack_more(cards, drives) => {
+      if drives is some(count) { plan.drives = count }
+      if cards is some(counts) {
+        for camera, count in counts { plan.cameras[camera].cards = count }
+      }
     }
   }
 
   plan
 }
 
-// Whether `packed` is the plan with these counts of cards, and no other change.
-spec fn has_these_cards(plan: Plan, counts: [CardCount], packed: Plan) -> Bool {
-  is_same_shoot(plan, packed)
+// Whether `packed` is the plan with these counts, and no other change.
+spec fn is_packed_with(
+  plan: Plan,
+  cards: List<CardCount>?,
+  drives: DriveCount?,
+  packed: Plan,
+) -> Bool {
+  with_drives = if drives is none { plan } else { Plan { ..plan, drives } }
+  counts = cards else return packed == with_drives
+  is_same_shoot(with_drives, packed)
     and packed.days == plan.days
-    and packed.drives == plan.drives
+    and packed.drives == with_drives.drives
     and every camera, count in counts {
       camera < packed.cameras.size and packed.cameras[camera].cards == count
     }
@@ -73,7 +76,7 @@ pub fn for_plan(plan: Plan) -> List<Remedy> {
   claim if packing.shortfall(to_pack, plan.drives) is none {
     result == for_the_cards(plan)
   } else if to_pack <= max_drives {
-    result is [:pack_drives(drives)] and drives == to_pack
+    result is [:pack_more(none, some(drives))] and drives == to_pack
   } else {
     result.is_empty()
   }
@@ -81,7 +84,7 @@ pub fn for_plan(plan: Plan) -> List<Remedy> {
   needed = packing.for_ordinary_trip(plan.without_drive_limit()).drives
   if packing.shortfall(needed, plan.drives) is none { return for_the_cards(plan) }
   drives = DriveCount.of(needed) else return []
-  [:pack_drives(drives)]
+  [:pack_more(cards: none, drives: drives)]
 }
 
 pub fn Remedy.makes_the_cards_last(self, plan: Plan) -> Bool {
@@ -95,7 +98,8 @@ fn for_the_cards(plan: Plan) -> List<Remedy> {
   claim never panics
   claim terminates
   claim every remedy in result {
-    remedy.is_enough(plan, none) and remedy is :run_longer(_) | :copy_at_once | :pack_more(_)
+    remedy.is_enough(plan, none)
+      and remedy is :run_longer(_) | :copy_at_once | :pack_more(some(_), none)
   }
 
   // The generator is no use while the cards are out filming.
@@ -126,7 +130,7 @@ fn for_the_cards(plan: Plan) -> List<Remedy> {
 
   claim every packed: Plan {
     if runs_out and is_same_shoot(plan, packed) and lasts(packed, none, plan.days) {
-      any remedy in result { remedy is :pack_more(_) }
+      any remedy in result { remedy is :pack_more(some(_), none) }
     }
   }
 
@@ -145,7 +149,10 @@ fn for_the_cards(plan: Plan) -> List<Remedy> {
 
   if fixes(:copy_at_once, plan, does_last) { found.push(:copy_at_once) }
   needed = packing.cards_needed(plan, none)
-  if topped_up(plan, needed) is some(more) and fixes(more, plan, does_last) { found.push(more) }
+  if topped_up(plan, needed) is some(cards) {
+    more = Remedy.pack_more(cards: cards, drives: none)
+    if fixes(more, plan, does_last) { found.push(more) }
+  }
 
   prove every packed: Plan {
     if is_same_shoot(plan, packed) {
@@ -198,15 +205,11 @@ pub fn for_any_big_day(plan: Plan, needed: Packing) -> Remedy? {
     is_topped_up(plan, needed, ready)
   }
 
-  more_cards = topped_up(plan, needed.cards)
-  if packing.shortfall(needed.drives, plan.drives) is none { return more_cards }
   if needed.cards.any(count => count > max_cards) { return none }
-  drives = try DriveCount.of(needed.drives)
-  if more_cards is some(:pack_more(counts)) {
-    :pack_both(counts, drives)
-  } else {
-    :pack_drives(drives)
-  }
+  cards = topped_up(plan, needed.cards)
+  is_short_of_drives = packing.shortfall(needed.drives, plan.drives) is not none
+  drives: DriveCount? = if is_short_of_drives { try DriveCount.of(needed.drives) } else { none }
+  if cards is none and drives is none { none } else { :pack_more(cards, drives) }
 }
 
 pub spec fn can_be_entered(plan: Plan, needed: Packing) -> Bool {
@@ -297,17 +300,16 @@ fn hours_to_keep_up(plan: Plan) -> Hours {
 
 // Gives each camera the cards that it needs, and takes none away. Returns none if the crew has them
 // already, or if they're more than a plan can hold.
-fn topped_up(plan: Plan, needed: [Int]) -> Remedy? {
+fn topped_up(plan: Plan, needed: [Int]) -> List<CardCount>? {
   proved require needed.size == plan.cameras.size
   claim match result {
     none => (any count in needed { count > max_cards })
       or every index, camera in plan.cameras { camera.cards >= needed[index] }
-    some(:pack_more(counts)) => counts.size == needed.size
+    some(counts) => counts.size == needed.size
       and (every index, camera in plan.cameras {
         counts[index] == max(camera.cards, needed[index])
       })
       and any index, camera in plan.cameras { camera.cards < needed[index] }
-    else => false
   }
 
   var counts = List<CardCount>()
@@ -315,5 +317,5 @@ fn topped_up(plan: Plan, needed: [Int]) -> Remedy? {
     counts.push(try CardCount.of(max(camera.cards, needed[index])))
   }
 
-  if counts == plan.cameras.map(camera => camera.cards) { none } else { :pack_more(counts) }
+  if counts == plan.cameras.map(camera => camera.cards) { none } else { counts }
 }

@@ -5,13 +5,17 @@ import ./samples {
   SmallPlan, at_hours, drone, hide_camera, round_plan, steady_crew, with_stretches,
 }
 
+fn pack_cards(take cards: List<CardCount>) -> Remedy { :pack_more(cards, none) }
+
+fn pack_drives(drives: DriveCount) -> Remedy { :pack_more(none, drives) }
+
 test "a growing backlog can be met with more hours, faster copying or more cards" {
-  expect for_plan(round_plan) == [:run_longer(1.5), :copy_at_once, :pack_more([8, 3])]
+  expect for_plan(round_plan) == [:run_longer(1.5), :copy_at_once, pack_cards([8, 3])]
 }
 
 test "more hours aren't offered to a camera that can't get through one day" {
   plan = Plan { ..round_plan, days: 1, cameras: [Camera { ..hide_camera, cards: 2 }] }
-  expect for_plan(plan) == [:pack_more([3])]
+  expect for_plan(plan) == [pack_cards([3])]
 }
 
 test "a plan that keeps up needs nothing" {
@@ -27,7 +31,7 @@ test "a hopeless plan gets no false hope" {
 // The hide would need 11 cards and the drone 5, and the drone's 9 are left alone.
 test "the cards for an extraordinary day are added to those that the crew has" {
   plan = Plan { ..round_plan, cameras: [hide_camera, Camera { ..drone, cards: 9 }] }
-  expect for_any_big_day(plan, packing.for_any_big_day(plan)) == :pack_more([11, 9])
+  expect for_any_big_day(plan, packing.for_any_big_day(plan)) == pack_cards([11, 9])
 }
 
 test "no cards are offered for an extraordinary day if a plan couldn't hold enough" {
@@ -47,7 +51,7 @@ test "neither cards nor drives are offered for it if either count can't be enter
 test "with enough drives, more cards are offered just when they run out" (small: SmallPlan) {
   plan = small.plan()
   runs_out = outlook.first_shortage(trip.run(plan, none)) is not none
-  expect for_plan(plan).any(remedy => remedy is :pack_more(_))
+  expect for_plan(plan).any(remedy => remedy is :pack_more(some(_), none))
     == (runs_out and all_fits_in_the_model(plan))
 }
 
@@ -74,7 +78,7 @@ fn example_in_camp_for(hours_in_camp: Hours) -> Plan {
 }
 
 test "the generator is offered for the hours in camp if they're fewer, but only if they'll do" {
-  others: List<Remedy> = [:copy_at_once, :pack_more([11, 8, 4])]
+  others: List<Remedy> = [:copy_at_once, pack_cards([11, 8, 4])]
   expect for_plan(example_in_camp_for(12)) == [Remedy.run_longer(3.75)] + others
   expect for_plan(example_in_camp_for(3.5)) == [Remedy.run_longer(3.5)] + others
   expect for_plan(example_in_camp_for(3.3)) == others
@@ -83,26 +87,26 @@ test "the generator is offered for the hours in camp if they're fewer, but only 
 }
 
 test "no usual hours help a crew that runs out at a fly camp" {
-  expect for_plan(with_stretches(steady_crew, [at_hours(8, 10, 0)])) == [:pack_more([12, 8, 4])]
+  expect for_plan(with_stretches(steady_crew, [at_hours(8, 10, 0)])) == [pack_cards([12, 8, 4])]
 }
 
 test "the generator's fix goes past keeping up, to clear what one stretch leaves before the next" {
   plan = with_stretches(steady_crew, [at_hours(8, 8, 0), at_hours(12, 12, 0)])
-  others: List<Remedy> = [:copy_at_once, :pack_more([9, 8, 4])]
+  others: List<Remedy> = [:copy_at_once, pack_cards([9, 8, 4])]
   (hours_in_camp, offered): (Hours, List<Remedy>) =
     each((12, [:run_longer(4.25)]), (4.25, [:run_longer(4.25)]), (4.2, [:run_longer(4.2)]), (4, []))
   expect for_plan(Plan { ..plan, camp: Camp { ..plan.camp, hours_in_camp } }) == offered + others
 }
 
 test "only more drives can make up for drives that are full" {
-  expect for_plan(Plan { ..each(okavango, steady_crew), drives: 4 }) == [:pack_drives(8)]
+  expect for_plan(Plan { ..each(okavango, steady_crew), drives: 4 }) == [pack_drives(8)]
 }
 
 // Each day's 1,320 GB fills 12 drives of 110 GB.
 test "the drives are offered up to the most that can be entered" {
   camp = Camp { ..okavango.camp, copies: 1, drive_size: 0.11, drive_fill: 100 }
   plan = Plan { ..okavango, days: 83, camp, drives: 0 }
-  expect for_plan(plan) == [:pack_drives(996)]
+  expect for_plan(plan) == [pack_drives(996)]
   expect for_plan(Plan { ..plan, days: 84 }).is_empty()
 }
 
@@ -124,7 +128,8 @@ fn all_fits_in_the_model(plan: Plan) -> Bool {
 test "whatever is offered leaves room on the drives for all of the footage" (small: SmallPlan) {
   plan = small.plan()
   expect for_plan(plan).all(remedy => all_fits_in_the_model(remedy.applied_to(plan)))
-  expect for_plan(plan).any(remedy => remedy is :pack_drives(_)) == not all_fits_in_the_model(plan)
+  expect for_plan(plan).any(remedy => remedy is :pack_more(none, some(_)))
+    == not all_fits_in_the_model(plan)
 }
 
 fn lasts_in_the_model(plan: Plan) -> Bool {

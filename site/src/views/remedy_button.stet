@@ -21,7 +21,7 @@ pub view RemedyButton(plan: Plan, remedy: Remedy, on.revise: Revision) {
         <Icon name={icons.copy_check}/>"Write the copies at once"
       </button>
     }
-    :pack_more(_) | :pack_drives(_) | :pack_both(_, _) => {
+    :pack_more(_, _) => {
       <button on.click={apply("Added {additions(plan, remedy, "")}.")}>
         <Icon name={icons.backpack}/>"Pack {additions(plan, remedy, "more ")}"
       </button>
