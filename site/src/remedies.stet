@@ -87,6 +87,7 @@ pub fn for_plan(plan: Plan) -> List<Remedy> {
   [:pack_more(cards: none, drives: drives)]
 }
 
+// It counts the cards, which is quick enough to ask of every quarter-hour in a search.
 pub fn Remedy.makes_the_cards_last(self, plan: Plan) -> Bool {
   claim result == @is_enough(plan, none)
 
@@ -139,19 +140,19 @@ fn for_the_cards(plan: Plan) -> List<Remedy> {
     runs_out or (outlook.nightly_growth(plan) > 0 and remedy.keeps_up(plan))
   }
 
-  does_last = lasts_the_trip(plan)
+  does_last = packing.has_enough(plan)
   if does_last and outlook.nightly_growth(plan) <= 0 { return [] }
 
   var found = List<Remedy>()
-  if hours_to_last(plan) is some(hours) and fixes(:run_longer(hours), plan, does_last) {
+  if hours_to_last(plan) is some(hours) and works_when_played(:run_longer(hours), plan, does_last) {
     found.push(:run_longer(hours))
   }
 
-  if fixes(:copy_at_once, plan, does_last) { found.push(:copy_at_once) }
+  if works_when_played(:copy_at_once, plan, does_last) { found.push(:copy_at_once) }
   needed = packing.cards_needed(plan, none)
   if topped_up(plan, needed) is some(cards) {
     more = Remedy.pack_more(cards: cards, drives: none)
-    if fixes(more, plan, does_last) { found.push(more) }
+    if works_when_played(more, plan, does_last) { found.push(more) }
   }
 
   prove every packed: Plan {
@@ -166,16 +167,15 @@ fn for_the_cards(plan: Plan) -> List<Remedy> {
   found
 }
 
-// Cards that last already can only be helped by stopping the backlog from growing.
-fn fixes(remedy: Remedy, plan: Plan, does_last: Bool) -> Bool {
+// The last check before a remedy is offered. Remedies are found by counting, so this plays the trip
+// out card by card instead, and a slip in the counting can't get past it. Cards that last already
+// can only be helped by stopping the backlog from growing.
+fn works_when_played(remedy: Remedy, plan: Plan, does_last: Bool) -> Bool {
+  claim result == (remedy.is_enough(plan, none) and (not does_last or remedy.keeps_up(plan)))
+
   fixed = remedy.applied_to(copy plan)
-  (not does_last or outlook.nightly_growth(fixed) <= 0) and lasts_the_trip(fixed)
-}
-
-fn lasts_the_trip(plan: Plan) -> Bool {
-  claim result == lasts(plan, none, plan.days)
-
-  outlook.first_shortage(trip.run(plan, none)) is none
+  if does_last and outlook.nightly_growth(fixed) > 0 { return false }
+  outlook.first_shortage(trip.run(fixed, none)) is none
 }
 
 pub spec fn Remedy.is_enough(self, plan: Plan, big_day: Int?) -> Bool {
@@ -268,10 +268,10 @@ fn hours_to_last(plan: Plan) -> Hours? {
     no_hours_do_better(plan, in_camp, other)
   }
 
-  if not would_last(plan, in_camp) { return none }
+  if not Remedy.run_longer(in_camp).makes_the_cards_last(plan) { return none }
   var hours = hours_to_keep_up(plan)
   proof if plan.stretches.is_empty() { no_hours_do_better(plan, hours, in_camp) }
-  while hours < in_camp and not would_last(plan, hours) {
+  while hours < in_camp and not Remedy.run_longer(hours).makes_the_cards_last(plan) {
     // Every earlier quarter-hour that keeps up has been tried.
     invariant hours <= in_camp and is_first_to_last(plan, hours)
     decreases in_camp.units - hours.units
@@ -280,12 +280,6 @@ fn hours_to_last(plan: Plan) -> Hours? {
   }
 
   hours
-}
-
-fn would_last(plan: Plan, hours: Hours) -> Bool {
-  claim result == lasts(with_hours(plan, hours), none, plan.days)
-
-  packing.has_enough(Remedy.run_longer(hours).applied_to(copy plan))
 }
 
 // Rounds up to a quarter of an hour, and stops at the hours in camp.
