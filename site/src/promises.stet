@@ -168,11 +168,11 @@ pub proof fn green_means_enough(plan: Plan) {
 
 // After anything that the verdict offers, the drives have room for every card of the ordinary trip.
 pub proof fn no_fix_leaves_the_crew_short(plan: Plan) {
-  claim every remedy in remedies.for_plan(plan) {
+  claim every remedy in Forecast(plan).offer.remedies() {
     if remedy.applied_to(plan) returns fixed { demand.has_room(fixed, none) }
   }
 
-  prove every remedy in remedies.for_plan(plan) {
+  prove every remedy in Forecast(plan).offer.remedies() {
     if remedy.applied_to(plan) returns fixed { demand.has_room(fixed, none) }
   } by {
     if remedy.applied_to(plan) returns fixed {

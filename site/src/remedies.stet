@@ -67,26 +67,6 @@ spec fn is_packed_with(
     }
 }
 
-// What the verdict offers. Nothing else gets the footage backed up while there are too few drives,
-// so they come first, even if they aren't enough alone.
-pub fn for_plan(plan: Plan) -> List<Remedy> {
-  claim never panics
-  claim terminates
-  spec to_pack = packing.for_ordinary_trip(plan.without_drive_limit()).drives
-  claim if packing.shortfall(to_pack, plan.drives) is none {
-    result == for_the_cards(plan)
-  } else if to_pack <= max_drives {
-    result is [:pack_more(none, some(drives))] and drives == to_pack
-  } else {
-    result.is_empty()
-  }
-
-  needed = packing.for_ordinary_trip(plan.without_drive_limit()).drives
-  if packing.shortfall(needed, plan.drives) is none { return for_the_cards(plan) }
-  drives = DriveCount.of(needed) else return []
-  [:pack_more(cards: none, drives: drives)]
-}
-
 // It counts the cards, which is quick enough to ask of every quarter-hour in a search.
 pub fn Remedy.makes_the_cards_last(self, plan: Plan) -> Bool {
   claim result == @is_enough(plan, none)
@@ -94,8 +74,8 @@ pub fn Remedy.makes_the_cards_last(self, plan: Plan) -> Bool {
   packing.has_enough(@applied_to(copy plan))
 }
 
-// Each remedy is enough by itself, since it's only offered once the trip has been played with it.
-fn for_the_cards(plan: Plan) -> List<Remedy> {
+// What the verdict offers a crew that has enough drives. Each remedy is enough by itself.
+pub fn for_the_cards(plan: Plan) -> List<Remedy> {
   claim never panics
   claim terminates
   claim every remedy in result {

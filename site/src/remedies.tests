@@ -1,31 +1,34 @@
 import ./examples { okavango }
+import ./forecast { Forecast }
 import ./model
 import ./plan { Camera, Camp, Stretch }
 import ./samples {
   SmallPlan, at_hours, drone, hide_camera, round_plan, steady_crew, with_stretches,
 }
 
+fn offered(plan: Plan) -> List<Remedy> { Forecast(plan).offer.remedies() }
+
 fn pack_cards(take cards: List<CardCount>) -> Remedy { :pack_more(cards, none) }
 
 fn pack_drives(drives: DriveCount) -> Remedy { :pack_more(none, drives) }
 
 test "a growing backlog can be met with more hours, faster copying or more cards" {
-  expect for_plan(round_plan) == [:run_longer(1.5), :copy_at_once, pack_cards([8, 3])]
+  expect offered(round_plan) == [:run_longer(1.5), :copy_at_once, pack_cards([8, 3])]
 }
 
 test "more hours aren't offered to a camera that can't get through one day" {
   plan = Plan { ..round_plan, days: 1, cameras: [Camera { ..hide_camera, cards: 2 }] }
-  expect for_plan(plan) == [pack_cards([3])]
+  expect offered(plan) == [pack_cards([3])]
 }
 
 test "a plan that keeps up needs nothing" {
   plan = Plan { ..round_plan, camp: Camp { ..round_plan.camp, generator_hours: 2 } }
-  expect for_plan(plan).is_empty()
+  expect offered(plan).is_empty()
 }
 
 test "a hopeless plan gets no false hope" {
   plan = Plan { ..round_plan, days: 120, camp: Camp { ..round_plan.camp, write_speed: 1 } }
-  expect for_plan(plan).is_empty()
+  expect offered(plan).is_empty()
 }
 
 // The hide would need 11 cards and the drone 5, and the drone's 9 are left alone.
@@ -51,7 +54,7 @@ test "neither cards nor drives are offered for it if either count can't be enter
 test "with enough drives, more cards are offered just when they run out" (small: SmallPlan) {
   plan = small.plan()
   runs_out = outlook.first_shortage(trip.run(plan, none)) is not none
-  expect for_plan(plan).any(remedy => remedy is :pack_more(some(_), none))
+  expect offered(plan).any(remedy => remedy is :pack_more(some(_), none))
     == (runs_out and all_fits_in_the_model(plan))
 }
 
@@ -62,14 +65,14 @@ test "a change that only slows the backlog is offered, if it gets the cards thro
   camp = Camp { ..round_plan.camp, generator_hours: 8, hours_in_camp: 24, write_speed: 7 }
   plan = Plan { ..round_plan, days: 120, cameras, camp }
   expect packing.for_ordinary_trip(plan).cards[0] == 245
-  expect for_plan(plan) == [:run_longer(24), :copy_at_once]
+  expect offered(plan) == [:run_longer(24), :copy_at_once]
 }
 
 // Half an hour is too short even with the copies at once, which take 41 minutes.
 test "cards that last are offered only what stops the backlog from growing" {
   plan = Plan { ..round_plan, days: 1 }
-  expect for_plan(plan) == [:run_longer(1.5), :copy_at_once]
-  expect for_plan(Plan { ..plan, camp: Camp { ..plan.camp, generator_hours: 0.5 } })
+  expect offered(plan) == [:run_longer(1.5), :copy_at_once]
+  expect offered(Plan { ..plan, camp: Camp { ..plan.camp, generator_hours: 0.5 } })
     == [:run_longer(1.5)]
 }
 
@@ -79,35 +82,35 @@ fn example_in_camp_for(hours_in_camp: Hours) -> Plan {
 
 test "the generator is offered for the hours in camp if they're fewer, but only if they'll do" {
   others: List<Remedy> = [:copy_at_once, pack_cards([11, 8, 4])]
-  expect for_plan(example_in_camp_for(12)) == [Remedy.run_longer(3.75)] + others
-  expect for_plan(example_in_camp_for(3.5)) == [Remedy.run_longer(3.5)] + others
-  expect for_plan(example_in_camp_for(3.3)) == others
+  expect offered(example_in_camp_for(12)) == [Remedy.run_longer(3.75)] + others
+  expect offered(example_in_camp_for(3.5)) == [Remedy.run_longer(3.5)] + others
+  expect offered(example_in_camp_for(3.3)) == others
   all_night = Remedy.run_longer(3.3).applied_to(example_in_camp_for(3.3))
   expect outlook.first_shortage(trip.run(all_night, none))?.day == 18
 }
 
 test "no usual hours help a crew that runs out at a fly camp" {
-  expect for_plan(with_stretches(steady_crew, [at_hours(8, 10, 0)])) == [pack_cards([12, 8, 4])]
+  expect offered(with_stretches(steady_crew, [at_hours(8, 10, 0)])) == [pack_cards([12, 8, 4])]
 }
 
 test "the generator's fix goes past keeping up, to clear what one stretch leaves before the next" {
   plan = with_stretches(steady_crew, [at_hours(8, 8, 0), at_hours(12, 12, 0)])
   others: List<Remedy> = [:copy_at_once, pack_cards([9, 8, 4])]
-  (hours_in_camp, offered): (Hours, List<Remedy>) =
+  (hours_in_camp, longer): (Hours, List<Remedy>) =
     each((12, [:run_longer(4.25)]), (4.25, [:run_longer(4.25)]), (4.2, [:run_longer(4.2)]), (4, []))
-  expect for_plan(Plan { ..plan, camp: Camp { ..plan.camp, hours_in_camp } }) == offered + others
+  expect offered(Plan { ..plan, camp: Camp { ..plan.camp, hours_in_camp } }) == longer + others
 }
 
 test "only more drives can make up for drives that are full" {
-  expect for_plan(Plan { ..each(okavango, steady_crew), drives: 4 }) == [pack_drives(8)]
+  expect offered(Plan { ..each(okavango, steady_crew), drives: 4 }) == [pack_drives(8)]
 }
 
 // Each day's 1,320 GB fills 12 drives of 110 GB.
 test "the drives are offered up to the most that can be entered" {
   camp = Camp { ..okavango.camp, copies: 1, drive_size: 0.11, drive_fill: 100 }
   plan = Plan { ..okavango, days: 83, camp, drives: 0 }
-  expect for_plan(plan) == [pack_drives(996)]
-  expect for_plan(Plan { ..plan, days: 84 }).is_empty()
+  expect offered(plan) == [pack_drives(996)]
+  expect offered(Plan { ..plan, days: 84 }).is_empty()
 }
 
 // The model's crew has cards and hours to spare, so that only the drives can hold a card back.
@@ -127,8 +130,8 @@ fn all_fits_in_the_model(plan: Plan) -> Bool {
 
 test "whatever is offered leaves room on the drives for all of the footage" (small: SmallPlan) {
   plan = small.plan()
-  expect for_plan(plan).all(remedy => all_fits_in_the_model(remedy.applied_to(plan)))
-  expect for_plan(plan).any(remedy => remedy is :pack_more(none, some(_)))
+  expect offered(plan).all(remedy => all_fits_in_the_model(remedy.applied_to(plan)))
+  expect offered(plan).any(remedy => remedy is :pack_more(none, some(_)))
     == not all_fits_in_the_model(plan)
 }
 
@@ -155,7 +158,7 @@ test "the generator's fix is the first that keeps up and lasts in the plain mode
     camp: Camp { ..plan.camp, generator_hours },
   }))
 
-  expect for_plan(plan).first_where(remedy => remedy is :run_longer(_))
+  expect offered(plan).first_where(remedy => remedy is :run_longer(_))
     == if all_fits_in_the_model(plan) {
       expected.map(hours => Remedy.run_longer(hours))
     } else {

@@ -1,10 +1,9 @@
 // The answer at the top of the page: whether the cards last, and why.
 import icons { Icon }
 import ../footage { Haul }
-import ../forecast { Forecast }
+import ../forecast { Forecast, Offer }
 import ../outlook
 import ../plan { Plan, max_cards }
-import ../remedies
 import ../trip
 import ../words { on_a_usual_night }
 import ./parts { percent }
@@ -12,8 +11,7 @@ import ./remedy_button { RemedyButton }
 import ./undo { Revision }
 
 pub view Verdict(forecast: Forecast, on.revise: Revision, on.show_big_day) {
-  live offered = remedies.for_plan(forecast.plan)
-  live is_enough = @offered.all(remedy => remedy.makes_the_cards_last(forecast.plan))
+  live offered = forecast.offer.remedies()
 
   <section class="panel verdict" data-tone={forecast.tone()} aria-label="Verdict" tabindex="-1">
     <div role="status">
@@ -26,18 +24,7 @@ pub view Verdict(forecast: Forecast, on.revise: Revision, on.show_big_day) {
         <p class="reason">{words.drives_full(night)}</p>
       }
       if hours_counted(forecast.plan) is some(counted) { <p class="reason">{counted}</p> }
-      if not @is_enough {
-        <p class="reason no-fix">
-          "Packing the missing drives isn't enough alone, since the cards would still run out."
-        </p>
-      }
-      if forecast.outlook is :runs_out(_)
-          and forecast.drives_short is none
-          and @offered.is_empty() {
-        <p class="reason no-fix">
-          "None of the fixes is enough alone: running the generator for all the hours in camp{on_a_usual_night(forecast.plan)}, writing the copies at once, or packing up to {max_cards} cards a camera."
-        </p>
-      }
+      if not_enough(forecast) is some(warning) { <p class="reason no-fix">{warning}</p> }
     </div>
     <NightBudget plan={forecast.plan}/>
     <div class="drives" role="status">
@@ -49,15 +36,7 @@ pub view Verdict(forecast: Forecast, on.revise: Revision, on.show_big_day) {
     </div>
     if not @offered.is_empty() {
       <div class="row remedies">
-        <span class="muted">
-          if not @is_enough {
-            "To start with:"
-          } else if @offered.size == 1 {
-            "To fix it:"
-          } else {
-            "Any one of these fixes it:"
-          }
-        </span>
+        <span class="muted">{lead_in(forecast.offer)}</span>
         for remedy in @offered key remedy {
           <RemedyButton plan={forecast.plan} remedy={remedy} on.revise={on.revise(value)}/>
         }
@@ -154,6 +133,21 @@ fn hours_counted(plan: Plan) -> Text? {
   (counted, entered) =
     (words.exact_hours(camp.hours_in_camp), words.exact_hours(camp.generator_hours))
   "Only {counted} of the generator's {entered} is counted{on_a_usual_night(plan)}, because that's how long the cards are in camp."
+}
+
+fn not_enough(forecast: Forecast) -> Text? {
+  match forecast.offer {
+    :first_step(_) =>
+      "Packing the missing drives isn't enough alone, since the cards would still run out."
+    :no_fix => "None of the fixes is enough alone: running the generator for all the hours in camp{on_a_usual_night(forecast.plan)}, writing the copies at once, or packing up to {max_cards} cards a camera."
+    :fixes(_) | :nothing => none
+  }
+}
+
+// What goes before the offer's buttons.
+fn lead_in(offer: Offer) -> Str {
+  if offer is :first_step(_) { return "To start with:" }
+  if offer.remedies().size == 1 { "To fix it:" } else { "Any one of these fixes it:" }
 }
 
 fn left_over(forecast: Forecast) -> Text? {
