@@ -1,6 +1,7 @@
 // The sentence that goes with each scene of a day.
 import ./card { Backup }
 import ./kit { Pass }
+import ./phrases
 import ./plan { Camp, Plan }
 import ./replay { Scene }
 import ./trip { Day }
@@ -35,7 +36,7 @@ fn pass(camp: Camp, it: Pass) -> Text {
   card = "{words.card_label(it.during.id)}, filmed on day {backup.day}"
   doing = "{verb} {copies(backup)} of card {card}"
   if replay.was_cut_short(it) {
-    return "{doing}. The {words.night_end(camp)} before that's finished."
+    return "{doing}. The {phrases.night_end(camp)} before that's finished."
   }
 
   if it.after.state is :ready { "{doing}. After that it can be reused." } else { "{doing}." }
@@ -53,7 +54,7 @@ fn night_over(camp: Camp, day: Day) -> Text {
   } else if camp.generator_hours == 0 {
     "There's no power"
   } else {
-    "The {words.night_end(camp)}"
+    "The {phrases.night_end(camp)}"
   }
 
   "{opening}, with {words.cards(day.after.queue.size)} held and {words.duration(day.backlog())} still to do."

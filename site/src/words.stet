@@ -1,10 +1,7 @@
-// How quantities and cameras are written on the page.
+// How quantities, and the names of cameras, cards and stretches, are written on the page.
 import unicode
 import ./card { CardId }
-import ./plan { Camp, Hours, Plan, seconds_in }
-import ./trip { Day }
-
-pub const no_big_day = "No day has filming, so there's no day to be extraordinary."
+import ./plan { Hours, Plan, seconds_in }
 
 // Rounds up, so that work that's still to do never reads as none.
 pub fn duration(seconds: Int) -> Text {
@@ -18,32 +15,6 @@ pub fn duration(seconds: Int) -> Text {
 pub fn exact_hours(time: Hours) -> Text {
   seconds = seconds_in(time)
   if seconds % 60 == 0 { duration(seconds) } else { "{hundredths(time.units)} h" }
-}
-
-// What brings a night's work to an end. It follows "the".
-pub fn night_end(camp: Camp) -> Str {
-  if camp.generator_outlasts_night() { "time in camp ends" } else { "generator stops" }
-}
-
-pub fn drives_full(night: Int) -> Text {
-  "The backing up stops on night {night}, with no room on the drives for the next card."
-}
-
-// What follows a sentence on whether a trip's cards last, if its drives fill up.
-pub fn backups_stop(days: [Day]) -> Text {
-  night = trip.night_drives_fill(days) else return ""
-  link = if trip.megabytes_missed(days) == 0 { "but" } else { "and" }
-  ", {link} the backing up stops on night {night}"
-}
-
-// With stretches, what's said of the usual hours isn't true of every night.
-pub fn on_a_usual_night(plan: Plan) -> Str {
-  if plan.stretches.is_empty() { "" } else { " on a usual night" }
-}
-
-// What to call a day on which the extraordinary one could fall.
-pub fn filming_day(plan: Plan) -> Str {
-  if plan.filming_days() == plan.days { "day" } else { "filming day" }
 }
 
 // Rounds up, to a gigabyte or to a hundredth of a terabyte.
@@ -74,6 +45,10 @@ pub fn camera_name(plan: Plan, camera: Size) -> Text {
   if Set.of(keys).size == keys.size { name } else { "{name} ({letter(camera)})" }
 }
 
+pub fn camera_names(plan: Plan, cameras: [Size]) -> Text {
+  listed(cameras.map(camera => camera_name(plan, camera)))
+}
+
 fn given_name(plan: Plan, camera: Size) -> Text {
   name = unicode.trim(plan.cameras[camera].name)
   if name.is_empty() { "Camera {letter(camera)}" } else { name }
@@ -94,25 +69,6 @@ pub fn stretch_names(plan: Plan, day: Int) -> Text {
   }
 
   listed(names)
-}
-
-// What those stretches come to, with the hours that are counted.
-pub fn difference(plan: Plan, day: Int) -> Text {
-  var parts = List<Text>()
-  if not plan.films_on(day) { parts.push("no filming") }
-  if plan.own_hours_on(day) is some(hours) {
-    parts.push(generator(hours, limit: plan.camp_on(day).hours_in_camp))
-  }
-
-  parts.join(", ")
-}
-
-pub fn generator(hours: Hours, limit: Hours = 24) -> Text {
-  if hours == 0 { "no generator" } else { "{exact_hours(min(hours, limit))} of generator" }
-}
-
-pub fn camera_names(plan: Plan, cameras: [Size]) -> Text {
-  listed(cameras.map(camera => camera_name(plan, camera)))
 }
 
 fn listed(names: [Text]) -> Text {

@@ -1,5 +1,5 @@
-import ./plan { Camera, Camp, max_cameras }
-import ./samples { at_hours, drone, round_plan, with_stretches }
+import ./plan { Camera, max_cameras }
+import ./samples { drone, round_plan }
 
 // Names that are alike, or like what the page would call another camera.
 table Name | typed: Str {
@@ -19,10 +19,4 @@ test "no two cameras go by the same name, and each has what was typed for it" (n
   shown = List.filled_by(names.size, camera => camera_name(plan, camera))
   expect Set.of(shown.map(name => name.lower_ascii())).size == names.size
   for camera, name in names { expect shown[camera].starts_with(name.typed.trim()) }
-}
-
-test "a generator that runs while the cards are away isn't said to be missing" {
-  plan = Plan { ..round_plan, camp: Camp { ..round_plan.camp, hours_in_camp: 0 } }
-  stretched = with_stretches(plan, [at_hours(1, 1, 5), at_hours(2, 2, 0)])
-  expect [1, 2].map(day => difference(stretched, day)) == ["0 min of generator", "no generator"]
 }

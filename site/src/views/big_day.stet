@@ -2,6 +2,7 @@
 import ../footage
 import ../forecast { Forecast }
 import ../outlook
+import ../phrases
 import ../plan { BigDay, Plan }
 import ../trip
 import ../words
@@ -44,12 +45,12 @@ pub view BigDayPanel(edit big_day: BigDay, day: Int, forecast: Forecast, on.revi
     }
     <p class="note minutes">"Ordinary and slow-motion minutes that day: {minutes(@plan)}."</p>
     <h3 class.short={@falls_short}>
-      "{headline(forecast)}{words.backups_stop(forecast.big_trip)}."
+      "{headline(forecast)}{phrases.full_drives_clause(forecast.big_trip)}."
     </h3>
     <Effects forecast={forecast} day={day}/>
     if forecast.big_day_remedy is some(remedy) {
       <div class="row">
-        <span class="muted">"To be ready for it on any {words.filming_day(@plan)}:"</span>
+        <span class="muted">"To be ready for it on any {phrases.filming_day(@plan)}:"</span>
         <RemedyButton plan={@plan} remedy={remedy} on.revise={on.revise(value)}/>
       </div>
     }

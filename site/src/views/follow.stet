@@ -2,6 +2,7 @@
 import icons { Icon }
 import ../captions
 import ../kit { Pass }
+import ../phrases
 import ../plan { Camp, Plan }
 import ../replay { Scene }
 import ../trip { Day }
@@ -117,7 +118,7 @@ fn today(plan: Plan, day: Int) -> Text {
   if names.is_empty() {
     "A usual day and night."
   } else {
-    "{names}: {words.difference(plan, day)}."
+    "{names}: {phrases.difference(plan, day)}."
   }
 }
 

@@ -1,6 +1,7 @@
 // The chart's figures as a table, which also serves people who can't see the chart.
 import fields
 import extra/data_table
+import ../phrases
 import ../plan { Plan }
 import ../trip { Day }
 import ../words
@@ -26,7 +27,7 @@ fn entry(plan: Plan, day: Day) -> Entry {
     day: day.number,
     is_big: day.kind is :big,
     stretches: words.stretch_names(plan, day.number),
-    difference: words.difference(plan, day.number),
+    difference: phrases.difference(plan, day.number),
     ready: day.morning.ready.size,
     filmed: day.megabytes_filmed(),
     missed: day.megabytes_missed(),

@@ -4,6 +4,7 @@ import icons { Icon }
 import extra/data_table
 import ../forecast { Forecast }
 import ../packing { Packing }
+import ../phrases
 import ../words
 import ./parts { CameraTag }
 
@@ -19,7 +20,7 @@ pub view PackingList(forecast: Forecast) {
     data_table.column("big", "Trip with an extraordinary day", sortable: false),
   ]
   live table = data_table.table(lines(forecast), line => "{line.camera else -1}", @columns)
-  live any_day = words.filming_day(forecast.plan)
+  live any_day = phrases.filming_day(forecast.plan)
 
   <section class="panel packing">
     <h2>"What to pack"</h2>

@@ -1,4 +1,5 @@
 import icons { Icon }
+import ../phrases
 import ../plan { Plan }
 import ../remedies { Remedy }
 import ../words
@@ -12,7 +13,9 @@ pub view RemedyButton(plan: Plan, remedy: Remedy, on.revise: Revision) {
   match remedy {
     :run_longer(hours) => {
       time = words.exact_hours(hours)
-      <button on.click={apply("The generator now runs for {time}{words.on_a_usual_night(plan)}.")}>
+      <button
+        on.click={apply("The generator now runs for {time}{phrases.on_a_usual_night(plan)}.")}
+      >
         <Icon name={icons.zap}/>"Run the generator for {time}"
       </button>
     }

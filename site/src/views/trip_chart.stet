@@ -1,5 +1,6 @@
 // The backlog and each camera's cards, with a column for every day of the trip.
 import ../axes
+import ../phrases
 import ../plan { Plan, Stretch }
 import ../trip { Day }
 import ../words
@@ -47,7 +48,7 @@ pub view TripChart(plan: Plan, days: [Day], ordinary: [Day], selected: Int, on.s
       if days.any(day => not day.misses.is_empty()) {
         <span>"Missed footage makes no work, so it isn't in the backlog."</span>
       }
-      if trip.night_drives_fill(days) is some(night) { <span>{words.drives_full(night)}</span> }
+      if phrases.full_drives_sentence(days) is some(sentence) { <span>{sentence}</span> }
     </figcaption>
   </figure>
 }
@@ -60,7 +61,7 @@ fn summary(plan: Plan, day: Day) -> Text {
   if names.is_empty() {
     figures
   } else {
-    "{figures}. {names}: {words.difference(plan, day.number)}"
+    "{figures}. {names}: {phrases.difference(plan, day.number)}"
   }
 }
 
@@ -90,8 +91,8 @@ view BacklogRow(plan: Plan, days: [Day], ordinary: [Day]) {
 }
 
 fn night_end(plan: Plan, days: [Day]) -> Text {
-  first = words.night_end(plan.camp_on(1))
-  is_always_so = days.all(day => words.night_end(plan.camp_on(day.number)) == first)
+  first = phrases.night_end(plan.camp_on(1))
+  is_always_so = days.all(day => phrases.night_end(plan.camp_on(day.number)) == first)
   if is_always_so { first } else { "night's work ends" }
 }
 
@@ -166,7 +167,7 @@ fn describe(plan: Plan, stretch: Stretch) -> Text {
   if stretch.own_hours is some(hours) {
     is_cut = plan.cuts_short(stretch) or plan.overrules(stretch)
     parts.push(
-      if is_cut { "{words.generator(hours)}, not all counted" } else { words.generator(hours) }
+      if is_cut { "{phrases.generator(hours)}, not all counted" } else { phrases.generator(hours) }
     )
   }
 

@@ -2,9 +2,9 @@
 import json { Json }
 import widgets/tabs
 import ../forecast { Forecast }
+import ../phrases
 import ../plan { BigDay }
 import ../replay { filming_step }
-import ../words
 import ./big_day { BigDayPanel }
 import ./follow { Follow, Place }
 import ./ledger { Ledger }
@@ -52,7 +52,7 @@ pub view TripPanel(
             on.revise={on.revise(value)}
           />
         } else {
-          <p class="alert">{words.no_big_day}</p>
+          <p class="alert">{phrases.no_big_day}</p>
         }
       }
       <TripChart

@@ -3,9 +3,10 @@ import icons { Icon }
 import ../footage { Haul }
 import ../forecast { Forecast, Offer }
 import ../outlook
+import ../phrases { on_a_usual_night }
 import ../plan { Plan, max_cards }
 import ../trip
-import ../words { on_a_usual_night }
+import ../words
 import ./parts { percent }
 import ./remedy_button { RemedyButton }
 import ./undo { Revision }
@@ -20,8 +21,8 @@ pub view Verdict(forecast: Forecast, on.revise: Revision, on.show_big_day) {
       if forecast.blames_stretches {
         <p class="reason">"The cards would last without the stretches of days that differ."</p>
       }
-      if trip.night_drives_fill(forecast.ordinary_trip) is some(night) {
-        <p class="reason">{words.drives_full(night)}</p>
+      if phrases.full_drives_sentence(forecast.ordinary_trip) is some(sentence) {
+        <p class="reason">{sentence}</p>
       }
       if hours_counted(forecast.plan) is some(counted) { <p class="reason">{counted}</p> }
       if not_enough(forecast) is some(warning) { <p class="reason no-fix">{warning}</p> }
@@ -157,10 +158,10 @@ fn left_over(forecast: Forecast) -> Text? {
 }
 
 fn big_day_outcome(forecast: Forecast) -> Text {
-  day = forecast.plan.big_day_number() else return words.no_big_day
+  day = forecast.plan.big_day_number() else return phrases.no_big_day
   shortage = outlook.first_shortage(forecast.big_trip)
   outcome: Text = if shortage is some(it) { "run out on day {it.day}" } else { "still last" }
-  "If day {day} is extraordinary, the cards {outcome}{words.backups_stop(forecast.big_trip)}."
+  "If day {day} is extraordinary, the cards {outcome}{phrases.full_drives_clause(forecast.big_trip)}."
 }
 
 // A usual day's work and the usual generator hours that count, as two bars on one scale.
