@@ -10,6 +10,7 @@ import ../plan {
 }
 import ../words
 import ./field { Field }
+import ./held_entry { held_entry }
 import ./parts { CameraTag }
 import ./refusal { RefusalNotice }
 
@@ -153,53 +154,49 @@ view StretchFields(
   </div>
 }
 
-// What's typed is held apart from the plan, since 12 begins with a 1 that may be too early. Each
-// key starts again from `last_before`, so an entry that's refused or put right leaves no trace.
+// A stretch's days as they're typed, when the last may be before the first.
+data Span { first: Days, last: Days }
+
+// The entries are held, since 12 begins with a 1 that may be too early. Each key starts again from
+// the last day as it was before the edit, so an entry that's refused or put right leaves no trace.
 view DayFields(edit stretch: Stretch, owner: Str) {
-  live days = (@stretch.first, @stretch.last)
-  var first = @stretch.first
-  var last = @stretch.last
-  var last_before = @stretch.last
-  var entered = @days
+  live days = Span { first: @stretch.first, last: @stretch.last }
+  var typed = @days
+  live entry = held_entry(
+    @days,
+    on.enter: @stretch = Stretch { ..@stretch, first: value.first, last: value.last },
+    on.show: @typed = value,
+  )
+  live is_too_early = @typed.last < @stretch.first
 
-  fn enter(from: Days, to: Days) {
-    @stretch = Stretch { ..@stretch, first: from, last: max(from, to) }
-    @entered = @days
+  fn enter_first() {
+    @typed.last = max(@typed.first, @entry.before.last)
+    @entry.enter(@typed)
   }
 
-  fn end_edit() {
-    (@first, @last) = @days
-    (@last_before, @entered) = (@last, @days)
+  fn enter_last() {
+    last = if @is_too_early { max(@stretch.first, @entry.before.last) } else { @typed.last }
+    @entry.enter(Span { first: @stretch.first, last })
   }
 
-  // Another tab, a link or Undo can change the days too.
-  task follow_plan {
-    restart on @days
-
-    if @days != @entered { end_edit() }
-  }
-
-  <div class="fields" on.keydown.enter={@last_before = @stretch.last}>
+  <div class="fields" on.keydown.enter={@entry.confirm()}>
     <Field
       label="First day"
       owner={owner}
       measure={:day}
-      value={edit @first}
-      on.input={
-        enter(@first, @last_before)
-        @last = @stretch.last
-      }
-      on.blur={end_edit()}
+      value={edit @typed.first}
+      on.input={enter_first()}
+      on.blur={@entry.end_edit()}
     />
     <Field
       label="Last day"
       owner={owner}
       measure={:day}
       stricter_limits="a whole number from {@stretch.first} to 120"
-      is_refused={@last < @stretch.first}
-      value={edit @last}
-      on.input={enter(@stretch.first, if @last < @stretch.first { @last_before } else { @last })}
-      on.blur={end_edit()}
+      is_refused={@is_too_early}
+      value={edit @typed.last}
+      on.input={enter_last()}
+      on.blur={@entry.end_edit()}
     />
   </div>
 }
@@ -323,25 +320,14 @@ view BackupFields(edit camp: Camp, edit drives: DriveCount?) {
 }
 
 // An optional that's tied to a field is none while its entry is refused, which would lose the
-// crew's count. So what's typed is held apart from the plan, which goes back to `before` instead.
+// crew's count. So the entry is held, and the plan goes back to the count that it had instead.
 view DrivesField(edit drives: DriveCount?) {
   var typed = @drives
-  var before = @drives
-  var entered = @drives
+  live entry = held_entry(@drives, on.enter: @drives = value, on.show: @typed = value)
 
   fn enter(input: browser.Event?) {
     field = input?.target?.as<HTMLInputElement>() else return
-    @drives = if field.validity.valid { @typed } else { @before }
-    @entered = @drives
-  }
-
-  fn end_edit() { (@typed, @before, @entered) = (@drives, @drives, @drives) }
-
-  // Another tab, a link or Undo can change the count too.
-  task follow_plan {
-    restart on @drives
-
-    if @drives != @entered { end_edit() }
+    @entry.enter(if field.validity.valid { @typed } else { @entry.before })
   }
 
   <Field
@@ -349,7 +335,7 @@ view DrivesField(edit drives: DriveCount?) {
     measure={:drives}
     value={edit @typed}
     on.input={enter(browser.event_of(event.handle))}
-    on.keydown.enter={@before = @drives}
-    on.blur={end_edit()}
+    on.keydown.enter={@entry.confirm()}
+    on.blur={@entry.end_edit()}
   />
 }
