@@ -77,6 +77,15 @@ tbody tr, thead tr { --row-background: var(--card); }
   background: var(--card);
 }
 
+/* What the form's panels share. */
+.plan .panel { gap: 0.75rem; padding: 1rem; outline: none; }
+.plan h2 { font-size: 1.15rem; }
+.plan .fields { display: grid; grid-template-columns: repeat(2, minmax(0, 1fr)); gap: 0.5rem; align-items: end; }
+.plan .three { grid-template-columns: repeat(3, minmax(0, 1fr)); }
+.plan :is(.camera, .stretch) { display: grid; gap: 0.5rem; padding-top: 0.75rem; border-top: 1px solid var(--border); }
+.plan .title { display: flex; gap: 0.5rem; align-items: center; }
+.plan .title input { flex: 1; min-width: 0; font-weight: 600; }
+
 .camera-tag {
   display: inline-grid;
   flex: none;

@@ -2,6 +2,7 @@ import json
 import test_tabs { BrowserTab, css, open_tab, role }
 import ../browsing { open_plan }
 import ../examples { okavango }
+import ../plan { Stretch }
 import ../samples { at_hours, drone, long_day, resting, round_plan, steady_crew, with_stretches }
 
 with test_tabs
