@@ -5,6 +5,8 @@ import ./footage { Haul }
 import ./plan { CardCount, Copies }
 import ./queue { Load, beyond, footage_in, full_loads, haul_loads, total, worked }
 
+part proofs/kit
+
 // `packed` has the number of cards for each camera. Cards are used, and copied, in the order that
 // they joined their lists.
 pub type Kit {
@@ -254,9 +256,4 @@ pub fn Kit.run_generator(edit self, seconds: Size) -> List<Pass> {
   }
 
   passes
-}
-
-pub proof fn ready_is_the_rest(kit: Kit, camera: Size) {
-  require camera < kit.packed.size
-  claim kit.ready_for(camera) == kit.packed[camera] - queue.cards_of(kit.loads(), camera)
 }

@@ -180,7 +180,7 @@ fn eventual_shortage(plan: Plan) -> Shortage? {
   }
 
   shortage = earliest(ends)
-  proof earliest_end_is_first(plan, ends, shortage)
+  proof growing_backlog_runs_out_at_earliest(plan, ends, shortage)
   shortage
 }
 
@@ -205,13 +205,13 @@ fn shortage_once_stopped(plan: Plan, at_end: Kit) -> Shortage {
   }
 
   shortage = earliest(ends)
-  proof earliest_is_first_once_stopped(plan, ends, shortage)
+  proof full_drives_run_out_at_earliest(plan, ends, shortage)
   shortage
 }
 
 // `ends` has each camera that films, after the first day that it's short.
 fn earliest(ends: [(Int, Size)]) -> Shortage {
-  day = ends.map(end => end.0).min() else panic("A backlog can't grow unless something is filmed.")
+  day = ends.map(end => end.0).min() else panic("Cards can't run out unless something is filmed.")
   Shortage { day, cameras: ends.filter(end => end.0 == day).map(end => end.1) }
 }
 

@@ -59,11 +59,23 @@ pub spec fn is_just_enough_for_any_day(cards: [Int], plan: Plan, last: Int) -> B
   }
 }
 
+// What each kind of filming day brings back, worked out once for a whole trip.
+type DailyHauls { ordinary: List<Haul>, big: List<Haul> }
+
+fn DailyHauls.new(plan: Plan) -> DailyHauls {
+  DailyHauls { ordinary: footage.hauls(plan, :ordinary), big: footage.hauls(plan, :big) }
+}
+
+fn DailyHauls.on(self, plan: Plan, big_day: Int?, day: Int) -> [Haul] {
+  if not plan.films_on(day) { return [] }
+  if big_day == day { @big } else { @ordinary }
+}
+
 // The most cards that each camera has out of use at once, which is at the end of a day's filming.
 pub fn cards_needed(plan: Plan, big_day: Int?) -> List<Int> {
   claim is_just_enough(result, plan, big_day)
 
-  (ordinary, big) = (footage.hauls(plan, :ordinary), footage.hauls(plan, :big))
+  daily = DailyHauls(plan)
   stranded = seconds_stranded(plan, big_day)
   var most = List.filled(plan.cameras.size, 0), filmed = List<Haul>(), backlog = 0
   for day in 1..=plan.days {
@@ -73,14 +85,7 @@ pub fn cards_needed(plan: Plan, big_day: Int?) -> List<Int> {
     // `filmed` and `backlog` stand for the plain queue, with no need to list its cards.
     invariant is_left_over(plan, big_day, day - 1, filmed, backlog)
 
-    today: [Haul] = if not plan.films_on(day) {
-      []
-    } else if big_day == day {
-      big
-    } else {
-      ordinary
-    }
-
+    today = daily.on(plan, big_day, day)
     proof next_day(plan, big_day, day, filmed, backlog, today)
     filmed.extend(today)
     backlog += footage.total_seconds(today)
@@ -99,21 +104,14 @@ pub fn seconds_stranded(plan: Plan, big_day: Int?) -> List<Int> {
   claim every i, seconds in result { seconds == demand.stranded(plan, big_day, i + 1) }
 
   room = plan.drive_room() else return List.filled(plan.days, 0)
-  (ordinary, big) = (footage.hauls(plan, :ordinary), footage.hauls(plan, :big))
+  daily = DailyHauls(plan)
   var nights = List<Int>(), seconds = 0, room_left: Int = room
   for day in 1..=plan.days {
     invariant is_stranded(demand.filmed_by(plan, big_day, day - 1), room, seconds, room_left)
     invariant seconds <= (day - 1) * max_cameras * footage.max_haul_seconds
     invariant room - room_left <= (day - 1) * max_cameras * footage.max_haul_megabytes
 
-    today: [Haul] = if not plan.films_on(day) {
-      []
-    } else if big_day == day {
-      big
-    } else {
-      ordinary
-    }
-
+    today = daily.on(plan, big_day, day)
     spec earlier = demand.filmed_by(plan, big_day, day - 1)
     for at, haul in today {
       invariant is_stranded(earlier + loads_of(today[..at]), room, seconds, room_left)

@@ -196,7 +196,9 @@ proof fn idle_is_never_short(plan: Plan, day: Int, camera: Int) {
   }
 }
 
-proof fn earliest_end_is_first(plan: Plan, ends: [(Int, Size)], shortage: Shortage) {
+// While the backlog grows, the cards run out on the earliest of the days that each camera would be
+// short. A camera that films nothing has no such day, and is never short.
+proof fn growing_backlog_runs_out_at_earliest(plan: Plan, ends: [(Int, Size)], shortage: Shortage) {
   spec hauls = hauls_on(plan, :ordinary)
 
   require ends.size == hauls.size
@@ -240,7 +242,9 @@ spec fn is_stopped_short_from(plan: Plan, first: Int, camera: Int) -> Bool {
   }
 }
 
-proof fn earliest_is_first_once_stopped(plan: Plan, ends: [(Int, Size)], shortage: Shortage) {
+// The same as `growing_backlog_runs_out_at_earliest`, for a crew whose full drives have stopped the
+// backing up, so that no card comes back.
+proof fn full_drives_run_out_at_earliest(plan: Plan, ends: [(Int, Size)], shortage: Shortage) {
   spec hauls = hauls_on(plan, :ordinary)
 
   require lasts(plan, none, plan.days), ends.size == hauls.size
