@@ -1,8 +1,8 @@
 import json
 import test_tabs { BrowserTab, css, open_blank_tab, open_tab, wait }
 import ./browsing { drives_row, open_plan }
-import ./plan { Camera, Camp, Stretch }
-import ./samples { drone, resting, round_plan, steady_crew, varied_plan, with_stretches }
+import ./plan { Camera, Stretch }
+import ./samples { drone, resting, round_plan, steady_crew, varied_plan, with_camp, with_stretches }
 
 with test_tabs
 
@@ -575,8 +575,8 @@ test "a link that's cut short or has a camera twice is refused" {
 }
 
 // Six cameras like this one, on the longest trip.
-fn largest_plan(camera: Camera, camp: Camp) -> Plan {
-  Plan { ..round_plan, days: 120, cameras: List.filled_by(6, id => Camera { ..camera, id }), camp }
+fn largest_plan(camera: Camera) -> Plan {
+  Plan { ..round_plan, days: 120, cameras: List.filled_by(6, id => Camera { ..camera, id }) }
 }
 
 test "the page fits a phone, even with six cameras, the longest trip and every stretch" {
@@ -588,9 +588,7 @@ test "the page fits a phone, even with six cameras, the longest trip and every s
     own_hours: 23.99,
   })
 
-  tab = open_plan(
-    with_stretches(largest_plan(Camera { ..drone, name }, round_plan.camp), stretches)
-  )
+  tab = open_plan(with_stretches(largest_plan(Camera { ..drone, name }), stretches))
   tab.resize(360, 740)
   tab.click("With an extraordinary day")
   tab.click("Day by day, in figures")
@@ -617,8 +615,8 @@ test "the most footage at the slowest speeds still gets an answer" {
     cards: 200,
   }
 
-  camp = Camp { ..round_plan.camp, generator_hours: 0, copies: 4 }
-  tab = open_plan(Plan { ..largest_plan(camera, camp), drives: 999 })
+  heaviest = Plan { ..largest_plan(camera), drives: 999 }
+  tab = open_plan(with_camp(heaviest, generator_hours: 0, copies: 4))
   expect tab.texts(css(".verdict h2")) == ["The cards run out on day 1."]
   expect tab.texts(css(".totals .count"))[0] == "1,555,200,000 cards, 6,220,800 drives"
   expect tab.is_visible(
@@ -628,8 +626,7 @@ test "the most footage at the slowest speeds still gets an answer" {
 
 test "a crew that films nothing, with no cards and no generator, needs nothing" {
   idle = Camera { ..drone, ordinary_minutes: 0, cards: 0 }
-  camp = Camp { ..round_plan.camp, generator_hours: 0 }
-  tab = open_plan(Plan { ..round_plan, cameras: [idle], camp })
+  tab = open_plan(with_camp(Plan { ..round_plan, cameras: [idle] }, generator_hours: 0))
   tab.click("With an extraordinary day")
   tab.click("Step forward")
   expect tab.texts(css(".totals .count")) == ["0 cards, 0 drives", "0 cards, 0 drives"]

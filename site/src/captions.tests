@@ -1,5 +1,7 @@
-import ./plan { Camera, Camp }
-import ./samples { at_hours, drone, hide_camera, resting, round_plan, steady_crew, with_stretches }
+import ./plan { Camera }
+import ./samples {
+  at_hours, drone, hide_camera, resting, round_plan, steady_crew, with_camp, with_stretches,
+}
 import ./trip
 
 fn captions(plan: Plan, number: Int) -> List<Text> {
@@ -35,7 +37,7 @@ test "a camera that runs out is named" {
 }
 
 test "copies that are made at once are told together" {
-  told = captions(Plan { ..round_plan, camp: Camp { ..round_plan.camp, copies_at_once: true } }, 1)
+  told = captions(with_camp(round_plan, copies_at_once: true), 1)
   expect told[3] == "Making 2 copies of card A1, filmed on day 1."
   expect told.last() == "The night's work is done, and every card is ready."
 }
@@ -52,12 +54,12 @@ test "just the cameras that run out are named, however many they are" {
 }
 
 test "a night that's cut short by the hours in camp isn't blamed on the generator" {
-  camp = Camp { ..round_plan.camp, generator_hours: 5, hours_in_camp: 1 }
-  expect captions(Plan { ..round_plan, camp }, 2)[15..] == [
+  plan = with_camp(round_plan, generator_hours: 5, hours_in_camp: 1)
+  expect captions(plan, 2)[15..] == [
     "Making copy 1 of card A5, filmed on day 2. The time in camp ends before that's finished.",
     "The time in camp ends, with 3 cards held and 45 min still to do.",
   ]
-  expect captions(Plan { ..round_plan, camp: Camp { ..camp, hours_in_camp: 0 } }, 1).last()
+  expect captions(with_camp(plan, hours_in_camp: 0), 1).last()
     == "The time in camp ends, with 4 cards held and 1 h 23 min still to do."
 }
 
@@ -71,8 +73,8 @@ test "a day with no filming, and a night with no generator, are told as such" {
 }
 
 test "a stretch's night is ended by its own hours or the hours in camp, and not the usual ones" {
-  camp = Camp { ..round_plan.camp, generator_hours: 0, hours_in_camp: 1 }
-  plan = with_stretches(Plan { ..round_plan, camp }, [at_hours(1, 1, 5), at_hours(2, 2, 0.5)])
+  usual = with_camp(round_plan, generator_hours: 0, hours_in_camp: 1)
+  plan = with_stretches(usual, [at_hours(1, 1, 5), at_hours(2, 2, 0.5)])
   expect captions(plan, 1).last()
     == "The time in camp ends, with 2 cards held and 23 min still to do."
   expect captions(plan, 2).last()

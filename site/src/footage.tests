@@ -1,4 +1,4 @@
-import ./samples { drone, hide_camera, round_plan }
+import ./samples { drone, hide_camera, round_plan, with_camp }
 
 test "a day's footage is split over cards, and the last is partly filled" {
   [hide, flown] = hauls(round_plan, :ordinary) else panic("Both cameras film.")
@@ -19,7 +19,7 @@ test "a copy goes at the speed of the reader or the drive, whichever is slower" 
 }
 
 test "copies that are written at once take the time of one" {
-  plan = Plan { ..round_plan, camp: Camp { ..round_plan.camp, copies_at_once: true } }
+  plan = with_camp(round_plan, copies_at_once: true)
   expect seconds_of_work(plan, :ordinary) == 2475
 }
 

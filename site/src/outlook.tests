@@ -1,15 +1,24 @@
 import ./examples { okavango }
 import ./model
 import ./packing
-import ./plan { Camera, Camp, Hours, Stretch }
+import ./plan { Camera, Stretch }
 import ./samples {
-  Few, SmallPlan, at_hours, drone, hide_camera, resting, round_plan, steady_crew, with_stretches,
+  Few, SmallPlan, at_hours, drone, hide_camera, resting, round_plan, steady_crew, with_camp,
+  with_stretches,
 }
 
 fn outlook_for(plan: Plan) -> Outlook { of(plan, trip.run(plan, none)) }
 
-fn with_hours(hours: Hours) -> Plan {
-  Plan { ..round_plan, camp: Camp { ..round_plan.camp, generator_hours: hours } }
+// The crew's own cards are then all spare.
+fn add_cards_needed(edit plan: Plan) {
+  for camera, count in packing.cards_needed(plan, none) { plan.cameras[camera].cards += count }
+}
+
+fn followed_by_usual_days(plan: Plan) -> Plan {
+  stretches = plan.stretches
+    .filter(it => it.first <= plan.days)
+    .map(it => Stretch { ..it, last: min(it.last, plan.days) })
+  Plan { ..plan, days: 60, stretches }
 }
 
 test "the day that the cards run out is named, with the camera" {
@@ -23,17 +32,19 @@ test "it's still named when the trip ends first" {
 
 // The hide can start a day with 3,150 seconds to do, and the backlog grows by 18 a night.
 test "a backlog that barely grows still has its day" {
-  expect outlook_for(with_hours(1.37)) == :falls_behind(Shortage { day: 177, cameras: [0] })
-  expect outlook_for(with_hours(1.38)) == :keeps_up
+  expect outlook_for(with_camp(round_plan, generator_hours: 1.37))
+    == :falls_behind(Shortage { day: 177, cameras: [0] })
+  expect outlook_for(with_camp(round_plan, generator_hours: 1.38)) == :keeps_up
 }
 
 test "with no generator, each card is used once" {
-  expect outlook_for(with_hours(0)) == :runs_out(Shortage { day: 2, cameras: [0] })
+  expect outlook_for(with_camp(round_plan, generator_hours: 0))
+    == :runs_out(Shortage { day: 2, cameras: [0] })
 }
 
 test "too few cards for one day run out on the first, however long the generator runs" {
   cameras: List<Camera> = [Camera { ..hide_camera, cards: 2 }, Camera { ..drone, cards: 0 }]
-  expect outlook_for(Plan { ..with_hours(24), cameras })
+  expect outlook_for(with_camp(Plan { ..round_plan, cameras }, generator_hours: 24))
     == :runs_out(Shortage { day: 1, cameras: [0, 1] })
 }
 
@@ -56,17 +67,9 @@ test "a camera with too few cards is short on the first usual day after a trip w
 
 // Four drives are full on night 11, which leaves the long lens 6 cards held after night 13.
 test "the day after the trip's end starts from the cards that full drives leave held" {
-  camp = Camp { ..okavango.camp, generator_hours: 3.67 }
-  plan = Plan { ..okavango, days: 13, camp, drives: 4 }
+  plan = with_camp(Plan { ..okavango, days: 13, drives: 4 }, generator_hours: 3.67)
   expect outlook_for(plan) == :drives_fill(11, Shortage { day: 14, cameras: [0] })
   expect outlook_for(Plan { ..plan, drives: 6 }) == outlook_for(Plan { ..plan, drives: none })
-}
-
-fn followed_by_usual_days(plan: Plan) -> Plan {
-  stretches = plan.stretches
-    .filter(it => it.first <= plan.days)
-    .map(it => Stretch { ..it, last: min(it.last, plan.days) })
-  Plan { ..plan, days: 60, stretches }
 }
 
 // Most generated crews would run out during the trip, so each is also tried with enough cards.
@@ -76,10 +79,7 @@ test "the calculated day is the one that a long trip really meets" (
 ) {
   // A longer trip would need more drives too, which the calculated day takes for granted.
   var plan = Plan { ..small.plan(), drives: none }
-  if is_topped_up {
-    for camera, count in packing.cards_needed(plan, none) { plan.cameras[camera].cards += count }
-  }
-
+  if is_topped_up { add_cards_needed(edit plan) }
   (:falls_behind(expected) | :runs_out(expected)) = outlook_for(plan) else return
   found = first_shortage(trip.run(followed_by_usual_days(plan), none))
   expect found == if expected.day <= 60 { some(expected) } else { none }
@@ -91,7 +91,7 @@ test "once the drives are full, the night and the day are those that a long trip
   drives: Few,
 ) {
   var plan = Plan { ..small.plan(), drives }
-  for camera, count in packing.cards_needed(plan, none) { plan.cameras[camera].cards += count }
+  add_cards_needed(edit plan)
   days = model.play(followed_by_usual_days(plan), false)
   stop = days[..plan.days].find_where(day => day.has_stopped) else {
     expect outlook_for(plan) is not :drives_fill(_, _)

@@ -1,4 +1,6 @@
-import ./samples { SmallPlan, at_hours, resting, round_plan, steady_crew, with_stretches }
+import ./samples {
+  SmallPlan, at_hours, resting, round_plan, steady_crew, with_camp, with_cards, with_stretches,
+}
 import ./trip
 
 // The sixth day's filming ends with 195 minutes to do: days 6 and 5, and the last 30 minutes of
@@ -8,14 +10,14 @@ test "the count is the most cards that are out of use at once" {
 }
 
 test "a crew that keeps up needs one day's cards" {
-  plan = Plan { ..round_plan, camp: Camp { ..round_plan.camp, generator_hours: 1.38 } }
+  plan = with_camp(round_plan, generator_hours: 1.38)
   expect for_ordinary_trip(plan).cards == [3, 1]
 }
 
 test "each copy has its own drives, filled only as far as the plan allows" {
   packing = for_ordinary_trip(round_plan)
   expect (packing.megabytes, packing.drives_per_copy, packing.drives) == (1_836_000, 2, 4)
-  roomy = Plan { ..round_plan, camp: Camp { ..round_plan.camp, drive_fill: 90, copies: 3 } }
+  roomy = with_camp(round_plan, copies: 3, drive_fill: 90)
   expect for_ordinary_trip(roomy).drives == 9
   expect for_any_big_day(round_plan).megabytes == 5 * 306_000 + 702_000
 }
@@ -38,9 +40,8 @@ test "a trip with no filming needs nothing, even for an extraordinary day" {
 }
 
 // Plays the trip out card by card, which is a different calculation from the one being tested.
-fn misses_footage(take plan: Plan, cards: [Int], big_day: Int?) -> Bool {
-  for camera, count in cards { plan.cameras[camera].cards = count }
-  trip.run(plan, big_day).any(day => not day.misses.is_empty())
+fn misses_footage(plan: Plan, cards: [Int], big_day: Int?) -> Bool {
+  trip.run(with_cards(plan, cards), big_day).any(day => not day.misses.is_empty())
 }
 
 fn expect_just_enough(cards: [Int], misses: fn([Int]) -> Bool) {

@@ -1,4 +1,4 @@
-import ./samples { at_hours, resting, round_plan, with_stretches }
+import ./samples { at_hours, resting, round_plan, with_camp, with_stretches }
 
 test "any camp from before the hours in camp keeps its figures, and all its generator" (
   camp: Camp,
@@ -25,7 +25,7 @@ test "where stretches overlap, no filming wins and so do the fewest hours, in ei
 }
 
 test "only a stretch's own hours, on a day with no filming, go past the hours in camp" {
-  plan = Plan { ..round_plan, camp: Camp { ..round_plan.camp, generator_hours: 15 } }
+  plan = with_camp(round_plan, generator_hours: 15)
   expect hours_each_night(with_stretches(plan, [at_hours(2, 3, 20), resting(3, 4)]))
     == [12, 12, 20, 12, 12, 12, 12]
 }

@@ -1,7 +1,8 @@
 // A plan with round numbers, so that tests can work its answers out by hand.
 import ./examples { Preset, okavango }
 import ./plan {
-  BigDay, Camera, Camp, Copies, Days, DriveCount, Hours, Hundredths, Plan, Stretch, max_cameras,
+  BigDay, Camera, Camp, Copies, Days, DriveCount, DriveSize, Hours, Hundredths, Percent, Plan,
+  Speed, Stretch, max_cameras,
 }
 
 // It films 180 GB and 90 GB of slow motion, on cards of 120, 120 and 30 GB. The drive limits it to
@@ -61,7 +62,33 @@ pub const long_day = Plan {
 }
 
 // The example, with enough generator for a usual day's 3 h 41 min of work.
-pub const steady_crew = Plan { ..okavango, camp: Camp { ..okavango.camp, generator_hours: 3.75 } }
+pub const steady_crew = with_camp(okavango, generator_hours: 3.75)
+
+// Changes just the figures that are given, as in `with_camp(okavango, copies: 3)`.
+pub fn with_camp(
+  plan: Plan,
+  generator_hours: Hours? = none,
+  hours_in_camp: Hours? = none,
+  copies: Copies? = none,
+  copies_at_once: Bool? = none,
+  write_speed: Speed? = none,
+  check_speed: Speed? = none,
+  drive_size: DriveSize? = none,
+  drive_fill: Percent? = none,
+) -> Plan {
+  camp = Camp {
+    generator_hours: generator_hours else plan.camp.generator_hours,
+    hours_in_camp: hours_in_camp else plan.camp.hours_in_camp,
+    copies: copies else plan.camp.copies,
+    copies_at_once: copies_at_once else plan.camp.copies_at_once,
+    write_speed: write_speed else plan.camp.write_speed,
+    check_speed: check_speed else plan.camp.check_speed,
+    drive_size: drive_size else plan.camp.drive_size,
+    drive_fill: drive_fill else plan.camp.drive_fill,
+  }
+
+  Plan { ..plan, camp }
+}
 
 pub fn with_cards(take plan: Plan, counts: [Int]) -> Plan {
   for camera, count in counts { plan.cameras[camera].cards = count }

@@ -1,7 +1,8 @@
 import ./model { CameraDay, ModelDay }
 import ./examples { okavango }
-import ./plan { Camp }
-import ./samples { SmallPlan, at_hours, resting, round_plan, steady_crew, with_stretches }
+import ./samples {
+  SmallPlan, at_hours, resting, round_plan, steady_crew, with_camp, with_stretches,
+}
 
 test "the backlog grows by what the generator can't get through" {
   days = run(round_plan, none)
@@ -56,11 +57,9 @@ test "fewer drives than copies back nothing up" {
 
 // Five days are 1,530 GB, and the last card is the drone's.
 test "a card that just fills the drives is backed up" {
-  camp = Camp { ..round_plan.camp, generator_hours: 2, drive_size: 1.53 }
-  plan = Plan { ..round_plan, days: 5, camp, drives: 2 }
+  plan = with_camp(Plan { ..round_plan, days: 5, drives: 2 }, generator_hours: 2, drive_size: 1.53)
   expect run(plan, none)[4].after.queue.is_empty()
-  expect run(Plan { ..plan, camp: Camp { ..camp, drive_size: 1.52 } }, none)[4].after.queue.size
-    == 1
+  expect run(with_camp(plan, drive_size: 1.52), none)[4].after.queue.size == 1
 }
 
 fn figures(plan: Plan, day: Day) -> ModelDay {

@@ -2,9 +2,10 @@ import test_tabs { BrowserTab, css }
 import ../browsing { bar_heights, open_plan }
 import ../examples { okavango }
 import ../model
-import ../plan { BigDay, Camera, Camp }
+import ../plan { BigDay, Camera }
 import ../samples {
-  Few, SmallPlan, hide_camera, resting, round_plan, steady_crew, with_cards, with_stretches,
+  Few, SmallPlan, hide_camera, resting, round_plan, steady_crew, with_camp, with_cards,
+  with_stretches,
 }
 
 with test_tabs
@@ -92,9 +93,15 @@ test "the headline is marked, and cards are offered, only while the day would co
 
 // The hide films for 2 h 30 min that day, and its 630 GB take 30 hours to back up.
 test "an extraordinary day has as long a night as any other, and the page says so" {
-  camp = Camp { ..round_plan.camp, generator_hours: 24, hours_in_camp: 23, write_speed: 12 }
   cameras: List<Camera> = [Camera { ..hide_camera, cards: 20 }]
-  tab = open_plan(Plan { ..round_plan, cameras, camp })
+  tab = open_plan(
+    with_camp(
+      Plan { ..round_plan, cameras },
+      generator_hours: 24,
+      hours_in_camp: 23,
+      write_speed: 12,
+    )
+  )
   tab.click("With an extraordinary day")
   tab.click("Day by day, in figures")
   expect tab.texts(css(".ledger tbody td"))[7..12] == ["★ 2", "20", "630 GB", "–", "23 h"]
@@ -134,8 +141,7 @@ test "with no filming at all, there's no extraordinary day and nothing to pack" 
 
 // The drives hold an ordinary trip, but not one with this day.
 const huge_day = Plan {
-  ..okavango,
-  camp: Camp { ..okavango.camp, generator_hours: 6 },
+  ..with_camp(okavango, generator_hours: 6),
   big_day: BigDay { day: 6, ordinary_times: 4, slow_times: 10 },
   drives: 8,
 }
@@ -163,8 +169,7 @@ test "one button packs the cards and drives that are marked short, and one Undo 
 }
 
 test "one card and one drive are offered as such, for any day that has filming" {
-  camp = Camp { ..okavango.camp, generator_hours: 6 }
-  crew = with_cards(Plan { ..okavango, camp, drives: 7 }, [6, 5, 2])
+  crew = with_cards(with_camp(Plan { ..okavango, drives: 7 }, generator_hours: 6), [6, 5, 2])
   tab = open_on_its_tab(with_stretches(crew, [resting(7, 7)]))
   expect tab.texts(css(".big-day .row > *"))
     == ["To be ready for it on any filming day:", "Pack 1 more card and 1 more drive"]

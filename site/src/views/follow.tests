@@ -1,8 +1,8 @@
 import test_tabs { BrowserTab, css, wait }
 import ../browsing { open_plan }
 import ../model
-import ../plan { Camera, Camp }
-import ../samples { SmallPlan, drone, hide_camera, round_plan, varied_plan }
+import ../plan { Camera }
+import ../samples { SmallPlan, drone, hide_camera, round_plan, varied_plan, with_camp }
 
 with test_tabs
 
@@ -93,7 +93,7 @@ test "each camera that has a card has a lane, under its own name" {
 }
 
 test "a card has a dot for each copy that's required, and none is filled early" {
-  tab = open_plan(Plan { ..round_plan, camp: Camp { ..round_plan.camp, copies: 3 } })
+  tab = open_plan(with_camp(round_plan, copies: 3))
   for _ in 0..4 { tab.click("Step forward") }
   chip = ".chip[data-state=checking]"
   expect tab.attribute(css(chip), "aria-label")
@@ -129,7 +129,7 @@ test "the slider goes to a day's filming, and names the day" {
 
 // The night's last pass is the drone's second check, which takes the 90 seconds from minute 81.
 test "the strip is as long as the generator's run, though the work ends sooner" {
-  tab = open_plan(Plan { ..round_plan, camp: Camp { ..round_plan.camp, generator_hours: 2 } })
+  tab = open_plan(with_camp(round_plan, generator_hours: 2))
   last = css(".strip button:last-child")
   expect tab.texts(css(".night .ends span")) == ["Generator on", "Off after 2 h"]
   expect ["style", "data-state", "data-tip"].map(name => tab.attribute(last, name) else "")
@@ -140,8 +140,7 @@ test "the strip is as long as the generator's run, though the work ends sooner" 
 }
 
 test "the strip and the chart stop at the hours in camp, if the generator runs on" {
-  camp = Camp { ..round_plan.camp, generator_hours: 5, hours_in_camp: 2 }
-  tab = open_plan(Plan { ..round_plan, camp })
+  tab = open_plan(with_camp(round_plan, generator_hours: 5, hours_in_camp: 2))
   expect tab.texts(css(".night .ends span")) == ["Generator on", "Cards go out after 2 h"]
   expect tab.attribute(css(".strip button:last-child"), "style") == "left: 67.5%; width: 1.25%;"
   expect tab.is_visible("Backlog when the time in camp ends")

@@ -1,8 +1,10 @@
 import test_tabs { BrowserTab, css }
 import ../browsing { open_plan }
 import ../examples { okavango }
-import ../plan { Camp, Plan, Stretch }
-import ../samples { at_hours, resting, round_plan, steady_crew, varied_plan, with_stretches }
+import ../plan { Plan, Stretch }
+import ../samples {
+  at_hours, resting, round_plan, steady_crew, varied_plan, with_camp, with_cards, with_stretches,
+}
 
 with test_tabs
 
@@ -20,12 +22,7 @@ test "each day's row has its figures, for the trip that's chosen" {
 }
 
 test "the work that's done is less than the generator's hours once the queue is empty" {
-  tab = open_plan(Plan {
-    ..round_plan,
-    days: 1,
-    camp: Camp { ..round_plan.camp, generator_hours: 2 },
-  })
-
+  tab = open_plan(with_camp(Plan { ..round_plan, days: 1 }, generator_hours: 2))
   tab.click("Day by day, in figures")
   expect tab.texts(css(".ledger tbody td")) == ["1", "8", "306 GB", "–", "1 h 23 min", "0", "0 min"]
 }
@@ -74,8 +71,7 @@ test "a rest day's night clears the example's backlog" {
 }
 
 test "a rest day's own hours go past the hours in camp, and a filming day's don't" {
-  var crew = steady_crew
-  for camera, count in [20, 12, 6] { crew.cameras[camera].cards = count }
+  crew = with_cards(steady_crew, [20, 12, 6])
   lodge = Stretch { ..resting(10, 10), own_hours: 20 }
   tab = open_ledger(with_stretches(crew, [at_hours(5, 9, 0), lodge]))
   expect (column(tab, "Work done")[9], column(tab, "Backlog")[9]) == ("18 h 24 min", "0 min")

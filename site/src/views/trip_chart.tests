@@ -1,8 +1,8 @@
 import test_tabs { css }
 import ../browsing { bar_heights, open_plan }
 import ../model
-import ../plan { BigDay, Camera, Camp }
-import ../samples { SmallPlan, drone, hide_camera, round_plan, steady_crew, varied_plan }
+import ../plan { BigDay, Camera }
+import ../samples { SmallPlan, drone, hide_camera, round_plan, steady_crew, varied_plan, with_camp }
 
 with test_tabs
 
@@ -97,9 +97,10 @@ test "every bar is the plain model's, and fits its scale" (small: SmallPlan, has
 // 108 GB, that's 255 minutes of work. It leaves 135 that night, and then 37.5 fewer each night.
 test "the scales hold the worst day, though the trip has recovered by its end" {
   hide = Camera { ..hide_camera, cards: 7 }
-  camp = Camp { ..round_plan.camp, generator_hours: 2 }
   big_day = BigDay { day: 1, ordinary_times: 3, slow_times: 4 }
-  tab = open_plan(Plan { ..round_plan, cameras: [hide, drone], camp, big_day })
+  tab = open_plan(
+    with_camp(Plan { ..round_plan, cameras: [hide, drone], big_day }, generator_hours: 2)
+  )
   tab.click("With an extraordinary day")
   expect tab.texts(css(".backlog .rule")) == ["0 min", "1 h", "2 h", "3 h"]
   expect bar_heights(tab, ".camera-0", "short", 6) == [12.5, 0.0, 0.0, 0.0, 0.0, 0.0]
@@ -141,8 +142,12 @@ test "the legend explains each kind of bar, and notes only what the trip has" {
 }
 
 test "a crew that only lacks a card isn't told that packing it would make a backlog" {
-  camp = Camp { ..round_plan.camp, generator_hours: 2 }
-  tab = open_plan(Plan { ..round_plan, cameras: [Camera { ..hide_camera, cards: 2 }], camp })
+  tab = open_plan(
+    with_camp(
+      Plan { ..round_plan, cameras: [Camera { ..hide_camera, cards: 2 }] },
+      generator_hours: 2,
+    )
+  )
   expect tab.texts(css(".legend span")).last()
     == "Missed footage makes no work, so it isn't in the backlog."
   tab.click("Pack 1 more card")

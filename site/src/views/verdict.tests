@@ -1,9 +1,9 @@
 import test_tabs { BrowserTab, css }
 import ../browsing { drives_row, open_plan }
-import ../examples
-import ../plan { Camp }
+import ../examples { okavango }
 import ../samples {
-  at_hours, full_drives, long_day, resting, round_plan, steady_crew, with_cards, with_stretches,
+  at_hours, full_drives, long_day, resting, round_plan, steady_crew, with_camp, with_cards,
+  with_stretches,
 }
 
 with test_tabs
@@ -25,8 +25,7 @@ test "a backlog that grows names its day even when the trip ends first" {
 }
 
 test "a backlog that barely grows has its day named, though that's years away" {
-  camp = Camp { ..examples.okavango.camp, generator_hours: 3.67 }
-  tab = open_plan(with_cards(Plan { ..examples.okavango, camp }, [11, 8, 4]))
+  tab = open_plan(with_cards(with_camp(okavango, generator_hours: 3.67), [11, 8, 4]))
   [headline, reason] = verdict(tab) else panic("It gives one reason.")
   expect headline == "The cards last, but would run out on day 1,256." and tone_of(tab) == "close"
   expect reason.ends_with(
@@ -147,7 +146,7 @@ test "generator hours past the hours in camp do no work" {
 }
 
 test "the generator's fix stops at the hours in camp, and leaves them alone" {
-  tab = open_plan(examples.okavango)
+  tab = open_plan(okavango)
   tab.type("In camp each night", "3.5")
   tab.click("Run the generator for 3 h 30 min")
   expect verdict(tab)[0] == "The cards last, but would run out on day 36."
@@ -169,7 +168,7 @@ test "the verdict says how many hours it counted, just when the generator has mo
 
 // That's 3 h 30 min 36 s.
 test "the generator's fix isn't rounded up past the hours in camp" {
-  tab = open_plan(examples.okavango)
+  tab = open_plan(okavango)
   tab.type("In camp each night", "3.51")
   tab.click("Run the generator for 3.51 h")
   expect tab.value("Generator each night") == "3.51"
@@ -252,7 +251,7 @@ test "the generator's fix makes the cards last through two stretches, and leaves
 }
 
 test "rest days get the example through, and the day is named that usual ones would reach" {
-  tab = open_plan(with_stretches(examples.okavango, [resting(7, 7), resting(14, 14)]))
+  tab = open_plan(with_stretches(okavango, [resting(7, 7), resting(14, 14)]))
   expect verdict(tab) == [
     "The cards last, but would run out on day 30.",
     "A usual day's 1.32 TB takes 3 h 41 min to copy and check, so the backlog grows by 26 min on a usual night. Long lens would be short 9 days after the trip ends, if usual days and nights followed it.",
@@ -268,7 +267,7 @@ const not_enough_alone: Text =
 fn drives_warning(tab: BrowserTab) -> List<Text> { tab.texts(css(".verdict .drives p")) }
 
 test "drives that are filled less leave the crew short, and the cards' answers stand" {
-  tab = open_plan(Plan { ..examples.okavango, drives: 8 })
+  tab = open_plan(Plan { ..okavango, drives: 8 })
   about_cards = verdict(tab)
   expect drives_warning(tab) == [] and about_cards[0] == "The cards run out on day 16."
   tab.type("Fill drives to", "85")
@@ -281,7 +280,7 @@ test "drives that are filled less leave the crew short, and the cards' answers s
 
 // An ordinary trip needs 8, and one with an extraordinary day needs 10.
 test "the verdict counts the drives that an ordinary trip lacks, whether or not the cards last" {
-  tab = open_plan(each(examples.okavango, steady_crew))
+  tab = open_plan(each(okavango, steady_crew))
   for (entry, missing) in [("0", "8 drives"), ("7", "1 drive")] {
     tab.type("Drives you have", entry)
     expect drives_warning(tab)
@@ -295,7 +294,7 @@ test "the verdict counts the drives that an ordinary trip lacks, whether or not 
 }
 
 test "a fix for the cards comes after the drives, and leaves them alone" {
-  tab = open_plan(Plan { ..examples.okavango, drives: 8 })
+  tab = open_plan(Plan { ..okavango, drives: 8 })
   tab.type("Fill drives to", "85")
   expect tab.texts(css(".remedies button")) == ["Pack 2 more drives"]
   tab.click("Pack 2 more drives")
@@ -363,7 +362,7 @@ test "that headline's bar isn't covered by a refusal on a phone" {
 // The long lens has 15 cards held, and 15 for five more days. The others have enough for six.
 test "the day after full drives counts on no more backing up" {
   (plan, night, day, margin) = each(
-    (with_cards(Plan { ..examples.okavango, drives: 6 }, [30, 22, 11]), 19, 27, "6 days"),
+    (with_cards(Plan { ..okavango, drives: 6 }, [30, 22, 11]), 19, 27, "6 days"),
     (with_cards(full_drives, [30, 22, 11]), 17, 27, "6 days"),
     (Plan { ..steady_crew, days: 18, drives: 6 }, 17, 19, "1 day"),
   )
@@ -394,7 +393,7 @@ test "a crew that's short of drives isn't shown green, even if it never fills th
 }
 
 test "drives that are enough for the trip still aren't counted against the days after it" {
-  tab = open_plan(Plan { ..examples.okavango, drives: 8 })
+  tab = open_plan(Plan { ..okavango, drives: 8 })
   tab.type("Generator each night", "3.5")
   expect verdict(tab)[0] == "The cards last, but would run out on day 36."
   expect verdict(tab)[1].ends_with(", if there were drives to go on with.")
@@ -416,18 +415,14 @@ test "the drives that the crew lacks are the only fix, and can be undone" {
 
 test "the drives are called a fix whenever the cards would last with them" {
   tab = open_plan(
-    each(
-      Plan { ..full_drives, camp: examples.okavango.camp },
-      Plan { ..steady_crew, drives: 6 },
-      never_full,
-    )
+    each(Plan { ..full_drives, camp: okavango.camp }, Plan { ..steady_crew, drives: 6 }, never_full)
   )
   expect offers(tab) == ["To fix it:", "Pack 2 more drives"] and tab.count(css(".no-fix")) == 0
 }
 
 test "drives that aren't enough alone are said not to be, and the other fixes follow them" {
   (drives, button) = each((6, "Pack 2 more drives"), (7, "Pack 1 more drive"))
-  tab = open_plan(Plan { ..examples.okavango, drives })
+  tab = open_plan(Plan { ..okavango, drives })
   expect verdict(tab)[0] == "The cards run out on day 16."
   expect offers(tab) == ["To start with:", button]
   expect tab.texts(css(".no-fix")) == [not_enough_alone]
@@ -452,8 +447,14 @@ test "a crew that's short of drives and runs out at a fly camp is told of both" 
 }
 
 test "the most drives that can be entered are offered, and no more" {
-  camp = Camp { ..examples.okavango.camp, generator_hours: 6, copies: 3, drive_size: 0.15 }
-  tab = open_plan(Plan { ..examples.okavango, days: 34, camp, drives: 0 })
+  tab = open_plan(
+    with_camp(
+      Plan { ..okavango, days: 34, drives: 0 },
+      generator_hours: 6,
+      copies: 3,
+      drive_size: 0.15,
+    )
+  )
   tab.click("With an extraordinary day")
   expect offers(tab) == ["To fix it:", "Pack 999 more drives"]
   expect drives_row(tab)[2] == "1,047 short 1,047" and tab.count(css(".big-day .row")) == 0
@@ -470,8 +471,7 @@ test "the most drives that can be entered are offered, and no more" {
 
 // More cards would last the trip, so it can't be said that no fix is enough.
 test "nothing is offered to a crew that needs more drives than can be entered" {
-  camp = Camp { ..examples.okavango.camp, drive_size: 0.1, copies: 4 }
-  tab = open_plan(Plan { ..examples.okavango, camp, drives: 8 })
+  tab = open_plan(with_camp(Plan { ..okavango, drives: 8 }, copies: 4, drive_size: 0.1))
   expect drives_warning(tab)
     == ["The crew is 1,224 drives short of the 1,232 that an ordinary trip needs."]
   expect tab.count(css(".remedies, .no-fix")) == 0
