@@ -1,6 +1,9 @@
 import json
 import test_tabs { BrowserTab, css, open_blank_tab, open_tab, wait }
-import ./browsing { drives_row, open_plan }
+import ./browsing {
+  counts_to_pack, drives_row, enter, enter_by_keys, headline_of, open_big_day, open_plan,
+  show_big_day,
+}
 import ./plan { Camera, Stretch }
 import ./samples { drone, resting, round_plan, steady_crew, varied_plan, with_camp, with_stretches }
 
@@ -11,7 +14,7 @@ with test_tabs
 // exceed.
 test "a first visit shows the example, whose cards run out" {
   tab = open_tab("/")
-  expect tab.texts(css(".verdict h2")) == ["The cards run out on day 16."]
+  expect headline_of(tab) == "The cards run out on day 16."
   expect tab.texts(css(".budget .amount")) == ["3 h 41 min", "3 h 15 min"]
 }
 
@@ -21,7 +24,7 @@ test "the plan is still there after a reload" {
   tab = open_tab("/")
   expect tab.is_visible("An example. Put in your own figures.")
   tab.type("Days on the trip", "30")
-  tab.click("With an extraordinary day")
+  show_big_day(tab)
   tab.reload()
   expect tab.value("Days on the trip") == "30" and tab.count(css(".big-day")) == 1
   expect not tab.is_visible("An example. Put in your own figures.")
@@ -281,8 +284,8 @@ test "an old plan opens with 12 hours in camp, and the same answers" {
   tab = open_text(old_example.replace("Gimbal", "Old gimbal"), each(true, false))
   expect tab.value("Name of camera B") == "Old gimbal"
   expect tab.value("In camp each night") == "12.00"
-  expect tab.texts(css(".verdict h2")) == ["The cards run out on day 16."]
-  expect tab.texts(css(".totals .count"))[0] == "23 cards, 8 drives"
+  expect headline_of(tab) == "The cards run out on day 16."
+  expect counts_to_pack(tab)[0] == "23 cards, 8 drives"
 }
 
 test "an old plan with more generator than that has as many hours in camp" {
@@ -292,8 +295,8 @@ test "an old plan with more generator than that has as many hours in camp" {
     .replace("3.25", "20.00")
   tab = open_text(old_long_day, each(true, false))
   expect tab.value("In camp each night") == "20.00"
-  expect tab.texts(css(".verdict h2")) == ["The cards last the whole trip."]
-  expect tab.texts(css(".totals .count"))[0] == "18 cards, 46 drives"
+  expect headline_of(tab) == "The cards last the whole trip."
+  expect counts_to_pack(tab)[0] == "18 cards, 46 drives"
   expect tab.count(css(".warning")) == 1 and tab.count(css("[aria-label='camera A'] .warning")) == 1
 }
 
@@ -332,7 +335,7 @@ fn make(tab: BrowserTab, change: Edit) {
   match change {
     :field => tab.type("Name of camera A", "Kgosi's #2 & 100% ☀")
     :slider => {
-      tab.click("With an extraordinary day")
+      show_big_day(tab)
       tab.type("Extraordinary day: Slow motion", "9")
     }
     :new_camera => {
@@ -420,9 +423,7 @@ test "starting over can still be undone after entries that are refused" {
   tab.click("Start over")
   entries = [("Days on the trip", "5 0 0", "21"), ("Drives you have", "1 0 0 0", "")]
   for (label, keys, kept) in entries[each(0, 1)..] {
-    tab.type(label, "")
-    for key in keys.words() { tab.press(key) }
-    tab.press("tab")
+    enter_by_keys(tab, label, keys)
     expect tab.value(label) == kept and tab.is_visible("Undo")
   }
 
@@ -510,11 +511,6 @@ fn Earlier.on_screen(self) -> edit List<Plan> {
   if edit @linked is some(plans) { plans } else { @own }
 }
 
-fn enter(tab: BrowserTab, label: Str, entry: Str) {
-  tab.type(label, entry)
-  tab.press("tab")
-}
-
 test "whatever is done, Undo is on offer for just the changes to the plan that's on screen" (
   steps: Steps,
 ) {
@@ -590,7 +586,7 @@ test "the page fits a phone, even with six cameras, the longest trip and every s
 
   tab = open_plan(with_stretches(largest_plan(Camera { ..drone, name }), stretches))
   tab.resize(360, 740)
-  tab.click("With an extraordinary day")
+  show_big_day(tab)
   tab.click("Day by day, in figures")
   expect not tab.overflows_horizontally(css("html"))
 }
@@ -617,8 +613,8 @@ test "the most footage at the slowest speeds still gets an answer" {
 
   heaviest = Plan { ..largest_plan(camera), drives: 999 }
   tab = open_plan(with_camp(heaviest, generator_hours: 0, copies: 4))
-  expect tab.texts(css(".verdict h2")) == ["The cards run out on day 1."]
-  expect tab.texts(css(".totals .count"))[0] == "1,555,200,000 cards, 6,220,800 drives"
+  expect headline_of(tab) == "The cards run out on day 1."
+  expect counts_to_pack(tab)[0] == "1,555,200,000 cards, 6,220,800 drives"
   expect tab.is_visible(
     "The crew is 6,219,801 drives short of the 6,220,800 that an ordinary trip needs."
   )
@@ -626,9 +622,8 @@ test "the most footage at the slowest speeds still gets an answer" {
 
 test "a crew that films nothing, with no cards and no generator, needs nothing" {
   idle = Camera { ..drone, ordinary_minutes: 0, cards: 0 }
-  tab = open_plan(with_camp(Plan { ..round_plan, cameras: [idle] }, generator_hours: 0))
-  tab.click("With an extraordinary day")
+  tab = open_big_day(with_camp(Plan { ..round_plan, cameras: [idle] }, generator_hours: 0))
   tab.click("Step forward")
-  expect tab.texts(css(".totals .count")) == ["0 cards, 0 drives", "0 cards, 0 drives"]
+  expect counts_to_pack(tab) == ["0 cards, 0 drives", "0 cards, 0 drives"]
   expect tab.has_text(css(".reason"), "No camera films anything yet.")
 }

@@ -1,4 +1,4 @@
-// Opens the page on a plan of a test's choosing.
+// The steps and readings that the page's tests share.
 import json
 import test_tabs { BrowserTab, css, open_tab }
 import ./plan { Plan }
@@ -9,6 +9,44 @@ pub fn open_plan(plan: Plan) -> BrowserTab {
   tab.reload()
   tab
 }
+
+pub fn show_big_day(tab: BrowserTab) { tab.click("With an extraordinary day") }
+
+pub fn open_big_day(plan: Plan) -> BrowserTab {
+  tab = open_plan(plan)
+  show_big_day(tab)
+  tab
+}
+
+// Types an entry, and leaves its field.
+pub fn enter(tab: BrowserTab, label: Str, entry: Str) {
+  tab.type(label, entry)
+  tab.press("tab")
+}
+
+// The same a key at a time, as in "1 2 backspace".
+pub fn enter_by_keys(tab: BrowserTab, label: Str, keys: Str) {
+  tab.type(label, "")
+  for key in keys.words() { tab.press(key) }
+  tab.press("tab")
+}
+
+pub fn headline_of(tab: BrowserTab) -> Text {
+  [headline] = tab.texts(css(".verdict h2")) else panic("The verdict has one headline.")
+  headline
+}
+
+pub fn tone_of(tab: BrowserTab, selector: Str = ".verdict") -> Text? {
+  tab.attribute(css(selector), "data-tone")
+}
+
+// The verdict's buttons, after the words that lead in to them.
+pub fn offers(tab: BrowserTab) -> List<Text> { tab.texts(css(".remedies > *")) }
+
+pub fn fix_buttons(tab: BrowserTab) -> List<Text> { tab.texts(css(".remedies button")) }
+
+// The totals for an ordinary trip, and for one with an extraordinary day.
+pub fn counts_to_pack(tab: BrowserTab) -> List<Text> { tab.texts(css(".totals .count")) }
 
 // What the packing list says of drives: how many the crew has, and then the two counts.
 pub fn drives_row(tab: BrowserTab) -> List<Text> {

@@ -3,6 +3,21 @@ import ./samples {
 }
 import ./trip
 
+// Plays the trip out card by card, which is a different calculation from the one being tested.
+fn misses_footage(plan: Plan, cards: [Int], big_day: Int?) -> Bool {
+  trip.run(with_cards(plan, cards), big_day).any(day => not day.misses.is_empty())
+}
+
+fn expect_just_enough(cards: [Int], misses: fn([Int]) -> Bool) {
+  expect not misses(cards)
+  for camera, count in cards {
+    if count == 0 { continue }
+    var fewer: List<Int> = cards
+    fewer[camera] -= 1
+    expect misses(fewer)
+  }
+}
+
 // The sixth day's filming ends with 195 minutes to do: days 6 and 5, and the last 30 minutes of
 // day 4, which are the drone's card and two of the hide's.
 test "the count is the most cards that are out of use at once" {
@@ -37,21 +52,6 @@ test "a trip with no filming needs nothing, even for an extraordinary day" {
   plan = with_stretches(round_plan, [resting(1, 6)])
   nothing = Packing { cards: [0, 0], megabytes: 0, drives_per_copy: 0, drives: 0 }
   expect for_ordinary_trip(plan) == nothing and for_any_big_day(plan) == nothing
-}
-
-// Plays the trip out card by card, which is a different calculation from the one being tested.
-fn misses_footage(plan: Plan, cards: [Int], big_day: Int?) -> Bool {
-  trip.run(with_cards(plan, cards), big_day).any(day => not day.misses.is_empty())
-}
-
-fn expect_just_enough(cards: [Int], misses: fn([Int]) -> Bool) {
-  expect not misses(cards)
-  for camera, count in cards {
-    if count == 0 { continue }
-    var fewer: List<Int> = cards
-    fewer[camera] -= 1
-    expect misses(fewer)
-  }
 }
 
 test "an ordinary trip's count is enough, and one card fewer isn't" (small: SmallPlan) {

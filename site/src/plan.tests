@@ -1,5 +1,9 @@
 import ./samples { at_hours, resting, round_plan, with_camp, with_stretches }
 
+fn hours_each_night(plan: Plan) -> List<Int> {
+  List.filled_by(plan.days + 1, i => plan.night_seconds(i + 1) / 3600)
+}
+
 test "any camp from before the hours in camp keeps its figures, and all its generator" (
   camp: Camp,
 ) {
@@ -10,10 +14,6 @@ test "any camp from before the hours in camp keeps its figures, and all its gene
 
   hours_in_camp: Hours = if camp.generator_hours > 12 { camp.generator_hours } else { 12 }
   expect json.decode<Plan>(text) == Plan { ..round_plan, camp: Camp { ..camp, hours_in_camp } }
-}
-
-fn hours_each_night(plan: Plan) -> List<Int> {
-  List.filled_by(plan.days + 1, i => plan.night_seconds(i + 1) / 3600)
 }
 
 test "where stretches overlap, no filming wins and so do the fewest hours, in either order" {

@@ -4,6 +4,23 @@ import ./samples {
   SmallPlan, at_hours, resting, round_plan, steady_crew, with_camp, with_stretches,
 }
 
+fn figures(plan: Plan, day: Day) -> ModelDay {
+  cameras = List.filled_by(plan.cameras.size, camera => {
+    Tally { held, filled, spare, short } = day.tally(plan, camera)
+    missed = day.misses.filter(miss => miss.camera == camera).sum(miss => miss.megabytes)
+    CameraDay { held, filled, spare, short, missed }
+  })
+
+  ModelDay {
+    cameras,
+    filmed: day.megabytes_filmed(),
+    worked: day.seconds_worked(),
+    backlog: day.backlog(),
+    held_overnight: day.after.queue.size,
+    has_stopped: day.card_without_room() is not none,
+  }
+}
+
 test "the backlog grows by what the generator can't get through" {
   days = run(round_plan, none)
   expect days[..3].map(Day.backlog) == [1350, 2700, 4050]
@@ -60,23 +77,6 @@ test "a card that just fills the drives is backed up" {
   plan = with_camp(Plan { ..round_plan, days: 5, drives: 2 }, generator_hours: 2, drive_size: 1.53)
   expect run(plan, none)[4].after.queue.is_empty()
   expect run(with_camp(plan, drive_size: 1.52), none)[4].after.queue.size == 1
-}
-
-fn figures(plan: Plan, day: Day) -> ModelDay {
-  cameras = List.filled_by(plan.cameras.size, camera => {
-    Tally { held, filled, spare, short } = day.tally(plan, camera)
-    missed = day.misses.filter(miss => miss.camera == camera).sum(miss => miss.megabytes)
-    CameraDay { held, filled, spare, short, missed }
-  })
-
-  ModelDay {
-    cameras,
-    filmed: day.megabytes_filmed(),
-    worked: day.seconds_worked(),
-    backlog: day.backlog(),
-    held_overnight: day.after.queue.size,
-    has_stopped: day.card_without_room() is not none,
-  }
 }
 
 test "each day's figures are the plain model's, even after the cards have run out" (

@@ -1,5 +1,5 @@
 import test_tabs { BrowserTab, css, wait }
-import ../browsing { open_plan }
+import ../browsing { open_plan, show_big_day }
 import ../model
 import ../plan { Camera }
 import ../samples { SmallPlan, drone, hide_camera, round_plan, varied_plan, with_camp }
@@ -109,7 +109,7 @@ test "the board has the plain model's cards at the end of a day's filming" (
   plan = small.plan()
   day = model.play(plan, has_big_day)[plan.days - 1]
   tab = open_plan(plan)
-  if has_big_day { tab.click("With an extraordinary day") }
+  if has_big_day { show_big_day(tab) }
   tab.click(css(".picker [aria-label='Day {plan.days}']"))
   for index, camera in day.cameras {
     shown = ["ready", "in_camera", "waiting"].map(

@@ -1,5 +1,5 @@
 import test_tabs { BrowserTab, css }
-import ../browsing { open_plan }
+import ../browsing { counts_to_pack, open_plan, show_big_day }
 import ../examples { okavango }
 import ../plan { Plan, Stretch }
 import ../samples {
@@ -7,25 +7,6 @@ import ../samples {
 }
 
 with test_tabs
-
-test "each day's row has its figures, for the trip that's chosen" {
-  tab = open_plan(Plan { ..round_plan, days: 4 })
-  tab.click("Day by day, in figures")
-  expect tab.texts(css(".ledger tbody td")).chunks(7).map(row => row.join(" | ")) == [
-    "1 | 8 | 306 GB | – | 1 h | 2 | 23 min",
-    "2 | 6 | 306 GB | – | 1 h | 3 | 45 min",
-    "3 | 5 | 306 GB | – | 1 h | 4 | 1 h 8 min",
-    "4 | 4 | 276 GB | 30 GB | 1 h | 4 | 1 h 23 min",
-  ]
-  tab.click("With an extraordinary day")
-  expect tab.texts(css(".ledger tbody td"))[7..11] == ["★ 2", "6", "552 GB", "150 GB"]
-}
-
-test "the work that's done is less than the generator's hours once the queue is empty" {
-  tab = open_plan(with_camp(Plan { ..round_plan, days: 1 }, generator_hours: 2))
-  tab.click("Day by day, in figures")
-  expect tab.texts(css(".ledger tbody td")) == ["1", "8", "306 GB", "–", "1 h 23 min", "0", "0 min"]
-}
 
 fn open_ledger(plan: Plan) -> BrowserTab {
   tab = open_plan(plan)
@@ -36,6 +17,25 @@ fn open_ledger(plan: Plan) -> BrowserTab {
 fn column(tab: BrowserTab, heading: Str) -> List<Text> {
   at = tab.texts(css(".ledger th")).find(heading) else panic("There's no such column.")
   tab.texts(css(".ledger tbody td:nth-child({at + 1})"))
+}
+
+test "each day's row has its figures, for the trip that's chosen" {
+  tab = open_plan(Plan { ..round_plan, days: 4 })
+  tab.click("Day by day, in figures")
+  expect tab.texts(css(".ledger tbody td")).chunks(7).map(row => row.join(" | ")) == [
+    "1 | 8 | 306 GB | – | 1 h | 2 | 23 min",
+    "2 | 6 | 306 GB | – | 1 h | 3 | 45 min",
+    "3 | 5 | 306 GB | – | 1 h | 4 | 1 h 8 min",
+    "4 | 4 | 276 GB | 30 GB | 1 h | 4 | 1 h 23 min",
+  ]
+  show_big_day(tab)
+  expect tab.texts(css(".ledger tbody td"))[7..11] == ["★ 2", "6", "552 GB", "150 GB"]
+}
+
+test "the work that's done is less than the generator's hours once the queue is empty" {
+  tab = open_plan(with_camp(Plan { ..round_plan, days: 1 }, generator_hours: 2))
+  tab.click("Day by day, in figures")
+  expect tab.texts(css(".ledger tbody td")) == ["1", "8", "306 GB", "–", "1 h 23 min", "0", "0 min"]
 }
 
 test "a day that differs has its stretches' names, and what they come to" {
@@ -75,12 +75,12 @@ test "a rest day's own hours go past the hours in camp, and a filming day's don'
   lodge = Stretch { ..resting(10, 10), own_hours: 20 }
   tab = open_ledger(with_stretches(crew, [at_hours(5, 9, 0), lodge]))
   expect (column(tab, "Work done")[9], column(tab, "Backlog")[9]) == ("18 h 24 min", "0 min")
-  expect tab.texts(css(".totals .count"))[0].starts_with("30 cards")
+  expect counts_to_pack(tab)[0].starts_with("30 cards")
   expect tab.count(css(".stretch .warning")) == 0
 
   tab.click("No filming, stretch 2")
   expect (column(tab, "Work done")[9], column(tab, "Backlog")[9]) == ("12 h", "10 h 4 min")
-  expect tab.texts(css(".totals .count"))[0].starts_with("36 cards")
+  expect counts_to_pack(tab)[0].starts_with("36 cards")
   expect tab.texts(css(".stretch .warning"))[0].starts_with("Only 12 h of its 20 h is counted")
 }
 
@@ -90,5 +90,5 @@ test "the fewest hours win a night that two stretches share, in either order" {
     with_stretches(okavango, if each(true, false) { both } else { both.reversed() })
   )
   expect column(tab, "Backlog")[7..12] == ["41 min", "0 min", "3 h 41 min", "1 h 22 min", "0 min"]
-  expect tab.texts(css(".totals .count"))[0] == "12 cards, 8 drives"
+  expect counts_to_pack(tab)[0] == "12 cards, 8 drives"
 }

@@ -1,5 +1,5 @@
 import test_tabs { css, open_tab }
-import ../browsing { drives_row, open_plan }
+import ../browsing { counts_to_pack, drives_row, enter, headline_of, open_plan }
 import ../examples { okavango }
 import ../plan { Plan }
 import ../samples { long_day, resting, round_plan, steady_crew, with_stretches }
@@ -23,9 +23,9 @@ test "the list has each camera's cards and the drives, and says what's short" {
 test "the drives follow their size and how far they're filled" {
   tab = open_plan(round_plan)
   tab.type("Drive size", "0.5")
-  expect tab.texts(css(".totals .count"))[0] == "11 cards, 8 drives"
+  expect counts_to_pack(tab)[0] == "11 cards, 8 drives"
   tab.type("Fill drives to", "50")
-  expect tab.texts(css(".totals .count"))[0] == "11 cards, 16 drives"
+  expect counts_to_pack(tab)[0] == "11 cards, 16 drives"
 }
 
 test "each count of drives is marked just when the crew has fewer, and no count changes" {
@@ -43,18 +43,17 @@ test "each count of drives is marked just when the crew has fewer, and no count 
     tab.type("Drives you have", entry)
     expect drives_row(tab) == [entry, ordinary, big]
     expect tab.texts(css(".needed"))[..6] == at_first[..6]
-    expect tab.texts(css(".totals .count")) == ["23 cards, 8 drives", "32 cards, 10 drives"]
+    expect counts_to_pack(tab) == ["23 cards, 8 drives", "32 cards, 10 drives"]
 
     // With no drives, the long lens's 8 cards are each used once, at 3 a day.
     day = if entry == "0" { 3 } else { 16 }
-    expect tab.texts(css(".verdict h2")) == ["The cards run out on day {day}."]
+    expect headline_of(tab) == "The cards run out on day {day}."
   }
 }
 
 test "drives that are emptied have their dash again, also after a reload" {
   tab = open_plan(Plan { ..okavango, drives: 8 })
-  tab.type("Drives you have", "")
-  tab.press("tab")
+  enter(tab, "Drives you have", "")
   expect drives_row(tab) == ["–", "8", "10"]
   tab.reload()
   expect drives_row(tab) == ["–", "8", "10"]
@@ -64,7 +63,7 @@ test "the crew's drives are shared among all the copies" {
   tab = open_plan(Plan { ..okavango, drives: 12 })
   tab.type("Copies required", "3")
   expect drives_row(tab) == ["12", "12", "3 short 15"]
-  expect tab.texts(css(".verdict h2")) == ["The cards run out on day 6."]
+  expect headline_of(tab) == "The cards run out on day 6."
 }
 
 test "two rest days make eight drives enough, even for an extraordinary day" {
@@ -72,7 +71,7 @@ test "two rest days make eight drives enough, even for an extraordinary day" {
     resting(7, 7), resting(14, 14),
   ]))
   expect drives_row(tab) == ["8", "8", "8"]
-  expect tab.texts(css(".verdict h2")) == ["The cards last the whole trip."]
+  expect headline_of(tab) == "The cards last the whole trip."
 }
 
 test "no drives are enough for a trip with no filming, and read as 0" {

@@ -1,9 +1,9 @@
 import json
 import test_tabs { BrowserTab, css, open_tab, role }
-import ../browsing { open_plan }
+import ../browsing { counts_to_pack, enter, enter_by_keys, headline_of, open_plan }
 import ../examples { okavango }
 import ../plan { Stretch }
-import ../samples { at_hours, drone, long_day, resting, round_plan, steady_crew, with_stretches }
+import ../samples { at_hours, long_day, resting, round_plan, steady_crew, with_stretches }
 
 with test_tabs
 
@@ -53,8 +53,7 @@ test "refused entries are told their limits and what was kept, clear of the pack
     ("Days on the trip", "200", "21", "a whole number from 1 to 120"),
     ("In camp each night", "24.5", "12.00", "from 0 to 24, to a hundredth"),
   ] {
-    tab.type(label, entry)
-    tab.press("tab")
+    enter(tab, label, entry)
     expect tab.value(label) == kept
     expect tab.texts(role(:alert)) == ["{label}: Enter {limits}. Kept {kept}."]
   }
@@ -93,8 +92,7 @@ test "whichever field is left with whatever it refuses, one message says what wo
 
 test "a refusal's message doesn't get in the way, and goes once it's dismissed or put right" {
   tab = open_tab("/")
-  tab.type("Days on the trip", "200")
-  tab.press("tab")
+  enter(tab, "Days on the trip", "200")
   tab.press("5")
   expect tab.value("Generator each night") == "5" and tab.count(role(:alert)) == 1
   tab.type("Days on the trip", "20")
@@ -109,8 +107,7 @@ test "a refusal's message doesn't get in the way, and goes once it's dismissed o
 
 test "a field that's left empty gets its number back" {
   tab = open_tab("/")
-  tab.type("Card size, camera A", "")
-  tab.press("tab")
+  enter(tab, "Card size, camera A", "")
   expect tab.value("Card size, camera A") == "512"
 }
 
@@ -159,8 +156,8 @@ test "a new camera comes with four cards and its kind's figures, and is counted 
     "360 GB a day on 1 card, backed up in 54 min.",
     "30 GB a day on 1 card, backed up in 14 min.",
   ]
-  expect tab.texts(css(".verdict h2")) == ["The cards run out on day 7."]
-  expect tab.texts(css(".totals .count")) == ["62 cards, 10 drives", "77 cards, 12 drives"]
+  expect headline_of(tab) == "The cards run out on day 7."
+  expect counts_to_pack(tab) == ["62 cards, 10 drives", "77 cards, 12 drives"]
 }
 
 test "the last camera can't be removed, and a removal can be undone" {
@@ -276,9 +273,7 @@ test "a day that's typed a key at a time ends as if it had been entered whole" {
     ("First day", "2 0 backspace", 2, 14),
   )
   tab = open_plan(with_stretches(okavango, [resting(8, 14)]))
-  tab.type("{label}, stretch 1", "")
-  for key in keys.words() { tab.press(key) }
-  tab.press("tab")
+  enter_by_keys(tab, "{label}, stretch 1", keys)
   expect days_shown(tab) == ["{first}", "{last}"]
   expect saved_stretches(tab).map(it => (Int(it.first), Int(it.last))) == [(first, last)]
 }
@@ -330,13 +325,13 @@ test "a stretch says that its hours are cut, just when a filming day of the trip
 test "a stretch's days after the trip's end are kept, and count once the trip is longer" {
   tab = open_plan(with_stretches(steady_crew, [at_hours(21, 25, 0)]))
   expect warnings_of(tab, 1) == ["Its days after 21 aren't counted, because the trip ends then."]
-  expect tab.texts(css(".verdict h2")) == ["The cards last the whole trip."]
-  expect tab.texts(css(".totals .count"))[0] == "6 cards, 8 drives"
+  expect headline_of(tab) == "The cards last the whole trip."
+  expect counts_to_pack(tab)[0] == "6 cards, 8 drives"
   expect tab.texts(css(".asides li"))[0].starts_with("The trip ends with 6 cards not yet backed up")
   tab.type("Days on the trip", "25")
   expect warnings_of(tab, 1) == [] and days_shown(tab) == ["21", "25"]
-  expect tab.texts(css(".verdict h2")) == ["The cards run out on day 23."]
-  expect tab.texts(css(".totals .count"))[0] == "30 cards, 10 drives"
+  expect headline_of(tab) == "The cards run out on day 23."
+  expect counts_to_pack(tab)[0] == "30 cards, 10 drives"
 }
 
 const drives_field = "Drives you have"
@@ -359,8 +354,7 @@ test "a count of drives that's refused never reaches the plan, and the field goe
 test "the drives can be emptied, which isn't refused and isn't 0" {
   tab = open_plan(Plan { ..okavango, drives: 8 })
   if each(true, false) { tab.type(drives_field, "soon") }
-  tab.type(drives_field, each("", " "))
-  tab.press("tab")
+  enter(tab, drives_field, each("", " "))
   expect tab.texts(css(".limits, .refusal")).is_empty() and saved_plan(tab).drives is none
   tab.reload()
   expect tab.value(drives_field) == ""
@@ -399,9 +393,7 @@ test "drives that are typed a key at a time end as the cards do" {
   )
   tab = open_plan(Plan { ..okavango, days: 2, drives: 8 })
   for label in [drives_field, "Cards you have, camera A"] {
-    tab.type(label, "")
-    for key in keys.words() { tab.press(key) }
-    tab.press("tab")
+    enter_by_keys(tab, label, keys)
     expect tab.value(label) == "{kept}"
   }
 
@@ -414,8 +406,7 @@ test "the drives follow another tab's edit, and a refusal doesn't take that back
   first.type(drives_field, each("9", "soon"))
   second.type(drives_field, "12")
   expect first.value(drives_field) == "12"
-  first.type(drives_field, "1000")
-  first.press("tab")
+  enter(first, drives_field, "1000")
   expect first.value(drives_field) == "12" and second.value(drives_field) == "12"
 }
 

@@ -1,10 +1,25 @@
 import test_tabs { css }
-import ../browsing { bar_heights, open_plan }
+import ../browsing { bar_heights, open_big_day, open_plan, show_big_day }
 import ../model
 import ../plan { BigDay, Camera }
 import ../samples { SmallPlan, drone, hide_camera, round_plan, steady_crew, varied_plan, with_camp }
 
 with test_tabs
+
+// A bar's height is drawn to a hundredth of a percent.
+fn are_to_scale(heights: [F64], amounts: [Int], top: Int) -> Bool {
+  heights == amounts.map(amount => (F64(amount * 10_000) / F64(top)).round() / 100.0)
+}
+
+fn seconds_in_label(label: Str) -> Int {
+  var seconds = 0
+  for pair in label.words().list().chunks(2) {
+    count = pair[0].replace(",", "").to_int() else panic("A number comes before its unit.")
+    seconds += count * if pair[1] == "h" { 3600 } else { 60 }
+  }
+
+  seconds
+}
 
 // The backlog is 22.5, 45, 67.5 and 82.5 minutes, since day 4 misses 7.5 minutes' worth.
 test "the backlog's bars rise night by night, on a scale that holds them" {
@@ -41,26 +56,10 @@ test "the scale's lines are at the heights that their labels name" {
 
 // The hide misses 150 GB, which is two cards, so its columns are seven high.
 test "an extraordinary day shows every card that it lacks, and the board follows it" {
-  tab = open_plan(Plan { ..round_plan, days: 2 })
-  tab.click("With an extraordinary day")
+  tab = open_big_day(Plan { ..round_plan, days: 2 })
   expect bar_heights(tab, ".camera-0", "short", 2) == [0.0, 28.57]
   tab.click(css(".picker .big"))
   expect tab.texts(css(".states dd")) == ["0", "6", "2", "0", "0"]
-}
-
-// A bar's height is drawn to a hundredth of a percent.
-fn are_to_scale(heights: [F64], amounts: [Int], top: Int) -> Bool {
-  heights == amounts.map(amount => (F64(amount * 10_000) / F64(top)).round() / 100.0)
-}
-
-fn seconds_in_label(label: Str) -> Int {
-  var seconds = 0
-  for pair in label.words().list().chunks(2) {
-    count = pair[0].replace(",", "").to_int() else panic("A number comes before its unit.")
-    seconds += count * if pair[1] == "h" { 3600 } else { 60 }
-  }
-
-  seconds
 }
 
 test "every bar is the plain model's, and fits its scale" (small: SmallPlan, has_big_day: Bool) {
@@ -68,7 +67,7 @@ test "every bar is the plain model's, and fits its scale" (small: SmallPlan, has
   plan = small.plan()
   (days, ordinary) = (model.play(plan, has_big_day), model.play(plan, false))
   tab = open_plan(plan)
-  if has_big_day { tab.click("With an extraordinary day") }
+  if has_big_day { show_big_day(tab) }
 
   top = seconds_in_label(tab.texts(css(".backlog .rule")).last() else panic("It has a scale."))
   usual = List.filled_by(plan.days, i => min(days[i].backlog, ordinary[i].backlog))
@@ -101,7 +100,7 @@ test "the scales hold the worst day, though the trip has recovered by its end" {
   tab = open_plan(
     with_camp(Plan { ..round_plan, cameras: [hide, drone], big_day }, generator_hours: 2)
   )
-  tab.click("With an extraordinary day")
+  show_big_day(tab)
   expect tab.texts(css(".backlog .rule")) == ["0 min", "1 h", "2 h", "3 h"]
   expect bar_heights(tab, ".camera-0", "short", 6) == [12.5, 0.0, 0.0, 0.0, 0.0, 0.0]
   expect tab.attribute("Day 6", "data-tip") == "Day 6: 306 GB filmed, no backlog"
@@ -134,7 +133,7 @@ test "the legend explains each kind of bar, and notes only what the trip has" {
     kind => tab.texts(css(".legend span:has(.{kind})"))
   ) == ["Held from an earlier day", "Filled that day", "Ready, unused", "Needed, but none left"]
   expect tab.count(css(".legend span")) == 4
-  tab.click("With an extraordinary day")
+  show_big_day(tab)
   expect tab.texts(css(".legend span"))[4..] == [
     "Backlog added by the extraordinary day (★)",
     "Missed footage makes no work, so it isn't in the backlog.",
@@ -190,7 +189,7 @@ test "the chart says when the drives fill up, on just the trip where they do" {
   note = "The backing up stops on night 21, with no room on the drives for the next card."
   tab = open_plan(Plan { ..steady_crew, drives: 8 })
   tab.type("Generator each night", "12")
-  tab.click("With an extraordinary day")
+  show_big_day(tab)
   expect tab.has_text(css(".legend"), note)
   tab.click("Ordinary trip")
   expect not tab.has_text(css(".legend"), note)

@@ -1,5 +1,7 @@
 import test_tabs { BrowserTab, css }
-import ../browsing { drives_row, open_plan }
+import ../browsing {
+  counts_to_pack, drives_row, enter, fix_buttons, offers, open_plan, show_big_day, tone_of,
+}
 import ../examples { okavango }
 import ../samples {
   at_hours, full_drives, long_day, resting, round_plan, steady_crew, with_camp, with_cards,
@@ -9,6 +11,16 @@ import ../samples {
 with test_tabs
 
 fn verdict(tab: BrowserTab) -> List<Text> { tab.texts(css(".verdict h2, .reason")) }
+
+const steady_day = "A usual day's 1.32 TB takes 3 h 41 min to copy and check, which leaves 4 min of generator time spare on a usual night."
+
+const not_enough_alone: Text =
+  "Packing the missing drives isn't enough alone, since the cards would still run out."
+
+fn drives_warning(tab: BrowserTab) -> List<Text> { tab.texts(css(".verdict .drives p")) }
+
+// Day 16's cards would fit, and are still waiting when the trip ends.
+const never_full = with_stretches(Plan { ..full_drives, days: 18 }, [at_hours(16, 18, 0)])
 
 test "running out names the day, the camera and the footage that's lost" {
   tab = open_plan(Plan { ..round_plan, days: 4 })
@@ -93,7 +105,7 @@ test "the verdict's color, and its copy for narrow screens, agree with its words
   tab.type("Days on the trip", days)
   tab.type("Generator each night", hours)
   expect tab.texts(css(".verdict h2, .verdict-bar")) == [words, words]
-  expect [".verdict", ".verdict-bar"].all(it => tab.attribute(css(it), "data-tone") == tone)
+  expect [".verdict", ".verdict-bar"].all(it => tone_of(tab, it) == tone)
 }
 
 // That's 4,968 seconds, for 4,950 of work.
@@ -110,10 +122,10 @@ test "a camera's bar names its own share of the work" {
 
 test "the fixes are offered as a choice only if there are several" {
   tab = open_plan(round_plan)
-  expect tab.texts(css(".remedies .muted")) == ["Any one of these fixes it:"]
+  expect offers(tab)[0] == "Any one of these fixes it:"
   tab.type("Generator each night", "2")
   tab.type("Cards you have, camera A", "2")
-  expect tab.texts(css(".remedies > *")) == ["To fix it:", "Pack 1 more card"]
+  expect offers(tab) == ["To fix it:", "Pack 1 more card"]
 }
 
 test "two cameras with one name are told apart" {
@@ -125,8 +137,8 @@ test "two cameras with one name are told apart" {
 test "a crew that films for ten hours isn't offered twenty of generator" {
   tab = open_plan(long_day)
   expect verdict(tab)[0] == "The cards run out on day 2."
-  expect tab.texts(css(".remedies button")) == []
-  expect tab.texts(css(".totals .count"))[0] == "320 cards, 46 drives"
+  expect fix_buttons(tab) == []
+  expect counts_to_pack(tab)[0] == "320 cards, 46 drives"
 }
 
 test "generator hours past the hours in camp do no work" {
@@ -135,14 +147,14 @@ test "generator hours past the hours in camp do no work" {
   expect verdict(tab)[0] == "The cards run out on day 2."
   expect verdict(tab)[1].contains("the backlog grows by 7 h 53 min a night")
   expect tab.texts(css(".budget .amount")) == ["19 h 53 min", "12 h"]
-  expect tab.texts(css(".totals .count"))[0] == "161 cards, 46 drives"
+  expect counts_to_pack(tab)[0] == "161 cards, 46 drives"
   expect tab.texts(css(".packing tbody td:nth-child(3) b")) == ["134", "18", "9", "46"]
-  expect tab.texts(css(".remedies button")) == ["Write the copies at once", "Pack 134 more cards"]
+  expect fix_buttons(tab) == ["Write the copies at once", "Pack 134 more cards"]
   expect tab.value("Generator each night") == "20"
 
   tab.type("In camp each night", "20")
   expect verdict(tab)[0] == "The cards last the whole trip."
-  expect tab.texts(css(".totals .count"))[0] == "18 cards, 46 drives"
+  expect counts_to_pack(tab)[0] == "18 cards, 46 drives"
 }
 
 test "the generator's fix stops at the hours in camp, and leaves them alone" {
@@ -150,7 +162,7 @@ test "the generator's fix stops at the hours in camp, and leaves them alone" {
   tab.type("In camp each night", "3.5")
   tab.click("Run the generator for 3 h 30 min")
   expect verdict(tab)[0] == "The cards last, but would run out on day 36."
-  expect tab.texts(css(".totals .count"))[0] == "12 cards, 8 drives"
+  expect counts_to_pack(tab)[0] == "12 cards, 8 drives"
   expect tab.value("In camp each night") == "3.5"
 }
 
@@ -195,8 +207,6 @@ test "cards that last aren't said to be past fixing" {
   expect verdict(tab)[0] == headline and tab.count(css(".remedies, .no-fix")) == 0
 }
 
-const steady_day = "A usual day's 1.32 TB takes 3 h 41 min to copy and check, which leaves 4 min of generator time spare on a usual night."
-
 test "cards that run out at a fly camp are said to last without it" {
   tab = open_plan(with_stretches(steady_crew, [at_hours(8, 10, 0)]))
   expect verdict(tab) == [
@@ -204,8 +214,8 @@ test "cards that run out at a fly camp are said to last without it" {
     "{steady_day} Long lens will be short first, and 1.31 TB goes unfilmed over the trip.",
     "The cards would last without the stretches of days that differ.",
   ]
-  expect tab.texts(css(".totals .count")) == ["24 cards, 8 drives", "37 cards, 10 drives"]
-  expect tab.texts(css(".remedies button")) == ["Pack 4 more cards"]
+  expect counts_to_pack(tab) == ["24 cards, 8 drives", "37 cards, 10 drives"]
+  expect fix_buttons(tab) == ["Pack 4 more cards"]
   tab.type("Generator each night", "3.25")
   expect verdict(tab).size == 2 and verdict(tab)[0].starts_with("The cards run out")
 }
@@ -230,7 +240,7 @@ test "cards that last with a backlog are told its largest, and not that they're 
   ]
   expect tab.texts(css(".asides li"))[0]
     == "The trip ends with 6 cards not yet backed up, and 2 h 45 min of work to do."
-  expect tab.texts(css(".totals .count"))[0] == "12 cards, 8 drives"
+  expect counts_to_pack(tab)[0] == "12 cards, 8 drives"
   expect tab.count(css(".remedies, .no-fix")) == 0
   tab.click("No filming, stretch 1")
   expect verdict(tab)[1] == "{steady_day} Every card is ready again by morning."
@@ -239,7 +249,7 @@ test "cards that last with a backlog are told its largest, and not that they're 
 test "the generator's fix makes the cards last through two stretches, and leaves them alone" {
   tab = open_plan(with_stretches(steady_crew, [at_hours(8, 8, 0), at_hours(12, 12, 0)]))
   expect verdict(tab)[0] == "The cards run out on day 13."
-  expect tab.texts(css(".remedies button"))
+  expect fix_buttons(tab)
     == ["Run the generator for 4 h 15 min", "Write the copies at once", "Pack 1 more card"]
   tab.click("Run the generator for 4 h 15 min")
   expect tab.is_visible("The generator now runs for 4 h 15 min on a usual night.")
@@ -247,7 +257,7 @@ test "the generator's fix makes the cards last through two stretches, and leaves
   expect [1, 2].map(n => tab.value("Generator each night, stretch {n}")) == ["0.00", "0.00"]
   tab.click("Undo")
   tab.type("In camp each night", "4.2")
-  expect tab.texts(css(".remedies button"))[0] == "Run the generator for 4 h 12 min"
+  expect fix_buttons(tab)[0] == "Run the generator for 4 h 12 min"
 }
 
 test "rest days get the example through, and the day is named that usual ones would reach" {
@@ -261,11 +271,6 @@ test "rest days get the example through, and the day is named that usual ones wo
   expect tab.texts(css(".totals dt"))[1] == "With an extraordinary day, on any filming day"
 }
 
-const not_enough_alone: Text =
-  "Packing the missing drives isn't enough alone, since the cards would still run out."
-
-fn drives_warning(tab: BrowserTab) -> List<Text> { tab.texts(css(".verdict .drives p")) }
-
 test "drives that are filled less leave the crew short, and the cards' answers stand" {
   tab = open_plan(Plan { ..okavango, drives: 8 })
   about_cards = verdict(tab)
@@ -275,7 +280,7 @@ test "drives that are filled less leave the crew short, and the cards' answers s
   expect drives_warning(tab)
     == ["The crew is 2 drives short of the 10 that an ordinary trip needs."]
   expect verdict(tab) == about_cards + [not_enough_alone]
-  expect tab.texts(css(".totals .count")) == ["23 cards, 10 drives", "32 cards, 10 drives"]
+  expect counts_to_pack(tab) == ["23 cards, 10 drives", "32 cards, 10 drives"]
 }
 
 // An ordinary trip needs 8, and one with an extraordinary day needs 10.
@@ -296,7 +301,7 @@ test "the verdict counts the drives that an ordinary trip lacks, whether or not 
 test "a fix for the cards comes after the drives, and leaves them alone" {
   tab = open_plan(Plan { ..okavango, drives: 8 })
   tab.type("Fill drives to", "85")
-  expect tab.texts(css(".remedies button")) == ["Pack 2 more drives"]
+  expect fix_buttons(tab) == ["Pack 2 more drives"]
   tab.click("Pack 2 more drives")
   tab.click(
     each("Run the generator for 3 h 45 min", "Write the copies at once", "Pack 3 more cards")
@@ -311,8 +316,8 @@ test "a crew whose drives fill up isn't told that its cards last" {
   expect verdict(tab)[0] == "The cards run out on day 19."
   expect verdict(tab)[2..]
     == ["The backing up stops on night 17, with no room on the drives for the next card."]
-  expect tab.texts(css(".remedies button")) == ["Pack 2 more drives"]
-  expect tab.texts(css(".totals .count"))[0] == "6 cards, 8 drives"
+  expect fix_buttons(tab) == ["Pack 2 more drives"]
+  expect counts_to_pack(tab)[0] == "6 cards, 8 drives"
   expect tab.has_text(css(".packing"), "The counts of cards assume that you take enough drives.")
 
   tab.type("Drives you have", "10")
@@ -341,21 +346,18 @@ test "a day after the trip's end says that it would take more drives" {
     .ends_with(", if usual days and nights followed it and there were drives to go on with.")
 }
 
-fn tone_of(tab: BrowserTab) -> Text? { tab.attribute(css(".verdict"), "data-tone") }
-
 test "cards that outlast the drives get a red headline, with the night and the day" {
   tab = open_plan(full_drives)
   tab.resize(360, 740)
   words = "The drives fill up on night 17, and the cards would run out on day 22."
   expect tab.texts(css(".verdict h2, .verdict-bar")) == [words, words]
-  expect tone_of(tab) == "bad" and tab.attribute(css(".verdict-bar"), "data-tone") == "bad"
+  expect tone_of(tab) == "bad" and tone_of(tab, ".verdict-bar") == "bad"
 }
 
 test "that headline's bar isn't covered by a refusal on a phone" {
   tab = open_plan(full_drives)
   tab.resize(each(320, 390), 740)
-  tab.type("Drives you have", "1000")
-  tab.press("tab")
+  enter(tab, "Drives you have", "1000")
   expect not tab.bounding_box(css(".verdict-bar")).overlaps(tab.bounding_box(css(".refusal")))
 }
 
@@ -381,13 +383,10 @@ test "full drives after a rest day name every camera that would be short, if usu
   )
 }
 
-// Day 16's cards would fit, and are still waiting when the trip ends.
-const never_full = with_stretches(Plan { ..full_drives, days: 18 }, [at_hours(16, 18, 0)])
-
 test "a crew that's short of drives isn't shown green, even if it never fills them" {
   tab = open_plan(never_full)
   expect verdict(tab)[0] == "The cards last the whole trip." and tone_of(tab) == "close"
-  expect tab.attribute(css(".verdict-bar"), "data-tone") == "close"
+  expect tone_of(tab, ".verdict-bar") == "close"
   tab.type("Drives you have", "8")
   expect verdict(tab)[0] == "The cards last the whole trip." and tone_of(tab) == "good"
 }
@@ -399,8 +398,6 @@ test "drives that are enough for the trip still aren't counted against the days 
   expect verdict(tab)[1].ends_with(", if there were drives to go on with.")
   expect drives_warning(tab) == []
 }
-
-fn offers(tab: BrowserTab) -> List<Text> { tab.texts(css(".remedies > *")) }
 
 test "the drives that the crew lacks are the only fix, and can be undone" {
   tab = open_plan(full_drives)
@@ -455,7 +452,7 @@ test "the most drives that can be entered are offered, and no more" {
       drive_size: 0.15,
     )
   )
-  tab.click("With an extraordinary day")
+  show_big_day(tab)
   expect offers(tab) == ["To fix it:", "Pack 999 more drives"]
   expect drives_row(tab)[2] == "1,047 short 1,047" and tab.count(css(".big-day .row")) == 0
   tab.click("Pack 999 more drives")
