@@ -1,12 +1,22 @@
 // The steps and readings that the page's tests share.
 import json
-import test_tabs { BrowserTab, css, open_tab }
+import test_tabs { BrowserTab, css, open_blank_tab, open_tab }
 import ./plan { Plan }
 
 pub fn open_plan(plan: Plan) -> BrowserTab {
   tab = open_tab("/")
   tab.store(:local, "plan", json.encode(plan))
   tab.reload()
+  tab
+}
+
+pub fn link_to(plan: Plan) -> Text { "/#plan={json.encode(plan).percent_encode()}" }
+
+// Opens the page on any text at all, as the saved plan or as a linked one.
+pub fn open_text(text: Str, is_in_link: Bool) -> BrowserTab {
+  tab = open_blank_tab()
+  if not is_in_link { tab.store(:local, "plan", text) }
+  tab.visit(if is_in_link { "/#plan={text.percent_encode()}" } else { "/" })
   tab
 }
 
@@ -29,6 +39,13 @@ pub fn enter_by_keys(tab: BrowserTab, label: Str, keys: Str) {
   tab.type(label, "")
   for key in keys.words() { tab.press(key) }
   tab.press("tab")
+}
+
+// Reads the whole plan, from a link to it.
+pub fn plan_on_screen(tab: BrowserTab) -> Plan {
+  tab.click("Copy link")
+  text = tab.copied()?.cut('=').1?.percent_decode() else panic("A link was copied.")
+  json.decode<Plan>(text)
 }
 
 pub fn headline_of(tab: BrowserTab) -> Text {
