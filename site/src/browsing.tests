@@ -41,6 +41,10 @@ pub fn enter_by_keys(tab: BrowserTab, label: Str, keys: Str) {
   tab.press("tab")
 }
 
+pub fn saved_plan(tab: BrowserTab) -> Plan {
+  json.decode<Plan>(tab.stored(:local, "plan") else panic("It was saved."))
+}
+
 // Reads the whole plan, from a link to it.
 pub fn plan_on_screen(tab: BrowserTab) -> Plan {
   tab.click("Copy link")

@@ -95,6 +95,14 @@ test "Undo goes back through every plan that a button replaced, however long it 
   expect tab.value("Name of camera A") == "Hide" and not tab.is_visible("Undo")
 }
 
+test "Undo is withdrawn at the next edit, so that it can't erase it" {
+  tab = open_tab("/")
+  tab.click("Remove camera A")
+  expect tab.is_visible("Undo")
+  tab.type("Days on the trip", "30")
+  expect not tab.is_visible("Undo")
+}
+
 test "a switch ends Undo for good, even if it's switched back" {
   tab = open_tab("/")
   tab.click("Remove camera C")
