@@ -1,7 +1,8 @@
 import json
 import test_tabs { BrowserTab, css, open_blank_tab, open_tab, wait }
 import ./browsing {
-  drives_row, headline_of, link_to, open_plan, open_text, plan_on_screen, show_big_day,
+  counts_to_pack, drives_row, headline_of, link_to, open_plan, open_text, plan_on_screen,
+  show_big_day, tone_of,
 }
 import ./examples { okavango }
 import ./samples { round_plan, steady_crew, varied_plan }
@@ -21,6 +22,27 @@ test "a first visit shows the example, whose cards run out" {
   tab = open_tab("/")
   expect headline_of(tab) == "The cards run out on day 16."
   expect tab.texts(css(".budget .amount")) == ["3 h 41 min", "3 h 15 min"]
+}
+
+test "README.md's example runs as it's shown" {
+  tab = open_tab("/")
+  tab.type("Drives you have", "6")
+  expect tab.is_visible("The crew is 2 drives short of the 8 that an ordinary trip needs.")
+
+  tab.click("Pack 2 more drives")
+  tab.click("Run the generator for 3 h 45 min")
+  expect headline_of(tab) == "The cards last the whole trip." and tone_of(tab) == "good"
+
+  tab.click("Add a stretch")
+  tab.type("First day, stretch 1", "8")
+  tab.type("Last day, stretch 1", "10")
+  tab.click("Its own generator hours, stretch 1")
+  tab.type("Generator each night, stretch 1", "0")
+  expect headline_of(tab) == "The cards run out on day 10."
+
+  tab.click("Pack 4 more cards")
+  expect headline_of(tab) == "The cards last the whole trip."
+  expect counts_to_pack(tab) == ["24 cards, 8 drives", "37 cards, 10 drives"]
 }
 
 test "the plan is still there after a reload" {
